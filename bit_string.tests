@@ -1,0 +1,49 @@
+import random
+
+fn noise(edit rng: random.Rng, size: Size) -> List<Bool> {
+  List.filled_by(size, _ => rng.below(2) == 1)
+}
+
+// Asks every question that has an answer, and those just outside.
+fn expect_matches(bits: BitString, model: [Bool]) {
+  var ones = 0, zeros = 0
+  for at, bit in model {
+    expect bits.get(at) == bit
+    expect bits.ones_before(at) == ones and bits.zeros_before(at) == zeros
+    expect (if bit { bits.nth_one(ones) } else { bits.nth_zero(zeros) }) == at
+    if bit { ones += 1 } else { zeros += 1 }
+  }
+
+  expect bits.size() == model.size and bits.is_empty() == model.is_empty()
+  expect bits.count_ones() == ones and bits.count_zeros() == zeros
+  expect bits.ones_before(model.size) == ones and bits.zeros_before(model.size) == zeros
+  expect bits.get(-1) is none and bits.get(model.size) is none
+  expect bits.nth_one(-1) is none and bits.nth_one(ones) is none
+  expect bits.nth_zero(-1) is none and bits.nth_zero(zeros) is none
+}
+
+test "an empty string has nothing to find" {
+  expect_matches(BitString.new(), [])
+  expect_matches(BitString.of([]), [])
+  expect_matches(BitString.filled(0, true), [])
+}
+
+test "a new string matches its bits" {
+  var rng = random.new(1)
+  model = noise(edit rng, each(1, 64, 4096, 4097, 7000))
+    + List.filled(each(0, 9000), true)
+    + noise(edit rng, each(0, 100))
+
+  expect_matches(BitString.of(model), model)
+}
+
+test "words are read from their lowest bit, and only as far as the size" {
+  expect_matches(BitString.of_words([0b1111_0010, 7], 5), [false, true, false, false, true])
+}
+
+test "a run of a trillion bits is counted and searched" {
+  trillion = 1_000_000_000_000
+  bits = BitString.filled(trillion, true)
+  expect bits.ones_before(trillion - 5) == trillion - 5 and bits.zeros_before(trillion) == 0
+  expect bits.nth_one(trillion - 1) == trillion - 1 and bits.nth_zero(0) is none
+}

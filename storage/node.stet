@@ -1,0 +1,155 @@
+// The nodes of a B-tree whose leaves are all at the same depth.
+//
+// The children of a branch are *tidy*: none is underfilled, and no two neighbors are runs of the
+// same bit. The one exception is an only child, which may be underfilled. That's how a change
+// passes a problem up to the first branch that has a neighbor to solve it with, so a finished tree
+// has no only children.
+
+import ./counts { Counts }
+import ./leaf { Leaf }
+
+pub type Node<min_size, fanout> = leaf(Leaf<min_size>) | branch(Branch<min_size, fanout>)
+
+pub type Branch<min_size, fanout> {
+  size: Size,
+  ones: Size,
+  counts: Box<Counts<fanout>>,
+  pub readonly children: List<Node<min_size, fanout>>,
+}
+
+fn Branch.of(take children: List<Node<min_size, fanout>>) -> Branch<min_size, fanout> {
+  children.shrink_to_fit()
+  Branch {
+    size: children.sum(child => Int(child.size())),
+    ones: children.sum(child => Int(child.ones())),
+    counts: Box.of(Counts<fanout>.of(children.size, i => (children[i].size(), children[i].ones()))),
+    children,
+  }
+}
+
+pub inline fn Node.size(self) -> Size {
+  match self {
+    :leaf(leaf) => leaf.size
+    :branch(branch) => branch.size
+  }
+}
+
+pub inline fn Node.ones(self) -> Size {
+  match self {
+    :leaf(leaf) => leaf.ones
+    :branch(branch) => branch.ones
+  }
+}
+
+// Returns the leaf that has a bit, with the number of bits and ones in the leaves before it.
+pub inline fn Node.leaf_at(self, at: Size) -> (read Leaf<min_size>, Size, Size) {
+  require at < @size()
+
+  var node: read Node<min_size, fanout> = self, start = 0, ones = 0
+  loop {
+    match node {
+      :leaf(leaf) => return (leaf, start, ones)
+      :branch(branch) => {
+        index = branch.counts.child_at(at - start)
+        start += branch.counts.bits[index]
+        ones += branch.counts.ones[index]
+        node = branch.children[index]
+      }
+    }
+  }
+}
+
+// Returns the position of the nth bit that has the given value. There has to be one.
+pub inline fn Node.nth(self, bit: Bool, n: Size) -> Size {
+  var node: read Node<min_size, fanout> = self, start = 0, left = n
+  loop {
+    match node {
+      :leaf(leaf) => return start + leaf.nth(bit, left)
+      :branch(branch) => {
+        index = branch.counts.child_with_nth(bit, left)
+        start += branch.counts.bits[index]
+        left -= branch.counts.before(index, bit)
+        node = branch.children[index]
+      }
+    }
+  }
+}
+
+// Builds a finished tree from one or more nodes of the same height.
+pub fn Node.root_of(take nodes: List<Node<min_size, fanout>>) -> Node<min_size, fanout> {
+  var level = tidied(nodes)
+  while level.size > 1 { level = grouped(level) }
+
+  var root = level.remove(0)
+  while edit root is :branch(branch) and branch.children.size == 1 {
+    root = branch.children.remove(0)
+  }
+
+  root
+}
+
+// Merges and borrows among nodes of the same height until they're tidy.
+fn tidied<min_size, fanout>(
+  take nodes: List<Node<min_size, fanout>>,
+) -> List<Node<min_size, fanout>> {
+  var tidy = List<Node<min_size, fanout>>()
+  tidy.reserve_exact(nodes.size)
+  for node in take nodes { push_tidily(edit tidy, node) }
+  tidy
+}
+
+fn push_tidily<min_size, fanout>(
+  edit tidy: List<Node<min_size, fanout>>,
+  take node: Node<min_size, fanout>,
+) {
+  if tidy.is_empty() or not tidy[tidy.size - 1].must_combine(node) { return tidy.push(node) }
+
+  // What comes of them may be a run that matches the one before, so it's pushed in the same way.
+  previous = tidy.remove(tidy.size - 1)
+  for piece in take previous.combine(node) { push_tidily(edit tidy, piece) }
+}
+
+inline fn Node.must_combine(self, next: Node<min_size, fanout>) -> Bool {
+  if self is :leaf(left) and next is :leaf(right) { return left.must_combine(right) }
+  @is_underfilled() or next.is_underfilled()
+}
+
+inline fn Node.is_underfilled(self) -> Bool {
+  match self {
+    :leaf(leaf) => leaf.is_underfilled()
+    :branch(branch) => 3 * branch.children.size < fanout
+  }
+}
+
+// Returns one node, or two that aren't underfilled.
+fn Node.combine(take self, take next: Node<min_size, fanout>) -> List<Node<min_size, fanout>> {
+  match take (self, next) {
+    (:leaf(left), :leaf(right)) => Node.of_leaves(left.combine(right))
+    (:branch(left), :branch(right)) => {
+      var children = take left.children
+      children.append(take right.children)
+      grouped(tidied(children))
+    }
+    else => panic("neighbors have the same height")
+  }
+}
+
+fn Node.of_leaves(take leaves: List<Leaf<min_size>>) -> List<Node<min_size, fanout>> {
+  var nodes = List<Node<min_size, fanout>>()
+  for leaf in take leaves { nodes.push(:leaf(leaf)) }
+  nodes
+}
+
+// Shares tidy nodes evenly among as few branches as will hold them.
+fn grouped<min_size, fanout>(
+  take nodes: List<Node<min_size, fanout>>,
+) -> List<Node<min_size, fanout>> {
+  var branches = List<Node<min_size, fanout>>()
+  for remaining in reverse 2..=nodes.size.ceil_div(fanout) {
+    branches.push(:branch(Branch.of(nodes.split_off(nodes.size - nodes.size / remaining))))
+  }
+
+  branches.push(:branch(Branch.of(nodes)))
+  branches.reverse()
+  branches
+}

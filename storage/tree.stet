@@ -1,0 +1,44 @@
+// A whole string of bits. Its limits are parameters so that tests can grow a tall tree from a few
+// bits. `min_size` has to be at least 2, and `fanout` at least 4. Callers check their positions.
+
+import ./leaf { Leaf }
+import ./node { Node }
+
+pub type Tree<min_size, fanout> { root: Node<min_size, fanout> }
+
+pub fn Tree.run(size: Size, bit: Bool) -> Tree<min_size, fanout> {
+  Tree { root: :leaf(Leaf.run(size, bit)) }
+}
+
+pub fn Tree.of_words(source: [u64], size: Size) -> Tree<min_size, fanout> {
+  if size == 0 { return Tree.run(0, false) }
+
+  // Each leaf starts with room both to grow and to shrink.
+  var leaves = List<Node<min_size, fanout>>()
+  for from in 0..size by 2 * min_size {
+    leaves.push(:leaf(Leaf.of_words(source, from, min(2 * min_size, size - from))))
+  }
+
+  Tree { root: Node.root_of(leaves) }
+}
+
+pub inline fn Tree.size(self) -> Size { @root.size() }
+pub inline fn Tree.ones(self) -> Size { @root.ones() }
+
+pub simd fn Tree.get(self, at: Size) -> Bool {
+  (leaf, start, _) = @root.leaf_at(at)
+  leaf.get(at - start)
+}
+
+pub simd fn Tree.ones_before(self, at: Size) -> Size {
+  if at == @size() { return @ones() }
+
+  (leaf, start, ones) = @root.leaf_at(at)
+  ones + leaf.ones_before(at - start)
+}
+
+// Returns the position of the nth bit that has the given value, if there is one.
+pub simd fn Tree.nth(self, bit: Bool, n: Int) -> Size? {
+  count = if bit { @ones() } else { @size() - @ones() }
+  if 0 <= n < count { @root.nth(bit, n) } else { none }
+}
