@@ -9,6 +9,9 @@ pub module
 import ./storage/tree { Tree }
 import ./storage/words
 
+// A string can have as many bits as a Size can count.
+pub const max_size = 1 << 56
+
 // A packed leaf holds 2,048 to 6,144 bits, and a branch has 11 to 32 children.
 type Storage = Tree<2048, 32>
 
@@ -61,3 +64,32 @@ pub fn BitString.nth_one(self, n: Int) -> Size? { @tree.nth(true, n) }
 
 // Returns the position of the zero that has n zeros before it.
 pub fn BitString.nth_zero(self, n: Int) -> Size? { @tree.nth(false, n) }
+
+// Inserts a bit before a position, or at the end if that's the string's size.
+pub fn BitString.insert(edit self, at: Int, bit: Bool) {
+  require 0 <= at <= @size(), @size() < max_size
+
+  @tree.insert(at, bit)
+}
+
+pub fn BitString.push(edit self, bit: Bool) { @insert(@size(), bit) }
+
+// Removes a bit and returns it.
+pub fn BitString.remove(edit self, at: Int) -> ignorable Bool {
+  require 0 <= at < @size()
+
+  @tree.remove(at)
+}
+
+pub fn BitString.set(edit self, at: Int, bit: Bool) {
+  require 0 <= at < @size()
+
+  @tree.set(at, bit)
+}
+
+// Inverts a bit and returns its new value.
+pub fn BitString.flip(edit self, at: Int) -> ignorable Bool {
+  require 0 <= at < @size()
+
+  @tree.flip(at)
+}

@@ -47,3 +47,38 @@ test "a run of a trillion bits is counted and searched" {
   expect bits.ones_before(trillion - 5) == trillion - 5 and bits.zeros_before(trillion) == 0
   expect bits.nth_one(trillion - 1) == trillion - 1 and bits.nth_zero(0) is none
 }
+
+test "a string that's pushed, edited and emptied matches a plain list" {
+  chance_of_one = each(0.0005, 0.5, 0.9995)
+  var rng = random.new(2), bits = BitString.new(), model = List<Bool>()
+  while model.size < 20_000 {
+    bit = rng.chance(chance_of_one)
+    at = if model.size < 7000 { model.size } else { rng.below(model.size) }
+    if at == model.size { bits.push(bit) } else { bits.insert(at, bit) }
+    model.insert(at, bit)
+  }
+
+  for _ in 0..10 {
+    (flipped, set) = (rng.below(model.size), rng.below(model.size))
+    model[flipped] = not model[flipped]
+    expect bits.flip(flipped) == model[flipped]
+    model[set] = true
+    bits.set(set, true)
+  }
+
+  while model.size > 0 {
+    if model.size % 10_000 == 0 { expect_matches(bits, model) }
+    at = rng.below(model.size)
+    expect bits.remove(at) == model.remove(at)
+  }
+
+  expect_matches(bits, [])
+}
+
+test "the longest string can be edited at both ends" {
+  var bits = BitString.filled(max_size - 1, false)
+  bits.push(true)
+  bits.flip(0)
+  expect bits.nth_one(1) == max_size - 1 and bits.nth_zero(max_size - 3) == max_size - 2
+  expect bits.remove(0) and bits.nth_one(0) == max_size - 2
+}

@@ -19,6 +19,14 @@ pub inline fn Counts.of(children: Size, measure: fn(Int) -> (Size, Size)) -> Cou
   counts
 }
 
+// Records that a child has gained some bits and ones, or lost them if the numbers are negative.
+pub inline fn Counts.add(edit self, child: Size, bits: Int, ones: Int) {
+  for slot in 0..fanout {
+    @bits[slot] +%= if slot > child { bits } else { 0 }
+    @ones[slot] +%= if slot > child { ones } else { 0 }
+  }
+}
+
 // Counts the bits with the given value in the children before one.
 pub inline fn Counts.before(self, child: Size, bit: Bool) -> Int {
   if bit { @ones[child] } else { @bits[child] - @ones[child] }

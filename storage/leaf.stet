@@ -56,6 +56,82 @@ pub fn Leaf.copy_to(self, from: Size, to: Size, edit target: [u64], at: Size) {
   }
 }
 
+// An edit may split a leaf. This one then keeps the first piece, and the edit returns the others.
+// Any of the pieces may be underfilled.
+
+pub inline fn Leaf.insert(edit self, at: Size, bit: Bool) -> List<Leaf<min_size>> {
+  if @is_run() and @ones == @size * Int(bit) {
+    self = Leaf.run(@size + 1, bit)
+    return []
+  }
+
+  @edit_packed(at, (edit leaf, offset) => {
+    if leaf.size == 64 * leaf.row.size { leaf.grow_row() }
+    words.insert(edit leaf.row, offset, bit)
+    leaf.size += 1
+    leaf.ones += Int(bit)
+  })
+}
+
+pub inline fn Leaf.flip(edit self, at: Size) -> List<Leaf<min_size>> {
+  @edit_packed(at, (edit leaf, offset) => {
+    words.flip(edit leaf.row, offset)
+    leaf.ones += 2 * Int(words.get(leaf.row, offset)) - 1
+  })
+}
+
+pub inline fn Leaf.remove(edit self, at: Size) {
+  @ones -= Int(@get(at))
+  @size -= 1
+  if @is_run() { return }
+
+  words.remove(edit @row, at)
+  @fit_row()
+}
+
+// Calls `change` with a packed leaf that has the position, and with its offset there.
+inline fn Leaf.edit_packed(
+  edit self,
+  at: Size,
+  change: fn(edit Leaf<min_size>, Size),
+) -> List<Leaf<min_size>> {
+  if @size > @max_packed() {
+    (from, to) = @block_around(at)
+    var block = @slice(from, to)
+    block.unpack_run()
+    change(edit block, at - from)
+    block.fit_row()
+    after = @slice(to, @size)
+    self = @slice(0, from)
+    return [block, after]
+  }
+
+  if @is_run() { @unpack_run() }
+  change(edit self, at)
+  @fit_row()
+  if @size > @max_packed() { [@split_off(@size / 2)] } else { [] }
+}
+
+// Chooses the part of a long run to unpack, so that what's on each side is empty or fills a leaf.
+fn Leaf.block_around(self, at: Size) -> (Size, Size) {
+  last = (@size / min_size - 1) * min_size
+  from = at.round_down(min_size)
+  if from >= last { (last, @size) } else { (from, from + min_size) }
+}
+
+fn Leaf.unpack_run(edit self) {
+  var row = new_row(@size)
+  @copy_to(0, @size, edit row, 0)
+  @row = row
+}
+
+// Removes and returns the bits from a position on.
+pub fn Leaf.split_off(edit self, at: Size) -> Leaf<min_size> {
+  rest = @slice(at, @size)
+  self = @slice(0, at)
+  rest
+}
+
 // Whether two neighbors shouldn't stay as they are.
 pub inline fn Leaf.must_combine(self, next: Leaf<min_size>) -> Bool {
   @is_underfilled() or next.is_underfilled() or @is_same_run(next)
@@ -111,6 +187,12 @@ inline fn is_uniform(size: Int, ones: Int) -> Bool { ones == 0 or ones == size }
 // A new row has a word to spare, so a leaf that hovers around one size isn't reallocated.
 fn row_size(bits: Size) -> Size { words.needed_for(bits) + 1 }
 fn new_row(bits: Size) -> List<u64> { List.filled(row_size(bits), u64(0)) }
+
+// A List that's left to grow by itself would double, and be half empty.
+fn Leaf.grow_row(edit self) {
+  @row.reserve_exact(2)
+  @row.grow_by(2, 0)
+}
 
 // Frees the row if the bits are all the same, and trims it if it has more than two words to spare.
 inline fn Leaf.fit_row(edit self) {

@@ -75,6 +75,60 @@ pub inline fn Node.nth(self, bit: Bool, n: Size) -> Size {
   }
 }
 
+// Edits the leaf that has the bit at `anchor`. `change` gets that leaf and the anchor's offset in
+// it, and returns any leaves that it split off. This returns the nodes that were split off this
+// one.
+pub simd fn Node.edit_leaf(
+  edit self,
+  anchor: Size,
+  change: fn(edit Leaf<min_size>, Size) -> List<Leaf<min_size>>,
+) -> List<Node<min_size, fanout>> {
+  match edit self {
+    :leaf(leaf) => {
+      split_off = change(edit leaf, anchor)
+      if split_off.is_empty() { [] } else { Node.of_leaves(split_off) }
+    }
+    :branch(branch) => {
+      index = branch.counts.child_at(anchor)
+      edit child = branch.children[index]
+      (size, ones) = (child.size(), child.ones())
+      split_off = child.edit_leaf(anchor - branch.counts.bits[index], change)
+      (added_bits, added_ones) = (child.size() - size, child.ones() - ones)
+      if split_off.is_empty() and branch.is_tidy_at(index) {
+        branch.add(index, added_bits, added_ones)
+        return []
+      }
+
+      var children = branch.children.take()
+      children.replace_range(index + 1, index + 1, split_off)
+      var branches = grouped(tidied(children))
+      self = branches.remove(0)
+      branches
+    }
+  }
+}
+
+inline fn Branch.add(edit self, child: Size, bits: Int, ones: Int) {
+  @size += bits
+  @ones += ones
+  @counts.add(child, bits, ones)
+}
+
+// Only a run has to be compared with its neighbors, which saves loading them for most edits.
+inline fn Branch.is_tidy_at(self, index: Size) -> Bool {
+  child = @children[index]
+  if child is :leaf(leaf) and leaf.is_run() {
+    if index > 0 and @children[index - 1].must_combine(child) { return false }
+    if @children.get(index + 1) is some(next) and child.must_combine(next) { return false }
+  }
+
+  not child.is_underfilled()
+}
+
+pub inline fn Node.has_only_child(self) -> Bool {
+  self is :branch(branch) and branch.children.size == 1
+}
+
 // Builds a finished tree from one or more nodes of the same height.
 pub fn Node.root_of(take nodes: List<Node<min_size, fanout>>) -> Node<min_size, fanout> {
   var level = tidied(nodes)

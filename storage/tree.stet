@@ -42,3 +42,51 @@ pub simd fn Tree.nth(self, bit: Bool, n: Int) -> Size? {
   count = if bit { @ones() } else { @size() - @ones() }
   if 0 <= n < count { @root.nth(bit, n) } else { none }
 }
+
+pub fn Tree.insert(edit self, at: Size, bit: Bool) {
+  // The new bit joins the leaf of the one before it, since the end of the string is in no leaf.
+  anchor = max(at - 1, 0)
+  @edit_leaf(anchor, (edit leaf, offset) => leaf.insert(offset + at - anchor, bit))
+}
+
+// Returns the bit that was removed.
+pub fn Tree.remove(edit self, at: Size) -> Bool {
+  ones = @ones()
+  @edit_leaf(at, (edit leaf, offset) => {
+    leaf.remove(offset)
+    []
+  })
+
+  @ones() < ones
+}
+
+// Returns the bit's new value.
+pub fn Tree.flip(edit self, at: Size) -> Bool {
+  ones = @ones()
+  @edit_leaf(at, (edit leaf, offset) => leaf.flip(offset))
+  @ones() > ones
+}
+
+pub fn Tree.set(edit self, at: Size, bit: Bool) {
+  @edit_leaf(at, (edit leaf, offset) => if leaf.get(offset) == bit {
+    []
+  } else {
+    leaf.flip(offset)
+  })
+}
+
+inline fn Tree.edit_leaf(
+  edit self,
+  anchor: Size,
+  change: fn(edit Leaf<min_size>, Size) -> List<Leaf<min_size>>,
+) {
+  var nodes = @root.edit_leaf(anchor, change)
+  if nodes.is_empty() and not @root.has_only_child() { return }
+
+  nodes.insert(0, @take_root())
+  @root = Node.root_of(nodes)
+}
+
+fn Tree.take_root(edit self) -> Node<min_size, fanout> {
+  replace(edit @root, :leaf(Leaf.run(0, false)))
+}

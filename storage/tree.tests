@@ -1,5 +1,7 @@
 // These tests use tiny limits, so that a few hundred bits make a tree of four or five levels.
 
+import random
+
 const min_leaf = 4
 const most_children = 5
 
@@ -78,4 +80,84 @@ test "a new tree matches its bits" (stretches: Stretches) {
 
 test "a tree of any size is well shaped" {
   for size in 0..=255 { expect_shape(tree_of(Stretch.noise(1, u8(size)).bits())) }
+}
+
+// A step's numbers are reduced to positions in the string as it is then.
+type Step = insert(u16, Bool) | remove(u16) | flip(u16) | set(u16, Bool)
+
+fn Step.apply(self, edit tree: Tiny, edit model: List<Bool>) {
+  match self {
+    :insert(pick, bit) => {
+      at = Int(pick) % (model.size + 1)
+      tree.insert(at, bit)
+      model.insert(at, bit)
+    }
+    :remove(pick) => if position(model, pick) is some(at) {
+      expect tree.remove(at) == model.remove(at)
+    }
+    :flip(pick) => if position(model, pick) is some(at) {
+      model[at] = not model[at]
+      expect tree.flip(at) == model[at]
+    }
+    :set(pick, bit) => if position(model, pick) is some(at) {
+      tree.set(at, bit)
+      model[at] = bit
+    }
+  }
+}
+
+fn position(model: [Bool], pick: u16) -> Size? {
+  if model.is_empty() { none } else { Int(pick) % model.size }
+}
+
+test "any edits match a plain list" (stretches: Stretches, steps: List<Step>) {
+  var model = stretches.flat_map(stretch => stretch.bits()), tree = tree_of(model)
+  for step in steps {
+    step.apply(edit tree, edit model)
+    expect_shape(tree)
+  }
+
+  expect_matches(tree, model)
+}
+
+type Place = front | middle | back | anywhere
+
+fn Place.pick(self, edit rng: random.Rng, choices: Size) -> u16 {
+  u16(match self {
+    :front => 0
+    :middle => choices / 2
+    :back => choices - 1
+    :anywhere => rng.below(choices)
+  })
+}
+
+test "a tree grows tall and shrinks to nothing, wherever it's edited" {
+  (grow_at, shrink_at, chance_of_one) = (each(Place.all), each(Place.all), each(0.05, 0.5))
+  var rng = random.new(1), tree = tree_of([]), model = List<Bool>()
+  while model.size < 500 {
+    step = Step.insert(grow_at.pick(edit rng, model.size + 1), rng.chance(chance_of_one))
+    step.apply(edit tree, edit model)
+    expect_shape(tree)
+  }
+
+  expect checked_height(tree.root, true) >= 3
+  while model.size > 0 {
+    if model.size % 100 == 0 { expect_matches(tree, model) }
+    Step.remove(shrink_at.pick(edit rng, model.size)).apply(edit tree, edit model)
+    expect_shape(tree)
+  }
+
+  expect_matches(tree, [])
+}
+
+test "a run that's flipped a bit at a time, in any order, ends as one run" (seed: u8, bit: Bool) {
+  var model = List.filled(200, bit), tree = tree_of(model), rng = random.new(seed)
+  var order = List.filled_by(200, at => u16(at))
+  rng.shuffle(edit order)
+  for at in order {
+    Step.flip(at).apply(edit tree, edit model)
+    expect_shape(tree)
+  }
+
+  expect tree == Tiny.run(200, not bit)
 }
