@@ -93,3 +93,34 @@ pub fn BitString.flip(edit self, at: Int) -> ignorable Bool {
 
   @tree.flip(at)
 }
+
+// Replaces a range with any number of other bits, and returns those that were there. If the caller
+// goes on using `bits`, they're copied first.
+pub fn BitString.splice(
+  edit self,
+  from: Int,
+  to: Int,
+  take bits: BitString,
+) -> ignorable BitString {
+  require 0 <= from <= to <= @size(), @size() - (to - from) + bits.size() <= max_size
+
+  BitString { tree: @tree.splice(from, to, take bits.tree) }
+}
+
+pub fn BitString.insert_all(edit self, at: Int, take bits: BitString) { @splice(at, at, bits) }
+pub fn BitString.append(edit self, take bits: BitString) { @insert_all(@size(), bits) }
+
+// Removes a range and returns it.
+pub fn BitString.remove_range(edit self, from: Int, to: Int) -> ignorable BitString {
+  @splice(from, to, BitString.new())
+}
+
+// Removes and returns the bits from a position on.
+pub fn BitString.split_off(edit self, at: Int) -> BitString { @remove_range(at, @size()) }
+
+// Returns a copy of a range.
+pub fn BitString.slice(self, from: Int, to: Int) -> BitString {
+  require 0 <= from <= to <= @size()
+
+  BitString { tree: @tree.slice(from, to) }
+}

@@ -82,3 +82,36 @@ test "the longest string can be edited at both ends" {
   expect bits.nth_one(1) == max_size - 1 and bits.nth_zero(max_size - 3) == max_size - 2
   expect bits.remove(0) and bits.nth_one(0) == max_size - 2
 }
+
+test "splices of any size and alignment match a plain list" {
+  var rng = random.new(each(0..4))
+  var model = noise(edit rng, 15_000), bits = BitString.of(model)
+  for _ in 0..60 {
+    from = rng.between(0, model.size)
+    to = min(from + rng.below(1 << rng.below(15)), model.size)
+    size = rng.below(1 << rng.below(15))
+    added = if rng.chance(0.5) { noise(edit rng, size) } else { List.filled(size, rng.chance(0.5)) }
+    removed = bits.splice(from, to, BitString.of(added))
+    expect_matches(removed, model[from..to])
+    model.replace_range(from, to, added)
+  }
+
+  expect_matches(bits, model)
+}
+
+test "each kind of splice has a name" {
+  var bits = BitString.of([true, false, false])
+  bits.append(bits)
+  bits.insert_all(1, BitString.filled(2, true))
+  expect_matches(bits, [true, true, true, false, false, true, false, false])
+  expect_matches(bits.slice(2, 6), [true, false, false, true])
+  expect_matches(bits.remove_range(1, 4), [true, true, false])
+  expect_matches(bits.split_off(2), [true, false, false])
+  expect_matches(bits, [true, false])
+}
+
+test "part of the longest string can be replaced" {
+  var bits = BitString.filled(max_size, true)
+  expect bits.splice(5, max_size - 5, BitString.filled(max_size - 10, false)).count_zeros() == 0
+  expect bits.size() == max_size and bits.nth_one(5) == max_size - 5
+}

@@ -89,6 +89,19 @@ pub inline fn Leaf.remove(edit self, at: Size) {
   @fit_row()
 }
 
+// Replaces a range with another leaf's bits.
+pub fn Leaf.replace(edit self, from: Size, to: Size, bits: Leaf<min_size>) -> List<Leaf<min_size>> {
+  size = @size - (to - from) + bits.size
+  if size <= @max_packed() or @is_same_run(bits) {
+    self = concat([@part(0, from), bits.whole(), @part(to, @size)])
+    return []
+  }
+
+  after = @slice(to, @size)
+  self = @slice(0, from)
+  [bits, after]
+}
+
 // Calls `change` with a packed leaf that has the position, and with its offset there.
 inline fn Leaf.edit_packed(
   edit self,

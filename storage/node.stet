@@ -129,6 +129,55 @@ pub inline fn Node.has_only_child(self) -> Bool {
   self is :branch(branch) and branch.children.size == 1
 }
 
+// Removes and returns the bits from a position on. Both halves keep their height, so the nodes
+// along the cut may be left as only children.
+pub fn Node.split_off(edit self, at: Size) -> Node<min_size, fanout> {
+  require at < @size()
+
+  match edit self {
+    :leaf(leaf) => :leaf(leaf.split_off(at))
+    :branch(branch) => {
+      index = branch.counts.child_at(at)
+      var left = branch.children.take(), right = left.split_off(index + 1)
+      right.insert(0, left[index].split_off(at - branch.counts.bits[index]))
+      branch = Branch.of(tidied(left))
+      :branch(Branch.of(tidied(right)))
+    }
+  }
+}
+
+// Returns a copy of a range that isn't empty. It has the same height, as in `split_off`.
+pub fn Node.slice(self, from: Size, to: Size) -> Node<min_size, fanout> {
+  require from < to <= @size()
+
+  if to - from == @size() { return self }
+
+  match self {
+    :leaf(leaf) => :leaf(leaf.slice(from, to))
+    :branch(branch) => {
+      var pieces = List<Node<min_size, fanout>>()
+      for index in branch.counts.child_at(from)..=branch.counts.child_at(to - 1) {
+        child = branch.children[index]
+        start = branch.counts.bits[index]
+        pieces.push(child.slice(max(from - start, 0), min(to - start, child.size())))
+      }
+
+      :branch(Branch.of(tidied(pieces)))
+    }
+  }
+}
+
+pub fn Node.height(self) -> Int {
+  if self is :branch(branch) { 1 + branch.children[0].height() } else { 0 }
+}
+
+// Puts a node under a chain of only children, so that it can be the neighbor of a taller one.
+pub fn Node.raised_to(take self, height: Int) -> Node<min_size, fanout> {
+  var node = self
+  for _ in node.height()..height { node = :branch(Branch.of([node])) }
+  node
+}
+
 // Builds a finished tree from one or more nodes of the same height.
 pub fn Node.root_of(take nodes: List<Node<min_size, fanout>>) -> Node<min_size, fanout> {
   var level = tidied(nodes)

@@ -75,6 +75,51 @@ pub fn Tree.set(edit self, at: Size, bit: Bool) {
   })
 }
 
+// Replaces a range with other bits, and returns those that were there.
+pub fn Tree.splice(
+  edit self,
+  from: Size,
+  to: Size,
+  take other: Tree<min_size, fanout>,
+) -> Tree<min_size, fanout> {
+  // Most splices are short, and needn't cut the tree.
+  if other.root is :leaf(bits) and @size() > 0 {
+    anchor = min(from, @size() - 1)
+    (leaf, start, _) = @root.leaf_at(anchor)
+    if to - start <= leaf.size {
+      removed = leaf.slice(from - start, to - start)
+      @edit_leaf(anchor, (edit same, _) => same.replace(from - start, to - start, bits))
+      return Tree { root: :leaf(removed) }
+    }
+  }
+
+  after = @split_off(to)
+  removed = @split_off(from)
+  @join(other)
+  @join(after)
+  removed
+}
+
+// Removes and returns the bits from a position on.
+pub fn Tree.split_off(edit self, at: Size) -> Tree<min_size, fanout> {
+  if at == @size() { return Tree.run(0, false) }
+
+  rest = @root.split_off(at)
+  @root = Node.root_of([@take_root()])
+  Tree { root: Node.root_of([rest]) }
+}
+
+pub fn Tree.slice(self, from: Size, to: Size) -> Tree<min_size, fanout> {
+  if from == to { Tree.run(0, false) } else { Tree { root: Node.root_of([@root.slice(from, to)]) } }
+}
+
+fn Tree.join(edit self, take other: Tree<min_size, fanout>) {
+  if other.size() == 0 { return }
+
+  height = max(@root.height(), other.root.height())
+  @root = Node.root_of([@take_root().raised_to(height), (take other.root).raised_to(height)])
+}
+
 inline fn Tree.edit_leaf(
   edit self,
   anchor: Size,

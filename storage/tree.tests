@@ -83,7 +83,13 @@ test "a tree of any size is well shaped" {
 }
 
 // A step's numbers are reduced to positions in the string as it is then.
-type Step = insert(u16, Bool) | remove(u16) | flip(u16) | set(u16, Bool)
+type Step =
+  | insert(u16, Bool)
+  | remove(u16)
+  | flip(u16)
+  | set(u16, Bool)
+  | splice(u16, u16, Stretch)
+  | move(u16, u16, u16)
 
 fn Step.apply(self, edit tree: Tiny, edit model: List<Bool>) {
   match self {
@@ -103,11 +109,34 @@ fn Step.apply(self, edit tree: Tiny, edit model: List<Bool>) {
       tree.set(at, bit)
       model[at] = bit
     }
+    :splice(start, size, stretch) => {
+      (from, to) = range(model, start, size)
+      removed = tree.splice(from, to, tree_of(stretch.bits()))
+      expect_matches(removed, model[from..to])
+      model.replace_range(from, to, stretch.bits())
+    }
+    :move(start, size, pick) => {
+      (from, to) = range(model, start, size)
+      moved = copy model[from..to]
+      expect_matches(tree.slice(from, to), moved)
+      removed = tree.splice(from, to, tree_of([]))
+      expect_shape(tree)
+      model.remove_range(from, to)
+
+      at = Int(pick) % (model.size + 1)
+      expect tree.splice(at, at, removed).size() == 0
+      model.replace_range(at, at, moved)
+    }
   }
 }
 
 fn position(model: [Bool], pick: u16) -> Size? {
   if model.is_empty() { none } else { Int(pick) % model.size }
+}
+
+fn range(model: [Bool], start: u16, size: u16) -> (Size, Size) {
+  from = Int(start) % (model.size + 1)
+  (from, from + Int(size) % (model.size - from + 1))
 }
 
 test "any edits match a plain list" (stretches: Stretches, steps: List<Step>) {
@@ -160,4 +189,44 @@ test "a run that's flipped a bit at a time, in any order, ends as one run" (seed
   }
 
   expect tree == Tiny.run(200, not bit)
+}
+
+test "every range of a tree can be copied, cut out and put back" {
+  model = Stretch.noise(3, 40).bits() + List.filled(20, each(true, false)) + [true, false, true]
+  whole = tree_of(model)
+  for to in 0..=model.size {
+    for from in 0..=to {
+      expect_matches(whole.slice(from, to), model[from..to])
+      var tree = copy whole
+      removed = tree.splice(from, to, tree_of([]))
+      expect_matches(tree, model[..from] + model[to..])
+      _ = tree.splice(from, from, removed)
+      expect_matches(tree, model)
+    }
+  }
+}
+
+// Generated lists of steps are short, and their numbers lean toward zero. These are neither.
+test "a long mix of edits matches a plain list" (seed: u32) {
+  var rng = random.new(seed), model = List<Bool>(), tree = tree_of([])
+  for _ in 0..200 {
+    random_step(edit rng).apply(edit tree, edit model)
+    expect_shape(tree)
+  }
+
+  expect_matches(tree, model)
+}
+
+fn random_step(edit rng: random.Rng) -> Step {
+  (pick, bit) = (u16.wrap(rng.next()), rng.chance(0.5))
+  (removed, added) = (u16(rng.below(1 << rng.below(10))), u8(rng.below(1 << rng.below(9))))
+  match rng.below(7) {
+    0 => :insert(pick, bit)
+    1 => :remove(pick)
+    2 => :flip(pick)
+    3 => :set(pick, bit)
+    4 => :splice(pick, removed / 2, :same(bit, added))
+    5 => :splice(pick, removed / 2, :noise(u8.wrap(pick), added))
+    else => :move(pick, removed, u16.wrap(rng.next()))
+  }
 }
