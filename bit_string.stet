@@ -118,6 +118,19 @@ pub fn BitString.remove_range(edit self, from: Int, to: Int) -> ignorable BitStr
 // Removes and returns the bits from a position on.
 pub fn BitString.split_off(edit self, at: Int) -> BitString { @remove_range(at, @size()) }
 
+pub fn BitString.set_range(edit self, from: Int, to: Int, bit: Bool) {
+  require 0 <= from <= to <= @size()
+
+  @splice(from, to, BitString.filled(to - from, bit))
+}
+
+// Inverts every bit of a range. Unlike the other edits, it visits each leaf in the range.
+pub fn BitString.flip_range(edit self, from: Int, to: Int) {
+  require 0 <= from <= to <= @size()
+
+  @tree.flip_range(from, to)
+}
+
 // Returns a copy of a range.
 pub fn BitString.slice(self, from: Int, to: Int) -> BitString {
   require 0 <= from <= to <= @size()

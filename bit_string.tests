@@ -115,3 +115,16 @@ test "part of the longest string can be replaced" {
   expect bits.splice(5, max_size - 5, BitString.filled(max_size - 10, false)).count_zeros() == 0
   expect bits.size() == max_size and bits.nth_one(5) == max_size - 5
 }
+
+test "a range is flipped or set at any alignment" {
+  (from, to) = each((0, 0), (3, 67), (64, 128), (4000, 4200), (1, 12_999), (0, 13_000))
+  var rng = random.new(3), model = noise(edit rng, 13_000), bits = BitString.of(model)
+  bits.flip_range(from, to)
+  for edit bit in model[from..to] { bit = not bit }
+  expect_matches(bits, model)
+
+  bit = each(true, false)
+  bits.set_range(from, to, bit)
+  model[from..to].fill(bit)
+  expect_matches(bits, model)
+}

@@ -27,6 +27,11 @@ pub inline fn Counts.add(edit self, child: Size, bits: Int, ones: Int) {
   }
 }
 
+// Records that every bit has been inverted.
+pub fn Counts.flip_all(edit self) {
+  for slot in 0..fanout { @ones[slot] = @bits[slot] - @ones[slot] }
+}
+
 // Counts the bits with the given value in the children before one.
 pub inline fn Counts.before(self, child: Size, bit: Bool) -> Int {
   if bit { @ones[child] } else { @bits[child] - @ones[child] }

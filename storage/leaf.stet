@@ -80,6 +80,11 @@ pub inline fn Leaf.flip(edit self, at: Size) -> List<Leaf<min_size>> {
   })
 }
 
+pub fn Leaf.flip_all(edit self) {
+  @ones = @size - @ones
+  if not @is_run() { words.flip_first(edit @row, @size) }
+}
+
 pub inline fn Leaf.remove(edit self, at: Size) {
   @ones -= Int(@get(at))
   @size -= 1

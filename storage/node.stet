@@ -129,6 +129,17 @@ pub inline fn Node.has_only_child(self) -> Bool {
   self is :branch(branch) and branch.children.size == 1
 }
 
+pub fn Node.flip_all(edit self) {
+  match edit self {
+    :leaf(leaf) => leaf.flip_all()
+    :branch(branch) => {
+      branch.ones = branch.size - branch.ones
+      branch.counts.flip_all()
+      for edit child in branch.children { child.flip_all() }
+    }
+  }
+}
+
 // Removes and returns the bits from a position on. Both halves keep their height, so the nodes
 // along the cut may be left as only children.
 pub fn Node.split_off(edit self, at: Size) -> Node<min_size, fanout> {

@@ -100,6 +100,12 @@ pub fn Tree.splice(
   removed
 }
 
+pub fn Tree.flip_range(edit self, from: Size, to: Size) {
+  var range = @splice(from, to, Tree.run(0, false))
+  range.root.flip_all()
+  _ = @splice(from, from, range)
+}
+
 // Removes and returns the bits from a position on.
 pub fn Tree.split_off(edit self, at: Size) -> Tree<min_size, fanout> {
   if at == @size() { return Tree.run(0, false) }

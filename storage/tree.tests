@@ -90,6 +90,7 @@ type Step =
   | set(u16, Bool)
   | splice(u16, u16, Stretch)
   | move(u16, u16, u16)
+  | flip_range(u16, u16)
 
 fn Step.apply(self, edit tree: Tiny, edit model: List<Bool>) {
   match self {
@@ -126,6 +127,11 @@ fn Step.apply(self, edit tree: Tiny, edit model: List<Bool>) {
       at = Int(pick) % (model.size + 1)
       expect tree.splice(at, at, removed).size() == 0
       model.replace_range(at, at, moved)
+    }
+    :flip_range(start, size) => {
+      (from, to) = range(model, start, size)
+      tree.flip_range(from, to)
+      for edit bit in model[from..to] { bit = not bit }
     }
   }
 }
@@ -220,13 +226,14 @@ test "a long mix of edits matches a plain list" (seed: u32) {
 fn random_step(edit rng: random.Rng) -> Step {
   (pick, bit) = (u16.wrap(rng.next()), rng.chance(0.5))
   (removed, added) = (u16(rng.below(1 << rng.below(10))), u8(rng.below(1 << rng.below(9))))
-  match rng.below(7) {
+  match rng.below(8) {
     0 => :insert(pick, bit)
     1 => :remove(pick)
     2 => :flip(pick)
     3 => :set(pick, bit)
     4 => :splice(pick, removed / 2, :same(bit, added))
     5 => :splice(pick, removed / 2, :noise(u8.wrap(pick), added))
+    6 => :flip_range(pick, removed)
     else => :move(pick, removed, u16.wrap(rng.next()))
   }
 }

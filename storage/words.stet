@@ -9,6 +9,12 @@ pub inline fn get(words: [u64], at: Size) -> Bool { word.get(words[at / 64], at 
 
 pub inline fn flip(edit words: [u64], at: Size) { words[at / 64] ^= u64(1) << (at % 64) }
 
+// Inverts the first `size` bits.
+pub simd fn flip_first(edit words: [u64], size: Size) {
+  for edit each in words[..size / 64] { each = ~each }
+  if size % 64 > 0 { words[size / 64] ^= word.before(u64.max_value(), size % 64) }
+}
+
 pub inline fn count_ones(words: [u64]) -> Size {
   var ones: u64 = 0
   for each in words { ones +%= u64(each.count_ones()) }  // No row has 2^64 bits.
