@@ -6,6 +6,7 @@
 
 pub module
 
+import ./storage/leaf { Leaf }
 import ./storage/tree { Tree }
 import ./storage/words
 
@@ -13,7 +14,9 @@ import ./storage/words
 pub const max_size = 1 << 56
 
 // A packed leaf holds 2,048 to 6,144 bits, and a branch has 11 to 32 children.
-type Storage = Tree<2048, 32>
+const min_leaf_size = 2048
+
+type Storage = Tree<min_leaf_size, 32>
 
 pub type BitString { tree: Storage }
 
@@ -35,6 +38,12 @@ pub fn BitString.of_words(source: [u64], size: Size) -> BitString {
   require size <= 64 * source.size
 
   BitString { tree: Storage.of_words(source, size) }
+}
+
+// Reads a text of 0s and 1s, with position 0 first. It returns none if there's anything else.
+pub fn BitString.parse(text: Str) -> BitString? {
+  if not text.bytes.all(byte => byte is '0' | '1') { return none }
+  BitString.of(text.bytes.map(byte => byte == '1'))
 }
 
 pub fn BitString.size(self) -> Size { @tree.size() }
@@ -136,4 +145,46 @@ pub fn BitString.slice(self, from: Int, to: Int) -> BitString {
   require 0 <= from <= to <= @size()
 
   BitString { tree: @tree.slice(from, to) }
+}
+
+// Returns the bits as `of_words` takes them. The rest of the last word is zeros.
+pub fn BitString.to_words(self) -> List<u64> { @tree.to_words() }
+
+// Goes through the bits in order, as in `for bit in bits.iter()`.
+pub fn BitString.iter(self) -> Iter { Iter { tree: @tree, leaf: none, at: 0, offset: 0 } }
+
+// It keeps the leaf that it's in, so it only searches the tree when that runs out.
+pub type Iter { tree: read Storage, leaf: read Leaf<min_leaf_size>?, at: Size, offset: Size }
+
+pub Iter is Iterator {
+  fn next(edit self) -> Bool? {
+    if @at == @tree.size() { return none }
+
+    (leaf, offset) = if @leaf is some(current) and @offset < current.size {
+      (current, @offset)
+    } else {
+      @tree.locate(@at)
+    }
+
+    @leaf = leaf
+    @offset = offset + 1
+    @at += 1
+    leaf.get(offset)
+  }
+}
+
+// Strings are equal if they have the same bits, however they came by them.
+pub BitString is Equal {
+  fn equals(self, other: BitString) -> Bool { @tree.has_same_bits(other.tree) }
+}
+
+pub BitString is Shown {
+  fn text(self) -> Text {
+    var text = ""
+    for bit in @iter() {
+      text.push(if bit { '1' } else { '0' })
+    }
+
+    text
+  }
 }

@@ -14,6 +14,8 @@ fn expect_matches(bits: BitString, model: [Bool]) {
     if bit { ones += 1 } else { zeros += 1 }
   }
 
+  expect bits.iter().list() == model
+  expect BitString.of_words(bits.to_words(), model.size) == bits
   expect bits.size() == model.size and bits.is_empty() == model.is_empty()
   expect bits.count_ones() == ones and bits.count_zeros() == zeros
   expect bits.ones_before(model.size) == ones and bits.zeros_before(model.size) == zeros
@@ -127,4 +129,25 @@ test "a range is flipped or set at any alignment" {
   bits.set_range(from, to, bit)
   model[from..to].fill(bit)
   expect_matches(bits, model)
+}
+
+test "text and words are read and written with position 0 first" {
+  bits = try BitString.parse("01001")
+  expect_matches(bits, [false, true, false, false, true])
+  expect "{bits}" == "01001" and bits.to_words() == [0b10010]
+  expect BitString.filled(66, true).to_words() == [u64.max_value(), 3]
+  expect BitString.parse("") == BitString.new()
+  expect BitString.parse(each("012", "0 1", "é")) is none
+}
+
+test "long runs are compared without being unpacked" {
+  var bits = BitString.filled(1 << 50, false), other = copy bits
+  bits.flip(1 << 40)
+  other.remove(0)
+  other.insert(1 << 40, true)
+  expect bits == other
+
+  other.remove(0)
+  other.push(false)
+  expect bits != other
 }

@@ -45,6 +45,7 @@ pub inline fn Leaf.nth(self, bit: Bool, n: Size) -> Size {
   if @is_run() { n } else { words.nth(@row, bit, n) }
 }
 
+// Slices with the same bits are equal, since a new row's size depends only on how many it holds.
 pub fn Leaf.slice(self, from: Size, to: Size) -> Leaf<min_size> { concat([@part(from, to)]) }
 
 // Copies some of the bits to a range of the target that has only zeros.

@@ -3,6 +3,7 @@
 
 import ./leaf { Leaf }
 import ./node { Node }
+import ./words
 
 pub type Tree<min_size, fanout> { root: Node<min_size, fanout> }
 
@@ -41,6 +42,42 @@ pub simd fn Tree.ones_before(self, at: Size) -> Size {
 pub simd fn Tree.nth(self, bit: Bool, n: Int) -> Size? {
   count = if bit { @ones() } else { @size() - @ones() }
   if 0 <= n < count { @root.nth(bit, n) } else { none }
+}
+
+// Returns the leaf that has a bit, and the bit's offset in it.
+pub simd fn Tree.locate(self, at: Size) -> (read Leaf<min_size>, Size) {
+  (leaf, start, _) = @root.leaf_at(at)
+  (leaf, at - start)
+}
+
+pub fn Tree.to_words(self) -> List<u64> {
+  var row = List.filled(words.needed_for(@size()), u64(0)), at = 0
+  while at < @size() {
+    (leaf, _) = @locate(at)
+    leaf.copy_to(0, leaf.size, edit row, at)
+    at += leaf.size
+  }
+
+  row
+}
+
+// Where a tree's leaves begin depends on its history, so this compares their overlaps.
+pub fn Tree.has_same_bits(self, other: Tree<min_size, fanout>) -> Bool {
+  if @size() != other.size() or @ones() != other.ones() { return false }
+
+  var at = 0
+  while at < @size() {
+    (left, left_at) = @locate(at)
+    (right, right_at) = other.locate(at)
+    size = min(left.size - left_at, right.size - right_at)
+    if left.slice(left_at, left_at + size) != right.slice(right_at, right_at + size) {
+      return false
+    }
+
+    at += size
+  }
+
+  true
 }
 
 pub fn Tree.insert(edit self, at: Size, bit: Bool) {

@@ -18,10 +18,12 @@ fn Stretch.bits(self) -> List<Bool> {
   }
 }
 
-fn tree_of(bits: [Bool]) -> Tiny {
+fn tree_of(bits: [Bool]) -> Tiny { Tiny.of_words(packed(bits), bits.size) }
+
+fn packed(bits: [Bool]) -> List<u64> {
   var row = List.filled(bits.size.ceil_div(64), u64(0))
   for at, bit in bits { row[at / 64] |= u64(Int(bit)) << (at % 64) }
-  Tiny.of_words(row, bits.size)
+  row
 }
 
 // Asks every question that has an answer, and those just outside.
@@ -35,6 +37,7 @@ fn expect_matches(tree: Tiny, model: [Bool]) {
     ones += Int(bit)
   }
 
+  expect tree.to_words() == packed(model)
   expect tree.size() == model.size and tree.ones() == ones and tree.ones_before(model.size) == ones
   expect tree.nth(true, ones) is none and tree.nth(false, model.size - ones) is none
   expect tree.nth(true, -1) is none and tree.nth(false, -1) is none
@@ -235,5 +238,18 @@ fn random_step(edit rng: random.Rng) -> Step {
     5 => :splice(pick, removed / 2, :noise(u8.wrap(pick), added))
     6 => :flip_range(pick, removed)
     else => :move(pick, removed, u16.wrap(rng.next()))
+  }
+}
+
+test "trees are the same exactly when their bits are" (stretches: Stretches, a: u16, b: u16) {
+  var model = stretches.flat_map(stretch => stretch.bits()), pushed = tree_of([])
+  for at, bit in model { pushed.insert(at, bit) }
+  expect pushed.has_same_bits(tree_of(model))
+  expect not pushed.has_same_bits(tree_of(model + [false]))
+
+  // A swap keeps the size and the count of ones.
+  if position(model, a) is some(i) and position(model, b) is some(j) {
+    model.swap(i, j)
+    expect pushed.has_same_bits(tree_of(model)) == (model[i] == model[j])
   }
 }
