@@ -13,7 +13,8 @@ import ./storage/words
 // A string can have as many bits as a Size can count.
 pub const max_size = 1 << 56
 
-// A packed leaf holds 2,048 to 6,144 bits, and a branch has 11 to 32 children.
+// A packed leaf holds 2,048 to 6,144 bits, and a branch has 11 to 32 children. With smaller leaves,
+// the tree above them could take enough room to break the limit on `heap_bytes`.
 const min_leaf_size = 2048
 
 type Storage = Tree<min_leaf_size, 32>
@@ -50,6 +51,10 @@ pub fn BitString.size(self) -> Size { @tree.size() }
 pub fn BitString.is_empty(self) -> Bool { @size() == 0 }
 pub fn BitString.count_ones(self) -> Size { @tree.ones() }
 pub fn BitString.count_zeros(self) -> Size { @size() - @count_ones() }
+
+// Returns the memory that the leaves and the tree take, not counting the allocator's overhead. It's
+// at most `size() / 4 + 1024`, which is two bits for each bit. Working it out visits every leaf.
+pub fn BitString.heap_bytes(self) -> Int { @tree.heap_bytes() }
 
 pub fn BitString.get(self, at: Int) -> Bool? {
   if 0 <= at < @size() { @tree.get(at) } else { none }

@@ -1,4 +1,5 @@
 import random
+import sim
 
 fn noise(edit rng: random.Rng, size: Size) -> List<Bool> {
   List.filled_by(size, _ => rng.below(2) == 1)
@@ -14,6 +15,7 @@ fn expect_matches(bits: BitString, model: [Bool]) {
     if bit { ones += 1 } else { zeros += 1 }
   }
 
+  expect_compact(bits)
   expect bits.iter().list() == model
   expect BitString.of_words(bits.to_words(), model.size) == bits
   expect bits.size() == model.size and bits.is_empty() == model.is_empty()
@@ -23,6 +25,8 @@ fn expect_matches(bits: BitString, model: [Bool]) {
   expect bits.nth_one(-1) is none and bits.nth_one(ones) is none
   expect bits.nth_zero(-1) is none and bits.nth_zero(zeros) is none
 }
+
+fn expect_compact(bits: BitString) { expect bits.heap_bytes() <= bits.size() / 4 + 1024 }
 
 test "an empty string has nothing to find" {
   expect_matches(BitString.new(), [])
@@ -150,4 +154,60 @@ test "long runs are compared without being unpacked" {
   other.remove(0)
   other.push(false)
   expect bits != other
+}
+
+fn large_noise(edit rng: random.Rng, size: Size) -> BitString {
+  BitString.of_words(List.filled_by(size.ceil_div(64), _ => rng.next()), size)
+}
+
+test "heap_bytes is what a copy allocates" {
+  var rng = random.new(4), bits = large_noise(edit rng, 300_000), duplicate = BitString.new()
+  bits.set_range(10_000, 50_000, true)
+  expect sim.bytes_allocated(() => { duplicate = copy bits }) == bits.heap_bytes()
+  expect duplicate == bits
+}
+
+test "heavy deletion never leaves the storage mostly empty" {
+  var rng = random.new(5), bits = large_noise(edit rng, 300_000)
+  longest_cut = each(1, 100, 5000)
+
+  // Each sweep thins all the leaves together, which is the pattern that would leave them emptiest.
+  while not bits.is_empty() {
+    for at in reverse 0..bits.size() by 10 * longest_cut {
+      if longest_cut == 1 {
+        bits.remove(at)
+      } else {
+        bits.remove_range(at, min(at + longest_cut, bits.size()))
+      }
+    }
+
+    expect_compact(bits)
+  }
+
+  expect bits.heap_bytes() == 0
+}
+
+test "a string that becomes uniform shrinks to a length" {
+  var rng = random.new(6), bits = large_noise(edit rng, 20_000)
+  match each(0..3) {
+    0 => while bits.nth_one(0) is some(at) { bits.flip(at) }
+    1 => while bits.nth_zero(bits.count_zeros() / 2) is some(at) { bits.remove(at) }
+    else => for at in 0..20_000 by 1000 { bits.set_range(at, at + 1000, true) }
+  }
+
+  expect bits.size() > 9000 and bits.heap_bytes() == 0
+}
+
+test "scattered ones cost the same in a string of any length, until they're cleared" {
+  gap = each(1 << 14, 1 << 45)
+  var bits = BitString.filled(1000 * gap, false)
+  for n in 0..1000 { bits.set(n * gap + n, true) }
+  for n in 0..1000 {
+    expect bits.nth_one(n) == n * gap + n and bits.ones_before(n * gap + n) == n
+  }
+
+  expect bits.heap_bytes() < 1000 * 500
+
+  for n in 0..1000 { bits.set(n * gap + n, false) }
+  expect bits.heap_bytes() == 0
 }

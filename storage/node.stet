@@ -178,6 +178,16 @@ pub fn Node.slice(self, from: Size, to: Size) -> Node<min_size, fanout> {
   }
 }
 
+// A node takes this much room in its parent's list.
+const node_bytes = 56
+
+pub fn Node.heap_bytes(self) -> Int {
+  match self {
+    :leaf(leaf) => 8 * leaf.row.size
+    :branch(branch) => 16 * fanout + branch.children.sum(child => node_bytes + child.heap_bytes())
+  }
+}
+
 pub fn Node.height(self) -> Int {
   if self is :branch(branch) { 1 + branch.children[0].height() } else { 0 }
 }

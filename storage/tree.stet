@@ -26,6 +26,8 @@ pub fn Tree.of_words(source: [u64], size: Size) -> Tree<min_size, fanout> {
 pub inline fn Tree.size(self) -> Size { @root.size() }
 pub inline fn Tree.ones(self) -> Size { @root.ones() }
 
+pub fn Tree.heap_bytes(self) -> Int { @root.heap_bytes() }
+
 pub simd fn Tree.get(self, at: Size) -> Bool {
   (leaf, start, _) = @root.leaf_at(at)
   leaf.get(at - start)
