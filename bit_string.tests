@@ -1,5 +1,6 @@
 import random
 import sim
+import tasks
 
 fn noise(edit rng: random.Rng, size: Size) -> List<Bool> {
   List.filled_by(size, _ => rng.below(2) == 1)
@@ -210,4 +211,28 @@ test "scattered ones cost the same in a string of any length, until they're clea
 
   for n in 0..1000 { bits.set(n * gap + n, false) }
   expect bits.heap_bytes() == 0
+}
+
+type Call = insert | remove | set | flip | splice | set_range | flip_range | slice | count | grow
+
+// A run has no words whose bounds would catch these, so only the checks on the way in can.
+test "a position outside the string panics" {
+  sim.allow_panics(1)
+  (call, is_past_end) = (each(Call.all), each(true, false))
+  (bit, gap) = if is_past_end { (10, 11) } else { (-1, -1) }
+  expect tasks.isolated(() => {
+    var bits = BitString.filled(10, false)
+    match call {
+      :insert => bits.insert(gap, false)
+      :remove => _ = bits.remove(bit)
+      :set => bits.set(bit, false)
+      :flip => _ = bits.flip(bit)
+      :splice => _ = bits.splice(5, gap, BitString.new())
+      :set_range => bits.set_range(5, gap, false)
+      :flip_range => bits.flip_range(gap, 10)
+      :slice => _ = bits.slice(gap, 10)
+      :count => _ = bits.ones_before(gap)
+      :grow => bits.append(BitString.filled(max_size - 9, false))
+    }
+  }) fails tasks.StopReport { .. }
 }
