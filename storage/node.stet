@@ -135,6 +135,8 @@ pub fn Node.flip_all(edit self) {
     :branch(branch) => {
       branch.ones = branch.size - branch.ones
       branch.counts.flip_all()
+
+      // allow(may-not-terminate): each call goes one level down the tree.
       for edit child in branch.children { child.flip_all() }
     }
   }
@@ -218,6 +220,8 @@ fn tidied<min_size, fanout>(
 ) -> List<Node<min_size, fanout>> {
   var tidy = List<Node<min_size, fanout>>()
   tidy.reserve_exact(nodes.size)
+
+  // allow(may-not-terminate): each combining leaves fewer nodes, or fewer that are underfilled.
   for node in take nodes { push_tidily(edit tidy, node) }
   tidy
 }
