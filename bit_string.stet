@@ -6,6 +6,8 @@
 
 pub module
 
+import ./storage/block
+import ./storage/chunk { Chunk }
 import ./storage/leaf { Leaf }
 import ./storage/tree { Tree }
 import ./storage/words
@@ -19,7 +21,10 @@ const min_leaf_size = 2048
 
 type Storage = Tree<min_leaf_size, 32>
 
-pub type BitString { tree: Storage }
+// The last bits wait in `tail` until there are this many, so most pushes don't visit the tree.
+const tail_limit = block.capacity
+
+pub type BitString { tree: Storage, tail: Chunk = Chunk.new() }
 
 pub fn BitString.new() -> BitString { BitString.filled(0, false) }
 
@@ -47,9 +52,9 @@ pub fn BitString.parse(text: Str) -> BitString? {
   BitString.of(text.bytes.map(byte => byte == '1'))
 }
 
-pub fn BitString.size(self) -> Size { @tree.size() }
+pub fn BitString.size(self) -> Size { @tree.size() + @tail.size }
 pub fn BitString.is_empty(self) -> Bool { @size() == 0 }
-pub fn BitString.count_ones(self) -> Size { @tree.ones() }
+pub fn BitString.count_ones(self) -> Size { @tree.ones() + @tail.ones }
 pub fn BitString.count_zeros(self) -> Size { @size() - @count_ones() }
 
 // Returns the memory that the leaves and the tree take, not counting the allocator's overhead. It's
@@ -57,14 +62,16 @@ pub fn BitString.count_zeros(self) -> Size { @size() - @count_ones() }
 pub fn BitString.heap_bytes(self) -> Int { @tree.heap_bytes() }
 
 pub fn BitString.get(self, at: Int) -> Bool? {
-  if 0 <= at < @size() { @tree.get(at) } else { none }
+  if 0 <= at < @tree.size() { return @tree.get(at) }
+  if 0 <= at < @size() { @tail.get(at - @tree.size()) } else { none }
 }
 
 // Counts the ones before a position, which is often called rank.
 pub fn BitString.ones_before(self, at: Int) -> Size {
   require 0 <= at <= @size()
 
-  @tree.ones_before(at)
+  if at < @tree.size() { return @tree.ones_before(at) }
+  @tree.ones() + @tail.ones_before(at - @tree.size())
 }
 
 pub fn BitString.zeros_before(self, at: Int) -> Size {
@@ -74,38 +81,59 @@ pub fn BitString.zeros_before(self, at: Int) -> Size {
 }
 
 // Returns the position of the one that has n ones before it, which is often called select.
-pub fn BitString.nth_one(self, n: Int) -> Size? { @tree.nth(true, n) }
+pub fn BitString.nth_one(self, n: Int) -> Size? { @nth(true, n) }
 
 // Returns the position of the zero that has n zeros before it.
-pub fn BitString.nth_zero(self, n: Int) -> Size? { @tree.nth(false, n) }
+pub fn BitString.nth_zero(self, n: Int) -> Size? { @nth(false, n) }
+
+inline fn BitString.nth(self, bit: Bool, n: Int) -> Size? {
+  if n < @tree.count(bit) { return @tree.nth(bit, n) }
+  @tree.size() + (try @tail.nth(bit, n - @tree.count(bit)))
+}
 
 // Inserts a bit before a position, or at the end if that's the string's size.
 pub fn BitString.insert(edit self, at: Int, bit: Bool) {
   require 0 <= at <= @size(), @size() < max_size
 
-  @tree.insert(at, bit)
+  if at < @tree.size() { return @tree.insert(at, bit) }
+
+  @tail.insert(at - @tree.size(), bit)
+  if @tail.size == tail_limit { @flush() }
 }
 
-pub fn BitString.push(edit self, bit: Bool) { @insert(@size(), bit) }
+pub fn BitString.push(edit self, bit: Bool) {
+  require @size() < max_size
+
+  @tail.push(bit)
+  if @tail.size == tail_limit { @flush() }
+}
+
+// Moves the tail's bits into the tree.
+fn BitString.flush(edit self) {
+  if @tail.size == 0 { return }
+
+  _ = @tree.splice(@tree.size(), @tree.size(), Storage.of_words(@tail.bits, @tail.size))
+  @tail = Chunk.new()
+}
 
 // Removes a bit and returns it.
 pub fn BitString.remove(edit self, at: Int) -> ignorable Bool {
   require 0 <= at < @size()
 
-  @tree.remove(at)
+  if at < @tree.size() { @tree.remove(at) } else { @tail.remove(at - @tree.size()) }
 }
 
 pub fn BitString.set(edit self, at: Int, bit: Bool) {
   require 0 <= at < @size()
 
-  @tree.set(at, bit)
+  if at < @tree.size() { @tree.set(at, bit) } else { @tail.set(at - @tree.size(), bit) }
 }
 
 // Inverts a bit and returns its new value.
 pub fn BitString.flip(edit self, at: Int) -> ignorable Bool {
   require 0 <= at < @size()
 
-  @tree.flip(at)
+  if at < @tree.size() { @tree.flip(at) } else { @tail.flip(at - @tree.size()) }
 }
 
 // Replaces a range with any number of other bits, and returns those that were there. If the caller
@@ -118,6 +146,8 @@ pub fn BitString.splice(
 ) -> ignorable BitString {
   require 0 <= from <= to <= @size(), @size() - (to - from) + bits.size() <= max_size
 
+  if to > @tree.size() { @flush() }
+  bits.flush()
   BitString { tree: @tree.splice(from, to, take bits.tree) }
 }
 
@@ -142,6 +172,7 @@ pub fn BitString.set_range(edit self, from: Int, to: Int, bit: Bool) {
 pub fn BitString.flip_range(edit self, from: Int, to: Int) {
   require 0 <= from <= to <= @size()
 
+  if to > @tree.size() { @flush() }
   @tree.flip_range(from, to)
 }
 
@@ -149,26 +180,39 @@ pub fn BitString.flip_range(edit self, from: Int, to: Int) {
 pub fn BitString.slice(self, from: Int, to: Int) -> BitString {
   require 0 <= from <= to <= @size()
 
-  BitString { tree: @tree.slice(from, to) }
+  end = @tree.size()
+  BitString {
+    tree: @tree.slice(min(from, end), min(to, end)),
+    tail: @tail.slice(max(from - end, 0), max(to - end, 0)),
+  }
 }
 
 // Returns the bits as `of_words` takes them. The rest of the last word is zeros.
-pub fn BitString.to_words(self) -> List<u64> { @tree.to_words() }
+pub fn BitString.to_words(self) -> List<u64> {
+  var row = List.filled(words.needed_for(@size()), u64(0))
+  @tree.copy_to(edit row)
+  words.copy_bits(edit row, @tree.size(), @tail.bits, 0, @tail.size)
+  row
+}
 
 // Goes through the bits in order, as in `for bit in bits.iter()`.
-pub fn BitString.iter(self) -> Iter { Iter { tree: @tree, leaf: none, at: 0, offset: 0 } }
+pub fn BitString.iter(self) -> Iter { Iter { bits: self, leaf: none, at: 0, offset: 0 } }
 
 // It keeps the leaf that it's in, so it only searches the tree when that runs out.
-pub type Iter { tree: read Storage, leaf: read Leaf<min_leaf_size>?, at: Size, offset: Size }
+pub type Iter { bits: read BitString, leaf: read Leaf<min_leaf_size>?, at: Size, offset: Size }
 
 pub Iter is Iterator {
   fn next(edit self) -> Bool? {
-    if @at == @tree.size() { return none }
+    if @at >= @bits.tree.size() {
+      bit = try @bits.get(@at)
+      @at += 1
+      return bit
+    }
 
     (leaf, offset) = if @leaf is some(current) and @offset < current.size {
       (current, @offset)
     } else {
-      @tree.locate(@at)
+      @bits.tree.locate(@at)
     }
 
     @leaf = leaf
@@ -180,7 +224,16 @@ pub Iter is Iterator {
 
 // Strings are equal if they have the same bits, however they came by them.
 pub BitString is Equal {
-  fn equals(self, other: BitString) -> Bool { @tree.has_same_bits(other.tree) }
+  fn equals(self, other: BitString) -> Bool {
+    if @size() != other.size() or @count_ones() != other.count_ones() { return false }
+
+    in_both_trees = min(@tree.size(), other.tree.size())
+    for at in in_both_trees..@size() {
+      if @get(at) != other.get(at) { return false }
+    }
+
+    @tree.starts_like(other.tree, in_both_trees)
+  }
 }
 
 pub BitString is Shown {

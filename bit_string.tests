@@ -82,6 +82,88 @@ test "a string that's pushed, edited and emptied matches a plain list" {
   expect_matches(bits, [])
 }
 
+// Returns noise, scattered ones, scattered zeros or long runs.
+fn any_shape(edit rng: random.Rng, size: Size) -> List<Bool> {
+  (rise, fall) = [(0.5, 0.5), (0.002, 0.9), (0.9, 0.002), (0.001, 0.001)][rng.below(4)]
+  var bit = rng.chance(0.5)
+  List.filled_by(size, _ => {
+    if rng.chance(if bit { fall } else { rise }) { bit = not bit }
+    bit
+  })
+}
+
+fn pushed(model: [Bool]) -> BitString {
+  var bits = BitString.new()
+  for bit in model { bits.push(bit) }
+  bits
+}
+
+// Makes any one edit at a position, which may be the end.
+fn edit_both(edit bits: BitString, edit model: List<Bool>, at: Size, edit rng: random.Rng) {
+  (to, bit) = (min(at + rng.below(1 << rng.below(12)), model.size), rng.chance(0.5))
+  match rng.below(9) {
+    0 if at < model.size => expect bits.remove(at) == model.remove(at)
+    1 if at < model.size => {
+      model[at] = not model[at]
+      expect bits.flip(at) == model[at]
+    }
+    2 if at < model.size => {
+      bits.set(at, bit)
+      model[at] = bit
+    }
+    3 => {
+      expect bits.slice(at, to).iter().list() == model[at..to]
+      expect bits.remove_range(at, to) == BitString.of(model[at..to])
+      model.remove_range(at, to)
+    }
+    4 => {
+      bits.set_range(at, to, bit)
+      model[at..to].fill(bit)
+    }
+    5 => {
+      bits.flip_range(at, to)
+      for edit flag in model[at..to] { flag = not flag }
+    }
+    6 => {
+      added = any_shape(edit rng, rng.below(1 << rng.below(13)))
+      removed = bits.splice(at, to, if bit { pushed(added) } else { BitString.of(added) })
+      expect removed.iter().list() == model[at..to]
+      model.replace_range(at, to, added)
+    }
+    else => {
+      bits.insert(at, bit)
+      model.insert(at, bit)
+    }
+  }
+}
+
+test "edits among the bits that were pushed last match a plain list" (seed: u32) {
+  var rng = random.new(seed), model = any_shape(edit rng, rng.below(1200)), bits = pushed(model)
+  for _ in 0..30 {
+    for bit in any_shape(edit rng, rng.below(1 << rng.below(10))) {
+      bits.push(bit)
+      model.push(bit)
+    }
+
+    edit_both(edit bits, edit model, max(model.size - rng.below(1 << rng.below(11)), 0), edit rng)
+  }
+
+  expect_matches(bits, model)
+}
+
+test "strings are equal exactly when their bits are, however many were pushed last" {
+  var rng = random.new(7), model = noise(edit rng, each(2, 495, 496, 512, 1300))
+  bits = pushed(model)
+  expect bits == BitString.of(model) and bits != BitString.of(model + [false])
+
+  // A swap keeps the size and the count of ones.
+  for at in 1..model.size by 7 {
+    model.swap(at - 1, at)
+    expect (bits == BitString.of(model)) == (model[at - 1] == model[at])
+    model.swap(at - 1, at)
+  }
+}
+
 test "the longest string can be edited at both ends" {
   var bits = BitString.filled(max_size - 1, false)
   bits.push(true)

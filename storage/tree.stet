@@ -26,6 +26,10 @@ pub fn Tree.of_words(source: [u64], size: Size) -> Tree<min_size, fanout> {
 pub inline fn Tree.size(self) -> Size { @root.size() }
 pub inline fn Tree.ones(self) -> Size { @root.ones() }
 
+pub inline fn Tree.count(self, bit: Bool) -> Size {
+  if bit { @ones() } else { @size() - @ones() }
+}
+
 pub fn Tree.heap_bytes(self) -> Int { @root.heap_bytes() }
 
 pub simd fn Tree.get(self, at: Size) -> Bool {
@@ -42,8 +46,7 @@ pub simd fn Tree.ones_before(self, at: Size) -> Size {
 
 // Returns the position of the nth bit that has the given value, if there is one.
 pub simd fn Tree.nth(self, bit: Bool, n: Int) -> Size? {
-  count = if bit { @ones() } else { @size() - @ones() }
-  if 0 <= n < count { @root.nth(bit, n) } else { none }
+  if 0 <= n < @count(bit) { @root.nth(bit, n) } else { none }
 }
 
 // Returns the leaf that has a bit, and the bit's offset in it.
@@ -52,26 +55,24 @@ pub simd fn Tree.locate(self, at: Size) -> (read Leaf<min_size>, Size) {
   (leaf, at - start)
 }
 
-pub fn Tree.to_words(self) -> List<u64> {
-  var row = List.filled(words.needed_for(@size()), u64(0)), at = 0
+// Copies every bit to the start of a row that has only zeros.
+pub fn Tree.copy_to(self, edit row: [u64]) {
+  var at = 0
   while at < @size() {
     (leaf, _) = @locate(at)
     leaf.copy_to(0, leaf.size, edit row, at)
     at += leaf.size
   }
-
-  row
 }
 
-// Where a tree's leaves begin depends on its history, so this compares their overlaps.
-pub fn Tree.has_same_bits(self, other: Tree<min_size, fanout>) -> Bool {
-  if @size() != other.size() or @ones() != other.ones() { return false }
-
+// Whether the bits before `end` are the same. Where a tree's leaves begin depends on its history,
+// so this compares their overlaps.
+pub fn Tree.starts_like(self, other: Tree<min_size, fanout>, end: Size) -> Bool {
   var at = 0
-  while at < @size() {
+  while at < end {
     (left, left_at) = @locate(at)
     (right, right_at) = other.locate(at)
-    size = min(left.size - left_at, right.size - right_at)
+    size = min(min(left.size - left_at, right.size - right_at), end - at)
     if left.slice(left_at, left_at + size) != right.slice(right_at, right_at + size) {
       return false
     }

@@ -26,6 +26,12 @@ fn packed(bits: [Bool]) -> List<u64> {
   row
 }
 
+fn Tree.to_words(self) -> List<u64> {
+  var row = List.filled(words.needed_for(@size()), u64(0))
+  @copy_to(edit row)
+  row
+}
+
 // Asks every question that has an answer, and those just outside.
 fn expect_matches(tree: Tiny, model: [Bool]) {
   expect_shape(tree)
@@ -244,12 +250,12 @@ fn random_step(edit rng: random.Rng) -> Step {
 test "trees are the same exactly when their bits are" (stretches: Stretches, a: u16, b: u16) {
   var model = stretches.flat_map(stretch => stretch.bits()), pushed = tree_of([])
   for at, bit in model { pushed.insert(at, bit) }
-  expect pushed.has_same_bits(tree_of(model))
-  expect not pushed.has_same_bits(tree_of(model + [false]))
+  expect pushed.starts_like(tree_of(model), model.size)
+  expect pushed.starts_like(tree_of(model + [true]), model.size)
 
   // A swap keeps the size and the count of ones.
   if position(model, a) is some(i) and position(model, b) is some(j) {
     model.swap(i, j)
-    expect pushed.has_same_bits(tree_of(model)) == (model[i] == model[j])
+    expect pushed.starts_like(tree_of(model), model.size) == (model[i] == model[j])
   }
 }

@@ -1,0 +1,112 @@
+// Operations on a block of 512 bits, which is one or two vectors. Bit i is bit i % 64 of word
+// i / 64. The loops visit every word and have no branches, and they're inlined, so that a `simd`
+// caller gets a few vector instructions for each.
+
+import ./word
+
+pub const capacity = 512
+
+pub type Block = [u64; 8]
+pub type Offset = Int where 0 <= it < capacity
+pub type Count = Int where 0 <= it <= capacity
+
+pub const zeros: Block = [0; 8]
+
+inline fn of(word_at: fn(Int) -> u64) -> Block {
+  var block = [u64(0); 8]
+  for k in 0..8 { block[k] = word_at(k) }
+  block
+}
+
+// Returns a block that begins with some ones, and has zeros after them.
+pub inline fn leading_ones(count: Count) -> Block {
+  of(k => {
+    in_word = max(count - 64 * k, 0)
+    if in_word < 64 { word.before(u64.max_value(), in_word) } else { u64.max_value() }
+  })
+}
+
+pub inline fn get(block: Block, at: Offset) -> Bool { word.get(block[at / 64], at % 64) }
+
+// Keeps the bits before a position, and clears the rest.
+pub inline fn before(block: Block, at: Count) -> Block {
+  mask = leading_ones(at)
+  of(k => block[k] & mask[k])
+}
+
+pub inline fn count_ones(block: Block) -> Count {
+  counts = of(k => u64(block[k].count_ones()))
+  var ones: u64 = 0
+  for k in 0..8 { ones +%= counts[k] }  // An overflow test would keep this from being vector code.
+  Int(ones)
+}
+
+pub inline fn ones_before(block: Block, at: Count) -> Count { count_ones(before(block, at)) }
+
+// Returns the position of the nth bit that has the given value. There has to be one.
+pub inline fn nth(block: Block, bit: Bool, n: Offset) -> Offset {
+  inversion = word.filled(not bit)
+  counts = of(k => u64((block[k] ^ inversion).count_ones()))
+  totals = plus_earlier(plus_earlier(plus_earlier(counts, 1), 2), 4)
+  var index = 0
+  for k in 0..8 { index += Int(totals[k] <= u64(n)) }
+
+  skipped = of(k => totals[k] -% counts[k])
+  64 * index + word.nth_one(block[index] ^ inversion, n - Int(skipped[index]))
+}
+
+// Adds to each count the one that's some words before it. No sum is more than 512.
+inline fn plus_earlier(counts: Block, distance: Int) -> Block {
+  earlier = words_up(counts, distance)
+  of(k => counts[k] +% earlier[k])
+}
+
+pub inline fn with_bit(block: Block, at: Offset, bit: Bool) -> Block {
+  place = only(at, true)
+  of(k => (block[k] & ~place[k]) | (word.filled(bit) & place[k]))
+}
+
+// Inserts a bit. The highest one falls off.
+pub inline fn with_inserted(block: Block, at: Offset, bit: Bool) -> Block {
+  (low, added) = (before(block, at), only(at, bit))
+  high = of(k => block[k] ^ low[k])
+  carries = words_up(high, 1)
+  of(k => low[k] | added[k] | (high[k] <<% 1) | (carries[k] >> 63))
+}
+
+// Removes a bit. The highest one becomes zero.
+pub inline fn without(block: Block, at: Offset) -> Block {
+  carries = words_down(block, 1)
+  spliced(block, at, of(k => (block[k] >> 1) | (carries[k] <<% 63)))
+}
+
+// Returns the bits of a range, moved to the start.
+pub inline fn slice(block: Block, from: Offset, to: Count) -> Block {
+  shifted_down(before(block, to), from)
+}
+
+inline fn shifted_down(block: Block, count: Offset) -> Block {
+  low = words_down(block, count / 64)
+  (high, shift) = (words_down(low, 1), count % 64)
+  of(k => (low[k] >> shift) | ((high[k] <<% 1) <<% (63 - shift)))
+}
+
+// Takes the bits before a position from one block, and the rest from another.
+inline fn spliced(low: Block, at: Count, high: Block) -> Block {
+  mask = leading_ones(at)
+  of(k => (low[k] & mask[k]) | (high[k] & ~mask[k]))
+}
+
+// Returns a block that has a bit at one position, and zeros at the others.
+inline fn only(at: Offset, bit: Bool) -> Block {
+  (index, shifted) = (at / 64, u64(Int(bit)) << (at % 64))
+  of(k => if k == index { shifted } else { 0 })
+}
+
+inline fn words_up(block: Block, count: Int) -> Block {
+  of(k => if k >= count { block[k - count] } else { 0 })
+}
+
+inline fn words_down(block: Block, count: Int) -> Block {
+  of(k => if k + count < 8 { block[k + count] } else { 0 })
+}

@@ -1,0 +1,36 @@
+fn unpacked(block: Block) -> List<Bool> {
+  List.filled_by(capacity, at => ((block[at / 64] >> (at % 64)) & 1) == 1)
+}
+
+// Generated words lean toward small numbers, so they're scrambled unless they're all ones.
+fn scrambled(block: Block) -> Block {
+  of(k => if block[k] == u64.max_value() { block[k] } else { block[k] *% 0x9e37_79b9_7f4a_7c15 })
+}
+
+test "every bit of a block is counted and found" (seed: Block) {
+  block = scrambled(seed)
+  var ones = 0
+  for at, bit in unpacked(block) {
+    expect get(block, at) == bit and ones_before(block, at) == ones
+    expect nth(block, bit, if bit { ones } else { at - ones }) == at
+    ones += Int(bit)
+  }
+
+  expect ones_before(block, capacity) == ones
+}
+
+test "inserting, removing and setting match a list" (seed: Block, at: Offset, bit: Bool) {
+  block = scrambled(seed)
+  bits = unpacked(block)
+  expect unpacked(with_inserted(block, at, bit)) == bits[..at] + [bit] + bits[at..capacity - 1]
+  expect unpacked(without(block, at)) == bits[..at] + bits[at + 1..] + [false]
+  expect unpacked(with_bit(block, at, bit)) == bits[..at] + [bit] + bits[at + 1..]
+}
+
+test "a range is moved at any alignment" (seed: Block, a: Offset, b: Count) {
+  (block, from, to) = (scrambled(seed), min(a, b), max(a, b))
+  bits = unpacked(block)
+  expect unpacked(slice(block, from, to)) == padded(bits[from..to])
+}
+
+fn padded(bits: [Bool]) -> List<Bool> { bits + List.filled(capacity - bits.size, false) }

@@ -1,0 +1,59 @@
+// A string that's short enough for one block, and so needs no memory on the heap.
+
+import ./block { Block, Count, Offset }
+
+// The block's bits from `size` on are zeros.
+pub type Chunk { pub readonly bits: Block, pub readonly size: Count, pub readonly ones: Size }
+
+pub inline fn Chunk.new() -> Chunk { Chunk { bits: block.zeros, size: 0, ones: 0 } }
+
+pub inline fn Chunk.of(bits: Block, size: Count) -> Chunk {
+  Chunk { bits, size, ones: block.count_ones(bits) }
+}
+
+pub simd fn Chunk.slice(self, from: Offset, to: Count) -> Chunk {
+  Chunk.of(block.slice(@bits, from, to), to - from)
+}
+
+pub inline fn Chunk.get(self, at: Offset) -> Bool { block.get(@bits, at) }
+
+pub simd fn Chunk.ones_before(self, at: Count) -> Size { block.ones_before(@bits, at) }
+
+// Returns the position of the nth bit that has the given value, if there is one.
+pub simd fn Chunk.nth(self, bit: Bool, n: Int) -> Size? {
+  count = if bit { @ones } else { @size - @ones }
+  if 0 <= n < count { block.nth(@bits, bit, n) } else { none }
+}
+
+pub inline fn Chunk.push(edit self, bit: Bool) {
+  @bits[@size / 64] |= u64(Int(bit)) << (@size % 64)
+  @size += 1
+  @ones += Int(bit)
+}
+
+pub simd fn Chunk.insert(edit self, at: Offset, bit: Bool) {
+  @bits = block.with_inserted(@bits, at, bit)
+  @size += 1
+  @ones += Int(bit)
+}
+
+// Returns the bit that was removed.
+pub simd fn Chunk.remove(edit self, at: Offset) -> Bool {
+  bit = @get(at)
+  @bits = block.without(@bits, at)
+  @size -= 1
+  @ones -= Int(bit)
+  bit
+}
+
+pub simd fn Chunk.set(edit self, at: Offset, bit: Bool) {
+  @ones += Int(bit) - Int(@get(at))
+  @bits = block.with_bit(@bits, at, bit)
+}
+
+// Returns the bit's new value.
+pub fn Chunk.flip(edit self, at: Offset) -> Bool {
+  bit = not @get(at)
+  @set(at, bit)
+  bit
+}
