@@ -164,6 +164,25 @@ test "strings are equal exactly when their bits are, however many were pushed la
   }
 }
 
+test "a string's counts stay right as it grows past 2^32 bits and shrinks again" {
+  first_size = (1 << 32) - 3
+  var bits = BitString.filled(first_size, true)
+  for n in 0..100 { bits.flip(first_size - 1 - n * 100_000) }
+  step = each(1, 1000)
+  for change in [1, 1, 1, 1, 1, -1, -1, -1, -1, -1] {
+    match (change, step) {
+      (1, 1) => bits.insert(5, true)
+      (1, _) => bits.insert_all(5, BitString.filled(step, true))
+      (_, 1) => _ = bits.remove(5)
+      else => _ = bits.remove_range(5, 5 + step)
+    }
+
+    last = bits.size() - 1
+    expect bits.nth_zero(99) == last and bits.nth_one(last - 100) == last - 1
+    expect bits.ones_before(last) == last - 99 and bits.ones_before(7) == 7
+  }
+}
+
 test "the longest string can be edited at both ends" {
   var bits = BitString.filled(max_size - 1, false)
   bits.push(true)

@@ -5,7 +5,7 @@
 // passes a problem up to the first branch that has a neighbor to solve it with, so a finished tree
 // has no only children.
 
-import ./counts { Counts }
+import ./counts { ChildCounts, Found, is_narrow }
 import ./leaf { Leaf }
 
 pub type Node<min_size, fanout> = leaf(Leaf<min_size>) | branch(Branch<min_size, fanout>)
@@ -13,16 +13,21 @@ pub type Node<min_size, fanout> = leaf(Leaf<min_size>) | branch(Branch<min_size,
 pub type Branch<min_size, fanout> {
   size: Size,
   ones: Size,
-  counts: Box<Counts<fanout>>,
+  counts: ChildCounts<fanout>,
   pub readonly children: List<Node<min_size, fanout>>,
 }
 
 fn Branch.of(take children: List<Node<min_size, fanout>>) -> Branch<min_size, fanout> {
   children.shrink_to_fit()
+  size = children.sum(child => Int(child.size()))
   Branch {
-    size: children.sum(child => Int(child.size())),
+    size,
     ones: children.sum(child => Int(child.ones())),
-    counts: Box.of(Counts<fanout>.of(children.size, i => (children[i].size(), children[i].ones()))),
+    counts: ChildCounts<fanout>.of(
+      size,
+      children.size,
+      i => (children[i].size(), children[i].ones()),
+    ),
     children,
   }
 }
@@ -50,10 +55,10 @@ pub inline fn Node.leaf_at(self, at: Size) -> (read Leaf<min_size>, Size, Size) 
     match node {
       :leaf(leaf) => return (leaf, start, ones)
       :branch(branch) => {
-        index = branch.counts.child_at(at - start)
-        start += branch.counts.bits[index]
-        ones += branch.counts.ones[index]
-        node = branch.children[index]
+        found = branch.counts.find(at - start)
+        start += found.start
+        ones += found.ones
+        node = branch.children[found.index]
       }
     }
   }
@@ -66,10 +71,10 @@ pub inline fn Node.nth(self, bit: Bool, n: Size) -> Size {
     match node {
       :leaf(leaf) => return start + leaf.nth(bit, left)
       :branch(branch) => {
-        index = branch.counts.child_with_nth(bit, left)
-        start += branch.counts.bits[index]
-        left -= branch.counts.before(index, bit)
-        node = branch.children[index]
+        found = branch.counts.find_nth(bit, left)
+        start += found.start
+        left -= found.before(bit)
+        node = branch.children[found.index]
       }
     }
   }
@@ -89,12 +94,13 @@ pub simd fn Node.edit_leaf(
       if split_off.is_empty() { [] } else { Node.of_leaves(split_off) }
     }
     :branch(branch) => {
-      index = branch.counts.child_at(anchor)
+      Found { index, start, .. } = branch.counts.find(anchor)
       edit child = branch.children[index]
       (size, ones) = (child.size(), child.ones())
-      split_off = child.edit_leaf(anchor - branch.counts.bits[index], change)
+      split_off = child.edit_leaf(anchor - start, change)
       (added_bits, added_ones) = (child.size() - size, child.ones() - ones)
-      if split_off.is_empty() and branch.is_tidy_at(index) {
+      keeps_width = is_narrow(branch.size) == is_narrow(branch.size + added_bits)
+      if split_off.is_empty() and keeps_width and branch.is_tidy_at(index) {
         branch.add(index, added_bits, added_ones)
         return []
       }
@@ -133,11 +139,9 @@ pub fn Node.flip_all(edit self) {
   match edit self {
     :leaf(leaf) => leaf.flip_all()
     :branch(branch) => {
-      branch.ones = branch.size - branch.ones
-      branch.counts.flip_all()
-
       // allow(may-not-terminate): each call goes one level down the tree.
       for edit child in branch.children { child.flip_all() }
+      branch = Branch.of(branch.children.take())
     }
   }
 }
@@ -150,9 +154,9 @@ pub fn Node.split_off(edit self, at: Size) -> Node<min_size, fanout> {
   match edit self {
     :leaf(leaf) => :leaf(leaf.split_off(at))
     :branch(branch) => {
-      index = branch.counts.child_at(at)
+      Found { index, start, .. } = branch.counts.find(at)
       var left = branch.children.take(), right = left.split_off(index + 1)
-      right.insert(0, left[index].split_off(at - branch.counts.bits[index]))
+      right.insert(0, left[index].split_off(at - start))
       branch = Branch.of(tidied(left))
       :branch(Branch.of(tidied(right)))
     }
@@ -168,11 +172,11 @@ pub fn Node.slice(self, from: Size, to: Size) -> Node<min_size, fanout> {
   match self {
     :leaf(leaf) => :leaf(leaf.slice(from, to))
     :branch(branch) => {
-      var pieces = List<Node<min_size, fanout>>()
-      for index in branch.counts.child_at(from)..=branch.counts.child_at(to - 1) {
-        child = branch.children[index]
-        start = branch.counts.bits[index]
+      first = branch.counts.find(from)
+      var pieces = List<Node<min_size, fanout>>(), start = first.start
+      for child in branch.children[first.index..branch.counts.find(to - 1).index + 1] {
         pieces.push(child.slice(max(from - start, 0), min(to - start, child.size())))
+        start += child.size()
       }
 
       :branch(Branch.of(tidied(pieces)))
@@ -181,12 +185,13 @@ pub fn Node.slice(self, from: Size, to: Size) -> Node<min_size, fanout> {
 }
 
 // A node takes this much room in its parent's list.
-const node_bytes = 56
+const node_bytes = 64
 
 pub fn Node.heap_bytes(self) -> Int {
   match self {
     :leaf(leaf) => 8 * leaf.row.size
-    :branch(branch) => 16 * fanout + branch.children.sum(child => node_bytes + child.heap_bytes())
+    :branch(branch) =>
+      branch.counts.heap_bytes() + branch.children.sum(child => node_bytes + child.heap_bytes())
   }
 }
 
