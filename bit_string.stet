@@ -6,23 +6,22 @@
 
 pub module
 
-import ./storage/block
 import ./storage/chunk { Chunk }
-import ./storage/leaf { Leaf }
+import ./storage/leaf
 import ./storage/tree { Tree }
 import ./storage/words
 
 // A string can have as many bits as a Size can count.
 pub const max_size = 1 << 56
 
-// A packed leaf holds 2,048 to 6,144 bits, and a branch has 11 to 32 children. With smaller leaves,
-// the tree above them could take enough room to break the limit on `heap_bytes`.
-const min_leaf_size = 2048
+// A packed leaf holds 8,192 to 32,256 bits, and a branch has 11 to 32 children. With smaller
+// leaves, the counts could take enough room to break the limit on `heap_bytes`.
+const min_leaf_size = 8192
 
 type Storage = Tree<min_leaf_size, 32>
 
 // The last bits wait in `tail` until there are this many, so most pushes don't visit the tree.
-const tail_limit = block.capacity
+const tail_limit = leaf.piece_size(min_leaf_size)
 
 pub type BitString { tree: Storage, tail: Chunk = Chunk.new() }
 
@@ -189,36 +188,40 @@ pub fn BitString.slice(self, from: Int, to: Int) -> BitString {
 
 // Returns the bits as `of_words` takes them. The rest of the last word is zeros.
 pub fn BitString.to_words(self) -> List<u64> {
-  var row = List.filled(words.needed_for(@size()), u64(0))
+  var row = words.padded_row(@size())
   @tree.copy_to(edit row)
-  words.copy_bits(edit row, @tree.size(), @tail.bits, 0, @tail.size)
+  words.write_block(edit row, @tree.size(), @tail.bits)
+  row.truncate(words.needed_for(@size()))
   row
 }
 
 // Goes through the bits in order, as in `for bit in bits.iter()`.
-pub fn BitString.iter(self) -> Iter { Iter { bits: self, leaf: none, at: 0, offset: 0 } }
+pub fn BitString.iter(self) -> Iter { Iter { bits: self, chunk: Chunk.new(), end: 0, offset: 0 } }
 
-// It keeps the leaf that it's in, so it only searches the tree when that runs out.
-pub type Iter { bits: read BitString, leaf: read Leaf<min_leaf_size>?, at: Size, offset: Size }
+// It keeps a few hundred bits, which stop at `end`, and only searches the tree when they run out.
+pub type Iter { bits: read BitString, chunk: Chunk, end: Size, offset: Size }
 
 pub Iter is Iterator {
   fn next(edit self) -> Bool? {
-    if @at >= @bits.tree.size() {
-      bit = try @bits.get(@at)
-      @at += 1
-      return bit
+    if @offset >= @chunk.size {
+      if @end == @bits.size() { return none }
+
+      @chunk = @bits.chunk_at(@end)
+      @end += @chunk.size
+      @offset = 0
     }
 
-    (leaf, offset) = if @leaf is some(current) and @offset < current.size {
-      (current, @offset)
-    } else {
-      @bits.tree.locate(@at)
-    }
+    @offset += 1
+    @chunk.get(@offset - 1)
+  }
+}
 
-    @leaf = leaf
-    @offset = offset + 1
-    @at += 1
-    leaf.get(offset)
+// Returns one or more of the bits that start at a position.
+fn BitString.chunk_at(self, at: Size) -> Chunk {
+  if at < @tree.size() {
+    @tree.chunk_at(at, max_size)
+  } else {
+    @tail.slice(at - @tree.size(), @tail.size)
   }
 }
 

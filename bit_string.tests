@@ -37,8 +37,8 @@ test "an empty string has nothing to find" {
 
 test "a new string matches its bits" {
   var rng = random.new(1)
-  model = noise(edit rng, each(1, 64, 4096, 4097, 7000))
-    + List.filled(each(0, 9000), true)
+  model = noise(edit rng, each(1, 64, 4096, 4097, 7000, 24_576, 24_577))
+    + List.filled(each(0, 9000, 60_000), true)
     + noise(edit rng, each(0, 100))
 
   expect_matches(BitString.of(model), model)
@@ -58,9 +58,9 @@ test "a run of a trillion bits is counted and searched" {
 test "a string that's pushed, edited and emptied matches a plain list" {
   chance_of_one = each(0.0005, 0.5, 0.9995)
   var rng = random.new(2), bits = BitString.new(), model = List<Bool>()
-  while model.size < 20_000 {
+  while model.size < 40_000 {
     bit = rng.chance(chance_of_one)
-    at = if model.size < 7000 { model.size } else { rng.below(model.size) }
+    at = if model.size < 27_000 { model.size } else { rng.below(model.size) }
     if at == model.size { bits.push(bit) } else { bits.insert(at, bit) }
     model.insert(at, bit)
   }
@@ -193,7 +193,7 @@ test "the longest string can be edited at both ends" {
 
 test "splices of any size and alignment match a plain list" {
   var rng = random.new(each(0..4))
-  var model = noise(edit rng, 15_000), bits = BitString.of(model)
+  var model = noise(edit rng, each(15_000, 70_000)), bits = BitString.of(model)
   for _ in 0..60 {
     from = rng.between(0, model.size)
     to = min(from + rng.below(1 << rng.below(15)), model.size)

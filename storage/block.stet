@@ -12,7 +12,7 @@ pub type Count = Int where 0 <= it <= capacity
 
 pub const zeros: Block = [0; 8]
 
-inline fn of(word_at: fn(Int) -> u64) -> Block {
+pub inline fn of(word_at: fn(Int) -> u64) -> Block {
   var block = [u64(0); 8]
   for k in 0..8 { block[k] = word_at(k) }
   block
@@ -83,6 +83,23 @@ pub inline fn without(block: Block, at: Offset) -> Block {
 // Returns the bits of a range, moved to the start.
 pub inline fn slice(block: Block, from: Offset, to: Count) -> Block {
   shifted_down(before(block, to), from)
+}
+
+// Puts more bits after the first `size`. The block has to have only zeros there.
+pub inline fn appended(block: Block, size: Offset, more: Block) -> Block {
+  shifted = shifted_up(words_up(more, size / 64), size % 64)
+  of(k => block[k] | shifted[k])
+}
+
+// Inverts the first `size` bits.
+pub inline fn flipped(block: Block, size: Count) -> Block {
+  mask = leading_ones(size)
+  of(k => block[k] ^ mask[k])
+}
+
+pub inline fn shifted_up(block: Block, count: word.Offset) -> Block {
+  carries = words_up(block, 1)
+  of(k => (block[k] <<% count) | ((carries[k] >> 1) >> (63 - count)))
 }
 
 inline fn shifted_down(block: Block, count: Offset) -> Block {

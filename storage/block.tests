@@ -31,6 +31,8 @@ test "a range is moved at any alignment" (seed: Block, a: Offset, b: Count) {
   (block, from, to) = (scrambled(seed), min(a, b), max(a, b))
   bits = unpacked(block)
   expect unpacked(slice(block, from, to)) == padded(bits[from..to])
+  expect unpacked(appended(before(block, a), a, block)) == bits[..a] + bits[..capacity - a]
+  expect unpacked(flipped(block, b)) == bits[..b].map(bit => not bit) + bits[b..]
 }
 
 fn padded(bits: [Bool]) -> List<Bool> { bits + List.filled(capacity - bits.size, false) }

@@ -11,6 +11,15 @@ pub inline fn Chunk.of(bits: Block, size: Count) -> Chunk {
   Chunk { bits, size, ones: block.count_ones(bits) }
 }
 
+pub inline fn Chunk.filled(size: Count, bit: Bool) -> Chunk {
+  Chunk.leading_ones(size, if bit { size } else { 0 })
+}
+
+// Returns a chunk that begins with some ones, and has zeros after them.
+pub inline fn Chunk.leading_ones(size: Count, ones: Count) -> Chunk {
+  Chunk { bits: block.leading_ones(ones), size, ones }
+}
+
 pub simd fn Chunk.slice(self, from: Offset, to: Count) -> Chunk {
   Chunk.of(block.slice(@bits, from, to), to - from)
 }

@@ -3,14 +3,20 @@
 
 import ./total { Total }
 
+const max_slots = 64
+
 // Slot i counts what's in the items before item i, so the unused slots count everything.
 pub type Counts<T: Total + Ordered + Plain, slots> { bits: [T; slots], ones: [T; slots] }
+
+pub inline fn Counts.new() -> Counts<T, slots> {
+  Counts { bits: [T.wrapped(0); slots], ones: [T.wrapped(0); slots] }
+}
 
 // Totals some items, given each one's bits and ones.
 pub inline fn Counts.of(items: Size, measure: fn(Int) -> (Size, Size)) -> Counts<T, slots> {
   require items <= slots
 
-  var counts = Counts<T, slots> { bits: [T.wrapped(0); slots], ones: [T.wrapped(0); slots] }
+  var counts = Counts<T, slots>.new()
   for slot in 1..slots {
     (bits, ones) = if slot <= items { measure(slot - 1) } else { (0, 0) }
     counts.bits[slot] = counts.bits[slot - 1].plus(T.wrapped(bits))
@@ -23,6 +29,14 @@ pub inline fn Counts.of(items: Size, measure: fn(Int) -> (Size, Size)) -> Counts
 pub inline fn Counts.bits_before(self, item: Size) -> Int { @bits[item].count() }
 pub inline fn Counts.ones_before(self, item: Size) -> Int { @ones[item].count() }
 
+pub inline fn Counts.bits_in(self, item: Size) -> Int {
+  @bits_before(item + 1) - @bits_before(item)
+}
+
+pub inline fn Counts.ones_in(self, item: Size) -> Int {
+  @ones_before(item + 1) - @ones_before(item)
+}
+
 // Records that an item has gained some bits and ones, or lost them if the numbers are negative.
 pub inline fn Counts.add(edit self, item: Size, bits: Int, ones: Int) {
   (changed, zero) = (T.wrapped(item), T.wrapped(0))
@@ -34,6 +48,86 @@ pub inline fn Counts.add(edit self, item: Size, bits: Int, ones: Int) {
   for slot in 0..slots {
     @ones[slot] = @ones[slot].plus(if T.wrapped(slot) > changed { added_ones } else { zero })
   }
+}
+
+// Splits an item in two, given the bits and ones in the first part. There has to be an unused slot.
+pub inline fn Counts.split(edit self, item: Size, bits: Size, ones: Size) {
+  insert_total(edit @bits, item + 1, T.wrapped(@bits_before(item) + bits))
+  insert_total(edit @ones, item + 1, T.wrapped(@ones_before(item) + ones))
+}
+
+inline fn insert_total<T: Total + Ordered + Plain, slots>(
+  edit totals: [T; slots],
+  at: Size,
+  total: T,
+) {
+  var moved = [total; slots]
+  for slot in 0..slots { moved[slot] = totals[max(slot - 1, 0)] }
+  for slot in 0..slots {
+    moved[slot] = if T.wrapped(slot) > T.wrapped(at) { moved[slot] } else { total }
+  }
+
+  replace_from(edit totals, at, moved)
+}
+
+// Makes an item part of the one before it.
+pub inline fn Counts.merge(edit self, item: Size) {
+  remove_total(edit @bits, item)
+  remove_total(edit @ones, item)
+}
+
+inline fn remove_total<T: Total + Ordered + Plain, slots>(edit totals: [T; slots], at: Size) {
+  var moved = [T.wrapped(0); slots]
+  for slot in 0..slots { moved[slot] = totals[min(slot + 1, slots - 1)] }
+  replace_from(edit totals, at, moved)
+}
+
+inline fn replace_from<T: Total + Ordered + Plain, slots>(
+  edit totals: [T; slots],
+  at: Size,
+  others: [T; slots],
+) {
+  first = T.wrapped(at)
+  for slot in 0..slots {
+    totals[slot] = if T.wrapped(slot) >= first { others[slot] } else { totals[slot] }
+  }
+}
+
+// Records that every bit has been inverted.
+pub inline fn Counts.flip_all(edit self) {
+  for slot in 0..slots { @ones[slot] = @bits[slot].minus(@ones[slot]) }
+}
+
+// Follows this row's `items` with those of another, from `first` on. They're cut off where the
+// other's totals reach `bits` and `ones`.
+pub inline fn Counts.append(
+  edit self,
+  items: Size,
+  other: Counts<T, slots>,
+  first: Size,
+  bits: Size,
+  ones: Size,
+) {
+  append_totals(edit @bits, items, other.bits, first, T.wrapped(bits))
+  append_totals(edit @ones, items, other.ones, first, T.wrapped(ones))
+}
+
+inline fn append_totals<T: Total + Ordered + Plain, slots>(
+  edit totals: [T; slots],
+  items: Size,
+  other: [T; slots],
+  first: Size,
+  limit: T,
+) {
+  require items < slots, first < slots
+
+  // With a margin on each side, the other's totals can be read from any slot as whole vectors.
+  var padded = [limit; 3 * max_slots]
+  for slot in 0..slots { padded[max_slots + slot] = min(other[slot], limit) }
+  (source, base) = (padded[max_slots + first - items..][..slots], totals[items].minus(other[first]))
+  var moved = [base; slots]
+  for slot in 0..slots { moved[slot] = source[slot].plus(base) }
+  replace_from(edit totals, items + 1, moved)
 }
 
 // An item that a search found, with the totals of those before it.
@@ -71,7 +165,7 @@ inline fn Counts.last_slot(self, passes: fn(Int) -> Bool) -> Found {
 // A branch's totals take 32 bits each unless it's too large for that.
 pub type ChildCounts<slots> = narrow(Box<Counts<u32, slots>>) | wide(Box<Counts<Int, slots>>)
 
-pub inline fn is_narrow(size: Size) -> Bool { size <= u32.max_value() }
+inline fn is_narrow(size: Size) -> Bool { size <= u32.max_value() }
 
 // `size` is the number of bits in all the children.
 pub inline fn ChildCounts.of(
@@ -84,6 +178,10 @@ pub inline fn ChildCounts.of(
   } else {
     :wide(Box.of(Counts<Int, slots>.of(children, measure)))
   }
+}
+
+pub inline fn ChildCounts.can_count(self, size: Size) -> Bool {
+  is_narrow(size) or self is :wide(_)
 }
 
 pub inline fn ChildCounts.add(edit self, child: Size, bits: Int, ones: Int) {

@@ -1,4 +1,4 @@
-// It's underfilled below 50 bits, and packs at most 150.
+// It's underfilled below 50 bits, and packs at most four blocks, which start with 49.
 type Small = Leaf<50>
 
 type Pattern = zeros | ones | noise
@@ -21,6 +21,14 @@ test "uniform words shrink to a length" {
   expect Small.of_words([0b0111_1000], 0, 8).slice(3, 7) == Small.run(4, true)
 }
 
+test "bits that seldom change need no blocks, and stay that way when a few packed ones join them" {
+  sparse = Small.of_words([0xff00, 1 << 20], 0, 128)
+  expect sparse.blocks.is_empty() and sparse.nth(true, 8) == 84 and sparse.nth(false, 8) == 16
+
+  few = make(:noise, 100).slice(0, 3)
+  expect few.is_packed() and not concat([sparse.whole(), few.whole()]).is_packed()
+}
+
 test "every bit of a leaf is counted and found" {
   leaf = make(each(Pattern.all), each(0, 1, 63, 64, 65, 128, 150))
   var ones = 0
@@ -30,19 +38,20 @@ test "every bit of a leaf is counted and found" {
     ones += Int(bit)
   }
 
-  expect leaf.ones == ones and leaf.ones_before(leaf.size) == ones
+  expect leaf.ones == ones and leaf.ones_up_to(leaf.size) == ones
 }
 
 test "an underfilled leaf merges if there's room, and otherwise borrows" {
   short = make(each(Pattern.all), each(0, 1, 49))
-  other = make(each(Pattern.all), each(50, 101, 102, 150))
+  other = make(each(Pattern.all), each(50, 101, 102, 147, 148, 150))
   (left, right) = if each(true, false) { (short, other) } else { (other, short) }
 
   combined = left.combine(right)
   bits = bits_of([left, right])
   expect bits_of(combined) == bits
-  expect combined.size == if bits.size <= 150 or bits.all(bit => bit == bits[0]) { 1 } else { 2 }
-  expect combined.all(leaf => leaf.size >= 50 and (leaf.is_run() or leaf.size <= 150))
+  expect combined.all(leaf => leaf.size >= 50 and leaf.blocks.size <= 4)
+  has_room = short.size == 0 or other.size <= 3 * 49 or (left.is_run() and right.is_run())
+  expect combined.size == if has_room { 1 } else { 2 }
 }
 
 test "a leaf borrows from a long run without unpacking it" {

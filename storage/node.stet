@@ -5,8 +5,9 @@
 // passes a problem up to the first branch that has a neighbor to solve it with, so a finished tree
 // has no only children.
 
-import ./counts { ChildCounts, Found, is_narrow }
-import ./leaf { Leaf }
+import hint
+import ./counts { ChildCounts, Found }
+import ./leaf { Change, Leaf }
 
 pub type Node<min_size, fanout> = leaf(Leaf<min_size>) | branch(Branch<min_size, fanout>)
 
@@ -80,6 +81,53 @@ pub inline fn Node.nth(self, bit: Bool, n: Size) -> Size {
   }
 }
 
+// Makes one of a leaf's edits in place. `change` gets the leaf that has a bit, and its offset
+// there. The first two levels are unrolled, which saves most strings any call.
+pub inline fn Node.edit_in_place(
+  edit self,
+  at: Size,
+  change: fn(edit Leaf<min_size>, Size) -> Change?,
+) -> Change? {
+  :branch(root) = edit self else return @edit_below(at, change)
+  root.edit_child(at, (edit child, offset) => match edit child {
+    :leaf(leaf) => change(edit leaf, offset)
+    :branch(branch) => branch.edit_in_place(offset, change)
+  })
+}
+
+simd fn Node.edit_below(
+  edit self,
+  at: Size,
+  change: fn(edit Leaf<min_size>, Size) -> Change?,
+) -> Change? {
+  match edit self {
+    :leaf(leaf) => change(edit leaf, at)
+    :branch(branch) => branch.edit_in_place(at, change)
+  }
+}
+
+inline fn Branch.edit_in_place(
+  edit self,
+  at: Size,
+  change: fn(edit Leaf<min_size>, Size) -> Change?,
+) -> Change? {
+  @edit_child(at, (edit child, offset) => {
+    if edit child is :leaf(leaf) { return change(edit leaf, offset) }
+    child.edit_below(offset, change)
+  })
+}
+
+inline fn Branch.edit_child(
+  edit self,
+  at: Size,
+  change: fn(edit Node<min_size, fanout>, Size) -> Change?,
+) -> Change? {
+  Found { index, start, .. } = @counts.find(at)
+  made = try change(edit @children[index], at - start)
+  @add(index, made.bits, made.ones)
+  made
+}
+
 // Edits the leaf that has the bit at `anchor`. `change` gets that leaf and the anchor's offset in
 // it, and returns any leaves that it split off. This returns the nodes that were split off this
 // one.
@@ -99,8 +147,7 @@ pub simd fn Node.edit_leaf(
       (size, ones) = (child.size(), child.ones())
       split_off = child.edit_leaf(anchor - start, change)
       (added_bits, added_ones) = (child.size() - size, child.ones() - ones)
-      keeps_width = is_narrow(branch.size) == is_narrow(branch.size + added_bits)
-      if split_off.is_empty() and keeps_width and branch.is_tidy_at(index) {
+      if split_off.is_empty() and branch.is_tidy_at(index) {
         branch.add(index, added_bits, added_ones)
         return []
       }
@@ -117,7 +164,12 @@ pub simd fn Node.edit_leaf(
 inline fn Branch.add(edit self, child: Size, bits: Int, ones: Int) {
   @size += bits
   @ones += ones
-  @counts.add(child, bits, ones)
+  if bits <= 0 or @counts.can_count(@size) { @counts.add(child, bits, ones) } else { @recount() }
+}
+
+fn Branch.recount(edit self) {
+  hint.no_inline()
+  self = Branch.of(@children.take())
 }
 
 // Only a run has to be compared with its neighbors, which saves loading them for most edits.
@@ -135,14 +187,18 @@ pub inline fn Node.has_only_child(self) -> Bool {
   self is :branch(branch) and branch.children.size == 1
 }
 
-pub fn Node.flip_all(edit self) {
-  match edit self {
-    :leaf(leaf) => leaf.flip_all()
-    :branch(branch) => {
-      // allow(may-not-terminate): each call goes one level down the tree.
-      for edit child in branch.children { child.flip_all() }
-      branch = Branch.of(branch.children.take())
+// Inverts every bit, and adds the leaves to a list.
+pub fn Node.flip_into(take self, edit leaves: List<Node<min_size, fanout>>) {
+  match take self {
+    :leaf(original) => {
+      var leaf = original
+      rest = leaf.flip_all()
+      leaves.push(:leaf(leaf))
+      if take rest is some(next) { leaves.push(:leaf(next)) }
     }
+
+    // allow(may-not-terminate): each call goes one level down the tree.
+    :branch(branch) => for child in take branch.children { child.flip_into(edit leaves) }
   }
 }
 
@@ -189,7 +245,7 @@ const node_bytes = 64
 
 pub fn Node.heap_bytes(self) -> Int {
   match self {
-    :leaf(leaf) => 8 * leaf.row.size
+    :leaf(leaf) => leaf.heap_bytes()
     :branch(branch) =>
       branch.counts.heap_bytes() + branch.children.sum(child => node_bytes + child.heap_bytes())
   }

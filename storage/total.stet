@@ -23,3 +23,10 @@ pub Int is Total {
   fn plus(self, other: Int) -> Int { self +% other }
   fn minus(self, other: Int) -> Int { self -% other }
 }
+
+pub u16 is Total {
+  fn wrapped(n: Int) -> u16 { u16.wrap(n) }
+  fn count(self) -> Int { self }
+  fn plus(self, other: u16) -> u16 { self +% other }
+  fn minus(self, other: u16) -> u16 { self -% other }
+}

@@ -1,9 +1,11 @@
 // A whole string of bits. Its limits are parameters so that tests can grow a tall tree from a few
-// bits. `min_size` has to be at least 2, and `fanout` at least 4. Callers check their positions.
+// bits. `min_size` has to be from 2 to 8,192, and `fanout` at least 4. Callers check their
+// positions.
 
+import hint
+import ./chunk { Chunk }
 import ./leaf { Leaf }
 import ./node { Node }
-import ./words
 
 pub type Tree<min_size, fanout> { root: Node<min_size, fanout> }
 
@@ -16,8 +18,8 @@ pub fn Tree.of_words(source: [u64], size: Size) -> Tree<min_size, fanout> {
 
   // Each leaf starts with room both to grow and to shrink.
   var leaves = List<Node<min_size, fanout>>()
-  for from in 0..size by 2 * min_size {
-    leaves.push(:leaf(Leaf.of_words(source, from, min(2 * min_size, size - from))))
+  for from in 0..size by 3 * min_size {
+    leaves.push(:leaf(Leaf.of_words(source, from, min(3 * min_size, size - from))))
   }
 
   Tree { root: Node.root_of(leaves) }
@@ -55,7 +57,13 @@ pub simd fn Tree.locate(self, at: Size) -> (read Leaf<min_size>, Size) {
   (leaf, at - start)
 }
 
-// Copies every bit to the start of a row that has only zeros.
+// Returns some of the bits that start at a position: at least one, and at most `limit`.
+pub simd fn Tree.chunk_at(self, at: Size, limit: Size) -> Chunk {
+  (leaf, start, _) = @root.leaf_at(at)
+  leaf.chunk_at(at - start, limit)
+}
+
+// Copies every bit to the start of a padded row that has only zeros.
 pub fn Tree.copy_to(self, edit row: [u64]) {
   var at = 0
   while at < @size() {
@@ -73,9 +81,7 @@ pub fn Tree.starts_like(self, other: Tree<min_size, fanout>, end: Size) -> Bool 
     (left, left_at) = @locate(at)
     (right, right_at) = other.locate(at)
     size = min(min(left.size - left_at, right.size - right_at), end - at)
-    if left.slice(left_at, left_at + size) != right.slice(right_at, right_at + size) {
-      return false
-    }
+    if not left.matches(left_at, right, right_at, size) { return false }
 
     at += size
   }
@@ -83,36 +89,52 @@ pub fn Tree.starts_like(self, other: Tree<min_size, fanout>, end: Size) -> Bool 
   true
 }
 
-pub fn Tree.insert(edit self, at: Size, bit: Bool) {
-  // The new bit joins the leaf of the one before it, since the end of the string is in no leaf.
-  anchor = max(at - 1, 0)
-  @edit_leaf(anchor, (edit leaf, offset) => leaf.insert(offset + at - anchor, bit))
+pub simd fn Tree.insert(edit self, at: Size, bit: Bool) {
+  if at == @size()
+      or @root.edit_in_place(at, (edit leaf, offset) => leaf.insert(offset, bit)) is none {
+    @replace_in_leaf(at, at, Leaf.run(1, bit))
+  }
 }
 
 // Returns the bit that was removed.
-pub fn Tree.remove(edit self, at: Size) -> Bool {
-  ones = @ones()
-  @edit_leaf(at, (edit leaf, offset) => {
-    leaf.remove(offset)
-    []
-  })
+pub simd fn Tree.remove(edit self, at: Size) -> Bool {
+  if @root.edit_in_place(at, (edit leaf, offset) => leaf.remove(offset)) is some(change) {
+    return change.ones < 0
+  }
 
-  @ones() < ones
+  bit = @get(at)
+  @replace_in_leaf(at, at + 1, Leaf.run(0, false))
+  bit
 }
 
 // Returns the bit's new value.
-pub fn Tree.flip(edit self, at: Size) -> Bool {
-  ones = @ones()
-  @edit_leaf(at, (edit leaf, offset) => leaf.flip(offset))
-  @ones() > ones
+pub simd fn Tree.flip(edit self, at: Size) -> Bool {
+  if @root.edit_in_place(at, (edit leaf, offset) => leaf.update(offset, bit => not bit))
+      is some(change) {
+    return change.ones > 0
+  }
+
+  bit = not @get(at)
+  @replace_in_leaf(at, at + 1, Leaf.run(1, bit))
+  bit
 }
 
-pub fn Tree.set(edit self, at: Size, bit: Bool) {
-  @edit_leaf(at, (edit leaf, offset) => if leaf.get(offset) == bit {
-    []
-  } else {
-    leaf.flip(offset)
-  })
+pub simd fn Tree.set(edit self, at: Size, bit: Bool) {
+  if @root.edit_in_place(at, (edit leaf, offset) => leaf.update(offset, _ => bit)) is none {
+    @replace_in_leaf(at, at + 1, Leaf.run(1, bit))
+  }
+}
+
+// Replaces a range that's all in one leaf.
+fn Tree.replace_in_leaf(edit self, from: Size, to: Size, bits: Leaf<min_size>) {
+  hint.no_inline()
+
+  // The end of the string is in no leaf, so it's found by the bit before it.
+  anchor = min(from, max(@size() - 1, 0))
+  @edit_leaf(
+    anchor,
+    (edit leaf, offset) => leaf.replace(from - anchor + offset, to - anchor + offset, bits.whole()),
+  )
 }
 
 // Replaces a range with other bits, and returns those that were there.
@@ -128,7 +150,7 @@ pub fn Tree.splice(
     (leaf, start, _) = @root.leaf_at(anchor)
     if to - start <= leaf.size {
       removed = leaf.slice(from - start, to - start)
-      @edit_leaf(anchor, (edit same, _) => same.replace(from - start, to - start, bits))
+      @replace_in_leaf(from, to, bits)
       return Tree { root: :leaf(removed) }
     }
   }
@@ -141,9 +163,9 @@ pub fn Tree.splice(
 }
 
 pub fn Tree.flip_range(edit self, from: Size, to: Size) {
-  var range = @splice(from, to, Tree.run(0, false))
-  range.root.flip_all()
-  _ = @splice(from, from, range)
+  var leaves = List<Node<min_size, fanout>>()
+  @splice(from, to, Tree.run(0, false)).root.flip_into(edit leaves)
+  _ = @splice(from, from, Tree { root: Node.root_of(leaves) })
 }
 
 // Removes and returns the bits from a position on.

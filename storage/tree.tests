@@ -1,6 +1,8 @@
 // These tests use tiny limits, so that a few hundred bits make a tree of four or five levels.
 
 import random
+import ./block
+import ./words
 
 const min_leaf = 4
 const most_children = 5
@@ -27,8 +29,9 @@ fn packed(bits: [Bool]) -> List<u64> {
 }
 
 fn Tree.to_words(self) -> List<u64> {
-  var row = List.filled(words.needed_for(@size()), u64(0))
+  var row = words.padded_row(@size())
   @copy_to(edit row)
+  row.truncate(words.needed_for(@size()))
   row
 }
 
@@ -56,12 +59,7 @@ fn checked_height(node: Node<min_leaf, most_children>, is_root: Bool) -> Int {
   match node {
     :leaf(leaf) => {
       expect is_root or leaf.size >= min_leaf
-      expect leaf.row.is_empty() == (leaf.ones == 0 or leaf.ones == leaf.size)
-      if not leaf.row.is_empty() {
-        expect leaf.size <= 3 * min_leaf and leaf.row.size <= leaf.size.ceil_div(64) + 2
-        expect leaf.ones == leaf.row.sum(word => word.count_ones())
-      }
-
+      expect_leaf_shape(leaf)
       0
     }
     :branch(branch) => {
@@ -79,6 +77,36 @@ fn checked_height(node: Node<min_leaf, most_children>, is_root: Bool) -> Int {
       expect heights.all(height => height == heights[0])
       heights[0] + 1
     }
+  }
+}
+
+fn expect_leaf_shape(leaf: Leaf<min_leaf>) {
+  expect leaf.is_run() == (leaf.ones == 0 or leaf.ones == leaf.size)
+  counts = leaf.counts else {
+    expect leaf.blocks.is_empty()
+    return
+  }
+
+  // A tiny leaf has at most four pieces, and its blocks hold `min_leaf` bits each.
+  pieces = max(leaf.blocks.size, counts.find(leaf.size - 1).index + 1)
+  expect pieces <= 4 and leaf.blocks.size <= leaf.size / 3 + 2 and leaf.size < 8 * min_leaf
+
+  // A sparse leaf has no more pieces than it needs.
+  if leaf.blocks.is_empty() {
+    for index in 1..pieces {
+      expect counts.ones_in(index - 1) < counts.bits_in(index - 1)
+      expect 0 < counts.ones_in(index) <= counts.bits_in(index)
+    }
+  }
+
+  for index, bits in leaf.blocks {
+    size = counts.bits_in(index)
+    expect size <= min_leaf and block.before(bits, size) == bits
+    expect counts.ones_before(index + 1) == counts.ones_before(index) + bits[0].count_ones()
+  }
+
+  for slot in [pieces, 63] {
+    expect counts.bits_before(slot) == leaf.size and counts.ones_before(slot) == leaf.ones
   }
 }
 
@@ -178,7 +206,7 @@ fn Place.pick(self, edit rng: random.Rng, choices: Size) -> u16 {
 test "a tree grows tall and shrinks to nothing, wherever it's edited" {
   (grow_at, shrink_at, chance_of_one) = (each(Place.all), each(Place.all), each(0.05, 0.5))
   var rng = random.new(1), tree = tree_of([]), model = List<Bool>()
-  while model.size < 500 {
+  while model.size < 1000 {
     step = Step.insert(grow_at.pick(edit rng, model.size + 1), rng.chance(chance_of_one))
     step.apply(edit tree, edit model)
     expect_shape(tree)

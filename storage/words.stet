@@ -1,117 +1,64 @@
-// Operations on bits that are packed into a row of words. Bit i is bit i % 64 of word i / 64.
-// The loops are inlined, so that a `simd` caller gets vector code for them.
+// Reads and writes a row of words at any alignment. Bit i of a row is bit i % 64 of word i / 64.
 
+import ./block { Block, Count }
 import ./word
+
+// A block that isn't aligned lies in this many words.
+const span = 9
 
 pub inline fn needed_for(bits: Size) -> Size { (bits + 63) / 64 }
 
-pub inline fn get(words: [u64], at: Size) -> Bool { word.get(words[at / 64], at % 64) }
+// Returns a row of zeros, with room to write a block at any position up to `bits`.
+pub fn padded_row(bits: Size) -> List<u64> { List.filled(bits / 64 + span, u64(0)) }
 
-pub inline fn flip(edit words: [u64], at: Size) { words[at / 64] ^= u64(1) << (at % 64) }
+// Returns the `count` bits that start at a position.
+pub inline fn read_block(row: [u64], at: Size, count: Count) -> Block {
+  rest = row[at / 64..]
+  if rest.size >= span { return block.before(aligned(rest, at % 64), count) }
 
-// Inverts the first `size` bits.
-pub simd fn flip_first(edit words: [u64], size: Size) {
-  for edit each in words[..size / 64] { each = ~each }
-  if size % 64 > 0 { words[size / 64] ^= word.before(u64.max_value(), size % 64) }
+  var padded = [u64(0); span]
+  padded[..rest.size].copy_from(rest)
+  block.before(aligned(padded, at % 64), count)
 }
 
-pub inline fn count_ones(words: [u64]) -> Size {
-  var ones: u64 = 0
-  for each in words { ones +%= u64(each.count_ones()) }  // No row has 2^64 bits.
-  Int(ones)
+inline fn aligned(row: [u64], shift: Int) -> Block {
+  require row.size >= span, 0 <= shift < 64
+
+  block.of(k => (row[k] >> shift) | ((row[k + 1] <<% 1) <<% (63 - shift)))
 }
 
-// Counts the ones before a bit, given how many the whole row has. It starts from the nearer end.
-pub inline fn ones_before(words: [u64], total: Size, at: Size) -> Size {
-  index = at / 64
-  earlier = if index <= words.size / 2 {
-    count_ones(words[..index])
-  } else {
-    total - count_ones(words[index..])
+// Writes a block to a padded row that has only zeros from the position on.
+pub inline fn write_block(edit row: [u64], at: Size, bits: Block) {
+  edit target = row[at / 64..][..span]
+  (first, shift) = (target[0], at % 64)
+  shifted = block.shifted_up(bits, shift)
+  for k in 0..8 { target[k] = shifted[k] }
+  target[0] |= first
+  target[8] = (bits[7] >> 1) >> (63 - shift)
+}
+
+// Whether a range has at most `limit` runs of ones.
+pub inline fn has_few_runs(row: [u64], from: Size, to: Size, limit: Size) -> Bool {
+  var runs = 0, previous = false
+  for at in from..to by block.capacity {
+    bits = read_block(row, at, min(to - at, block.capacity))
+    earlier = block.with_inserted(bits, 0, previous)
+    runs += block.count_ones(block.of(k => bits[k] & ~earlier[k]))
+    if runs > limit { return false }
+    previous = block.get(bits, block.capacity - 1)
   }
 
-  earlier + word.before(words[index], at % 64).count_ones()
+  true
 }
 
-// Returns the position of the nth bit that has the given value. There has to be one.
-pub inline fn nth(words: [u64], bit: Bool, n: Size) -> Size {
-  inversion = word.filled(not bit)
-  var left = n
-  for index, each in words {
-    matches = each ^ inversion
-    count = matches.count_ones()
-    if left < count { return 64 * index + word.nth_one(matches, left) }
-    left -= count
+// Returns the first position in a range that doesn't have the given bit, or else the range's end.
+pub inline fn run_end(row: [u64], from: Size, to: Size, bit: Bool) -> Size {
+  var at = from
+  while at < to {
+    others = (row[at / 64] ^ word.filled(bit)) >> (at % 64)
+    if others != 0 { return min(at + others.trailing_zeros(), to) }
+    at += 64 - at % 64
   }
 
-  panic("the row has fewer such bits than its count says")
-}
-
-// Inserts a bit. The row's last one falls off.
-pub inline fn insert(edit words: [u64], at: Size, bit: Bool) {
-  edit rest = words[at / 64..]
-  for i in reverse 1..rest.size { rest[i] = (rest[i] <<% 1) | (rest[i - 1] >> 63) }
-  rest[0] = word.with_inserted(rest[0], at % 64, bit)
-}
-
-// Removes a bit. The row's last one becomes zero.
-pub inline fn remove(edit words: [u64], at: Size) {
-  edit rest = words[at / 64..]
-  rest[0] = word.without(rest[0], at % 64)
-  if rest.size == 1 { return }
-
-  rest[0] |= rest[1] <<% 63
-  for i in 1..rest.size - 1 { rest[i] = (rest[i] >> 1) | (rest[i + 1] <<% 63) }
-  rest[rest.size - 1] >>= 1
-}
-
-// Returns the `count` bits that start at a position, as the low bits of a word.
-pub inline fn read_bits(words: [u64], at: Size, count: Int) -> u64 {
-  require 1 <= count <= 64
-
-  offset = at % 64
-  var bits = words[at / 64] >> offset
-  if offset + count > 64 { bits |= words[at / 64 + 1] <<% (64 - offset) }
-  bits & (u64.max_value() >> (64 - count))
-}
-
-// Copies bits at any alignment, to a range of the target that has only zeros.
-pub simd fn copy_bits(edit target: [u64], to: Size, source: [u64], from: Size, count: Size) {
-  (head, whole, tail) = divide(to, count)
-  if head > 0 {
-    target[to / 64] |= read_bits(source, from, head) << (to % 64)
-  }
-
-  if tail > 0 {
-    target[(to + count) / 64] |= read_bits(source, from + count - tail, tail)
-  }
-
-  if whole == 0 { return }
-
-  edit middle = target[needed_for(to)..][..whole]
-  (index, offset) = ((from + head) / 64, (from + head) % 64)
-  low = source[index..][..whole]
-  if offset == 0 { return middle.copy_from(low) }
-
-  high = source[index + 1..][..whole]
-  for i in 0..whole { middle[i] = (low[i] >> offset) | (high[i] <<% (64 - offset)) }
-}
-
-pub fn set_ones(edit target: [u64], to: Size, count: Size) {
-  (head, whole, tail) = divide(to, count)
-  if head > 0 {
-    target[to / 64] |= word.before(u64.max_value(), head) << (to % 64)
-  }
-
-  if tail > 0 {
-    target[(to + count) / 64] |= word.before(u64.max_value(), tail)
-  }
-
-  target[needed_for(to)..][..whole].fill(u64.max_value())
-}
-
-// Divides a range into the bits before its first whole word, the whole words, and the bits after.
-inline fn divide(start: Size, count: Size) -> (word.Offset, Size, word.Offset) {
-  head = min(count, (64 - start % 64) % 64)
-  (head, (count - head) / 64, (count - head) % 64)
+  to
 }

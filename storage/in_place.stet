@@ -1,0 +1,137 @@
+// The edits that a leaf can make without being rebuilt. Each one changes nothing and returns none
+// if there's no room, or if the leaf would become uniform, underfilled or loose. So the tree above
+// only has to update its counts. There has to be a bit at the position.
+
+part of leaf
+
+// The bits and ones that an edit added, which are negative if it took some away.
+pub data Change { bits: Int, ones: Int }
+
+pub inline fn Leaf.insert(edit self, at: Size, bit: Bool) -> Change? {
+  change = Change { bits: 1, ones: Int(bit) }
+  edit counts = @counts else return if bit == (@ones > 0) { @apply(change) } else { none }
+  if @blocks.is_empty() {
+    if @size == max_sparse_size(min_size) { return none }
+    return if insert_sparse(min_size, edit counts.value, at, bit) { @apply(change) } else { none }
+  }
+
+  piece = counts.find(at)
+  if counts.bits_in(piece.index) == block_size(min_size) { return none }
+
+  edit bits = @blocks[piece.index]
+  bits = block.with_inserted(bits, at - piece.start, bit)
+  counts.add(piece.index, 1, change.ones)
+  @apply(change)
+}
+
+pub inline fn Leaf.remove(edit self, at: Size) -> Change? {
+  if not @can_lose(1) { return none }
+
+  edit counts = @counts else return @apply(Change { bits: -1, ones: -Int(@ones > 0) })
+  piece = counts.find(at)
+  if @blocks.is_empty() {
+    lost = Int(at - piece.start < counts.ones_in(piece.index))
+    if is_uniform(@size - 1, @ones - lost) { return none }
+
+    resize_sparse(edit counts.value, piece.index, -1, -lost)
+    return @apply(Change { bits: -1, ones: -lost })
+  }
+
+  edit bits = @blocks[piece.index]
+  change = Change { bits: -1, ones: -Int(block.get(bits, at - piece.start)) }
+  if is_uniform(@size - 1, @ones + change.ones) { return none }
+
+  bits = block.without(bits, at - piece.start)
+  counts.add(piece.index, -1, change.ones)
+  @apply(change)
+}
+
+// Replaces a bit with what `new_bit` makes of it.
+pub inline fn Leaf.update(edit self, at: Size, new_bit: fn(Bool) -> Bool) -> Change? {
+  edit counts = @counts else {
+    return if new_bit(@ones > 0) == (@ones > 0) { Change { bits: 0, ones: 0 } } else { none }
+  }
+
+  piece = counts.find(at)
+  offset = at - piece.start
+  old_bit = if not @blocks.is_empty() {
+    block.get(@blocks[piece.index], offset)
+  } else {
+    offset < counts.ones_in(piece.index)
+  }
+
+  bit = new_bit(old_bit)
+  change = Change { bits: 0, ones: Int(bit) - Int(old_bit) }
+  if is_uniform(@size, @ones + change.ones) { return none }
+
+  if not @blocks.is_empty() {
+    edit bits = @blocks[piece.index]
+    bits = block.with_bit(bits, offset, bit)
+    counts.add(piece.index, 0, change.ones)
+  } else if bit != old_bit and not flip_sparse(min_size, edit counts.value, piece.index, offset) {
+    return none
+  }
+
+  @apply(change)
+}
+
+// Returns false if there's no room.
+inline fn insert_sparse(min_size: Int, edit counts: PieceCounts, at: Size, bit: Bool) -> Bool {
+  // Between two pieces, a one joins the ones of the second, and a zero the zeros of the first.
+  piece = counts.find(max(at - Int(not bit), 0))
+  (offset, ones) = (at - piece.start, counts.ones_in(piece.index))
+  if (offset - ones) * (2 * Int(bit) - 1) <= 0 {
+    counts.add(piece.index, 1, Int(bit))
+    return true
+  }
+
+  // It's a one among the zeros, or a zero among the ones.
+  if is_full(min_size, counts) { return false }
+
+  counts.split(piece.index, offset, min(offset, ones))
+  counts.add(piece.index + Int(bit), 1, Int(bit))
+  true
+}
+
+// Returns false if there's no room.
+inline fn flip_sparse(min_size: Int, edit counts: PieceCounts, piece: Size, offset: Size) -> Bool {
+  ones = counts.ones_in(piece)
+  was_one = offset < ones
+  added = 1 - 2 * Int(was_one)
+
+  // A new one would begin a piece here, and a new zero would end one.
+  cut = offset + Int(was_one)
+  if cut == ones {
+    resize_sparse(edit counts, piece, 0, added)
+    return true
+  }
+
+  if is_full(min_size, counts) { return false }
+
+  counts.split(piece, cut, min(cut, ones))
+  resize_sparse(edit counts, piece + Int(not was_one), 0, added)
+  true
+}
+
+// If the piece is left with no ones it joins the one before, and with no zeros the one after.
+inline fn resize_sparse(edit counts: PieceCounts, piece: Size, added_bits: Int, added_ones: Int) {
+  (size, ones) = (counts.bits_in(piece) + added_bits, counts.ones_in(piece) + added_ones)
+  counts.add(piece, added_bits, added_ones)
+  if (ones == size) | ((ones == 0) & (piece > 0)) { counts.merge(piece + Int(ones == size)) }
+}
+
+inline fn is_full(min_size: Int, counts: PieceCounts) -> Bool {
+  counts.bits_in(max_pieces(min_size) - 1) > 0
+}
+
+// A leaf that's underfilled already is the root, which can be any size.
+inline fn Leaf.can_lose(self, bits: Size) -> Bool {
+  size = @size - bits
+  (size >= min_size or @is_underfilled()) and not is_loose(min_size, size, @blocks.size)
+}
+
+inline fn Leaf.apply(edit self, change: Change) -> Change {
+  @size += change.bits
+  @ones += change.ones
+  change
+}
