@@ -51,9 +51,9 @@ pub fn BitString.parse(text: Str) -> BitString? {
   BitString.of(text.bytes.map(byte => byte == '1'))
 }
 
-pub fn BitString.size(self) -> Size { @tree.size() + @tail.size }
+pub fn BitString.size(self) -> Size { @tree.size + @tail.size }
 pub fn BitString.is_empty(self) -> Bool { @size() == 0 }
-pub fn BitString.count_ones(self) -> Size { @tree.ones() + @tail.ones }
+pub fn BitString.count_ones(self) -> Size { @tree.ones + @tail.ones }
 pub fn BitString.count_zeros(self) -> Size { @size() - @count_ones() }
 
 // Returns the memory that the leaves and the tree take, not counting the allocator's overhead. It's
@@ -61,16 +61,16 @@ pub fn BitString.count_zeros(self) -> Size { @size() - @count_ones() }
 pub fn BitString.heap_bytes(self) -> Int { @tree.heap_bytes() }
 
 pub fn BitString.get(self, at: Int) -> Bool? {
-  if 0 <= at < @tree.size() { return @tree.get(at) }
-  if 0 <= at < @size() { @tail.get(at - @tree.size()) } else { none }
+  if 0 <= at < @tree.size { return @tree.get(at) }
+  if 0 <= at < @size() { @tail.get(at - @tree.size) } else { none }
 }
 
 // Counts the ones before a position, which is often called rank.
 pub fn BitString.ones_before(self, at: Int) -> Size {
   require 0 <= at <= @size()
 
-  if at < @tree.size() { return @tree.ones_before(at) }
-  @tree.ones() + @tail.ones_before(at - @tree.size())
+  if at < @tree.size { return @tree.ones_before(at) }
+  @tree.ones + @tail.ones_before(at - @tree.size)
 }
 
 pub fn BitString.zeros_before(self, at: Int) -> Size {
@@ -87,16 +87,16 @@ pub fn BitString.nth_zero(self, n: Int) -> Size? { @nth(false, n) }
 
 inline fn BitString.nth(self, bit: Bool, n: Int) -> Size? {
   if n < @tree.count(bit) { return @tree.nth(bit, n) }
-  @tree.size() + (try @tail.nth(bit, n - @tree.count(bit)))
+  @tree.size + (try @tail.nth(bit, n - @tree.count(bit)))
 }
 
 // Inserts a bit before a position, or at the end if that's the string's size.
 pub fn BitString.insert(edit self, at: Int, bit: Bool) {
   require 0 <= at <= @size(), @size() < max_size
 
-  if at < @tree.size() { return @tree.insert(at, bit) }
+  if at < @tree.size { return @tree.insert(at, bit) }
 
-  @tail.insert(at - @tree.size(), bit)
+  @tail.insert(at - @tree.size, bit)
   if @tail.size == tail_limit { @flush() }
 }
 
@@ -111,7 +111,7 @@ pub fn BitString.push(edit self, bit: Bool) {
 fn BitString.flush(edit self) {
   if @tail.size == 0 { return }
 
-  _ = @tree.splice(@tree.size(), @tree.size(), Storage.of_words(@tail.bits, @tail.size))
+  _ = @tree.splice(@tree.size, @tree.size, Storage.of_words(@tail.bits, @tail.size))
   @tail = Chunk.new()
 }
 
@@ -119,20 +119,20 @@ fn BitString.flush(edit self) {
 pub fn BitString.remove(edit self, at: Int) -> ignorable Bool {
   require 0 <= at < @size()
 
-  if at < @tree.size() { @tree.remove(at) } else { @tail.remove(at - @tree.size()) }
+  if at < @tree.size { @tree.remove(at) } else { @tail.remove(at - @tree.size) }
 }
 
 pub fn BitString.set(edit self, at: Int, bit: Bool) {
   require 0 <= at < @size()
 
-  if at < @tree.size() { @tree.set(at, bit) } else { @tail.set(at - @tree.size(), bit) }
+  if at < @tree.size { @tree.set(at, bit) } else { @tail.set(at - @tree.size, bit) }
 }
 
 // Inverts a bit and returns its new value.
 pub fn BitString.flip(edit self, at: Int) -> ignorable Bool {
   require 0 <= at < @size()
 
-  if at < @tree.size() { @tree.flip(at) } else { @tail.flip(at - @tree.size()) }
+  if at < @tree.size { @tree.flip(at) } else { @tail.flip(at - @tree.size) }
 }
 
 // Replaces a range with any number of other bits, and returns those that were there. If the caller
@@ -145,7 +145,7 @@ pub fn BitString.splice(
 ) -> ignorable BitString {
   require 0 <= from <= to <= @size(), @size() - (to - from) + bits.size() <= max_size
 
-  if to > @tree.size() { @flush() }
+  if to > @tree.size { @flush() }
   bits.flush()
   BitString { tree: @tree.splice(from, to, take bits.tree) }
 }
@@ -171,7 +171,7 @@ pub fn BitString.set_range(edit self, from: Int, to: Int, bit: Bool) {
 pub fn BitString.flip_range(edit self, from: Int, to: Int) {
   require 0 <= from <= to <= @size()
 
-  if to > @tree.size() { @flush() }
+  if to > @tree.size { @flush() }
   @tree.flip_range(from, to)
 }
 
@@ -179,7 +179,7 @@ pub fn BitString.flip_range(edit self, from: Int, to: Int) {
 pub fn BitString.slice(self, from: Int, to: Int) -> BitString {
   require 0 <= from <= to <= @size()
 
-  end = @tree.size()
+  end = @tree.size
   BitString {
     tree: @tree.slice(min(from, end), min(to, end)),
     tail: @tail.slice(max(from - end, 0), max(to - end, 0)),
@@ -190,7 +190,7 @@ pub fn BitString.slice(self, from: Int, to: Int) -> BitString {
 pub fn BitString.to_words(self) -> List<u64> {
   var row = words.padded_row(@size())
   @tree.copy_to(edit row)
-  words.write_block(edit row, @tree.size(), @tail.bits)
+  words.write_block(edit row, @tree.size, @tail.bits)
   row.truncate(words.needed_for(@size()))
   row
 }
@@ -218,10 +218,10 @@ pub Iter is Iterator {
 
 // Returns one or more of the bits that start at a position.
 fn BitString.chunk_at(self, at: Size) -> Chunk {
-  if at < @tree.size() {
+  if at < @tree.size {
     @tree.chunk_at(at, max_size)
   } else {
-    @tail.slice(at - @tree.size(), @tail.size)
+    @tail.slice(at - @tree.size, @tail.size)
   }
 }
 
@@ -230,7 +230,7 @@ pub BitString is Equal {
   fn equals(self, other: BitString) -> Bool {
     if @size() != other.size() or @count_ones() != other.count_ones() { return false }
 
-    in_both_trees = min(@tree.size(), other.tree.size())
+    in_both_trees = min(@tree.size, other.tree.size)
     for at in in_both_trees..@size() {
       if @get(at) != other.get(at) { return false }
     }

@@ -3,7 +3,7 @@
 import ./block { Block, Count, Offset }
 
 // The block's bits from `size` on are zeros.
-pub type Chunk { pub readonly bits: Block, pub readonly size: Count, pub readonly ones: Size }
+pub type Chunk { pub readonly bits: Block, pub readonly size: Count, pub readonly ones: Int }
 
 pub inline fn Chunk.new() -> Chunk { Chunk { bits: block.zeros, size: 0, ones: 0 } }
 
@@ -26,10 +26,10 @@ pub simd fn Chunk.slice(self, from: Offset, to: Count) -> Chunk {
 
 pub inline fn Chunk.get(self, at: Offset) -> Bool { block.get(@bits, at) }
 
-pub simd fn Chunk.ones_before(self, at: Count) -> Size { block.ones_before(@bits, at) }
+pub simd fn Chunk.ones_before(self, at: Count) -> Int { block.ones_before(@bits, at) }
 
 // Returns the position of the nth bit that has the given value, if there is one.
-pub simd fn Chunk.nth(self, bit: Bool, n: Int) -> Size? {
+pub simd fn Chunk.nth(self, bit: Bool, n: Int) -> Int? {
   count = if bit { @ones } else { @size - @ones }
   if 0 <= n < count { block.nth(@bits, bit, n) } else { none }
 }

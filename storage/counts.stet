@@ -1,6 +1,7 @@
 // Running totals of the bits and ones in a row of items, such as a branch's children. Each search
 // or update visits every slot and has no branch, so that it becomes a few vector instructions.
 
+import hint
 import ./total { Total }
 
 const max_slots = 64
@@ -13,7 +14,7 @@ pub inline fn Counts.new() -> Counts<T, slots> {
 }
 
 // Totals some items, given each one's bits and ones.
-pub inline fn Counts.of(items: Size, measure: fn(Int) -> (Size, Size)) -> Counts<T, slots> {
+pub inline fn Counts.of(items: Int, measure: fn(Int) -> (Int, Int)) -> Counts<T, slots> {
   require items <= slots
 
   var counts = Counts<T, slots>.new()
@@ -26,19 +27,15 @@ pub inline fn Counts.of(items: Size, measure: fn(Int) -> (Size, Size)) -> Counts
   counts
 }
 
-pub inline fn Counts.bits_before(self, item: Size) -> Int { @bits[item].count() }
-pub inline fn Counts.ones_before(self, item: Size) -> Int { @ones[item].count() }
+pub inline fn Counts.bits_before(self, item: Int) -> Int { @bits[item].count() }
+pub inline fn Counts.ones_before(self, item: Int) -> Int { @ones[item].count() }
 
-pub inline fn Counts.bits_in(self, item: Size) -> Int {
-  @bits_before(item + 1) - @bits_before(item)
-}
+pub inline fn Counts.bits_in(self, item: Int) -> Int { @bits_before(item + 1) - @bits_before(item) }
 
-pub inline fn Counts.ones_in(self, item: Size) -> Int {
-  @ones_before(item + 1) - @ones_before(item)
-}
+pub inline fn Counts.ones_in(self, item: Int) -> Int { @ones_before(item + 1) - @ones_before(item) }
 
 // Records that an item has gained some bits and ones, or lost them if the numbers are negative.
-pub inline fn Counts.add(edit self, item: Size, bits: Int, ones: Int) {
+pub inline fn Counts.add(edit self, item: Int, bits: Int, ones: Int) {
   (changed, zero) = (T.wrapped(item), T.wrapped(0))
   (added_bits, added_ones) = (T.wrapped(bits), T.wrapped(ones))
   for slot in 0..slots {
@@ -51,14 +48,14 @@ pub inline fn Counts.add(edit self, item: Size, bits: Int, ones: Int) {
 }
 
 // Splits an item in two, given the bits and ones in the first part. There has to be an unused slot.
-pub inline fn Counts.split(edit self, item: Size, bits: Size, ones: Size) {
+pub inline fn Counts.split(edit self, item: Int, bits: Int, ones: Int) {
   insert_total(edit @bits, item + 1, T.wrapped(@bits_before(item) + bits))
   insert_total(edit @ones, item + 1, T.wrapped(@ones_before(item) + ones))
 }
 
 inline fn insert_total<T: Total + Ordered + Plain, slots>(
   edit totals: [T; slots],
-  at: Size,
+  at: Int,
   total: T,
 ) {
   var moved = [total; slots]
@@ -71,12 +68,12 @@ inline fn insert_total<T: Total + Ordered + Plain, slots>(
 }
 
 // Makes an item part of the one before it.
-pub inline fn Counts.merge(edit self, item: Size) {
+pub inline fn Counts.merge(edit self, item: Int) {
   remove_total(edit @bits, item)
   remove_total(edit @ones, item)
 }
 
-inline fn remove_total<T: Total + Ordered + Plain, slots>(edit totals: [T; slots], at: Size) {
+inline fn remove_total<T: Total + Ordered + Plain, slots>(edit totals: [T; slots], at: Int) {
   var moved = [T.wrapped(0); slots]
   for slot in 0..slots { moved[slot] = totals[min(slot + 1, slots - 1)] }
   replace_from(edit totals, at, moved)
@@ -84,7 +81,7 @@ inline fn remove_total<T: Total + Ordered + Plain, slots>(edit totals: [T; slots
 
 inline fn replace_from<T: Total + Ordered + Plain, slots>(
   edit totals: [T; slots],
-  at: Size,
+  at: Int,
   others: [T; slots],
 ) {
   first = T.wrapped(at)
@@ -102,11 +99,11 @@ pub inline fn Counts.flip_all(edit self) {
 // other's totals reach `bits` and `ones`.
 pub inline fn Counts.append(
   edit self,
-  items: Size,
+  items: Int,
   other: Counts<T, slots>,
-  first: Size,
-  bits: Size,
-  ones: Size,
+  first: Int,
+  bits: Int,
+  ones: Int,
 ) {
   append_totals(edit @bits, items, other.bits, first, T.wrapped(bits))
   append_totals(edit @ones, items, other.ones, first, T.wrapped(ones))
@@ -114,9 +111,9 @@ pub inline fn Counts.append(
 
 inline fn append_totals<T: Total + Ordered + Plain, slots>(
   edit totals: [T; slots],
-  items: Size,
+  items: Int,
   other: [T; slots],
-  first: Size,
+  first: Int,
   limit: T,
 ) {
   require items < slots, first < slots
@@ -131,7 +128,7 @@ inline fn append_totals<T: Total + Ordered + Plain, slots>(
 }
 
 // An item that a search found, with the totals of those before it.
-pub data Found { index: Size, start: Int, ones: Int }
+pub data Found { index: Int, start: Int, ones: Int }
 
 // Counts the bits with the given value in the earlier items.
 pub inline fn Found.before(self, bit: Bool) -> Int {
@@ -139,13 +136,13 @@ pub inline fn Found.before(self, bit: Bool) -> Int {
 }
 
 // Finds the item that has the bit at a position. There has to be such a bit.
-pub inline fn Counts.find(self, at: Size) -> Found {
+pub inline fn Counts.find(self, at: Int) -> Found {
   target = T.wrapped(at)
   @last_slot(slot => @bits[slot] <= target)
 }
 
 // Finds the item that has the nth bit with the given value. There has to be such a bit.
-pub inline fn Counts.find_nth(self, bit: Bool, n: Size) -> Found {
+pub inline fn Counts.find_nth(self, bit: Bool, n: Int) -> Found {
   target = T.wrapped(n)
   if bit {
     @last_slot(slot => @ones[slot] <= target)
@@ -165,13 +162,13 @@ inline fn Counts.last_slot(self, passes: fn(Int) -> Bool) -> Found {
 // A branch's totals take 32 bits each unless it's too large for that.
 pub type ChildCounts<slots> = narrow(Box<Counts<u32, slots>>) | wide(Box<Counts<Int, slots>>)
 
-inline fn is_narrow(size: Size) -> Bool { size <= u32.max_value() }
+inline fn is_narrow(size: Int) -> Bool { size <= u32.max_value() }
 
 // `size` is the number of bits in all the children.
 pub inline fn ChildCounts.of(
-  size: Size,
-  children: Size,
-  measure: fn(Int) -> (Size, Size),
+  size: Int,
+  children: Int,
+  measure: fn(Int) -> (Int, Int),
 ) -> ChildCounts<slots> {
   if is_narrow(size) {
     :narrow(Box.of(Counts<u32, slots>.of(children, measure)))
@@ -180,28 +177,35 @@ pub inline fn ChildCounts.of(
   }
 }
 
-pub inline fn ChildCounts.can_count(self, size: Size) -> Bool {
-  is_narrow(size) or self is :wide(_)
-}
+pub inline fn ChildCounts.can_count(self, size: Int) -> Bool { is_narrow(size) or self is :wide(_) }
 
-pub inline fn ChildCounts.add(edit self, child: Size, bits: Int, ones: Int) {
+pub inline fn ChildCounts.add(edit self, child: Int, bits: Int, ones: Int) {
   match edit self {
     :narrow(counts) => counts.add(child, bits, ones)
-    :wide(counts) => counts.add(child, bits, ones)
+    :wide(counts) => {
+      hint.cold_path()
+      counts.add(child, bits, ones)
+    }
   }
 }
 
-pub inline fn ChildCounts.find(self, at: Size) -> Found {
+pub inline fn ChildCounts.find(self, at: Int) -> Found {
   match self {
     :narrow(counts) => counts.find(at)
-    :wide(counts) => counts.find(at)
+    :wide(counts) => {
+      hint.cold_path()
+      counts.find(at)
+    }
   }
 }
 
-pub inline fn ChildCounts.find_nth(self, bit: Bool, n: Size) -> Found {
+pub inline fn ChildCounts.find_nth(self, bit: Bool, n: Int) -> Found {
   match self {
     :narrow(counts) => counts.find_nth(bit, n)
-    :wide(counts) => counts.find_nth(bit, n)
+    :wide(counts) => {
+      hint.cold_path()
+      counts.find_nth(bit, n)
+    }
   }
 }
 

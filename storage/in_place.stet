@@ -7,7 +7,7 @@ part of leaf
 // The bits and ones that an edit added, which are negative if it took some away.
 pub data Change { bits: Int, ones: Int }
 
-pub inline fn Leaf.insert(edit self, at: Size, bit: Bool) -> Change? {
+pub inline fn Leaf.insert(edit self, at: Int, bit: Bool) -> Change? {
   change = Change { bits: 1, ones: Int(bit) }
   edit counts = @counts else return if bit == (@ones > 0) { @apply(change) } else { none }
   if @blocks.is_empty() {
@@ -24,7 +24,7 @@ pub inline fn Leaf.insert(edit self, at: Size, bit: Bool) -> Change? {
   @apply(change)
 }
 
-pub inline fn Leaf.remove(edit self, at: Size) -> Change? {
+pub inline fn Leaf.remove(edit self, at: Int) -> Change? {
   if not @can_lose(1) { return none }
 
   edit counts = @counts else return @apply(Change { bits: -1, ones: -Int(@ones > 0) })
@@ -47,7 +47,7 @@ pub inline fn Leaf.remove(edit self, at: Size) -> Change? {
 }
 
 // Replaces a bit with what `new_bit` makes of it.
-pub inline fn Leaf.update(edit self, at: Size, new_bit: fn(Bool) -> Bool) -> Change? {
+pub inline fn Leaf.update(edit self, at: Int, new_bit: fn(Bool) -> Bool) -> Change? {
   edit counts = @counts else {
     return if new_bit(@ones > 0) == (@ones > 0) { Change { bits: 0, ones: 0 } } else { none }
   }
@@ -76,7 +76,7 @@ pub inline fn Leaf.update(edit self, at: Size, new_bit: fn(Bool) -> Bool) -> Cha
 }
 
 // Returns false if there's no room.
-inline fn insert_sparse(min_size: Int, edit counts: PieceCounts, at: Size, bit: Bool) -> Bool {
+inline fn insert_sparse(min_size: Int, edit counts: PieceCounts, at: Int, bit: Bool) -> Bool {
   // Between two pieces, a one joins the ones of the second, and a zero the zeros of the first.
   piece = counts.find(max(at - Int(not bit), 0))
   (offset, ones) = (at - piece.start, counts.ones_in(piece.index))
@@ -94,7 +94,7 @@ inline fn insert_sparse(min_size: Int, edit counts: PieceCounts, at: Size, bit: 
 }
 
 // Returns false if there's no room.
-inline fn flip_sparse(min_size: Int, edit counts: PieceCounts, piece: Size, offset: Size) -> Bool {
+inline fn flip_sparse(min_size: Int, edit counts: PieceCounts, piece: Int, offset: Int) -> Bool {
   ones = counts.ones_in(piece)
   was_one = offset < ones
   added = 1 - 2 * Int(was_one)
@@ -114,7 +114,7 @@ inline fn flip_sparse(min_size: Int, edit counts: PieceCounts, piece: Size, offs
 }
 
 // If the piece is left with no ones it joins the one before, and with no zeros the one after.
-inline fn resize_sparse(edit counts: PieceCounts, piece: Size, added_bits: Int, added_ones: Int) {
+inline fn resize_sparse(edit counts: PieceCounts, piece: Int, added_bits: Int, added_ones: Int) {
   (size, ones) = (counts.bits_in(piece) + added_bits, counts.ones_in(piece) + added_ones)
   counts.add(piece, added_bits, added_ones)
   if (ones == size) | ((ones == 0) & (piece > 0)) { counts.merge(piece + Int(ones == size)) }
@@ -125,7 +125,7 @@ inline fn is_full(min_size: Int, counts: PieceCounts) -> Bool {
 }
 
 // A leaf that's underfilled already is the root, which can be any size.
-inline fn Leaf.can_lose(self, bits: Size) -> Bool {
+inline fn Leaf.can_lose(self, bits: Int) -> Bool {
   size = @size - bits
   (size >= min_size or @is_underfilled()) and not is_loose(min_size, size, @blocks.size)
 }

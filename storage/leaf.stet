@@ -18,8 +18,8 @@ const slots = 64
 pub type PieceCounts = Counts<u16, slots>
 
 pub type Leaf<min_size> {
-  pub readonly size: Size,
-  pub readonly ones: Size,
+  pub readonly size: Int,
+  pub readonly ones: Int,
 
   // A run has no counts.
   pub readonly counts: Box<PieceCounts>?,
@@ -41,13 +41,13 @@ inline fn max_sparse_size(min_size: Int) -> Int { 8 * min_size - 1 }
 pub inline fn piece_size(min_size: Int) -> Int { block_size(min_size) - block_size(min_size) / 32 }
 
 // Whether so few bits in so many blocks should be packed again.
-inline fn is_loose(min_size: Int, size: Int, blocks: Size) -> Bool {
+inline fn is_loose(min_size: Int, size: Int, blocks: Int) -> Bool {
   size < (blocks - 2) * (block_size(min_size) * 13 / 16)
 }
 
 inline fn is_uniform(size: Int, ones: Int) -> Bool { ones == 0 or ones == size }
 
-pub fn Leaf.run(size: Size, bit: Bool) -> Leaf<min_size> {
+pub fn Leaf.run(size: Int, bit: Bool) -> Leaf<min_size> {
   Leaf { size, ones: if bit { size } else { 0 }, counts: none, blocks: [] }
 }
 
@@ -59,7 +59,7 @@ pub fn Leaf.heap_bytes(self) -> Int {
   if @is_run() { 0 } else { 4 * slots + @blocks.size * (block.capacity / 8) }
 }
 
-pub inline fn Leaf.get(self, at: Size) -> Bool {
+pub inline fn Leaf.get(self, at: Int) -> Bool {
   counts = @counts else return @ones > 0
   piece = counts.find(at)
   if not @is_packed() { return at - piece.start < counts.ones_in(piece.index) }
@@ -67,7 +67,7 @@ pub inline fn Leaf.get(self, at: Size) -> Bool {
 }
 
 // There has to be a bit at the position.
-pub inline fn Leaf.ones_before(self, at: Size) -> Size {
+pub inline fn Leaf.ones_before(self, at: Int) -> Int {
   counts = @counts else return min(at, @ones)
   piece = counts.find(at)
   if not @is_packed() {
@@ -78,7 +78,7 @@ pub inline fn Leaf.ones_before(self, at: Size) -> Size {
 }
 
 // Returns the position of the nth bit that has the given value. There has to be one.
-pub inline fn Leaf.nth(self, bit: Bool, n: Size) -> Size {
+pub inline fn Leaf.nth(self, bit: Bool, n: Int) -> Int {
   counts = @counts else return n
   piece = counts.find_nth(bit, n)
   if not @is_packed() {
@@ -89,7 +89,7 @@ pub inline fn Leaf.nth(self, bit: Bool, n: Size) -> Size {
 }
 
 // Returns some of the bits that start at a position: at least one, and at most `limit`.
-pub inline fn Leaf.chunk_at(self, at: Size, limit: Size) -> Chunk {
+pub inline fn Leaf.chunk_at(self, at: Int, limit: Int) -> Chunk {
   counts = @counts else return Chunk.filled(min(min(limit, @size - at), block.capacity), @ones > 0)
   piece = counts.find(at)
   offset = at - piece.start
@@ -102,7 +102,7 @@ pub inline fn Leaf.chunk_at(self, at: Size, limit: Size) -> Chunk {
 }
 
 // Copies some of the bits to a padded row that has only zeros from `at` on.
-pub simd fn Leaf.copy_to(self, from: Size, to: Size, edit row: [u64], at: Size) {
+pub simd fn Leaf.copy_to(self, from: Int, to: Int, edit row: [u64], at: Int) {
   var next = from
   while next < to {
     chunk = @chunk_at(next, to - next)
@@ -112,7 +112,7 @@ pub simd fn Leaf.copy_to(self, from: Size, to: Size, edit row: [u64], at: Size) 
 }
 
 // Whether `size` bits of this leaf are the same as those at a position in another.
-pub fn Leaf.matches(self, at: Size, other: Leaf<min_size>, other_at: Size, size: Size) -> Bool {
+pub fn Leaf.matches(self, at: Int, other: Leaf<min_size>, other_at: Int, size: Int) -> Bool {
   if @is_run() and other.is_run() { return @is_same_run(other) }
 
   var row = words.padded_row(size), other_row = words.padded_row(size)

@@ -12,18 +12,18 @@ import ./leaf { Change, Leaf }
 pub type Node<min_size, fanout> = leaf(Leaf<min_size>) | branch(Branch<min_size, fanout>)
 
 pub type Branch<min_size, fanout> {
-  size: Size,
-  ones: Size,
+  size: Int,
+  ones: Int,
   counts: ChildCounts<fanout>,
   pub readonly children: List<Node<min_size, fanout>>,
 }
 
 fn Branch.of(take children: List<Node<min_size, fanout>>) -> Branch<min_size, fanout> {
   children.shrink_to_fit()
-  size = children.sum(child => Int(child.size()))
+  size = children.sum(child => child.size())
   Branch {
     size,
-    ones: children.sum(child => Int(child.ones())),
+    ones: children.sum(child => child.ones()),
     counts: ChildCounts<fanout>.of(
       size,
       children.size,
@@ -33,24 +33,23 @@ fn Branch.of(take children: List<Node<min_size, fanout>>) -> Branch<min_size, fa
   }
 }
 
-pub inline fn Node.size(self) -> Size {
+pub inline fn Node.size(self) -> Int {
   match self {
     :leaf(leaf) => leaf.size
     :branch(branch) => branch.size
   }
 }
 
-pub inline fn Node.ones(self) -> Size {
+pub inline fn Node.ones(self) -> Int {
   match self {
     :leaf(leaf) => leaf.ones
     :branch(branch) => branch.ones
   }
 }
 
-// Returns the leaf that has a bit, with the number of bits and ones in the leaves before it.
-pub inline fn Node.leaf_at(self, at: Size) -> (read Leaf<min_size>, Size, Size) {
-  require at < @size()
-
+// Returns the leaf that has a bit, with the number of bits and ones in the leaves before it. There
+// has to be such a bit.
+pub inline fn Node.leaf_at(self, at: Int) -> (read Leaf<min_size>, Int, Int) {
   var node: read Node<min_size, fanout> = self, start = 0, ones = 0
   loop {
     match node {
@@ -66,7 +65,7 @@ pub inline fn Node.leaf_at(self, at: Size) -> (read Leaf<min_size>, Size, Size) 
 }
 
 // Returns the position of the nth bit that has the given value. There has to be one.
-pub inline fn Node.nth(self, bit: Bool, n: Size) -> Size {
+pub inline fn Node.nth(self, bit: Bool, n: Int) -> Int {
   var node: read Node<min_size, fanout> = self, start = 0, left = n
   loop {
     match node {
@@ -85,8 +84,8 @@ pub inline fn Node.nth(self, bit: Bool, n: Size) -> Size {
 // there. The first two levels are unrolled, which saves most strings any call.
 pub inline fn Node.edit_in_place(
   edit self,
-  at: Size,
-  change: fn(edit Leaf<min_size>, Size) -> Change?,
+  at: Int,
+  change: fn(edit Leaf<min_size>, Int) -> Change?,
 ) -> Change? {
   :branch(root) = edit self else return @edit_below(at, change)
   root.edit_child(at, (edit child, offset) => match edit child {
@@ -97,8 +96,8 @@ pub inline fn Node.edit_in_place(
 
 simd fn Node.edit_below(
   edit self,
-  at: Size,
-  change: fn(edit Leaf<min_size>, Size) -> Change?,
+  at: Int,
+  change: fn(edit Leaf<min_size>, Int) -> Change?,
 ) -> Change? {
   match edit self {
     :leaf(leaf) => change(edit leaf, at)
@@ -108,8 +107,8 @@ simd fn Node.edit_below(
 
 inline fn Branch.edit_in_place(
   edit self,
-  at: Size,
-  change: fn(edit Leaf<min_size>, Size) -> Change?,
+  at: Int,
+  change: fn(edit Leaf<min_size>, Int) -> Change?,
 ) -> Change? {
   @edit_child(at, (edit child, offset) => {
     if edit child is :leaf(leaf) { return change(edit leaf, offset) }
@@ -119,8 +118,8 @@ inline fn Branch.edit_in_place(
 
 inline fn Branch.edit_child(
   edit self,
-  at: Size,
-  change: fn(edit Node<min_size, fanout>, Size) -> Change?,
+  at: Int,
+  change: fn(edit Node<min_size, fanout>, Int) -> Change?,
 ) -> Change? {
   Found { index, start, .. } = @counts.find(at)
   made = try change(edit @children[index], at - start)
@@ -133,8 +132,8 @@ inline fn Branch.edit_child(
 // one.
 pub simd fn Node.edit_leaf(
   edit self,
-  anchor: Size,
-  change: fn(edit Leaf<min_size>, Size) -> List<Leaf<min_size>>,
+  anchor: Int,
+  change: fn(edit Leaf<min_size>, Int) -> List<Leaf<min_size>>,
 ) -> List<Node<min_size, fanout>> {
   match edit self {
     :leaf(leaf) => {
@@ -161,7 +160,7 @@ pub simd fn Node.edit_leaf(
   }
 }
 
-inline fn Branch.add(edit self, child: Size, bits: Int, ones: Int) {
+inline fn Branch.add(edit self, child: Int, bits: Int, ones: Int) {
   @size += bits
   @ones += ones
   if bits <= 0 or @counts.can_count(@size) { @counts.add(child, bits, ones) } else { @recount() }
@@ -173,7 +172,7 @@ fn Branch.recount(edit self) {
 }
 
 // Only a run has to be compared with its neighbors, which saves loading them for most edits.
-inline fn Branch.is_tidy_at(self, index: Size) -> Bool {
+inline fn Branch.is_tidy_at(self, index: Int) -> Bool {
   child = @children[index]
   if child is :leaf(leaf) and leaf.is_run() {
     if index > 0 and @children[index - 1].must_combine(child) { return false }
@@ -204,7 +203,7 @@ pub fn Node.flip_into(take self, edit leaves: List<Node<min_size, fanout>>) {
 
 // Removes and returns the bits from a position on. Both halves keep their height, so the nodes
 // along the cut may be left as only children.
-pub fn Node.split_off(edit self, at: Size) -> Node<min_size, fanout> {
+pub fn Node.split_off(edit self, at: Int) -> Node<min_size, fanout> {
   require at < @size()
 
   match edit self {
@@ -220,7 +219,7 @@ pub fn Node.split_off(edit self, at: Size) -> Node<min_size, fanout> {
 }
 
 // Returns a copy of a range that isn't empty. It has the same height, as in `split_off`.
-pub fn Node.slice(self, from: Size, to: Size) -> Node<min_size, fanout> {
+pub fn Node.slice(self, from: Int, to: Int) -> Node<min_size, fanout> {
   require from < to <= @size()
 
   if to - from == @size() { return self }

@@ -5,23 +5,23 @@
 part of leaf
 
 // A range of a leaf's bits.
-pub type Part<min_size> { leaf: read Leaf<min_size>, from: Size, to: Size }
+pub type Part<min_size> { leaf: read Leaf<min_size>, from: Int, to: Int }
 
-pub inline fn Leaf.part(self, from: Size, to: Size) -> Part<min_size> {
+pub inline fn Leaf.part(self, from: Int, to: Int) -> Part<min_size> {
   Part { leaf: self, from, to }
 }
 
 pub inline fn Leaf.whole(self) -> Part<min_size> { @part(0, @size) }
 
-inline fn Part.size(self) -> Size { @to - @from }
+inline fn Part.size(self) -> Int { @to - @from }
 
-inline fn Part.ones(self) -> Size { @leaf.ones_up_to(@to) - @leaf.ones_up_to(@from) }
+inline fn Part.ones(self) -> Int { @leaf.ones_up_to(@to) - @leaf.ones_up_to(@from) }
 
-inline fn Leaf.ones_up_to(self, at: Size) -> Size {
+inline fn Leaf.ones_up_to(self, at: Int) -> Int {
   if at == @size { @ones } else { @ones_before(at) }
 }
 
-inline fn Part.pieces(self) -> Size {
+inline fn Part.pieces(self) -> Int {
   if @size() == 0 { return 0 }
   counts = @leaf.counts else return 1
   counts.find(@to - 1).index - counts.find(@from).index + 1
@@ -34,7 +34,7 @@ inline fn Part.within(self, from: Int, to: Int) -> Part<min_size> {
 }
 
 // The bits have to fit in a packed leaf, as three times `min_size` do.
-pub simd fn Leaf.of_words(source: [u64], from: Size, size: Size) -> Leaf<min_size> {
+pub simd fn Leaf.of_words(source: [u64], from: Int, size: Int) -> Leaf<min_size> {
   if sparse_of_words<min_size>(source, from, size) is some(leaf) { return leaf }
 
   var builder = Builder<min_size>.new(size.ceil_div(piece_size(min_size)))
@@ -47,7 +47,7 @@ pub simd fn Leaf.of_words(source: [u64], from: Size, size: Size) -> Leaf<min_siz
 }
 
 // Returns none unless the bits have few enough runs of ones to be worth listing.
-inline fn sparse_of_words<min_size>(source: [u64], from: Size, size: Size) -> Leaf<min_size>? {
+inline fn sparse_of_words<min_size>(source: [u64], from: Int, size: Int) -> Leaf<min_size>? {
   most_runs = min(max_pieces(min_size) - 1, 2 + size / 64)
   if not words.has_few_runs(source, from, from + size, most_runs) { return none }
 
@@ -105,7 +105,7 @@ fn concat<min_size>(parts: [Part<min_size>]) -> Leaf<min_size> {
   joined(parts) else panic("the parts fit in one leaf")
 }
 
-fn repacked<min_size>(parts: [Part<min_size>], size: Size) -> Leaf<min_size> {
+fn repacked<min_size>(parts: [Part<min_size>], size: Int) -> Leaf<min_size> {
   var row = words.padded_row(size), at = 0
   for part in parts {
     part.leaf.copy_to(part.from, part.to, edit row, at)
@@ -115,10 +115,10 @@ fn repacked<min_size>(parts: [Part<min_size>], size: Size) -> Leaf<min_size> {
   Leaf.of_words(row, 0, size)
 }
 
-pub fn Leaf.slice(self, from: Size, to: Size) -> Leaf<min_size> { concat([@part(from, to)]) }
+pub fn Leaf.slice(self, from: Int, to: Int) -> Leaf<min_size> { concat([@part(from, to)]) }
 
 // Removes and returns the bits from a position on.
-pub fn Leaf.split_off(edit self, at: Size) -> Leaf<min_size> {
+pub fn Leaf.split_off(edit self, at: Int) -> Leaf<min_size> {
   rest = @slice(at, @size)
   self = @slice(0, at)
   rest
@@ -126,7 +126,7 @@ pub fn Leaf.split_off(edit self, at: Size) -> Leaf<min_size> {
 
 // Replaces a range with part of another leaf. If that's too much for one leaf, this one keeps the
 // first bits, and the others are returned. Any of the leaves may be underfilled.
-pub fn Leaf.replace(edit self, from: Size, to: Size, bits: Part<min_size>) -> List<Leaf<min_size>> {
+pub fn Leaf.replace(edit self, from: Int, to: Int, bits: Part<min_size>) -> List<Leaf<min_size>> {
   (before, after) = (@part(0, from), @part(to, @size))
   if joined([before, bits, after]) is some(leaf) {
     self = leaf
@@ -210,9 +210,9 @@ simd fn flipped_sparse<min_size>(part: Part<min_size>) -> Leaf<min_size> {
 }
 
 // A leaf that's being put together from left to right.
-type Builder<min_size> { counts: Box<PieceCounts>, pieces: Size, blocks: List<Block> }
+type Builder<min_size> { counts: Box<PieceCounts>, pieces: Int, blocks: List<Block> }
 
-inline fn Builder.new(most_blocks: Size) -> Builder<min_size> {
+inline fn Builder.new(most_blocks: Int) -> Builder<min_size> {
   var blocks = List<Block>()
   blocks.reserve_exact(most_blocks)
   Builder { counts: Box.of(PieceCounts.new()), pieces: 0, blocks }
@@ -263,7 +263,7 @@ inline fn Builder.add_unpacked(edit self, part: Part<min_size>) {
 }
 
 // Adds some ones and then some zeros to a sparse leaf.
-inline fn Builder.add_piece(edit self, size: Size, ones: Size) {
+inline fn Builder.add_piece(edit self, size: Int, ones: Int) {
   if size == 0 { return }
 
   @pieces += Int(

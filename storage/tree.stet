@@ -4,16 +4,25 @@
 
 import hint
 import ./chunk { Chunk }
-import ./leaf { Leaf }
+import ./leaf { Change, Leaf }
 import ./node { Node }
 
-pub type Tree<min_size, fanout> { root: Node<min_size, fanout> }
-
-pub fn Tree.run(size: Size, bit: Bool) -> Tree<min_size, fanout> {
-  Tree { root: :leaf(Leaf.run(size, bit)) }
+// It repeats the root's totals, which nearly every call reads, so that they take one load.
+pub type Tree<min_size, fanout> {
+  pub readonly size: Size,
+  pub readonly ones: Size,
+  root: Node<min_size, fanout>,
 }
 
-pub fn Tree.of_words(source: [u64], size: Size) -> Tree<min_size, fanout> {
+fn Tree.of(take root: Node<min_size, fanout>) -> Tree<min_size, fanout> {
+  Tree { size: root.size(), ones: root.ones(), root }
+}
+
+pub fn Tree.run(size: Int, bit: Bool) -> Tree<min_size, fanout> {
+  Tree.of(:leaf(Leaf.run(size, bit)))
+}
+
+pub fn Tree.of_words(source: [u64], size: Int) -> Tree<min_size, fanout> {
   if size == 0 { return Tree.run(0, false) }
 
   // Each leaf starts with room both to grow and to shrink.
@@ -22,43 +31,44 @@ pub fn Tree.of_words(source: [u64], size: Size) -> Tree<min_size, fanout> {
     leaves.push(:leaf(Leaf.of_words(source, from, min(3 * min_size, size - from))))
   }
 
-  Tree { root: Node.root_of(leaves) }
+  Tree.of(Node.root_of(leaves))
 }
 
-pub inline fn Tree.size(self) -> Size { @root.size() }
-pub inline fn Tree.ones(self) -> Size { @root.ones() }
-
-pub inline fn Tree.count(self, bit: Bool) -> Size {
-  if bit { @ones() } else { @size() - @ones() }
+pub inline fn Tree.count(self, bit: Bool) -> Int {
+  if bit { @ones } else { @size - @ones }
 }
 
 pub fn Tree.heap_bytes(self) -> Int { @root.heap_bytes() }
 
-pub simd fn Tree.get(self, at: Size) -> Bool {
+pub simd fn Tree.get(self, at: Int) -> Bool {
   (leaf, start, _) = @root.leaf_at(at)
   leaf.get(at - start)
 }
 
-pub simd fn Tree.ones_before(self, at: Size) -> Size {
-  if at == @size() { return @ones() }
+pub simd fn Tree.ones_before(self, at: Int) -> Int {
+  if at == @size { return @ones }
 
   (leaf, start, ones) = @root.leaf_at(at)
   ones + leaf.ones_before(at - start)
 }
 
 // Returns the position of the nth bit that has the given value, if there is one.
-pub simd fn Tree.nth(self, bit: Bool, n: Int) -> Size? {
-  if 0 <= n < @count(bit) { @root.nth(bit, n) } else { none }
+pub inline fn Tree.nth(self, bit: Bool, n: Int) -> Size? {
+  if not 0 <= n < @count(bit) { return none }
+  if bit { @nth_one(n) } else { @nth_zero(n) }
 }
 
+simd fn Tree.nth_one(self, n: Size) -> Size { @root.nth(true, n) }
+simd fn Tree.nth_zero(self, n: Size) -> Size { @root.nth(false, n) }
+
 // Returns the leaf that has a bit, and the bit's offset in it.
-pub simd fn Tree.locate(self, at: Size) -> (read Leaf<min_size>, Size) {
+pub simd fn Tree.locate(self, at: Int) -> (read Leaf<min_size>, Int) {
   (leaf, start, _) = @root.leaf_at(at)
   (leaf, at - start)
 }
 
 // Returns some of the bits that start at a position: at least one, and at most `limit`.
-pub simd fn Tree.chunk_at(self, at: Size, limit: Size) -> Chunk {
+pub simd fn Tree.chunk_at(self, at: Int, limit: Int) -> Chunk {
   (leaf, start, _) = @root.leaf_at(at)
   leaf.chunk_at(at - start, limit)
 }
@@ -66,7 +76,7 @@ pub simd fn Tree.chunk_at(self, at: Size, limit: Size) -> Chunk {
 // Copies every bit to the start of a padded row that has only zeros.
 pub fn Tree.copy_to(self, edit row: [u64]) {
   var at = 0
-  while at < @size() {
+  while at < @size {
     (leaf, _) = @locate(at)
     leaf.copy_to(0, leaf.size, edit row, at)
     at += leaf.size
@@ -75,7 +85,7 @@ pub fn Tree.copy_to(self, edit row: [u64]) {
 
 // Whether the bits before `end` are the same. Where a tree's leaves begin depends on its history,
 // so this compares their overlaps.
-pub fn Tree.starts_like(self, other: Tree<min_size, fanout>, end: Size) -> Bool {
+pub fn Tree.starts_like(self, other: Tree<min_size, fanout>, end: Int) -> Bool {
   var at = 0
   while at < end {
     (left, left_at) = @locate(at)
@@ -89,16 +99,15 @@ pub fn Tree.starts_like(self, other: Tree<min_size, fanout>, end: Size) -> Bool 
   true
 }
 
-pub simd fn Tree.insert(edit self, at: Size, bit: Bool) {
-  if at == @size()
-      or @root.edit_in_place(at, (edit leaf, offset) => leaf.insert(offset, bit)) is none {
+pub simd fn Tree.insert(edit self, at: Int, bit: Bool) {
+  if at == @size or @edit_in_place(at, (edit leaf, offset) => leaf.insert(offset, bit)) is none {
     @replace_in_leaf(at, at, Leaf.run(1, bit))
   }
 }
 
 // Returns the bit that was removed.
-pub simd fn Tree.remove(edit self, at: Size) -> Bool {
-  if @root.edit_in_place(at, (edit leaf, offset) => leaf.remove(offset)) is some(change) {
+pub simd fn Tree.remove(edit self, at: Int) -> Bool {
+  if @edit_in_place(at, (edit leaf, offset) => leaf.remove(offset)) is some(change) {
     return change.ones < 0
   }
 
@@ -108,8 +117,8 @@ pub simd fn Tree.remove(edit self, at: Size) -> Bool {
 }
 
 // Returns the bit's new value.
-pub simd fn Tree.flip(edit self, at: Size) -> Bool {
-  if @root.edit_in_place(at, (edit leaf, offset) => leaf.update(offset, bit => not bit))
+pub simd fn Tree.flip(edit self, at: Int) -> Bool {
+  if @edit_in_place(at, (edit leaf, offset) => leaf.update(offset, bit => not bit))
       is some(change) {
     return change.ones > 0
   }
@@ -119,18 +128,18 @@ pub simd fn Tree.flip(edit self, at: Size) -> Bool {
   bit
 }
 
-pub simd fn Tree.set(edit self, at: Size, bit: Bool) {
-  if @root.edit_in_place(at, (edit leaf, offset) => leaf.update(offset, _ => bit)) is none {
+pub simd fn Tree.set(edit self, at: Int, bit: Bool) {
+  if @edit_in_place(at, (edit leaf, offset) => leaf.update(offset, _ => bit)) is none {
     @replace_in_leaf(at, at + 1, Leaf.run(1, bit))
   }
 }
 
 // Replaces a range that's all in one leaf.
-fn Tree.replace_in_leaf(edit self, from: Size, to: Size, bits: Leaf<min_size>) {
+fn Tree.replace_in_leaf(edit self, from: Int, to: Int, bits: Leaf<min_size>) {
   hint.no_inline()
 
   // The end of the string is in no leaf, so it's found by the bit before it.
-  anchor = min(from, max(@size() - 1, 0))
+  anchor = min(from, max(@size - 1, 0))
   @edit_leaf(
     anchor,
     (edit leaf, offset) => leaf.replace(from - anchor + offset, to - anchor + offset, bits.whole()),
@@ -140,18 +149,18 @@ fn Tree.replace_in_leaf(edit self, from: Size, to: Size, bits: Leaf<min_size>) {
 // Replaces a range with other bits, and returns those that were there.
 pub fn Tree.splice(
   edit self,
-  from: Size,
-  to: Size,
+  from: Int,
+  to: Int,
   take other: Tree<min_size, fanout>,
 ) -> Tree<min_size, fanout> {
   // Most splices are short, and needn't cut the tree.
-  if other.root is :leaf(bits) and @size() > 0 {
-    anchor = min(from, @size() - 1)
+  if other.root is :leaf(bits) and @size > 0 {
+    anchor = min(from, @size - 1)
     (leaf, start, _) = @root.leaf_at(anchor)
     if to - start <= leaf.size {
       removed = leaf.slice(from - start, to - start)
       @replace_in_leaf(from, to, bits)
-      return Tree { root: :leaf(removed) }
+      return Tree.of(:leaf(removed))
     }
   }
 
@@ -162,42 +171,55 @@ pub fn Tree.splice(
   removed
 }
 
-pub fn Tree.flip_range(edit self, from: Size, to: Size) {
+pub fn Tree.flip_range(edit self, from: Int, to: Int) {
   var leaves = List<Node<min_size, fanout>>()
   @splice(from, to, Tree.run(0, false)).root.flip_into(edit leaves)
-  _ = @splice(from, from, Tree { root: Node.root_of(leaves) })
+  _ = @splice(from, from, Tree.of(Node.root_of(leaves)))
 }
 
 // Removes and returns the bits from a position on.
-pub fn Tree.split_off(edit self, at: Size) -> Tree<min_size, fanout> {
-  if at == @size() { return Tree.run(0, false) }
+pub fn Tree.split_off(edit self, at: Int) -> Tree<min_size, fanout> {
+  if at == @size { return Tree.run(0, false) }
 
   rest = @root.split_off(at)
-  @root = Node.root_of([@take_root()])
-  Tree { root: Node.root_of([rest]) }
+  self = Tree.of(Node.root_of([@take_root()]))
+  Tree.of(Node.root_of([rest]))
 }
 
-pub fn Tree.slice(self, from: Size, to: Size) -> Tree<min_size, fanout> {
-  if from == to { Tree.run(0, false) } else { Tree { root: Node.root_of([@root.slice(from, to)]) } }
+pub fn Tree.slice(self, from: Int, to: Int) -> Tree<min_size, fanout> {
+  if from == to { Tree.run(0, false) } else { Tree.of(Node.root_of([@root.slice(from, to)])) }
 }
 
 fn Tree.join(edit self, take other: Tree<min_size, fanout>) {
-  if other.size() == 0 { return }
+  if other.size == 0 { return }
 
   height = max(@root.height(), other.root.height())
-  @root = Node.root_of([@take_root().raised_to(height), (take other.root).raised_to(height)])
+  self =
+    Tree.of(Node.root_of([@take_root().raised_to(height), (take other.root).raised_to(height)]))
+}
+
+inline fn Tree.edit_in_place(
+  edit self,
+  at: Int,
+  change: fn(edit Leaf<min_size>, Int) -> Change?,
+) -> Change? {
+  made = try @root.edit_in_place(at, change)
+  @size += made.bits
+  @ones += made.ones
+  made
 }
 
 inline fn Tree.edit_leaf(
   edit self,
-  anchor: Size,
-  change: fn(edit Leaf<min_size>, Size) -> List<Leaf<min_size>>,
+  anchor: Int,
+  change: fn(edit Leaf<min_size>, Int) -> List<Leaf<min_size>>,
 ) {
   var nodes = @root.edit_leaf(anchor, change)
+  (@size, @ones) = (@root.size(), @root.ones())
   if nodes.is_empty() and not @root.has_only_child() { return }
 
   nodes.insert(0, @take_root())
-  @root = Node.root_of(nodes)
+  self = Tree.of(Node.root_of(nodes))
 }
 
 fn Tree.take_root(edit self) -> Node<min_size, fanout> {

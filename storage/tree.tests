@@ -29,9 +29,9 @@ fn packed(bits: [Bool]) -> List<u64> {
 }
 
 fn Tree.to_words(self) -> List<u64> {
-  var row = words.padded_row(@size())
+  var row = words.padded_row(@size)
   @copy_to(edit row)
-  row.truncate(words.needed_for(@size()))
+  row.truncate(words.needed_for(@size))
   row
 }
 
@@ -47,7 +47,7 @@ fn expect_matches(tree: Tiny, model: [Bool]) {
   }
 
   expect tree.to_words() == packed(model)
-  expect tree.size() == model.size and tree.ones() == ones and tree.ones_before(model.size) == ones
+  expect tree.size == model.size and tree.ones == ones and tree.ones_before(model.size) == ones
   expect tree.nth(true, ones) is none and tree.nth(false, model.size - ones) is none
   expect tree.nth(true, -1) is none and tree.nth(false, -1) is none
 }
@@ -162,7 +162,7 @@ fn Step.apply(self, edit tree: Tiny, edit model: List<Bool>) {
       model.remove_range(from, to)
 
       at = Int(pick) % (model.size + 1)
-      expect tree.splice(at, at, removed).size() == 0
+      expect tree.splice(at, at, removed).size == 0
       model.replace_range(at, at, moved)
     }
     :flip_range(start, size) => {
