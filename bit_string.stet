@@ -111,7 +111,7 @@ pub fn BitString.push(edit self, bit: Bool) {
 fn BitString.flush(edit self) {
   if @tail.size == 0 { return }
 
-  _ = @tree.splice(@tree.size, @tree.size, Storage.of_words(@tail.bits, @tail.size))
+  @tree.replace(@tree.size, @tree.size, Storage.of_words(@tail.bits, @tail.size))
   @tail = Chunk.new()
 }
 
@@ -164,7 +164,8 @@ pub fn BitString.split_off(edit self, at: Int) -> BitString { @remove_range(at, 
 pub fn BitString.set_range(edit self, from: Int, to: Int, bit: Bool) {
   require 0 <= from <= to <= @size()
 
-  @splice(from, to, BitString.filled(to - from, bit))
+  if to > @tree.size { @flush() }
+  @tree.replace(from, to, Storage.run(to - from, bit))
 }
 
 // Inverts every bit of a range. Unlike the other edits, it visits each leaf in the range.

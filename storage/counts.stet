@@ -18,10 +18,14 @@ pub inline fn Counts.of(items: Int, measure: fn(Int) -> (Int, Int)) -> Counts<T,
   require items <= slots
 
   var counts = Counts<T, slots>.new()
+  var bits = 0, ones = 0
   for slot in 1..slots {
-    (bits, ones) = if slot <= items { measure(slot - 1) } else { (0, 0) }
-    counts.bits[slot] = counts.bits[slot - 1].plus(T.wrapped(bits))
-    counts.ones[slot] = counts.ones[slot - 1].plus(T.wrapped(ones))
+    if slot <= items {
+      (item_bits, item_ones) = measure(slot - 1)
+      (bits, ones) = (bits + item_bits, ones + item_ones)
+    }
+
+    (counts.bits[slot], counts.ones[slot]) = (T.wrapped(bits), T.wrapped(ones))
   }
 
   counts

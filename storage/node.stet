@@ -151,9 +151,15 @@ pub simd fn Node.edit_leaf(
         return []
       }
 
-      var children = branch.children.take()
-      children.replace_range(index + 1, index + 1, split_off)
-      var branches = grouped(tidied(children))
+      branch.children.reserve_exact(split_off.size)
+      branch.children.replace_range(index + 1, index + 1, split_off)
+      tidy(edit branch.children, index)
+      if branch.children.size <= fanout {
+        branch.recount()
+        return []
+      }
+
+      var branches = grouped(branch.children.take())
       self = branches.remove(0)
       branches
     }
@@ -192,8 +198,8 @@ pub fn Node.flip_into(take self, edit leaves: List<Node<min_size, fanout>>) {
     :leaf(original) => {
       var leaf = original
       rest = leaf.flip_all()
-      leaves.push(:leaf(leaf))
-      if take rest is some(next) { leaves.push(:leaf(next)) }
+      push_tidily(edit leaves, leaf)
+      if take rest is some(next) { push_tidily(edit leaves, next) }
     }
 
     // allow(may-not-terminate): each call goes one level down the tree.
@@ -274,27 +280,44 @@ pub fn Node.root_of(take nodes: List<Node<min_size, fanout>>) -> Node<min_size, 
   root
 }
 
-// Merges and borrows among nodes of the same height until they're tidy.
+// Merges and borrows among nodes of the same height until they're tidy. Those before `first`
+// already are.
+fn tidy<min_size, fanout>(edit nodes: List<Node<min_size, fanout>>, first: Int) {
+  var index = max(first, 1)
+
+  // allow(may-not-terminate): each combining leaves fewer nodes, or fewer that are underfilled.
+  while index < nodes.size {
+    if nodes[index - 1].must_combine(nodes[index]) {
+      combined = nodes[index - 1].take_out().combine(nodes[index].take_out())
+      nodes.replace_range(index - 1, index + 1, combined)
+
+      // What comes of them may be a run that matches the one before.
+      index = max(index - 1, 1)
+    } else {
+      index += 1
+    }
+  }
+}
+
 fn tidied<min_size, fanout>(
   take nodes: List<Node<min_size, fanout>>,
 ) -> List<Node<min_size, fanout>> {
-  var tidy = List<Node<min_size, fanout>>()
-  tidy.reserve_exact(nodes.size)
-
-  // allow(may-not-terminate): each combining leaves fewer nodes, or fewer that are underfilled.
-  for node in take nodes { push_tidily(edit tidy, node) }
-  tidy
+  tidy(edit nodes, 0)
+  nodes
 }
 
-fn push_tidily<min_size, fanout>(
-  edit tidy: List<Node<min_size, fanout>>,
-  take node: Node<min_size, fanout>,
+// A long list is kept tidy as it's built, since combining in the middle would move all the rest.
+pub fn push_tidily<min_size, fanout>(
+  edit leaves: List<Node<min_size, fanout>>,
+  take leaf: Leaf<min_size>,
 ) {
-  if tidy.is_empty() or not tidy[tidy.size - 1].must_combine(node) { return tidy.push(node) }
+  leaves.push(:leaf(leaf))
+  tidy(edit leaves, leaves.size - 1)
+}
 
-  // What comes of them may be a run that matches the one before, so it's pushed in the same way.
-  previous = tidy.remove(tidy.size - 1)
-  for piece in take previous.combine(node) { push_tidily(edit tidy, piece) }
+// Returns the node, and leaves an empty one in its place.
+pub inline fn Node.take_out(edit self) -> Node<min_size, fanout> {
+  replace(edit self, :leaf(Leaf.run(0, false)))
 }
 
 inline fn Node.must_combine(self, next: Node<min_size, fanout>) -> Bool {

@@ -13,7 +13,7 @@ pub inline fn Leaf.part(self, from: Int, to: Int) -> Part<min_size> {
 
 pub inline fn Leaf.whole(self) -> Part<min_size> { @part(0, @size) }
 
-inline fn Part.size(self) -> Int { @to - @from }
+pub inline fn Part.size(self) -> Int { @to - @from }
 
 inline fn Part.ones(self) -> Int { @leaf.ones_up_to(@to) - @leaf.ones_up_to(@from) }
 
@@ -101,7 +101,7 @@ pub simd fn joined<min_size>(parts: [Part<min_size>]) -> Leaf<min_size>? {
   builder.finish()
 }
 
-fn concat<min_size>(parts: [Part<min_size>]) -> Leaf<min_size> {
+pub fn concat<min_size>(parts: [Part<min_size>]) -> Leaf<min_size> {
   joined(parts) else panic("the parts fit in one leaf")
 }
 

@@ -4,8 +4,8 @@
 
 import hint
 import ./chunk { Chunk }
-import ./leaf { Change, Leaf }
-import ./node { Node }
+import ./leaf { Change, Leaf, Part, concat }
+import ./node { Node, push_tidily }
 
 // It repeats the root's totals, which nearly every call reads, so that they take one load.
 pub type Tree<min_size, fanout> {
@@ -28,7 +28,7 @@ pub fn Tree.of_words(source: [u64], size: Int) -> Tree<min_size, fanout> {
   // Each leaf starts with room both to grow and to shrink.
   var leaves = List<Node<min_size, fanout>>()
   for from in 0..size by 3 * min_size {
-    leaves.push(:leaf(Leaf.of_words(source, from, min(3 * min_size, size - from))))
+    push_tidily(edit leaves, Leaf.of_words(source, from, min(3 * min_size, size - from)))
   }
 
   Tree.of(Node.root_of(leaves))
@@ -101,7 +101,7 @@ pub fn Tree.starts_like(self, other: Tree<min_size, fanout>, end: Int) -> Bool {
 
 pub simd fn Tree.insert(edit self, at: Int, bit: Bool) {
   if at == @size or @edit_in_place(at, (edit leaf, offset) => leaf.insert(offset, bit)) is none {
-    @replace_in_leaf(at, at, Leaf.run(1, bit))
+    @replace_short(at, at, Leaf.run(1, bit))
   }
 }
 
@@ -112,7 +112,7 @@ pub simd fn Tree.remove(edit self, at: Int) -> Bool {
   }
 
   bit = @get(at)
-  @replace_in_leaf(at, at + 1, Leaf.run(0, false))
+  @replace_short(at, at + 1, Leaf.run(0, false))
   bit
 }
 
@@ -124,26 +124,47 @@ pub simd fn Tree.flip(edit self, at: Int) -> Bool {
   }
 
   bit = not @get(at)
-  @replace_in_leaf(at, at + 1, Leaf.run(1, bit))
+  @replace_short(at, at + 1, Leaf.run(1, bit))
   bit
 }
 
 pub simd fn Tree.set(edit self, at: Int, bit: Bool) {
   if @edit_in_place(at, (edit leaf, offset) => leaf.update(offset, _ => bit)) is none {
-    @replace_in_leaf(at, at + 1, Leaf.run(1, bit))
+    @replace_short(at, at + 1, Leaf.run(1, bit))
   }
 }
 
-// Replaces a range that's all in one leaf.
-fn Tree.replace_in_leaf(edit self, from: Int, to: Int, bits: Leaf<min_size>) {
+// A range that's this short lies in at most three leaves, and its bits fit in one.
+inline fn is_short(min_size: Int, size: Int) -> Bool { size < 2 * min_size }
+
+// Replaces a short range, a leaf at a time. Each leaf but the last gets as many of the new bits as
+// it loses, while they last, so replacing a range with one as long leaves their sizes alone.
+simd fn Tree.replace_short(edit self, from: Int, to: Int, bits: Leaf<min_size>) {
   hint.no_inline()
 
-  // The end of the string is in no leaf, so it's found by the bit before it.
-  anchor = min(from, max(@size - 1, 0))
-  @edit_leaf(
-    anchor,
-    (edit leaf, offset) => leaf.replace(from - anchor + offset, to - anchor + offset, bits.whole()),
-  )
+  var to_remove = to - from, added = 0
+  while to_remove > 0 or added < bits.size {
+    // The end of the string is in no leaf, so it's found by the bit before it.
+    is_at_end = from + added == @size and @size > 0
+    @edit_leaf(from + added - Int(is_at_end), (edit leaf, offset) => {
+      start = offset + Int(is_at_end)
+      removed = min(to_remove, leaf.size - start)
+      to_remove -= removed
+      share =
+        bits.part(added, if to_remove == 0 { bits.size } else { min(added + removed, bits.size) })
+      added += share.size()
+      leaf.replace(start, start + removed, share)
+    })
+  }
+}
+
+// Replaces a range with other bits, and discards those that were there.
+pub fn Tree.replace(edit self, from: Int, to: Int, take other: Tree<min_size, fanout>) {
+  if is_short(min_size, to - from) and other.root is :leaf(bits) {
+    return @replace_short(from, to, bits)
+  }
+
+  _ = @splice(from, to, other)
 }
 
 // Replaces a range with other bits, and returns those that were there.
@@ -154,14 +175,10 @@ pub fn Tree.splice(
   take other: Tree<min_size, fanout>,
 ) -> Tree<min_size, fanout> {
   // Most splices are short, and needn't cut the tree.
-  if other.root is :leaf(bits) and @size > 0 {
-    anchor = min(from, @size - 1)
-    (leaf, start, _) = @root.leaf_at(anchor)
-    if to - start <= leaf.size {
-      removed = leaf.slice(from - start, to - start)
-      @replace_in_leaf(from, to, bits)
-      return Tree.of(:leaf(removed))
-    }
+  if is_short(min_size, to - from) and other.root is :leaf(bits) {
+    removed = @slice(from, to)
+    @replace_short(from, to, bits)
+    return removed
   }
 
   after = @split_off(to)
@@ -174,7 +191,7 @@ pub fn Tree.splice(
 pub fn Tree.flip_range(edit self, from: Int, to: Int) {
   var leaves = List<Node<min_size, fanout>>()
   @splice(from, to, Tree.run(0, false)).root.flip_into(edit leaves)
-  _ = @splice(from, from, Tree.of(Node.root_of(leaves)))
+  @replace(from, from, Tree.of(Node.root_of(leaves)))
 }
 
 // Removes and returns the bits from a position on.
@@ -182,12 +199,29 @@ pub fn Tree.split_off(edit self, at: Int) -> Tree<min_size, fanout> {
   if at == @size { return Tree.run(0, false) }
 
   rest = @root.split_off(at)
-  self = Tree.of(Node.root_of([@take_root()]))
+  self = Tree.of(Node.root_of([@root.take_out()]))
   Tree.of(Node.root_of([rest]))
 }
 
-pub fn Tree.slice(self, from: Int, to: Int) -> Tree<min_size, fanout> {
-  if from == to { Tree.run(0, false) } else { Tree.of(Node.root_of([@root.slice(from, to)])) }
+pub simd fn Tree.slice(self, from: Int, to: Int) -> Tree<min_size, fanout> {
+  if from == to { return Tree.run(0, false) }
+  if not is_short(min_size, to - from) { return Tree.of(Node.root_of([@root.slice(from, to)])) }
+
+  first = @part_at(from, to)
+  var parts = [first, first, first], count = 1, at = from + first.size()
+  while at < to {
+    parts[count] = @part_at(at, to)
+    at += parts[count].size()
+    count += 1
+  }
+
+  Tree.of(:leaf(concat(parts[..count])))
+}
+
+// Returns as much of a range as is in its first leaf.
+inline fn Tree.part_at(self, from: Int, to: Int) -> Part<min_size> {
+  (leaf, start, _) = @root.leaf_at(from)
+  leaf.part(from - start, min(to - start, leaf.size))
 }
 
 fn Tree.join(edit self, take other: Tree<min_size, fanout>) {
@@ -195,7 +229,7 @@ fn Tree.join(edit self, take other: Tree<min_size, fanout>) {
 
   height = max(@root.height(), other.root.height())
   self =
-    Tree.of(Node.root_of([@take_root().raised_to(height), (take other.root).raised_to(height)]))
+    Tree.of(Node.root_of([@root.take_out().raised_to(height), (take other.root).raised_to(height)]))
 }
 
 inline fn Tree.edit_in_place(
@@ -218,10 +252,6 @@ inline fn Tree.edit_leaf(
   (@size, @ones) = (@root.size(), @root.ones())
   if nodes.is_empty() and not @root.has_only_child() { return }
 
-  nodes.insert(0, @take_root())
+  nodes.insert(0, @root.take_out())
   self = Tree.of(Node.root_of(nodes))
-}
-
-fn Tree.take_root(edit self) -> Node<min_size, fanout> {
-  replace(edit @root, :leaf(Leaf.run(0, false)))
 }
