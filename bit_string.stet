@@ -27,6 +27,10 @@ pub type BitString { tree: Storage, tail: Chunk = Chunk.new() }
 
 pub fn BitString.new() -> BitString { BitString.filled(0, false) }
 
+inline fn BitString.of_chunk(take tail: Chunk) -> BitString {
+  BitString { tree: Storage.run(0, false), tail }
+}
+
 // Returns a string of one repeated bit. It takes constant time and memory, whatever its size.
 pub fn BitString.filled(size: Size, bit: Bool) -> BitString {
   BitString { tree: Storage.run(size, bit) }
@@ -111,7 +115,7 @@ pub fn BitString.push(edit self, bit: Bool) {
 fn BitString.flush(edit self) {
   if @tail.size == 0 { return }
 
-  @tree.replace(@tree.size, @tree.size, Storage.of_words(@tail.bits, @tail.size))
+  @tree.push_chunk(@tail)
   @tail = Chunk.new()
 }
 
@@ -155,6 +159,17 @@ pub fn BitString.append(edit self, take bits: BitString) { @insert_all(@size(), 
 
 // Removes a range and returns it.
 pub fn BitString.remove_range(edit self, from: Int, to: Int) -> ignorable BitString {
+  require 0 <= from <= to <= @size()
+
+  end = @tree.size
+  if from >= end {
+    return BitString.of_chunk(@tail.remove_range(from - end, to - end))
+  }
+
+  if to <= end and to - from < tail_limit {
+    return BitString.of_chunk(@tree.remove_chunk(from, to - from))
+  }
+
   @splice(from, to, BitString.new())
 }
 

@@ -314,7 +314,18 @@ test "scattered ones cost the same in a string of any length, until they're clea
   expect bits.heap_bytes() == 0
 }
 
-type Call = insert | remove | set | flip | splice | set_range | flip_range | slice | count | grow
+type Call =
+  | insert
+  | remove
+  | set
+  | flip
+  | splice
+  | remove_range
+  | set_range
+  | flip_range
+  | slice
+  | count
+  | grow
 
 // A run has no words whose bounds would catch these, so only the checks on the way in can.
 test "a position outside the string panics" {
@@ -329,6 +340,7 @@ test "a position outside the string panics" {
       :set => bits.set(bit, false)
       :flip => _ = bits.flip(bit)
       :splice => _ = bits.splice(5, gap, BitString.new())
+      :remove_range => _ = bits.remove_range(5, gap)
       :set_range => bits.set_range(5, gap, false)
       :flip_range => bits.flip_range(gap, 10)
       :slice => _ = bits.slice(gap, 10)

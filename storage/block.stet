@@ -80,6 +80,11 @@ pub inline fn without(block: Block, at: Offset) -> Block {
   spliced(block, at, of(k => (block[k] >> 1) | (carries[k] <<% 63)))
 }
 
+// Removes some bits. As many of the highest ones become zeros.
+pub inline fn without_range(block: Block, at: Offset, count: Offset) -> Block {
+  spliced(block, at, shifted_down(block, count))
+}
+
 // Returns the bits of a range, moved to the start.
 pub inline fn slice(block: Block, from: Offset, to: Count) -> Block {
   shifted_down(before(block, to), from)
@@ -120,10 +125,12 @@ inline fn only(at: Offset, bit: Bool) -> Block {
   of(k => if k == index { shifted } else { 0 })
 }
 
+// The masks on these indexes change nothing, but let the compiler use one shuffle.
+
 inline fn words_up(block: Block, count: Int) -> Block {
-  of(k => if k >= count { block[k - count] } else { 0 })
+  of(k => if k >= count { block[(k - count) & 7] } else { 0 })
 }
 
 inline fn words_down(block: Block, count: Int) -> Block {
-  of(k => if k + count < 8 { block[k + count] } else { 0 })
+  of(k => if k + count < 8 { block[(k + count) & 7] } else { 0 })
 }

@@ -32,6 +32,8 @@ test "a range is moved at any alignment" (seed: Block, a: Offset, b: Count) {
   bits = unpacked(block)
   expect unpacked(slice(block, from, to)) == padded(bits[from..to])
   expect unpacked(appended(before(block, a), a, block)) == bits[..a] + bits[..capacity - a]
+  expect unpacked(without_range(block, from, a))
+    == padded(bits[..from] + bits[min(from + a, capacity)..])
   expect unpacked(flipped(block, b)) == bits[..b].map(bit => not bit) + bits[b..]
 }
 

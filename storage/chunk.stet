@@ -40,6 +40,21 @@ pub inline fn Chunk.push(edit self, bit: Bool) {
   @ones += Int(bit)
 }
 
+pub inline fn Chunk.append(edit self, more: Chunk) {
+  @bits = block.appended(@bits, @size, more.bits)
+  @size += more.size
+  @ones += more.ones
+}
+
+// Removes a range and returns it.
+pub simd fn Chunk.remove_range(edit self, from: Offset, to: Offset) -> Chunk {
+  removed = @slice(from, to)
+  @bits = block.without_range(@bits, from, to - from)
+  @size -= removed.size
+  @ones -= removed.ones
+  removed
+}
+
 pub simd fn Chunk.insert(edit self, at: Offset, bit: Bool) {
   @bits = block.with_inserted(@bits, at, bit)
   @size += 1

@@ -46,6 +46,52 @@ pub inline fn Leaf.remove(edit self, at: Int) -> Change? {
   @apply(change)
 }
 
+// Moves some bits to the end of `removed`: at least one, and at most `limit`.
+pub inline fn Leaf.remove_chunk(edit self, at: Int, limit: Int, edit removed: Chunk) -> Change? {
+  chunk = @chunk_at(at, limit)
+  change = Change { bits: -chunk.size, ones: -chunk.ones }
+  if not @can_lose(chunk.size) { return none }
+
+  if edit @counts is some(counts) {
+    if is_uniform(@size + change.bits, @ones + change.ones) { return none }
+
+    piece = counts.find(at)
+    if edit @blocks.get(piece.index) is some(bits) {
+      bits = block.without_range(bits, at - piece.start, chunk.size)
+      counts.add(piece.index, change.bits, change.ones)
+    } else {
+      resize_sparse(edit counts.value, piece.index, change.bits, change.ones)
+    }
+  }
+
+  removed.append(chunk)
+  @apply(change)
+}
+
+// Adds a chunk to the end of the leaf.
+pub inline fn Leaf.push_chunk(edit self, chunk: Chunk) -> Change? {
+  change = Change { bits: chunk.size, ones: chunk.ones }
+  edit counts = @counts else {
+    return if is_uniform(@size + chunk.size, @ones + chunk.ones) { @apply(change) } else { none }
+  }
+
+  if @blocks.is_empty() {
+    if @size + chunk.size > max_sparse_size(min_size) { return none }
+    return if push_sparse(min_size, edit counts.value, @size, chunk) {
+      @apply(change)
+    } else {
+      none
+    }
+  }
+
+  if chunk.size != piece_size(min_size) or @blocks.size == max_pieces(min_size) { return none }
+
+  counts.add(@blocks.size, chunk.size, chunk.ones)
+  @blocks.reserve_exact(1)
+  @blocks.push(chunk.bits)
+  @apply(change)
+}
+
 // Replaces a bit with what `new_bit` makes of it.
 pub inline fn Leaf.update(edit self, at: Int, new_bit: fn(Bool) -> Bool) -> Change? {
   edit counts = @counts else {
@@ -110,6 +156,22 @@ inline fn flip_sparse(min_size: Int, edit counts: PieceCounts, piece: Int, offse
 
   counts.split(piece, cut, min(cut, ones))
   resize_sparse(edit counts, piece + Int(not was_one), 0, added)
+  true
+}
+
+// Returns false if there's no room.
+inline fn push_sparse(min_size: Int, edit counts: PieceCounts, size: Int, chunk: Chunk) -> Bool {
+  var pieces = counts.find(size - 1).index + 1
+  if is_uniform(chunk.size, chunk.ones) and pieces < max_pieces(min_size) {
+    add_piece(edit counts, edit pieces, chunk.size, chunk.ones)
+    return true
+  }
+
+  if not words.has_few_runs(chunk.bits, 0, chunk.size, max_pieces(min_size) - pieces) {
+    return false
+  }
+
+  add_pieces_of(edit counts, edit pieces, chunk.bits, 0, chunk.size)
   true
 }
 

@@ -51,14 +51,8 @@ inline fn sparse_of_words<min_size>(source: [u64], from: Int, size: Int) -> Leaf
   most_runs = min(max_pieces(min_size) - 1, 2 + size / 64)
   if not words.has_few_runs(source, from, from + size, most_runs) { return none }
 
-  var builder = Builder<min_size>.new(0), at = from
-  while at < from + size {
-    zeros = words.run_end(source, at, from + size, true)
-    end = words.run_end(source, zeros, from + size, false)
-    builder.add_piece(end - at, zeros - at)
-    at = end
-  }
-
+  var builder = Builder<min_size>.new(0)
+  add_pieces_of(edit builder.counts.value, edit builder.pieces, source, from, from + size)
   builder.finish()
 }
 
@@ -262,14 +256,35 @@ inline fn Builder.add_unpacked(edit self, part: Part<min_size>) {
   }
 }
 
-// Adds some ones and then some zeros to a sparse leaf.
 inline fn Builder.add_piece(edit self, size: Int, ones: Int) {
+  add_piece(edit @counts.value, edit @pieces, size, ones)
+}
+
+// Adds some ones and then some zeros to a sparse leaf.
+inline fn add_piece(edit counts: PieceCounts, edit pieces: Int, size: Int, ones: Int) {
   if size == 0 { return }
 
-  @pieces += Int(
-    @pieces == 0 or (ones > 0) & (@counts.ones_in(@pieces - 1) < @counts.bits_in(@pieces - 1))
+  pieces += Int(
+    pieces == 0 or (ones > 0) & (counts.ones_in(pieces - 1) < counts.bits_in(pieces - 1))
   )
-  @counts.add(@pieces - 1, size, ones)
+  counts.add(pieces - 1, size, ones)
+}
+
+// Adds a range of a row's bits to a sparse leaf.
+inline fn add_pieces_of(
+  edit counts: PieceCounts,
+  edit pieces: Int,
+  row: [u64],
+  from: Int,
+  to: Int,
+) {
+  var at = from
+  while at < to {
+    zeros = words.run_end(row, at, to, true)
+    end = words.run_end(row, zeros, to, false)
+    add_piece(edit counts, edit pieces, end - at, zeros - at)
+    at = end
+  }
 }
 
 inline fn Builder.add_sparse(edit self, part: Part<min_size>) {

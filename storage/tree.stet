@@ -23,7 +23,7 @@ pub fn Tree.run(size: Int, bit: Bool) -> Tree<min_size, fanout> {
 }
 
 pub fn Tree.of_words(source: [u64], size: Int) -> Tree<min_size, fanout> {
-  if size == 0 { return Tree.run(0, false) }
+  if size <= 3 * min_size { return Tree.of(:leaf(Leaf.of_words(source, 0, size))) }
 
   // Each leaf starts with room both to grow and to shrink.
   var leaves = List<Node<min_size, fanout>>()
@@ -132,6 +132,28 @@ pub simd fn Tree.set(edit self, at: Int, bit: Bool) {
   if @edit_in_place(at, (edit leaf, offset) => leaf.update(offset, _ => bit)) is none {
     @replace_short(at, at + 1, Leaf.run(1, bit))
   }
+}
+
+pub simd fn Tree.push_chunk(edit self, chunk: Chunk) {
+  if @edit_in_place(max(@size - 1, 0), (edit leaf, _) => leaf.push_chunk(chunk)) is none {
+    @replace(@size, @size, Tree.of_words(chunk.bits, chunk.size))
+  }
+}
+
+// Removes and returns a range that's shorter than a block.
+pub simd fn Tree.remove_chunk(edit self, at: Int, size: Int) -> Chunk {
+  var removed = Chunk.new()
+  while removed.size < size {
+    limit = size - removed.size
+    if @edit_in_place(at, (edit leaf, offset) => leaf.remove_chunk(offset, limit, edit removed))
+        is none {
+      chunk = @chunk_at(at, limit)
+      @replace_short(at, at + chunk.size, Leaf.run(0, false))
+      removed.append(chunk)
+    }
+  }
+
+  removed
 }
 
 // A range that's this short lies in at most three leaves, and its bits fit in one.

@@ -22,6 +22,12 @@ fn Stretch.bits(self) -> List<Bool> {
 
 fn tree_of(bits: [Bool]) -> Tiny { Tiny.of_words(packed(bits), bits.size) }
 
+fn chunk_of(bits: [Bool]) -> Chunk {
+  var chunk = Chunk.new()
+  for bit in bits { chunk.push(bit) }
+  chunk
+}
+
 fn packed(bits: [Bool]) -> List<u64> {
   var row = List.filled(bits.size.ceil_div(64), u64(0))
   for at, bit in bits { row[at / 64] |= u64(Int(bit)) << (at % 64) }
@@ -128,6 +134,8 @@ type Step =
   | splice(u16, u16, Stretch)
   | move(u16, u16, u16)
   | flip_range(u16, u16)
+  | push_chunk(Stretch)
+  | remove_chunk(u16, u8)
 
 fn Step.apply(self, edit tree: Tiny, edit model: List<Bool>) {
   match self {
@@ -164,6 +172,15 @@ fn Step.apply(self, edit tree: Tiny, edit model: List<Bool>) {
       at = Int(pick) % (model.size + 1)
       expect tree.splice(at, at, removed).size == 0
       model.replace_range(at, at, moved)
+    }
+    :push_chunk(stretch) => {
+      tree.push_chunk(chunk_of(stretch.bits()))
+      model.append(stretch.bits())
+    }
+    :remove_chunk(start, size) => {
+      (from, to) = range(model, start, size)
+      expect tree.remove_chunk(from, to - from) == chunk_of(model[from..to])
+      model.remove_range(from, to)
     }
     :flip_range(start, size) => {
       (from, to) = range(model, start, size)
@@ -263,7 +280,7 @@ test "a long mix of edits matches a plain list" (seed: u32) {
 fn random_step(edit rng: random.Rng) -> Step {
   (pick, bit) = (u16.wrap(rng.next()), rng.chance(0.5))
   (removed, added) = (u16(rng.below(1 << rng.below(10))), u8(rng.below(1 << rng.below(9))))
-  match rng.below(8) {
+  match rng.below(11) {
     0 => :insert(pick, bit)
     1 => :remove(pick)
     2 => :flip(pick)
@@ -271,6 +288,9 @@ fn random_step(edit rng: random.Rng) -> Step {
     4 => :splice(pick, removed / 2, :same(bit, added))
     5 => :splice(pick, removed / 2, :noise(u8.wrap(pick), added))
     6 => :flip_range(pick, removed)
+    7 => :push_chunk(:same(bit, added % 8))
+    8 => :push_chunk(:noise(u8.wrap(pick), added % 8))
+    9 => :remove_chunk(pick, added % 32)
     else => :move(pick, removed, u16.wrap(rng.next()))
   }
 }
