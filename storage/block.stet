@@ -28,6 +28,15 @@ pub inline fn leading_ones(count: Count) -> Block {
 
 pub inline fn get(block: Block, at: Offset) -> Bool { word.get(block[at / 64], at % 64) }
 
+// It gives what `get` does. A `simd` function only gets a version for AVX-512 if it works on a
+// whole block somewhere, and that version searches the tree faster.
+pub inline fn get_by_vector(block: Block, at: Offset) -> Bool {
+  place = only(at, true)
+  var found = 0
+  for k in 0..8 { found += Int((block[k] & place[k]) != 0) }
+  found > 0
+}
+
 // Keeps the bits before a position, and clears the rest.
 pub inline fn before(block: Block, at: Count) -> Block {
   mask = leading_ones(at)

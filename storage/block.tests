@@ -11,7 +11,8 @@ test "every bit of a block is counted and found" (seed: Block) {
   block = scrambled(seed)
   var ones = 0
   for at, bit in unpacked(block) {
-    expect get(block, at) == bit and ones_before(block, at) == ones
+    expect get(block, at) == bit and get_by_vector(block, at) == bit
+    expect ones_before(block, at) == ones
     expect nth(block, bit, if bit { ones } else { at - ones }) == at
     ones += Int(bit)
   }

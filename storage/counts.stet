@@ -157,9 +157,11 @@ pub inline fn Counts.find_nth(self, bit: Bool, n: Int) -> Found {
 
 // The test has to pass for the first slot, and for none after one that fails it.
 inline fn Counts.last_slot(self, passes: fn(Int) -> Bool) -> Found {
-  var count = 0
-  for slot in 0..slots { count += Int(passes(slot)) }
-  index = count - 1
+  // Counting each half by itself is quicker than joining their masks.
+  var low = 0, high = 0
+  for slot in 0..slots / 2 { low += Int(passes(slot)) }
+  for slot in 0..slots - slots / 2 { high += Int(passes(slots / 2 + slot)) }
+  index = low + high - 1
   Found { index, start: @bits_before(index), ones: @ones_before(index) }
 }
 

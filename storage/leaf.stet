@@ -63,7 +63,7 @@ pub inline fn Leaf.get(self, at: Int) -> Bool {
   counts = @counts else return @ones > 0
   piece = counts.find(at)
   if not @is_packed() { return at - piece.start < counts.ones_in(piece.index) }
-  block.get(@blocks[piece.index], at - piece.start)
+  block.get_by_vector(@blocks[piece.index], at - piece.start)
 }
 
 // There has to be a bit at the position.

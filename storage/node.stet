@@ -151,8 +151,7 @@ pub simd fn Node.edit_leaf(
         return []
       }
 
-      branch.children.reserve_exact(split_off.size)
-      branch.children.replace_range(index + 1, index + 1, split_off)
+      branch.add_split_off(index, split_off)
       tidy(edit branch.children, index)
       if branch.children.size <= fanout {
         branch.recount()
@@ -164,6 +163,32 @@ pub simd fn Node.edit_leaf(
       branches
     }
   }
+}
+
+// Puts the nodes that split off a child after it. If that's a branch and a neighbor has room, they
+// share their children instead, since fuller branches make a shallower tree.
+fn Branch.add_split_off(edit self, index: Int, take nodes: List<Node<min_size, fanout>>) {
+  end = index + 1 + nodes.size
+  @children.reserve_exact(nodes.size)
+  @children.replace_range(index + 1, index + 1, nodes)
+  if end == index + 1 or @children[index] is :leaf(_) { return }
+
+  for (from, to) in [(index - 1, end), (index, end + 1)] {
+    group = @children.slice(from, to) else continue
+    if group.sum(node => node.child_count()) < (group.size - 1) * fanout {
+      var shared = List<Node<min_size, fanout>>()
+      for edit node in @children[from..to] { shared.append(node.take_out().into_children()) }
+      return @children.replace_range(from, to, grouped(tidied(shared)))
+    }
+  }
+}
+
+fn Node.child_count(self) -> Int {
+  if self is :branch(branch) { branch.children.size } else { 0 }
+}
+
+fn Node.into_children(take self) -> List<Node<min_size, fanout>> {
+  if take self is :branch(branch) { take branch.children } else { [] }
 }
 
 inline fn Branch.add(edit self, child: Int, bits: Int, ones: Int) {

@@ -239,6 +239,15 @@ test "a tree grows tall and shrinks to nothing, wherever it's edited" {
   expect_matches(tree, [])
 }
 
+test "a tree that grows at its end fills its branches" {
+  var tree = tree_of([])
+  for at in 0..160 { tree.insert(at, at % 2 == 1) }
+  :branch(root) = tree.root else panic("that's too many bits for a leaf")
+  for child in root.children[..root.children.size - 2] {
+    expect child is :branch(branch) and branch.children.size >= most_children - 1
+  }
+}
+
 test "a run that's flipped a bit at a time, in any order, ends as one run" (seed: u8, bit: Bool) {
   var model = List.filled(200, bit), tree = tree_of(model), rng = random.new(seed)
   var order = List.filled_by(200, at => u16(at))
