@@ -94,6 +94,11 @@ pub inline fn without_range(block: Block, at: Offset, count: Offset) -> Block {
   spliced(block, at, shifted_down(block, count))
 }
 
+// Takes a range from another block.
+pub inline fn with_range(block: Block, from: Count, to: Count, other: Block) -> Block {
+  spliced(block, from, spliced(other, to, block))
+}
+
 // Returns the bits of a range, moved to the start.
 pub inline fn slice(block: Block, from: Offset, to: Count) -> Block {
   shifted_down(before(block, to), from)

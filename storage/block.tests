@@ -35,6 +35,8 @@ test "a range is moved at any alignment" (seed: Block, a: Offset, b: Count) {
   expect unpacked(appended(before(block, a), a, block)) == bits[..a] + bits[..capacity - a]
   expect unpacked(without_range(block, from, a))
     == padded(bits[..from] + bits[min(from + a, capacity)..])
+  expect unpacked(with_range(block, from, to, zeros))
+    == bits[..from] + List.filled(to - from, false) + bits[to..]
   expect unpacked(flipped(block, b)) == bits[..b].map(bit => not bit) + bits[b..]
 }
 

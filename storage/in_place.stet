@@ -92,6 +92,47 @@ pub inline fn Leaf.push_chunk(edit self, chunk: Chunk) -> Change? {
   @apply(change)
 }
 
+// Replaces as many bits as the part has. A sparse leaf or part is left to a rebuild, which is cheap
+// for those, and may save the blocks.
+simd fn Leaf.overwrite(edit self, at: Int, part: Part<min_size>) -> Change? {
+  to = at + part.size()
+  if not @is_packed() or part.leaf.is_sparse() { return none }
+
+  change = Change { bits: 0, ones: part.ones() - @part(at, to).ones() }
+  if is_uniform(@size, @ones + change.ones) { return none }
+
+  if part.leaf.is_run() {
+    same = Chunk.filled(block.capacity, part.leaf.ones > 0)
+    @overwrite_blocks(at, to, _ => same.bits)
+  } else {
+    // The first piece may start up to a block before the range does.
+    var row = words.padded_row(block.capacity + part.size())
+    part.leaf.copy_to(part.from, part.to, edit row, block.capacity)
+    @overwrite_blocks(
+      at,
+      to,
+      start => words.read_block(row, block.capacity + start - at, block.capacity),
+    )
+  }
+
+  @apply(change)
+}
+
+// `new_bits` gets the position where a piece starts, and returns a block that lines up with it.
+inline fn Leaf.overwrite_blocks(edit self, from: Int, to: Int, new_bits: fn(Int) -> Block) {
+  edit counts = @counts else panic("a packed leaf has counts")
+  before = copy counts.value
+  var after = copy before
+  for piece in before.find(from).index..=before.find(to - 1).index {
+    (start, end) = (before.bits_before(piece), before.bits_before(piece + 1))
+    edit bits = @blocks[piece]
+    bits = block.with_range(bits, max(from - start, 0), min(to, end) - start, new_bits(start))
+    after.add(piece, 0, block.count_ones(bits) - before.ones_in(piece))
+  }
+
+  counts.value = after
+}
+
 // Replaces a bit with what `new_bit` makes of it.
 pub inline fn Leaf.update(edit self, at: Int, new_bit: fn(Bool) -> Bool) -> Change? {
   edit counts = @counts else {

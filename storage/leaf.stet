@@ -42,7 +42,7 @@ pub inline fn piece_size(min_size: Int) -> Int { block_size(min_size) - block_si
 
 // Whether so few bits in so many blocks should be packed again.
 inline fn is_loose(min_size: Int, size: Int, blocks: Int) -> Bool {
-  size < (blocks - 2) * (block_size(min_size) * 13 / 16)
+  size < (blocks - 2) * (block_size(min_size) * 7 / 8)
 }
 
 inline fn is_uniform(size: Int, ones: Int) -> Bool { ones == 0 or ones == size }
@@ -53,6 +53,7 @@ pub fn Leaf.run(size: Int, bit: Bool) -> Leaf<min_size> {
 
 pub inline fn Leaf.is_run(self) -> Bool { @counts is none }
 inline fn Leaf.is_packed(self) -> Bool { not @blocks.is_empty() }
+inline fn Leaf.is_sparse(self) -> Bool { not @is_run() and not @is_packed() }
 pub inline fn Leaf.is_underfilled(self) -> Bool { @size < min_size }
 
 pub fn Leaf.heap_bytes(self) -> Int {
@@ -104,6 +105,17 @@ pub inline fn Leaf.chunk_at(self, at: Int, limit: Int) -> Chunk {
 // Copies some of the bits to a padded row that has only zeros from `at` on.
 pub simd fn Leaf.copy_to(self, from: Int, to: Int, edit row: [u64], at: Int) {
   var next = from
+  if @is_packed() and from < to and @counts is some(counts) {
+    // Whole pieces need no search. Only the last one is left for the loop below.
+    first = @chunk_at(from, to - from)
+    words.write_block(edit row, at, first.bits)
+    next += first.size
+    for piece in counts.find(from).index + 1..counts.find(to - 1).index {
+      words.write_block(edit row, at + (next - from), @blocks[piece])
+      next = counts.bits_before(piece + 1)
+    }
+  }
+
   while next < to {
     chunk = @chunk_at(next, to - next)
     words.write_block(edit row, at + (next - from), chunk.bits)

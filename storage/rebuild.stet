@@ -70,7 +70,7 @@ pub simd fn joined<min_size>(parts: [Part<min_size>]) -> Leaf<min_size>? {
     } else {
       pieces += part.pieces()
       blocks += part.size().ceil_div(piece_size(min_size))
-      if not part.leaf.is_run() { sparse_bits += part.size() }
+      if part.leaf.is_sparse() { sparse_bits += part.size() }
     }
   }
 
@@ -121,6 +121,8 @@ pub fn Leaf.split_off(edit self, at: Int) -> Leaf<min_size> {
 // Replaces a range with part of another leaf. If that's too much for one leaf, this one keeps the
 // first bits, and the others are returned. Any of the leaves may be underfilled.
 pub fn Leaf.replace(edit self, from: Int, to: Int, bits: Part<min_size>) -> List<Leaf<min_size>> {
+  if to - from == bits.size() and @overwrite(from, bits) is not none { return [] }
+
   (before, after) = (@part(0, from), @part(to, @size))
   if joined([before, bits, after]) is some(leaf) {
     self = leaf
