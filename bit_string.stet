@@ -20,12 +20,13 @@ const min_leaf_size = 8192
 
 type Storage = Tree<min_leaf_size, 32>
 
-// The last bits wait in `tail` until there are this many, so most pushes don't visit the tree.
+// The last bits wait in `tail` until there are this many, so most pushes don't visit the tree, and
+// a short string needs no memory on the heap.
 const tail_limit = leaf.piece_size(min_leaf_size)
 
 pub type BitString { tree: Storage, tail: Chunk = Chunk.new() }
 
-pub fn BitString.new() -> BitString { BitString.filled(0, false) }
+pub fn BitString.new() -> BitString { BitString.of_chunk(Chunk.new()) }
 
 inline fn BitString.of_chunk(take tail: Chunk) -> BitString {
   BitString { tree: Storage.run(0, false), tail }
@@ -33,6 +34,7 @@ inline fn BitString.of_chunk(take tail: Chunk) -> BitString {
 
 // Returns a string of one repeated bit. It takes constant time and memory, whatever its size.
 pub fn BitString.filled(size: Size, bit: Bool) -> BitString {
+  if size < tail_limit { return BitString.of_chunk(Chunk.filled(size, bit)) }
   BitString { tree: Storage.run(size, bit) }
 }
 
@@ -46,6 +48,7 @@ pub fn BitString.of(bits: [Bool]) -> BitString {
 pub fn BitString.of_words(source: [u64], size: Size) -> BitString {
   require size <= 64 * source.size
 
+  if size < tail_limit { return BitString.of_chunk(Chunk.of_words(source, size)) }
   BitString { tree: Storage.of_words(source, size) }
 }
 
@@ -149,9 +152,26 @@ pub fn BitString.splice(
 ) -> ignorable BitString {
   require 0 <= from <= to <= @size(), @size() - (to - from) + bits.size() <= max_size
 
+  if bits.tree.size == 0 {
+    removed = @remove_range(from, to)
+    @insert_chunk(from, bits.tail)
+    return removed
+  }
+
   if to > @tree.size { @flush() }
   bits.flush()
   BitString { tree: @tree.splice(from, to, take bits.tree) }
+}
+
+fn BitString.insert_chunk(edit self, at: Int, chunk: Chunk) {
+  if chunk.size == 0 { return }
+
+  if at >= @tree.size and @tail.size + chunk.size >= tail_limit { @flush() }
+  if at < @tree.size {
+    @tree.insert_chunk(at, chunk)
+  } else {
+    @tail.insert_all(at - @tree.size, chunk)
+  }
 }
 
 pub fn BitString.insert_all(edit self, at: Int, take bits: BitString) { @splice(at, at, bits) }
@@ -166,11 +186,12 @@ pub fn BitString.remove_range(edit self, from: Int, to: Int) -> ignorable BitStr
     return BitString.of_chunk(@tail.remove_range(from - end, to - end))
   }
 
-  if to <= end and to - from < tail_limit {
+  if to > end { @flush() }
+  if to - from < tail_limit {
     return BitString.of_chunk(@tree.remove_chunk(from, to - from))
   }
 
-  @splice(from, to, BitString.new())
+  BitString { tree: @tree.splice(from, to, Storage.run(0, false)) }
 }
 
 // Removes and returns the bits from a position on.
@@ -179,7 +200,10 @@ pub fn BitString.split_off(edit self, at: Int) -> BitString { @remove_range(at, 
 pub fn BitString.set_range(edit self, from: Int, to: Int, bit: Bool) {
   require 0 <= from <= to <= @size()
 
-  if to > @tree.size { @flush() }
+  end = @tree.size
+  if from >= end { return @tail.set_range(from - end, to - end, bit) }
+
+  if to > end { @flush() }
   @tree.replace(from, to, Storage.run(to - from, bit))
 }
 
@@ -247,8 +271,12 @@ pub BitString is Equal {
     if @size() != other.size() or @count_ones() != other.count_ones() { return false }
 
     in_both_trees = min(@tree.size, other.tree.size)
-    for at in in_both_trees..@size() {
-      if @get(at) != other.get(at) { return false }
+    var at = in_both_trees
+    while at < @size() {
+      (left, right) = (@chunk_at(at), other.chunk_at(at))
+      size = min(left.size, right.size)
+      if left.slice(0, size) != right.slice(0, size) { return false }
+      at += size
     }
 
     @tree.starts_like(other.tree, in_both_trees)

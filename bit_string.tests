@@ -262,6 +262,19 @@ fn large_noise(edit rng: random.Rng, size: Size) -> BitString {
   BitString.of_words(List.filled_by(size.ceil_div(64), _ => rng.next()), size)
 }
 
+test "a short string is made and edited without allocating" {
+  var ones = 0
+  expect sim.bytes_allocated(() => {
+    var bits = BitString.of_words([0x9e37_79b9_7f4a_7c15, 7], 100)
+    bits.splice(3, 70, BitString.filled(300, true))
+    bits.set_range(10, 20, false)
+    bits.append(bits.slice(0, 50))
+    ones = bits.count_ones()
+  }) == 0
+
+  expect ones == 292 + 39
+}
+
 test "heap_bytes is what a copy allocates" {
   var rng = random.new(4), bits = large_noise(edit rng, 300_000), duplicate = BitString.new()
   bits.set_range(10_000, 50_000, true)

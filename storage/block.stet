@@ -83,6 +83,12 @@ pub inline fn with_inserted(block: Block, at: Offset, bit: Bool) -> Block {
   of(k => low[k] | added[k] | (high[k] <<% 1) | (carries[k] >> 63))
 }
 
+// Inserts the first `count` bits of `more`, which has zeros after them. As many of the highest bits
+// fall off.
+pub inline fn with_all_inserted(block: Block, at: Offset, more: Block, count: Offset) -> Block {
+  appended(before(block, at), at, appended(more, count, shifted_down(block, at)))
+}
+
 // Removes a bit. The highest one becomes zero.
 pub inline fn without(block: Block, at: Offset) -> Block {
   carries = words_down(block, 1)

@@ -37,6 +37,8 @@ test "a range is moved at any alignment" (seed: Block, a: Offset, b: Count) {
     == padded(bits[..from] + bits[min(from + a, capacity)..])
   expect unpacked(with_range(block, from, to, zeros))
     == bits[..from] + List.filled(to - from, false) + bits[to..]
+  expect unpacked(with_all_inserted(block, from, before(block, a), a))
+    == (bits[..from] + bits[..a] + bits[from..])[..capacity]
   expect unpacked(flipped(block, b)) == bits[..b].map(bit => not bit) + bits[b..]
 }
 

@@ -1,6 +1,7 @@
 // A string that's short enough for one block, and so needs no memory on the heap.
 
 import ./block { Block, Count, Offset }
+import ./words
 
 // The block's bits from `size` on are zeros.
 pub type Chunk { pub readonly bits: Block, pub readonly size: Count, pub readonly ones: Int }
@@ -9,6 +10,10 @@ pub inline fn Chunk.new() -> Chunk { Chunk { bits: block.zeros, size: 0, ones: 0
 
 pub inline fn Chunk.of(bits: Block, size: Count) -> Chunk {
   Chunk { bits, size, ones: block.count_ones(bits) }
+}
+
+pub simd fn Chunk.of_words(source: [u64], size: Count) -> Chunk {
+  Chunk.of(words.read_block(source, 0, size), size)
 }
 
 pub inline fn Chunk.filled(size: Count, bit: Bool) -> Chunk {
@@ -44,6 +49,17 @@ pub inline fn Chunk.append(edit self, more: Chunk) {
   @bits = block.appended(@bits, @size, more.bits)
   @size += more.size
   @ones += more.ones
+}
+
+// There has to be room in the block.
+pub simd fn Chunk.insert_all(edit self, at: Offset, more: Chunk) {
+  @bits = block.with_all_inserted(@bits, at, more.bits, more.size)
+  @size += more.size
+  @ones += more.ones
+}
+
+pub simd fn Chunk.set_range(edit self, from: Count, to: Count, bit: Bool) {
+  self = Chunk.of(block.with_range(@bits, from, to, Chunk.filled(to, bit).bits), @size)
 }
 
 // Removes a range and returns it.

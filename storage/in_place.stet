@@ -46,6 +46,17 @@ pub inline fn Leaf.remove(edit self, at: Int) -> Change? {
   @apply(change)
 }
 
+pub inline fn Leaf.insert_chunk(edit self, at: Int, chunk: Chunk) -> Change? {
+  edit counts = @counts else return none
+  piece = counts.find(at)
+  edit bits = @blocks.get(piece.index) else return none
+  if counts.bits_in(piece.index) + chunk.size > block_size(min_size) { return none }
+
+  bits = block.with_all_inserted(bits, at - piece.start, chunk.bits, chunk.size)
+  counts.add(piece.index, chunk.size, chunk.ones)
+  @apply(Change { bits: chunk.size, ones: chunk.ones })
+}
+
 // Moves some bits to the end of `removed`: at least one, and at most `limit`.
 pub inline fn Leaf.remove_chunk(edit self, at: Int, limit: Int, edit removed: Chunk) -> Change? {
   chunk = @chunk_at(at, limit)
@@ -84,7 +95,8 @@ pub inline fn Leaf.push_chunk(edit self, chunk: Chunk) -> Change? {
     }
   }
 
-  if chunk.size != piece_size(min_size) or @blocks.size == max_pieces(min_size) { return none }
+  if chunk.size > block_size(min_size) or @blocks.size == max_pieces(min_size) { return none }
+  if is_loose(min_size, @size + chunk.size, @blocks.size + 1) { return none }
 
   counts.add(@blocks.size, chunk.size, chunk.ones)
   @blocks.reserve_exact(1)

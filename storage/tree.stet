@@ -140,6 +140,13 @@ pub simd fn Tree.push_chunk(edit self, chunk: Chunk) {
   }
 }
 
+// There has to be a bit at the position.
+pub simd fn Tree.insert_chunk(edit self, at: Int, chunk: Chunk) {
+  if @edit_in_place(at, (edit leaf, offset) => leaf.insert_chunk(offset, chunk)) is none {
+    @replace(at, at, Tree.of_words(chunk.bits, chunk.size))
+  }
+}
+
 // Removes and returns a range that's shorter than a block.
 pub simd fn Tree.remove_chunk(edit self, at: Int, size: Int) -> Chunk {
   var removed = Chunk.new()

@@ -135,6 +135,7 @@ type Step =
   | move(u16, u16, u16)
   | flip_range(u16, u16)
   | push_chunk(Stretch)
+  | insert_chunk(u16, Stretch)
   | remove_chunk(u16, u8)
 
 fn Step.apply(self, edit tree: Tiny, edit model: List<Bool>) {
@@ -176,6 +177,10 @@ fn Step.apply(self, edit tree: Tiny, edit model: List<Bool>) {
     :push_chunk(stretch) => {
       tree.push_chunk(chunk_of(stretch.bits()))
       model.append(stretch.bits())
+    }
+    :insert_chunk(pick, stretch) => if position(model, pick) is some(at) {
+      tree.insert_chunk(at, chunk_of(stretch.bits()))
+      model.replace_range(at, at, stretch.bits())
     }
     :remove_chunk(start, size) => {
       (from, to) = range(model, start, size)
@@ -289,7 +294,7 @@ test "a long mix of edits matches a plain list" (seed: u32) {
 fn random_step(edit rng: random.Rng) -> Step {
   (pick, bit) = (u16.wrap(rng.next()), rng.chance(0.5))
   (removed, added) = (u16(rng.below(1 << rng.below(10))), u8(rng.below(1 << rng.below(9))))
-  match rng.below(11) {
+  match rng.below(12) {
     0 => :insert(pick, bit)
     1 => :remove(pick)
     2 => :flip(pick)
@@ -300,6 +305,7 @@ fn random_step(edit rng: random.Rng) -> Step {
     7 => :push_chunk(:same(bit, added % 8))
     8 => :push_chunk(:noise(u8.wrap(pick), added % 8))
     9 => :remove_chunk(pick, added % 32)
+    10 => :insert_chunk(pick, :noise(u8.wrap(pick), added % 4))
     else => :move(pick, removed, u16.wrap(rng.next()))
   }
 }
