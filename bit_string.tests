@@ -313,6 +313,26 @@ test "a string that becomes uniform shrinks to a length" {
   expect bits.size() > 9000 and bits.heap_bytes() == 0
 }
 
+test "bits that seldom change take little room, even when they're pushed after noise" {
+  var rng = random.new(8), bits = pushed(noise(edit rng, 1000))
+  for _ in 0..500_000 { bits.push(rng.below(1000) == 0) }
+  expect bits.heap_bytes() < 8000
+}
+
+test "edits across packed, sparse and uniform leaves match a plain list" (seed: u32) {
+  var rng = random.new(seed), model = List<Bool>()
+  for _ in 0..3 { model.append(any_shape(edit rng, rng.below(30_000))) }
+  model.grow_by(rng.below(20_000), rng.chance(0.5))
+
+  var bits = if rng.chance(0.5) { pushed(model) } else { BitString.of(model) }
+  for _ in 0..100 {
+    edit_both(edit bits, edit model, rng.between(0, model.size), edit rng)
+    expect_compact(bits)
+  }
+
+  expect_matches(bits, model)
+}
+
 test "scattered ones cost the same in a string of any length, until they're cleared" {
   gap = each(1 << 14, 1 << 45)
   var bits = BitString.filled(1000 * gap, false)

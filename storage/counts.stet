@@ -13,7 +13,7 @@ pub inline fn Counts.new() -> Counts<T, slots> {
   Counts { bits: [T.wrapped(0); slots], ones: [T.wrapped(0); slots] }
 }
 
-// Totals some items, given each one's bits and ones.
+// Totals some items, given each one's bits and ones. It measures each once, in order.
 pub inline fn Counts.of(items: Int, measure: fn(Int) -> (Int, Int)) -> Counts<T, slots> {
   require items <= slots
 

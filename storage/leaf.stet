@@ -104,22 +104,27 @@ pub inline fn Leaf.chunk_at(self, at: Int, limit: Int) -> Chunk {
 
 // Copies some of the bits to a padded row that has only zeros from `at` on.
 pub simd fn Leaf.copy_to(self, from: Int, to: Int, edit row: [u64], at: Int) {
-  var next = from
-  if @is_packed() and from < to and @counts is some(counts) {
-    // Whole pieces need no search. Only the last one is left for the loop below.
-    first = @chunk_at(from, to - from)
-    words.write_block(edit row, at, first.bits)
-    next += first.size
-    for piece in counts.find(from).index + 1..counts.find(to - 1).index {
-      words.write_block(edit row, at + (next - from), @blocks[piece])
-      next = counts.bits_before(piece + 1)
-    }
-  }
+  if from == to or @ones == 0 { return }
 
-  while next < to {
-    chunk = @chunk_at(next, to - next)
-    words.write_block(edit row, at + (next - from), chunk.bits)
-    next += chunk.size
+  counts = @counts else return words.set_ones(edit row, at, at + (to - from))
+  for piece in counts.find(from).index..=counts.find(to - 1).index {
+    start = counts.bits_before(piece)
+    (first, end) = (max(start, from), min(counts.bits_before(piece + 1), to))
+    if not @is_packed() {
+      words.set_ones(
+        edit row,
+        at + (first - from),
+        at + (min(start + counts.ones_in(piece), to) - from),
+      )
+    } else if end - first == counts.bits_in(piece) {
+      words.write_block(edit row, at + (first - from), @blocks[piece])
+    } else {
+      words.write_block(
+        edit row,
+        at + (first - from),
+        block.slice(@blocks[piece], first - start, end - start),
+      )
+    }
   }
 }
 

@@ -37,12 +37,17 @@ inline fn Part.within(self, from: Int, to: Int) -> Part<min_size> {
 pub simd fn Leaf.of_words(source: [u64], from: Int, size: Int) -> Leaf<min_size> {
   if sparse_of_words<min_size>(source, from, size) is some(leaf) { return leaf }
 
-  var builder = Builder<min_size>.new(size.ceil_div(piece_size(min_size)))
-  for at in 0..size by piece_size(min_size) {
+  pieces = size.ceil_div(piece_size(min_size))
+  var builder = Builder<min_size>.new(pieces)
+  counts = PieceCounts.of(pieces, piece => {
+    at = piece * piece_size(min_size)
     count = min(piece_size(min_size), size - at)
-    builder.add_chunk(Chunk.of(words.read_block(source, from + at, count), count))
-  }
+    bits = words.read_block(source, from + at, count)
+    builder.blocks.push(bits)
+    (count, block.count_ones(bits))
+  })
 
+  (builder.counts.value, builder.pieces) = (counts, pieces)
   builder.finish()
 }
 
@@ -129,10 +134,18 @@ pub fn Leaf.replace(edit self, from: Int, to: Int, bits: Part<min_size>) -> List
     return []
   }
 
-  // A string that's growing at its end is likely to go on, so it leaves fuller leaves behind.
   end = from + bits.size()
   size = end + after.size()
-  cut = if from == @size { min(from, size - min_size) } else { size / 2 }
+
+  // A string that's growing at its end is likely to go on, so it leaves fuller leaves behind. The
+  // new leaf is repacked, in case the bits have become sparse.
+  if from == @size and bits.size() <= min_size {
+    last = repacked([@part(size - min_size, from), bits], min_size)
+    self = @slice(0, size - min_size)
+    return [last]
+  }
+
+  cut = size / 2
   first = joined([before.within(0, cut), bits.within(0, cut - from), after.within(0, cut - end)])
   second =
     joined([before.within(cut, size), bits.within(cut - from, size), after.within(cut - end, size)])

@@ -37,6 +37,20 @@ pub inline fn write_block(edit row: [u64], at: Size, bits: Block) {
   target[8] = (bits[7] >> 1) >> (63 - shift)
 }
 
+// Sets every bit of a range, if it has any. The row has to be padded.
+pub inline fn set_ones(edit row: [u64], from: Int, to: Int) {
+  if from >= to { return }
+
+  (head, tail) = (u64.max_value() <<% (from % 64), word.before(u64.max_value(), to % 64))
+  if from / 64 == to / 64 {
+    row[from / 64] |= head & tail
+  } else {
+    row[from / 64] |= head
+    row[from / 64 + 1..to / 64].fill(u64.max_value())
+    row[to / 64] |= tail
+  }
+}
+
 // Whether a range has at most `limit` runs of ones.
 pub inline fn has_few_runs(row: [u64], from: Size, to: Size, limit: Size) -> Bool {
   var runs = 0, previous = false
@@ -53,12 +67,16 @@ pub inline fn has_few_runs(row: [u64], from: Size, to: Size, limit: Size) -> Boo
 
 // Returns the first position in a range that doesn't have the given bit, or else the range's end.
 pub inline fn run_end(row: [u64], from: Size, to: Size, bit: Bool) -> Size {
-  var at = from
-  while at < to {
-    others = (row[at / 64] ^ word.filled(bit)) >> (at % 64)
-    if others != 0 { return min(at + others.trailing_zeros(), to) }
-    at += 64 - at % 64
+  if from == to { return to }
+
+  rest = row[..needed_for(to)]
+  var index = from / 64
+  var others = (rest[index] ^ word.filled(bit)) & (u64.max_value() <<% (from % 64))
+  while others == 0 {
+    index += 1
+    if index == rest.size { return to }
+    others = rest[index] ^ word.filled(bit)
   }
 
-  to
+  min(64 * index + others.trailing_zeros(), to)
 }

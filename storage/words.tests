@@ -15,3 +15,13 @@ test "a range is read and written at any alignment, and the bits before it are k
   (before, after) = (List.filled(to, true), List.filled(64 * row.size - to - count, false))
   expect unpacked(row) == before + unpacked(source)[from..from + count] + after
 }
+
+test "a run of ones is written and found at any alignment" {
+  (from, size) = (each(0, 1, 37, 63, 64, 500), each(0, 1, 26, 27, 63, 64, 65, 128, 255))
+  var row = padded_row(1000)
+  set_ones(edit row, from, from + size)
+  expect unpacked(row) == List.filled_by(64 * row.size, at => from <= at < from + size)
+  expect run_end(row, 0, 1000, false) == if size > 0 { from } else { 1000 }
+  expect run_end(row, from, 1000, true) == from + size
+  expect has_few_runs(row, 0, 1000, 1) and has_few_runs(row, 0, 1000, 0) == (size == 0)
+}
