@@ -20,6 +20,8 @@ pub inline fn of(word_at: fn(Int) -> u64) -> Block {
 
 // Returns a block that begins with some ones, and has zeros after them.
 pub inline fn leading_ones(count: Count) -> Block {
+  claim every i in 0..512 { get(result, i) == (i < count) }
+
   of(k => {
     in_word = max(count - 64 * k, 0)
     if in_word < 64 { word.before(u64.max_value(), in_word) } else { u64.max_value() }
@@ -39,6 +41,8 @@ pub inline fn get_by_vector(block: Block, at: Offset) -> Bool {
 
 // Keeps the bits before a position, and clears the rest.
 pub inline fn before(block: Block, at: Count) -> Block {
+  claim every i in 0..512 { get(result, i) == (i < at and get(block, i)) }
+
   mask = leading_ones(at)
   of(k => block[k] & mask[k])
 }
@@ -71,12 +75,21 @@ inline fn plus_earlier(counts: Block, distance: Int) -> Block {
 }
 
 pub inline fn with_bit(block: Block, at: Offset, bit: Bool) -> Block {
+  claim every i in 0..512 {
+    get(result, i) == if i == at { bit } else { get(block, i) }
+  }
+
   place = only(at, true)
   of(k => (block[k] & ~place[k]) | (word.filled(bit) & place[k]))
 }
 
 // Inserts a bit. The highest one falls off.
 pub inline fn with_inserted(block: Block, at: Offset, bit: Bool) -> Block {
+  claim get(result, at) == bit
+  claim every i in 0..511 {
+    get(block, i) == get(result, if i < at { i } else { i + 1 })
+  }
+
   (low, added) = (before(block, at), only(at, bit))
   high = of(k => block[k] ^ low[k])
   carries = words_up(high, 1)
@@ -91,6 +104,11 @@ pub inline fn with_all_inserted(block: Block, at: Offset, more: Block, count: Of
 
 // Removes a bit. The highest one becomes zero.
 pub inline fn without(block: Block, at: Offset) -> Block {
+  claim not get(result, 511)
+  claim every i in 0..511 {
+    get(result, i) == get(block, if i < at { i } else { i + 1 })
+  }
+
   carries = words_down(block, 1)
   spliced(block, at, of(k => (block[k] >> 1) | (carries[k] <<% 63)))
 }

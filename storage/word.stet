@@ -18,27 +18,6 @@ pub inline fn before(word: u64, at: Offset) -> u64 {
   word & ~(u64.max_value() <<% at)
 }
 
-// Inserts a bit. The highest one falls off.
-pub inline fn with_inserted(word: u64, at: Offset, bit: Bool) -> u64 {
-  claim get(result, at) == bit
-  claim every i in 0..63 {
-    get(word, i) == get(result, if i < at { i } else { i + 1 })
-  }
-
-  low = before(word, at)
-  low | (u64(Int(bit)) << at) | ((word ^ low) <<% 1)
-}
-
-// Removes a bit. The highest one becomes zero.
-pub inline fn without(word: u64, at: Offset) -> u64 {
-  claim not get(result, 63)
-  claim every i in 0..63 {
-    get(result, i) == get(word, if i < at { i } else { i + 1 })
-  }
-
-  before(word, at) | ((word >> 1) & (u64.max_value() <<% at))
-}
-
 // Returns the position of the one that has n ones before it. It has no branches, since none could
 // be predicted.
 pub inline fn nth_one(word: u64, n: Offset) -> Int {

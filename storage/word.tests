@@ -1,15 +1,3 @@
-test with_inserted {
-  0b1011, 2, true            => 0b10111
-  0b1011, 0, false           => 0b10110
-  u64.max_value(), 63, false => 0x7fff_ffff_ffff_ffff
-}
-
-test without {
-  0b1011, 2           => 0b111
-  0b1011, 0           => 0b101
-  u64.max_value(), 63 => 0x7fff_ffff_ffff_ffff
-}
-
 test nth_one {
   0b10110, 0          => 1
   0b10110, 2          => 4
