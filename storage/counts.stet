@@ -1,7 +1,6 @@
 // Running totals of the bits and ones in a row of items, such as a branch's children. Each search
 // or update visits every slot and has no branch, so that it becomes a few vector instructions.
 
-import hint
 import ./total { Total }
 
 const max_slots = 64
@@ -188,30 +187,21 @@ pub inline fn ChildCounts.can_count(self, size: Int) -> Bool { is_narrow(size) o
 pub inline fn ChildCounts.add(edit self, child: Int, bits: Int, ones: Int) {
   match edit self {
     :narrow(counts) => counts.add(child, bits, ones)
-    :wide(counts) => {
-      hint.cold_path()
-      counts.add(child, bits, ones)
-    }
+    :wide(counts) => counts.add(child, bits, ones)
   }
 }
 
 pub inline fn ChildCounts.find(self, at: Int) -> Found {
   match self {
     :narrow(counts) => counts.find(at)
-    :wide(counts) => {
-      hint.cold_path()
-      counts.find(at)
-    }
+    :wide(counts) => counts.find(at)
   }
 }
 
 pub inline fn ChildCounts.find_nth(self, bit: Bool, n: Int) -> Found {
   match self {
     :narrow(counts) => counts.find_nth(bit, n)
-    :wide(counts) => {
-      hint.cold_path()
-      counts.find_nth(bit, n)
-    }
+    :wide(counts) => counts.find_nth(bit, n)
   }
 }
 

@@ -153,10 +153,10 @@ pub inline fn Leaf.update(edit self, at: Int, new_bit: fn(Bool) -> Bool) -> Chan
 
   piece = counts.find(at)
   offset = at - piece.start
-  old_bit = if not @blocks.is_empty() {
-    block.get(@blocks[piece.index], offset)
-  } else {
+  old_bit = if @blocks.is_empty() {
     offset < counts.ones_in(piece.index)
+  } else {
+    block.get(@blocks[piece.index], offset)
   }
 
   bit = new_bit(old_bit)

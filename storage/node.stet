@@ -5,7 +5,6 @@
 // passes a problem up to the first branch that has a neighbor to solve it with, so a finished tree
 // has no only children.
 
-import hint
 import ./counts { ChildCounts, Found }
 import ./leaf { Change, Leaf }
 
@@ -81,7 +80,7 @@ pub inline fn Node.nth(self, bit: Bool, n: Int) -> Int {
 }
 
 // Makes one of a leaf's edits in place. `change` gets the leaf that has a bit, and its offset
-// there. The first two levels are unrolled, which saves most strings any call.
+// there. The first two levels are inlined, so only a taller tree needs a call for each level.
 pub inline fn Node.edit_in_place(
   edit self,
   at: Int,
@@ -197,10 +196,7 @@ inline fn Branch.add(edit self, child: Int, bits: Int, ones: Int) {
   if bits <= 0 or @counts.can_count(@size) { @counts.add(child, bits, ones) } else { @recount() }
 }
 
-fn Branch.recount(edit self) {
-  hint.no_inline()
-  self = Branch.of(@children.take())
-}
+fn Branch.recount(edit self) { self = Branch.of(@children.take()) }
 
 // Only a run has to be compared with its neighbors, which saves loading them for most edits.
 inline fn Branch.is_tidy_at(self, index: Int) -> Bool {

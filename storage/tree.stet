@@ -1,8 +1,7 @@
-// A whole string of bits. Its limits are parameters so that tests can grow a tall tree from a few
-// bits. `min_size` has to be from 2 to 8,192, and `fanout` at least 4. Callers check their
-// positions.
+// All of a string's bits but its tail. Its limits are parameters so that tests can grow a tall tree
+// from a few bits. `min_size` has to be from 2 to 8,192, and `fanout` at least 4. Callers check
+// their positions.
 
-import hint
 import ./chunk { Chunk }
 import ./leaf { Change, Leaf, Part, concat }
 import ./node { Node, push_tidily }
@@ -169,8 +168,6 @@ inline fn is_short(min_size: Int, size: Int) -> Bool { size < 2 * min_size }
 // Replaces a short range, a leaf at a time. Each leaf but the last gets as many of the new bits as
 // it loses, while they last, so replacing a range with one as long leaves their sizes alone.
 simd fn Tree.replace_short(edit self, from: Int, to: Int, bits: Leaf<min_size>) {
-  hint.no_inline()
-
   var to_remove = to - from, added = 0
   while to_remove > 0 or added < bits.size {
     // The end of the string is in no leaf, so it's found by the bit before it.
