@@ -18,14 +18,15 @@ pub inline fn Counts.of(items: Int, measure: fn(Int) -> (Int, Int)) -> Counts<T,
 
   var counts = Counts<T, slots>.new()
   var bits = 0, ones = 0
-  for slot in 1..slots {
-    if slot <= items {
-      (item_bits, item_ones) = measure(slot - 1)
-      (bits, ones) = (bits + item_bits, ones + item_ones)
-    }
-
+  used = min(items + 1, slots)
+  for slot in 1..used {
+    (item_bits, item_ones) = measure(slot - 1)
+    (bits, ones) = (bits + item_bits, ones + item_ones)
     (counts.bits[slot], counts.ones[slot]) = (T.wrapped(bits), T.wrapped(ones))
   }
+
+  replace_from(edit counts.bits, used, [T.wrapped(bits); slots])
+  replace_from(edit counts.ones, used, [T.wrapped(ones); slots])
 
   counts
 }
