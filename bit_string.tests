@@ -164,6 +164,20 @@ test "strings are equal exactly when their bits are, however many were pushed la
   }
 }
 
+test "a sparse string's counts stay right as it grows past 2^16 bits" {
+  (bit, is_pushed) = (each(true, false), each(true, false))
+  var model = [not bit] + List.filled(65_000, bit), bits = BitString.filled(65_001, bit)
+  bits.flip(0)
+  for _ in 0..1000 {
+    if is_pushed { bits.push(bit) } else { bits.insert(1, bit) }
+    model.push(bit)
+    last = model.size - 1
+    expect (if bit { bits.nth_one(last - 1) } else { bits.nth_zero(last - 1) }) == last
+  }
+
+  expect_matches(bits, model)
+}
+
 test "a string's counts stay right as it grows past 2^32 bits and shrinks again" {
   first_size = (1 << 32) - 3
   var bits = BitString.filled(first_size, true)
