@@ -40,23 +40,37 @@ Positions and n are numbered from zero, and a range leaves out its end. `get`, `
 
 ## Storage and speed
 
-The bits are in the leaves of a B-tree, whose branches keep running totals of bits and ones. A leaf packs 2,048 to 6,144 bits, and splits, borrows or merges to stay in that range. If its bits are all the same, it keeps only a length, which can be any size.
+The bits are in the leaves of a B-tree, whose branches keep running totals of bits and ones. A leaf splits when it's full, and borrows or merges when it has under 8,192 bits. There are three kinds:
 
-Random bits take about 1.2 bits of memory each. Whatever you delete, a string takes at most two bits for each bit, plus 1 KB. That leaves out the allocator's overhead, and memory that the allocator keeps for reuse.
+- A **packed** leaf has up to 63 blocks of 512 bits, with running totals of its own. Each block has a little room to spare, so a call touches only one.
+- A **sparse** leaf has up to 65,535 bits, with at most 63 runs of ones. It keeps only the totals, which say where each run is.
+- A **uniform** leaf has bits that are all the same. It keeps only a length, which can be any size.
 
-These are rough times at random positions, on one core of a shared Xeon server. To measure your own, build bench/main.stet and give it a number of bits.
+Up to 495 of the last bits stay outside the tree, so a push takes about 3 ns, and a string that's made that short takes no heap.
+
+Random bits take 1.2 to 1.3 bits of memory each. If one in a thousand is set, or they come in long runs, they take under 0.2. Whatever you delete, a string takes at most two bits for each bit, plus 1 KB. That leaves out the allocator's overhead, and memory that the allocator keeps for reuse.
+
+These are rough times for random bits at random positions, on one core of a shared Xeon server with AVX-512. To measure your own, build bench/main.stet and give it a number of bits.
 
 | Call | A million bits | A billion bits |
 |-|-:|-:|
-| `ones_before` | 80 ns | 450 ns |
-| `nth_one` | 100 ns | 750 ns |
-| `insert`, `remove` or `flip` | 130 ns | 800 ns |
-| Cut out 100 bits and insert them elsewhere | 1 µs | 4 µs |
-| The same with a third of the string | 13 µs | 40 µs |
+| `ones_before` | 18 ns | 400 ns |
+| `nth_one` | 30 ns | 650 ns |
+| `insert`, `remove` or `flip` | 30 ns | 800 ns |
+| Cut out 100 bits and insert them elsewhere | 0.6 µs | 3 µs |
+| The same with a third of the string | 6 µs | 30 µs |
+
+bench/load.stet pushes ten million flags, gives them ten million mixed calls, cuts them to a tenth and reads them out. Its times include choosing the calls, and are about 40% longer with only AVX2.
+
+| Shape | A round | Memory when built | After the calls | After the cut |
+|-|-:|-:|-:|-:|
+| Half set at random | 0.57 s | 1,459 KB | 1,597 KB | 165 KB |
+| One in a thousand set | 0.38 s | 63 KB | 107 KB | 24 KB |
+| Runs of 1 to 20,000 | 0.39 s | 57 KB | 105 KB | 24 KB |
 
 ## What's proved and what's tested
 
-**Proved:** within one 64-bit word, inserting a bit, removing one, keeping those before a position and filling the word each leave the right value in every position. Nothing above a single word is proved, and nor is finding the nth one in a word.
+**Proved:** within one 512-bit block, inserting a bit, removing one, setting one and keeping those before a position each leave the right value in every position, as do the masks that they're made from. Nothing above a single block is proved, and nor is counting, finding or moving a range within one.
 
 **Only tested:**
 - Every answer matches a plain list given the same edits, and there are n ones before the nth one. This is tested at the real leaf size, and with tiny leaves that make tall trees.
@@ -64,4 +78,4 @@ These are rough times at random positions, on one core of a shared Xeon server. 
 - The limit on memory holds throughout heavy deletion.
 - A billion bits can be edited, searched, restored and deleted in an optimized build.
 
-**Checked at run time:** the positions that you pass, and any index or sum inside the package that the compiler couldn't prove safe. A few vector loops add up counts without an overflow check, since no count can exceed the string's size.
+**Checked at run time:** the positions that you pass, and any index or sum inside the package that the compiler couldn't prove safe. The vector loops add up counts without an overflow check. A leaf's totals take 16 bits, and it splits before it outgrows them. A branch's take 32, and it changes to 64 when it has to.
