@@ -70,7 +70,7 @@ bench/load.stet pushes ten million flags, gives them ten million mixed calls, cu
 
 ## What's proved and what's tested
 
-**Proved:** within one 512-bit block, inserting a bit, removing one, setting one and keeping those before a position each leave the right value in every position, as do the masks that they're made from. Nothing above a single block is proved, and nor is counting, finding or moving a range within one.
+**Proved:** within one 512-bit block, inserting a bit, removing one, setting one and keeping those before a position each leave the right value in every position. Nothing above a single block is proved, and nor is counting, finding or moving a range within one.
 
 **Only tested:**
 - Every answer matches a plain list given the same edits, and there are n ones before the nth one. This is tested at the real leaf size, and with tiny leaves that make tall trees.
