@@ -396,3 +396,12 @@ test "a position outside the string panics" {
     }
   }) fails tasks.StopReport { .. }
 }
+
+test "a packed string and a sparse one that together just fill a leaf can be joined" {
+  (packed, sparse) = ("01".repeat(4960), "1" + "0".repeat(21_327))
+  var bits = try BitString.parse(packed)
+  bits.insert(0, true)
+  bits.append(try BitString.parse(sparse))
+  expect bits.size() == 31_249 and bits.count_ones() == 4962
+  expect_matches(bits, "1{packed}{sparse}".bytes.map(byte => byte == '1'))
+}

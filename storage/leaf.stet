@@ -40,6 +40,9 @@ inline fn max_sparse_size(min_size: Int) -> Int { 8 * min_size - 1 }
 // A new piece gets at most this many bits, which leaves room for some inserts.
 pub inline fn piece_size(min_size: Int) -> Int { block_size(min_size) - block_size(min_size) / 32 }
 
+// The most bits that can be packed afresh. Blocks that have used their spare room hold more.
+inline fn max_fresh_size(min_size: Int) -> Int { max_pieces(min_size) * piece_size(min_size) }
+
 // Whether so few bits in so many blocks should be packed again.
 inline fn is_loose(min_size: Int, size: Int, blocks: Int) -> Bool {
   size < (blocks - 2) * (block_size(min_size) * 7 / 8)

@@ -64,3 +64,41 @@ test "neighboring runs merge only if they're of the same bit" {
   expect ones.combine(ones) == [Small.run(2000, true)]
   expect not ones.must_combine(Small.run(1000, false))
 }
+
+// Its blocks start with 496 bits and can grow to 512, so 63 of them can hold more than a new leaf.
+type Real = Leaf<8192>
+
+// Returns a packed leaf whose first blocks have taken `extra` more bits, at most 16 each.
+fn swollen(blocks: Int, extra: Int) -> Real {
+  var leaf = Real.of_words(List.filled(8 * blocks, u64(0x5555_5555_5555_5555)), 0, 496 * blocks)
+  for n in 0..extra { expect leaf.insert(n / 16 * 512, true) is not none }
+  leaf
+}
+
+fn words_of(parts: [Part<8192>]) -> List<u64> {
+  var row = words.padded_row(parts.sum(part => part.size())), at = 0
+  for part in parts {
+    part.leaf.copy_to(part.from, part.to, edit row, at)
+    at += part.size()
+  }
+
+  row
+}
+
+test "parts that just fill a real leaf, or just overfill it, keep their bits" {
+  blocks = each(1, 20, 30, 31, 32, 62)
+  packed = swollen(blocks, each(0, 1, 16 * blocks))
+  size = 496 * (63 - blocks) + each(-496, -16, -1, 0, 1)
+  (one, zeros) = (Real.run(each(0, 1), true), Real.run(max(size, 1), false))
+  other = concat([one.whole(), zeros.part(one.size, zeros.size)])
+
+  (outer, inner) = if each(true, false) { (packed, other) } else { (other, packed) }
+  at = each(0, outer.size / 2, outer.size)
+  var first = copy outer
+  rest = first.replace(at, at, inner.whole())
+  leaves = [first] + rest
+  var parts = List<Part<8192>>()
+  for leaf in leaves { parts.push(leaf.whole()) }
+  expect leaves.all(leaf => leaf.blocks.size <= 63)
+  expect words_of(parts) == words_of([outer.part(0, at), inner.whole(), outer.part(at, outer.size)])
+}

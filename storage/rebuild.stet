@@ -93,7 +93,9 @@ pub simd fn joined<min_size>(parts: [Part<min_size>]) -> Leaf<min_size>? {
   }
 
   // Repacking finds out whether the bits can be sparse, so a few packed ones don't spread.
-  if sparse_bits > packed_bits or is_loose(min_size, size, blocks) { return repacked(parts, size) }
+  if sparse_bits > packed_bits or is_loose(min_size, size, blocks) {
+    return if size <= max_fresh_size(min_size) { repacked(parts, size) } else { none }
+  }
 
   var builder = Builder<min_size>.new(blocks)
   for part in parts { builder.add_packed(part) }
