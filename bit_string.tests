@@ -1,6 +1,7 @@
 import random
 import sim
 import tasks
+import ./storage/shape { expect_shape }
 
 fn noise(edit rng: random.Rng, size: Size) -> List<Bool> {
   List.filled_by(size, _ => rng.below(2) == 1)
@@ -27,7 +28,10 @@ fn expect_matches(bits: BitString, model: [Bool]) {
   expect bits.nth_zero(-1) is none and bits.nth_zero(zeros) is none
 }
 
-fn expect_compact(bits: BitString) { expect bits.heap_bytes() <= bits.size() / 4 + 1024 }
+fn expect_compact(bits: BitString) {
+  expect bits.heap_bytes() <= bits.size() / 4 + 1024
+  expect_shape(bits.tree)
+}
 
 test "an empty string has nothing to find" {
   expect_matches(BitString.new(), [])
@@ -404,4 +408,58 @@ test "a packed string and a sparse one that together just fill a leaf can be joi
   bits.append(try BitString.parse(sparse))
   expect bits.size() == 31_249 and bits.count_ones() == 4962
   expect_matches(bits, "1{packed}{sparse}".bytes.map(byte => byte == '1'))
+}
+
+// No leaf can hold two runs that are this long, so a tall tree of them takes little memory.
+const stripe = 1 << 16
+
+// Returns runs of zeros and of ones in turn.
+fn striped(pairs: Int) -> BitString {
+  var bits = BitString.new()
+  for n in 0..2 * pairs { bits.append(BitString.filled(stripe, n % 2 == 1)) }
+  bits
+}
+
+fn expect_striped(bits: BitString, pairs: Int) {
+  expect_compact(bits)
+  expect bits.size() == 2 * pairs * stripe and bits.count_ones() == pairs * stripe
+  for pair in 0..pairs by 1 + pairs / 50 {
+    (n, at) = (pair * stripe + pair, 2 * pair * stripe + pair)
+    expect bits.nth_zero(n) == at and bits.zeros_before(at) == n
+    expect bits.nth_one(n) == at + stripe and bits.ones_before(at + stripe) == n
+  }
+}
+
+type Place = front | back | anywhere
+
+test "a tall tree stays balanced and full as it's cut down, wherever and however much at a time" {
+  (place, longest_cut) = (each(Place.all), each(1, 12, 300))
+  var rng = random.new(9), pairs = 1500, bits = striped(pairs)
+  expect expect_shape(bits.tree) == 3
+  while pairs > 0 {
+    cut = rng.between(1, min(longest_cut, pairs))
+    pairs -= cut
+    first = match place {
+      :front => 0
+      :back => pairs
+      :anywhere => rng.between(0, pairs)
+    }
+
+    expect_striped(bits.remove_range(2 * first * stripe, 2 * (first + cut) * stripe), cut)
+    if cut > 1 or pairs % 4 == 0 { expect_striped(bits, pairs) }
+  }
+}
+
+test "a tall tree stays balanced and full as its ranges are copied and moved" (seed: u32) {
+  pairs = 700
+  var rng = random.new(seed), bits = striped(pairs)
+  for _ in 0..10 {
+    count = rng.below(1 << rng.below(10))
+    from = 2 * stripe * rng.between(0, pairs - count)
+    to = from + 2 * stripe * count
+    expect_striped(bits.slice(from, to), count)
+    moved = bits.remove_range(from, to)
+    bits.insert_all(2 * stripe * rng.between(0, pairs - count), moved)
+    expect_striped(bits, pairs)
+  }
 }

@@ -1,3 +1,5 @@
+import ./shape { expect_leaf_shape }
+
 // It's underfilled below 50 bits, and packs at most four blocks, which start with 49.
 type Small = Leaf<50>
 
@@ -99,6 +101,6 @@ test "parts that just fill a real leaf, or just overfill it, keep their bits" {
   leaves = [first] + rest
   var parts = List<Part<8192>>()
   for leaf in leaves { parts.push(leaf.whole()) }
-  expect leaves.all(leaf => leaf.blocks.size <= 63)
+  for leaf in leaves { expect_leaf_shape(leaf) }
   expect words_of(parts) == words_of([outer.part(0, at), inner.whole(), outer.part(at, outer.size)])
 }

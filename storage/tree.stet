@@ -10,7 +10,7 @@ import ./node { Node, push_tidily }
 pub type Tree<min_size, fanout> {
   pub readonly size: Size,
   pub readonly ones: Size,
-  root: Node<min_size, fanout>,
+  pub readonly root: Node<min_size, fanout>,
 }
 
 fn Tree.of(take root: Node<min_size, fanout>) -> Tree<min_size, fanout> {

@@ -1,7 +1,7 @@
 // These tests use tiny limits, so that a few hundred bits make a tree of four or five levels.
 
 import random
-import ./block
+import ./shape { expect_shape }
 import ./words
 
 const min_leaf = 4
@@ -56,64 +56,6 @@ fn expect_matches(tree: Tiny, model: [Bool]) {
   expect tree.size == model.size and tree.ones == ones and tree.ones_before(model.size) == ones
   expect tree.nth(true, ones) is none and tree.nth(false, model.size - ones) is none
   expect tree.nth(true, -1) is none and tree.nth(false, -1) is none
-}
-
-// Checks the rules that keep a tree shallow and its storage full.
-fn expect_shape(tree: Tiny) { _ = checked_height(tree.root, true) }
-
-fn checked_height(node: Node<min_leaf, most_children>, is_root: Bool) -> Int {
-  match node {
-    :leaf(leaf) => {
-      expect is_root or leaf.size >= min_leaf
-      expect_leaf_shape(leaf)
-      0
-    }
-    :branch(branch) => {
-      children = branch.children
-      expect 2 <= children.size <= most_children
-      expect node.size() == children.sum(child => Int(child.size()))
-      expect node.ones() == children.sum(child => Int(child.ones()))
-      for i in 1..children.size {
-        if children[i - 1] is :leaf(left) and children[i] is :leaf(right) {
-          expect 0 < left.ones + right.ones < left.size + right.size
-        }
-      }
-
-      heights = children.map(child => checked_height(child, false))
-      expect heights.all(height => height == heights[0])
-      heights[0] + 1
-    }
-  }
-}
-
-fn expect_leaf_shape(leaf: Leaf<min_leaf>) {
-  expect leaf.is_run() == (leaf.ones == 0 or leaf.ones == leaf.size)
-  counts = leaf.counts else {
-    expect leaf.blocks.is_empty()
-    return
-  }
-
-  // A tiny leaf has at most four pieces, and its blocks hold `min_leaf` bits each.
-  pieces = max(leaf.blocks.size, counts.find(leaf.size - 1).index + 1)
-  expect pieces <= 4 and leaf.blocks.size <= leaf.size / 3 + 2 and leaf.size < 8 * min_leaf
-
-  // A sparse leaf has no more pieces than it needs.
-  if leaf.blocks.is_empty() {
-    for index in 1..pieces {
-      expect counts.ones_in(index - 1) < counts.bits_in(index - 1)
-      expect 0 < counts.ones_in(index) <= counts.bits_in(index)
-    }
-  }
-
-  for index, bits in leaf.blocks {
-    size = counts.bits_in(index)
-    expect size <= min_leaf and block.before(bits, size) == bits
-    expect counts.ones_before(index + 1) == counts.ones_before(index) + bits[0].count_ones()
-  }
-
-  for slot in [pieces, 63] {
-    expect counts.bits_before(slot) == leaf.size and counts.ones_before(slot) == leaf.ones
-  }
 }
 
 test "a new tree matches its bits" (stretches: Stretches) {
@@ -234,7 +176,7 @@ test "a tree grows tall and shrinks to nothing, wherever it's edited" {
     expect_shape(tree)
   }
 
-  expect checked_height(tree.root, true) >= 3
+  expect expect_shape(tree) >= 3
   while model.size > 0 {
     if model.size % 100 == 0 { expect_matches(tree, model) }
     Step.remove(shrink_at.pick(edit rng, model.size)).apply(edit tree, edit model)
