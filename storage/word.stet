@@ -1,5 +1,7 @@
 // Operations on the bits of one word. Bit 0 is the lowest.
 
+part proofs/word
+
 pub type Offset = Int where 0 <= it < 64
 
 pub inline fn get(word: u64, at: Offset) -> Bool { ((word >> at) & 1) == 1 }
@@ -23,25 +25,71 @@ pub inline fn before(word: u64, at: Offset) -> u64 {
 pub inline fn nth_one(word: u64, n: Offset) -> Int {
   require n < word.count_ones()
 
-  tested claim get(word, result) and before(word, result).count_ones() == n
+  claim 0 <= result < 64 and get(word, result) and before(word, result).count_ones() == n
+
+  totals = running_totals(word)
+  start = 8 * bytes_at_most(totals, n)
+  skipped = u8.wrap((totals <<% 8) >> start)
+  prove 0 <= start <= 56 and start % 8 == 0
+  prove skipped == before(word, start).count_ones() by { cases start / 8 }
+  proof byte_adds_its_ones(word, start / 8)
+  prove skipped <= n < skipped + u8.wrap(word >> start).count_ones() by { cases start / 8 }
+  offset = nth_in_byte(u8.wrap(word >> start), n - skipped)
+  proof bit_of_byte(word, start / 8, offset)
+  start + offset
+}
+
+// Each byte of the result counts the ones up to the end of that byte of the word.
+inline fn running_totals(word: u64) -> u64 {
+  claim every k in 0..8 { byte_at(result, k) == ones_in_bytes(word, k + 1) }
 
   pairs = word -% ((word >> 1) & 0x5555_5555_5555_5555)
   nibbles = (pairs & 0x3333_3333_3333_3333) +% ((pairs >> 2) & 0x3333_3333_3333_3333)
   bytes = (nibbles +% (nibbles >> 4)) & 0x0f0f_0f0f_0f0f_0f0f
-  running_totals = bytes *% low_bits
+  bytes *% low_bits
+}
+
+// Counts the running totals that are at most n.
+inline fn bytes_at_most(totals: u64, n: Offset) -> Int {
+  proved require every k in 0..7 { byte_at(totals, k) <= byte_at(totals, k + 1) }
+  proved require n < byte_at(totals, 7) <= 64
+  claim 0 <= result < 8 and n < byte_at(totals, result)
+  claim result == 0 or byte_at(totals, result - 1) <= n
 
   // A byte's high bit survives the subtraction if its running total is at most n.
-  earlier_bytes = (((u64(n) *% low_bits) | high_bits) -% running_totals) & high_bits
-  start = 8 * earlier_bytes.count_ones()
-  skipped = u8.wrap((running_totals <<% 8) >> start)
-  start + ones_in_byte[8 * Int(u8.wrap(word >> start)) + n - skipped]
+  flags = (((u64(n) *% low_bits) | high_bits) -% totals) & high_bits
+  prove every k in 0..8 { byte_at(totals, k) <= 64 } by { cases k }
+  prove (totals & high_bits) == 0 by { small_bytes(totals) }
+  prove every k in 0..8 { get(flags, 8 * k + 7) == (byte_at(totals, k) <= n) } by {
+    high_bit_compares(totals, n, k)
+  }
+
+  proof leading_flags(flags)
+  flags.count_ones()
+}
+
+inline fn nth_in_byte(byte: u8, n: Int) -> Int {
+  proved require 0 <= n < byte.count_ones()
+  claim 0 <= result < 8 and get(byte, result) and before(byte, result).count_ones() == n
+
+  prove is_nth_one(u8.wrap((8 * byte + n) / 8), (8 * byte + n) % 8, ones_in_byte[8 * byte + n])
+  ones_in_byte[8 * Int(byte) + n]
 }
 
 const low_bits: u64 = 0x0101_0101_0101_0101
 const high_bits: u64 = 0x8080_8080_8080_8080
 
 // Each byte has eight entries, which begin with the positions of its ones.
-const ones_in_byte: List<u8> = list_ones_in_bytes()
+const ones_in_byte: ByteTable = list_ones_in_bytes()
+
+// The build tests every entry, so that proofs can rely on them.
+type ByteTable = List<u8>
+  where it.size == 2048 and every i in 0..2048 { is_nth_one(u8.wrap(i / 8), i % 8, it[i]) }
+
+// Any position will do if the byte has too few ones.
+fn is_nth_one(byte: u8, n: Int, at: u8) -> Bool {
+  n >= byte.count_ones() or (at < 8 and get(byte, at) and before(byte, at).count_ones() == n)
+}
 
 fn list_ones_in_bytes() -> List<u8> {
   var positions = List<u8>()

@@ -1,0 +1,51 @@
+// Lemmas on how a word's bytes add up.
+
+part of word
+
+spec fn byte_at(word: u64, k: Int) -> u8 {
+  require 0 <= k < 8
+
+  u8.wrap(word >> (8 * k))
+}
+
+spec fn ones_in_bytes(word: u64, count: Int) -> Int {
+  require 0 <= count <= 8
+
+  (if count < 8 { before(word, 8 * count) } else { word }).count_ones()
+}
+
+proof fn byte_adds_its_ones(word: u64, k: Int) {
+  require 0 <= k < 8
+  claim ones_in_bytes(word, k + 1) == ones_in_bytes(word, k) + byte_at(word, k).count_ones()
+}
+
+proof fn bit_of_byte(word: u64, k: Int, at: Int) {
+  require 0 <= k < 8, 0 <= at < 8
+  claim get(word, 8 * k + at) == get(byte_at(word, k), at)
+  claim before(word, 8 * k + at).count_ones()
+    == ones_in_bytes(word, k) + before(byte_at(word, k), at).count_ones()
+}
+
+pub proof fn bit_adds_itself(word: u64, at: Offset) {
+  claim (if at < 63 { before(word, at + 1) } else { word }).count_ones()
+    == before(word, at).count_ones() + Int(get(word, at))
+}
+
+proof fn small_bytes(word: u64) {
+  require every k in 0..8 { byte_at(word, k) <= 64 }
+  claim (word & high_bits) == 0
+}
+
+proof fn high_bit_compares(totals: u64, n: Offset, k: Int) {
+  require 0 <= k < 8, (totals & high_bits) == 0
+  claim get((((u64(n) *% low_bits) | high_bits) -% totals) & high_bits, 8 * k + 7)
+      == (byte_at(totals, k) <= n) by {
+    cases k
+  }
+}
+
+proof fn leading_flags(flags: u64) {
+  require (flags & high_bits) == flags
+  require every k in 0..7 { get(flags, 8 * k + 7) or not get(flags, 8 * (k + 1) + 7) }
+  claim every k in 0..8 { get(flags, 8 * k + 7) == (k < flags.count_ones()) }
+}
