@@ -2,6 +2,8 @@
 // i / 64. The loops visit every word and have no branches, and they're inlined, so that a `simd`
 // caller gets a few vector instructions for each.
 
+part proofs/block
+
 import ./word
 
 pub const capacity = 512
@@ -20,7 +22,7 @@ pub inline fn of(word_at: fn(Int) -> u64) -> Block {
 
 // Returns a block that begins with some ones, and has zeros after them.
 pub inline fn leading_ones(count: Count) -> Block {
-  claim every i in 0..512 { get(result, i) == (i < count) }
+  claim every i in 0..512 { bit_at(result, i) == (i < count) }
 
   of(k => {
     in_word = max(count - 64 * k, 0)
@@ -30,9 +32,30 @@ pub inline fn leading_ones(count: Count) -> Block {
 
 pub inline fn get(block: Block, at: Offset) -> Bool { word.get(block[at / 64], at % 64) }
 
+// A proof can ask for any position. Those outside the block have zeros.
+pub spec fn bit_at(block: Block, at: Int) -> Bool {
+  opaque
+
+  0 <= at < capacity and get(block, at)
+}
+
+// Whether a block has only zeros from a position on.
+pub spec fn ends_by(block: Block, size: Int) -> Bool {
+  every i in size..capacity { not bit_at(block, i) }
+}
+
+// Counts the ones before a position, a bit at a time.
+pub spec fn rank(block: Block, at: Int) -> Int {
+  claim 0 <= result <= max(at, 0)
+
+  if at <= 0 { 0 } else { rank(block, at - 1) + Int(bit_at(block, at - 1)) }
+}
+
 // It gives what `get` does. A `simd` function only gets a version for AVX-512 if it works on a
 // whole block somewhere, and that version searches the tree faster.
 pub inline fn get_by_vector(block: Block, at: Offset) -> Bool {
+  claim result == bit_at(block, at)
+
   place = only(at, true)
   var found = 0
   for k in 0..8 { found += Int((block[k] & place[k]) != 0) }
@@ -41,31 +64,81 @@ pub inline fn get_by_vector(block: Block, at: Offset) -> Bool {
 
 // Keeps the bits before a position, and clears the rest.
 pub inline fn before(block: Block, at: Count) -> Block {
-  claim every i in 0..512 { get(result, i) == (i < at and get(block, i)) }
+  claim every i in 0..512 { bit_at(result, i) == (i < at and bit_at(block, i)) }
 
   mask = leading_ones(at)
   of(k => block[k] & mask[k])
 }
 
 pub inline fn count_ones(block: Block) -> Count {
+  claim result == rank(block, capacity)
+
+  proof ranks_of_words(block)
+
   counts = of(k => u64(block[k].count_ones()))
   var ones: u64 = 0
   for k in 0..8 { ones +%= counts[k] }  // An overflow test would keep this from being vector code.
   Int(ones)
 }
 
-pub inline fn ones_before(block: Block, at: Count) -> Count { count_ones(before(block, at)) }
+pub inline fn ones_before(block: Block, at: Count) -> Count {
+  claim result == rank(block, at)
+
+  proof {
+    same_ranks(before(block, at), 0, block, 0, at)
+    uniform_rank(before(block, at), at, capacity, false)
+  }
+
+  count_ones(before(block, at))
+}
 
 // Returns the position of the nth bit that has the given value. There has to be one.
 pub inline fn nth(block: Block, bit: Bool, n: Offset) -> Offset {
+  claim bit_at(block, result) == bit
+  claim n == if bit { rank(block, result) } else { result - rank(block, result) }
+
   inversion = word.filled(not bit)
   counts = of(k => u64((block[k] ^ inversion).count_ones()))
-  totals = plus_earlier(plus_earlier(plus_earlier(counts, 1), 2), 4)
+  totals = running_totals(counts)
+  proof ranks_of_words(block)
+  prove every k in 0..8 {
+    counts[k] == if bit { block[k].count_ones() } else { 64 - block[k].count_ones() }
+  } by {
+    word.inverted(block[k], bit, 0)
+  }
+
+  prove every k in 0..8 {
+    totals[k] == if bit { rank(block, 64 * k + 64) } else { 64 * k + 64 - rank(block, 64 * k + 64) }
+  } by {
+    cases k
+  }
+
   var index = 0
-  for k in 0..8 { index += Int(totals[k] <= u64(n)) }
+  for k in 0..8 {
+    invariant 0 <= index <= k
+      and (index == 0 or totals[index - 1] <= n)
+      and (index == k or (totals[index] > n and totals[k - 1] > n))
+
+    index += Int(totals[k] <= u64(n))
+  }
 
   skipped = of(k => totals[k] -% counts[k])
-  64 * index + word.nth_one(block[index] ^ inversion, n - Int(skipped[index]))
+  offset = word.nth_one(block[index] ^ inversion, n - Int(skipped[index]))
+  proof {
+    word.inverted(block[index], bit, offset)
+    rank_in_word(block, index, offset)
+  }
+
+  prove skipped[index] == totals[index] - counts[index]
+  64 * index + offset
+}
+
+inline fn running_totals(counts: Block) -> Block {
+  proved require every k in 0..8 { counts[k] <= 64 }
+  claim result[0] == counts[0]
+  claim every k in 1..8 { result[k] == result[k - 1] + counts[k] } by { cases k }
+
+  plus_earlier(plus_earlier(plus_earlier(counts, 1), 2), 4)
 }
 
 // Adds to each count the one that's some words before it. No sum is more than 512.
@@ -76,7 +149,7 @@ inline fn plus_earlier(counts: Block, distance: Int) -> Block {
 
 pub inline fn with_bit(block: Block, at: Offset, bit: Bool) -> Block {
   claim every i in 0..512 {
-    get(result, i) == if i == at { bit } else { get(block, i) }
+    bit_at(result, i) == if i == at { bit } else { bit_at(block, i) }
   }
 
   place = only(at, true)
@@ -85,67 +158,101 @@ pub inline fn with_bit(block: Block, at: Offset, bit: Bool) -> Block {
 
 // Inserts a bit. The highest one falls off.
 pub inline fn with_inserted(block: Block, at: Offset, bit: Bool) -> Block {
-  claim get(result, at) == bit
-  claim every i in 0..511 {
-    get(block, i) == get(result, if i < at { i } else { i + 1 })
+  claim every i in 0..512 {
+    bit_at(result, i)
+      == if i == at {
+        bit
+      } else {
+        bit_at(block, if i < at { i } else { i - 1 })
+      }
   }
 
   (low, added) = (before(block, at), only(at, bit))
   high = of(k => block[k] ^ low[k])
-  carries = words_up(high, 1)
-  of(k => low[k] | added[k] | (high[k] <<% 1) | (carries[k] >> 63))
+  prove every i in 0..512 { bit_at(high, i) == (bit_at(block, i) != bit_at(low, i)) }
+  either(either(low, added), shifted_up(high, 1))
 }
 
 // Inserts the first `count` bits of `more`, which has zeros after them. As many of the highest bits
 // fall off.
 pub inline fn with_all_inserted(block: Block, at: Offset, more: Block, count: Offset) -> Block {
+  claim if ends_by(more, count) {
+    every i in 0..512 {
+      bit_at(result, i)
+        == if at <= i < at + count {
+          bit_at(more, i - at)
+        } else {
+          bit_at(block, if i < at { i } else { i - count })
+        }
+    }
+  }
+
   appended(before(block, at), at, appended(more, count, shifted_down(block, at)))
 }
 
 // Removes a bit. The highest one becomes zero.
 pub inline fn without(block: Block, at: Offset) -> Block {
-  claim not get(result, 511)
-  claim every i in 0..511 {
-    get(result, i) == get(block, if i < at { i } else { i + 1 })
+  claim every i in 0..512 {
+    bit_at(result, i) == bit_at(block, if i < at { i } else { i + 1 })
   }
 
-  carries = words_down(block, 1)
-  spliced(block, at, of(k => (block[k] >> 1) | (carries[k] <<% 63)))
+  without_range(block, at, 1)
 }
 
 // Removes some bits. As many of the highest ones become zeros.
 pub inline fn without_range(block: Block, at: Offset, count: Offset) -> Block {
+  claim every i in 0..512 {
+    bit_at(result, i) == bit_at(block, if i < at { i } else { i + count })
+  }
+
   spliced(block, at, shifted_down(block, count))
 }
 
 // Takes a range from another block.
 pub inline fn with_range(block: Block, from: Count, to: Count, other: Block) -> Block {
+  claim every i in 0..512 {
+    bit_at(result, i) == if from <= i < to { bit_at(other, i) } else { bit_at(block, i) }
+  }
+
   spliced(block, from, spliced(other, to, block))
 }
 
 // Returns the bits of a range, moved to the start.
 pub inline fn slice(block: Block, from: Offset, to: Count) -> Block {
+  claim every i in 0..512 {
+    bit_at(result, i) == (from + i < to and bit_at(block, from + i))
+  }
+
   shifted_down(before(block, to), from)
 }
 
 // Puts more bits after the first `size`. The block has to have only zeros there.
 pub inline fn appended(block: Block, size: Offset, more: Block) -> Block {
-  shifted = shifted_up(words_up(more, size / 64), size % 64)
-  of(k => block[k] | shifted[k])
+  claim every i in 0..512 {
+    bit_at(result, i) == (bit_at(block, i) or bit_at(more, i - size))
+  }
+
+  either(block, shifted_up(words_up(more, size / 64), size % 64))
 }
 
 // Inverts the first `size` bits.
 pub inline fn flipped(block: Block, size: Count) -> Block {
+  claim every i in 0..512 { bit_at(result, i) == (bit_at(block, i) != (i < size)) }
+
   mask = leading_ones(size)
   of(k => block[k] ^ mask[k])
 }
 
 pub inline fn shifted_up(block: Block, count: word.Offset) -> Block {
+  claim every i in 0..512 { bit_at(result, i) == bit_at(block, i - count) }
+
   carries = words_up(block, 1)
   of(k => (block[k] <<% count) | ((carries[k] >> 1) >> (63 - count)))
 }
 
 inline fn shifted_down(block: Block, count: Offset) -> Block {
+  claim every i in 0..512 { bit_at(result, i) == bit_at(block, i + count) }
+
   low = words_down(block, count / 64)
   (high, shift) = (words_down(low, 1), count % 64)
   of(k => (low[k] >> shift) | ((high[k] <<% 1) <<% (63 - shift)))
@@ -153,12 +260,24 @@ inline fn shifted_down(block: Block, count: Offset) -> Block {
 
 // Takes the bits before a position from one block, and the rest from another.
 inline fn spliced(low: Block, at: Count, high: Block) -> Block {
+  claim every i in 0..512 {
+    bit_at(result, i) == if i < at { bit_at(low, i) } else { bit_at(high, i) }
+  }
+
   mask = leading_ones(at)
   of(k => (low[k] & mask[k]) | (high[k] & ~mask[k]))
 }
 
+inline fn either(a: Block, b: Block) -> Block {
+  claim every i in 0..512 { bit_at(result, i) == (bit_at(a, i) or bit_at(b, i)) }
+
+  of(k => a[k] | b[k])
+}
+
 // Returns a block that has a bit at one position, and zeros at the others.
 inline fn only(at: Offset, bit: Bool) -> Block {
+  claim every i in 0..512 { bit_at(result, i) == (bit and i == at) }
+
   (index, shifted) = (at / 64, u64(Int(bit)) << (at % 64))
   of(k => if k == index { shifted } else { 0 })
 }

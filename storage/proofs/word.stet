@@ -49,3 +49,13 @@ proof fn leading_flags(flags: u64) {
   require every k in 0..7 { get(flags, 8 * k + 7) or not get(flags, 8 * (k + 1) + 7) }
   claim every k in 0..8 { get(flags, 8 * k + 7) == (k < flags.count_ones()) }
 }
+
+// The zeros of a word are the ones of its inverse.
+pub proof fn inverted(word: u64, bit: Bool, at: Offset) {
+  spec marks = word ^ filled(not bit)
+  spec ones = before(word, at).count_ones()
+
+  claim get(marks, at) == (get(word, at) == bit)
+  claim marks.count_ones() == if bit { word.count_ones() } else { 64 - word.count_ones() }
+  claim before(marks, at).count_ones() == if bit { ones } else { at - ones }
+}
