@@ -30,13 +30,17 @@ pub inline fn leading_ones(count: Count) -> Block {
   })
 }
 
-pub inline fn get(block: Block, at: Offset) -> Bool { word.get(block[at / 64], at % 64) }
+pub inline fn get(block: Block, at: Offset) -> Bool {
+  claim result == bit_at(block, at)
+
+  word.get(block[at / 64], at % 64)
+}
 
 // A proof can ask for any position. Those outside the block have zeros.
 pub spec fn bit_at(block: Block, at: Int) -> Bool {
   opaque
 
-  0 <= at < capacity and get(block, at)
+  0 <= at < capacity and word.get(block[at / 64], at % 64)
 }
 
 // Whether a block has only zeros from a position on.
@@ -49,6 +53,22 @@ pub spec fn rank(block: Block, at: Int) -> Int {
   claim 0 <= result <= max(at, 0)
 
   if at <= 0 { 0 } else { rank(block, at - 1) + Int(bit_at(block, at - 1)) }
+}
+
+pub spec fn ones_in(block: Block) -> Int { rank(block, capacity) }
+
+// Whether a block has `size` bits with so many ones among them, and then only zeros.
+pub spec fn holds(block: Block, size: Int, ones: Int) -> Bool {
+  opaque
+
+  claim if result {
+    0 <= ones <= size <= capacity and ones_in(block) == ones and rank(block, size) == ones
+  }
+
+  0 <= size <= capacity
+    and ends_by(block, size)
+    and rank(block, size) == ones
+    and ones_in(block) == ones
 }
 
 // It gives what `get` does. A `simd` function only gets a version for AVX-512 if it works on a
@@ -84,11 +104,7 @@ pub inline fn count_ones(block: Block) -> Count {
 pub inline fn ones_before(block: Block, at: Count) -> Count {
   claim result == rank(block, at)
 
-  proof {
-    same_ranks(before(block, at), 0, block, 0, at)
-    uniform_rank(before(block, at), at, capacity, false)
-  }
-
+  proof before_holds(block, at)
   count_ones(before(block, at))
 }
 

@@ -13,6 +13,8 @@ pub fn padded_row(bits: Size) -> List<u64> { List.filled(bits / 64 + span, u64(0
 
 // Returns the `count` bits that start at a position.
 pub inline fn read_block(row: [u64], at: Size, count: Count) -> Block {
+  claim block.ends_by(result, count)
+
   rest = row[at / 64..]
   if rest.size >= span { return block.before(aligned(rest, at % 64), count) }
 

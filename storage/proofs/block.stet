@@ -50,3 +50,162 @@ proof fn ranks_of_words(block: Block) {
     word.bit_adds_itself(block[k], 63)
   }
 }
+
+pub proof fn holds_its_ones(block: Block, size: Count) {
+  require ends_by(block, size)
+  claim holds(block, size, rank(block, size)), holds(block, size, ones_in(block))
+
+  uniform_rank(block, size, capacity, false)
+}
+
+// The rest say what a block holds after each edit.
+
+pub proof fn leading_ones_hold(size: Count, ones: Count) {
+  require ones <= size
+  claim holds(leading_ones(ones), size, ones)
+
+  uniform_rank(leading_ones(ones), 0, ones, true)
+  uniform_rank(leading_ones(ones), ones, size, false)
+  holds_its_ones(leading_ones(ones), size)
+}
+
+pub proof fn before_holds(block: Block, at: Count) {
+  claim holds(before(block, at), at, rank(block, at))
+
+  same_ranks(before(block, at), 0, block, 0, at)
+  holds_its_ones(before(block, at), at)
+}
+
+// `edited` has `added` bits in place of the `removed` bits at a position.
+proof fn splice_holds(
+  block: Block,
+  size: Count,
+  edited: Block,
+  at: Count,
+  removed: Count,
+  added: Count,
+) {
+  require holds(block, size, ones_in(block)),
+    at + removed <= size,
+    size - removed + added <= capacity
+  require every i in 0..at { bit_at(edited, i) == bit_at(block, i) }
+  require every i in at + added..capacity {
+    bit_at(edited, i) == bit_at(block, i - added + removed)
+  }
+
+  spec lost = rank(block, at + removed) - rank(block, at)
+  spec gained = rank(edited, at + added) - rank(edited, at)
+  claim holds(edited, size - removed + added, ones_in(block) - lost + gained)
+
+  prove ends_by(block, size)
+  same_ranks(edited, 0, block, 0, at)
+  same_ranks(edited, at + added, block, at + removed, size - at - removed)
+  holds_its_ones(edited, size - removed + added)
+}
+
+pub proof fn with_bit_holds(block: Block, size: Count, at: Offset, bit: Bool) {
+  require holds(block, size, ones_in(block)), at < size
+  claim holds(with_bit(block, at, bit), size, ones_in(block) + Int(bit) - Int(bit_at(block, at)))
+
+  splice_holds(block, size, with_bit(block, at, bit), at, 1, 1)
+}
+
+pub proof fn with_inserted_holds(block: Block, size: Offset, at: Offset, bit: Bool) {
+  require holds(block, size, ones_in(block)), at <= size
+  claim holds(with_inserted(block, at, bit), size + 1, ones_in(block) + Int(bit))
+
+  splice_holds(block, size, with_inserted(block, at, bit), at, 0, 1)
+}
+
+pub proof fn with_all_inserted_holds(
+  block: Block,
+  size: Count,
+  at: Offset,
+  more: Block,
+  count: Offset,
+) {
+  require holds(block, size, ones_in(block)), holds(more, count, ones_in(more))
+  require at <= size, size + count <= capacity
+
+  spec edited = with_all_inserted(block, at, more, count)
+  claim holds(edited, size + count, ones_in(block) + ones_in(more))
+
+  prove ends_by(more, count)
+  splice_holds(block, size, edited, at, 0, count)
+  same_ranks(edited, at, more, 0, count)
+}
+
+pub proof fn appended_holds(block: Block, size: Offset, more: Block, count: Count) {
+  require holds(block, size, ones_in(block)), holds(more, count, ones_in(more))
+  require size + count <= capacity
+  claim holds(appended(block, size, more), size + count, ones_in(block) + ones_in(more))
+
+  prove ends_by(block, size) and ends_by(more, count)
+
+  splice_holds(block, size, appended(block, size, more), size, 0, count)
+  same_ranks(appended(block, size, more), size, more, 0, count)
+}
+
+pub proof fn without_range_holds(block: Block, size: Count, at: Offset, count: Offset) {
+  require holds(block, size, ones_in(block)), at + count <= size
+
+  spec lost = rank(block, at + count) - rank(block, at)
+  claim holds(without_range(block, at, count), size - count, ones_in(block) - lost)
+
+  splice_holds(block, size, without_range(block, at, count), at, count, 0)
+}
+
+pub proof fn without_holds(block: Block, size: Count, at: Offset) {
+  require holds(block, size, ones_in(block)), at < size
+  claim holds(without(block, at), size - 1, ones_in(block) - Int(bit_at(block, at)))
+
+  splice_holds(block, size, without(block, at), at, 1, 0)
+}
+
+pub proof fn slice_holds(block: Block, from: Offset, to: Count) {
+  require from <= to
+  claim holds(slice(block, from, to), to - from, rank(block, to) - rank(block, from))
+
+  same_ranks(slice(block, from, to), 0, block, from, to - from)
+  holds_its_ones(slice(block, from, to), to - from)
+}
+
+pub proof fn with_range_holds(block: Block, size: Count, from: Count, to: Count, other: Block) {
+  require holds(block, size, ones_in(block)), to <= size
+
+  spec edited = with_range(block, from, to, other)
+  claim holds(edited, size, ones_in(edited))
+
+  prove ends_by(block, size)
+  holds_its_ones(edited, size)
+}
+
+pub proof fn flipped_holds(block: Block, size: Count) {
+  require holds(block, size, ones_in(block))
+  claim holds(flipped(block, size), size, size - ones_in(block))
+
+  prove ends_by(block, size)
+  prove every i in 0..size + 1 { rank(flipped(block, size), i) == i - rank(block, i) }
+
+  holds_its_ones(flipped(block, size), size)
+}
+
+// Setting a bit of one word sets that bit of the block, and no other.
+pub proof fn pushed_holds(block: Block, size: Offset, bit: Bool, edited: Block) {
+  require holds(block, size, ones_in(block))
+  require every k in 0..8 {
+    edited[k] == if k == size / 64 { block[k] | u64(Int(bit) << (size % 64)) } else { block[k] }
+  }
+
+  claim every i in 0..capacity {
+    bit_at(edited, i) == if i == size { bit } else { bit_at(block, i) }
+  }
+
+  claim holds(edited, size + 1, ones_in(block) + Int(bit))
+
+  prove ends_by(block, size)
+  prove every k in 0..8 { edited[k] == either(block, only(size, bit))[k] }
+  prove edited == either(block, only(size, bit))
+
+  splice_holds(block, size, edited, size, 0, 1)
+}
