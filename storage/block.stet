@@ -259,6 +259,20 @@ pub inline fn flipped(block: Block, size: Count) -> Block {
   of(k => block[k] ^ mask[k])
 }
 
+// Marks each one that follows a zero. `previous` is the bit before the block.
+pub inline fn run_starts(block: Block, previous: Bool) -> Block {
+  claim every i in 0..512 {
+    bit_at(result, i)
+      == (bit_at(block, i) and not (if i == 0 { previous } else { bit_at(block, i - 1) }))
+  } by {
+    prove bit_at(result, i)
+      == (bit_at(block, i) and not bit_at(with_inserted(block, 0, previous), i))
+  }
+
+  earlier = with_inserted(block, 0, previous)
+  of(k => block[k] & ~earlier[k])
+}
+
 pub inline fn shifted_up(block: Block, count: word.Offset) -> Block {
   claim every i in 0..512 { bit_at(result, i) == bit_at(block, i - count) }
 

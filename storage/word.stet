@@ -20,6 +20,22 @@ pub inline fn before(word: u64, at: Offset) -> u64 {
   word & ~(u64.max_value() <<% at)
 }
 
+// Returns the 64 bits that start at a position in one word, and go on into the next.
+pub inline fn straddling(low: u64, high: u64, at: Offset) -> u64 {
+  claim every i in 0..64 {
+    get(result, i) == if at + i < 64 { get(low, at + i) } else { get(high, at + i - 64) }
+  }
+
+  (low >> at) | ((high <<% 1) <<% (63 - at))
+}
+
+// Marks the bits from a position on that don't have the given value.
+pub inline fn others_from(word: u64, at: Offset, bit: Bool) -> u64 {
+  claim every i in 0..64 { get(result, i) == (i >= at and get(word, i) != bit) }
+
+  (word ^ filled(bit)) & (u64.max_value() <<% at)
+}
+
 // Returns the position of the one that has n ones before it. It has no branches, since none could
 // be predicted.
 pub inline fn nth_one(word: u64, n: Offset) -> Int {

@@ -1,5 +1,7 @@
 // Reads and writes a row of words at any alignment. Bit i of a row is bit i % 64 of word i / 64.
 
+part proofs/words
+
 import ./block { Block, Count }
 import ./word
 
@@ -8,25 +10,72 @@ const span = 9
 
 pub inline fn needed_for(bits: Size) -> Size { (bits + 63) / 64 }
 
+// A proof can ask for any position. Those outside the row have zeros.
+pub spec fn bit_at(row: [u64], at: Int) -> Bool {
+  opaque
+
+  0 <= at < 64 * row.size and word.get(row[at / 64], at % 64)
+}
+
+pub spec fn ones_in(row: [u64], from: Int, to: Int) -> Int {
+  decreases to - from
+
+  if to <= from { 0 } else { ones_in(row, from, to - 1) + Int(bit_at(row, to - 1)) }
+}
+
+// Counts the runs of ones in a range.
+pub spec fn runs_in(row: [u64], from: Int, to: Int) -> Int {
+  decreases to - from
+  claim result >= 0
+
+  if to <= from {
+    0
+  } else {
+    runs_in(row, from, to - 1) + Int(starts_run(row, from, to - 1))
+  }
+}
+
+pub spec fn starts_run(row: [u64], from: Int, at: Int) -> Bool {
+  bit_at(row, at) and (at == from or not bit_at(row, at - 1))
+}
+
 // Returns a row of zeros, with room to write a block at any position up to `bits`.
 pub fn padded_row(bits: Size) -> List<u64> { List.filled(bits / 64 + span, u64(0)) }
 
 // Returns the `count` bits that start at a position.
 pub inline fn read_block(row: [u64], at: Size, count: Count) -> Block {
-  claim block.ends_by(result, count)
+  claim every i in 0..512 {
+    block.bit_at(result, i) == (i < count and bit_at(row, at + i))
+  } by {
+    bit_of_rest(row, at / 64, at % 64 + i)
+  }
 
   rest = row[at / 64..]
   if rest.size >= span { return block.before(aligned(rest, at % 64), count) }
 
   var padded = [u64(0); span]
   padded[..rest.size].copy_from(rest)
+  prove every k in 0..span {
+    padded[k] == if k < rest.size { rest[k] } else { 0 }
+  }
+
+  prove every i in 0..576 { bit_at(padded, i) == bit_at(rest, i) } by {
+    bit_of_padded(rest, padded, i)
+  }
+
   block.before(aligned(padded, at % 64), count)
 }
 
 inline fn aligned(row: [u64], shift: Int) -> Block {
   require row.size >= span, 0 <= shift < 64
 
-  block.of(k => (row[k] >> shift) | ((row[k + 1] <<% 1) <<% (63 - shift)))
+  claim every i in 0..512 { block.bit_at(result, i) == bit_at(row, shift + i) } by {
+    prove result[i / 64] == word.straddling(row[i / 64], row[i / 64 + 1], shift)
+    unfold block.bit_at(result, i)
+    unfold bit_at(row, shift + i)
+  }
+
+  block.of(k => word.straddling(row[k], row[k + 1], shift))
 }
 
 // Writes a block to a padded row that has only zeros from the position on.
@@ -55,13 +104,26 @@ pub inline fn set_ones(edit row: [u64], from: Int, to: Int) {
 
 // Whether a range has at most `limit` runs of ones.
 pub inline fn has_few_runs(row: [u64], from: Size, to: Size, limit: Size) -> Bool {
-  var runs = 0, previous = false
-  for at in from..to by block.capacity {
-    bits = read_block(row, at, min(to - at, block.capacity))
-    earlier = block.with_inserted(bits, 0, previous)
-    runs += block.count_ones(block.of(k => bits[k] & ~earlier[k]))
+  claim result == (runs_in(row, from, to) <= limit)
+
+  var runs = 0, previous = false, at: Int = from
+  while at < to {
+    invariant from <= at and runs == runs_in(row, from, min(at, to)) and runs <= limit
+    invariant at >= to or previous == (at > from and bit_at(row, at - 1))
+
+    count = min(to - at, block.capacity)
+    bits = read_block(row, at, count)
+    starts = block.run_starts(bits, previous)
+    proof {
+      runs_by_block(row, from, at, starts, count)
+      block.uniform_rank(starts, count, block.capacity, false)
+      runs_grow(row, from, at + count, to)
+    }
+
+    runs += block.count_ones(starts)
     if runs > limit { return false }
     previous = block.get(bits, block.capacity - 1)
+    at += block.capacity
   }
 
   true
@@ -69,15 +131,25 @@ pub inline fn has_few_runs(row: [u64], from: Size, to: Size, limit: Size) -> Boo
 
 // Returns the first position in a range that doesn't have the given bit, or else the range's end.
 pub inline fn run_end(row: [u64], from: Size, to: Size, bit: Bool) -> Size {
+  require from <= to
+
+  claim from <= result <= to and (result == to or bit_at(row, result) != bit)
+  claim every i in from..result { bit_at(row, i) == bit }
+
   if from == to { return to }
 
   rest = row[..needed_for(to)]
   var index = from / 64
-  var others = (rest[index] ^ word.filled(bit)) & (u64.max_value() <<% (from % 64))
+  var others = word.others_from(rest[index], from % 64, bit)
+  proof marks_others(row, from, bit, index, others)
   while others == 0 {
+    invariant from / 64 <= index < rest.size
+    invariant is_next_other(row, from, bit, index, others)
+
     index += 1
     if index == rest.size { return to }
-    others = rest[index] ^ word.filled(bit)
+    others = word.others_from(rest[index], 0, bit)
+    proof marks_others(row, from, bit, index, others)
   }
 
   min(64 * index + others.trailing_zeros(), to)

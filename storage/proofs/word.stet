@@ -59,3 +59,10 @@ pub proof fn inverted(word: u64, bit: Bool, at: Offset) {
   claim marks.count_ones() == if bit { word.count_ones() } else { 64 - word.count_ones() }
   claim before(marks, at).count_ones() == if bit { ones } else { at - ones }
 }
+
+pub proof fn first_one(word: u64) {
+  spec zeros = word.trailing_zeros()
+
+  claim if word == 0 { zeros == 64 } else { zeros < 64 and get(word, zeros) }
+  claim every i in 0..64 { i >= zeros or not get(word, i) }
+}
