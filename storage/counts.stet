@@ -1,5 +1,8 @@
 // Running totals of the bits and ones in a row of items, such as a branch's children. Each search
 // or update visits every slot and has no branch, so that it becomes a few vector instructions.
+//
+// The arithmetic wraps, so each caller has to prove that the new totals fit, and each update claims
+// their exact values.
 
 import ./total { Total }
 
@@ -7,19 +10,94 @@ const max_slots = 64
 
 // Slot i counts what's in the items before item i, so the unused slots count everything.
 pub type Counts<T: Total + Ordered + Plain, slots> { bits: [T; slots], ones: [T; slots] }
+  claim are_running_totals(@bits, @ones)
+
+// They start at zero, and no stretch of items has fewer than no ones, or more ones than bits.
+spec fn are_running_totals<T: Total + Ordered + Plain, slots>(
+  bits: [T; slots],
+  ones: [T; slots],
+) -> Bool {
+  bits[0].count() == 0 and ones[0].count() == 0 and every j in 0..slots {
+    every i in 0..j + 1 {
+      0 <= ones[j].count() - ones[i].count() <= bits[j].count() - bits[i].count()
+    }
+  }
+}
+
+pub spec fn Counts.size(self) -> Int { @bits_before(slots - 1) }
+pub spec fn Counts.count_ones(self) -> Int { @ones_before(slots - 1) }
+
+pub spec fn Counts.count_before(self, bit: Bool, item: Int) -> Int {
+  require 0 <= item < slots
+
+  if bit { @ones_before(item) } else { @bits_before(item) - @ones_before(item) }
+}
+
+// Whether a position is in an item. The last slot's item has no end.
+pub spec fn Counts.is_in(self, item: Int, at: Int) -> Bool {
+  0 <= item < slots
+    and @bits_before(item) <= at
+    and (item == slots - 1 or at < @bits_before(item + 1))
+}
+
+pub spec fn Counts.item_at(self, at: Int) -> Int {
+  opaque
+
+  claim 0 <= result < slots and (at < 0 or @is_in(result, at))
+
+  @last_by(at, slots - 1)
+}
+
+spec fn Counts.last_by(self, at: Int, last: Int) -> Int {
+  require 0 <= last < slots
+  claim 0 <= result <= last and (at < 0 or @bits_before(result) <= at)
+  claim result == last or at < @bits_before(result + 1)
+
+  if last == 0 or @bits_before(last) <= at { last } else { @last_by(at, last - 1) }
+}
 
 pub inline fn Counts.new() -> Counts<T, slots> {
+  claim every i in 0..slots { result.bits_before(i) == 0 and result.ones_before(i) == 0 }
+
   Counts { bits: [T.wrapped(0); slots], ones: [T.wrapped(0); slots] }
 }
 
-// Totals some items, given each one's bits and ones. It measures each once, in order.
-pub inline fn Counts.of(items: Int, measure: fn(Int) -> (Int, Int)) -> Counts<T, slots> {
+// Totals some items, given each one's bits and ones.
+pub inline fn Counts.of(items: Int, measure: pure fn(Int) -> (Int, Int)) -> Counts<T, slots> {
   require items <= slots
+
+  proved require items >= 0 and every i in 0..items { 0 <= measure(i).1 <= measure(i).0 }
+  proved require range_list(0, items).sum(i => measure(i).0) <= T.most()
+  claim every i in 0..min(items, slots - 1) {
+    result.bits_in(i) == measure(i).0 and result.ones_in(i) == measure(i).1
+  }
+
+  claim items == slots or result.bits_before(items) == result.size()
 
   var counts = Counts<T, slots>.new()
   var bits = 0, ones = 0
   used = min(items + 1, slots)
   for slot in 1..used {
+    invariant bits == counts.bits[slot - 1].count() and ones == counts.ones[slot - 1].count()
+    invariant 0 <= ones <= bits <= T.most() and counts.ones[0].count() == 0
+    invariant counts.bits[0].count() == 0 and bits == range_list(0, slot - 1).sum(i => measure(i).0)
+    invariant every i in 0..slot - 1 {
+      counts.bits[i + 1].count() - counts.bits[i].count() == measure(i).0
+    }
+
+    invariant every i in 0..slot - 1 {
+      counts.ones[i + 1].count() - counts.ones[i].count() == measure(i).1
+    }
+
+    invariant every j in 0..slot {
+      every i in 0..j + 1 {
+        0
+          <= counts.ones[j].count() - counts.ones[i].count()
+          <= counts.bits[j].count() - counts.bits[i].count()
+      }
+    }
+
+    prove range_list(0, slot).sum(i => measure(i).0) <= range_list(0, items).sum(i => measure(i).0)
     (item_bits, item_ones) = measure(slot - 1)
     (bits, ones) = (bits + item_bits, ones + item_ones)
     (counts.bits[slot], counts.ones[slot]) = (T.wrapped(bits), T.wrapped(ones))
@@ -40,19 +118,64 @@ pub inline fn Counts.ones_in(self, item: Int) -> Int { @ones_before(item + 1) - 
 
 // Records that an item has gained some bits and ones, or lost them if the numbers are negative.
 pub inline fn Counts.add(edit self, item: Int, bits: Int, ones: Int) {
-  (changed, zero) = (T.wrapped(item), T.wrapped(0))
-  (added_bits, added_ones) = (T.wrapped(bits), T.wrapped(ones))
-  for slot in 0..slots {
-    @bits[slot] = @bits[slot].plus(if T.wrapped(slot) > changed { added_bits } else { zero })
+  proved require 0 <= item < slots
+  proved require item == slots - 1
+    or (0 <= @ones_in(item) + ones <= @bits_in(item) + bits and @size() + bits <= T.most())
+  claim every i in 0..slots {
+    @bits_before(i) == (old self).bits_before(i) + if i > item { bits } else { 0 }
   }
 
+  claim every i in 0..slots {
+    @ones_before(i) == (old self).ones_before(i) + if i > item { ones } else { 0 }
+  }
+
+  add_after(edit @bits, item, bits)
+  add_after(edit @ones, item, ones)
+}
+
+inline fn add_after<T: Total + Ordered + Plain, slots>(
+  edit totals: [T; slots],
+  item: Int,
+  count: Int,
+) {
+  proved require 0 <= item < slots
+  proved require every i in item + 1..slots { 0 <= totals[i].count() + count <= T.most() }
+  claim every i in 0..slots {
+    totals[i].count() == (old totals)[i].count() + if i > item { count } else { 0 }
+  }
+
+  (changed, added, zero) = (T.wrapped(item), T.wrapped(count), T.wrapped(0))
   for slot in 0..slots {
-    @ones[slot] = @ones[slot].plus(if T.wrapped(slot) > changed { added_ones } else { zero })
+    invariant every i in 0..slots {
+      totals[i].count() == (old totals)[i].count() + if item < i < slot { count } else { 0 }
+    }
+
+    totals[slot] = totals[slot].plus(if T.wrapped(slot) > changed { added } else { zero })
   }
 }
 
-// Splits an item in two, given the bits and ones in the first part. There has to be an unused slot.
+// Splits an item in two, given the bits and ones in the first part.
 pub inline fn Counts.split(edit self, item: Int, bits: Int, ones: Int) {
+  proved require 0 <= item < slots - 2 and @bits_in(slots - 2) == 0
+  proved require 0 <= ones <= bits and 0 <= @ones_in(item) - ones <= @bits_in(item) - bits
+  claim every i in 0..slots {
+    @bits_before(i)
+      == if i == item + 1 {
+        (old self).bits_before(item) + bits
+      } else {
+        (old self).bits_before(if i > item { i - 1 } else { i })
+      }
+  }
+
+  claim every i in 0..slots {
+    @ones_before(i)
+      == if i == item + 1 {
+        (old self).ones_before(item) + ones
+      } else {
+        (old self).ones_before(if i > item { i - 1 } else { i })
+      }
+  }
+
   insert_total(edit @bits, item + 1, T.wrapped(@bits_before(item) + bits))
   insert_total(edit @ones, item + 1, T.wrapped(@ones_before(item) + ones))
 }
@@ -62,6 +185,16 @@ inline fn insert_total<T: Total + Ordered + Plain, slots>(
   at: Int,
   total: T,
 ) {
+  proved require 0 <= at < slots
+  claim every i in 0..slots {
+    totals[i].count()
+      == if i == at {
+        total.count()
+      } else {
+        (old totals)[if i < at { i } else { i - 1 }].count()
+      }
+  }
+
   var moved = [total; slots]
   for slot in 0..slots { moved[slot] = totals[max(slot - 1, 0)] }
   for slot in 0..slots {
@@ -73,11 +206,25 @@ inline fn insert_total<T: Total + Ordered + Plain, slots>(
 
 // Makes an item part of the one before it.
 pub inline fn Counts.merge(edit self, item: Int) {
+  proved require 0 < item < slots
+  claim every i in 0..slots {
+    @bits_before(i) == (old self).bits_before(if i < item { i } else { min(i + 1, slots - 1) })
+  }
+
+  claim every i in 0..slots {
+    @ones_before(i) == (old self).ones_before(if i < item { i } else { min(i + 1, slots - 1) })
+  }
+
   remove_total(edit @bits, item)
   remove_total(edit @ones, item)
 }
 
 inline fn remove_total<T: Total + Ordered + Plain, slots>(edit totals: [T; slots], at: Int) {
+  proved require 0 <= at < slots
+  claim every i in 0..slots {
+    totals[i].count() == (old totals)[if i < at { i } else { min(i + 1, slots - 1) }].count()
+  }
+
   var moved = [T.wrapped(0); slots]
   for slot in 0..slots { moved[slot] = totals[min(slot + 1, slots - 1)] }
   replace_from(edit totals, at, moved)
@@ -88,6 +235,11 @@ inline fn replace_from<T: Total + Ordered + Plain, slots>(
   at: Int,
   others: [T; slots],
 ) {
+  proved require 0 <= at <= slots
+  claim every i in 0..slots {
+    totals[i].count() == if i < at { (old totals)[i].count() } else { others[i].count() }
+  }
+
   first = T.wrapped(at)
   for slot in 0..slots {
     totals[slot] = if T.wrapped(slot) >= first { others[slot] } else { totals[slot] }
@@ -96,7 +248,15 @@ inline fn replace_from<T: Total + Ordered + Plain, slots>(
 
 // Records that every bit has been inverted.
 pub inline fn Counts.flip_all(edit self) {
-  for slot in 0..slots { @ones[slot] = @bits[slot].minus(@ones[slot]) }
+  claim every i in 0..slots { @bits_before(i) == (old self).bits_before(i) }
+  claim every i in 0..slots { @ones_before(i) == (old self).count_before(false, i) }
+
+  prove every i in 0..slots { 0 <= @ones[i].count() <= @bits[i].count() }
+  for slot in 0..slots {
+    invariant every i in 0..slots { @ones[i].count() == (old self).count_before(i >= slot, i) }
+
+    @ones[slot] = @bits[slot].minus(@ones[slot])
+  }
 }
 
 // Follows this row's `items` with those of another, from `first` on. They're cut off where the
@@ -109,8 +269,36 @@ pub inline fn Counts.append(
   bits: Int,
   ones: Int,
 ) {
-  append_totals(edit @bits, items, other.bits, first, T.wrapped(bits))
-  append_totals(edit @ones, items, other.ones, first, T.wrapped(ones))
+  spec last = other.item_at(bits - 1)
+
+  proved require 0 <= items and 0 <= first <= last < slots - 1 and items + last - first < slots - 1
+  proved require bits > 0 and 0 <= ones - other.ones_before(last) <= bits - other.bits_before(last)
+  proved require 0 <= other.ones_before(last + 1) - ones <= other.bits_before(last + 1) - bits
+  proved require @bits_before(items) + bits - other.bits_before(first) <= T.most()
+  claim every i in 0..slots {
+    @bits_before(i)
+      == if i <= items {
+        (old self).bits_before(i)
+      } else {
+        (old self).bits_before(items)
+          - other.bits_before(first)
+          + if i - items + first <= last { other.bits_before(i - items + first) } else { bits }
+      }
+  }
+
+  claim every i in 0..slots {
+    @ones_before(i)
+      == if i <= items {
+        (old self).ones_before(i)
+      } else {
+        (old self).ones_before(items)
+          - other.ones_before(first)
+          + if i - items + first <= last { other.ones_before(i - items + first) } else { ones }
+      }
+  }
+
+  append_totals(edit @bits, items, other.bits, first, T.wrapped(bits), proof_only(last))
+  append_totals(edit @ones, items, other.ones, first, T.wrapped(ones), proof_only(last))
 }
 
 inline fn append_totals<T: Total + Ordered + Plain, slots>(
@@ -119,8 +307,31 @@ inline fn append_totals<T: Total + Ordered + Plain, slots>(
   other: [T; slots],
   first: Int,
   limit: T,
+  last: ProofOnly<Int>,
 ) {
   require items < slots, first < slots
+
+  spec shift = (old totals)[items].count() - other[first].count()
+
+  proved require 0 <= items
+    and 0 <= first <= last < slots
+    and totals[items].count() >= 0
+    and other[first].count() >= 0
+  proved require every i in first..last + 1 {
+    other[first].count() <= other[i].count() <= limit.count()
+  }
+
+  proved require every i in last + 1..slots { limit.count() <= other[i].count() }
+  proved require shift + limit.count() <= T.most()
+  claim every i in 0..slots {
+    totals[i].count()
+      == if i <= items {
+        (old totals)[i].count()
+      } else {
+        shift
+          + if i - items + first <= last { other[i - items + first].count() } else { limit.count() }
+      }
+  }
 
   // With a margin on each side, the other's totals can be read from any slot as whole vectors.
   var padded = [limit; 3 * max_slots]
@@ -141,12 +352,24 @@ pub inline fn Found.before(self, bit: Bool) -> Int {
 
 // Finds the item that has the bit at a position. There has to be such a bit.
 pub inline fn Counts.find(self, at: Int) -> Found {
+  proved require 0 <= at <= T.most()
+  claim result.index == @item_at(at) and @is_in(result.index, at)
+  claim result.start == @bits_before(result.index) and result.ones == @ones_before(result.index)
+
   target = T.wrapped(at)
   @last_slot(slot => @bits[slot] <= target)
 }
 
 // Finds the item that has the nth bit with the given value. There has to be such a bit.
 pub inline fn Counts.find_nth(self, bit: Bool, n: Int) -> Found {
+  proved require 0 <= n <= T.most()
+  claim 0 <= result.index < slots and @count_before(bit, result.index) <= n
+  claim result.index == slots - 1 or n < @count_before(bit, result.index + 1)
+  claim result.start == @bits_before(result.index) and result.ones == @ones_before(result.index)
+
+  prove every i in 0..slots { 0 <= @ones[i].count() <= @bits[i].count() }
+  prove every i in 0..slots { @bits[i].minus(@ones[i]).count() == @count_before(false, i) }
+
   target = T.wrapped(n)
   if bit {
     @last_slot(slot => @ones[slot] <= target)
@@ -155,12 +378,34 @@ pub inline fn Counts.find_nth(self, bit: Bool, n: Int) -> Found {
   }
 }
 
-// The test has to pass for the first slot, and for none after one that fails it.
+// Finds the last slot that passes a test.
 inline fn Counts.last_slot(self, passes: fn(Int) -> Bool) -> Found {
+  proved require passes(0) and every j in 0..slots {
+    every i in 0..j { passes(i) or not passes(j) }
+  }
+
+  claim 0 <= result.index < slots and passes(result.index)
+  claim result.index == slots - 1 or not passes(result.index + 1)
+  claim result.start == @bits_before(result.index) and result.ones == @ones_before(result.index)
+
   // Counting each half by itself is quicker than joining their masks.
   var low = 0, high = 0
-  for slot in 0..slots / 2 { low += Int(passes(slot)) }
-  for slot in 0..slots - slots / 2 { high += Int(passes(slots / 2 + slot)) }
+  for slot in 0..slots / 2 {
+    invariant 0 <= low <= slot
+      and (low == 0 or passes(low - 1))
+      and (low == slot or not passes(low))
+
+    low += Int(passes(slot))
+  }
+
+  for slot in 0..slots - slots / 2 {
+    invariant 0 <= high <= slot
+      and (high == 0 or passes(slots / 2 + high - 1))
+      and (high == slot or not passes(slots / 2 + high))
+
+    high += Int(passes(slots / 2 + slot))
+  }
+
   index = low + high - 1
   Found { index, start: @bits_before(index), ones: @ones_before(index) }
 }
@@ -174,7 +419,7 @@ inline fn is_narrow(size: Int) -> Bool { size <= u32.max_value() }
 pub inline fn ChildCounts.of(
   size: Int,
   children: Int,
-  measure: fn(Int) -> (Int, Int),
+  measure: pure fn(Int) -> (Int, Int),
 ) -> ChildCounts<slots> {
   if is_narrow(size) {
     :narrow(Box.of(Counts<u32, slots>.of(children, measure)))

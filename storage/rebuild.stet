@@ -37,18 +37,19 @@ inline fn Part.within(self, from: Int, to: Int) -> Part<min_size> {
 pub simd fn Leaf.of_words(source: [u64], from: Int, size: Int) -> Leaf<min_size> {
   if sparse_of_words<min_size>(source, from, size) is some(leaf) { return leaf }
 
-  pieces = size.ceil_div(piece_size(min_size))
-  var builder = Builder<min_size>.new(pieces)
-  counts = PieceCounts.of(pieces, piece => {
-    at = piece * piece_size(min_size)
-    count = min(piece_size(min_size), size - at)
-    bits = words.read_block(source, from + at, count)
-    builder.blocks.push(bits)
-    (count, block.count_ones(bits))
-  })
+  step = piece_size(min_size)
+  pieces = size.ceil_div(step)
+  var blocks = List<Block>()
+  blocks.reserve_exact(pieces)
+  for piece in 0..pieces {
+    blocks.push(words.read_block(source, from + piece * step, min(step, size - piece * step)))
+  }
 
-  (builder.counts.value, builder.pieces) = (counts, pieces)
-  builder.finish()
+  counts = PieceCounts.of(
+    pieces,
+    piece => (min(step, size - piece * step), block.count_ones(blocks[piece])),
+  )
+  Builder<min_size> { counts: Box.of(counts), pieces, blocks }.finish()
 }
 
 // Returns none unless the bits have few enough runs of ones to be worth listing.
