@@ -5,7 +5,7 @@
 // - A *sparse* leaf needs no blocks. Each piece is some ones followed by some zeros, so the totals
 //   say where every bit is. It suits bits that seldom differ from the one before.
 
-part in_place, rebuild
+part in_place, rebuild, proofs/leaf
 
 import ./block { Block }
 import ./chunk { Chunk }
@@ -28,8 +28,56 @@ pub type Leaf<min_size> {
   // be empty.
   pub readonly blocks: List<Block>,
 }
+  claim 0 <= @ones <= @size
+  // A leaf is only a length exactly when its bits are all the same.
+  claim (@counts is none) == (@ones == 0 or @ones == @size)
+  claim @counts is not none or @blocks.size == 0
+  // Its totals are those of its pieces.
+  claim if @counts is some(counts) {
+    counts.size() == @size
+      and counts.count_ones() == @ones
+      and (@blocks.size == 0 or counts_blocks(counts.value, @blocks))
+  }
+  // Apart from two, its blocks are seven eighths full on average.
+  claim 448 * (@blocks.size - 2) <= @size
 
-// The limits all follow from `min_size`, so that tests can make them tiny.
+// Whether the totals are those of some blocks.
+spec fn counts_blocks(counts: PieceCounts, blocks: [Block]) -> Bool {
+  blocks.size < slots
+    and counts.bits_before(blocks.size) == counts.size()
+    and every piece in 0..blocks.size {
+      block.holds(blocks[piece], counts.bits_in(piece), counts.ones_in(piece))
+    }
+}
+
+// The bits that a leaf stands for.
+pub spec fn Leaf.bit_at(self, at: Int) -> Bool {
+  if @counts is some(counts) { stored_bit(counts.value, @blocks, at) } else { @ones > 0 }
+}
+
+spec fn stored_bit(counts: PieceCounts, blocks: [Block], at: Int) -> Bool {
+  opaque
+
+  piece = counts.item_at(at)
+  piece_bit(counts, blocks, piece, at - counts.bits_before(piece))
+}
+
+spec fn piece_bit(counts: PieceCounts, blocks: [Block], piece: Int, offset: Int) -> Bool {
+  0 <= piece < slots - 1
+    and if piece < blocks.size {
+      block.bit_at(blocks[piece], offset)
+    } else {
+      offset < counts.ones_in(piece)
+    }
+}
+
+// Counts the ones before a position, a bit at a time.
+pub spec fn Leaf.rank(self, at: Int) -> Int {
+  if at <= 0 { 0 } else { @rank(at - 1) + Int(@bit_at(at - 1)) }
+}
+
+// The limits all follow from `min_size`, so that tests can make them tiny. The claims are only
+// about the real ones.
 
 inline fn block_size(min_size: Int) -> Int { min(block.capacity, min_size) }
 inline fn max_pieces(min_size: Int) -> Int { min(slots - 1, 4 * min_size / block_size(min_size)) }
@@ -51,6 +99,10 @@ inline fn is_loose(min_size: Int, size: Int, blocks: Int) -> Bool {
 inline fn is_uniform(size: Int, ones: Int) -> Bool { ones == 0 or ones == size }
 
 pub fn Leaf.run(size: Int, bit: Bool) -> Leaf<min_size> {
+  require size >= 0
+
+  claim result.size == size and result.is_run() and result.ones == if bit { size } else { 0 }
+
   Leaf { size, ones: if bit { size } else { 0 }, counts: none, blocks: [] }
 }
 
@@ -64,14 +116,23 @@ pub fn Leaf.heap_bytes(self) -> Int {
 }
 
 pub inline fn Leaf.get(self, at: Int) -> Bool {
+  proved require 0 <= at < @size
+  claim result == @bit_at(at)
+
+  proof read_at(self, at)
+
   counts = @counts else return @ones > 0
   piece = counts.find(at)
   if not @is_packed() { return at - piece.start < counts.ones_in(piece.index) }
   block.get_by_vector(@blocks[piece.index], at - piece.start)
 }
 
-// There has to be a bit at the position.
 pub inline fn Leaf.ones_before(self, at: Int) -> Int {
+  proved require 0 <= at < @size
+  claim result == @rank(at)
+
+  proof read_at(self, at)
+
   counts = @counts else return min(at, @ones)
   piece = counts.find(at)
   if not @is_packed() {
@@ -81,32 +142,64 @@ pub inline fn Leaf.ones_before(self, at: Int) -> Int {
   piece.ones + block.ones_before(@blocks[piece.index], at - piece.start)
 }
 
-// Returns the position of the nth bit that has the given value. There has to be one.
+// Returns the position of the nth bit that has the given value.
 pub inline fn Leaf.nth(self, bit: Bool, n: Int) -> Int {
+  proved require 0 <= n < if bit { @ones } else { @size - @ones }
+  claim 0 <= result < @size and @bit_at(result) == bit
+  claim n == if bit { @rank(result) } else { result - @rank(result) }
+
+  proof if @is_run() { read_at(self, n) }
+
   counts = @counts else return n
   piece = counts.find_nth(bit, n)
-  if not @is_packed() {
-    return n + if bit { piece.before(false) } else { counts.ones_before(piece.index + 1) }
+  at = if @is_packed() {
+    offset = block.nth(@blocks[piece.index], bit, n - piece.before(bit))
+    proof if offset >= counts.bits_in(piece.index) {
+      block.rank_grows(@blocks[piece.index], counts.bits_in(piece.index), offset)
+    }
+
+    piece.start + offset
+  } else {
+    n + if bit { piece.before(false) } else { counts.ones_before(piece.index + 1) }
   }
 
-  piece.start + block.nth(@blocks[piece.index], bit, n - piece.before(bit))
+  prove piece.index < slots - 1 and counts.is_in(piece.index, at)
+  prove counts.item_at(at) == piece.index
+  proof read_at(self, at)
+  at
 }
 
 // Returns some of the bits that start at a position: at least one, and at most `limit`.
 pub inline fn Leaf.chunk_at(self, at: Int, limit: Int) -> Chunk {
+  proved require 0 <= at < @size and limit > 0
+  claim 0 < result.size <= min(limit, @size - at)
+  claim result.ones == @rank(at + result.size) - @rank(at)
+  claim if @counts is some(counts) { counts.is_in(counts.item_at(at), at + result.size - 1) }
+
+  proof {
+    read_at(self, at)
+    if @is_run() {
+      rank_of_run(self, at + min(min(limit, @size - at), block.capacity))
+    }
+  }
+
   counts = @counts else return Chunk.filled(min(min(limit, @size - at), block.capacity), @ones > 0)
   piece = counts.find(at)
   offset = at - piece.start
   size = min(min(limit, counts.bits_in(piece.index) - offset), block.capacity)
+  proof rank_in_piece(self, counts.value, piece.index, offset + size)
   if not @is_packed() {
     return Chunk.leading_ones(size, (counts.ones_in(piece.index) - offset).clamp(0, size))
   }
 
+  proof block.slice_holds(@blocks[piece.index], offset, offset + size)
   Chunk.of(block.slice(@blocks[piece.index], offset, offset + size), size)
 }
 
 // Copies some of the bits to a padded row that has only zeros from `at` on.
 pub simd fn Leaf.copy_to(self, from: Int, to: Int, edit row: [u64], at: Int) {
+  require 0 <= from <= to <= @size
+
   if from == to or @ones == 0 { return }
 
   counts = @counts else return words.set_ones(edit row, at, at + (to - from))
