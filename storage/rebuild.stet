@@ -129,7 +129,7 @@ pub fn Leaf.split_off(edit self, at: Int) -> Leaf<min_size> {
 // Replaces a range with part of another leaf. If that's too much for one leaf, this one keeps the
 // first bits, and the others are returned. Any of the leaves may be underfilled.
 pub fn Leaf.replace(edit self, from: Int, to: Int, bits: Part<min_size>) -> List<Leaf<min_size>> {
-  if to - from == bits.size() and @overwrite(from, bits) is not none { return [] }
+  if to - from == bits.size() and @overwrite(from, bits) { return [] }
 
   (before, after) = (@part(0, from), @part(to, @size))
   if joined([before, bits, after]) is some(leaf) {
@@ -278,8 +278,20 @@ inline fn Builder.add_piece(edit self, size: Int, ones: Int) {
   add_piece(edit @counts.value, edit @pieces, size, ones)
 }
 
+// Whether the first pieces have all the bits, and leave a slot for the total.
+spec fn ends_at(counts: PieceCounts, pieces: Int) -> Bool {
+  0 <= pieces < slots and counts.bits_before(pieces) == counts.size()
+}
+
 // Adds some ones and then some zeros to a sparse leaf.
 inline fn add_piece(edit counts: PieceCounts, edit pieces: Int, size: Int, ones: Int) {
+  proved require ends_at(counts, pieces)
+    and 0 <= ones <= size
+    and counts.size() + size <= u16.max_value()
+  proved require pieces < slots - 1 or ones == 0
+  claim has_grown(old counts, counts, size, ones) and ends_at(counts, pieces)
+  claim pieces <= max(old pieces + Int(ones > 0), Int(size > 0))
+
   if size == 0 { return }
 
   pieces += Int(
@@ -296,10 +308,29 @@ inline fn add_pieces_of(
   from: Int,
   to: Int,
 ) {
+  proved require ends_at(counts, pieces)
+    and from <= to
+    and counts.size() + to - from <= u16.max_value()
+  proved require max(pieces, 1) + words.runs_in(row, from, to) < slots
+  claim has_grown(old counts, counts, to - from, words.ones_in(row, from, to))
+    and ends_at(counts, pieces)
+
   var at = from
   while at < to {
+    invariant from <= at <= to and (at == from or at == to or words.starts_run(row, from, at))
+    invariant has_grown(old counts, counts, at - from, words.ones_in(row, from, at))
+    invariant ends_at(counts, pieces)
+      and pieces <= max(old pieces, 1) + words.runs_in(row, from, at)
+
     zeros = words.run_end(row, at, to, true)
     end = words.run_end(row, zeros, to, false)
+    proof {
+      words.uniform_ones(row, from, at, zeros, true)
+      words.uniform_ones(row, from, zeros, end, false)
+      words.runs_grow(row, from, at + 1, end)
+      words.runs_grow(row, from, end, to)
+    }
+
     add_piece(edit counts, edit pieces, end - at, zeros - at)
     at = end
   }
