@@ -173,6 +173,10 @@ pub inline fn Leaf.nth(self, bit: Bool, n: Int) -> Int {
 pub inline fn Leaf.chunk_at(self, at: Int, limit: Int) -> Chunk {
   proved require 0 <= at < @size and limit > 0
   claim 0 < result.size <= min(limit, @size - at)
+  claim if @is_packed() and @counts is some(counts) {
+    result.size == min(limit, counts.bits_before(counts.item_at(at) + 1) - at)
+  }
+
   claim result.ones == @rank(at + result.size) - @rank(at)
   claim if @counts is some(counts) { counts.is_in(counts.item_at(at), at + result.size - 1) }
 

@@ -6,8 +6,11 @@ part of leaf
 
 // A range of a leaf's bits.
 pub type Part<min_size> { leaf: read Leaf<min_size>, from: Int, to: Int }
+  claim 0 <= @from <= @to <= @leaf.size
 
 pub inline fn Leaf.part(self, from: Int, to: Int) -> Part<min_size> {
+  require 0 <= from <= to <= @size
+
   Part { leaf: self, from, to }
 }
 
@@ -18,13 +21,43 @@ pub inline fn Part.size(self) -> Int { @to - @from }
 inline fn Part.ones(self) -> Int { @leaf.ones_up_to(@to) - @leaf.ones_up_to(@from) }
 
 inline fn Leaf.ones_up_to(self, at: Int) -> Int {
+  proved require 0 <= at <= @size
+  claim result == @rank(at)
+
+  proof ones_are_counted(self)
+
   if at == @size { @ones } else { @ones_before(at) }
 }
 
 inline fn Part.pieces(self) -> Int {
+  claim result == pieces_in(self)
+
   if @size() == 0 { return 0 }
   counts = @leaf.counts else return 1
   counts.find(@to - 1).index - counts.find(@from).index + 1
+}
+
+spec fn pieces_in<min_size>(part: Part<min_size>) -> Int {
+  claim 0 <= result < slots and (part.leaf.blocks.size == 0 or result <= part.leaf.blocks.size)
+
+  if part.from == part.to { return 0 }
+  counts = part.leaf.counts else return 1
+  counts.item_at(part.to - 1) - counts.item_at(part.from) + 1
+}
+
+// The most blocks that a part adds to a packed leaf.
+spec fn blocks_for<min_size>(part: Part<min_size>) -> Int {
+  claim result >= 0
+
+  if part.leaf.blocks.size > 0 {
+    pieces_in(part)
+  } else {
+    (part.to - part.from).ceil_div(piece_size(min_size))
+  }
+}
+
+pub spec fn size_of<min_size>(parts: [Part<min_size>]) -> Int {
+  parts.sum(part => part.to - part.from)
 }
 
 // Returns what's left of the part after it's cut down to a range. The range's positions count from
@@ -33,8 +66,10 @@ inline fn Part.within(self, from: Int, to: Int) -> Part<min_size> {
   @leaf.part(@from + from.clamp(0, @size()), @from + to.clamp(0, @size()))
 }
 
-// The bits have to fit in a packed leaf, as three times `min_size` do.
 pub simd fn Leaf.of_words(source: [u64], from: Int, size: Int) -> Leaf<min_size> {
+  proved require 0 <= size <= max_fresh_size(min_size)
+  claim result.size == size
+
   if sparse_of_words<min_size>(source, from, size) is some(leaf) { return leaf }
 
   step = piece_size(min_size)
@@ -42,18 +77,30 @@ pub simd fn Leaf.of_words(source: [u64], from: Int, size: Int) -> Leaf<min_size>
   var blocks = List<Block>()
   blocks.reserve_exact(pieces)
   for piece in 0..pieces {
-    blocks.push(words.read_block(source, from + piece * step, min(step, size - piece * step)))
+    invariant blocks.size == piece
+    invariant every i in 0..piece {
+      block.holds(blocks[i], min(step, size - i * step), block.ones_in(blocks[i]))
+    }
+
+    count = min(step, size - piece * step)
+    bits = words.read_block(source, from + piece * step, count)
+    proof block.holds_its_ones(bits, count)
+    blocks.push(bits)
   }
 
   counts = PieceCounts.of(
     pieces,
     piece => (min(step, size - piece * step), block.count_ones(blocks[piece])),
   )
+  prove every i in 0..pieces + 1 { counts.bits_before(i) == min(i * step, size) }
   Builder<min_size> { counts: Box.of(counts), pieces, blocks }.finish()
 }
 
 // Returns none unless the bits have few enough runs of ones to be worth listing.
 inline fn sparse_of_words<min_size>(source: [u64], from: Int, size: Int) -> Leaf<min_size>? {
+  proved require 0 <= size <= max_sparse_size(min_size)
+  claim if result is some(leaf) { leaf.size == size }
+
   most_runs = min(max_pieces(min_size) - 1, 2 + size / 64)
   if not words.has_few_runs(source, from, from + size, most_runs) { return none }
 
@@ -62,30 +109,20 @@ inline fn sparse_of_words<min_size>(source: [u64], from: Int, size: Int) -> Leaf
   builder.finish()
 }
 
-// Joins some parts, unless that's too much for one leaf. Under twice `min_size` never is.
+// Joins some parts, unless that's too much for one leaf.
 pub simd fn joined<min_size>(parts: [Part<min_size>]) -> Leaf<min_size>? {
-  var size = 0, ones = 0, pieces = 0, blocks = 0, packed_bits = 0, sparse_bits = 0
-  for part in parts {
-    if part.size() == 0 { continue }
+  claim if result is some(leaf) { leaf.size == size_of(parts) } else { not surely_fit(parts) }
 
-    size += part.size()
-    ones += part.ones()
-    if part.leaf.is_packed() {
-      blocks += part.pieces()
-      packed_bits += part.size()
-    } else {
-      pieces += part.pieces()
-      blocks += part.size().ceil_div(piece_size(min_size))
-      if part.leaf.is_sparse() { sparse_bits += part.size() }
-    }
+  Needs { size, ones, pieces, blocks, packed_bits, sparse_bits } = needs_of(parts)
+  proof if parts is [part] and part.leaf.is_run() {
+    rank_of_run(part.leaf, part.from)
+    rank_of_run(part.leaf, part.to)
   }
 
   if is_uniform(size, ones) { return Leaf.run(size, ones > 0) }
 
   if packed_bits == 0 and pieces <= max_pieces(min_size) and size <= max_sparse_size(min_size) {
-    var builder = Builder<min_size>.new(0)
-    for part in parts { builder.add_sparse(part) }
-    return builder.finish()
+    return joined_sparse(parts)
   }
 
   // A sparse leaf that's out of pieces would rather split than be packed.
@@ -98,16 +135,100 @@ pub simd fn joined<min_size>(parts: [Part<min_size>]) -> Leaf<min_size>? {
     return if size <= max_fresh_size(min_size) { repacked(parts, size) } else { none }
   }
 
+  joined_packed(parts, blocks)
+}
+
+pub spec fn surely_fit<min_size>(parts: [Part<min_size>]) -> Bool {
+  parts.size == 1 or size_of(parts) < 2 * min_size
+}
+
+// What some parts add up to, and the most pieces or blocks that a sparse or a packed leaf would
+// need for them.
+data Needs { size: Int, ones: Int, pieces: Int, blocks: Int, packed_bits: Int, sparse_bits: Int }
+
+inline fn needs_of<min_size>(parts: [Part<min_size>]) -> Needs {
+  claim are_needs_of(result, parts)
+
+  var needs = Needs { size: 0, ones: 0, pieces: 0, blocks: 0, packed_bits: 0, sparse_bits: 0 }
+  for done, part in parts {
+    invariant are_needs_of(needs, parts[..done])
+
+    if part.size() == 0 { continue }
+
+    pieces = part.pieces()
+    needs.size += part.size()
+    needs.ones += part.ones()
+    needs.pieces += pieces
+    if part.leaf.is_packed() {
+      needs.blocks += pieces
+      needs.packed_bits += part.size()
+    } else {
+      needs.blocks += part.size().ceil_div(piece_size(min_size))
+      if part.leaf.is_sparse() { needs.sparse_bits += part.size() }
+    }
+  }
+
+  needs
+}
+
+spec fn are_needs_of<min_size>(needs: Needs, parts: [Part<min_size>]) -> Bool {
+  needs.size == size_of(parts)
+    and needs.ones == parts.sum(part => part.leaf.rank(part.to) - part.leaf.rank(part.from))
+    and needs.pieces == parts.sum(part => pieces_in(part))
+    and needs.blocks == parts.sum(part => blocks_for(part))
+    and needs.packed_bits >= 0
+    and (needs.packed_bits == 0) == every part in parts { has_no_blocks(part) }
+}
+
+spec fn has_no_blocks<min_size>(part: Part<min_size>) -> Bool {
+  part.from == part.to or part.leaf.blocks.size == 0
+}
+
+inline fn joined_sparse<min_size>(parts: [Part<min_size>]) -> Leaf<min_size> {
+  proved require parts.sum(part => pieces_in(part)) < slots and size_of(parts) <= u16.max_value()
+  proved require every part in parts { has_no_blocks(part) }
+  claim result.size == size_of(parts)
+
+  var builder = Builder<min_size>.new(0)
+  for done, part in parts {
+    invariant builder.is_sparse() and builder.size() == size_of(parts[..done])
+    invariant builder.pieces <= parts[..done].sum(each => pieces_in(each))
+
+    proof one_more_part(parts, done)
+    builder.add_sparse(part)
+  }
+
+  builder.finish()
+}
+
+inline fn joined_packed<min_size>(parts: [Part<min_size>], blocks: Int) -> Leaf<min_size> {
+  proved require parts.sum(part => blocks_for(part)) <= blocks < slots
+  proved require 448 * (blocks - 2) <= size_of(parts)
+  claim result.size == size_of(parts)
+
   var builder = Builder<min_size>.new(blocks)
-  for part in parts { builder.add_packed(part) }
+  for done, part in parts {
+    invariant builder.is_packed() and builder.size() == size_of(parts[..done])
+    invariant builder.pieces <= parts[..done].sum(each => blocks_for(each))
+
+    proof one_more_part(parts, done)
+    builder.add_packed(part)
+  }
+
   builder.finish()
 }
 
 pub fn concat<min_size>(parts: [Part<min_size>]) -> Leaf<min_size> {
+  proved require surely_fit(parts)
+  claim result.size == size_of(parts)
+
   joined(parts) else panic("the parts fit in one leaf")
 }
 
 fn repacked<min_size>(parts: [Part<min_size>], size: Int) -> Leaf<min_size> {
+  proved require size == size_of(parts) and size <= max_fresh_size(min_size)
+  claim result.size == size
+
   var row = words.padded_row(size), at = 0
   for part in parts {
     part.leaf.copy_to(part.from, part.to, edit row, at)
@@ -117,7 +238,11 @@ fn repacked<min_size>(parts: [Part<min_size>], size: Int) -> Leaf<min_size> {
   Leaf.of_words(row, 0, size)
 }
 
-pub fn Leaf.slice(self, from: Int, to: Int) -> Leaf<min_size> { concat([@part(from, to)]) }
+pub fn Leaf.slice(self, from: Int, to: Int) -> Leaf<min_size> {
+  claim result.size == to - from
+
+  concat([@part(from, to)])
+}
 
 // Removes and returns the bits from a position on.
 pub fn Leaf.split_off(edit self, at: Int) -> Leaf<min_size> {
@@ -129,6 +254,8 @@ pub fn Leaf.split_off(edit self, at: Int) -> Leaf<min_size> {
 // Replaces a range with part of another leaf. If that's too much for one leaf, this one keeps the
 // first bits, and the others are returned. Any of the leaves may be underfilled.
 pub fn Leaf.replace(edit self, from: Int, to: Int, bits: Part<min_size>) -> List<Leaf<min_size>> {
+  require 0 <= from <= to <= @size
+
   if to - from == bits.size() and @overwrite(from, bits) { return [] }
 
   (before, after) = (@part(0, from), @part(to, @size))
@@ -172,6 +299,10 @@ pub inline fn Leaf.must_combine(self, next: Leaf<min_size>) -> Bool {
 pub fn Leaf.combine(self, next: Leaf<min_size>) -> List<Leaf<min_size>> {
   require @must_combine(next)
 
+  claim result.sum(leaf => leaf.size) == @size + next.size
+  claim result.size == 1
+    or (result is [left, right] and left.size >= min_size and right.size >= min_size)
+
   if joined([@whole(), next.whole()]) is some(merged) { return [merged] }
 
   enough = min(min_size + min_size / 2, (@size + next.size) / 2)
@@ -194,25 +325,47 @@ pub simd fn Leaf.flip_all(edit self) -> Leaf<min_size>? {
       @size
     }
 
+    prove cut == 0 or counts.item_at(cut - 1) < slots - 2
+    prove cut == @size or counts.item_at(cut) > 0
     rest = if cut < @size { flipped_sparse(@part(cut, @size)) } else { none }
     self = flipped_sparse(@part(0, cut))
     return rest
   }
 
   @ones = @size - @ones
-  if edit @counts is some(counts) {
-    counts.flip_all()
-    for index, edit bits in @blocks { bits = block.flipped(bits, counts.bits_in(index)) }
-  }
+  if edit @counts is some(counts) { flip_packed(edit counts.value, edit @blocks) }
 
   none
 }
 
-// The part has to be whole pieces of a sparse leaf.
+inline fn flip_packed(edit counts: PieceCounts, edit blocks: [Block]) {
+  proved require counts_blocks(counts, blocks)
+  claim counts_blocks(counts, blocks) and counts.size() == (old counts).size()
+  claim counts.count_ones() == counts.size() - (old counts).count_ones()
+
+  counts.flip_all()
+  for piece in 0..blocks.size {
+    invariant every i in piece..blocks.size { blocks[i] == (old blocks)[i] }
+    invariant every i in 0..piece { block.holds(blocks[i], counts.bits_in(i), counts.ones_in(i)) }
+
+    proof block.flipped_holds(blocks[piece], counts.bits_in(piece))
+    blocks[piece] = block.flipped(blocks[piece], counts.bits_in(piece))
+  }
+}
+
+// The part has to be whole pieces of a sparse leaf. Inverting them takes one more.
 simd fn flipped_sparse<min_size>(part: Part<min_size>) -> Leaf<min_size> {
+  require part.size() > 0
+
+  proved require pieces_in(part) < slots - 1
+
   counts = part.leaf.counts else panic("a sparse leaf has counts")
   var builder = Builder<min_size>.new(0)
-  for piece in counts.find(part.from).index..=counts.find(part.to - 1).index {
+  first = counts.find(part.from).index
+  for piece in first..counts.find(part.to - 1).index + 1 {
+    invariant builder.is_sparse() and builder.pieces <= piece - first + 1
+    invariant builder.size() == counts.bits_before(piece) - counts.bits_before(first)
+
     zeros = counts.bits_in(piece) - counts.ones_in(piece)
     builder.add_piece(counts.ones_in(piece), 0)
     builder.add_piece(zeros, zeros)
@@ -224,7 +377,16 @@ simd fn flipped_sparse<min_size>(part: Part<min_size>) -> Leaf<min_size> {
 // A leaf that's being put together from left to right.
 type Builder<min_size> { counts: Box<PieceCounts>, pieces: Int, blocks: List<Block> }
 
+spec fn Builder.size(self) -> Int { @counts.size() }
+spec fn Builder.is_sparse(self) -> Bool { @blocks.size == 0 and ends_at(@counts.value, @pieces) }
+
+spec fn Builder.is_packed(self) -> Bool {
+  @blocks.size == @pieces and counts_blocks(@counts.value, @blocks)
+}
+
 inline fn Builder.new(most_blocks: Int) -> Builder<min_size> {
+  claim result.pieces == 0 and result.size() == 0 and result.is_sparse() and result.is_packed()
+
   var blocks = List<Block>()
   blocks.reserve_exact(most_blocks)
   Builder { counts: Box.of(PieceCounts.new()), pieces: 0, blocks }
@@ -236,8 +398,18 @@ inline fn Builder.room(self) -> Int {
 }
 
 inline fn Builder.add_chunk(edit self, chunk: Chunk) {
+  spec fits_last = chunk.size <= (old self).room()
+
+  proved require @is_packed() and chunk.size > 0 and (fits_last or @pieces < slots - 1)
+  claim @is_packed() and @size() == (old self).size() + chunk.size
+  claim @pieces == old @pieces + Int(not fits_last)
+  claim @room() == (if fits_last { (old self).room() } else { piece_size(min_size) }) - chunk.size
+
+  proof packed_size(@counts.value, @blocks)
+
   if chunk.size <= @room() {
     edit last = @blocks[@pieces - 1]
+    proof block.appended_holds(last, @counts.bits_in(@pieces - 1), chunk.bits, chunk.size)
     last = block.appended(last, @counts.bits_in(@pieces - 1), chunk.bits)
   } else {
     @blocks.push(chunk.bits)
@@ -248,25 +420,79 @@ inline fn Builder.add_chunk(edit self, chunk: Chunk) {
 }
 
 inline fn Builder.add_packed(edit self, part: Part<min_size>) {
+  proved require @is_packed() and @pieces + blocks_for(part) < slots
+  claim @is_packed() and @size() == (old self).size() + part.size()
+  claim @pieces <= old @pieces + blocks_for(part)
+
   Part { leaf, from, to } = part
   if not leaf.is_packed() { return @add_unpacked(part) }
   counts = leaf.counts else panic("a packed leaf has counts")
   if from == to { return }
 
   @add_chunk(leaf.chunk_at(from, to - from))
-  (first, last) = (counts.find(from).index, counts.find(to - 1))
-  if last.index == first { return }
+  next = counts.find(from).index + 1
+  if counts.bits_before(next) < to { @add_blocks(leaf, counts.value, next, to) }
+}
 
-  @blocks.extend(leaf.blocks[first + 1..last.index])
+// Copies a packed leaf's blocks from `first` on, and cuts them off at a position.
+inline fn Builder.add_blocks(
+  edit self,
+  leaf: Leaf<min_size>,
+  counts: PieceCounts,
+  first: Int,
+  to: Int,
+) {
+  spec added = counts.item_at(to - 1) - first + 1
+
+  proved require leaf.is_packed() and leaf.counts is some(own) and identical(own.value, counts)
+  proved require @is_packed() and first >= 0 and 0 < to <= leaf.size and 0 < added < slots - @pieces
+  claim @is_packed() and @pieces == old @pieces + added
+  claim @size() == (old self).size() + to - counts.bits_before(first)
+
+  last = counts.find(to - 1)
+  proof {
+    prove last.index < leaf.blocks.size
+    packed_size(@counts.value, @blocks)
+    packed_size(counts, leaf.blocks)
+    cut_in_piece(leaf, counts, last.index, to)
+    block.before_holds(leaf.blocks[last.index], to - last.start)
+  }
+
+  @blocks.extend(leaf.blocks[first..last.index])
   @blocks.push(block.before(leaf.blocks[last.index], to - last.start))
-  @counts.append(@pieces, counts.value, first + 1, to, leaf.ones_up_to(to))
-  @pieces += last.index - first
+  @counts.append(@pieces, counts, first, to, leaf.ones_up_to(to))
+  prove every i in 0..@pieces {
+    block.holds(@blocks[i], @counts.bits_in(i), @counts.ones_in(i))
+  }
+
+  prove every i in @pieces..@blocks.size - 1 {
+    block.holds(@blocks[i], @counts.bits_in(i), @counts.ones_in(i))
+  } by {
+    piece = i - @pieces + first
+    prove @blocks[i] == leaf.blocks[piece]
+      and @counts.bits_in(i) == counts.bits_in(piece)
+      and @counts.ones_in(i) == counts.ones_in(piece)
+  }
+
+  @pieces = @blocks.size
 }
 
 // Packs bits that weren't in blocks, starting with as many as the last block has room for.
 inline fn Builder.add_unpacked(edit self, part: Part<min_size>) {
+  proved require not part.leaf.is_packed()
+  proved require @is_packed() and @pieces + blocks_for(part) < slots
+  claim @is_packed() and @size() == (old self).size() + part.size()
+  claim @pieces <= old @pieces + blocks_for(part)
+
   var at = part.from
   while at < part.to {
+    invariant part.from <= at <= part.to
+    invariant @is_packed() and @size() == (old self).size() + at - part.from
+    invariant @pieces == old @pieces
+      or (@pieces > old @pieces
+        and 0 <= @room() < piece_size(min_size)
+        and (@pieces - old @pieces) * piece_size(min_size) - @room() <= at - part.from)
+
     room = if @room() > 0 { @room() } else { piece_size(min_size) }
     chunk = part.leaf.chunk_at(at, min(room, part.to - at))
     @add_chunk(chunk)
@@ -337,11 +563,23 @@ inline fn add_pieces_of(
 }
 
 inline fn Builder.add_sparse(edit self, part: Part<min_size>) {
+  proved require @is_sparse() and has_no_blocks(part)
+  proved require @pieces + pieces_in(part) < slots and @size() + part.size() <= u16.max_value()
+  claim @is_sparse() and @size() == (old self).size() + part.size()
+  claim @pieces <= old @pieces + pieces_in(part)
+
+  proof rank_grows(part.leaf, part.from, part.to)
+
   Part { leaf, from, to } = part
   counts = leaf.counts else return @add_piece(part.size(), part.ones())
   if from == to { return }
 
   (first, last) = (counts.find(from).index, counts.find(to - 1).index)
+  proof {
+    cut_in_piece(leaf, counts.value, first, from)
+    cut_in_piece(leaf, counts.value, last, to)
+  }
+
   ones_to_end = leaf.ones_up_to(to)
   @add_piece(
     min(counts.bits_before(first + 1), to) - from,
@@ -354,6 +592,9 @@ inline fn Builder.add_sparse(edit self, part: Part<min_size>) {
 }
 
 inline fn Builder.finish(take self) -> Leaf<min_size> {
+  proved require @is_sparse() or (@is_packed() and 448 * (@pieces - 2) <= @size())
+  claim result.size == @size()
+
   (size, ones) = (@counts.bits_before(@pieces), @counts.ones_before(@pieces))
   if is_uniform(size, ones) { return Leaf.run(size, ones > 0) }
 

@@ -3,7 +3,7 @@
 // their positions.
 
 import ./chunk { Chunk }
-import ./leaf { Change, Leaf, Part, concat }
+import ./leaf { Change, Leaf, Part, concat, size_of }
 import ./node { Node, push_tidily }
 
 // It repeats the root's totals, which nearly every call reads, so that they take one load.
@@ -21,7 +21,7 @@ pub fn Tree.run(size: Int, bit: Bool) -> Tree<min_size, fanout> {
   Tree.of(:leaf(Leaf.run(size, bit)))
 }
 
-pub fn Tree.of_words(source: [u64], size: Int) -> Tree<min_size, fanout> {
+pub fn Tree.of_words(source: [u64], size: Size) -> Tree<min_size, fanout> {
   if size <= 3 * min_size { return Tree.of(:leaf(Leaf.of_words(source, 0, size))) }
 
   // Each leaf starts with room both to grow and to shrink.
@@ -236,6 +236,8 @@ pub simd fn Tree.slice(self, from: Int, to: Int) -> Tree<min_size, fanout> {
   first = @part_at(from, to)
   var parts = [first, first, first], count = 1, at = from + first.size()
   while at < to {
+    invariant 0 < count <= 3 and at <= to and size_of(parts[..count]) == at - from
+
     parts[count] = @part_at(at, to)
     at += parts[count].size()
     count += 1
@@ -246,6 +248,8 @@ pub simd fn Tree.slice(self, from: Int, to: Int) -> Tree<min_size, fanout> {
 
 // Returns as much of a range as is in its first leaf.
 inline fn Tree.part_at(self, from: Int, to: Int) -> Part<min_size> {
+  claim result.size() <= to - from
+
   (leaf, start, _) = @root.leaf_at(from)
   leaf.part(from - start, min(to - start, leaf.size))
 }

@@ -108,3 +108,21 @@ proof fn cut_in_piece<min_size>(leaf: Leaf<min_size>, counts: PieceCounts, piece
     block.rank_grows(leaf.blocks[piece], at - counts.bits_before(piece), counts.bits_in(piece))
   }
 }
+
+// A part needs no more than what's left after those before it.
+proof fn one_more_part<min_size>(parts: [Part<min_size>], done: Int) {
+  require 0 <= done < parts.size
+  claim size_of(parts[..done]) + parts[done].to - parts[done].from <= size_of(parts)
+  claim parts[..done].sum(part => pieces_in(part)) + pieces_in(parts[done])
+    <= parts.sum(part => pieces_in(part))
+  claim parts[..done].sum(part => blocks_for(part)) + blocks_for(parts[done])
+    <= parts.sum(part => blocks_for(part))
+}
+
+// So two packed leaves together still fit a u16.
+proof fn packed_size(counts: PieceCounts, blocks: [Block]) {
+  require counts_blocks(counts, blocks)
+  claim counts.size() <= block.capacity * blocks.size
+
+  prove every i in 0..blocks.size + 1 { counts.bits_before(i) <= block.capacity * i }
+}
