@@ -62,51 +62,70 @@ pub inline fn Counts.new() -> Counts<T, slots> {
   Counts { bits: [T.wrapped(0); slots], ones: [T.wrapped(0); slots] }
 }
 
-// Totals some items, given each one's bits and ones.
-pub inline fn Counts.of(items: Int, measure: pure fn(Int) -> (Int, Int)) -> Counts<T, slots> {
-  require items <= slots
+// The bits and ones in one item.
+pub data Item { bits: Int = 0, ones: Int = 0 }
 
-  proved require items >= 0 and every i in 0..items { 0 <= measure(i).1 <= measure(i).0 }
-  proved require range_list(0, items).sum(i => measure(i).0) <= T.most()
-  claim every i in 0..min(items, slots - 1) {
-    result.bits_in(i) == measure(i).0 and result.ones_in(i) == measure(i).1
+pub spec fn sum_of_bits(items: [Item]) -> Int { items.sum(item => item.bits) }
+pub spec fn sum_of_ones(items: [Item]) -> Int { items.sum(item => item.ones) }
+
+pub proof fn sums_grow(items: [Item], first: Int, end: Int) {
+  require 0 <= first <= end <= items.size, every item in items { 0 <= item.ones <= item.bits }
+  claim 0
+    <= sum_of_ones(items[..end]) - sum_of_ones(items[..first])
+    <= sum_of_bits(items[..end]) - sum_of_bits(items[..first])
+
+  if first < end { sums_grow(items, first, end - 1) }
+}
+
+pub inline fn Counts.of(items: [Item]) -> Counts<T, slots> {
+  proved require every item in items { 0 <= item.ones <= item.bits }
+  proved require sum_of_bits(items) <= T.most()
+  claim every i in 0..slots {
+    result.bits_before(i) == sum_of_bits(items[..min(i, items.size)])
   }
 
-  claim items == slots or result.bits_before(items) == result.size()
+  claim every i in 0..slots {
+    result.ones_before(i) == sum_of_ones(items[..min(i, items.size)])
+  }
 
-  var counts = Counts<T, slots>.new()
-  var bits = 0, ones = 0
-  used = min(items + 1, slots)
+  var bits = [T.wrapped(0); slots], ones = [T.wrapped(0); slots], sum = Item {}
+  used = min(items.size + 1, slots)
   for slot in 1..used {
-    invariant bits == counts.bits[slot - 1].count() and ones == counts.ones[slot - 1].count()
-    invariant 0 <= ones <= bits <= T.most() and counts.ones[0].count() == 0
-    invariant counts.bits[0].count() == 0 and bits == range_list(0, slot - 1).sum(i => measure(i).0)
-    invariant every i in 0..slot - 1 {
-      counts.bits[i + 1].count() - counts.bits[i].count() == measure(i).0
-    }
+    invariant sum.bits == sum_of_bits(items[..slot - 1])
+      and sum.ones == sum_of_ones(items[..slot - 1])
+    invariant 0 <= sum.ones <= sum.bits <= T.most()
+    invariant every i in 0..slot { bits[i].count() == sum_of_bits(items[..i]) }
+    invariant every i in 0..slot { ones[i].count() == sum_of_ones(items[..i]) }
 
-    invariant every i in 0..slot - 1 {
-      counts.ones[i + 1].count() - counts.ones[i].count() == measure(i).1
-    }
-
-    invariant every j in 0..slot {
-      every i in 0..j + 1 {
-        0
-          <= counts.ones[j].count() - counts.ones[i].count()
-          <= counts.bits[j].count() - counts.bits[i].count()
-      }
-    }
-
-    prove range_list(0, slot).sum(i => measure(i).0) <= range_list(0, items).sum(i => measure(i).0)
-    (item_bits, item_ones) = measure(slot - 1)
-    (bits, ones) = (bits + item_bits, ones + item_ones)
-    (counts.bits[slot], counts.ones[slot]) = (T.wrapped(bits), T.wrapped(ones))
+    proof sums_grow(items, slot, items.size)
+    sum = Item { bits: sum.bits + items[slot - 1].bits, ones: sum.ones + items[slot - 1].ones }
+    (bits[slot], ones[slot]) = (T.wrapped(sum.bits), T.wrapped(sum.ones))
   }
 
-  replace_from(edit counts.bits, used, [T.wrapped(bits); slots])
-  replace_from(edit counts.ones, used, [T.wrapped(ones); slots])
+  replace_from(edit bits, used, [T.wrapped(sum.bits); slots])
+  replace_from(edit ones, used, [T.wrapped(sum.ones); slots])
+  prove every i in 0..slots { bits[i].count() == sum_of_bits(items[..min(i, items.size)]) }
+  prove every i in 0..slots { ones[i].count() == sum_of_ones(items[..min(i, items.size)]) }
+  prove every j in 0..slots {
+    every i in 0..j + 1 {
+      0 <= ones[j].count() - ones[i].count() <= bits[j].count() - bits[i].count()
+    }
+  } by {
+    sums_grow(items, min(i, items.size), min(j, items.size))
+  }
 
-  counts
+  Counts { bits, ones }
+}
+
+pub fn Counts.widened(self) -> Counts<Int, slots> {
+  claim every i in 0..slots {
+    result.bits_before(i) == @bits_before(i) and result.ones_before(i) == @ones_before(i)
+  }
+
+  var bits = [0; slots], ones = [0; slots]
+  for slot in 0..slots { bits[slot] = @bits_before(slot) }
+  for slot in 0..slots { ones[slot] = @ones_before(slot) }
+  Counts { bits, ones }
 }
 
 pub inline fn Counts.bits_before(self, item: Int) -> Int { @bits[item].count() }
@@ -176,8 +195,9 @@ pub inline fn Counts.split(edit self, item: Int, bits: Int, ones: Int) {
       }
   }
 
-  insert_total(edit @bits, item + 1, T.wrapped(@bits_before(item) + bits))
-  insert_total(edit @ones, item + 1, T.wrapped(@ones_before(item) + ones))
+  (bits_to_cut, ones_to_cut) = (@bits_before(item) + bits, @ones_before(item) + ones)
+  insert_total(edit @bits, item + 1, T.wrapped(bits_to_cut))
+  insert_total(edit @ones, item + 1, T.wrapped(ones_to_cut))
 }
 
 inline fn insert_total<T: Total + Ordered + Plain, slots>(
@@ -350,7 +370,7 @@ pub inline fn Found.before(self, bit: Bool) -> Int {
   if bit { @ones } else { @start - @ones }
 }
 
-// Finds the item that has the bit at a position. There has to be such a bit.
+// Finds the item that has the bit at a position.
 pub inline fn Counts.find(self, at: Int) -> Found {
   proved require 0 <= at <= T.most()
   claim result.index == @item_at(at) and @is_in(result.index, at)
@@ -360,7 +380,7 @@ pub inline fn Counts.find(self, at: Int) -> Found {
   @last_slot(slot => @bits[slot] <= target)
 }
 
-// Finds the item that has the nth bit with the given value. There has to be such a bit.
+// Finds the item that has the nth bit with the given value.
 pub inline fn Counts.find_nth(self, bit: Bool, n: Int) -> Found {
   proved require 0 <= n <= T.most()
   claim 0 <= result.index < slots and @count_before(bit, result.index) <= n
@@ -408,49 +428,4 @@ inline fn Counts.last_slot(self, passes: fn(Int) -> Bool) -> Found {
 
   index = low + high - 1
   Found { index, start: @bits_before(index), ones: @ones_before(index) }
-}
-
-// A branch's totals take 32 bits each unless it's too large for that.
-pub type ChildCounts<slots> = narrow(Box<Counts<u32, slots>>) | wide(Box<Counts<Int, slots>>)
-
-inline fn is_narrow(size: Int) -> Bool { size <= u32.max_value() }
-
-// `size` is the number of bits in all the children.
-pub inline fn ChildCounts.of(
-  size: Int,
-  children: Int,
-  measure: pure fn(Int) -> (Int, Int),
-) -> ChildCounts<slots> {
-  if is_narrow(size) {
-    :narrow(Box.of(Counts<u32, slots>.of(children, measure)))
-  } else {
-    :wide(Box.of(Counts<Int, slots>.of(children, measure)))
-  }
-}
-
-pub inline fn ChildCounts.can_count(self, size: Int) -> Bool { is_narrow(size) or self is :wide(_) }
-
-pub inline fn ChildCounts.add(edit self, child: Int, bits: Int, ones: Int) {
-  match edit self {
-    :narrow(counts) => counts.add(child, bits, ones)
-    :wide(counts) => counts.add(child, bits, ones)
-  }
-}
-
-pub inline fn ChildCounts.find(self, at: Int) -> Found {
-  match self {
-    :narrow(counts) => counts.find(at)
-    :wide(counts) => counts.find(at)
-  }
-}
-
-pub inline fn ChildCounts.find_nth(self, bit: Bool, n: Int) -> Found {
-  match self {
-    :narrow(counts) => counts.find_nth(bit, n)
-    :wide(counts) => counts.find_nth(bit, n)
-  }
-}
-
-pub fn ChildCounts.heap_bytes(self) -> Int {
-  if self is :narrow(_) { 8 * slots } else { 16 * slots }
 }

@@ -100,7 +100,7 @@ pub inline fn Leaf.insert_chunk(edit self, at: Int, chunk: Chunk) -> Change? {
 
 // Moves some bits to the end of `removed`: at least one, and at most `limit`.
 pub inline fn Leaf.remove_chunk(edit self, at: Int, limit: Int, edit removed: Chunk) -> Change? {
-  require 0 <= at < @size, limit > 0
+  require 0 <= at < @size, 0 < limit < block.capacity
 
   claim is_reported(old self, self, result)
 

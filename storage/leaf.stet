@@ -9,7 +9,7 @@ part in_place, rebuild, proofs/leaf
 
 import ./block { Block }
 import ./chunk { Chunk }
-import ./counts { Counts }
+import ./counts { Counts, Item, sum_of_bits, sum_of_ones }
 import ./words
 
 // The last slot always counts the whole leaf, so every piece has a slot where it ends.

@@ -5,52 +5,80 @@
 // passes a problem up to the first branch that has a neighbor to solve it with, so a finished tree
 // has no only children.
 
-import ./counts { ChildCounts, Found }
+import ./child_counts { ChildCounts, are_in_order }
+import ./counts { Found, Item }
 import ./leaf { Change, Leaf }
 
 pub type Node<min_size, fanout> = leaf(Leaf<min_size>) | branch(Branch<min_size, fanout>)
 
 pub type Branch<min_size, fanout> {
-  size: Int,
-  ones: Int,
   counts: ChildCounts<fanout>,
   pub readonly children: List<Node<min_size, fanout>>,
 }
+  // Its totals are those of its children.
+  claim @children.size <= fanout and @counts.bits_before(@children.size) == @counts.size
+  claim every i in 0..@children.size {
+    @counts.bits_in(i) == @children[i].size() and @counts.ones_in(i) == @children[i].ones()
+  }
 
 fn Branch.of(take children: List<Node<min_size, fanout>>) -> Branch<min_size, fanout> {
+  require children.size <= fanout
+
+  claim identical(result.children, children)
+
   children.shrink_to_fit()
-  size = children.sum(child => child.size())
-  Branch {
-    size,
-    ones: children.sum(child => child.ones()),
-    counts: ChildCounts<fanout>.of(
-      size,
-      children.size,
-      i => (children[i].size(), children[i].ones()),
-    ),
-    children,
+  var items = [Item {}; fanout]
+  for index, child in children {
+    invariant every i in 0..index {
+      items[i].bits == children[i].size()
+        and items[i].ones == children[i].ones()
+        and 0 <= items[i].ones <= items[i].bits
+    }
+
+    items[index] = Item { bits: child.size(), ones: child.ones() }
   }
+
+  Branch { counts: ChildCounts<fanout>.of(items[..children.size]), children }
+}
+
+// Finds the child that has a bit, for a caller that hasn't proved that there's one.
+inline fn Branch.find(self, at: Int) -> Found {
+  require 0 <= at < @counts.size
+
+  @counts.find(at)
 }
 
 pub inline fn Node.size(self) -> Int {
   match self {
     :leaf(leaf) => leaf.size
-    :branch(branch) => branch.size
+    :branch(branch) => branch.counts.size
   }
 }
 
 pub inline fn Node.ones(self) -> Int {
+  claim 0 <= result <= @size()
+
+  proof if self is :branch(branch) { are_in_order(branch.counts, 0, 0) }
+
   match self {
     :leaf(leaf) => leaf.ones
-    :branch(branch) => branch.ones
+    :branch(branch) => branch.counts.ones
   }
 }
 
-// Returns the leaf that has a bit, with the number of bits and ones in the leaves before it. There
-// has to be such a bit.
+pub spec fn Node.count(self, bit: Bool) -> Int {
+  if bit { @ones() } else { @size() - @ones() }
+}
+
+// Returns the leaf that has a bit, with the number of bits and ones in the leaves before it.
 pub inline fn Node.leaf_at(self, at: Int) -> (read Leaf<min_size>, Int, Int) {
+  proved require 0 <= at < @size()
+  claim 0 <= at - result.1 < result.0.size
+
   var node: read Node<min_size, fanout> = self, start = 0, ones = 0
   loop {
+    invariant 0 <= at - start < node.size()
+
     match node {
       :leaf(leaf) => return (leaf, start, ones)
       :branch(branch) => {
@@ -63,10 +91,14 @@ pub inline fn Node.leaf_at(self, at: Int) -> (read Leaf<min_size>, Int, Int) {
   }
 }
 
-// Returns the position of the nth bit that has the given value. There has to be one.
+// Returns the position of the nth bit that has the given value.
 pub inline fn Node.nth(self, bit: Bool, n: Int) -> Int {
+  proved require 0 <= n < @count(bit)
+
   var node: read Node<min_size, fanout> = self, start = 0, left = n
   loop {
+    invariant 0 <= left < node.count(bit)
+
     match node {
       :leaf(leaf) => return start + leaf.nth(bit, left)
       :branch(branch) => {
@@ -79,6 +111,16 @@ pub inline fn Node.nth(self, bit: Bool, n: Int) -> Int {
   }
 }
 
+// Whether an edit made the change that it reported, if any.
+pub spec fn is_reported<min_size, fanout>(
+  before: Node<min_size, fanout>,
+  after: Node<min_size, fanout>,
+  made: Change?,
+) -> Bool {
+  change = made else Change { bits: 0, ones: 0 }
+  after.size() == before.size() + change.bits and after.ones() == before.ones() + change.ones
+}
+
 // Makes one of a leaf's edits in place. `change` gets the leaf that has a bit, and its offset
 // there. The first two levels are inlined, so only a taller tree needs a call for each level.
 pub inline fn Node.edit_in_place(
@@ -86,6 +128,8 @@ pub inline fn Node.edit_in_place(
   at: Int,
   change: fn(edit Leaf<min_size>, Int) -> Change?,
 ) -> Change? {
+  claim is_reported(old self, self, result)
+
   :branch(root) = edit self else return @edit_below(at, change)
   root.edit_child(at, (edit child, offset) => match edit child {
     :leaf(leaf) => change(edit leaf, offset)
@@ -98,6 +142,8 @@ simd fn Node.edit_below(
   at: Int,
   change: fn(edit Leaf<min_size>, Int) -> Change?,
 ) -> Change? {
+  claim is_reported(old self, self, result)
+
   match edit self {
     :leaf(leaf) => change(edit leaf, at)
     :branch(branch) => branch.edit_in_place(at, change)
@@ -109,6 +155,8 @@ inline fn Branch.edit_in_place(
   at: Int,
   change: fn(edit Leaf<min_size>, Int) -> Change?,
 ) -> Change? {
+  claim is_reported<min_size, fanout>(:branch(old self), :branch(self), result)
+
   @edit_child(at, (edit child, offset) => {
     if edit child is :leaf(leaf) { return change(edit leaf, offset) }
     child.edit_below(offset, change)
@@ -120,9 +168,12 @@ inline fn Branch.edit_child(
   at: Int,
   change: fn(edit Node<min_size, fanout>, Int) -> Change?,
 ) -> Change? {
-  Found { index, start, .. } = @counts.find(at)
+  claim is_reported<min_size, fanout>(:branch(old self), :branch(self), result)
+
+  Found { index, start, .. } = @find(at)
   made = try change(edit @children[index], at - start)
-  @add(index, made.bits, made.ones)
+  prove 0 <= @children[index].ones() <= @children[index].size()
+  @counts.add(index, made.bits, made.ones)
   made
 }
 
@@ -140,24 +191,25 @@ pub simd fn Node.edit_leaf(
       if split_off.is_empty() { [] } else { Node.of_leaves(split_off) }
     }
     :branch(branch) => {
-      Found { index, start, .. } = branch.counts.find(anchor)
+      Found { index, start, .. } = branch.find(anchor)
       edit child = branch.children[index]
       (size, ones) = (child.size(), child.ones())
       split_off = child.edit_leaf(anchor - start, change)
       (added_bits, added_ones) = (child.size() - size, child.ones() - ones)
-      if split_off.is_empty() and branch.is_tidy_at(index) {
-        branch.add(index, added_bits, added_ones)
+      if split_off.is_empty() and is_tidy_at(branch.children, index) {
+        branch.counts.add(index, added_bits, added_ones)
         return []
       }
 
-      branch.add_split_off(index, split_off)
-      tidy(edit branch.children, index)
-      if branch.children.size <= fanout {
-        branch.recount()
+      var children = branch.children.take()
+      add_split_off(edit children, index, split_off)
+      tidy(edit children, index)
+      if children.size <= fanout {
+        branch = Branch.of(children)
         return []
       }
 
-      var branches = grouped(branch.children.take())
+      var branches = grouped(children)
       self = branches.remove(0)
       branches
     }
@@ -166,18 +218,22 @@ pub simd fn Node.edit_leaf(
 
 // Puts the nodes that split off a child after it. If that's a branch and a neighbor has room, they
 // share their children instead, since fuller branches make a shallower tree.
-fn Branch.add_split_off(edit self, index: Int, take nodes: List<Node<min_size, fanout>>) {
+fn add_split_off<min_size, fanout>(
+  edit children: List<Node<min_size, fanout>>,
+  index: Int,
+  take nodes: List<Node<min_size, fanout>>,
+) {
   end = index + 1 + nodes.size
-  @children.reserve_exact(nodes.size)
-  @children.replace_range(index + 1, index + 1, nodes)
-  if end == index + 1 or @children[index] is :leaf(_) { return }
+  children.reserve_exact(nodes.size)
+  children.replace_range(index + 1, index + 1, nodes)
+  if end == index + 1 or children[index] is :leaf(_) { return }
 
   for (from, to) in [(index - 1, end), (index, end + 1)] {
-    group = @children.slice(from, to) else continue
+    group = children.slice(from, to) else continue
     if group.sum(node => node.child_count()) < (group.size - 1) * fanout {
       var shared = List<Node<min_size, fanout>>()
-      for edit node in @children[from..to] { shared.append(node.take_out().into_children()) }
-      return @children.replace_range(from, to, grouped(tidied(shared)))
+      for edit node in children[from..to] { shared.append(node.take_out().into_children()) }
+      return children.replace_range(from, to, grouped(tidied(shared)))
     }
   }
 }
@@ -190,20 +246,12 @@ fn Node.into_children(take self) -> List<Node<min_size, fanout>> {
   if take self is :branch(branch) { take branch.children } else { [] }
 }
 
-inline fn Branch.add(edit self, child: Int, bits: Int, ones: Int) {
-  @size += bits
-  @ones += ones
-  if bits <= 0 or @counts.can_count(@size) { @counts.add(child, bits, ones) } else { @recount() }
-}
-
-fn Branch.recount(edit self) { self = Branch.of(@children.take()) }
-
 // Only a run has to be compared with its neighbors, which saves loading them for most edits.
-inline fn Branch.is_tidy_at(self, index: Int) -> Bool {
-  child = @children[index]
+inline fn is_tidy_at<min_size, fanout>(children: [Node<min_size, fanout>], index: Int) -> Bool {
+  child = children[index]
   if child is :leaf(leaf) and leaf.is_run() {
-    if index > 0 and @children[index - 1].must_combine(child) { return false }
-    if @children.get(index + 1) is some(next) and child.must_combine(next) { return false }
+    if index > 0 and children[index - 1].must_combine(child) { return false }
+    if children.get(index + 1) is some(next) and child.must_combine(next) { return false }
   }
 
   not child.is_underfilled()
@@ -231,7 +279,7 @@ pub fn Node.flip_into(take self, edit leaves: List<Node<min_size, fanout>>) {
 // Removes and returns the bits from a position on. Both halves keep their height, so the nodes
 // along the cut may be left as only children.
 pub fn Node.split_off(edit self, at: Int) -> Node<min_size, fanout> {
-  require at < @size()
+  require 0 <= at < @size()
 
   match edit self {
     :leaf(leaf) => :leaf(leaf.split_off(at))
@@ -247,7 +295,7 @@ pub fn Node.split_off(edit self, at: Int) -> Node<min_size, fanout> {
 
 // Returns a copy of a range that isn't empty. It has the same height, as in `split_off`.
 pub fn Node.slice(self, from: Int, to: Int) -> Node<min_size, fanout> {
-  require from < to <= @size()
+  require 0 <= from < to <= @size()
 
   if to - from == @size() { return self }
 

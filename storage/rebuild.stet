@@ -74,25 +74,26 @@ pub simd fn Leaf.of_words(source: [u64], from: Int, size: Int) -> Leaf<min_size>
 
   step = piece_size(min_size)
   pieces = size.ceil_div(step)
-  var blocks = List<Block>()
+  var blocks = List<Block>(), items = [Item {}; slots]
   blocks.reserve_exact(pieces)
   for piece in 0..pieces {
     invariant blocks.size == piece
-    invariant every i in 0..piece {
-      block.holds(blocks[i], min(step, size - i * step), block.ones_in(blocks[i]))
-    }
+    invariant every i in 0..piece { items[i].bits == min(step, size - i * step) }
+    invariant every i in 0..piece { block.holds(blocks[i], items[i].bits, items[i].ones) }
 
     count = min(step, size - piece * step)
     bits = words.read_block(source, from + piece * step, count)
     proof block.holds_its_ones(bits, count)
     blocks.push(bits)
+    items[piece] = Item { bits: count, ones: block.count_ones(bits) }
   }
 
-  counts = PieceCounts.of(
-    pieces,
-    piece => (min(step, size - piece * step), block.count_ones(blocks[piece])),
-  )
-  prove every i in 0..pieces + 1 { counts.bits_before(i) == min(i * step, size) }
+  prove every i in 0..pieces + 1 { sum_of_bits(items[..i]) == min(i * step, size) }
+  counts = PieceCounts.of(items[..pieces])
+  prove every i in 0..pieces {
+    counts.bits_in(i) == items[i].bits and counts.ones_in(i) == items[i].ones
+  }
+
   Builder<min_size> { counts: Box.of(counts), pieces, blocks }.finish()
 }
 
@@ -177,6 +178,8 @@ spec fn are_needs_of<min_size>(needs: Needs, parts: [Part<min_size>]) -> Bool {
     and needs.pieces == parts.sum(part => pieces_in(part))
     and needs.blocks == parts.sum(part => blocks_for(part))
     and needs.packed_bits >= 0
+    and (parts.size > 1 or needs.packed_bits == 0 or needs.sparse_bits == 0)
+    and (parts.size > 0 or needs.sparse_bits == 0)
     and (needs.packed_bits == 0) == every part in parts { has_no_blocks(part) }
 }
 

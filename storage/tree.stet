@@ -12,6 +12,7 @@ pub type Tree<min_size, fanout> {
   pub readonly ones: Size,
   pub readonly root: Node<min_size, fanout>,
 }
+  claim @size == @root.size() and @ones == @root.ones()
 
 fn Tree.of(take root: Node<min_size, fanout>) -> Tree<min_size, fanout> {
   Tree { size: root.size(), ones: root.ones(), root }
@@ -40,11 +41,15 @@ pub inline fn Tree.count(self, bit: Bool) -> Int {
 pub fn Tree.heap_bytes(self) -> Int { @root.heap_bytes() }
 
 pub simd fn Tree.get(self, at: Int) -> Bool {
+  require 0 <= at < @size
+
   (leaf, start, _) = @root.leaf_at(at)
   leaf.get(at - start)
 }
 
 pub simd fn Tree.ones_before(self, at: Int) -> Int {
+  proved require 0 <= at <= @size
+
   if at == @size { return @ones }
 
   (leaf, start, ones) = @root.leaf_at(at)
@@ -57,17 +62,30 @@ pub inline fn Tree.nth(self, bit: Bool, n: Int) -> Size? {
   if bit { @nth_one(n) } else { @nth_zero(n) }
 }
 
-simd fn Tree.nth_one(self, n: Size) -> Size { @root.nth(true, n) }
-simd fn Tree.nth_zero(self, n: Size) -> Size { @root.nth(false, n) }
+simd fn Tree.nth_one(self, n: Size) -> Size {
+  proved require n < @count(true)
+
+  @root.nth(true, n)
+}
+
+simd fn Tree.nth_zero(self, n: Size) -> Size {
+  proved require n < @count(false)
+
+  @root.nth(false, n)
+}
 
 // Returns the leaf that has a bit, and the bit's offset in it.
 pub simd fn Tree.locate(self, at: Int) -> (read Leaf<min_size>, Int) {
+  require 0 <= at < @size
+
   (leaf, start, _) = @root.leaf_at(at)
   (leaf, at - start)
 }
 
 // Returns some of the bits that start at a position: at least one, and at most `limit`.
 pub simd fn Tree.chunk_at(self, at: Int, limit: Int) -> Chunk {
+  require 0 <= at < @size, limit > 0
+
   (leaf, start, _) = @root.leaf_at(at)
   leaf.chunk_at(at - start, limit)
 }
@@ -248,6 +266,7 @@ pub simd fn Tree.slice(self, from: Int, to: Int) -> Tree<min_size, fanout> {
 
 // Returns as much of a range as is in its first leaf.
 inline fn Tree.part_at(self, from: Int, to: Int) -> Part<min_size> {
+  require 0 <= from < @size
   claim result.size() <= to - from
 
   (leaf, start, _) = @root.leaf_at(from)
