@@ -1,7 +1,7 @@
 import random
 import sim
 import tasks
-import ./storage/shape { expect_shape }
+import ./storage/shape { expect_string_shape }
 
 fn noise(edit rng: random.Rng, size: Size) -> List<Bool> {
   List.filled_by(size, _ => rng.below(2) == 1)
@@ -30,7 +30,7 @@ fn expect_matches(bits: BitString, model: [Bool]) {
 
 fn expect_compact(bits: BitString) {
   expect bits.heap_bytes() <= bits.size() / 4 + 1024
-  expect_shape(bits.tree)
+  expect_string_shape(bits)
 }
 
 test "an empty string has nothing to find" {
@@ -435,7 +435,7 @@ type Place = front | back | anywhere
 test "a tall tree stays balanced and full as it's cut down, wherever and however much at a time" {
   (place, longest_cut) = (each(Place.all), each(1, 12, 300))
   var rng = random.new(9), pairs = 1500, bits = striped(pairs)
-  expect expect_shape(bits.tree) == 3
+  expect expect_string_shape(bits) == 3
   while pairs > 0 {
     cut = rng.between(1, min(longest_cut, pairs))
     pairs -= cut

@@ -3,7 +3,7 @@
 import ./counts { Counts, Found, Item, sum_of_bits, sum_of_ones, sums_grow }
 
 // With a slot for each child, there may be none left to count them all.
-pub type ChildCounts<slots> { pub readonly size: Int, pub readonly ones: Int, row: Row<slots> }
+internal type ChildCounts<slots> { pub readonly size: Int, pub readonly ones: Int, row: Row<slots> }
   claim match @row {
     :narrow(counts) =>
       0 <= @ones - counts.count_ones() <= @size - counts.size() and @size <= u32.max_value()
@@ -14,7 +14,7 @@ type Row<slots> = narrow(Box<Counts<u32, slots>>) | wide(Box<Counts<Int, slots>>
 
 inline fn is_narrow(size: Int) -> Bool { size <= u32.max_value() }
 
-pub spec fn ChildCounts.bits_before(self, child: Int) -> Int {
+internal spec fn ChildCounts.bits_before(self, child: Int) -> Int {
   opaque
 
   if not 0 <= child < slots { return @size }
@@ -24,7 +24,7 @@ pub spec fn ChildCounts.bits_before(self, child: Int) -> Int {
   }
 }
 
-pub spec fn ChildCounts.ones_before(self, child: Int) -> Int {
+internal spec fn ChildCounts.ones_before(self, child: Int) -> Int {
   opaque
 
   if not 0 <= child < slots { return @ones }
@@ -34,19 +34,19 @@ pub spec fn ChildCounts.ones_before(self, child: Int) -> Int {
   }
 }
 
-pub spec fn ChildCounts.count_before(self, bit: Bool, child: Int) -> Int {
+internal spec fn ChildCounts.count_before(self, bit: Bool, child: Int) -> Int {
   if bit { @ones_before(child) } else { @bits_before(child) - @ones_before(child) }
 }
 
-pub spec fn ChildCounts.bits_in(self, child: Int) -> Int {
+internal spec fn ChildCounts.bits_in(self, child: Int) -> Int {
   @bits_before(child + 1) - @bits_before(child)
 }
 
-pub spec fn ChildCounts.ones_in(self, child: Int) -> Int {
+internal spec fn ChildCounts.ones_in(self, child: Int) -> Int {
   @ones_before(child + 1) - @ones_before(child)
 }
 
-pub spec fn ChildCounts.child_at(self, at: Int) -> Int {
+internal spec fn ChildCounts.child_at(self, at: Int) -> Int {
   opaque
 
   claim 0 <= result < slots
@@ -58,7 +58,7 @@ pub spec fn ChildCounts.child_at(self, at: Int) -> Int {
   }
 }
 
-pub proof fn are_in_order<slots>(counts: ChildCounts<slots>, first: Int, end: Int) {
+internal proof fn are_in_order<slots>(counts: ChildCounts<slots>, first: Int, end: Int) {
   require 0 <= first <= end <= slots
   claim counts.bits_before(0) == 0 and counts.ones_before(0) == 0
   claim 0 <= counts.ones_before(first) <= counts.bits_before(first)
@@ -68,7 +68,7 @@ pub proof fn are_in_order<slots>(counts: ChildCounts<slots>, first: Int, end: In
   claim 0 <= counts.ones - counts.ones_before(end) <= counts.size - counts.bits_before(end)
 }
 
-pub inline fn ChildCounts.of(children: [Item]) -> ChildCounts<slots> {
+internal inline fn ChildCounts.of(children: [Item]) -> ChildCounts<slots> {
   proved require children.size <= slots
     and every child in children { 0 <= child.ones <= child.bits }
   claim every i, child in children {
@@ -99,7 +99,7 @@ pub inline fn ChildCounts.of(children: [Item]) -> ChildCounts<slots> {
 }
 
 // Records that a child has gained some bits and ones, or lost them if the numbers are negative.
-pub inline fn ChildCounts.add(edit self, child: Int, bits: Int, ones: Int) {
+internal inline fn ChildCounts.add(edit self, child: Int, bits: Int, ones: Int) {
   proved require 0 <= child < slots and 0 <= @ones_in(child) + ones <= @bits_in(child) + bits
   claim @size == old @size + bits and @ones == old @ones + ones
   claim every i in 0..slots + 1 {
@@ -129,7 +129,7 @@ fn ChildCounts.widen(edit self) {
 }
 
 // Finds the child that has the bit at a position.
-pub inline fn ChildCounts.find(self, at: Int) -> Found {
+internal inline fn ChildCounts.find(self, at: Int) -> Found {
   proved require 0 <= at < @size
   claim result.index == @child_at(at)
   claim result.start == @bits_before(result.index) and result.ones == @ones_before(result.index)
@@ -141,7 +141,7 @@ pub inline fn ChildCounts.find(self, at: Int) -> Found {
 }
 
 // Finds the child that has the nth bit with the given value.
-pub inline fn ChildCounts.find_nth(self, bit: Bool, n: Int) -> Found {
+internal inline fn ChildCounts.find_nth(self, bit: Bool, n: Int) -> Found {
   proved require 0 <= n < if bit { @ones } else { @size - @ones }
   claim 0 <= result.index < slots
   claim @count_before(bit, result.index) <= n < @count_before(bit, result.index + 1)
@@ -154,6 +154,6 @@ pub inline fn ChildCounts.find_nth(self, bit: Bool, n: Int) -> Found {
   }
 }
 
-pub fn ChildCounts.heap_bytes(self) -> Int {
+internal fn ChildCounts.heap_bytes(self) -> Int {
   if @row is :narrow(_) { 8 * slots } else { 16 * slots }
 }

@@ -9,7 +9,7 @@ import ./total { Total }
 const max_slots = 64
 
 // Slot i counts what's in the items before item i, so the unused slots count everything.
-pub type Counts<T: Total + Ordered + Plain, slots> { bits: [T; slots], ones: [T; slots] }
+internal type Counts<T: Total + Ordered + Plain, slots> { bits: [T; slots], ones: [T; slots] }
   claim are_running_totals(@bits, @ones)
 
 // They start at zero, and no stretch of items has fewer than no ones, or more ones than bits.
@@ -24,23 +24,23 @@ spec fn are_running_totals<T: Total + Ordered + Plain, slots>(
   }
 }
 
-pub spec fn Counts.size(self) -> Int { @bits_before(slots - 1) }
-pub spec fn Counts.count_ones(self) -> Int { @ones_before(slots - 1) }
+internal spec fn Counts.size(self) -> Int { @bits_before(slots - 1) }
+internal spec fn Counts.count_ones(self) -> Int { @ones_before(slots - 1) }
 
-pub spec fn Counts.count_before(self, bit: Bool, item: Int) -> Int {
+internal spec fn Counts.count_before(self, bit: Bool, item: Int) -> Int {
   require 0 <= item < slots
 
   if bit { @ones_before(item) } else { @bits_before(item) - @ones_before(item) }
 }
 
 // Whether a position is in an item. The last slot's item has no end.
-pub spec fn Counts.is_in(self, item: Int, at: Int) -> Bool {
+internal spec fn Counts.is_in(self, item: Int, at: Int) -> Bool {
   0 <= item < slots
     and @bits_before(item) <= at
     and (item == slots - 1 or at < @bits_before(item + 1))
 }
 
-pub spec fn Counts.item_at(self, at: Int) -> Int {
+internal spec fn Counts.item_at(self, at: Int) -> Int {
   opaque
 
   claim 0 <= result < slots and (at < 0 or @is_in(result, at))
@@ -56,19 +56,19 @@ spec fn Counts.last_by(self, at: Int, last: Int) -> Int {
   if last == 0 or @bits_before(last) <= at { last } else { @last_by(at, last - 1) }
 }
 
-pub inline fn Counts.new() -> Counts<T, slots> {
+internal inline fn Counts.new() -> Counts<T, slots> {
   claim every i in 0..slots { result.bits_before(i) == 0 and result.ones_before(i) == 0 }
 
   Counts { bits: [T.wrapped(0); slots], ones: [T.wrapped(0); slots] }
 }
 
 // The bits and ones in one item.
-pub data Item { bits: Int = 0, ones: Int = 0 }
+internal data Item { bits: Int = 0, ones: Int = 0 }
 
-pub spec fn sum_of_bits(items: [Item]) -> Int { items.sum(item => item.bits) }
-pub spec fn sum_of_ones(items: [Item]) -> Int { items.sum(item => item.ones) }
+internal spec fn sum_of_bits(items: [Item]) -> Int { items.sum(item => item.bits) }
+internal spec fn sum_of_ones(items: [Item]) -> Int { items.sum(item => item.ones) }
 
-pub proof fn sums_grow(items: [Item], first: Int, end: Int) {
+internal proof fn sums_grow(items: [Item], first: Int, end: Int) {
   require 0 <= first <= end <= items.size, every item in items { 0 <= item.ones <= item.bits }
   claim 0
     <= sum_of_ones(items[..end]) - sum_of_ones(items[..first])
@@ -77,7 +77,7 @@ pub proof fn sums_grow(items: [Item], first: Int, end: Int) {
   if first < end { sums_grow(items, first, end - 1) }
 }
 
-pub inline fn Counts.of(items: [Item]) -> Counts<T, slots> {
+internal inline fn Counts.of(items: [Item]) -> Counts<T, slots> {
   proved require every item in items { 0 <= item.ones <= item.bits }
   proved require sum_of_bits(items) <= T.most()
   claim every i in 0..slots {
@@ -117,7 +117,7 @@ pub inline fn Counts.of(items: [Item]) -> Counts<T, slots> {
   Counts { bits, ones }
 }
 
-pub fn Counts.widened(self) -> Counts<Int, slots> {
+internal fn Counts.widened(self) -> Counts<Int, slots> {
   claim every i in 0..slots {
     result.bits_before(i) == @bits_before(i) and result.ones_before(i) == @ones_before(i)
   }
@@ -128,15 +128,19 @@ pub fn Counts.widened(self) -> Counts<Int, slots> {
   Counts { bits, ones }
 }
 
-pub inline fn Counts.bits_before(self, item: Int) -> Int { @bits[item].count() }
-pub inline fn Counts.ones_before(self, item: Int) -> Int { @ones[item].count() }
+internal inline fn Counts.bits_before(self, item: Int) -> Int { @bits[item].count() }
+internal inline fn Counts.ones_before(self, item: Int) -> Int { @ones[item].count() }
 
-pub inline fn Counts.bits_in(self, item: Int) -> Int { @bits_before(item + 1) - @bits_before(item) }
+internal inline fn Counts.bits_in(self, item: Int) -> Int {
+  @bits_before(item + 1) - @bits_before(item)
+}
 
-pub inline fn Counts.ones_in(self, item: Int) -> Int { @ones_before(item + 1) - @ones_before(item) }
+internal inline fn Counts.ones_in(self, item: Int) -> Int {
+  @ones_before(item + 1) - @ones_before(item)
+}
 
 // Records that an item has gained some bits and ones, or lost them if the numbers are negative.
-pub inline fn Counts.add(edit self, item: Int, bits: Int, ones: Int) {
+internal inline fn Counts.add(edit self, item: Int, bits: Int, ones: Int) {
   proved require 0 <= item < slots
   proved require item == slots - 1
     or (0 <= @ones_in(item) + ones <= @bits_in(item) + bits and @size() + bits <= T.most())
@@ -174,7 +178,7 @@ inline fn add_after<T: Total + Ordered + Plain, slots>(
 }
 
 // Splits an item in two, given the bits and ones in the first part.
-pub inline fn Counts.split(edit self, item: Int, bits: Int, ones: Int) {
+internal inline fn Counts.split(edit self, item: Int, bits: Int, ones: Int) {
   proved require 0 <= item < slots - 2 and @bits_in(slots - 2) == 0
   proved require 0 <= ones <= bits and 0 <= @ones_in(item) - ones <= @bits_in(item) - bits
   claim every i in 0..slots {
@@ -225,7 +229,7 @@ inline fn insert_total<T: Total + Ordered + Plain, slots>(
 }
 
 // Makes an item part of the one before it.
-pub inline fn Counts.merge(edit self, item: Int) {
+internal inline fn Counts.merge(edit self, item: Int) {
   proved require 0 < item < slots
   claim every i in 0..slots {
     @bits_before(i) == (old self).bits_before(if i < item { i } else { min(i + 1, slots - 1) })
@@ -267,7 +271,7 @@ inline fn replace_from<T: Total + Ordered + Plain, slots>(
 }
 
 // Records that every bit has been inverted.
-pub inline fn Counts.flip_all(edit self) {
+internal inline fn Counts.flip_all(edit self) {
   claim every i in 0..slots { @bits_before(i) == (old self).bits_before(i) }
   claim every i in 0..slots { @ones_before(i) == (old self).count_before(false, i) }
 
@@ -281,7 +285,7 @@ pub inline fn Counts.flip_all(edit self) {
 
 // Follows this row's `items` with those of another, from `first` on. They're cut off where the
 // other's totals reach `bits` and `ones`.
-pub inline fn Counts.append(
+internal inline fn Counts.append(
   edit self,
   items: Int,
   other: Counts<T, slots>,
@@ -363,15 +367,15 @@ inline fn append_totals<T: Total + Ordered + Plain, slots>(
 }
 
 // An item that a search found, with the totals of those before it.
-pub data Found { index: Int, start: Int, ones: Int }
+internal data Found { index: Int, start: Int, ones: Int }
 
 // Counts the bits with the given value in the earlier items.
-pub inline fn Found.before(self, bit: Bool) -> Int {
+internal inline fn Found.before(self, bit: Bool) -> Int {
   if bit { @ones } else { @start - @ones }
 }
 
 // Finds the item that has the bit at a position.
-pub inline fn Counts.find(self, at: Int) -> Found {
+internal inline fn Counts.find(self, at: Int) -> Found {
   proved require 0 <= at <= T.most()
   claim result.index == @item_at(at) and @is_in(result.index, at)
   claim result.start == @bits_before(result.index) and result.ones == @ones_before(result.index)
@@ -381,7 +385,7 @@ pub inline fn Counts.find(self, at: Int) -> Found {
 }
 
 // Finds the item that has the nth bit with the given value.
-pub inline fn Counts.find_nth(self, bit: Bool, n: Int) -> Found {
+internal inline fn Counts.find_nth(self, bit: Bool, n: Int) -> Found {
   proved require 0 <= n <= T.most()
   claim 0 <= result.index < slots and @count_before(bit, result.index) <= n
   claim result.index == slots - 1 or n < @count_before(bit, result.index + 1)

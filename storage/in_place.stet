@@ -5,11 +5,11 @@
 part of leaf
 
 // The bits and ones that an edit added, which are negative if it took some away.
-pub data Change { bits: Int, ones: Int }
+internal data Change { bits: Int, ones: Int }
 
 // What the tree relies on after each of these edits: the change that's reported is the one that was
 // made, a leaf that was full enough still is, and it hasn't become a run or stopped being one.
-pub spec fn is_reported<min_size>(
+internal spec fn is_reported<min_size>(
   before: Leaf<min_size>,
   after: Leaf<min_size>,
   made: Change?,
@@ -21,7 +21,7 @@ pub spec fn is_reported<min_size>(
     and after.is_run() == before.is_run()
 }
 
-pub inline fn Leaf.insert(edit self, at: Int, bit: Bool) -> Change? {
+internal inline fn Leaf.insert(edit self, at: Int, bit: Bool) -> Change? {
   require 0 <= at < @size
 
   claim is_reported(old self, self, result)
@@ -48,7 +48,7 @@ pub inline fn Leaf.insert(edit self, at: Int, bit: Bool) -> Change? {
   change.add_to(edit @size, edit @ones)
 }
 
-pub inline fn Leaf.remove(edit self, at: Int) -> Change? {
+internal inline fn Leaf.remove(edit self, at: Int) -> Change? {
   require 0 <= at < @size
 
   claim is_reported(old self, self, result)
@@ -76,7 +76,7 @@ pub inline fn Leaf.remove(edit self, at: Int) -> Change? {
   change.add_to(edit @size, edit @ones)
 }
 
-pub inline fn Leaf.insert_chunk(edit self, at: Int, chunk: Chunk) -> Change? {
+internal inline fn Leaf.insert_chunk(edit self, at: Int, chunk: Chunk) -> Change? {
   require 0 <= at < @size
 
   claim is_reported(old self, self, result)
@@ -99,7 +99,12 @@ pub inline fn Leaf.insert_chunk(edit self, at: Int, chunk: Chunk) -> Change? {
 }
 
 // Moves some bits to the end of `removed`: at least one, and at most `limit`.
-pub inline fn Leaf.remove_chunk(edit self, at: Int, limit: Int, edit removed: Chunk) -> Change? {
+internal inline fn Leaf.remove_chunk(
+  edit self,
+  at: Int,
+  limit: Int,
+  edit removed: Chunk,
+) -> Change? {
   require 0 <= at < @size, 0 < limit < block.capacity
 
   claim is_reported(old self, self, result)
@@ -139,7 +144,7 @@ pub inline fn Leaf.remove_chunk(edit self, at: Int, limit: Int, edit removed: Ch
 }
 
 // Adds a chunk to the end of the leaf.
-pub inline fn Leaf.push_chunk(edit self, chunk: Chunk) -> Change? {
+internal inline fn Leaf.push_chunk(edit self, chunk: Chunk) -> Change? {
   claim is_reported(old self, self, result)
 
   change = Change { bits: chunk.size, ones: chunk.ones }
@@ -223,7 +228,7 @@ inline fn Leaf.overwrite_blocks(edit self, from: Int, to: Int, new_bits: fn(Int)
 }
 
 // Replaces a bit with what `new_bit` makes of it.
-pub inline fn Leaf.update(edit self, at: Int, new_bit: fn(Bool) -> Bool) -> Change? {
+internal inline fn Leaf.update(edit self, at: Int, new_bit: fn(Bool) -> Bool) -> Change? {
   require 0 <= at < @size
 
   claim is_reported(old self, self, result)

@@ -15,9 +15,9 @@ import ./words
 // The last slot always counts the whole leaf, so every piece has a slot where it ends.
 const slots = 64
 
-pub type PieceCounts = Counts<u16, slots>
+internal type PieceCounts = Counts<u16, slots>
 
-pub type Leaf<min_size> {
+internal type Leaf<min_size> {
   pub readonly size: Int,
   pub readonly ones: Int,
 
@@ -51,7 +51,7 @@ spec fn counts_blocks(counts: PieceCounts, blocks: [Block]) -> Bool {
 }
 
 // The bits that a leaf stands for.
-pub spec fn Leaf.bit_at(self, at: Int) -> Bool {
+internal spec fn Leaf.bit_at(self, at: Int) -> Bool {
   if @counts is some(counts) { stored_bit(counts.value, @blocks, at) } else { @ones > 0 }
 }
 
@@ -72,7 +72,7 @@ spec fn piece_bit(counts: PieceCounts, blocks: [Block], piece: Int, offset: Int)
 }
 
 // Counts the ones before a position, a bit at a time.
-pub spec fn Leaf.rank(self, at: Int) -> Int {
+internal spec fn Leaf.rank(self, at: Int) -> Int {
   if at <= 0 { 0 } else { @rank(at - 1) + Int(@bit_at(at - 1)) }
 }
 
@@ -86,7 +86,9 @@ inline fn max_pieces(min_size: Int) -> Int { min(slots - 1, 4 * min_size / block
 inline fn max_sparse_size(min_size: Int) -> Int { 8 * min_size - 1 }
 
 // A new piece gets at most this many bits, which leaves room for some inserts.
-pub inline fn piece_size(min_size: Int) -> Int { block_size(min_size) - block_size(min_size) / 32 }
+internal inline fn piece_size(min_size: Int) -> Int {
+  block_size(min_size) - block_size(min_size) / 32
+}
 
 // The most bits that can be packed afresh. Blocks that have used their spare room hold more.
 inline fn max_fresh_size(min_size: Int) -> Int { max_pieces(min_size) * piece_size(min_size) }
@@ -98,7 +100,7 @@ inline fn is_loose(min_size: Int, size: Int, blocks: Int) -> Bool {
 
 inline fn is_uniform(size: Int, ones: Int) -> Bool { ones == 0 or ones == size }
 
-pub fn Leaf.run(size: Int, bit: Bool) -> Leaf<min_size> {
+internal fn Leaf.run(size: Int, bit: Bool) -> Leaf<min_size> {
   require size >= 0
 
   claim result.size == size and result.is_run() and result.ones == if bit { size } else { 0 }
@@ -106,16 +108,16 @@ pub fn Leaf.run(size: Int, bit: Bool) -> Leaf<min_size> {
   Leaf { size, ones: if bit { size } else { 0 }, counts: none, blocks: [] }
 }
 
-pub inline fn Leaf.is_run(self) -> Bool { @counts is none }
+internal inline fn Leaf.is_run(self) -> Bool { @counts is none }
 inline fn Leaf.is_packed(self) -> Bool { not @blocks.is_empty() }
 inline fn Leaf.is_sparse(self) -> Bool { not @is_run() and not @is_packed() }
-pub inline fn Leaf.is_underfilled(self) -> Bool { @size < min_size }
+internal inline fn Leaf.is_underfilled(self) -> Bool { @size < min_size }
 
-pub fn Leaf.heap_bytes(self) -> Int {
+internal fn Leaf.heap_bytes(self) -> Int {
   if @is_run() { 0 } else { 4 * slots + @blocks.size * (block.capacity / 8) }
 }
 
-pub inline fn Leaf.get(self, at: Int) -> Bool {
+internal inline fn Leaf.get(self, at: Int) -> Bool {
   proved require 0 <= at < @size
   claim result == @bit_at(at)
 
@@ -127,7 +129,7 @@ pub inline fn Leaf.get(self, at: Int) -> Bool {
   block.get_by_vector(@blocks[piece.index], at - piece.start)
 }
 
-pub inline fn Leaf.ones_before(self, at: Int) -> Int {
+internal inline fn Leaf.ones_before(self, at: Int) -> Int {
   proved require 0 <= at < @size
   claim result == @rank(at)
 
@@ -143,7 +145,7 @@ pub inline fn Leaf.ones_before(self, at: Int) -> Int {
 }
 
 // Returns the position of the nth bit that has the given value.
-pub inline fn Leaf.nth(self, bit: Bool, n: Int) -> Int {
+internal inline fn Leaf.nth(self, bit: Bool, n: Int) -> Int {
   proved require 0 <= n < if bit { @ones } else { @size - @ones }
   claim 0 <= result < @size and @bit_at(result) == bit
   claim n == if bit { @rank(result) } else { result - @rank(result) }
@@ -170,7 +172,7 @@ pub inline fn Leaf.nth(self, bit: Bool, n: Int) -> Int {
 }
 
 // Returns some of the bits that start at a position: at least one, and at most `limit`.
-pub inline fn Leaf.chunk_at(self, at: Int, limit: Int) -> Chunk {
+internal inline fn Leaf.chunk_at(self, at: Int, limit: Int) -> Chunk {
   proved require 0 <= at < @size and limit > 0
   claim 0 < result.size <= min(limit, @size - at)
   claim if @is_packed() and @counts is some(counts) {
@@ -201,7 +203,7 @@ pub inline fn Leaf.chunk_at(self, at: Int, limit: Int) -> Chunk {
 }
 
 // Copies some of the bits to a padded row that has only zeros from `at` on.
-pub simd fn Leaf.copy_to(self, from: Int, to: Int, edit row: [u64], at: Int) {
+internal simd fn Leaf.copy_to(self, from: Int, to: Int, edit row: [u64], at: Int) {
   require 0 <= from <= to <= @size
 
   if from == to or @ones == 0 { return }
@@ -229,7 +231,7 @@ pub simd fn Leaf.copy_to(self, from: Int, to: Int, edit row: [u64], at: Int) {
 }
 
 // Whether `size` bits of this leaf are the same as those at a position in another.
-pub fn Leaf.matches(self, at: Int, other: Leaf<min_size>, other_at: Int, size: Int) -> Bool {
+internal fn Leaf.matches(self, at: Int, other: Leaf<min_size>, other_at: Int, size: Int) -> Bool {
   if @is_run() and other.is_run() { return @is_same_run(other) }
 
   var row = words.padded_row(size), other_row = words.padded_row(size)

@@ -9,9 +9,9 @@ import ./child_counts { ChildCounts, are_in_order }
 import ./counts { Found, Item }
 import ./leaf { Change, Leaf }
 
-pub type Node<min_size, fanout> = leaf(Leaf<min_size>) | branch(Branch<min_size, fanout>)
+internal type Node<min_size, fanout> = leaf(Leaf<min_size>) | branch(Branch<min_size, fanout>)
 
-pub type Branch<min_size, fanout> {
+internal type Branch<min_size, fanout> {
   counts: ChildCounts<fanout>,
   pub readonly children: List<Node<min_size, fanout>>,
 }
@@ -48,14 +48,14 @@ inline fn Branch.find(self, at: Int) -> Found {
   @counts.find(at)
 }
 
-pub inline fn Node.size(self) -> Int {
+internal inline fn Node.size(self) -> Int {
   match self {
     :leaf(leaf) => leaf.size
     :branch(branch) => branch.counts.size
   }
 }
 
-pub inline fn Node.ones(self) -> Int {
+internal inline fn Node.ones(self) -> Int {
   claim 0 <= result <= @size()
 
   proof if self is :branch(branch) { are_in_order(branch.counts, 0, 0) }
@@ -66,12 +66,12 @@ pub inline fn Node.ones(self) -> Int {
   }
 }
 
-pub spec fn Node.count(self, bit: Bool) -> Int {
+internal spec fn Node.count(self, bit: Bool) -> Int {
   if bit { @ones() } else { @size() - @ones() }
 }
 
 // Returns the leaf that has a bit, with the number of bits and ones in the leaves before it.
-pub inline fn Node.leaf_at(self, at: Int) -> (read Leaf<min_size>, Int, Int) {
+internal inline fn Node.leaf_at(self, at: Int) -> (read Leaf<min_size>, Int, Int) {
   proved require 0 <= at < @size()
   claim 0 <= at - result.1 < result.0.size
 
@@ -92,7 +92,7 @@ pub inline fn Node.leaf_at(self, at: Int) -> (read Leaf<min_size>, Int, Int) {
 }
 
 // Returns the position of the nth bit that has the given value.
-pub inline fn Node.nth(self, bit: Bool, n: Int) -> Int {
+internal inline fn Node.nth(self, bit: Bool, n: Int) -> Int {
   proved require 0 <= n < @count(bit)
 
   var node: read Node<min_size, fanout> = self, start = 0, left = n
@@ -112,7 +112,7 @@ pub inline fn Node.nth(self, bit: Bool, n: Int) -> Int {
 }
 
 // Whether an edit made the change that it reported, if any.
-pub spec fn is_reported<min_size, fanout>(
+internal spec fn is_reported<min_size, fanout>(
   before: Node<min_size, fanout>,
   after: Node<min_size, fanout>,
   made: Change?,
@@ -123,7 +123,7 @@ pub spec fn is_reported<min_size, fanout>(
 
 // Makes one of a leaf's edits in place. `change` gets the leaf that has a bit, and its offset
 // there. The first two levels are inlined, so only a taller tree needs a call for each level.
-pub inline fn Node.edit_in_place(
+internal inline fn Node.edit_in_place(
   edit self,
   at: Int,
   change: fn(edit Leaf<min_size>, Int) -> Change?,
@@ -180,7 +180,7 @@ inline fn Branch.edit_child(
 // Edits the leaf that has the bit at `anchor`. `change` gets that leaf and the anchor's offset in
 // it, and returns any leaves that it split off. This returns the nodes that were split off this
 // one.
-pub simd fn Node.edit_leaf(
+internal simd fn Node.edit_leaf(
   edit self,
   anchor: Int,
   change: fn(edit Leaf<min_size>, Int) -> List<Leaf<min_size>>,
@@ -257,12 +257,12 @@ inline fn is_tidy_at<min_size, fanout>(children: [Node<min_size, fanout>], index
   not child.is_underfilled()
 }
 
-pub inline fn Node.has_only_child(self) -> Bool {
+internal inline fn Node.has_only_child(self) -> Bool {
   self is :branch(branch) and branch.children.size == 1
 }
 
 // Inverts every bit, and adds the leaves to a list.
-pub fn Node.flip_into(take self, edit leaves: List<Node<min_size, fanout>>) {
+internal fn Node.flip_into(take self, edit leaves: List<Node<min_size, fanout>>) {
   match take self {
     :leaf(original) => {
       var leaf = original
@@ -278,7 +278,7 @@ pub fn Node.flip_into(take self, edit leaves: List<Node<min_size, fanout>>) {
 
 // Removes and returns the bits from a position on. Both halves keep their height, so the nodes
 // along the cut may be left as only children.
-pub fn Node.split_off(edit self, at: Int) -> Node<min_size, fanout> {
+internal fn Node.split_off(edit self, at: Int) -> Node<min_size, fanout> {
   require 0 <= at < @size()
 
   match edit self {
@@ -294,7 +294,7 @@ pub fn Node.split_off(edit self, at: Int) -> Node<min_size, fanout> {
 }
 
 // Returns a copy of a range that isn't empty. It has the same height, as in `split_off`.
-pub fn Node.slice(self, from: Int, to: Int) -> Node<min_size, fanout> {
+internal fn Node.slice(self, from: Int, to: Int) -> Node<min_size, fanout> {
   require 0 <= from < to <= @size()
 
   if to - from == @size() { return self }
@@ -317,7 +317,7 @@ pub fn Node.slice(self, from: Int, to: Int) -> Node<min_size, fanout> {
 // A node takes this much room in its parent's list.
 const node_bytes = 64
 
-pub fn Node.heap_bytes(self) -> Int {
+internal fn Node.heap_bytes(self) -> Int {
   match self {
     :leaf(leaf) => leaf.heap_bytes()
     :branch(branch) =>
@@ -325,19 +325,19 @@ pub fn Node.heap_bytes(self) -> Int {
   }
 }
 
-pub fn Node.height(self) -> Int {
+internal fn Node.height(self) -> Int {
   if self is :branch(branch) { 1 + branch.children[0].height() } else { 0 }
 }
 
 // Puts a node under a chain of only children, so that it can be the neighbor of a taller one.
-pub fn Node.raised_to(take self, height: Int) -> Node<min_size, fanout> {
+internal fn Node.raised_to(take self, height: Int) -> Node<min_size, fanout> {
   var node = self
   for _ in node.height()..height { node = :branch(Branch.of([node])) }
   node
 }
 
 // Builds a finished tree from one or more nodes of the same height.
-pub fn Node.root_of(take nodes: List<Node<min_size, fanout>>) -> Node<min_size, fanout> {
+internal fn Node.root_of(take nodes: List<Node<min_size, fanout>>) -> Node<min_size, fanout> {
   var level = tidied(nodes)
   while level.size > 1 { level = grouped(level) }
 
@@ -376,7 +376,7 @@ fn tidied<min_size, fanout>(
 }
 
 // A long list is kept tidy as it's built, since combining in the middle would move all the rest.
-pub fn push_tidily<min_size, fanout>(
+internal fn push_tidily<min_size, fanout>(
   edit leaves: List<Node<min_size, fanout>>,
   take leaf: Leaf<min_size>,
 ) {
@@ -385,7 +385,7 @@ pub fn push_tidily<min_size, fanout>(
 }
 
 // Returns the node, and leaves an empty one in its place.
-pub inline fn Node.take_out(edit self) -> Node<min_size, fanout> {
+internal inline fn Node.take_out(edit self) -> Node<min_size, fanout> {
   replace(edit self, :leaf(Leaf.run(0, false)))
 }
 

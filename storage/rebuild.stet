@@ -5,18 +5,18 @@
 part of leaf
 
 // A range of a leaf's bits.
-pub type Part<min_size> { leaf: read Leaf<min_size>, from: Int, to: Int }
+internal type Part<min_size> { leaf: read Leaf<min_size>, from: Int, to: Int }
   claim 0 <= @from <= @to <= @leaf.size
 
-pub inline fn Leaf.part(self, from: Int, to: Int) -> Part<min_size> {
+internal inline fn Leaf.part(self, from: Int, to: Int) -> Part<min_size> {
   require 0 <= from <= to <= @size
 
   Part { leaf: self, from, to }
 }
 
-pub inline fn Leaf.whole(self) -> Part<min_size> { @part(0, @size) }
+internal inline fn Leaf.whole(self) -> Part<min_size> { @part(0, @size) }
 
-pub inline fn Part.size(self) -> Int { @to - @from }
+internal inline fn Part.size(self) -> Int { @to - @from }
 
 inline fn Part.ones(self) -> Int { @leaf.ones_up_to(@to) - @leaf.ones_up_to(@from) }
 
@@ -56,7 +56,7 @@ spec fn blocks_for<min_size>(part: Part<min_size>) -> Int {
   }
 }
 
-pub spec fn size_of<min_size>(parts: [Part<min_size>]) -> Int {
+internal spec fn size_of<min_size>(parts: [Part<min_size>]) -> Int {
   parts.sum(part => part.to - part.from)
 }
 
@@ -66,7 +66,7 @@ inline fn Part.within(self, from: Int, to: Int) -> Part<min_size> {
   @leaf.part(@from + from.clamp(0, @size()), @from + to.clamp(0, @size()))
 }
 
-pub simd fn Leaf.of_words(source: [u64], from: Int, size: Int) -> Leaf<min_size> {
+internal simd fn Leaf.of_words(source: [u64], from: Int, size: Int) -> Leaf<min_size> {
   proved require 0 <= size <= max_fresh_size(min_size)
   claim result.size == size
 
@@ -111,7 +111,7 @@ inline fn sparse_of_words<min_size>(source: [u64], from: Int, size: Int) -> Leaf
 }
 
 // Joins some parts, unless that's too much for one leaf.
-pub simd fn joined<min_size>(parts: [Part<min_size>]) -> Leaf<min_size>? {
+internal simd fn joined<min_size>(parts: [Part<min_size>]) -> Leaf<min_size>? {
   claim if result is some(leaf) { leaf.size == size_of(parts) } else { not surely_fit(parts) }
 
   Needs { size, ones, pieces, blocks, packed_bits, sparse_bits } = needs_of(parts)
@@ -139,7 +139,7 @@ pub simd fn joined<min_size>(parts: [Part<min_size>]) -> Leaf<min_size>? {
   joined_packed(parts, blocks)
 }
 
-pub spec fn surely_fit<min_size>(parts: [Part<min_size>]) -> Bool {
+internal spec fn surely_fit<min_size>(parts: [Part<min_size>]) -> Bool {
   parts.size == 1 or size_of(parts) < 2 * min_size
 }
 
@@ -221,7 +221,7 @@ inline fn joined_packed<min_size>(parts: [Part<min_size>], blocks: Int) -> Leaf<
   builder.finish()
 }
 
-pub fn concat<min_size>(parts: [Part<min_size>]) -> Leaf<min_size> {
+internal fn concat<min_size>(parts: [Part<min_size>]) -> Leaf<min_size> {
   proved require surely_fit(parts)
   claim result.size == size_of(parts)
 
@@ -241,14 +241,14 @@ fn repacked<min_size>(parts: [Part<min_size>], size: Int) -> Leaf<min_size> {
   Leaf.of_words(row, 0, size)
 }
 
-pub fn Leaf.slice(self, from: Int, to: Int) -> Leaf<min_size> {
+internal fn Leaf.slice(self, from: Int, to: Int) -> Leaf<min_size> {
   claim result.size == to - from
 
   concat([@part(from, to)])
 }
 
 // Removes and returns the bits from a position on.
-pub fn Leaf.split_off(edit self, at: Int) -> Leaf<min_size> {
+internal fn Leaf.split_off(edit self, at: Int) -> Leaf<min_size> {
   rest = @slice(at, @size)
   self = @slice(0, at)
   rest
@@ -256,7 +256,12 @@ pub fn Leaf.split_off(edit self, at: Int) -> Leaf<min_size> {
 
 // Replaces a range with part of another leaf. If that's too much for one leaf, this one keeps the
 // first bits, and the others are returned. Any of the leaves may be underfilled.
-pub fn Leaf.replace(edit self, from: Int, to: Int, bits: Part<min_size>) -> List<Leaf<min_size>> {
+internal fn Leaf.replace(
+  edit self,
+  from: Int,
+  to: Int,
+  bits: Part<min_size>,
+) -> List<Leaf<min_size>> {
   require 0 <= from <= to <= @size
 
   if to - from == bits.size() and @overwrite(from, bits) { return [] }
@@ -293,13 +298,13 @@ pub fn Leaf.replace(edit self, from: Int, to: Int, bits: Part<min_size>) -> List
 }
 
 // Whether two neighbors shouldn't stay as they are.
-pub inline fn Leaf.must_combine(self, next: Leaf<min_size>) -> Bool {
+internal inline fn Leaf.must_combine(self, next: Leaf<min_size>) -> Bool {
   @is_underfilled() or next.is_underfilled() or @is_same_run(next)
 }
 
 // Merges two neighbors if one leaf can hold both. Otherwise the underfilled one borrows until it
 // has half as much again as it needs, or until they're even.
-pub fn Leaf.combine(self, next: Leaf<min_size>) -> List<Leaf<min_size>> {
+internal fn Leaf.combine(self, next: Leaf<min_size>) -> List<Leaf<min_size>> {
   require @must_combine(next)
 
   claim result.sum(leaf => leaf.size) == @size + next.size
@@ -320,7 +325,7 @@ pub fn Leaf.combine(self, next: Leaf<min_size>) -> List<Leaf<min_size>> {
 
 // Inverts every bit. A sparse leaf may then need another piece, and if it has no room, it keeps the
 // first bits and returns the others.
-pub simd fn Leaf.flip_all(edit self) -> Leaf<min_size>? {
+internal simd fn Leaf.flip_all(edit self) -> Leaf<min_size>? {
   if not @is_packed() and @counts is some(counts) {
     cut = if is_full(min_size, counts.value) {
       counts.bits_before(max_pieces(min_size) / 2)

@@ -4,7 +4,11 @@
 import ./block
 import ./leaf { Leaf }
 import ./node { Node }
+import ./string { BitString }
 import ./tree { Tree }
+
+// Returns the height of the string's tree.
+pub fn expect_string_shape(bits: BitString) -> ignorable Int { expect_shape(bits.tree) }
 
 // Returns the tree's height.
 pub fn expect_shape<min_size, fanout>(tree: Tree<min_size, fanout>) -> ignorable Int {

@@ -7,7 +7,7 @@ import ./leaf { Change, Leaf, Part, concat, size_of }
 import ./node { Node, push_tidily }
 
 // It repeats the root's totals, which nearly every call reads, so that they take one load.
-pub type Tree<min_size, fanout> {
+internal type Tree<min_size, fanout> {
   pub readonly size: Size,
   pub readonly ones: Size,
   pub readonly root: Node<min_size, fanout>,
@@ -18,11 +18,11 @@ fn Tree.of(take root: Node<min_size, fanout>) -> Tree<min_size, fanout> {
   Tree { size: root.size(), ones: root.ones(), root }
 }
 
-pub fn Tree.run(size: Int, bit: Bool) -> Tree<min_size, fanout> {
+internal fn Tree.run(size: Int, bit: Bool) -> Tree<min_size, fanout> {
   Tree.of(:leaf(Leaf.run(size, bit)))
 }
 
-pub fn Tree.of_words(source: [u64], size: Size) -> Tree<min_size, fanout> {
+internal fn Tree.of_words(source: [u64], size: Size) -> Tree<min_size, fanout> {
   if size <= 3 * min_size { return Tree.of(:leaf(Leaf.of_words(source, 0, size))) }
 
   // Each leaf starts with room both to grow and to shrink.
@@ -34,20 +34,20 @@ pub fn Tree.of_words(source: [u64], size: Size) -> Tree<min_size, fanout> {
   Tree.of(Node.root_of(leaves))
 }
 
-pub inline fn Tree.count(self, bit: Bool) -> Int {
+internal inline fn Tree.count(self, bit: Bool) -> Int {
   if bit { @ones } else { @size - @ones }
 }
 
-pub fn Tree.heap_bytes(self) -> Int { @root.heap_bytes() }
+internal fn Tree.heap_bytes(self) -> Int { @root.heap_bytes() }
 
-pub simd fn Tree.get(self, at: Int) -> Bool {
+internal simd fn Tree.get(self, at: Int) -> Bool {
   require 0 <= at < @size
 
   (leaf, start, _) = @root.leaf_at(at)
   leaf.get(at - start)
 }
 
-pub simd fn Tree.ones_before(self, at: Int) -> Int {
+internal simd fn Tree.ones_before(self, at: Int) -> Int {
   proved require 0 <= at <= @size
 
   if at == @size { return @ones }
@@ -57,7 +57,7 @@ pub simd fn Tree.ones_before(self, at: Int) -> Int {
 }
 
 // Returns the position of the nth bit that has the given value, if there is one.
-pub inline fn Tree.nth(self, bit: Bool, n: Int) -> Size? {
+internal inline fn Tree.nth(self, bit: Bool, n: Int) -> Size? {
   if not 0 <= n < @count(bit) { return none }
   if bit { @nth_one(n) } else { @nth_zero(n) }
 }
@@ -75,7 +75,7 @@ simd fn Tree.nth_zero(self, n: Size) -> Size {
 }
 
 // Returns the leaf that has a bit, and the bit's offset in it.
-pub simd fn Tree.locate(self, at: Int) -> (read Leaf<min_size>, Int) {
+internal simd fn Tree.locate(self, at: Int) -> (read Leaf<min_size>, Int) {
   require 0 <= at < @size
 
   (leaf, start, _) = @root.leaf_at(at)
@@ -83,7 +83,7 @@ pub simd fn Tree.locate(self, at: Int) -> (read Leaf<min_size>, Int) {
 }
 
 // Returns some of the bits that start at a position: at least one, and at most `limit`.
-pub simd fn Tree.chunk_at(self, at: Int, limit: Int) -> Chunk {
+internal simd fn Tree.chunk_at(self, at: Int, limit: Int) -> Chunk {
   require 0 <= at < @size, limit > 0
 
   (leaf, start, _) = @root.leaf_at(at)
@@ -91,7 +91,7 @@ pub simd fn Tree.chunk_at(self, at: Int, limit: Int) -> Chunk {
 }
 
 // Copies every bit to the start of a padded row that has only zeros.
-pub fn Tree.copy_to(self, edit row: [u64]) {
+internal fn Tree.copy_to(self, edit row: [u64]) {
   var at = 0
   while at < @size {
     (leaf, _) = @locate(at)
@@ -102,7 +102,7 @@ pub fn Tree.copy_to(self, edit row: [u64]) {
 
 // Whether the bits before `end` are the same. Where a tree's leaves begin depends on its history,
 // so this compares their overlaps.
-pub fn Tree.starts_like(self, other: Tree<min_size, fanout>, end: Int) -> Bool {
+internal fn Tree.starts_like(self, other: Tree<min_size, fanout>, end: Int) -> Bool {
   var at = 0
   while at < end {
     (left, left_at) = @locate(at)
@@ -116,14 +116,14 @@ pub fn Tree.starts_like(self, other: Tree<min_size, fanout>, end: Int) -> Bool {
   true
 }
 
-pub simd fn Tree.insert(edit self, at: Int, bit: Bool) {
+internal simd fn Tree.insert(edit self, at: Int, bit: Bool) {
   if at == @size or @edit_in_place(at, (edit leaf, offset) => leaf.insert(offset, bit)) is none {
     @replace_short(at, at, Leaf.run(1, bit))
   }
 }
 
 // Returns the bit that was removed.
-pub simd fn Tree.remove(edit self, at: Int) -> Bool {
+internal simd fn Tree.remove(edit self, at: Int) -> Bool {
   if @edit_in_place(at, (edit leaf, offset) => leaf.remove(offset)) is some(change) {
     return change.ones < 0
   }
@@ -134,7 +134,7 @@ pub simd fn Tree.remove(edit self, at: Int) -> Bool {
 }
 
 // Returns the bit's new value.
-pub simd fn Tree.flip(edit self, at: Int) -> Bool {
+internal simd fn Tree.flip(edit self, at: Int) -> Bool {
   if @edit_in_place(at, (edit leaf, offset) => leaf.update(offset, bit => not bit))
       is some(change) {
     return change.ones > 0
@@ -145,27 +145,27 @@ pub simd fn Tree.flip(edit self, at: Int) -> Bool {
   bit
 }
 
-pub simd fn Tree.set(edit self, at: Int, bit: Bool) {
+internal simd fn Tree.set(edit self, at: Int, bit: Bool) {
   if @edit_in_place(at, (edit leaf, offset) => leaf.update(offset, _ => bit)) is none {
     @replace_short(at, at + 1, Leaf.run(1, bit))
   }
 }
 
-pub simd fn Tree.push_chunk(edit self, chunk: Chunk) {
+internal simd fn Tree.push_chunk(edit self, chunk: Chunk) {
   if @edit_in_place(max(@size - 1, 0), (edit leaf, _) => leaf.push_chunk(chunk)) is none {
     @replace(@size, @size, Tree.of_words(chunk.bits, chunk.size))
   }
 }
 
 // There has to be a bit at the position.
-pub simd fn Tree.insert_chunk(edit self, at: Int, chunk: Chunk) {
+internal simd fn Tree.insert_chunk(edit self, at: Int, chunk: Chunk) {
   if @edit_in_place(at, (edit leaf, offset) => leaf.insert_chunk(offset, chunk)) is none {
     @replace(at, at, Tree.of_words(chunk.bits, chunk.size))
   }
 }
 
 // Removes and returns a range that's shorter than a block.
-pub simd fn Tree.remove_chunk(edit self, at: Int, size: Int) -> Chunk {
+internal simd fn Tree.remove_chunk(edit self, at: Int, size: Int) -> Chunk {
   var removed = Chunk.new()
   while removed.size < size {
     limit = size - removed.size
@@ -203,7 +203,7 @@ simd fn Tree.replace_short(edit self, from: Int, to: Int, bits: Leaf<min_size>) 
 }
 
 // Replaces a range with other bits, and discards those that were there.
-pub fn Tree.replace(edit self, from: Int, to: Int, take other: Tree<min_size, fanout>) {
+internal fn Tree.replace(edit self, from: Int, to: Int, take other: Tree<min_size, fanout>) {
   if is_short(min_size, to - from) and other.root is :leaf(bits) {
     return @replace_short(from, to, bits)
   }
@@ -212,7 +212,7 @@ pub fn Tree.replace(edit self, from: Int, to: Int, take other: Tree<min_size, fa
 }
 
 // Replaces a range with other bits, and returns those that were there.
-pub fn Tree.splice(
+internal fn Tree.splice(
   edit self,
   from: Int,
   to: Int,
@@ -232,14 +232,14 @@ pub fn Tree.splice(
   removed
 }
 
-pub fn Tree.flip_range(edit self, from: Int, to: Int) {
+internal fn Tree.flip_range(edit self, from: Int, to: Int) {
   var leaves = List<Node<min_size, fanout>>()
   @splice(from, to, Tree.run(0, false)).root.flip_into(edit leaves)
   @replace(from, from, Tree.of(Node.root_of(leaves)))
 }
 
 // Removes and returns the bits from a position on.
-pub fn Tree.split_off(edit self, at: Int) -> Tree<min_size, fanout> {
+internal fn Tree.split_off(edit self, at: Int) -> Tree<min_size, fanout> {
   if at == @size { return Tree.run(0, false) }
 
   rest = @root.split_off(at)
@@ -247,7 +247,7 @@ pub fn Tree.split_off(edit self, at: Int) -> Tree<min_size, fanout> {
   Tree.of(Node.root_of([rest]))
 }
 
-pub simd fn Tree.slice(self, from: Int, to: Int) -> Tree<min_size, fanout> {
+internal simd fn Tree.slice(self, from: Int, to: Int) -> Tree<min_size, fanout> {
   if from == to { return Tree.run(0, false) }
   if not is_short(min_size, to - from) { return Tree.of(Node.root_of([@root.slice(from, to)])) }
 

@@ -76,7 +76,7 @@ proof fn read_at<min_size>(leaf: Leaf<min_size>, at: Int) {
 }
 
 // A leaf's count of ones is the number of its bits that are set.
-pub proof fn ones_are_counted<min_size>(leaf: Leaf<min_size>) {
+internal proof fn ones_are_counted<min_size>(leaf: Leaf<min_size>) {
   claim leaf.rank(leaf.size) == leaf.ones
 
   if leaf.counts is some(counts) {
