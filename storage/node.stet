@@ -5,9 +5,11 @@
 // passes a problem up to the first branch that has a neighbor to solve it with, so a finished tree
 // has no only children.
 
+part proofs/node
+
 import ./child_counts { ChildCounts, are_in_order }
 import ./counts { Found, Item }
-import ./leaf { Change, Leaf }
+import ./leaf { Change, Leaf, ones_are_counted }
 
 internal type Node<min_size, fanout> = leaf(Leaf<min_size>) | branch(Branch<min_size, fanout>)
 
@@ -70,15 +72,41 @@ internal spec fn Node.count(self, bit: Bool) -> Int {
   if bit { @ones() } else { @size() - @ones() }
 }
 
+// The bits that a node stands for, which are those of its children in order.
+internal spec fn Node.bit_at(self, at: Int) -> Bool {
+  match self {
+    :leaf(leaf) => leaf.bit_at(at)
+    :branch(branch) => {
+      index = branch.counts.child_at(at)
+      index < branch.children.size
+        and branch.children[index].bit_at(at - branch.counts.bits_before(index))
+    }
+  }
+}
+
+// Counts the ones before a position, a bit at a time.
+internal spec fn Node.rank(self, at: Int) -> Int {
+  if at <= 0 { 0 } else { @rank(at - 1) + Int(@bit_at(at - 1)) }
+}
+
+// Whether a position has the given bit, with n more of them before it.
+internal spec fn Node.is_nth(self, bit: Bool, n: Int, at: Int) -> Bool {
+  0 <= at < @size() and @bit_at(at) == bit and n == if bit { @rank(at) } else { at - @rank(at) }
+}
+
 // Returns the leaf that has a bit, with the number of bits and ones in the leaves before it.
 internal inline fn Node.leaf_at(self, at: Int) -> (read Leaf<min_size>, Int, Int) {
   proved require 0 <= at < @size()
   claim 0 <= at - result.1 < result.0.size
+  claim @bit_at(at) == result.0.bit_at(at - result.1)
+  claim @rank(at) == result.2 + result.0.rank(at - result.1)
 
   var node: read Node<min_size, fanout> = self, start = 0, ones = 0
   loop {
     invariant 0 <= at - start < node.size()
+    invariant @bit_at(at) == node.bit_at(at - start) and @rank(at) == ones + node.rank(at - start)
 
+    proof step_down(node, at - start)
     match node {
       :leaf(leaf) => return (leaf, start, ones)
       :branch(branch) => {
@@ -94,15 +122,36 @@ internal inline fn Node.leaf_at(self, at: Int) -> (read Leaf<min_size>, Int, Int
 // Returns the position of the nth bit that has the given value.
 internal inline fn Node.nth(self, bit: Bool, n: Int) -> Int {
   proved require 0 <= n < @count(bit)
+  claim @is_nth(bit, n, result)
 
   var node: read Node<min_size, fanout> = self, start = 0, left = n
   loop {
     invariant 0 <= left < node.count(bit)
+    invariant every at in 0..node.size() {
+      if node.is_nth(bit, left, at) { @is_nth(bit, n, start + at) }
+    }
 
     match node {
-      :leaf(leaf) => return start + leaf.nth(bit, left)
+      :leaf(leaf) => {
+        offset = leaf.nth(bit, left)
+        prove node.is_nth(bit, left, offset) by { step_down(node, offset) }
+        return start + offset
+      }
       :branch(branch) => {
         found = branch.counts.find_nth(bit, left)
+        proof are_in_order(branch.counts, min(found.index, branch.children.size), found.index)
+        proof are_in_order(branch.counts, found.index, found.index + 1)
+        prove found.index < branch.children.size
+        spec child = branch.children[found.index]
+        prove every at in 0..child.size() {
+          if child.is_nth(bit, left - found.before(bit), at) {
+            @is_nth(bit, n, start + found.start + at)
+          }
+        } by {
+          read_in_child(node, branch, found.index, at)
+          prove node.is_nth(bit, left, found.start + at)
+        }
+
         start += found.start
         left -= found.before(bit)
         node = branch.children[found.index]

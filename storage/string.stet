@@ -3,8 +3,12 @@
 // They're in this folder so that all that's generic in the tree's limits can be `internal`. If it
 // were `pub`, its claims would have to hold at limits that make no sense, such as a fanout of 1.
 
+part proofs/string
+
+import ./block
 import ./chunk { Chunk }
 import ./leaf
+import ./node { all_ones_are_counted }
 import ./tree { Tree }
 import ./words
 
@@ -22,6 +26,23 @@ type Storage = Tree<min_leaf_size, 32>
 const tail_limit = leaf.piece_size(min_leaf_size)
 
 pub type BitString { internal readonly tree: Storage, tail: Chunk = Chunk.new() }
+
+// The bits that a string stands for. The claims below say that every question is answered as it
+// would be for a plain list of these.
+pub spec fn BitString.bit_at(self, at: Int) -> Bool {
+  if at < @tree.size { @tree.root.bit_at(at) } else { block.bit_at(@tail.bits, at - @tree.size) }
+}
+
+pub spec fn BitString.count_before(self, bit: Bool, at: Int) -> Int {
+  if at <= 0 { 0 } else { @count_before(bit, at - 1) + Int(@bit_at(at - 1) == bit) }
+}
+
+// The nth bit of a value has n such bits before it. It's none exactly when there are too few.
+pub spec fn BitString.is_nth(self, bit: Bool, n: Int, found: Size?) -> Bool {
+  exists = 0 <= n < @count_before(bit, @tree.size + @tail.size)
+  at = found else return not exists
+  exists and at < @tree.size + @tail.size and @bit_at(at) == bit and @count_before(bit, at) == n
+}
 
 pub fn BitString.new() -> BitString { BitString.of_chunk(Chunk.new()) }
 
@@ -57,14 +78,30 @@ pub fn BitString.parse(text: Str) -> BitString? {
 
 pub fn BitString.size(self) -> Size { @tree.size + @tail.size }
 pub fn BitString.is_empty(self) -> Bool { @size() == 0 }
-pub fn BitString.count_ones(self) -> Size { @tree.ones + @tail.ones }
-pub fn BitString.count_zeros(self) -> Size { @size() - @count_ones() }
+
+pub fn BitString.count_ones(self) -> Size {
+  claim result == @count_before(true, @size())
+
+  proof count_by_parts(self, @tree.size + @tail.size)
+
+  @tree.ones + @tail.ones
+}
+
+pub fn BitString.count_zeros(self) -> Size {
+  claim result == @count_before(false, @size())
+
+  proof count_by_parts(self, @tree.size + @tail.size)
+
+  @size() - @count_ones()
+}
 
 // Returns the memory that the leaves and the tree take, not counting the allocator's overhead. It's
 // at most `size() / 4 + 1024`, which is two bits for each bit. Working it out visits every leaf.
 pub fn BitString.heap_bytes(self) -> Int { @tree.heap_bytes() }
 
 pub fn BitString.get(self, at: Int) -> Bool? {
+  claim if 0 <= at < @size() { result == @bit_at(at) } else { result is none }
+
   if 0 <= at < @tree.size { return @tree.get(at) }
   if 0 <= at < @size() { @tail.get(at - @tree.size) } else { none }
 }
@@ -73,6 +110,10 @@ pub fn BitString.get(self, at: Int) -> Bool? {
 pub fn BitString.ones_before(self, at: Int) -> Size {
   require 0 <= at <= @size()
 
+  claim result == @count_before(true, at)
+
+  proof count_by_parts(self, at)
+
   if at < @tree.size { return @tree.ones_before(at) }
   @tree.ones + @tail.ones_before(at - @tree.size)
 }
@@ -80,16 +121,35 @@ pub fn BitString.ones_before(self, at: Int) -> Size {
 pub fn BitString.zeros_before(self, at: Int) -> Size {
   require 0 <= at <= @size()
 
+  claim result == @count_before(false, at)
+
+  proof count_by_parts(self, at)
+
   at - @ones_before(at)
 }
 
 // Returns the position of the one that has n ones before it, which is often called select.
-pub fn BitString.nth_one(self, n: Int) -> Size? { @nth(true, n) }
+pub fn BitString.nth_one(self, n: Int) -> Size? {
+  claim @is_nth(true, n, result)
+  claim if result is some(at) and @ones_before(at) returns count { count == n }
+
+  @nth(true, n)
+}
 
 // Returns the position of the zero that has n zeros before it.
-pub fn BitString.nth_zero(self, n: Int) -> Size? { @nth(false, n) }
+pub fn BitString.nth_zero(self, n: Int) -> Size? {
+  claim @is_nth(false, n, result)
+  claim if result is some(at) and @zeros_before(at) returns count { count == n }
+
+  @nth(false, n)
+}
 
 inline fn BitString.nth(self, bit: Bool, n: Int) -> Size? {
+  claim @is_nth(bit, n, result) by {
+    count_by_parts(self, @tree.size + @tail.size)
+    if result is some(at) { count_by_parts(self, at) }
+  }
+
   if n < @tree.count(bit) { return @tree.nth(bit, n) }
   @tree.size + (try @tail.nth(bit, n - @tree.count(bit)))
 }

@@ -4,7 +4,7 @@
 
 import ./chunk { Chunk }
 import ./leaf { Change, Leaf, Part, concat, size_of }
-import ./node { Node, push_tidily }
+import ./node { Node, all_ones_are_counted, push_tidily }
 
 // It repeats the root's totals, which nearly every call reads, so that they take one load.
 internal type Tree<min_size, fanout> {
@@ -43,13 +43,17 @@ internal fn Tree.heap_bytes(self) -> Int { @root.heap_bytes() }
 internal simd fn Tree.get(self, at: Int) -> Bool {
   require 0 <= at < @size
 
+  claim result == @root.bit_at(at)
+
   (leaf, start, _) = @root.leaf_at(at)
   leaf.get(at - start)
 }
 
 internal simd fn Tree.ones_before(self, at: Int) -> Int {
   proved require 0 <= at <= @size
+  claim result == @root.rank(at)
 
+  proof all_ones_are_counted(@root)
   if at == @size { return @ones }
 
   (leaf, start, ones) = @root.leaf_at(at)
@@ -64,12 +68,14 @@ internal inline fn Tree.nth(self, bit: Bool, n: Int) -> Size? {
 
 simd fn Tree.nth_one(self, n: Size) -> Size {
   proved require n < @count(true)
+  claim @root.is_nth(true, n, result)
 
   @root.nth(true, n)
 }
 
 simd fn Tree.nth_zero(self, n: Size) -> Size {
   proved require n < @count(false)
+  claim @root.is_nth(false, n, result)
 
   @root.nth(false, n)
 }

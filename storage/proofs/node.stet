@@ -1,0 +1,111 @@
+// Lemmas that tie a branch's totals to its bits.
+
+part of node
+
+proof fn rank_of_leaf<min_size, fanout>(node: Node<min_size, fanout>, at: Int) {
+  claim if node is :leaf(leaf) { node.rank(at) == leaf.rank(at) }
+
+  if at > 0 { rank_of_leaf(node, at - 1) }
+}
+
+proof fn bit_in_child<min_size, fanout>(
+  node: Node<min_size, fanout>,
+  branch: Branch<min_size, fanout>,
+  index: Int,
+  at: Int,
+) {
+  require node is :branch(own) and identical(own, branch)
+  require 0 <= index < branch.children.size, 0 <= at < branch.children[index].size()
+  claim node.bit_at(branch.counts.bits_before(index) + at) == branch.children[index].bit_at(at)
+
+  found = branch.counts.child_at(branch.counts.bits_before(index) + at)
+  are_in_order(branch.counts, index, index + 1)
+  if found != index {
+    are_in_order(branch.counts, min(found, index) + 1, max(found, index))
+  }
+}
+
+proof fn rank_in_child<min_size, fanout>(
+  node: Node<min_size, fanout>,
+  branch: Branch<min_size, fanout>,
+  index: Int,
+  at: Int,
+) {
+  require node is :branch(own) and identical(own, branch)
+  require every child in branch.children { child.rank(child.size()) == child.ones() }
+  require 0 <= index < branch.children.size, 0 <= at <= branch.children[index].size()
+  decreases (index, at)
+  claim node.rank(branch.counts.bits_before(index) + at)
+    == branch.counts.ones_before(index) + branch.children[index].rank(at)
+
+  are_in_order(branch.counts, index, index + 1)
+  if at > 0 {
+    rank_in_child(node, branch, index, at - 1)
+    bit_in_child(node, branch, index, at - 1)
+  } else if index > 0 {
+    rank_in_child(node, branch, index - 1, branch.children[index - 1].size())
+  }
+}
+
+// A node's count of ones is the number of its bits that are set.
+internal proof fn all_ones_are_counted<min_size, fanout>(node: Node<min_size, fanout>) {
+  claim node.rank(node.size()) == node.ones()
+
+  if node is :leaf(leaf) {
+    rank_of_leaf(node, leaf.size)
+    ones_are_counted(leaf)
+  }
+
+  if node is :branch(branch) {
+    prove every child in branch.children { child.rank(child.size()) == child.ones() } by {
+      all_ones_are_counted(child)
+    }
+
+    count = branch.children.size
+    are_in_order(branch.counts, count, count)
+    if count > 0 {
+      rank_in_child(node, branch, count - 1, branch.children[count - 1].size())
+    }
+  }
+}
+
+proof fn read_in_child<min_size, fanout>(
+  node: Node<min_size, fanout>,
+  branch: Branch<min_size, fanout>,
+  index: Int,
+  at: Int,
+) {
+  require node is :branch(own) and identical(own, branch)
+  require 0 <= index < branch.children.size, 0 <= at < branch.children[index].size()
+
+  spec start = branch.counts.bits_before(index)
+  claim node.bit_at(start + at) == branch.children[index].bit_at(at)
+  claim node.rank(start + at) == branch.counts.ones_before(index) + branch.children[index].rank(at)
+
+  prove every child in branch.children { child.rank(child.size()) == child.ones() } by {
+    all_ones_are_counted(child)
+  }
+
+  bit_in_child(node, branch, index, at)
+  rank_in_child(node, branch, index, at)
+}
+
+// What the child that has a position says about it.
+proof fn step_down<min_size, fanout>(node: Node<min_size, fanout>, at: Int) {
+  require 0 <= at < node.size()
+  claim if node is :leaf(leaf) { node.rank(at) == leaf.rank(at) }
+  claim if node is :branch(branch) {
+    index = branch.counts.child_at(at)
+    offset = at - branch.counts.bits_before(index)
+    index < branch.children.size
+      and node.bit_at(at) == branch.children[index].bit_at(offset)
+      and node.rank(at) == branch.counts.ones_before(index) + branch.children[index].rank(offset)
+  }
+
+  rank_of_leaf(node, at)
+  if node is :branch(branch) {
+    index = branch.counts.child_at(at)
+    are_in_order(branch.counts, min(index, branch.children.size), index)
+    read_in_child(node, branch, index, at - branch.counts.bits_before(index))
+  }
+}
