@@ -22,10 +22,44 @@ internal type Branch<min_size, fanout> {
   claim every i in 0..@children.size {
     @counts.bits_in(i) == @children[i].size() and @counts.ones_in(i) == @children[i].ones()
   }
+  claim is_level(@children) and are_full(@children)
+
+// The number of branches above each of its leaves.
+internal spec fn Node.depth(self) -> Int {
+  claim result >= 0
+
+  if self is :branch(branch) and branch.children.size > 0 {
+    1 + branch.children[0].depth()
+  } else {
+    0
+  }
+}
+
+internal spec fn have_depth<min_size, fanout>(nodes: [Node<min_size, fanout>], depth: Int) -> Bool {
+  every i in 0..nodes.size { nodes[i].depth() == depth }
+}
+
+// Whether there are some nodes, and they have the same depth.
+internal spec fn is_level<min_size, fanout>(nodes: [Node<min_size, fanout>]) -> Bool {
+  nodes.size > 0 and have_depth(nodes, nodes[0].depth())
+}
+
+internal spec fn Node.is_full_enough(self) -> Bool {
+  match self {
+    :leaf(leaf) => leaf.size >= min_size
+    :branch(branch) => 3 * branch.children.size >= fanout
+  }
+}
+
+// Whether only an only child is underfilled.
+internal spec fn are_full<min_size, fanout>(nodes: [Node<min_size, fanout>]) -> Bool {
+  nodes.size <= 1 or every i in 0..nodes.size { nodes[i].is_full_enough() }
+}
 
 fn Branch.of(take children: List<Node<min_size, fanout>>) -> Branch<min_size, fanout> {
   require children.size <= fanout
 
+  proved require is_level(children) and are_full(children)
   claim identical(result.children, children)
 
   children.shrink_to_fit()
@@ -167,7 +201,11 @@ internal spec fn is_reported<min_size, fanout>(
   made: Change?,
 ) -> Bool {
   change = made else Change { bits: 0, ones: 0 }
-  after.size() == before.size() + change.bits and after.ones() == before.ones() + change.ones
+  after.size() == before.size() + change.bits
+    and after.ones() == before.ones() + change.ones
+    and after.depth() == before.depth()
+    and (after.is_full_enough() or not before.is_full_enough())
+    and after.has_only_child() == before.has_only_child()
 }
 
 // Makes one of a leaf's edits in place. `change` gets the leaf that has a bit, and its offset
@@ -234,6 +272,8 @@ internal simd fn Node.edit_leaf(
   anchor: Int,
   change: fn(edit Leaf<min_size>, Int) -> List<Leaf<min_size>>,
 ) -> List<Node<min_size, fanout>> {
+  claim @depth() == (old self).depth() and have_depth(result, @depth())
+
   match edit self {
     :leaf(leaf) => {
       split_off = change(edit leaf, anchor)
@@ -252,7 +292,7 @@ internal simd fn Node.edit_leaf(
 
       var children = branch.children.take()
       add_split_off(edit children, index, split_off)
-      tidy(edit children, index)
+      tidy(edit children, index - 1)
       if children.size <= fanout {
         branch = Branch.of(children)
         return []
@@ -272,19 +312,53 @@ fn add_split_off<min_size, fanout>(
   index: Int,
   take nodes: List<Node<min_size, fanout>>,
 ) {
+  spec depth = (old children)[0].depth()
+
+  proved require 0 <= index < children.size and is_level(children) and have_depth(nodes, depth)
+  claim children.size > 0 and have_depth(children, depth)
+  claim children.size >= index - 1
+    and every i in 0..index - 1 { identical(children[i], (old children)[i]) }
+
   end = index + 1 + nodes.size
   children.reserve_exact(nodes.size)
   children.replace_range(index + 1, index + 1, nodes)
   if end == index + 1 or children[index] is :leaf(_) { return }
 
-  for (from, to) in [(index - 1, end), (index, end + 1)] {
-    group = children.slice(from, to) else continue
-    if group.sum(node => node.child_count()) < (group.size - 1) * fanout {
-      var shared = List<Node<min_size, fanout>>()
-      for edit node in children[from..to] { shared.append(node.take_out().into_children()) }
-      return children.replace_range(from, to, grouped(tidied(shared)))
-    }
+  if not share(edit children, index - 1, end) { _ = share(edit children, index, end + 1) }
+}
+
+// Regroups the children of a range of branches, if that saves a branch and leaves some room.
+fn share<min_size, fanout>(
+  edit branches: List<Node<min_size, fanout>>,
+  from: Int,
+  to: Int,
+) -> Bool {
+  spec depth = (old branches)[0].depth()
+
+  proved require from < to and is_level(branches) and depth > 0
+  claim branches.size > 0 and have_depth(branches, depth)
+  claim result or identical(branches, old branches)
+  claim if result {
+    branches.size >= from and every i in 0..from { identical(branches[i], (old branches)[i]) }
   }
+
+  group = branches.slice(from, to) else return false
+  if group.sum(node => node.child_count()) >= (group.size - 1) * fanout { return false }
+
+  var shared = List<Node<min_size, fanout>>()
+  for index in from..to {
+    invariant branches.size == (old branches).size
+    invariant every i in 0..branches.size {
+      from <= i < index or identical(branches[i], (old branches)[i])
+    }
+
+    invariant have_depth(shared, depth - 1) and (index == from or shared.size > 0)
+
+    shared.append(branches[index].take_out().into_children())
+  }
+
+  branches.replace_range(from, to, grouped(tidied(shared)))
+  true
 }
 
 fn Node.child_count(self) -> Int {
@@ -292,6 +366,8 @@ fn Node.child_count(self) -> Int {
 }
 
 fn Node.into_children(take self) -> List<Node<min_size, fanout>> {
+  claim have_depth(result, @depth() - 1) and (@depth() == 0 or result.size > 0)
+
   if take self is :branch(branch) { take branch.children } else { [] }
 }
 
@@ -312,6 +388,9 @@ internal inline fn Node.has_only_child(self) -> Bool {
 
 // Inverts every bit, and adds the leaves to a list.
 internal fn Node.flip_into(take self, edit leaves: List<Node<min_size, fanout>>) {
+  proved require have_depth(leaves, 0) and are_full(leaves)
+  claim leaves.size > 0 and have_depth(leaves, 0) and are_full(leaves)
+
   match take self {
     :leaf(original) => {
       var leaf = original
@@ -319,9 +398,12 @@ internal fn Node.flip_into(take self, edit leaves: List<Node<min_size, fanout>>)
       push_tidily(edit leaves, leaf)
       if take rest is some(next) { push_tidily(edit leaves, next) }
     }
+    :branch(branch) => for done, child in take branch.children {
+      invariant (done == 0 or leaves.size > 0) and have_depth(leaves, 0) and are_full(leaves)
 
-    // allow(may-not-terminate): each call goes one level down the tree.
-    :branch(branch) => for child in take branch.children { child.flip_into(edit leaves) }
+      // allow(may-not-terminate): each call goes one level down the tree.
+      child.flip_into(edit leaves)
+    }
   }
 }
 
@@ -329,6 +411,8 @@ internal fn Node.flip_into(take self, edit leaves: List<Node<min_size, fanout>>)
 // along the cut may be left as only children.
 internal fn Node.split_off(edit self, at: Int) -> Node<min_size, fanout> {
   require 0 <= at < @size()
+
+  claim @depth() == (old self).depth() and result.depth() == @depth()
 
   match edit self {
     :leaf(leaf) => :leaf(leaf.split_off(at))
@@ -346,6 +430,8 @@ internal fn Node.split_off(edit self, at: Int) -> Node<min_size, fanout> {
 internal fn Node.slice(self, from: Int, to: Int) -> Node<min_size, fanout> {
   require 0 <= from < to <= @size()
 
+  claim result.depth() == @depth()
+
   if to - from == @size() { return self }
 
   match self {
@@ -353,7 +439,11 @@ internal fn Node.slice(self, from: Int, to: Int) -> Node<min_size, fanout> {
     :branch(branch) => {
       first = branch.counts.find(from)
       var pieces = List<Node<min_size, fanout>>(), start = first.start
-      for child in branch.children[first.index..branch.counts.find(to - 1).index + 1] {
+      last = branch.counts.find(to - 1).index
+      proof if last < first.index { are_in_order(branch.counts, last + 1, first.index) }
+      for done, child in branch.children[first.index..last + 1] {
+        invariant pieces.size == done and have_depth(pieces, @depth() - 1)
+
         pieces.push(child.slice(max(from - start, 0), min(to - start, child.size())))
         start += child.size()
       }
@@ -367,32 +457,65 @@ internal fn Node.slice(self, from: Int, to: Int) -> Node<min_size, fanout> {
 const node_bytes = 64
 
 internal fn Node.heap_bytes(self) -> Int {
+  claim @has_only_child() or result <= @size() / 4 + 1024
+
+  // It has enough to spare for its place in its parent, and its share of the parent's counts.
+  claim if @is_full_enough() { 4 * (result + node_bytes + 64) <= @size() }
+
   match self {
     :leaf(leaf) => leaf.heap_bytes()
-    :branch(branch) =>
-      branch.counts.heap_bytes() + branch.children.sum(child => node_bytes + child.heap_bytes())
+    :branch(branch) => {
+      proof are_in_order(branch.counts, 0, 0)
+      var bytes = branch.counts.heap_bytes()
+      for done, child in branch.children {
+        invariant @has_only_child()
+          or 4 * (bytes - 16 * fanout + 64 * done) <= branch.counts.bits_before(done)
+
+        bytes += node_bytes + child.heap_bytes()
+      }
+
+      bytes
+    }
   }
 }
 
 internal fn Node.height(self) -> Int {
+  claim result == @depth()
+
   if self is :branch(branch) { 1 + branch.children[0].height() } else { 0 }
 }
 
 // Puts a node under a chain of only children, so that it can be the neighbor of a taller one.
 internal fn Node.raised_to(take self, height: Int) -> Node<min_size, fanout> {
+  proved require height >= @depth()
+  claim result.depth() == height
+
   var node = self
-  for _ in node.height()..height { node = :branch(Branch.of([node])) }
+  for reached in node.height()..height {
+    invariant node.depth() == reached
+
+    node = :branch(Branch.of([node]))
+  }
+
   node
 }
 
 // Builds a finished tree from one or more nodes of the same height.
 internal fn Node.root_of(take nodes: List<Node<min_size, fanout>>) -> Node<min_size, fanout> {
+  proved require is_level(nodes)
+  claim not result.has_only_child()
+
   var level = tidied(nodes)
-  while level.size > 1 { level = grouped(level) }
+  while level.size > 1 {
+    invariant is_level(level) and are_full(level)
+
+    level = grouped(level)
+  }
 
   var root = level.remove(0)
-  while edit root is :branch(branch) and branch.children.size == 1 {
-    root = branch.children.remove(0)
+  while root.has_only_child() {
+    var children = root.into_children()
+    root = children.remove(0)
   }
 
   root
@@ -401,10 +524,18 @@ internal fn Node.root_of(take nodes: List<Node<min_size, fanout>>) -> Node<min_s
 // Merges and borrows among nodes of the same height until they're tidy. Those before `first`
 // already are.
 fn tidy<min_size, fanout>(edit nodes: List<Node<min_size, fanout>>, first: Int) {
+  spec depth = (old nodes)[0].depth()
+
+  proved require is_level(nodes) and are_full_before(nodes, first)
+  claim nodes.size > 0 and have_depth(nodes, depth) and are_full(nodes)
+
   var index = max(first, 1)
 
   // allow(may-not-terminate): each combining leaves fewer nodes, or fewer that are underfilled.
   while index < nodes.size {
+    invariant index >= 1 and nodes.size > 0 and have_depth(nodes, depth)
+    invariant are_full_before(nodes, index)
+
     if nodes[index - 1].must_combine(nodes[index]) {
       combined = nodes[index - 1].take_out().combine(nodes[index].take_out())
       nodes.replace_range(index - 1, index + 1, combined)
@@ -417,9 +548,17 @@ fn tidy<min_size, fanout>(edit nodes: List<Node<min_size, fanout>>, first: Int) 
   }
 }
 
+// The first node is only looked at along with the second.
+spec fn are_full_before<min_size, fanout>(nodes: [Node<min_size, fanout>], end: Int) -> Bool {
+  end <= 1 or every i in 0..min(end, nodes.size) { nodes[i].is_full_enough() }
+}
+
 fn tidied<min_size, fanout>(
   take nodes: List<Node<min_size, fanout>>,
 ) -> List<Node<min_size, fanout>> {
+  proved require is_level(nodes)
+  claim result.size > 0 and have_depth(result, nodes[0].depth()) and are_full(result)
+
   tidy(edit nodes, 0)
   nodes
 }
@@ -429,6 +568,9 @@ internal fn push_tidily<min_size, fanout>(
   edit leaves: List<Node<min_size, fanout>>,
   take leaf: Leaf<min_size>,
 ) {
+  proved require have_depth(leaves, 0) and are_full(leaves)
+  claim leaves.size > 0 and have_depth(leaves, 0) and are_full(leaves)
+
   leaves.push(:leaf(leaf))
   tidy(edit leaves, leaves.size - 1)
 }
@@ -452,6 +594,9 @@ inline fn Node.is_underfilled(self) -> Bool {
 
 // Returns one node, or two that aren't underfilled.
 fn Node.combine(take self, take next: Node<min_size, fanout>) -> List<Node<min_size, fanout>> {
+  proved require @depth() == next.depth()
+  claim result.size > 0 and have_depth(result, @depth())
+
   match take (self, next) {
     (:leaf(left), :leaf(right)) => Node.of_leaves(left.combine(right))
     (:branch(left), :branch(right)) => {
@@ -464,6 +609,8 @@ fn Node.combine(take self, take next: Node<min_size, fanout>) -> List<Node<min_s
 }
 
 fn Node.of_leaves(take leaves: List<Leaf<min_size>>) -> List<Node<min_size, fanout>> {
+  claim result.size == leaves.size and have_depth(result, 0)
+
   var nodes = List<Node<min_size, fanout>>()
   for leaf in take leaves { nodes.push(:leaf(leaf)) }
   nodes
@@ -473,12 +620,28 @@ fn Node.of_leaves(take leaves: List<Leaf<min_size>>) -> List<Node<min_size, fano
 fn grouped<min_size, fanout>(
   take nodes: List<Node<min_size, fanout>>,
 ) -> List<Node<min_size, fanout>> {
+  proved require is_level(nodes) and are_full(nodes)
+  claim result.size > 0 and have_depth(result, nodes[0].depth() + 1) and are_full(result)
+
+  spec depth = nodes[0].depth()
   var branches = List<Node<min_size, fanout>>()
-  for remaining in reverse 2..=nodes.size.ceil_div(fanout) {
-    branches.push(:branch(Branch.of(nodes.split_off(nodes.size - nodes.size / remaining))))
+  while nodes.size > fanout {
+    invariant nodes.size > 0 and have_depth(nodes, depth) and are_full(nodes)
+    invariant branches.size == 0 or 2 * nodes.size >= fanout
+    invariant have_depth(branches, depth + 1)
+      and every branch in branches { branch.is_full_enough() }
+
+    branches.push(:branch(Branch.of(nodes.split_off(nodes.size - even_share<fanout>(nodes.size)))))
   }
 
   branches.push(:branch(Branch.of(nodes)))
   branches.reverse()
   branches
+}
+
+inline fn even_share<fanout>(count: Size) -> Int {
+  proved require count > fanout
+  claim result <= fanout <= 2 * result <= count
+
+  count / count.ceil_div(fanout)
 }

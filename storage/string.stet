@@ -8,7 +8,7 @@ part proofs/string
 import ./block
 import ./chunk { Chunk }
 import ./leaf
-import ./node { all_ones_are_counted }
+import ./node { all_ones_are_counted, depth_takes_bits, fewest_bits }
 import ./tree { Tree }
 import ./words
 
@@ -18,8 +18,9 @@ pub const max_size = 1 << 56
 // A packed leaf holds 8,192 to 32,256 bits, and a branch has 11 to 32 children. With smaller
 // leaves, the counts could take enough room to break the limit on `heap_bytes`.
 const min_leaf_size = 8192
+const fanout = 32
 
-type Storage = Tree<min_leaf_size, 32>
+type Storage = Tree<min_leaf_size, fanout>
 
 // The last bits wait in `tail` until there are this many, so most pushes don't visit the tree, and
 // a short string needs no memory on the heap.
@@ -42,6 +43,17 @@ pub spec fn BitString.is_nth(self, bit: Bool, n: Int, found: Size?) -> Bool {
   exists = 0 <= n < @count_before(bit, @tree.size + @tail.size)
   at = found else return not exists
   exists and at < @tree.size + @tail.size and @bit_at(at) == bit and @count_before(bit, at) == n
+}
+
+// A search passes one branch at each level, and each level takes eleven times as many bits.
+pub proof fn depth_is_logarithmic(bits: BitString) {
+  spec depth = bits.tree.root.depth()
+  claim depth == 0 or bits.tree.size >= 16_384 * 11.power(depth - 1)
+
+  depth_takes_bits(bits.tree.root)
+  prove every levels in 0..depth {
+    fewest_bits<min_leaf_size, fanout>(levels) == 8192 * 11.power(levels)
+  }
 }
 
 pub fn BitString.new() -> BitString { BitString.of_chunk(Chunk.new()) }
@@ -97,7 +109,11 @@ pub fn BitString.count_zeros(self) -> Size {
 
 // Returns the memory that the leaves and the tree take, not counting the allocator's overhead. It's
 // at most `size() / 4 + 1024`, which is two bits for each bit. Working it out visits every leaf.
-pub fn BitString.heap_bytes(self) -> Int { @tree.heap_bytes() }
+pub fn BitString.heap_bytes(self) -> Int {
+  claim result <= @size() / 4 + 1024
+
+  @tree.heap_bytes()
+}
 
 pub fn BitString.get(self, at: Int) -> Bool? {
   claim if 0 <= at < @size() { result == @bit_at(at) } else { result is none }

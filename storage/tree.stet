@@ -4,7 +4,7 @@
 
 import ./chunk { Chunk }
 import ./leaf { Change, Leaf, Part, concat, size_of }
-import ./node { Node, all_ones_are_counted, push_tidily }
+import ./node { Node, all_ones_are_counted, are_full, have_depth, push_tidily }
 
 // It repeats the root's totals, which nearly every call reads, so that they take one load.
 internal type Tree<min_size, fanout> {
@@ -13,8 +13,11 @@ internal type Tree<min_size, fanout> {
   pub readonly root: Node<min_size, fanout>,
 }
   claim @size == @root.size() and @ones == @root.ones()
+  claim not @root.has_only_child()
 
 fn Tree.of(take root: Node<min_size, fanout>) -> Tree<min_size, fanout> {
+  proved require not root.has_only_child()
+
   Tree { size: root.size(), ones: root.ones(), root }
 }
 
@@ -27,7 +30,10 @@ internal fn Tree.of_words(source: [u64], size: Size) -> Tree<min_size, fanout> {
 
   // Each leaf starts with room both to grow and to shrink.
   var leaves = List<Node<min_size, fanout>>()
-  for from in 0..size by 3 * min_size {
+  for done in 0..size.ceil_div(3 * min_size) {
+    invariant (done == 0 or leaves.size > 0) and have_depth(leaves, 0) and are_full(leaves)
+
+    from = done * 3 * min_size
     push_tidily(edit leaves, Leaf.of_words(source, from, min(3 * min_size, size - from)))
   }
 

@@ -109,3 +109,28 @@ proof fn step_down<min_size, fanout>(node: Node<min_size, fanout>, at: Int) {
     read_in_child(node, branch, index, at - branch.counts.bits_before(index))
   }
 }
+
+// The fewest bits in a node that's full enough.
+internal spec fn fewest_bits<min_size, fanout>(depth: Int) -> Int {
+  claim result >= 0
+
+  if depth <= 0 {
+    min_size
+  } else {
+    fanout.ceil_div(3) * fewest_bits<min_size, fanout>(depth - 1)
+  }
+}
+
+internal proof fn depth_takes_bits<min_size, fanout>(node: Node<min_size, fanout>) {
+  claim if node.is_full_enough() { node.size() >= fewest_bits<min_size, fanout>(node.depth()) }
+  claim if node.depth() > 0 and not node.has_only_child() {
+    node.size() >= 2 * fewest_bits<min_size, fanout>(node.depth() - 1)
+  }
+
+  if node is :branch(branch) and branch.children.size > 1 {
+    fewest = fewest_bits<min_size, fanout>(node.depth() - 1)
+    are_in_order(branch.counts, 0, 0)
+    prove every child in branch.children { child.size() >= fewest } by { depth_takes_bits(child) }
+    prove every i in 0..branch.children.size + 1 { branch.counts.bits_before(i) >= i * fewest }
+  }
+}
