@@ -321,8 +321,8 @@ internal inline fn Counts.append(
       }
   }
 
-  append_totals(edit @bits, items, other.bits, first, T.wrapped(bits), proof_only(last))
-  append_totals(edit @ones, items, other.ones, first, T.wrapped(ones), proof_only(last))
+  append_totals(edit @bits, items, other.bits, first, T.wrapped(bits))
+  append_totals(edit @ones, items, other.ones, first, T.wrapped(ones))
 }
 
 inline fn append_totals<T: Total + Ordered + Plain, slots>(
@@ -331,30 +331,20 @@ inline fn append_totals<T: Total + Ordered + Plain, slots>(
   other: [T; slots],
   first: Int,
   limit: T,
-  last: ProofOnly<Int>,
 ) {
   require items < slots, first < slots
 
   spec shift = (old totals)[items].count() - other[first].count()
 
-  proved require 0 <= items
-    and 0 <= first <= last < slots
-    and totals[items].count() >= 0
-    and other[first].count() >= 0
-  proved require every i in first..last + 1 {
-    other[first].count() <= other[i].count() <= limit.count()
-  }
-
-  proved require every i in last + 1..slots { limit.count() <= other[i].count() }
-  proved require shift + limit.count() <= T.most()
-  claim every i in 0..slots {
+  proved require items >= 0 and first >= 0 and totals[items].count() >= 0
+  proved require 0 <= other[first].count() <= limit.count() and shift + limit.count() <= T.most()
+  proved require every i in first..slots { other[first].count() <= other[i].count() }
+  claim every i in 0..items + 1 { totals[i].count() == (old totals)[i].count() }
+  claim every i in items + 1..slots {
+    source = i - items + first
     totals[i].count()
-      == if i <= items {
-        (old totals)[i].count()
-      } else {
-        shift
-          + if i - items + first <= last { other[i - items + first].count() } else { limit.count() }
-      }
+      == shift
+        + if source < slots { min(other[source].count(), limit.count()) } else { limit.count() }
   }
 
   // With a margin on each side, the other's totals can be read from any slot as whole vectors.
