@@ -463,3 +463,53 @@ test "a tall tree stays balanced and full as its ranges are copied and moved" (s
     expect_striped(bits, pairs)
   }
 }
+
+// Returns a size that's at or near one of a leaf's limits, or a whole number of new blocks.
+fn awkward_size(edit rng: random.Rng) -> Size {
+  limits = [496 * rng.between(1, 63), 496 * rng.between(1, 63), 8192, 16_384, 32_256, 65_535]
+  limits[rng.below(limits.size)] + [-16, -1, 0, 0, 1, 16][rng.below(6)]
+}
+
+// Returns noise whose blocks have used some of their spare room, or else some runs, which may be
+// about as many as a sparse leaf holds.
+fn awkward_string(edit rng: random.Rng) -> (BitString, List<Bool>) {
+  (size, bit) = (awkward_size(edit rng), rng.chance(0.5))
+  is_noise = size < 40_000 and rng.chance(0.5)
+  var model = if is_noise { noise(edit rng, size) } else { List.filled(size, bit) }
+  var bits = if is_noise { pushed(model) } else { BitString.filled(size, bit) }
+  for _ in 0..[0, 1, 31, 62, 63, 64][rng.below(6)] {
+    at = rng.below(size - 8)
+    if is_noise {
+      bits.insert_all(at, BitString.filled(8, bit))
+      model.replace_range(at, at, List.filled(8, bit))
+    } else {
+      bits.set_range(at, at + 8, not bit)
+      model[at..at + 8].fill(not bit)
+    }
+  }
+
+  (bits, model)
+}
+
+test "leaves that are at their limits can be joined, flipped and cut" (seed: u32) {
+  var rng = random.new(seed)
+  var (bits, model) = awkward_string(edit rng)
+  for _ in 0..3 {
+    (more, added) = awkward_string(edit rng)
+    from = [0, model.size, min(awkward_size(edit rng), model.size)][rng.below(3)]
+    to = min(from + [0, 0, added.size, awkward_size(edit rng)][rng.below(4)], model.size)
+    expect bits.splice(from, to, more).iter().list() == model[from..to]
+    model.replace_range(from, to, added)
+    expect_compact(bits)
+    if rng.chance(0.3) {
+      bits.flip_range(from, model.size)
+      for edit bit in model[from..] { bit = not bit }
+      expect_compact(bits)
+    }
+
+    edit_both(edit bits, edit model, from, edit rng)
+    expect_compact(bits)
+  }
+
+  expect bits.iter().list() == model
+}
