@@ -125,18 +125,10 @@ pub inline fn nth(block: Block, bit: Bool, n: Offset) -> Offset {
 
   prove every k in 0..8 {
     totals[k] == if bit { rank(block, 64 * k + 64) } else { 64 * k + 64 - rank(block, 64 * k + 64) }
-  } by {
-    cases k
   }
 
   var index = 0
-  for k in 0..8 {
-    invariant 0 <= index <= k
-      and (index == 0 or totals[index - 1] <= n)
-      and (index == k or (totals[index] > n and totals[k - 1] > n))
-
-    index += Int(totals[k] <= u64(n))
-  }
+  for k in 0..8 { index += Int(totals[k] <= u64(n)) }
 
   skipped = of(k => totals[k] -% counts[k])
   offset = word.nth_one(block[index] ^ inversion, n - Int(skipped[index]))

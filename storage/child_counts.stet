@@ -78,7 +78,6 @@ internal inline fn ChildCounts.of(children: [Item]) -> ChildCounts<slots> {
   claim result.bits_before(children.size) == result.size
 
   (size, ones) = (children.sum(child => child.bits), children.sum(child => child.ones))
-  prove size == sum_of_bits(children) and ones == sum_of_ones(children)
   row: Row<slots> = if is_narrow(size) {
     :narrow(Box.of(Counts<u32, slots>.of(children)))
   } else {
@@ -147,7 +146,6 @@ internal inline fn ChildCounts.find_nth(self, bit: Bool, n: Int) -> Found {
   claim @count_before(bit, result.index) <= n < @count_before(bit, result.index + 1)
   claim result.start == @bits_before(result.index) and result.ones == @ones_before(result.index)
 
-  proof are_in_order(self, slots, slots)
   match @row {
     :narrow(counts) => counts.find_nth(bit, n)
     :wide(counts) => counts.find_nth(bit, n)

@@ -9,8 +9,6 @@ pub type Chunk { pub readonly bits: Block, pub readonly size: Count, pub readonl
 pub inline fn Chunk.new() -> Chunk {
   claim result.size == 0
 
-  proof block.holds_its_ones(block.zeros, 0)
-
   Chunk { bits: block.zeros, size: 0, ones: 0 }
 }
 
@@ -60,8 +58,6 @@ pub simd fn Chunk.nth(self, bit: Bool, n: Int) -> Int? {
     0 <= at < @size
       and bit_at(@bits, at) == bit
       and n == if bit { rank(@bits, at) } else { at - rank(@bits, at) }
-  } by {
-    if result is some(at) and at >= @size { block.rank_grows(@bits, @size, at) }
   }
 
   count = if bit { @ones } else { @size - @ones }

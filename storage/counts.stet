@@ -104,8 +104,6 @@ internal inline fn Counts.of(items: [Item]) -> Counts<T, slots> {
 
   replace_from(edit bits, used, [T.wrapped(sum.bits); slots])
   replace_from(edit ones, used, [T.wrapped(sum.ones); slots])
-  prove every i in 0..slots { bits[i].count() == sum_of_bits(items[..min(i, items.size)]) }
-  prove every i in 0..slots { ones[i].count() == sum_of_ones(items[..min(i, items.size)]) }
   prove every j in 0..slots {
     every i in 0..j + 1 {
       0 <= ones[j].count() - ones[i].count() <= bits[j].count() - bits[i].count()
@@ -169,10 +167,6 @@ inline fn add_after<T: Total + Ordered + Plain, slots>(
 
   (changed, added, zero) = (T.wrapped(item), T.wrapped(count), T.wrapped(0))
   for slot in 0..slots {
-    invariant every i in 0..slots {
-      totals[i].count() == (old totals)[i].count() + if item < i < slot { count } else { 0 }
-    }
-
     totals[slot] = totals[slot].plus(if T.wrapped(slot) > changed { added } else { zero })
   }
 }
@@ -275,12 +269,7 @@ internal inline fn Counts.flip_all(edit self) {
   claim every i in 0..slots { @bits_before(i) == (old self).bits_before(i) }
   claim every i in 0..slots { @ones_before(i) == (old self).count_before(false, i) }
 
-  prove every i in 0..slots { 0 <= @ones[i].count() <= @bits[i].count() }
-  for slot in 0..slots {
-    invariant every i in 0..slots { @ones[i].count() == (old self).count_before(i >= slot, i) }
-
-    @ones[slot] = @bits[slot].minus(@ones[slot])
-  }
+  for slot in 0..slots { @ones[slot] = @bits[slot].minus(@ones[slot]) }
 }
 
 // Follows this row's `items` with those of another, from `first` on. They're cut off where the
@@ -380,9 +369,6 @@ internal inline fn Counts.find_nth(self, bit: Bool, n: Int) -> Found {
   claim 0 <= result.index < slots and @count_before(bit, result.index) <= n
   claim result.index == slots - 1 or n < @count_before(bit, result.index + 1)
   claim result.start == @bits_before(result.index) and result.ones == @ones_before(result.index)
-
-  prove every i in 0..slots { 0 <= @ones[i].count() <= @bits[i].count() }
-  prove every i in 0..slots { @bits[i].minus(@ones[i]).count() == @count_before(false, i) }
 
   target = T.wrapped(n)
   if bit {

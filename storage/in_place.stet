@@ -116,9 +116,6 @@ internal inline fn Leaf.remove_chunk(
   proof if @counts is some(counts) {
     cut_in_piece(self, counts.value, counts.item_at(at), at)
     cut_in_piece(self, counts.value, counts.item_at(at), at + chunk.size)
-  } else {
-    rank_of_run(self, at)
-    rank_of_run(self, at + chunk.size)
   }
 
   if edit @counts is some(counts) {
@@ -212,7 +209,6 @@ inline fn Leaf.overwrite_blocks(edit self, from: Int, to: Int, new_bits: fn(Int)
   for piece in before.find(from).index..before.find(to - 1).index + 1 {
     invariant @blocks.size == (old @blocks).size and counts_blocks(after, @blocks)
     invariant every i in 0..slots { after.bits_before(i) == before.bits_before(i) }
-    invariant every i in piece..slots - 1 { after.ones_in(i) == before.ones_in(i) }
 
     (start, end) = (before.bits_before(piece), before.bits_before(piece + 1))
     (first, last, other) = (max(from - start, 0), min(to, end) - start, new_bits(start))
@@ -325,8 +321,6 @@ inline fn push_sparse<min_size>(edit counts: PieceCounts, size: Int, chunk: Chun
   } else {
     identical(counts, old counts)
   }
-
-  proof words.ones_of_block(chunk.bits, chunk.size)
 
   var pieces = counts.find(size - 1).index + 1
   if is_uniform(chunk.size, chunk.ones) and pieces < max_pieces(min_size) {

@@ -9,7 +9,7 @@ part in_place, rebuild, proofs/leaf
 
 import ./block { Block }
 import ./chunk { Chunk }
-import ./counts { Counts, Item, sum_of_bits, sum_of_ones }
+import ./counts { Counts, Item, sum_of_bits }
 import ./words
 
 // The last slot always counts the whole leaf, so every piece has a slot where it ends.
@@ -121,8 +121,6 @@ internal inline fn Leaf.get(self, at: Int) -> Bool {
   proved require 0 <= at < @size
   claim result == @bit_at(at)
 
-  proof read_at(self, at)
-
   counts = @counts else return @ones > 0
   piece = counts.find(at)
   if not @is_packed() { return at - piece.start < counts.ones_in(piece.index) }
@@ -150,8 +148,6 @@ internal inline fn Leaf.nth(self, bit: Bool, n: Int) -> Int {
   claim 0 <= result < @size and @bit_at(result) == bit
   claim n == if bit { @rank(result) } else { result - @rank(result) }
 
-  proof if @is_run() { read_at(self, n) }
-
   counts = @counts else return n
   piece = counts.find_nth(bit, n)
   at = if @is_packed() {
@@ -165,8 +161,6 @@ internal inline fn Leaf.nth(self, bit: Bool, n: Int) -> Int {
     n + if bit { piece.before(false) } else { counts.ones_before(piece.index + 1) }
   }
 
-  prove piece.index < slots - 1 and counts.is_in(piece.index, at)
-  prove counts.item_at(at) == piece.index
   proof read_at(self, at)
   at
 }
@@ -182,12 +176,7 @@ internal inline fn Leaf.chunk_at(self, at: Int, limit: Int) -> Chunk {
   claim result.ones == @rank(at + result.size) - @rank(at)
   claim if @counts is some(counts) { counts.is_in(counts.item_at(at), at + result.size - 1) }
 
-  proof {
-    read_at(self, at)
-    if @is_run() {
-      rank_of_run(self, at + min(min(limit, @size - at), block.capacity))
-    }
-  }
+  proof read_at(self, at)
 
   counts = @counts else return Chunk.filled(min(min(limit, @size - at), block.capacity), @ones > 0)
   piece = counts.find(at)

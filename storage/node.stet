@@ -65,12 +65,6 @@ fn Branch.of(take children: List<Node<min_size, fanout>>) -> Branch<min_size, fa
   children.shrink_to_fit()
   var items = [Item {}; fanout]
   for index, child in children {
-    invariant every i in 0..index {
-      items[i].bits == children[i].size()
-        and items[i].ones == children[i].ones()
-        and 0 <= items[i].ones <= items[i].bits
-    }
-
     items[index] = Item { bits: child.size(), ones: child.ones() }
   }
 
@@ -93,8 +87,6 @@ internal inline fn Node.size(self) -> Int {
 
 internal inline fn Node.ones(self) -> Int {
   claim 0 <= result <= @size()
-
-  proof if self is :branch(branch) { are_in_order(branch.counts, 0, 0) }
 
   match self {
     :leaf(leaf) => leaf.ones
@@ -137,7 +129,6 @@ internal inline fn Node.leaf_at(self, at: Int) -> (read Leaf<min_size>, Int, Int
 
   var node: read Node<min_size, fanout> = self, start = 0, ones = 0
   loop {
-    invariant 0 <= at - start < node.size()
     invariant @bit_at(at) == node.bit_at(at - start) and @rank(at) == ones + node.rank(at - start)
 
     proof step_down(node, at - start)
@@ -166,16 +157,10 @@ internal inline fn Node.nth(self, bit: Bool, n: Int) -> Int {
     }
 
     match node {
-      :leaf(leaf) => {
-        offset = leaf.nth(bit, left)
-        prove node.is_nth(bit, left, offset) by { step_down(node, offset) }
-        return start + offset
-      }
+      :leaf(leaf) => return start + leaf.nth(bit, left)
       :branch(branch) => {
         found = branch.counts.find_nth(bit, left)
-        proof are_in_order(branch.counts, min(found.index, branch.children.size), found.index)
         proof are_in_order(branch.counts, found.index, found.index + 1)
-        prove found.index < branch.children.size
         spec child = branch.children[found.index]
         prove every at in 0..child.size() {
           if child.is_nth(bit, left - found.before(bit), at) {
@@ -183,7 +168,6 @@ internal inline fn Node.nth(self, bit: Bool, n: Int) -> Int {
           }
         } by {
           read_in_child(node, branch, found.index, at)
-          prove node.is_nth(bit, left, found.start + at)
         }
 
         start += found.start
@@ -347,11 +331,6 @@ fn share<min_size, fanout>(
 
   var shared = List<Node<min_size, fanout>>()
   for index in from..to {
-    invariant branches.size == (old branches).size
-    invariant every i in 0..branches.size {
-      from <= i < index or identical(branches[i], (old branches)[i])
-    }
-
     invariant have_depth(shared, depth - 1) and (index == from or shared.size > 0)
 
     shared.append(branches[index].take_out().into_children())
@@ -398,9 +377,7 @@ internal fn Node.flip_into(take self, edit leaves: List<Node<min_size, fanout>>)
       push_tidily(edit leaves, leaf)
       if take rest is some(next) { push_tidily(edit leaves, next) }
     }
-    :branch(branch) => for done, child in take branch.children {
-      invariant (done == 0 or leaves.size > 0) and have_depth(leaves, 0) and are_full(leaves)
-
+    :branch(branch) => for child in take branch.children {
       // allow(may-not-terminate): each call goes one level down the tree.
       child.flip_into(edit leaves)
     }
@@ -440,7 +417,6 @@ internal fn Node.slice(self, from: Int, to: Int) -> Node<min_size, fanout> {
       first = branch.counts.find(from)
       var pieces = List<Node<min_size, fanout>>(), start = first.start
       last = branch.counts.find(to - 1).index
-      proof if last < first.index { are_in_order(branch.counts, last + 1, first.index) }
       for done, child in branch.children[first.index..last + 1] {
         invariant pieces.size == done and have_depth(pieces, @depth() - 1)
 
@@ -465,7 +441,6 @@ internal fn Node.heap_bytes(self) -> Int {
   match self {
     :leaf(leaf) => leaf.heap_bytes()
     :branch(branch) => {
-      proof are_in_order(branch.counts, 0, 0)
       var bytes = branch.counts.heap_bytes()
       for done, child in branch.children {
         invariant @has_only_child()
@@ -506,11 +481,7 @@ internal fn Node.root_of(take nodes: List<Node<min_size, fanout>>) -> Node<min_s
   claim not result.has_only_child()
 
   var level = tidied(nodes)
-  while level.size > 1 {
-    invariant is_level(level) and are_full(level)
-
-    level = grouped(level)
-  }
+  while level.size > 1 { level = grouped(level) }
 
   var root = level.remove(0)
   while root.has_only_child() {

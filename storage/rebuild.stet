@@ -79,7 +79,6 @@ internal simd fn Leaf.of_words(source: [u64], from: Int, size: Int) -> Leaf<min_
   for piece in 0..pieces {
     invariant blocks.size == piece
     invariant every i in 0..piece { items[i].bits == min(step, size - i * step) }
-    invariant every i in 0..piece { block.holds(blocks[i], items[i].bits, items[i].ones) }
 
     count = min(step, size - piece * step)
     bits = words.read_block(source, from + piece * step, count)
@@ -115,10 +114,7 @@ internal simd fn joined<min_size>(parts: [Part<min_size>]) -> Leaf<min_size>? {
   claim if result is some(leaf) { leaf.size == size_of(parts) } else { not surely_fit(parts) }
 
   Needs { size, ones, pieces, blocks, packed_bits, sparse_bits } = needs_of(parts)
-  proof if parts is [part] and part.leaf.is_run() {
-    rank_of_run(part.leaf, part.from)
-    rank_of_run(part.leaf, part.to)
-  }
+  proof if parts is [part] and part.leaf.is_run() { rank_of_run(part.leaf, part.from) }
 
   if is_uniform(size, ones) { return Leaf.run(size, ones > 0) }
 
@@ -151,9 +147,7 @@ inline fn needs_of<min_size>(parts: [Part<min_size>]) -> Needs {
   claim are_needs_of(result, parts)
 
   var needs = Needs { size: 0, ones: 0, pieces: 0, blocks: 0, packed_bits: 0, sparse_bits: 0 }
-  for done, part in parts {
-    invariant are_needs_of(needs, parts[..done])
-
+  for part in parts {
     if part.size() == 0 { continue }
 
     pieces = part.pieces()
@@ -197,7 +191,6 @@ inline fn joined_sparse<min_size>(parts: [Part<min_size>]) -> Leaf<min_size> {
     invariant builder.is_sparse() and builder.size() == size_of(parts[..done])
     invariant builder.pieces <= parts[..done].sum(each => pieces_in(each))
 
-    proof one_more_part(parts, done)
     builder.add_sparse(part)
   }
 
@@ -214,7 +207,6 @@ inline fn joined_packed<min_size>(parts: [Part<min_size>], blocks: Int) -> Leaf<
     invariant builder.is_packed() and builder.size() == size_of(parts[..done])
     invariant builder.pieces <= parts[..done].sum(each => blocks_for(each))
 
-    proof one_more_part(parts, done)
     builder.add_packed(part)
   }
 
@@ -353,9 +345,6 @@ inline fn flip_packed(edit counts: PieceCounts, edit blocks: [Block]) {
 
   counts.flip_all()
   for piece in 0..blocks.size {
-    invariant every i in piece..blocks.size { blocks[i] == (old blocks)[i] }
-    invariant every i in 0..piece { block.holds(blocks[i], counts.bits_in(i), counts.ones_in(i)) }
-
     proof block.flipped_holds(blocks[piece], counts.bits_in(piece))
     blocks[piece] = block.flipped(blocks[piece], counts.bits_in(piece))
   }
@@ -413,8 +402,6 @@ inline fn Builder.add_chunk(edit self, chunk: Chunk) {
   claim @pieces == old @pieces + Int(not fits_last)
   claim @room() == (if fits_last { (old self).room() } else { piece_size(min_size) }) - chunk.size
 
-  proof packed_size(@counts.value, @blocks)
-
   if chunk.size <= @room() {
     edit last = @blocks[@pieces - 1]
     proof block.appended_holds(last, @counts.bits_in(@pieces - 1), chunk.bits, chunk.size)
@@ -459,7 +446,6 @@ inline fn Builder.add_blocks(
 
   last = counts.find(to - 1)
   proof {
-    prove last.index < leaf.blocks.size
     packed_size(@counts.value, @blocks)
     packed_size(counts, leaf.blocks)
     cut_in_piece(leaf, counts, last.index, to)
@@ -469,18 +455,6 @@ inline fn Builder.add_blocks(
   @blocks.extend(leaf.blocks[first..last.index])
   @blocks.push(block.before(leaf.blocks[last.index], to - last.start))
   @counts.append(@pieces, counts, first, to, leaf.ones_up_to(to))
-  prove every i in 0..@pieces {
-    block.holds(@blocks[i], @counts.bits_in(i), @counts.ones_in(i))
-  }
-
-  prove every i in @pieces..@blocks.size - 1 {
-    block.holds(@blocks[i], @counts.bits_in(i), @counts.ones_in(i))
-  } by {
-    piece = i - @pieces + first
-    prove @blocks[i] == leaf.blocks[piece]
-      and @counts.bits_in(i) == counts.bits_in(piece)
-      and @counts.ones_in(i) == counts.ones_in(piece)
-  }
 
   @pieces = @blocks.size
 }
@@ -494,8 +468,7 @@ inline fn Builder.add_unpacked(edit self, part: Part<min_size>) {
 
   var at = part.from
   while at < part.to {
-    invariant part.from <= at <= part.to
-    invariant @is_packed() and @size() == (old self).size() + at - part.from
+    // Each new block but the last has been filled.
     invariant @pieces == old @pieces
       or (@pieces > old @pieces
         and 0 <= @room() < piece_size(min_size)
@@ -560,9 +533,7 @@ inline fn add_pieces_of(
     end = words.run_end(row, zeros, to, false)
     proof {
       words.uniform_ones(row, from, at, zeros, true)
-      words.uniform_ones(row, from, zeros, end, false)
       words.runs_grow(row, from, at + 1, end)
-      words.runs_grow(row, from, end, to)
     }
 
     add_piece(edit counts, edit pieces, end - at, zeros - at)
@@ -576,17 +547,11 @@ inline fn Builder.add_sparse(edit self, part: Part<min_size>) {
   claim @is_sparse() and @size() == (old self).size() + part.size()
   claim @pieces <= old @pieces + pieces_in(part)
 
-  proof rank_grows(part.leaf, part.from, part.to)
-
   Part { leaf, from, to } = part
   counts = leaf.counts else return @add_piece(part.size(), part.ones())
   if from == to { return }
 
   (first, last) = (counts.find(from).index, counts.find(to - 1).index)
-  proof {
-    cut_in_piece(leaf, counts.value, first, from)
-    cut_in_piece(leaf, counts.value, last, to)
-  }
 
   ones_to_end = leaf.ones_up_to(to)
   @add_piece(

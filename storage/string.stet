@@ -102,8 +102,6 @@ pub fn BitString.count_ones(self) -> Size {
 pub fn BitString.count_zeros(self) -> Size {
   claim result == @count_before(false, @size())
 
-  proof count_by_parts(self, @tree.size + @tail.size)
-
   @size() - @count_ones()
 }
 
@@ -138,8 +136,6 @@ pub fn BitString.zeros_before(self, at: Int) -> Size {
   require 0 <= at <= @size()
 
   claim result == @count_before(false, at)
-
-  proof count_by_parts(self, at)
 
   at - @ones_before(at)
 }

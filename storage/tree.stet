@@ -31,8 +31,6 @@ internal fn Tree.of_words(source: [u64], size: Size) -> Tree<min_size, fanout> {
   // Each leaf starts with room both to grow and to shrink.
   var leaves = List<Node<min_size, fanout>>()
   for done in 0..size.ceil_div(3 * min_size) {
-    invariant (done == 0 or leaves.size > 0) and have_depth(leaves, 0) and are_full(leaves)
-
     from = done * 3 * min_size
     push_tidily(edit leaves, Leaf.of_words(source, from, min(3 * min_size, size - from)))
   }

@@ -47,9 +47,9 @@ pub inline fn nth_one(word: u64, n: Offset) -> Int {
   start = 8 * bytes_at_most(totals, n)
   skipped = u8.wrap((totals <<% 8) >> start)
   prove 0 <= start <= 56 and start % 8 == 0
-  prove skipped == before(word, start).count_ones() by { cases start / 8 }
+  prove skipped == before(word, start).count_ones()
   proof byte_adds_its_ones(word, start / 8)
-  prove skipped <= n < skipped + u8.wrap(word >> start).count_ones() by { cases start / 8 }
+  prove skipped <= n < skipped + u8.wrap(word >> start).count_ones()
   offset = nth_in_byte(u8.wrap(word >> start), n - skipped)
   proof bit_of_byte(word, start / 8, offset)
   start + offset
@@ -74,8 +74,6 @@ inline fn bytes_at_most(totals: u64, n: Offset) -> Int {
 
   // A byte's high bit survives the subtraction if its running total is at most n.
   flags = (((u64(n) *% low_bits) | high_bits) -% totals) & high_bits
-  prove every k in 0..8 { byte_at(totals, k) <= 64 } by { cases k }
-  prove (totals & high_bits) == 0 by { small_bytes(totals) }
   prove every k in 0..8 { get(flags, 8 * k + 7) == (byte_at(totals, k) <= n) } by {
     high_bit_compares(totals, n, k)
   }
@@ -88,7 +86,6 @@ inline fn nth_in_byte(byte: u8, n: Int) -> Int {
   proved require 0 <= n < byte.count_ones()
   claim 0 <= result < 8 and get(byte, result) and before(byte, result).count_ones() == n
 
-  prove is_nth_one(u8.wrap((8 * byte + n) / 8), (8 * byte + n) % 8, ones_in_byte[8 * byte + n])
   ones_in_byte[8 * Int(byte) + n]
 }
 

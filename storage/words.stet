@@ -46,8 +46,6 @@ pub fn padded_row(bits: Size) -> List<u64> { List.filled(bits / 64 + span, u64(0
 pub inline fn read_block(row: [u64], at: Size, count: Count) -> Block {
   claim every i in 0..512 {
     block.bit_at(result, i) == (i < count and bit_at(row, at + i))
-  } by {
-    bit_of_rest(row, at / 64, at % 64 + i)
   }
 
   rest = row[at / 64..]
@@ -55,13 +53,6 @@ pub inline fn read_block(row: [u64], at: Size, count: Count) -> Block {
 
   var padded = [u64(0); span]
   padded[..rest.size].copy_from(rest)
-  prove every k in 0..span {
-    padded[k] == if k < rest.size { rest[k] } else { 0 }
-  }
-
-  prove every i in 0..576 { bit_at(padded, i) == bit_at(rest, i) } by {
-    bit_of_padded(rest, padded, i)
-  }
 
   block.before(aligned(padded, at % 64), count)
 }
@@ -69,11 +60,7 @@ pub inline fn read_block(row: [u64], at: Size, count: Count) -> Block {
 inline fn aligned(row: [u64], shift: Int) -> Block {
   require row.size >= span, 0 <= shift < 64
 
-  claim every i in 0..512 { block.bit_at(result, i) == bit_at(row, shift + i) } by {
-    prove result[i / 64] == word.straddling(row[i / 64], row[i / 64 + 1], shift)
-    unfold block.bit_at(result, i)
-    unfold bit_at(row, shift + i)
-  }
+  claim every i in 0..512 { block.bit_at(result, i) == bit_at(row, shift + i) }
 
   block.of(k => word.straddling(row[k], row[k + 1], shift))
 }
@@ -117,7 +104,6 @@ pub inline fn has_few_runs(row: [u64], from: Size, to: Size, limit: Size) -> Boo
     proof {
       runs_by_block(row, from, at, starts, count)
       block.uniform_rank(starts, count, block.capacity, false)
-      runs_grow(row, from, at + count, to)
     }
 
     runs += block.count_ones(starts)
@@ -143,13 +129,11 @@ pub inline fn run_end(row: [u64], from: Size, to: Size, bit: Bool) -> Size {
   var others = word.others_from(rest[index], from % 64, bit)
   proof marks_others(row, from, bit, index, others)
   while others == 0 {
-    invariant from / 64 <= index < rest.size
     invariant is_next_other(row, from, bit, index, others)
 
     index += 1
     if index == rest.size { return to }
     others = word.others_from(rest[index], 0, bit)
-    proof marks_others(row, from, bit, index, others)
   }
 
   min(64 * index + others.trailing_zeros(), to)

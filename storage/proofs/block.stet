@@ -25,17 +25,11 @@ pub proof fn rank_grows(block: Block, from: Int, to: Int) {
   if from < to { rank_grows(block, from, to - 1) }
 }
 
-proof fn bit_of_word(block: Block, k: Int, at: word.Offset) {
-  require 0 <= k < 8
-  claim bit_at(block, 64 * k + at) == word.get(block[k], at)
-}
-
 proof fn rank_in_word(block: Block, k: Int, at: word.Offset) {
   require 0 <= k < 8
   claim rank(block, 64 * k + at) == rank(block, 64 * k) + word.before(block[k], at).count_ones()
   claim bit_at(block, 64 * k + at) == word.get(block[k], at)
 
-  bit_of_word(block, k, at)
   if at > 0 {
     rank_in_word(block, k, at - 1)
     word.bit_adds_itself(block[k], at - 1)
@@ -65,7 +59,6 @@ pub proof fn leading_ones_hold(size: Count, ones: Count) {
   claim holds(leading_ones(ones), size, ones)
 
   uniform_rank(leading_ones(ones), 0, ones, true)
-  uniform_rank(leading_ones(ones), ones, size, false)
   holds_its_ones(leading_ones(ones), size)
 }
 
@@ -97,7 +90,6 @@ proof fn splice_holds(
   spec gained = rank(edited, at + added) - rank(edited, at)
   claim holds(edited, size - removed + added, ones_in(block) - lost + gained)
 
-  prove ends_by(block, size)
   same_ranks(edited, 0, block, 0, at)
   same_ranks(edited, at + added, block, at + removed, size - at - removed)
   holds_its_ones(edited, size - removed + added)
@@ -130,7 +122,6 @@ pub proof fn with_all_inserted_holds(
   spec edited = with_all_inserted(block, at, more, count)
   claim holds(edited, size + count, ones_in(block) + ones_in(more))
 
-  prove ends_by(more, count)
   splice_holds(block, size, edited, at, 0, count)
   same_ranks(edited, at, more, 0, count)
 }
@@ -139,8 +130,6 @@ pub proof fn appended_holds(block: Block, size: Offset, more: Block, count: Coun
   require holds(block, size, ones_in(block)), holds(more, count, ones_in(more))
   require size + count <= capacity
   claim holds(appended(block, size, more), size + count, ones_in(block) + ones_in(more))
-
-  prove ends_by(block, size) and ends_by(more, count)
 
   splice_holds(block, size, appended(block, size, more), size, 0, count)
   same_ranks(appended(block, size, more), size, more, 0, count)
@@ -176,7 +165,6 @@ pub proof fn with_range_holds(block: Block, size: Count, from: Count, to: Count,
   spec edited = with_range(block, from, to, other)
   claim holds(edited, size, ones_in(edited))
 
-  prove ends_by(block, size)
   holds_its_ones(edited, size)
 }
 
@@ -184,7 +172,6 @@ pub proof fn flipped_holds(block: Block, size: Count) {
   require holds(block, size, ones_in(block))
   claim holds(flipped(block, size), size, size - ones_in(block))
 
-  prove ends_by(block, size)
   prove every i in 0..size + 1 { rank(flipped(block, size), i) == i - rank(block, i) }
 
   holds_its_ones(flipped(block, size), size)
@@ -203,9 +190,7 @@ pub proof fn pushed_holds(block: Block, size: Offset, bit: Bool, edited: Block) 
 
   claim holds(edited, size + 1, ones_in(block) + Int(bit))
 
-  prove ends_by(block, size)
   prove every k in 0..8 { edited[k] == either(block, only(size, bit))[k] }
-  prove edited == either(block, only(size, bit))
 
   splice_holds(block, size, edited, size, 0, 1)
 }

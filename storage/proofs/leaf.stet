@@ -12,18 +12,6 @@ spec fn piece_rank(counts: PieceCounts, blocks: [Block], piece: Int, offset: Int
   }
 }
 
-proof fn bit_in_piece(counts: PieceCounts, blocks: [Block], piece: Int, at: Int) {
-  claim if counts.is_in(piece, at) {
-    stored_bit(counts, blocks, at)
-      == piece_bit(counts, blocks, piece, at - counts.bits_before(piece))
-  }
-
-  if counts.is_in(piece, at) {
-    prove counts.item_at(at) == piece
-    unfold stored_bit(counts, blocks, at)
-  }
-}
-
 proof fn rank_in_piece<min_size>(
   leaf: Leaf<min_size>,
   counts: PieceCounts,
@@ -38,7 +26,6 @@ proof fn rank_in_piece<min_size>(
 
   if offset > 0 {
     rank_in_piece(leaf, counts, piece, offset - 1)
-    bit_in_piece(counts, leaf.blocks, piece, counts.bits_before(piece) + offset - 1)
   } else if piece > 0 {
     rank_in_piece(leaf, counts, piece - 1, counts.bits_in(piece - 1))
   }
@@ -68,10 +55,7 @@ proof fn read_at<min_size>(leaf: Leaf<min_size>, at: Int) {
 
   if leaf.counts is some(counts) {
     piece = counts.item_at(at)
-    bit_in_piece(counts.value, leaf.blocks, piece, at)
     rank_in_piece(leaf, counts.value, piece, at - counts.bits_before(piece))
-  } else {
-    rank_of_run(leaf, at)
   }
 }
 
@@ -81,16 +65,7 @@ internal proof fn ones_are_counted<min_size>(leaf: Leaf<min_size>) {
 
   if leaf.counts is some(counts) {
     rank_in_piece(leaf, counts.value, slots - 2, counts.bits_in(slots - 2))
-  } else {
-    rank_of_run(leaf, leaf.size)
   }
-}
-
-proof fn rank_grows<min_size>(leaf: Leaf<min_size>, from: Int, to: Int) {
-  require 0 <= from <= to
-  claim 0 <= leaf.rank(to) - leaf.rank(from) <= to - from
-
-  if from < to { rank_grows(leaf, from, to - 1) }
 }
 
 // Cutting a piece leaves no more ones than bits on either side.
@@ -109,20 +84,8 @@ proof fn cut_in_piece<min_size>(leaf: Leaf<min_size>, counts: PieceCounts, piece
   }
 }
 
-// A part needs no more than what's left after those before it.
-proof fn one_more_part<min_size>(parts: [Part<min_size>], done: Int) {
-  require 0 <= done < parts.size
-  claim size_of(parts[..done]) + parts[done].to - parts[done].from <= size_of(parts)
-  claim parts[..done].sum(part => pieces_in(part)) + pieces_in(parts[done])
-    <= parts.sum(part => pieces_in(part))
-  claim parts[..done].sum(part => blocks_for(part)) + blocks_for(parts[done])
-    <= parts.sum(part => blocks_for(part))
-}
-
 // So two packed leaves together still fit a u16.
 proof fn packed_size(counts: PieceCounts, blocks: [Block]) {
   require counts_blocks(counts, blocks)
   claim counts.size() <= block.capacity * blocks.size
-
-  prove every i in 0..blocks.size + 1 { counts.bits_before(i) <= block.capacity * i }
 }

@@ -18,11 +18,7 @@ proof fn bit_in_child<min_size, fanout>(
   require 0 <= index < branch.children.size, 0 <= at < branch.children[index].size()
   claim node.bit_at(branch.counts.bits_before(index) + at) == branch.children[index].bit_at(at)
 
-  found = branch.counts.child_at(branch.counts.bits_before(index) + at)
   are_in_order(branch.counts, index, index + 1)
-  if found != index {
-    are_in_order(branch.counts, min(found, index) + 1, max(found, index))
-  }
 }
 
 proof fn rank_in_child<min_size, fanout>(
@@ -38,7 +34,6 @@ proof fn rank_in_child<min_size, fanout>(
   claim node.rank(branch.counts.bits_before(index) + at)
     == branch.counts.ones_before(index) + branch.children[index].rank(at)
 
-  are_in_order(branch.counts, index, index + 1)
   if at > 0 {
     rank_in_child(node, branch, index, at - 1)
     bit_in_child(node, branch, index, at - 1)
@@ -62,7 +57,6 @@ internal proof fn all_ones_are_counted<min_size, fanout>(node: Node<min_size, fa
     }
 
     count = branch.children.size
-    are_in_order(branch.counts, count, count)
     if count > 0 {
       rank_in_child(node, branch, count - 1, branch.children[count - 1].size())
     }
@@ -102,10 +96,8 @@ proof fn step_down<min_size, fanout>(node: Node<min_size, fanout>, at: Int) {
       and node.rank(at) == branch.counts.ones_before(index) + branch.children[index].rank(offset)
   }
 
-  rank_of_leaf(node, at)
   if node is :branch(branch) {
     index = branch.counts.child_at(at)
-    are_in_order(branch.counts, min(index, branch.children.size), index)
     read_in_child(node, branch, index, at - branch.counts.bits_before(index))
   }
 }

@@ -31,17 +31,10 @@ pub proof fn bit_adds_itself(word: u64, at: Offset) {
     == before(word, at).count_ones() + Int(get(word, at))
 }
 
-proof fn small_bytes(word: u64) {
-  require every k in 0..8 { byte_at(word, k) <= 64 }
-  claim (word & high_bits) == 0
-}
-
 proof fn high_bit_compares(totals: u64, n: Offset, k: Int) {
   require 0 <= k < 8, (totals & high_bits) == 0
   claim get((((u64(n) *% low_bits) | high_bits) -% totals) & high_bits, 8 * k + 7)
-      == (byte_at(totals, k) <= n) by {
-    cases k
-  }
+    == (byte_at(totals, k) <= n)
 }
 
 proof fn leading_flags(flags: u64) {
@@ -58,11 +51,4 @@ pub proof fn inverted(word: u64, bit: Bool, at: Offset) {
   claim get(marks, at) == (get(word, at) == bit)
   claim marks.count_ones() == if bit { word.count_ones() } else { 64 - word.count_ones() }
   claim before(marks, at).count_ones() == if bit { ones } else { at - ones }
-}
-
-pub proof fn first_one(word: u64) {
-  spec zeros = word.trailing_zeros()
-
-  claim if word == 0 { zeros == 64 } else { zeros < 64 and get(word, zeros) }
-  claim every i in 0..64 { i >= zeros or not get(word, i) }
 }

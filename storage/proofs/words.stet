@@ -2,35 +2,12 @@
 
 part of words
 
-proof fn bit_of_rest(row: [u64], skipped: Int, at: Int) {
-  require 0 <= skipped <= row.size, at >= 0
-  claim bit_at(row[skipped..], at) == bit_at(row, 64 * skipped + at)
-}
-
-proof fn bit_of_padded(row: [u64], padded: [u64], at: Int) {
-  require 0 <= at < 64 * padded.size
-  require every k in 0..padded.size {
-    padded[k] == if k < row.size { row[k] } else { 0 }
-  }
-
-  claim bit_at(padded, at) == bit_at(row, at)
-}
-
 pub proof fn uniform_ones(row: [u64], from: Int, start: Int, end: Int, bit: Bool) {
   require from <= start <= end, every i in start..end { bit_at(row, i) == bit }
   decreases end - start
   claim ones_in(row, from, end) == ones_in(row, from, start) + if bit { end - start } else { 0 }
 
   if start < end { uniform_ones(row, from, start, end - 1, bit) }
-}
-
-pub proof fn ones_of_block(bits: Block, size: Count) {
-  claim ones_in(bits, 0, size) == block.rank(bits, size)
-
-  if size > 0 {
-    ones_of_block(bits, size - 1)
-    prove bit_at(bits, size - 1) == block.bit_at(bits, size - 1)
-  }
 }
 
 pub proof fn runs_grow(row: [u64], from: Int, at: Int, to: Int) {
@@ -65,9 +42,4 @@ proof fn marks_others(row: [u64], from: Int, bit: Bool, index: Int, marks: u64) 
   }
 
   claim is_next_other(row, from, bit, index, marks)
-
-  word.first_one(marks)
-  prove every i in 64 * index..64 * index + 64 {
-    bit_at(row, i) == word.get(row[index], i - 64 * index)
-  }
 }
