@@ -104,3 +104,27 @@ test "parts that just fill a real leaf, or just overfill it, keep their bits" {
   for leaf in leaves { expect_leaf_shape(leaf) }
   expect words_of(parts) == words_of([outer.part(0, at), inner.whole(), outer.part(at, outer.size)])
 }
+
+fn has_bits(leaf: Real, parts: [Part<8192>]) -> Bool {
+  leaf.size == parts.sum(part => part.size()) and words_of([leaf.whole()]) == words_of(parts)
+}
+
+test "a block that has used its spare room is edited in place at every position" {
+  extra = each(15, 16)
+  (full, one) = (swollen(3, extra), Real.run(1, true))
+  noise = Real.of_words(List.filled(8, u64(0x9e37_79b9_7f4a_7c15)), 0, 100)
+  for at in 0..496 + extra {
+    before = full.part(0, at)
+    var leaf = copy full
+    expect leaf.overwrite(at, noise.whole())
+    expect has_bits(leaf, [before, noise.whole(), full.part(at + 100, full.size)])
+
+    leaf = copy full
+    expect leaf.update(at, _ => true) is not none
+    expect has_bits(leaf, [before, one.whole(), full.part(at + 1, full.size)])
+    expect leaf.remove(at) is not none
+    expect has_bits(leaf, [before, full.part(at + 1, full.size)])
+    expect leaf.insert(at, true) is not none
+    expect has_bits(leaf, [before, one.whole(), full.part(at + 1, full.size)])
+  }
+}
