@@ -70,12 +70,30 @@ bench/load.stet pushes ten million flags, gives them ten million mixed calls, cu
 
 ## What's proved and what's tested
 
-**Proved:** within one 512-bit block, inserting a bit, removing one, setting one and keeping those before a position each leave the right value in every position. Nothing above a single block is proved, and nor is counting, finding or moving a range within one.
+**Proved,** for every string that any calls can make:
+- There are n ones before the nth one, and likewise for zeros. `nth_one` and `nth_zero` return none exactly when there are too few.
+- `ones_before`, `zeros_before`, `count_ones`, `count_zeros`, `nth_one` and `nth_zero` give what you'd find by going through the bits that `get` returns.
+- The tree is balanced. Below the root, each leaf has at least 8,192 bits and each branch 11 to 32 children. So a tree with d levels of branches has at least 16,384 × 11^(d - 1) bits.
+- `heap_bytes()` is at most `size() / 4 + 1024`.
+- A leaf is only a length exactly when its bits are all the same.
+- Every leaf's and branch's totals are right. No 16-bit or 32-bit total wraps, and no leaf is built with more than 63 pieces.
+
+Within one 512-bit block, it's also proved that inserting, removing, setting, flipping or moving a bit or a range leaves the right value in every position.
+
+**Where the proofs stop:**
+- They don't say which bits a string has after it's made or edited, or how many. A slip there would give a sound string with the wrong bits.
+- They're about calls that return, so they don't rule out a panic or an endless loop.
+- They bound the tree's depth, and not the time that a call takes.
+- They cover the real limits, and not the tiny ones that some tests use.
+
+The claims on the calls are in storage/string.stet, and those on the storage are under the types `Leaf`, `Branch`, `Tree`, `Counts` and `ChildCounts`.
 
 **Only tested:**
-- Every answer matches a plain list given the same edits, and there are n ones before the nth one. This is tested at the real leaf size, and with tiny leaves that make tall trees.
-- With tiny leaves, the tree is balanced after every edit, no node below the root is underfilled, and every uniform leaf is just a length. The logarithmic times rest on that.
-- The limit on memory holds throughout heavy deletion.
+- Making, editing and copying a string leaves the bits that a plain list would have, without a panic, and `iter`, `to_words`, printing and `==` agree with that list. This is tested at the real leaf size, with leaves and blocks that are just full, and with tiny leaves that make tall trees.
+- `heap_bytes()` is what a copy of the string really allocates.
+- Neighboring runs of the same bit in a branch are merged, and bits that seldom change take little room.
 - A billion bits can be edited, searched, restored and deleted in an optimized build.
 
-**Checked at run time:** the positions that you pass, and any index or sum inside the package that the compiler couldn't prove safe. The vector loops add up counts without an overflow check. A leaf's totals take 16 bits, and it splits before it outgrows them. A branch's take 32, and it changes to 64 when it has to.
+The tests check the tree's shape too, at both the real limits and the tiny ones.
+
+**Checked at run time:** the positions that you pass, those that an edit passes down the tree, and any index or sum inside the package that the compiler couldn't prove safe.
