@@ -155,6 +155,31 @@ test "edits among the bits that were pushed last match a plain list" (seed: u32)
   expect_matches(bits, model)
 }
 
+// A push only empties a tail that has just reached its limit, so no call may leave one there.
+test "a string of about one block can go on growing, however it was made" {
+  (size, is_pushed) = (each(494, 495, 496, 497, 511, 512, 513), each(true, false))
+  var model = List.filled(size, true), longer = pushed(List.filled(1400, true))
+  var bits = match each(0..6) {
+    0 => BitString.filled(size, true)
+    1 => BitString.of(model)
+    2 => longer.remove_range(3, 3 + size)
+    3 => longer.split_off(longer.size() - size)
+    4 => longer.slice(longer.size() - size, longer.size())
+    else => {
+      var joined = BitString.filled(100, true)
+      joined.append(BitString.filled(size - 100, true))
+      joined
+    }
+  }
+
+  for _ in 0..20 {
+    if is_pushed { bits.push(false) } else { bits.insert(bits.size(), false) }
+    model.push(false)
+  }
+
+  expect_matches(bits, model)
+}
+
 test "strings are equal exactly when their bits are, however many were pushed last" {
   var rng = random.new(7), model = noise(edit rng, each(2, 495, 496, 512, 1300))
   bits = pushed(model)
