@@ -1,0 +1,103 @@
+// Strings that are too long for a list of bits, checked against a list of runs.
+
+import bit_string { BitString, max_size }
+import random
+
+data Run { size: Size, bit: Bool }
+
+fn size_of(runs: [Run]) -> Size { runs.sum(run => Int(run.size)) }
+
+fn cut(runs: [Run], from: Int, to: Int) -> List<Run> {
+  var kept = List<Run>(), start = 0
+  for run in runs {
+    size = min(start + run.size, to) - max(start, from)
+    if size > 0 { kept.push(Run { ..run, size }) }
+    start += run.size
+  }
+
+  kept
+}
+
+fn string_of(runs: [Run]) -> BitString {
+  var bits = BitString.new()
+  for run in runs { bits.append(BitString.filled(run.size, run.bit)) }
+  bits
+}
+
+// The counts at both ends of a run settle every bit in it.
+fn expect_matches(bits: BitString, runs: [Run]) {
+  var at = 0, ones = 0
+  for run in runs.filter(run => run.size > 0) {
+    expect bits.get(at) == run.bit
+    expect (if run.bit { bits.nth_one(ones) } else { bits.nth_zero(at - ones) }) == at
+    at += run.size
+    if run.bit { ones += run.size }
+    expect bits.ones_before(at) == ones
+  }
+
+  expect bits.size() == at and bits == string_of(runs)
+}
+
+// Sizes of every magnitude are as likely, and half of them are next to a power of two.
+fn any_size(edit rng: random.Rng, limit: Size) -> Size {
+  power = 1 << rng.between(0, 56)
+  min(if rng.chance(0.5) { rng.below(power) } else { power + rng.between(-1, 1) }, limit)
+}
+
+// Edits a range in any way, and returns the runs that should now be in its place.
+fn edit_range(edit bits: BitString, from: Size, inside: [Run], edit rng: random.Rng) -> List<Run> {
+  (size, bit) = (size_of(inside), rng.chance(0.5))
+  (to, room) = (from + size, max_size - bits.size())
+  match rng.below(7) {
+    0 if size > 0 => {
+      expect bits.remove(from) == inside[0].bit
+      cut(inside, 1, size)
+    }
+    1 if size > 0 => {
+      bits.set(from, bit)
+      [Run { size: 1, bit }] + cut(inside, 1, size)
+    }
+    2 if room > 0 => {
+      bits.insert(from, bit)
+      [Run { size: 1, bit }] + inside
+    }
+    3 => {
+      expect_matches(bits.remove_range(from, to), inside)
+      []
+    }
+    4 => {
+      bits.set_range(from, to, bit)
+      [Run { size, bit }]
+    }
+    5 => {
+      bits.flip_range(from, to)
+      inside.map(run => Run { ..run, bit: not run.bit })
+    }
+    else => {
+      added: List<Run> = [Run { size: any_size(edit rng, room + size), bit }]
+      expect_matches(bits.splice(from, to, string_of(added)), inside)
+      added
+    }
+  }
+}
+
+test "edits of any size up to the largest match a list of runs" (seed: u32) {
+  var rng = random.new(seed), bits = BitString.new(), runs = List<Run>()
+  for _ in 0..100 {
+    size = size_of(runs)
+    margin = any_size(edit rng, size)
+    from = if rng.chance(0.5) { margin } else { size - margin }
+    to = from + any_size(edit rng, size - from)
+    inside = cut(runs, from, to)
+    expect_matches(bits.slice(from, to), inside)
+
+    runs = cut(runs, 0, from) + edit_range(edit bits, from, inside, edit rng) + cut(runs, to, size)
+    expect_matches(bits, runs)
+  }
+}
+
+test "the same runs in another order aren't equal" {
+  size = each(1, 1000, 1 << 16, 1 << 50)
+  (zeros, ones) = (Run { size, bit: false }, Run { size, bit: true })
+  expect string_of([zeros, ones]) != string_of([ones, zeros])
+}
