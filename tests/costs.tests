@@ -1,0 +1,71 @@
+// The work that calls do and the memory that strings hold. The claims only bound the tree's depth
+// and the figure that `heap_bytes` gives, so they allow a stray copy or a list with spare capacity.
+
+import bit_string { BitString }
+import random
+import runtime
+
+fn noise(edit rng: random.Rng, size: Size) -> BitString {
+  BitString.of_words(List.filled_by(size.ceil_div(64), _ => rng.next()), size)
+}
+
+fn steps_so_far() -> Int {
+  runtime.read(:test_steps) else panic("a test counts its steps")
+}
+
+type Call = ask | edit_bits | split_leaf | short_range | set_range | move | rotate
+
+fn Call.make(self, edit bits: BitString, at: Size) {
+  long = bits.size() / 4
+  match self {
+    :ask => {
+      expect bits.get(at) is not none and bits.ones_before(at) + bits.zeros_before(at) == at
+      expect bits.nth_one(at / 4) != bits.nth_zero(at / 4)
+    }
+    :edit_bits => {
+      bits.insert(at, bits.remove(at + long))
+      bits.set(at, bits.flip(at + long))
+      for _ in 0..50 { bits.push(true) }
+    }
+    :split_leaf => bits.insert_all(at, bits.slice(0, 15_000))
+    :short_range => {
+      bits.flip_range(at, at + 100)
+      bits.insert_all(at + long, bits.remove_range(at, at + 100))
+    }
+    :set_range => bits.set_range(at, at + 20_000, true)
+    :move => bits.insert_all(at / 2, bits.remove_range(at, at + long))
+    :rotate => {
+      var last = bits.split_off(at)
+      swap(edit last, edit bits)
+      bits.append(last)
+    }
+  }
+}
+
+fn Call.steps(self, size: Size) -> Int {
+  var rng = random.new(1), bits = noise(edit rng, 1 << 18)
+  while bits.size() < size { bits.append(bits) }
+
+  start = steps_so_far()
+  for _ in 0..20 { @make(edit bits, rng.below(size / 2)) }
+  steps_so_far() - start
+}
+
+// The trees have two and three levels of branches.
+test "a call on 64 times as many bits does less than twice the work" {
+  call = each(Call.all)
+  expect call.steps(1 << 27) < 2 * call.steps(1 << 21)
+}
+
+// It grows to three levels of branches and back, so nodes split and merge at every level.
+test "an edit that reshapes the tree does less than ten times the average work" {
+  var rng = random.new(2), bits = BitString.new(), costs = List<Int>()
+  added = noise(edit rng, 15_000)
+  for done in 0..6000 {
+    start = steps_so_far()
+    if done < 3000 { bits.insert_all(0, added) } else { bits.remove_range(0, added.size()) }
+    costs.push(steps_so_far() - start)
+  }
+
+  expect (try costs.max()) < 10 * costs.sum() / costs.size
+}
