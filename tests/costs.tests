@@ -4,6 +4,7 @@
 import bit_string { BitString }
 import random
 import runtime
+import tasks
 
 fn noise(edit rng: random.Rng, size: Size) -> BitString {
   BitString.of_words(List.filled_by(size.ceil_div(64), _ => rng.next()), size)
@@ -68,4 +69,47 @@ test "an edit that reshapes the tree does less than ten times the average work" 
   }
 
   expect (try costs.max()) < 10 * costs.sum() / costs.size
+}
+
+type History = made | pushed | inserted | thinned | moved | scattered
+
+fn History.string(self, edit rng: random.Rng) -> BitString {
+  var bits = noise(edit rng, 1_000_000)
+  match self {
+    :made => {}
+    :pushed => {
+      bits = BitString.new()
+      for _ in 0..each(9000, 17_000, 100_000) { bits.push(rng.chance(0.5)) }
+    }
+    :inserted => for _ in 0..1000 { bits.insert_all(rng.below(bits.size()), noise(edit rng, 20)) }
+    :thinned => while bits.size() > 100_000 {
+      for at in reverse 0..bits.size() - 1000 by 4000 { bits.remove_range(at, at + 1000) }
+    }
+    :moved => for _ in 0..100 { Call.move.make(edit bits, rng.below(bits.size() / 2)) }
+    :scattered => {
+      gap = each(1 << 10, 1 << 16, 1 << 40)
+      bits = BitString.filled(1000 * gap, false)
+      length = each(1, gap / 2)
+      for n in 0..1000 { bits.set_range(n * gap, n * gap + length, true) }
+    }
+  }
+
+  bits
+}
+
+fn memory_left() -> Int {
+  runtime.read(:memory_left) else panic("the work has a limit")
+}
+
+test "heap_bytes is what a string holds, however it came about" {
+  history = each(History.all)
+  (held, reported) = tasks.isolated(limits: tasks.Limits { memory: 1 << 30 }, () => {
+    var rng = random.new(3), bits = history.string(edit rng)
+    (left, bytes) = (memory_left(), bits.heap_bytes())
+    bits = BitString.new()
+    (memory_left() - left, bytes)
+  })
+
+  // The allocator adds about 32 bytes to each list, which is under 4% of the smallest full branch.
+  expect reported <= held <= reported + reported / 25
 }
