@@ -341,13 +341,15 @@ fn share<min_size, fanout>(
 }
 
 fn Node.child_count(self) -> Int {
-  if self is :branch(branch) { branch.children.size } else { 0 }
+  :branch(branch) = self else panic("only a branch has children")
+  branch.children.size
 }
 
 fn Node.into_children(take self) -> List<Node<min_size, fanout>> {
-  claim have_depth(result, @depth() - 1) and (@depth() == 0 or result.size > 0)
+  claim have_depth(result, @depth() - 1) and result.size > 0
 
-  if take self is :branch(branch) { take branch.children } else { [] }
+  :branch(branch) = take self else panic("only a branch has children")
+  take branch.children
 }
 
 // Only a run has to be compared with its neighbors, which saves loading them for most edits.
