@@ -34,7 +34,8 @@ demo/main.stet is a longer example, which maps an editor's folded lines to rows 
 | Edit a bit | `insert(at, bit)`, `push(bit)`, `remove(at)`, `set(at, bit)`, `flip(at)` | Logarithmic |
 | Edit a range | `splice(from, to, bits)`, `insert_all(at, bits)`, `append(bits)`, `remove_range(from, to)`, `split_off(at)`, `set_range(from, to, bit)` | Logarithmic, plus freeing any bits that you discard |
 | Copy or invert a range | `slice(from, to)`, `flip_range(from, to)` | Also visits each leaf in the range |
-| Read it all | `iter()`, `to_words()`, `"{bits}"`, `==`, `heap_bytes()` | Visits each leaf |
+| Compare or weigh it | `==`, `heap_bytes()` | Visits each leaf |
+| Read it all | `iter()`, `to_words()`, `"{bits}"` | Linear, even if the bits are all the same |
 
 Positions and n are numbered from zero, and a range leaves out its end. `get`, `nth_one` and `nth_zero` return none if there's no such bit. Any other use of a position outside the string panics, as does growing it past `max_size`, which is 2^56 bits. A splice takes over the leaves of the string that it's given, unless you go on using that string, in which case it's copied.
 
@@ -46,9 +47,11 @@ The bits are in the leaves of a B-tree, whose branches keep running totals of bi
 - A **sparse** leaf has up to 65,535 bits, with at most 63 runs of ones. It keeps only the totals, which say where each run is.
 - A **uniform** leaf has bits that are all the same. It keeps only a length, which can be any size.
 
-Up to 495 of the last bits stay outside the tree, so a push takes about 3 ns, and a string that's made that short takes no heap.
+Up to 495 of the last bits stay outside the tree, so a push takes about 3 ns. A string that's filled, converted or pushed to no more than that takes no heap.
 
-Random bits take 1.2 to 1.3 bits of memory each. If one in a thousand is set, or they come in long runs, they take under 0.2. Whatever you delete, a string takes at most two bits for each bit, plus 1 KB. That leaves out the allocator's overhead, and memory that the allocator keeps for reuse.
+Random bits take 1.15 to 1.35 bits of memory each. If one in a thousand is set, or they come in long runs, they take under 0.2. But if you get there by overwriting random bits, they keep the room that those took, until a whole leaf is uniform. `BitString.of_words(bits.to_words(), bits.size())` packs them afresh.
+
+Whatever you delete, a string takes at most two bits for each bit, plus 1 KB. That leaves out the allocator's overhead, and memory that the allocator keeps for reuse.
 
 These are rough times for random bits at random positions, on one core of a shared Xeon server with AVX-512. To measure your own, build bench/main.stet and give it a number of bits.
 
@@ -89,9 +92,10 @@ Within one 512-bit block, it's also proved that inserting, removing, setting, fl
 The claims on the calls are in storage/string.stet, and those on the storage are under the types `Leaf`, `Branch`, `Tree`, `Counts` and `ChildCounts`.
 
 **Only tested:**
-- Making, editing and copying a string leaves the bits that a plain list would have, without a panic, and `iter`, `to_words`, printing and `==` agree with that list. This is tested at the real leaf size, with leaves and blocks that are just full, and with tiny leaves that make tall trees.
-- `heap_bytes()` is what a copy of the string really allocates.
-- Neighboring runs of the same bit in a branch are merged, and bits that seldom change take little room.
+- Making, editing and copying a string leaves the bits that a plain list would have, without a panic, and `iter`, `to_words`, printing and `==` agree with that list. This is tested at the real leaf size, with leaves and blocks that are just full, with tiny leaves that make tall trees, and with runs of up to 2^56 bits.
+- `heap_bytes()` is the memory that the string really holds.
+- The logarithmic calls do less than twice the work on 64 times as many bits.
+- Neighboring runs of the same bit in a branch are merged, and pushed bits that seldom change take little room.
 - A billion bits can be edited, searched, restored and deleted in an optimized build.
 
 The tests check the tree's shape too, at both the real limits and the tiny ones.
