@@ -28,7 +28,7 @@ test "bits that seldom change need no blocks, and stay that way when a few packe
   expect sparse.blocks.is_empty() and sparse.nth(true, 8) == 84 and sparse.nth(false, 8) == 16
 
   few = make(:noise, 100).slice(0, 3)
-  expect few.is_packed() and not concat([sparse.whole(), few.whole()]).is_packed()
+  expect few.is_packed() and not (try joined([sparse.whole(), few.whole()])).is_packed()
 }
 
 test "every bit of a leaf is counted and found" {
