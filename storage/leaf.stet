@@ -191,6 +191,22 @@ internal inline fn Leaf.chunk_at(self, at: Int, limit: Int) -> Chunk {
   Chunk.of(block.slice(@blocks[piece.index], offset, offset + size), size)
 }
 
+// Some bits that are all the same.
+internal data Run { size: Int = 0, bit: Bool = false }
+
+// Returns the bits from a position on that are stored as one run. It's empty in a packed leaf.
+internal inline fn Leaf.run_at(self, at: Int) -> Run {
+  require 0 <= at < @size
+
+  counts = @counts else return Run { size: @size - at, bit: @ones > 0 }
+  if @is_packed() { return Run {} }
+
+  piece = counts.find(at)
+  first_zero = piece.start + counts.ones_in(piece.index)
+  end = if at < first_zero { first_zero } else { counts.bits_before(piece.index + 1) }
+  Run { size: end - at, bit: at < first_zero }
+}
+
 // Copies some of the bits to a padded row that has only zeros from `at` on.
 internal simd fn Leaf.copy_to(self, from: Int, to: Int, edit row: [u64], at: Int) {
   require 0 <= from <= to <= @size

@@ -5,7 +5,7 @@
 // passes a problem up to the first branch that has a neighbor to solve it with, so a finished tree
 // has no only children.
 
-part proofs/node
+part finger, proofs/node
 
 import ./child_counts { ChildCounts, are_in_order }
 import ./counts { Found, Item }
