@@ -6,10 +6,14 @@
 
 pub module
 
+import ./storage/operator
 import ./storage/string
 
 // Its methods and their claims are in storage/string.stet.
 pub type BitString = string.BitString
 pub type Iter = string.Iter
+
+// How to combine two strings: `:and`, `:or`, `:xor` or `:and_not`.
+pub type Operator = operator.Operator
 
 pub const max_size = string.max_size

@@ -7,8 +7,11 @@ part proofs/string
 
 import ./block
 import ./chunk { Chunk }
+import ./combination { Combination }
 import ./leaf
 import ./node { all_ones_are_counted, depth_takes_bits, fewest_bits }
+import ./operator { Operator }
+import ./reader { Reader }
 import ./tree { Tree }
 import ./words
 
@@ -293,6 +296,23 @@ pub fn BitString.slice(self, from: Int, to: Int) -> BitString {
     tree: @tree.slice(min(from, end), min(to, end)),
     tail: @tail.slice(max(from - end, 0), max(to - end, 0)),
   }
+}
+
+// Counts the ones that would come of combining another string with the range that starts at a
+// position. It changes nothing, and builds no result.
+pub fn BitString.count_combined(self, operator: Operator, at: Int, other: BitString) -> Size {
+  require 0 <= at <= @size() - other.size()
+
+  @combination(operator, at, other).count_ones()
+}
+
+inline fn BitString.combination(
+  self,
+  operator: Operator,
+  at: Int,
+  other: BitString,
+) -> Combination<min_leaf_size, fanout> {
+  Combination.of(operator, Reader.of(@tree, @tail), at, Reader.of(other.tree, other.tail))
 }
 
 // Returns the bits as `of_words` takes them. The rest of the last word is zeros.

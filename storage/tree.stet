@@ -25,14 +25,17 @@ internal fn Tree.run(size: Int, bit: Bool) -> Tree<min_size, fanout> {
   Tree.of(:leaf(Leaf.run(size, bit)))
 }
 
-internal fn Tree.of_words(source: [u64], size: Size) -> Tree<min_size, fanout> {
-  if size <= 3 * min_size { return Tree.of(:leaf(Leaf.of_words(source, 0, size))) }
+// Each leaf of a new tree starts with room both to grow and to shrink.
+internal inline fn fresh_leaf_size(min_size: Int) -> Int { 3 * min_size }
 
-  // Each leaf starts with room both to grow and to shrink.
+internal fn Tree.of_words(source: [u64], size: Size) -> Tree<min_size, fanout> {
+  step = fresh_leaf_size(min_size)
+  if size <= step { return Tree.of(:leaf(Leaf.of_words(source, 0, size))) }
+
   var leaves = List<Node<min_size, fanout>>()
-  for done in 0..size.ceil_div(3 * min_size) {
-    from = done * 3 * min_size
-    push_tidily(edit leaves, Leaf.of_words(source, from, min(3 * min_size, size - from)))
+  for done in 0..size.ceil_div(step) {
+    from = done * step
+    push_tidily(edit leaves, Leaf.of_words(source, from, min(step, size - from)))
   }
 
   Tree.of(Node.root_of(leaves))
