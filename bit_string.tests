@@ -1,6 +1,7 @@
 import random
 import sim
 import tasks
+import ./storage/plain { combine_lists }
 import ./storage/shape { expect_string_shape }
 
 fn noise(edit rng: random.Rng, size: Size) -> List<Bool> {
@@ -159,12 +160,13 @@ test "edits among the bits that were pushed last match a plain list" (seed: u32)
 test "a string of about one block can go on growing, however it was made" {
   (size, is_pushed) = (each(494, 495, 496, 497, 511, 512, 513), each(true, false))
   var model = List.filled(size, true), longer = pushed(List.filled(1400, true))
-  var bits = match each(0..6) {
+  var bits = match each(0..7) {
     0 => BitString.filled(size, true)
     1 => BitString.of(model)
     2 => longer.remove_range(3, 3 + size)
     3 => longer.split_off(longer.size() - size)
     4 => longer.slice(longer.size() - size, longer.size())
+    5 => pushed(model).combined(:or, BitString.filled(size, false))
     else => {
       var joined = BitString.filled(100, true)
       joined.append(BitString.filled(size - 100, true))
@@ -567,4 +569,64 @@ test "leaves that are at their limits can be joined, flipped and cut" (seed: u32
   }
 
   expect bits.iter().list() == model
+}
+
+// Returns stretches of each shape, converted, pushed or written over noise, and then edited.
+fn any_string(edit rng: random.Rng, size: Size) -> (BitString, List<Bool>) {
+  var bits = BitString.new(), model = List<Bool>()
+  while model.size < size {
+    count = 1 + rng.below(1 << rng.between(8, 17))
+    stretch = if rng.chance(0.3) {
+      List.filled(count, rng.chance(0.5))
+    } else {
+      any_shape(edit rng, min(count, size))
+    }
+
+    bits.append(match rng.below(3) {
+      0 => BitString.of(stretch)
+      1 => pushed(stretch)
+      else => written_over_noise(edit rng, stretch)
+    })
+
+    model.append(stretch)
+    edit_both(edit bits, edit model, rng.between(0, model.size), edit rng)
+  }
+
+  // The last bits are pushed again, so that some are outside the tree.
+  kept = max(size - rng.below(600), 0)
+  bits.remove_range(kept, bits.size())
+  for bit in model[kept..size] { bits.push(bit) }
+  (bits, model[..size])
+}
+
+// The leaves stay packed, however seldom the bits change.
+fn written_over_noise(edit rng: random.Rng, model: [Bool]) -> BitString {
+  var bits = large_noise(edit rng, model.size), at = 0
+  while at < model.size {
+    end = at + (model[at..].find(not model[at]) else model.size - at)
+    bits.set_range(at, end, model[at])
+    at = end
+  }
+
+  bits
+}
+
+test "a combination matches two plain lists, however the strings were built" (seed: u32) {
+  var rng = random.new(seed)
+  (size, operator) = (rng.below(1 << rng.between(9, 17)), Operator.all[rng.below(4)])
+  (first, first_model) = any_string(edit rng, size)
+  (second, second_model) = any_string(edit rng, size)
+  var bits = first.combined(operator, second)
+  var model = combine_lists(operator, first_model, second_model)
+  expect first.count_combined(operator, 0, second) == model.count(bit => bit)
+  expect bits == BitString.of(model)
+  expect_compact(bits)
+
+  // The result is an ordinary string.
+  for _ in 0..5 {
+    edit_both(edit bits, edit model, rng.between(0, model.size), edit rng)
+  }
+
+  expect bits == BitString.of(model)
+  expect_compact(bits)
 }

@@ -2,10 +2,13 @@
 // they're asked for: a run at a time where the strings store runs, and a row of words at a time
 // where either is packed.
 
-import ./leaf { Run }
+import ./block
+import ./chunk { Chunk }
+import ./leaf { Leaf, Run }
+import ./node { Node, push_tidily }
 import ./operator { Operator }
 import ./reader { Reader }
-import ./tree { fresh_leaf_size }
+import ./tree { Tree, fresh_leaf_size }
 import ./words
 
 // Its positions are those of the second string. The range starts at `start` in the first.
@@ -75,4 +78,53 @@ internal simd fn Combination.count_ones(take self) -> Int {
   }
 
   ones
+}
+
+// It has to be shorter than a block, and then takes no heap.
+internal fn Combination.to_chunk(take self) -> Chunk {
+  var row = [u64(0); 2 * block.capacity / 64], spare = [u64(0); 2 * block.capacity / 64]
+  @copy_to(0, @size(), edit row, edit spare)
+  Chunk.of_words(row, @size())
+}
+
+// Every leaf is packed afresh, and ends where `Tree.of_words` would end it unless it's a run. So
+// the tree takes about the room that converting its bits would, whatever room the strings took.
+internal simd fn Combination.to_tree(take self) -> Tree<min_size, fanout> {
+  if @size() == 0 { return Tree.run(0, false) }
+
+  var row = @new_row(), spare = @new_row(), leaves = List<Node<min_size, fanout>>(), at = 0
+  loop {
+    leaf = @leaf_at(at, edit row, edit spare)
+    if leaf.size == @size() { return Tree.of(:leaf(leaf)) }
+
+    at += leaf.size
+    push_tidily(edit leaves, leaf)
+    if at == @size() { return Tree.of(Node.root_of(leaves)) }
+  }
+}
+
+// Returns the leaf that starts at a position. It overwrites both rows.
+inline fn Combination.leaf_at(
+  edit self,
+  at: Int,
+  edit row: [u64],
+  edit spare: [u64],
+) -> Leaf<min_size> {
+  size = min(fresh_leaf_size(min_size), @size() - at)
+  run = @run_at(at)
+  if run.size > 0 {
+    kept = @run_leaf_end(at + run.size) - at
+    if kept >= min_size { return Leaf.run(kept, run.bit) }
+    if Leaf<min_size>.of_runs(size, offset => @run_at(at + offset)) is some(leaf) { return leaf }
+  }
+
+  @copy_to(at, at + size, edit row, edit spare)
+  Leaf.of_words(row, 0, size)
+}
+
+// Returns where a run's leaf should end, given where the run does. It goes back to the start of a
+// fresh leaf, unless the next run is long enough to do that in its turn.
+inline fn Combination.run_leaf_end(edit self, end: Int) -> Int {
+  step = fresh_leaf_size(min_size)
+  if end == @size() or @run_at(end).size >= step + min_size { end } else { end - end % step }
 }

@@ -1,9 +1,8 @@
 // These tests use tiny limits, so that a few hundred bits make a tree of four or five levels.
 
 import random
-import ./chunk { Chunk }
 import ./plain { combine_lists }
-import ./tree { Tree }
+import ./shape { expect_shape }
 
 type Tiny = Tree<4, 5>
 
@@ -44,5 +43,9 @@ test "any combination matches two plain lists" (seed: u32) {
     model = combine_lists(operator, first.model[at..][..second.model.size], second.model)
     combination = Combination.of(operator, first.reader(), at, second.reader())
     expect combination.count_ones() == model.count(bit => bit)
+
+    tree = combination.to_tree()
+    expect_shape(tree)
+    expect List.filled_by(tree.size, i => tree.get(i)) == model
   }
 }

@@ -109,6 +109,26 @@ inline fn sparse_of_words<min_size>(source: [u64], from: Int, size: Int) -> Leaf
   builder.finish()
 }
 
+// Lists the runs that `run_at` gives for each position. It returns none if one of them is empty, or
+// if there are too many for a sparse leaf.
+internal inline fn Leaf.of_runs(size: Int, run_at: fn(Int) -> Run) -> Leaf<min_size>? {
+  proved require 0 <= size <= max_sparse_size(min_size)
+
+  var builder = Builder<min_size>.new(0), at = 0
+  while at < size {
+    invariant builder.is_sparse() and builder.size() == at
+
+    run = run_at(at)
+    if run.size <= 0 or (run.bit and builder.pieces >= max_pieces(min_size)) { return none }
+
+    count = min(run.size, size - at)
+    builder.add_piece(count, if run.bit { count } else { 0 })
+    at += count
+  }
+
+  builder.finish()
+}
+
 // Joins some parts, unless that's too much for one leaf.
 internal simd fn joined<min_size>(parts: [Part<min_size>]) -> Leaf<min_size>? {
   claim if result is some(leaf) { leaf.size == size_of(parts) } else { not surely_fit(parts) }

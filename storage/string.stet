@@ -298,6 +298,15 @@ pub fn BitString.slice(self, from: Int, to: Int) -> BitString {
   }
 }
 
+// Returns a new string that has each bit of this one combined with the same bit of another.
+pub fn BitString.combined(self, operator: Operator, other: BitString) -> BitString {
+  require @size() == other.size()
+
+  combination = @combination(operator, 0, other)
+  if @size() < tail_limit { return BitString.of_chunk(combination.to_chunk()) }
+  BitString { tree: combination.to_tree() }
+}
+
 // Counts the ones that would come of combining another string with the range that starts at a
 // position. It changes nothing, and builds no result.
 pub fn BitString.count_combined(self, operator: Operator, at: Int, other: BitString) -> Size {

@@ -15,7 +15,7 @@ internal type Tree<min_size, fanout> {
   claim @size == @root.size() and @ones == @root.ones()
   claim not @root.has_only_child()
 
-fn Tree.of(take root: Node<min_size, fanout>) -> Tree<min_size, fanout> {
+internal fn Tree.of(take root: Node<min_size, fanout>) -> Tree<min_size, fanout> {
   proved require not root.has_only_child()
 
   Tree { size: root.size(), ones: root.ones(), root }

@@ -24,6 +24,23 @@ fn expect_panic(call: fn()) {
   expect tasks.isolated(() => call()) fails tasks.StopReport { reason: :panic, .. }
 }
 
+test "two strings give a new one, and stay as they were" {
+  (operator, text) = each((Operator.and, "1000"), (:or, "1110"), (:xor, "0110"), (:and_not, "0100"))
+  (first, second) = (bits("1100"), bits("1010"))
+  expect "{first.combined(operator, second)}" == text
+  expect "{first}" == "1100" and "{second}" == "1010"
+  expect "{second.combined(:and_not, first)}" == "0010"
+  expect BitString.new().combined(operator, BitString.new()).is_empty()
+}
+
+test "a new string from different sizes panics" {
+  (operator, short) =
+    (each(Operator.all), each(bits(""), bits("1100"), BitString.filled(999, true)))
+  long = each(bits("10100"), BitString.filled(1000, false))
+  expect_panic(() => { _ = short.combined(operator, long) })
+  expect_panic(() => { _ = long.combined(operator, short) })
+}
+
 test "a second string is combined at a position" {
   (operator, count) = each((Operator.and, 1), (:or, 3), (:xor, 2), (:and_not, 1))
   var first = bits("11110000")
@@ -64,4 +81,32 @@ test "the longest strings are combined at once" {
   var first = ones_between(10, 1 << 55, max_size)
   second = ones_between(1 << 54, max_size - 1, max_size)
   expect first.count_combined(operator, 0, second) == count
+
+  for combined in [first.combined(operator, second)] {
+    expect combined.size() == max_size and combined.count_ones() == count
+    expect combined.heap_bytes() < 100_000
+    if operator is :xor { expect combined.nth_one((1 << 54) - 10) == 1 << 55 }
+  }
+}
+
+test "filtering a dense string gives room back" {
+  var first = multiples(3, 10_000_000)
+  filtered = first.combined(:and, multiples(1000, 10_000_000))
+  expect filtered.count_ones() == 3334 and filtered.nth_one(1) == 3000
+  expect filtered.heap_bytes() < 250_000
+
+  unchanged = first.combined(:xor, copy first)
+  expect unchanged.count_ones() == 0 and unchanged.heap_bytes() <= 1024
+}
+
+test "four billion bits in long runs are combined in little memory, and stay as runs" {
+  var first = BitString.filled(4_000_000_000, false), second = BitString.filled(4_000_000_000, true)
+  for start in 0..4_000_000_000 by 4_000_000 {
+    first.set_range(start, start + 500_000, true)
+    second.set_range(start + 400_000, start + 900_000, false)
+  }
+
+  var both = BitString.new()
+  expect sim.bytes_allocated(() => { both = first.combined(:and, second) }) < 10_000_000
+  expect both.count_ones() == 400_000_000 and both.heap_bytes() <= first.heap_bytes()
 }
