@@ -630,3 +630,51 @@ test "a combination matches two plain lists, however the strings were built" (se
   expect bits == BitString.of(model)
   expect_compact(bits)
 }
+
+test "combining in place matches two plain lists, at any alignment" (seed: u32) {
+  var rng = random.new(seed)
+  var (bits, model) = any_string(edit rng, rng.below(1 << rng.between(9, 17)))
+  for _ in 0..3 {
+    (size, operator) = (min(rng.below(1 << rng.below(18)), model.size), Operator.all[rng.below(4)])
+    margin = min(rng.below(1 << rng.below(18)), model.size - size)
+    at = if rng.chance(0.5) { margin } else { model.size - size - margin }
+    (second, second_model) = any_string(edit rng, size)
+    range = combine_lists(operator, model[at..at + size], second_model)
+    expect bits.count_combined(operator, at, second) == range.count(bit => bit)
+
+    bits.combine(operator, at, second)
+    model.replace_range(at, at + size, range)
+    expect bits == BitString.of(model)
+    expect_compact(bits)
+  }
+}
+
+test "combining in place can start or end on either side of the bits that were pushed last" {
+  var rng = random.new(10), model = noise(edit rng, 1200), bits = pushed(model)
+  (from, to) = (each(0, 1, 991, 992, 993), each(993, 1199, 1200))
+  second = noise(edit rng, to - from)
+  bits.combine(:xor, from, pushed(second))
+  model.replace_range(from, to, combine_lists(:xor, model[from..to], second))
+  expect_matches(bits, model)
+}
+
+test "a nearly uniform result takes about the room of its bits freshly converted" (seed: u32) {
+  var rng = random.new(seed)
+  (size, bit, gap) = (rng.below(1 << rng.between(9, 18)), rng.chance(0.5), 1 << rng.between(8, 15))
+  var model = List.filled(size, bit)
+  for _ in 0..size / gap { model[rng.below(size)] = not bit }
+
+  // Either the first string's packed leaves pass through unchanged, or they're filtered.
+  (first, operator, second) = if rng.chance(0.5) {
+    (written_over_noise(edit rng, model), Operator.or, BitString.filled(size, false))
+  } else {
+    (large_noise(edit rng, size), if bit { Operator.or } else { :and }, BitString.of(model))
+  }
+
+  var edited = copy first
+  edited.combine(operator, 0, second)
+  for bits in [first.combined(operator, second), edited] {
+    fresh = BitString.of_words(bits.to_words(), size).heap_bytes()
+    expect bits.heap_bytes() <= fresh + fresh / 10
+  }
+}

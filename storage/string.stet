@@ -307,8 +307,23 @@ pub fn BitString.combined(self, operator: Operator, other: BitString) -> BitStri
   BitString { tree: combination.to_tree() }
 }
 
-// Counts the ones that would come of combining another string with the range that starts at a
-// position. It changes nothing, and builds no result.
+// Combines bit i of another string into the bit at `at + i`, and leaves the rest as they are.
+pub fn BitString.combine(edit self, operator: Operator, at: Int, other: BitString) {
+  require 0 <= at <= @size() - other.size()
+
+  if other.size() == @size() {
+    self = @combined(operator, other)
+  } else if at >= @tree.size {
+    chunk = @combination(operator, at, other).to_chunk()
+    @splice(at, at + chunk.size, BitString.of_chunk(chunk))
+  } else {
+    bits = @combination(operator, at, other).to_tree()
+    if at + bits.size > @tree.size { @flush() }
+    @tree.replace(at, at + bits.size, bits)
+  }
+}
+
+// Counts the ones that the range would have after `combine`. It builds no result.
 pub fn BitString.count_combined(self, operator: Operator, at: Int, other: BitString) -> Size {
   require 0 <= at <= @size() - other.size()
 

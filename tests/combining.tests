@@ -19,6 +19,13 @@ fn ones_between(from: Size, to: Size, size: Size) -> BitString {
   string
 }
 
+// Returns the new string, and what combining in place leaves.
+fn in_both_forms(first: BitString, operator: Operator, second: BitString) -> List<BitString> {
+  var edited = copy first
+  edited.combine(operator, 0, second)
+  [first.combined(operator, second), edited]
+}
+
 fn expect_panic(call: fn()) {
   sim.allow_panics(1)
   expect tasks.isolated(() => call()) fails tasks.StopReport { reason: :panic, .. }
@@ -42,16 +49,46 @@ test "a new string from different sizes panics" {
 }
 
 test "a second string is combined at a position" {
-  (operator, count) = each((Operator.and, 1), (:or, 3), (:xor, 2), (:and_not, 1))
+  (operator, count, text) = each(
+    (Operator.and, 1, "11100000"),
+    (:or, 3, "11111000"),
+    (:xor, 2, "11011000"),
+    (:and_not, 1, "11010000"),
+  )
   var first = bits("11110000")
-  expect first.count_combined(operator, 2, bits("1010")) == count
+  second = bits("1010")
+  expect first.count_combined(operator, 2, second) == count and "{first}" == "11110000"
+  first.combine(operator, 2, second)
+  expect "{first}" == text and "{second}" == "1010"
 }
 
 test "the range may reach the end, and an empty one may start there" {
   operator = each(Operator.all)
   var first = bits("11110000")
-  expect first.count_combined(operator, each(0, 3, 8), BitString.new()) == 0
+  for at in 0..=8 {
+    expect first.count_combined(operator, at, BitString.new()) == 0
+    first.combine(operator, at, BitString.new())
+    expect "{first}" == "11110000"
+  }
+
   expect first.count_combined(operator, 4, bits("1010")) == [0, 2, 2, 0][Int(operator)]
+  first.combine(operator, 4, bits("1010"))
+  expect "{first}" == ["11110000", "11111010", "11111010", "11110000"][Int(operator)]
+}
+
+test "an empty second string changes nothing in a long one" {
+  (operator, at, original) = (each(Operator.all), each(0, 24_576, 50_000), multiples(3, 50_000))
+  var first = copy original
+  expect first.count_combined(operator, at, BitString.new()) == 0
+  first.combine(operator, at, BitString.new())
+  expect first == original
+}
+
+test "a string can be combined with itself" {
+  var first = multiples(3, each(100, 50_000))
+  expect first.count_combined(:and, 0, first) == first.count_ones()
+  first.combine(:xor, 0, first)
+  expect first.count_ones() == 0
 }
 
 // A run has no words whose bounds would catch a wrong position.
@@ -61,14 +98,29 @@ test "a range that isn't inside the first string panics" {
   first = each(bits("11110000"), BitString.filled(1000, false))
   at = each(-1, first.size() - second.size() + 1, Int.min_value(), Int.max_value())
   expect_panic(() => { _ = first.count_combined(operator, at, second) })
+  expect_panic(() => {
+    var edited = copy first
+    edited.combine(operator, at, second)
+  })
 }
 
 test "dense strings are combined at an odd alignment" {
-  (operator, count) =
-    each((Operator.and, 46_667), (:or, 326_667), (:xor, 280_000), (:and_not, 186_666))
+  (operator, count, total, position) = each(
+    (Operator.and, 46_667, 146_669, 859_998),
+    (:or, 326_667, 426_669, 217_812),
+    (:xor, 280_000, 380_002, 252_057),
+    (:and_not, 186_666, 286_668, 371_913),
+  )
   var first = multiples(3, 1_000_003)
   second = multiples(5, 700_001)
   expect first.count_combined(operator, 12_346, second) == count
+
+  first.combine(operator, 12_346, second)
+  expect first.count_ones() == total and first.nth_one(100_000) == position
+  if operator is :xor {
+    first.combine(:xor, 12_346, second)
+    expect first == multiples(3, 1_000_003)
+  }
 }
 
 test "the longest strings are combined at once" {
@@ -78,11 +130,11 @@ test "the longest strings are combined at once" {
     (:xor, 3 * (1 << 54) - 11),
     (:and_not, (1 << 54) - 10),
   )
-  var first = ones_between(10, 1 << 55, max_size)
+  first = ones_between(10, 1 << 55, max_size)
   second = ones_between(1 << 54, max_size - 1, max_size)
   expect first.count_combined(operator, 0, second) == count
 
-  for combined in [first.combined(operator, second)] {
+  for combined in in_both_forms(first, operator, second) {
     expect combined.size() == max_size and combined.count_ones() == count
     expect combined.heap_bytes() < 100_000
     if operator is :xor { expect combined.nth_one((1 << 54) - 10) == 1 << 55 }
@@ -90,13 +142,15 @@ test "the longest strings are combined at once" {
 }
 
 test "filtering a dense string gives room back" {
-  var first = multiples(3, 10_000_000)
-  filtered = first.combined(:and, multiples(1000, 10_000_000))
-  expect filtered.count_ones() == 3334 and filtered.nth_one(1) == 3000
-  expect filtered.heap_bytes() < 250_000
+  first = multiples(3, 10_000_000)
+  for filtered in in_both_forms(first, :and, multiples(1000, 10_000_000)) {
+    expect filtered.count_ones() == 3334 and filtered.nth_one(1) == 3000
+    expect filtered.heap_bytes() < 250_000
+  }
 
-  unchanged = first.combined(:xor, copy first)
-  expect unchanged.count_ones() == 0 and unchanged.heap_bytes() <= 1024
+  for changed in in_both_forms(first, :xor, copy first) {
+    expect changed.count_ones() == 0 and changed.heap_bytes() <= 1024
+  }
 }
 
 test "four billion bits in long runs are combined in little memory, and stay as runs" {

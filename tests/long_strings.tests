@@ -1,7 +1,8 @@
 // Strings that are too long for a list of bits, checked against a list of runs.
 
-import bit_string { BitString, max_size }
+import bit_string { BitString, Operator, max_size }
 import random
+import ../storage/plain { combine_bits }
 
 data Run { size: Size, bit: Bool }
 
@@ -100,4 +101,47 @@ test "the same runs in another order aren't equal" {
   size = each(1, 1000, 1 << 16, 1 << 50)
   (zeros, ones) = (Run { size, bit: false }, Run { size, bit: true })
   expect string_of([zeros, ones]) != string_of([ones, zeros])
+}
+
+fn any_runs(edit rng: random.Rng, size: Size) -> List<Run> {
+  var runs = List<Run>(), left = size, bit = rng.chance(0.5)
+  for _ in 0..rng.below(30) {
+    run = Run { size: any_size(edit rng, left / 2), bit }
+    runs.insert(rng.between(0, runs.size), run)
+    (left, bit) = (left - run.size, not bit)
+  }
+
+  runs.insert(rng.between(0, runs.size), Run { size: left, bit })
+  runs
+}
+
+fn combine_runs(operator: Operator, first: [Run], second: [Run]) -> List<Run> {
+  var runs = List<Run>(), at = 0
+  for other in second {
+    for run in cut(first, at, at + other.size) {
+      runs.push(Run { ..run, bit: combine_bits(operator, run.bit, other.bit) })
+    }
+
+    at += other.size
+  }
+
+  runs
+}
+
+test "combinations of any size up to the largest match a list of runs" (seed: u32) {
+  var rng = random.new(seed)
+  size = if rng.chance(0.2) { max_size } else { any_size(edit rng, max_size) }
+  var runs = any_runs(edit rng, size), bits = string_of(runs)
+  for _ in 0..4 {
+    from = if rng.chance(0.3) { 0 } else { any_size(edit rng, size) }
+    to = size - if rng.chance(0.3) { 0 } else { any_size(edit rng, size - from) }
+    (operator, second) = (Operator.all[rng.below(4)], any_runs(edit rng, to - from))
+    (other, range) = (string_of(second), combine_runs(operator, cut(runs, from, to), second))
+    expect bits.count_combined(operator, from, other) == size_of(range.filter(run => run.bit))
+    expect_matches(bits.slice(from, to).combined(operator, other), range)
+
+    bits.combine(operator, from, other)
+    runs = cut(runs, 0, from) + range + cut(runs, to, size)
+    expect_matches(bits, runs)
+  }
 }
