@@ -272,7 +272,7 @@ pub inline fn shifted_up(block: Block, count: word.Offset) -> Block {
   of(k => (block[k] <<% count) | ((carries[k] >> 1) >> (63 - count)))
 }
 
-inline fn shifted_down(block: Block, count: Offset) -> Block {
+pub inline fn shifted_down(block: Block, count: Offset) -> Block {
   claim every i in 0..512 { bit_at(result, i) == bit_at(block, i + count) }
 
   low = words_down(block, count / 64)

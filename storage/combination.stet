@@ -1,15 +1,14 @@
 // The bits that come of combining a second string with a range of a first. They're worked out as
-// they're asked for: a run at a time where the strings store runs, and a row of words at a time
+// they're asked for: a run at a time where the strings store runs, and a block at a time
 // where either is packed.
 
-import ./block
+import ./block { Block }
 import ./chunk { Chunk }
-import ./leaf { Leaf, Run }
+import ./leaf { Leaf, Run, blocks_needed }
 import ./node { Node, push_tidily }
 import ./operator { Operator }
 import ./reader { Reader }
 import ./tree { Tree, fresh_leaf_size }
-import ./words
 
 // Its positions are those of the second string. The range starts at `start` in the first.
 internal type Combination<min_size, fanout> {
@@ -49,21 +48,17 @@ inline fn Combination.run_at(edit self, at: Int) -> Run {
   Run { size, bit: @operator.apply(first.bit, second.bit) }
 }
 
-// Fills a padded row with the bits of a range, and then zeros. It overwrites `spare`, which has to
-// be as long.
-fn Combination.copy_to(edit self, from: Int, to: Int, edit row: [u64], edit spare: [u64]) {
-  @first.copy_to(@start + from, @start + to, edit row)
-  @second.copy_to(from, to, edit spare)
-  @operator.apply_to_row(edit row, spare)
-}
-
-// Returns a padded row for as many bits as are combined at once.
-inline fn Combination.new_row(self) -> List<u64> {
-  words.padded_row(min(@size(), fresh_leaf_size(min_size)))
+// Replaces a list's blocks with a range's bits, laid out like those of a new leaf.
+inline fn Combination.read_blocks(edit self, from: Int, to: Int, edit blocks: List<Block>) {
+  blocks.clear()
+  blocks.reserve_exact(blocks_needed(min_size, to - from))
+  blocks.grow_by(blocks_needed(min_size, to - from), block.zeros)
+  @first.combine_into(@start + from, @start + to, :or, edit blocks)
+  @second.combine_into(from, to, @operator, edit blocks)
 }
 
 internal simd fn Combination.count_ones(take self) -> Int {
-  var row = @new_row(), spare = @new_row(), ones = 0, at = 0
+  var blocks = List<Block>(), ones = 0, at = 0
   while at < @size() {
     run = @run_at(at)
     if run.size > 0 {
@@ -71,8 +66,8 @@ internal simd fn Combination.count_ones(take self) -> Int {
       at += run.size
     } else {
       end = min(at + fresh_leaf_size(min_size), @size())
-      @copy_to(at, end, edit row, edit spare)
-      ones += words.count_ones(row, end - at)
+      @read_blocks(at, end, edit blocks)
+      for bits in blocks { ones += block.count_ones(bits) }
       at = end
     }
   }
@@ -81,10 +76,12 @@ internal simd fn Combination.count_ones(take self) -> Int {
 }
 
 // It has to be shorter than a block, and then takes no heap.
-internal fn Combination.to_chunk(take self) -> Chunk {
-  var row = [u64(0); 2 * block.capacity / 64], spare = [u64(0); 2 * block.capacity / 64]
-  @copy_to(0, @size(), edit row, edit spare)
-  Chunk.of_words(row, @size())
+internal simd fn Combination.to_chunk(take self) -> Chunk {
+  size = @size()
+  if size == 0 { return Chunk.new() }
+
+  (first, second) = (@first.block_at(@start, size), @second.block_at(0, size))
+  Chunk.of(@operator.apply_to_blocks(first, second), size)
 }
 
 // Every leaf is packed afresh, and ends where `Tree.of_words` would end it unless it's a run. So
@@ -92,9 +89,9 @@ internal fn Combination.to_chunk(take self) -> Chunk {
 internal simd fn Combination.to_tree(take self) -> Tree<min_size, fanout> {
   if @size() == 0 { return Tree.run(0, false) }
 
-  var row = @new_row(), spare = @new_row(), leaves = List<Node<min_size, fanout>>(), at = 0
+  var leaves = List<Node<min_size, fanout>>(), at = 0
   loop {
-    leaf = @leaf_at(at, edit row, edit spare)
+    leaf = @leaf_at(at)
     if leaf.size == @size() { return Tree.of(:leaf(leaf)) }
 
     at += leaf.size
@@ -103,13 +100,8 @@ internal simd fn Combination.to_tree(take self) -> Tree<min_size, fanout> {
   }
 }
 
-// Returns the leaf that starts at a position. It overwrites both rows.
-inline fn Combination.leaf_at(
-  edit self,
-  at: Int,
-  edit row: [u64],
-  edit spare: [u64],
-) -> Leaf<min_size> {
+// Returns the leaf that starts at a position.
+inline fn Combination.leaf_at(edit self, at: Int) -> Leaf<min_size> {
   size = min(fresh_leaf_size(min_size), @size() - at)
   run = @run_at(at)
   if run.size > 0 {
@@ -118,8 +110,9 @@ inline fn Combination.leaf_at(
     if Leaf<min_size>.of_runs(size, offset => @run_at(at + offset)) is some(leaf) { return leaf }
   }
 
-  @copy_to(at, at + size, edit row, edit spare)
-  Leaf.of_words(row, 0, size)
+  var blocks = List<Block>()
+  @read_blocks(at, at + size, edit blocks)
+  Leaf.of_blocks(blocks, size)
 }
 
 // Returns where a run's leaf should end, given where the run does. It goes back to the start of a

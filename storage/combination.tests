@@ -3,6 +3,7 @@
 import random
 import ./plain { combine_lists }
 import ./shape { expect_shape }
+import ./words
 
 type Tiny = Tree<4, 5>
 

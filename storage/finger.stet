@@ -3,10 +3,11 @@
 
 part of node
 
-// The path leads from a child of the root to the last leaf, so a root that's a leaf takes no heap.
+// `above` leads down from the root to `place`, so a root that's a leaf takes no heap.
 internal type Finger<min_size, fanout> {
   pub readonly root: read Node<min_size, fanout>,
-  path: List<Place<min_size, fanout>>,
+  above: List<Place<min_size, fanout>>,
+  place: Place<min_size, fanout>,
 }
 
 // A node, and the position of its first bit.
@@ -14,23 +15,29 @@ type Place<min_size, fanout> { node: read Node<min_size, fanout>, start: Int }
 
 inline fn Place.has(self, at: Int) -> Bool { 0 <= at - @start < @node.size() }
 
-internal inline fn Node.finger(self) -> Finger<min_size, fanout> { Finger { root: self, path: [] } }
+internal inline fn Node.finger(self) -> Finger<min_size, fanout> {
+  Finger { root: self, above: [], place: Place { node: self, start: 0 } }
+}
 
 // Returns the leaf that has a bit, and the bit's offset in it.
 internal inline fn Finger.locate(edit self, at: Int) -> (read Leaf<min_size>, Int) {
-  require 0 <= at < @root.size()
+  if @place.node is :leaf(leaf) and 0 <= at - @place.start < leaf.size {
+    return (leaf, at - @place.start)
+  }
 
-  while @path.last() is some(last) and not last.has(at) { _ = @path.pop() }
+  @move_to(at)
+  :leaf(leaf) = @place.node else panic("a finger moves to a leaf")
+  (leaf, at - @place.start)
+}
 
-  var place = @path.last() else Place { node: @root, start: 0 }
-  loop {
-    match place.node {
-      :leaf(leaf) => return (leaf, at - place.start)
-      :branch(branch) => {
-        found = branch.find(at - place.start)
-        place = Place { node: branch.children[found.index], start: place.start + found.start }
-        @path.push(place)
-      }
-    }
+simd fn Finger.move_to(edit self, at: Int) {
+  while not @place.has(at) {
+    @place = @above.pop() else panic("the root has every position")
+  }
+
+  while @place.node is :branch(branch) {
+    found = branch.find(at - @place.start)
+    @above.push(@place)
+    @place = Place { node: branch.children[found.index], start: @place.start + found.start }
   }
 }

@@ -10,6 +10,7 @@ part in_place, rebuild, proofs/leaf
 import ./block { Block }
 import ./chunk { Chunk }
 import ./counts { Counts, Item, sum_of_bits }
+import ./operator { Operator }
 import ./words
 
 // The last slot always counts the whole leaf, so every piece has a slot where it ends.
@@ -88,6 +89,10 @@ inline fn max_sparse_size(min_size: Int) -> Int { 8 * min_size - 1 }
 // A new piece gets at most this many bits, which leaves room for some inserts.
 internal inline fn piece_size(min_size: Int) -> Int {
   block_size(min_size) - block_size(min_size) / 32
+}
+
+internal inline fn blocks_needed(min_size: Int, size: Int) -> Int {
+  size.ceil_div(piece_size(min_size))
 }
 
 // The most bits that can be packed afresh. Blocks that have used their spare room hold more.
@@ -189,6 +194,69 @@ internal inline fn Leaf.chunk_at(self, at: Int, limit: Int) -> Chunk {
 
   proof block.slice_holds(@blocks[piece.index], offset, offset + size)
   Chunk.of(block.slice(@blocks[piece.index], offset, offset + size), size)
+}
+
+// Combines a range's bits into some blocks, which are laid out like those of a new leaf.
+internal simd fn Leaf.combine_into(
+  self,
+  from: Size,
+  to: Size,
+  operator: Operator,
+  edit blocks: [Block],
+) {
+  require from < to <= @size, blocks.size == blocks_needed(min_size, to - from)
+
+  // Packed leaves get a copy of the loop that needn't test for the other kinds.
+  if @is_packed() and @counts is not none {
+    @combine_each_block(from, to, operator, edit blocks)
+  } else {
+    @combine_each_block(from, to, operator, edit blocks)
+  }
+}
+
+inline fn Leaf.combine_each_block(
+  self,
+  from: Size,
+  to: Size,
+  operator: Operator,
+  edit blocks: [Block],
+) {
+  step = piece_size(min_size)
+  var piece = if @counts is some(counts) { counts.find(from).index } else { 0 }
+  for k in 0..blocks.size {
+    at = from + k * step
+    size = min(step, to - at)
+    bits = @block_at(at, size, edit piece)
+
+    // The usual size has its own branch so that its mask is a constant.
+    kept = if size == step { block.before(bits, step) } else { block.before(bits, size) }
+    blocks[k] = operator.apply_to_blocks(blocks[k], kept)
+  }
+}
+
+// Returns a block that begins with the `size` bits at a position, and may have anything after them.
+// The search for them goes on from `piece`, and leaves it at the last one that was read.
+inline fn Leaf.block_at(self, at: Int, size: Int, edit piece: Int) -> Block {
+  counts = @counts else return block.leading_ones(if @ones > 0 { block.capacity } else { 0 })
+  while counts.bits_before(piece + 1) <= at { piece += 1 }
+
+  var bits = @rest_of_piece(counts.value, piece, at - counts.bits_before(piece))
+  while counts.bits_before(piece + 1) < at + size {
+    piece += 1
+    next = @rest_of_piece(counts.value, piece, 0)
+    bits = block.appended(bits, counts.bits_before(piece) - at, next)
+  }
+
+  bits
+}
+
+// Returns a piece's bits from an offset on, or as many as a block holds.
+inline fn Leaf.rest_of_piece(self, counts: PieceCounts, piece: Int, offset: Int) -> Block {
+  if not @is_packed() {
+    return block.leading_ones((counts.ones_in(piece) - offset).clamp(0, block.capacity))
+  }
+
+  if offset == 0 { @blocks[piece] } else { block.shifted_down(@blocks[piece], offset) }
 }
 
 // Some bits that are all the same.

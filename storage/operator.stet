@@ -1,5 +1,7 @@
 // The four ways to combine a first bit with a second.
 
+import ./block { Block }
+
 // `and_not` gives a one only if the first bit is one and the second is zero.
 pub type Operator = and | or | xor | and_not
 
@@ -12,19 +14,11 @@ internal inline fn Operator.apply(self, first: Bool, second: Bool) -> Bool {
   }
 }
 
-// Combines each word of a row with the same word of another. Two zeros always give a zero, so the
-// rows' padding stays clear.
-internal simd fn Operator.apply_to_row(self, edit row: [u64], other: [u64]) {
-  require row.size == other.size
-
-  for k in 0..row.size { row[k] = @apply_to_words(row[k], other[k]) }
-}
-
-inline fn Operator.apply_to_words(self, first: u64, second: u64) -> u64 {
+internal inline fn Operator.apply_to_blocks(self, first: Block, second: Block) -> Block {
   match self {
-    :and => first & second
-    :or => first | second
-    :xor => first ^ second
-    :and_not => first & ~second
+    :and => block.of(k => first[k] & second[k])
+    :or => block.of(k => first[k] | second[k])
+    :xor => block.of(k => first[k] ^ second[k])
+    :and_not => block.of(k => first[k] & ~second[k])
   }
 }

@@ -1,12 +1,12 @@
-// Reads a string's tree and tail where they are, as runs or as words. It's quickest if each read is
-// near the last one.
+// Reads a string's tree and tail where they are, as runs or as blocks. It's quickest if each read
+// is near the last one.
 
-import ./block
+import ./block { Block, Offset }
 import ./chunk { Chunk }
-import ./leaf { Run }
+import ./leaf { Run, blocks_needed, piece_size }
 import ./node { Finger }
+import ./operator { Operator }
 import ./tree { Tree }
-import ./words
 
 internal type Reader<min_size, fanout> { finger: Finger<min_size, fanout>, tail: read Chunk }
 
@@ -30,25 +30,56 @@ internal inline fn Reader.run_at(edit self, at: Int) -> Run {
   leaf.run_at(offset)
 }
 
-// Fills a padded row with the bits of a range, and then zeros.
-internal simd fn Reader.copy_to(edit self, from: Int, to: Int, edit row: [u64]) {
-  require 0 <= from <= to <= @size()
+// Combines a range's bits into some blocks, which are laid out like those of a new leaf.
+internal simd fn Reader.combine_into(
+  edit self,
+  from: Int,
+  to: Int,
+  operator: Operator,
+  edit blocks: [Block],
+) {
+  require 0 <= from <= to <= @size(), blocks.size == blocks_needed(min_size, to - from)
 
-  row.fill(0)
-  tail_start = @tail_start()
-  var at = from
-  while at < min(to, tail_start) {
-    (leaf, offset) = @finger.locate(at)
-    size = min(leaf.size - offset, to - at)
-    leaf.copy_to(offset, offset + size, edit row, at - from)
-    at += size
+  step = piece_size(min_size)
+  var done = 0
+  while done < blocks.size {
+    at = from + done * step
+    if at < @tail_start() {
+      (leaf, offset) = @finger.locate(at)
+      left = leaf.size - offset
+      end = if to - at <= left { blocks.size } else { done + left / step }
+      if end > done {
+        size = min((end - done) * step, to - at)
+        leaf.combine_into(offset, offset + size, operator, edit blocks[done..end])
+        done = end
+        continue
+      }
+    }
+
+    // This block runs past the end of a leaf, or is in the tail.
+    blocks[done] = operator.apply_to_blocks(blocks[done], @block_at(at, min(step, to - at)))
+    done += 1
+  }
+}
+
+// Returns the `size` bits that start at a position.
+internal simd fn Reader.block_at(edit self, at: Int, size: Offset) -> Block {
+  require size > 0, 0 <= at <= @size() - size
+
+  var chunk = @chunk_at(at, size)
+  while chunk.size < size { chunk.append(@chunk_at(at + chunk.size, size - chunk.size)) }
+  chunk.bits
+}
+
+// Returns some of the bits that start at a position: at least one, and at most `limit`.
+inline fn Reader.chunk_at(edit self, at: Int, limit: Offset) -> Chunk {
+  require limit > 0, 0 <= at <= @size() - limit
+
+  in_tail = at - @tail_start()
+  if in_tail >= 0 {
+    return Chunk.of(block.slice(@tail.bits, in_tail, in_tail + limit), limit)
   }
 
-  if at < to {
-    words.write_block(
-      edit row,
-      at - from,
-      block.slice(@tail.bits, at - tail_start, to - tail_start),
-    )
-  }
+  (leaf, offset) = @finger.locate(at)
+  leaf.chunk_at(offset, limit)
 }

@@ -1,6 +1,7 @@
 // These tests use tiny limits, so that a few hundred bits make a tree of four or five levels.
 
 import random
+import ./words
 
 type Tiny = Tree<4, 5>
 
@@ -9,6 +10,8 @@ fn packed(bits: [Bool]) -> List<u64> {
   for at, bit in bits { row[at / 64] |= u64(Int(bit)) << (at % 64) }
   row
 }
+
+fn block_of(bits: [Bool]) -> Block { words.read_block(packed(bits), 0, bits.size) }
 
 test "reads in any order match a plain list" (seed: u32) {
   var rng = random.new(seed), model = List<Bool>()
@@ -25,11 +28,13 @@ test "reads in any order match a plain list" (seed: u32) {
     run = reader.run_at(from)
     expect model[from..from + run.size].all(bit => bit == run.bit)
 
-    to = min(from + rng.below(1 << rng.below(10)), model.size)
-    var row = words.padded_row(to - from)
-    row.fill(u64.max_value())
-    reader.copy_to(from, to, edit row)
-    expect row == packed(model[from..to])
+    size = rng.between(1, min(model.size - from, 511))
+    expect reader.block_at(from, size) == block_of(model[from..from + size])
+
+    // A new piece has four bits.
+    var blocks = List.filled(size.ceil_div(4), block.leading_ones(512))
+    reader.combine_into(from, from + size, :and, edit blocks)
+    expect blocks == model[from..from + size].chunks(4).map(bits => block_of(bits))
   }
 }
 

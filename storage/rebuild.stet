@@ -96,17 +96,40 @@ internal simd fn Leaf.of_words(source: [u64], from: Int, size: Int) -> Leaf<min_
   Builder<min_size> { counts: Box.of(counts), pieces, blocks }.finish()
 }
 
+// The most runs of ones that are worth listing, in place of packing so many bits.
+inline fn most_runs(min_size: Int, size: Int) -> Int {
+  min(max_pieces(min_size) - 1, 2 + size / 64)
+}
+
 // Returns none unless the bits have few enough runs of ones to be worth listing.
 inline fn sparse_of_words<min_size>(source: [u64], from: Int, size: Int) -> Leaf<min_size>? {
   proved require 0 <= size <= max_sparse_size(min_size)
   claim if result is some(leaf) { leaf.size == size }
 
-  most_runs = min(max_pieces(min_size) - 1, 2 + size / 64)
-  if not words.has_few_runs(source, from, from + size, most_runs) { return none }
+  if not words.has_few_runs(source, from, from + size, most_runs(min_size, size)) { return none }
 
   var builder = Builder<min_size>.new(0)
   add_pieces_of(edit builder.counts.value, edit builder.pieces, source, from, from + size)
   builder.finish()
+}
+
+// Returns the leaf that `of_words` would, for bits that are laid out like its blocks.
+internal inline fn Leaf.of_blocks(take blocks: List<Block>, size: Int) -> Leaf<min_size> {
+  proved require 0 <= size <= max_fresh_size(min_size)
+
+  step = piece_size(min_size)
+  var items = [Item {}; slots], runs = 0
+  for piece, bits in blocks {
+    items[piece] = Item { bits: min(step, size - piece * step), ones: block.count_ones(bits) }
+
+    // This misses a run that starts a block, so it only rules out that there are few.
+    if runs <= most_runs(min_size, size) { runs += block.count_ones(block.run_starts(bits, true)) }
+  }
+
+  counts = Box.of(PieceCounts.of(items[..blocks.size]))
+  leaf = Builder<min_size> { counts, pieces: blocks.size, blocks }.finish()
+  if leaf.is_run() or runs > most_runs(min_size, size) { return leaf }
+  repacked([leaf.whole()], size)
 }
 
 // Lists the runs that `run_at` gives for each position. It returns none if one of them is empty, or

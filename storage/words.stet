@@ -89,17 +89,6 @@ pub inline fn set_ones(edit row: [u64], from: Int, to: Int) {
   }
 }
 
-// Counts the ones among the first `size` bits.
-pub inline fn count_ones(row: [u64], size: Size) -> Int {
-  var ones = 0, at = 0
-  while at < size {
-    ones += block.count_ones(read_block(row, at, min(size - at, block.capacity)))
-    at += block.capacity
-  }
-
-  ones
-}
-
 // Whether a range has at most `limit` runs of ones.
 pub inline fn has_few_runs(row: [u64], from: Size, to: Size, limit: Size) -> Bool {
   claim result == (runs_in(row, from, to) <= limit)
