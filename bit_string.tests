@@ -320,6 +320,17 @@ test "a short string is made and edited without allocating" {
   expect ones == 292 + 39
 }
 
+test "a short string is combined without allocating" {
+  var ones = 0
+  expect sim.bytes_allocated(() => {
+    var bits = BitString.filled(400, true).combined(:or, BitString.filled(400, false))
+    bits.combine(:xor, 30, BitString.filled(100, true))
+    ones = bits.count_ones()
+  }) == 0
+
+  expect ones == 300
+}
+
 test "heap_bytes is what a copy allocates" {
   var rng = random.new(4), bits = large_noise(edit rng, 300_000), duplicate = BitString.new()
   bits.set_range(10_000, 50_000, true)

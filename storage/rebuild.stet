@@ -113,7 +113,8 @@ inline fn sparse_of_words<min_size>(source: [u64], from: Int, size: Int) -> Leaf
   builder.finish()
 }
 
-// Returns the leaf that `of_words` would, for bits that are laid out like its blocks.
+// Returns the leaf that `of_words` would, for bits that are laid out like its blocks. It keeps the
+// list, which mustn't have spare capacity.
 internal inline fn Leaf.of_blocks(take blocks: List<Block>, size: Int) -> Leaf<min_size> {
   proved require 0 <= size <= max_fresh_size(min_size)
 
@@ -126,10 +127,12 @@ internal inline fn Leaf.of_blocks(take blocks: List<Block>, size: Int) -> Leaf<m
     if runs <= most_runs(min_size, size) { runs += block.count_ones(block.run_starts(bits, true)) }
   }
 
-  counts = Box.of(PieceCounts.of(items[..blocks.size]))
-  leaf = Builder<min_size> { counts, pieces: blocks.size, blocks }.finish()
-  if leaf.is_run() or runs > most_runs(min_size, size) { return leaf }
-  repacked([leaf.whole()], size)
+  counts = PieceCounts.of(items[..blocks.size])
+  ones = counts.ones_before(slots - 1)
+  if is_uniform(size, ones) { return Leaf.run(size, ones > 0) }
+
+  leaf = Leaf<min_size> { size, ones, counts: Box.of(counts), blocks }
+  if runs > most_runs(min_size, size) { leaf } else { repacked([leaf.whole()], size) }
 }
 
 // Lists the runs that `run_at` gives for each position. It returns none if one of them is empty, or

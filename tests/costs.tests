@@ -1,9 +1,10 @@
 // The work that calls do and the memory that strings hold. The claims only bound the tree's depth
 // and the figure that `heap_bytes` gives, so they allow a stray copy or a list with spare capacity.
 
-import bit_string { BitString }
+import bit_string { BitString, Operator }
 import random
 import runtime
+import sim
 import tasks
 
 fn noise(edit rng: random.Rng, size: Size) -> BitString {
@@ -71,7 +72,85 @@ test "an edit that reshapes the tree does less than ten times the average work" 
   expect (try costs.max()) < 10 * costs.sum() / costs.size
 }
 
-type History = made | pushed | inserted | thinned | moved | scattered
+type Form = new_string | in_place | count
+
+// Returns the steps that combining takes. A new string leaves out the position.
+fn Form.steps(self, take first: BitString, operator: Operator, at: Size, second: BitString) -> Int {
+  var combined = BitString.new()
+  start = steps_so_far()
+  match self {
+    :new_string => combined = first.combined(operator, second)
+    :in_place => first.combine(operator, at, second)
+    :count => _ = first.count_combined(operator, at, second)
+  }
+
+  steps = steps_so_far() - start
+  expect combined.size() <= first.size()
+  steps
+}
+
+test "combining 100 bits into a string that's 64 times as long does less than twice the work" {
+  (form, operator, size) = (each(Form.in_place, :count), each(Operator.all), 1_000_000)
+  var rng = random.new(4)
+  (short, long, second) = (noise(edit rng, size), noise(edit rng, 64 * size), noise(edit rng, 100))
+  expect form.steps(long, operator, 32 * size, second)
+    < 2 * form.steps(short, operator, size / 2, second)
+}
+
+// Returns runs of zeros and of ones in turn. The first is shorter by `shift`.
+fn stripes(count: Int, length: Size, shift: Size) -> BitString {
+  var bits = BitString.filled(count * length, false)
+  for n in 1..count by 2 {
+    bits.set_range(n * length - shift, (n + 1) * length - shift, true)
+  }
+
+  bits
+}
+
+fn Form.steps_on_stripes(self, operator: Operator, count: Int, length: Size) -> Int {
+  @steps(stripes(count, length, 0), operator, 0, stripes(count, length, length / 2))
+}
+
+test "a run costs no more for being long, and little more in a taller tree" {
+  (form, operator) = (each(Form.all), each(Operator.all))
+  steps = form.steps_on_stripes(operator, 200, 1 << 17)
+  expect form.steps_on_stripes(operator, 200, 1 << 48) < steps + steps / 10
+  expect form.steps_on_stripes(operator, 20 * 200, 1 << 17) < 22 * steps
+}
+
+fn converted(bits: BitString) -> BitString { BitString.of_words(bits.to_words(), bits.size()) }
+
+test "the runs of a sparse leaf aren't spelled out" {
+  form = each(Form.all)
+  var rng = random.new(5)
+  dense = form.steps(noise(edit rng, 2_000_000), :xor, 0, noise(edit rng, 2_000_000))
+
+  // Converting them gives each leaf a run or two.
+  (first, second) = (converted(stripes(100, 20_000, 0)), converted(stripes(100, 20_000, 10_000)))
+  expect form.steps(first, :xor, 0, second) < dense / 3
+}
+
+test "a run that settles the answer skips the other string" {
+  (form, size) = (each(Form.new_string, :count), 2_000_000)
+  var rng = random.new(6)
+  (dense, zeros) = (noise(edit rng, size), BitString.filled(size, false))
+  steps = form.steps(dense, :or, 0, zeros)
+  expect form.steps(dense, :and, 0, zeros) < steps / 100
+  expect form.steps(zeros, :and, 0, dense) < steps / 100
+}
+
+test "combining copies neither string, and a count builds no result" {
+  var rng = random.new(7), first = noise(edit rng, 2_000_000), result = BitString.new(), ones = 0
+  (second, part) = (noise(edit rng, 2_000_000), noise(edit rng, 100_000))
+  expect sim.bytes_allocated(() => { ones = first.count_combined(:xor, 0, second) }) < 5000
+  expect sim.bytes_allocated(() => { result = first.combined(:xor, second) })
+    < second.heap_bytes() * 5 / 4
+  expect sim.bytes_allocated(() => first.combine(:xor, 0, second)) < second.heap_bytes() * 5 / 4
+  expect first == result and result.count_ones() == ones
+  expect sim.bytes_allocated(() => first.combine(:xor, 777_777, part)) < second.heap_bytes() / 3
+}
+
+type History = made | pushed | inserted | thinned | moved | scattered | combined
 
 fn History.string(self, edit rng: random.Rng) -> BitString {
   var bits = noise(edit rng, 1_000_000)
@@ -86,6 +165,11 @@ fn History.string(self, edit rng: random.Rng) -> BitString {
       for at in reverse 0..bits.size() - 1000 by 4000 { bits.remove_range(at, at + 1000) }
     }
     :moved => for _ in 0..100 { Call.move.make(edit bits, rng.below(bits.size() / 2)) }
+    :combined => {
+      count = each(10, 1000, 10_000)
+      bits = bits.combined(:and, stripes(count, bits.size() / count, 0))
+      bits.combine(:xor, 12_345, noise(edit rng, each(100, 100_000)))
+    }
     :scattered => {
       gap = each(1 << 10, 1 << 16, 1 << 40)
       bits = BitString.filled(1000 * gap, false)
