@@ -80,6 +80,10 @@ pub inline fn Chunk.append(edit self, more: Chunk) {
   require @size + more.size < block.capacity
 
   claim @size == old @size + more.size
+  claim every i in 0..@size {
+    bit_at(@bits, i)
+      == if i < old @size { bit_at(old @bits, i) } else { bit_at(more.bits, i - old @size) }
+  }
 
   proof block.appended_holds(@bits, @size, more.bits, more.size)
   @bits = block.appended(@bits, @size, more.bits)

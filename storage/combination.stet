@@ -2,10 +2,12 @@
 // they're asked for: a run at a time where the strings store runs, and a block at a time
 // where either is packed.
 
-import ./block { Block }
+part proofs/combination
+
+import ./block { Block, Count }
 import ./chunk { Chunk }
-import ./leaf { Leaf, Run, blocks_needed }
-import ./node { Node, push_tidily }
+import ./leaf { Leaf, Run, blocks_needed, piece_size }
+import ./node { Node, are_full, have_depth, push_tidily }
 import ./operator { Operator }
 import ./reader { Reader }
 import ./tree { Tree, fresh_leaf_size }
@@ -16,6 +18,30 @@ internal type Combination<min_size, fanout> {
   first: Reader<min_size, fanout>,
   start: Int,
   second: Reader<min_size, fanout>,
+}
+  claim 0 <= @start <= @first.size() - @second.size()
+
+// The bits that it stands for.
+internal spec fn Combination.bit_at(self, at: Int) -> Bool {
+  @operator.gives(@first.bit_at(@start + at), @second.bit_at(at))
+}
+
+// Counts the ones before a position, a bit at a time.
+internal spec fn Combination.rank(self, at: Int) -> Int {
+  if at <= 0 { 0 } else { @rank(at - 1) + Int(@bit_at(at - 1)) }
+}
+
+// Whether a block has the `size` bits at a position, and then only zeros.
+internal spec fn Combination.is_block_at(self, at: Int, size: Int, bits: Block) -> Bool {
+  every i in 0..512 { block.bit_at(bits, i) == (i < size and @bit_at(at + i)) }
+}
+
+// Whether it combines the same bits as another, in the same way.
+spec fn Combination.is_like(self, other: Combination<min_size, fanout>) -> Bool {
+  @operator == other.operator
+    and @start == other.start
+    and @first.is_like(other.first)
+    and @second.is_like(other.second)
 }
 
 internal inline fn Combination.of(
@@ -29,10 +55,13 @@ internal inline fn Combination.of(
   Combination { operator, first, start, second }
 }
 
-inline fn Combination.size(self) -> Int { @second.size() }
+internal inline fn Combination.size(self) -> Int { @second.size() }
 
 // Returns the run that starts at a position. It's empty if packed bits would have to be read.
 inline fn Combination.run_at(edit self, at: Int) -> Run {
+  claim @is_like(old self) and 0 <= at and 0 <= result.size <= @size() - at
+  claim every i in at..at + result.size { (old self).bit_at(i) == result.bit }
+
   (first, second) = (@first.run_at(@start + at), @second.run_at(at))
   var size = min(first.size, second.size)
 
@@ -50,6 +79,14 @@ inline fn Combination.run_at(edit self, at: Int) -> Run {
 
 // Replaces a list's blocks with a range's bits, laid out like those of a new leaf.
 inline fn Combination.read_blocks(edit self, from: Int, to: Int, edit blocks: List<Block>) {
+  spec step = piece_size(min_size)
+
+  proved require 0 <= from <= to <= @size()
+  claim @is_like(old self) and blocks.size == blocks_needed(min_size, to - from)
+  claim every k in 0..blocks.size {
+    (old self).is_block_at(from + k * step, min(step, to - from - k * step), blocks[k])
+  }
+
   blocks.clear()
   blocks.reserve_exact(blocks_needed(min_size, to - from))
   blocks.grow_by(blocks_needed(min_size, to - from), block.zeros)
@@ -58,16 +95,28 @@ inline fn Combination.read_blocks(edit self, from: Int, to: Int, edit blocks: Li
 }
 
 internal simd fn Combination.count_ones(take self) -> Int {
+  claim result == @rank(@size())
+
+  spec step = piece_size(min_size)
   var blocks = List<Block>(), ones = 0, at = 0
   while at < @size() {
+    invariant @is_like(old self) and 0 <= at <= @size() and ones == (old self).rank(at)
+
     run = @run_at(at)
     if run.size > 0 {
+      proof run_adds_its_ones(old self, at, at + run.size, run.bit)
       if run.bit { ones += run.size }
       at += run.size
     } else {
       end = min(at + fresh_leaf_size(min_size), @size())
       @read_blocks(at, end, edit blocks)
-      for bits in blocks { ones += block.count_ones(bits) }
+      for k, bits in blocks {
+        invariant ones == (old self).rank(min(at + k * step, end))
+
+        proof block_adds_its_ones(old self, at + k * step, min(step, end - at - k * step), bits)
+        ones += block.count_ones(bits)
+      }
+
       at = end
     }
   }
@@ -77,6 +126,8 @@ internal simd fn Combination.count_ones(take self) -> Int {
 
 // It has to be shorter than a block, and then takes no heap.
 internal simd fn Combination.to_chunk(take self) -> Chunk {
+  claim result.size == @size() and @is_block_at(0, @size(), result.bits)
+
   size = @size()
   if size == 0 { return Chunk.new() }
 
@@ -91,6 +142,8 @@ internal simd fn Combination.to_tree(take self) -> Tree<min_size, fanout> {
 
   var leaves = List<Node<min_size, fanout>>(), at = 0
   loop {
+    invariant have_depth(leaves, 0) and are_full(leaves)
+
     leaf = @leaf_at(at)
     if leaf.size == @size() { return Tree.of(:leaf(leaf)) }
 

@@ -178,6 +178,7 @@ internal inline fn Leaf.chunk_at(self, at: Int, limit: Int) -> Chunk {
     result.size == min(limit, counts.bits_before(counts.item_at(at) + 1) - at)
   }
 
+  claim every i in 0..result.size { block.bit_at(result.bits, i) == @bit_at(at + i) }
   claim result.ones == @rank(at + result.size) - @rank(at)
   claim if @counts is some(counts) { counts.is_in(counts.item_at(at), at + result.size - 1) }
 
@@ -196,6 +197,20 @@ internal inline fn Leaf.chunk_at(self, at: Int, limit: Int) -> Chunk {
   Chunk.of(block.slice(@blocks[piece.index], offset, offset + size), size)
 }
 
+// Whether a block is what comes of combining the `size` bits at a position into another.
+internal spec fn Leaf.is_combined(
+  self,
+  at: Int,
+  size: Int,
+  operator: Operator,
+  before: Block,
+  after: Block,
+) -> Bool {
+  every i in 0..512 {
+    block.bit_at(after, i) == operator.gives(block.bit_at(before, i), i < size and @bit_at(at + i))
+  }
+}
+
 // Combines a range's bits into some blocks, which are laid out like those of a new leaf.
 internal simd fn Leaf.combine_into(
   self,
@@ -205,6 +220,17 @@ internal simd fn Leaf.combine_into(
   edit blocks: [Block],
 ) {
   require from < to <= @size, blocks.size == blocks_needed(min_size, to - from)
+
+  spec step = piece_size(min_size)
+  claim every k in 0..blocks.size {
+    @is_combined(
+      from + k * step,
+      min(step, to - from - k * step),
+      operator,
+      (old blocks)[k],
+      blocks[k],
+    )
+  }
 
   // Packed leaves get a copy of the loop that needn't test for the other kinds.
   if @is_packed() and @counts is not none {
@@ -221,9 +247,32 @@ inline fn Leaf.combine_each_block(
   operator: Operator,
   edit blocks: [Block],
 ) {
+  proved require from < to <= @size and blocks.size == blocks_needed(min_size, to - from)
+  claim every k in 0..blocks.size {
+    @is_combined(
+      from + k * piece_size(min_size),
+      min(piece_size(min_size), to - from - k * piece_size(min_size)),
+      operator,
+      (old blocks)[k],
+      blocks[k],
+    )
+  }
+
   step = piece_size(min_size)
   var piece = if @counts is some(counts) { counts.find(from).index } else { 0 }
   for k in 0..blocks.size {
+    invariant @starts_by(piece, from + k * step)
+    invariant every j in k..blocks.size { blocks[j] == (old blocks)[j] }
+    invariant every j in 0..k {
+      @is_combined(
+        from + j * step,
+        min(step, to - from - j * step),
+        operator,
+        (old blocks)[j],
+        blocks[j],
+      )
+    }
+
     at = from + k * step
     size = min(step, to - at)
     bits = @block_at(at, size, edit piece)
@@ -234,14 +283,28 @@ inline fn Leaf.combine_each_block(
   }
 }
 
+spec fn Leaf.starts_by(self, piece: Int, at: Int) -> Bool {
+  counts = @counts else return true
+  0 <= piece < slots - 1 and counts.bits_before(piece) <= at
+}
+
 // Returns a block that begins with the `size` bits at a position, and may have anything after them.
 // The search for them goes on from `piece`, and leaves it at the last one that was read.
 inline fn Leaf.block_at(self, at: Int, size: Int, edit piece: Int) -> Block {
+  proved require 0 <= at and 0 < size <= min(block.capacity, @size - at) and @starts_by(piece, at)
+  claim @starts_by(piece, at + size)
+  claim every i in 0..size { block.bit_at(result, i) == @bit_at(at + i) }
+
   counts = @counts else return block.leading_ones(if @ones > 0 { block.capacity } else { 0 })
   while counts.bits_before(piece + 1) <= at { piece += 1 }
 
   var bits = @rest_of_piece(counts.value, piece, at - counts.bits_before(piece))
   while counts.bits_before(piece + 1) < at + size {
+    invariant @starts_by(piece, at + size) and at < counts.bits_before(piece + 1)
+    invariant every i in 0..512 {
+      block.bit_at(bits, i) == (at + i < counts.bits_before(piece + 1) and @bit_at(at + i))
+    }
+
     piece += 1
     next = @rest_of_piece(counts.value, piece, 0)
     bits = block.appended(bits, counts.bits_before(piece) - at, next)
@@ -252,6 +315,15 @@ inline fn Leaf.block_at(self, at: Int, size: Int, edit piece: Int) -> Block {
 
 // Returns a piece's bits from an offset on, or as many as a block holds.
 inline fn Leaf.rest_of_piece(self, counts: PieceCounts, piece: Int, offset: Int) -> Block {
+  proved require @counts is some(own) and identical(own.value, counts)
+  proved require 0 <= piece < slots - 1
+    and 0 <= offset
+    and (offset == 0 or offset < counts.bits_in(piece))
+  claim every i in 0..512 {
+    block.bit_at(result, i)
+      == (offset + i < counts.bits_in(piece) and @bit_at(counts.bits_before(piece) + offset + i))
+  }
+
   if not @is_packed() {
     return block.leading_ones((counts.ones_in(piece) - offset).clamp(0, block.capacity))
   }
@@ -264,7 +336,9 @@ internal data Run { size: Int = 0, bit: Bool = false }
 
 // Returns the bits from a position on that are stored as one run. It's empty in a packed leaf.
 internal inline fn Leaf.run_at(self, at: Int) -> Run {
-  require 0 <= at < @size
+  proved require 0 <= at < @size
+  claim 0 <= result.size <= @size - at
+    and every i in at..at + result.size { @bit_at(i) == result.bit }
 
   counts = @counts else return Run { size: @size - at, bit: @ones > 0 }
   if @is_packed() { return Run {} }

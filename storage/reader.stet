@@ -20,9 +20,40 @@ internal inline fn Reader.of(
 inline fn Reader.tail_start(self) -> Int { @finger.root.size() }
 internal inline fn Reader.size(self) -> Int { @tail_start() + @tail.size }
 
+// The bits that it reads.
+internal spec fn Reader.bit_at(self, at: Int) -> Bool {
+  if at < @tail_start() {
+    @finger.root.bit_at(at)
+  } else {
+    block.bit_at(@tail.bits, at - @tail_start())
+  }
+}
+
+// Whether it has the same string as another.
+internal spec fn Reader.is_like(self, other: Reader<min_size, fanout>) -> Bool {
+  identical(@finger.root, other.finger.root) and identical(@tail, other.tail)
+}
+
+// Whether a block is what comes of combining the `size` bits at a position into another.
+internal spec fn Reader.is_combined(
+  self,
+  at: Int,
+  size: Int,
+  operator: Operator,
+  before: Block,
+  after: Block,
+) -> Bool {
+  every i in 0..512 {
+    block.bit_at(after, i) == operator.gives(block.bit_at(before, i), i < size and @bit_at(at + i))
+  }
+}
+
 // Returns the bits from a position on that are stored as one run. It's empty where they're packed.
 internal inline fn Reader.run_at(edit self, at: Int) -> Run {
   require 0 <= at < @size()
+
+  claim @is_like(old self) and 0 <= result.size <= @size() - at
+  claim every i in at..at + result.size { @bit_at(i) == result.bit }
 
   if at >= @tail_start() { return Run {} }
 
@@ -40,9 +71,32 @@ internal simd fn Reader.combine_into(
 ) {
   require 0 <= from <= to <= @size(), blocks.size == blocks_needed(min_size, to - from)
 
+  claim @is_like(old self)
+  claim every k in 0..blocks.size {
+    (old self).is_combined(
+      from + k * piece_size(min_size),
+      min(piece_size(min_size), to - from - k * piece_size(min_size)),
+      operator,
+      (old blocks)[k],
+      blocks[k],
+    )
+  }
+
   step = piece_size(min_size)
   var done = 0
   while done < blocks.size {
+    invariant @is_like(old self) and 0 <= done <= blocks.size
+    invariant every k in done..blocks.size { blocks[k] == (old blocks)[k] }
+    invariant every k in 0..done {
+      (old self).is_combined(
+        from + k * step,
+        min(step, to - from - k * step),
+        operator,
+        (old blocks)[k],
+        blocks[k],
+      )
+    }
+
     at = from + done * step
     if at < @tail_start() {
       (leaf, offset) = @finger.locate(at)
@@ -66,14 +120,26 @@ internal simd fn Reader.combine_into(
 internal simd fn Reader.block_at(edit self, at: Int, size: Offset) -> Block {
   require size > 0, 0 <= at <= @size() - size
 
+  claim @is_like(old self)
+  claim every i in 0..512 { block.bit_at(result, i) == (i < size and @bit_at(at + i)) }
+
   var chunk = @chunk_at(at, size)
-  while chunk.size < size { chunk.append(@chunk_at(at + chunk.size, size - chunk.size)) }
+  while chunk.size < size {
+    invariant @is_like(old self) and chunk.size <= size
+    invariant every i in 0..chunk.size { block.bit_at(chunk.bits, i) == @bit_at(at + i) }
+
+    chunk.append(@chunk_at(at + chunk.size, size - chunk.size))
+  }
+
   chunk.bits
 }
 
 // Returns some of the bits that start at a position: at least one, and at most `limit`.
 inline fn Reader.chunk_at(edit self, at: Int, limit: Offset) -> Chunk {
   require limit > 0, 0 <= at <= @size() - limit
+
+  claim @is_like(old self) and 0 < result.size <= limit
+  claim every i in 0..result.size { block.bit_at(result.bits, i) == @bit_at(at + i) }
 
   in_tail = at - @tail_start()
   if in_tail >= 0 {

@@ -117,17 +117,32 @@ inline fn sparse_of_words<min_size>(source: [u64], from: Int, size: Int) -> Leaf
 // list, which mustn't have spare capacity.
 internal inline fn Leaf.of_blocks(take blocks: List<Block>, size: Int) -> Leaf<min_size> {
   proved require 0 <= size <= max_fresh_size(min_size)
+    and blocks.size == blocks_needed(min_size, size)
+  proved require every k in 0..blocks.size {
+    block.ends_by(blocks[k], min(piece_size(min_size), size - k * piece_size(min_size)))
+  }
 
   step = piece_size(min_size)
   var items = [Item {}; slots], runs = 0
   for piece, bits in blocks {
+    invariant every i in 0..piece {
+      items[i].bits == min(step, size - i * step)
+        and block.holds(blocks[i], items[i].bits, items[i].ones)
+    }
+
+    proof block.holds_its_ones(bits, min(step, size - piece * step))
     items[piece] = Item { bits: min(step, size - piece * step), ones: block.count_ones(bits) }
 
     // This misses a run that starts a block, so it only rules out that there are few.
     if runs <= most_runs(min_size, size) { runs += block.count_ones(block.run_starts(bits, true)) }
   }
 
+  prove every i in 0..blocks.size + 1 { sum_of_bits(items[..i]) == min(i * step, size) }
   counts = PieceCounts.of(items[..blocks.size])
+  prove every i in 0..blocks.size {
+    counts.bits_in(i) == items[i].bits and counts.ones_in(i) == items[i].ones
+  }
+
   ones = counts.ones_before(slots - 1)
   if is_uniform(size, ones) { return Leaf.run(size, ones > 0) }
 

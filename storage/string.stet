@@ -48,6 +48,22 @@ pub spec fn BitString.is_nth(self, bit: Bool, n: Int, found: Size?) -> Bool {
   exists and at < @tree.size + @tail.size and @bit_at(at) == bit and @count_before(bit, at) == n
 }
 
+// The ones that two plain lists would give, if the first `size` bits of the second were combined
+// with those at a position in the first.
+pub spec fn BitString.combined_ones(
+  self,
+  operator: Operator,
+  at: Int,
+  other: BitString,
+  size: Int,
+) -> Int {
+  claim 0 <= result <= max(size, 0)
+
+  if size <= 0 { return 0 }
+  @combined_ones(operator, at, other, size - 1)
+    + Int(operator.gives(@bit_at(at + size - 1), other.bit_at(size - 1)))
+}
+
 // A search passes one branch at each level, and each level takes eleven times as many bits.
 pub proof fn depth_is_logarithmic(bits: BitString) {
   spec depth = bits.tree.root.depth()
@@ -327,7 +343,14 @@ pub fn BitString.combine(edit self, operator: Operator, at: Int, other: BitStrin
 pub fn BitString.count_combined(self, operator: Operator, at: Int, other: BitString) -> Size {
   require 0 <= at <= @size() - other.size()
 
-  @combination(operator, at, other).count_ones()
+  claim result == @combined_ones(operator, at, other, other.size())
+
+  combination = @combination(operator, at, other)
+  prove every size in 0..other.size() + 1 {
+    combination.rank(size) == @combined_ones(operator, at, other, size)
+  }
+
+  combination.count_ones()
 }
 
 inline fn BitString.combination(

@@ -126,3 +126,23 @@ internal proof fn depth_takes_bits<min_size, fanout>(node: Node<min_size, fanout
     prove every i in 0..branch.children.size + 1 { branch.counts.bits_before(i) >= i * fewest }
   }
 }
+
+proof fn child_is_in<min_size, fanout>(
+  root: Node<min_size, fanout>,
+  place: Place<min_size, fanout>,
+  branch: Branch<min_size, fanout>,
+  index: Int,
+) {
+  require place.is_in(root), place.node is :branch(own) and identical(own, branch)
+  require 0 <= index < branch.children.size
+
+  spec start = place.start + branch.counts.bits_before(index)
+  spec child = branch.children[index]
+  claim 0 <= start <= root.size() - child.size()
+  claim every i in start..start + child.size() { root.bit_at(i) == child.bit_at(i - start) }
+
+  are_in_order(branch.counts, index, index + 1)
+  prove every i in start..start + child.size() { root.bit_at(i) == child.bit_at(i - start) } by {
+    bit_in_child(place.node, branch, index, i - start)
+  }
+}
