@@ -6,8 +6,8 @@ part proofs/combination
 
 import ./block { Block, Count }
 import ./chunk { Chunk }
-import ./leaf { Leaf, Run, blocks_needed, piece_size }
-import ./node { Node, are_full, have_depth, push_tidily }
+import ./leaf { Builder, Leaf, Run, blocks_needed, piece_size }
+import ./node { Node, are_full, bits_of, have_depth, push_tidily }
 import ./operator { Operator }
 import ./reader { Reader }
 import ./tree { Tree, fresh_leaf_size }
@@ -138,11 +138,15 @@ internal simd fn Combination.to_chunk(take self) -> Chunk {
 // Every leaf is packed afresh, and ends where `Tree.of_words` would end it unless it's a run. So
 // the tree takes about the room that converting its bits would, whatever room the strings took.
 internal simd fn Combination.to_tree(take self) -> Tree<min_size, fanout> {
+  claim result.size == @size() and every i in 0..@size() { result.root.bit_at(i) == @bit_at(i) }
+
   if @size() == 0 { return Tree.run(0, false) }
 
   var leaves = List<Node<min_size, fanout>>(), at = 0
   loop {
     invariant have_depth(leaves, 0) and are_full(leaves)
+    invariant @is_like(old self) and at < @size() and bits_of(leaves).size == at
+    invariant every i in 0..at { bits_of(leaves)[i] == (old self).bit_at(i) }
 
     leaf = @leaf_at(at)
     if leaf.size == @size() { return Tree.of(:leaf(leaf)) }
@@ -155,17 +159,43 @@ internal simd fn Combination.to_tree(take self) -> Tree<min_size, fanout> {
 
 // Returns the leaf that starts at a position.
 inline fn Combination.leaf_at(edit self, at: Int) -> Leaf<min_size> {
+  proved require 0 <= at < @size()
+  claim @is_like(old self) and 0 < result.size <= @size() - at
+  claim every i in 0..result.size { result.bit_at(i) == (old self).bit_at(at + i) }
+
   size = min(fresh_leaf_size(min_size), @size() - at)
   run = @run_at(at)
   if run.size > 0 {
     kept = @run_leaf_end(at + run.size) - at
     if kept >= min_size { return Leaf.run(kept, run.bit) }
-    if Leaf<min_size>.of_runs(size, offset => @run_at(at + offset)) is some(leaf) { return leaf }
+    if @sparse_leaf_at(at, size) is some(leaf) { return leaf }
   }
 
   var blocks = List<Block>()
   @read_blocks(at, at + size, edit blocks)
   Leaf.of_blocks(blocks, size)
+}
+
+// Lists the runs of a range, unless it has too many or packed bits would have to be read.
+inline fn Combination.sparse_leaf_at(edit self, at: Int, size: Int) -> Leaf<min_size>? {
+  proved require 0 <= at and 0 <= size <= min(fresh_leaf_size(min_size), @size() - at)
+  claim @is_like(old self)
+  claim if result is some(leaf) {
+    leaf.size == size and every i in 0..size { leaf.bit_at(i) == (old self).bit_at(at + i) }
+  }
+
+  var builder = Builder<min_size>.new(0), done = 0
+  while done < size {
+    invariant @is_like(old self) and builder.is_sparse() and builder.size() == done and done <= size
+    invariant every i in 0..done { builder.bit_at(i) == (old self).bit_at(at + i) }
+
+    run = @run_at(at + done)
+    count = min(run.size, size - done)
+    if count == 0 or not builder.add_run(count, run.bit) { return none }
+    done += count
+  }
+
+  builder.finish()
 }
 
 // Returns where a run's leaf should end, given where the run does. It goes back to the start of a

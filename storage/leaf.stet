@@ -349,16 +349,36 @@ internal inline fn Leaf.run_at(self, at: Int) -> Run {
   Run { size: end - at, bit: at < first_zero }
 }
 
+// Whether a row has kept its bits before `at`, and then has those of a range and only zeros.
+spec fn Leaf.is_copied(self, from: Int, to: Int, before: [u64], after: [u64], at: Int) -> Bool {
+  every i in 0..64 * after.size {
+    words.bit_at(after, i)
+      == if i < at {
+        words.bit_at(before, i)
+      } else {
+        i - at < to - from and @bit_at(from + i - at)
+      }
+  }
+}
+
 // Copies some of the bits to a padded row that has only zeros from `at` on.
 internal simd fn Leaf.copy_to(self, from: Int, to: Int, edit row: [u64], at: Int) {
   require 0 <= from <= to <= @size
 
+  claim if at >= 0 and words.ends_by(old row, at) { @is_copied(from, to, old row, row, at) }
+
   if from == to or @ones == 0 { return }
 
   counts = @counts else return words.set_ones(edit row, at, at + (to - from))
-  for piece in counts.find(from).index..=counts.find(to - 1).index {
+  for piece in counts.find(from).index..counts.find(to - 1).index + 1 {
+    invariant if at >= 0 and words.ends_by(old row, at) {
+      @is_copied(from, min(max(counts.bits_before(piece), from), to), old row, row, at)
+    }
+
     start = counts.bits_before(piece)
     (first, end) = (max(start, from), min(counts.bits_before(piece + 1), to))
+    proof if @is_packed() { block_has_piece(self, counts.value, piece) }
+    prove if at >= 0 and words.ends_by(old row, at) { words.ends_by(row, at + (first - from)) }
     if not @is_packed() {
       words.set_ones(
         edit row,

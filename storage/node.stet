@@ -110,6 +110,19 @@ internal spec fn Node.bit_at(self, at: Int) -> Bool {
   }
 }
 
+// The same bits as a list, which suits claims about nodes that are joined or regrouped.
+internal spec fn Node.bits(self) -> List<Bool> {
+  opaque
+
+  claim result.size == @size() and every i in 0..@size() { result[i] == @bit_at(i) }
+
+  range_list(0, @size()).map(at => @bit_at(at))
+}
+
+internal spec fn bits_of<min_size, fanout>(nodes: [Node<min_size, fanout>]) -> List<Bool> {
+  nodes.flat_map(node => node.bits())
+}
+
 // Counts the ones before a position, a bit at a time.
 internal spec fn Node.rank(self, at: Int) -> Int {
   if at <= 0 { 0 } else { @rank(at - 1) + Int(@bit_at(at - 1)) }
@@ -346,8 +359,9 @@ fn Node.child_count(self) -> Int {
 }
 
 fn Node.into_children(take self) -> List<Node<min_size, fanout>> {
-  claim have_depth(result, @depth() - 1) and result.size > 0
+  claim have_depth(result, @depth() - 1) and result.size > 0 and bits_of(result) == @bits()
 
+  proof has_bits_of_children(self)
   :branch(branch) = take self else panic("only a branch has children")
   take branch.children
 }
@@ -480,13 +494,20 @@ internal fn Node.raised_to(take self, height: Int) -> Node<min_size, fanout> {
 // Builds a finished tree from one or more nodes of the same height.
 internal fn Node.root_of(take nodes: List<Node<min_size, fanout>>) -> Node<min_size, fanout> {
   proved require is_level(nodes)
-  claim not result.has_only_child()
+  claim not result.has_only_child() and result.bits() == bits_of(nodes)
 
+  spec bits = bits_of(nodes)
   var level = tidied(nodes)
-  while level.size > 1 { level = grouped(level) }
+  while level.size > 1 {
+    invariant is_level(level) and are_full(level) and bits_of(level) == bits
+
+    level = grouped(level)
+  }
 
   var root = level.remove(0)
   while root.has_only_child() {
+    invariant root.bits() == bits
+
     var children = root.into_children()
     root = children.remove(0)
   }
@@ -501,17 +522,21 @@ fn tidy<min_size, fanout>(edit nodes: List<Node<min_size, fanout>>, first: Int) 
 
   proved require is_level(nodes) and are_full_before(nodes, first)
   claim nodes.size > 0 and have_depth(nodes, depth) and are_full(nodes)
+  claim bits_of(nodes) == bits_of(old nodes)
 
   var index = max(first, 1)
 
   // allow(may-not-terminate): each combining leaves fewer nodes, or fewer that are underfilled.
   while index < nodes.size {
     invariant index >= 1 and nodes.size > 0 and have_depth(nodes, depth)
-    invariant are_full_before(nodes, index)
+    invariant are_full_before(nodes, index) and bits_of(nodes) == bits_of(old nodes)
 
     if nodes[index - 1].must_combine(nodes[index]) {
+      spec before = nodes
       combined = nodes[index - 1].take_out().combine(nodes[index].take_out())
+      spec added = combined
       nodes.replace_range(index - 1, index + 1, combined)
+      proof pair_is_replaced(before, index, added, nodes)
 
       // What comes of them may be a run that matches the one before.
       index = max(index - 1, 1)
@@ -531,6 +556,7 @@ fn tidied<min_size, fanout>(
 ) -> List<Node<min_size, fanout>> {
   proved require is_level(nodes)
   claim result.size > 0 and have_depth(result, nodes[0].depth()) and are_full(result)
+  claim bits_of(result) == bits_of(nodes)
 
   tidy(edit nodes, 0)
   nodes
@@ -543,6 +569,7 @@ internal fn push_tidily<min_size, fanout>(
 ) {
   proved require have_depth(leaves, 0) and are_full(leaves)
   claim leaves.size > 0 and have_depth(leaves, 0) and are_full(leaves)
+  claim bits_of(leaves) == bits_of(old leaves) + Node<min_size, fanout>.leaf(leaf).bits()
 
   leaves.push(:leaf(leaf))
   tidy(edit leaves, leaves.size - 1)
@@ -569,6 +596,12 @@ inline fn Node.is_underfilled(self) -> Bool {
 fn Node.combine(take self, take next: Node<min_size, fanout>) -> List<Node<min_size, fanout>> {
   proved require @depth() == next.depth()
   claim result.size > 0 and have_depth(result, @depth())
+  claim bits_of(result) == @bits() + next.bits()
+
+  proof {
+    has_bits_of_children(self)
+    has_bits_of_children(next)
+  }
 
   match take (self, next) {
     (:leaf(left), :leaf(right)) => Node.of_leaves(left.combine(right))
@@ -583,6 +616,7 @@ fn Node.combine(take self, take next: Node<min_size, fanout>) -> List<Node<min_s
 
 fn Node.of_leaves(take leaves: List<Leaf<min_size>>) -> List<Node<min_size, fanout>> {
   claim result.size == leaves.size and have_depth(result, 0)
+  claim every i in 0..leaves.size { result[i] is :leaf(leaf) and identical(leaf, leaves[i]) }
 
   var nodes = List<Node<min_size, fanout>>()
   for leaf in take leaves { nodes.push(:leaf(leaf)) }
@@ -595,19 +629,24 @@ fn grouped<min_size, fanout>(
 ) -> List<Node<min_size, fanout>> {
   proved require is_level(nodes) and are_full(nodes)
   claim result.size > 0 and have_depth(result, nodes[0].depth() + 1) and are_full(result)
+  claim bits_of(result) == bits_of(nodes)
 
   spec depth = nodes[0].depth()
+  spec bits = bits_of(nodes)
   var branches = List<Node<min_size, fanout>>()
   while nodes.size > fanout {
     invariant nodes.size > 0 and have_depth(nodes, depth) and are_full(nodes)
     invariant branches.size == 0 or 2 * nodes.size >= fanout
     invariant have_depth(branches, depth + 1)
       and every branch in branches { branch.is_full_enough() }
+    invariant bits_of(nodes) + bits_of(branches.reversed()) == bits
 
     branches.push(:branch(Branch.of(nodes.split_off(nodes.size - even_share<fanout>(nodes.size)))))
+    proof has_bits_of_children(branches[branches.size - 1])
   }
 
   branches.push(:branch(Branch.of(nodes)))
+  proof has_bits_of_children(branches[branches.size - 1])
   branches.reverse()
   branches
 }

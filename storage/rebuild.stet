@@ -60,6 +60,21 @@ internal spec fn size_of<min_size>(parts: [Part<min_size>]) -> Int {
   parts.sum(part => part.to - part.from)
 }
 
+// The bits of some parts, one after another.
+internal spec fn bit_of_parts<min_size>(parts: [Part<min_size>], at: Int) -> Bool {
+  last = parts.last() else return false
+  earlier = parts[..parts.size - 1]
+  if at < size_of(earlier) {
+    bit_of_parts(earlier, at)
+  } else {
+    last.leaf.bit_at(last.from + at - size_of(earlier))
+  }
+}
+
+internal spec fn Leaf.has_bits_of(self, parts: [Part<min_size>]) -> Bool {
+  @size == size_of(parts) and every i in 0..@size { @bit_at(i) == bit_of_parts(parts, i) }
+}
+
 // Returns what's left of the part after it's cut down to a range. The range's positions count from
 // the part's start, and may be outside it.
 inline fn Part.within(self, from: Int, to: Int) -> Part<min_size> {
@@ -69,6 +84,7 @@ inline fn Part.within(self, from: Int, to: Int) -> Part<min_size> {
 internal simd fn Leaf.of_words(source: [u64], from: Int, size: Int) -> Leaf<min_size> {
   proved require 0 <= size <= max_fresh_size(min_size)
   claim result.size == size
+    and every i in 0..size { result.bit_at(i) == words.bit_at(source, from + i) }
 
   if sparse_of_words<min_size>(source, from, size) is some(leaf) { return leaf }
 
@@ -79,6 +95,11 @@ internal simd fn Leaf.of_words(source: [u64], from: Int, size: Int) -> Leaf<min_
   for piece in 0..pieces {
     invariant blocks.size == piece
     invariant every i in 0..piece { items[i].bits == min(step, size - i * step) }
+    invariant every k in 0..piece {
+      every i in 0..items[k].bits {
+        block.bit_at(blocks[k], i) == words.bit_at(source, from + k * step + i)
+      }
+    }
 
     count = min(step, size - piece * step)
     bits = words.read_block(source, from + piece * step, count)
@@ -93,6 +114,12 @@ internal simd fn Leaf.of_words(source: [u64], from: Int, size: Int) -> Leaf<min_
     counts.bits_in(i) == items[i].bits and counts.ones_in(i) == items[i].ones
   }
 
+  prove every i in 0..size {
+    stored_bit(counts, blocks, i) == words.bit_at(source, from + i)
+  } by {
+    bit_in_piece(counts, blocks, i / step, i % step)
+  }
+
   Builder<min_size> { counts: Box.of(counts), pieces, blocks }.finish()
 }
 
@@ -104,7 +131,9 @@ inline fn most_runs(min_size: Int, size: Int) -> Int {
 // Returns none unless the bits have few enough runs of ones to be worth listing.
 inline fn sparse_of_words<min_size>(source: [u64], from: Int, size: Int) -> Leaf<min_size>? {
   proved require 0 <= size <= max_sparse_size(min_size)
-  claim if result is some(leaf) { leaf.size == size }
+  claim if result is some(leaf) {
+    leaf.size == size and every i in 0..size { leaf.bit_at(i) == words.bit_at(source, from + i) }
+  }
 
   if not words.has_few_runs(source, from, from + size, most_runs(min_size, size)) { return none }
 
@@ -120,6 +149,11 @@ internal inline fn Leaf.of_blocks(take blocks: List<Block>, size: Int) -> Leaf<m
     and blocks.size == blocks_needed(min_size, size)
   proved require every k in 0..blocks.size {
     block.ends_by(blocks[k], min(piece_size(min_size), size - k * piece_size(min_size)))
+  }
+
+  claim result.size == size
+  claim every i in 0..size {
+    result.bit_at(i) == block.bit_at(blocks[i / piece_size(min_size)], i % piece_size(min_size))
   }
 
   step = piece_size(min_size)
@@ -143,40 +177,28 @@ internal inline fn Leaf.of_blocks(take blocks: List<Block>, size: Int) -> Leaf<m
     counts.bits_in(i) == items[i].bits and counts.ones_in(i) == items[i].ones
   }
 
+  prove every i in 0..size {
+    stored_bit(counts, blocks, i) == block.bit_at(blocks[i / step], i % step)
+  } by {
+    bit_in_piece(counts, blocks, i / step, i % step)
+  }
+
   ones = counts.ones_before(slots - 1)
+  proof uniform_pieces(counts, blocks)
   if is_uniform(size, ones) { return Leaf.run(size, ones > 0) }
 
   leaf = Leaf<min_size> { size, ones, counts: Box.of(counts), blocks }
   if runs > most_runs(min_size, size) { leaf } else { repacked([leaf.whole()], size) }
 }
 
-// Lists the runs that `run_at` gives for each position. It returns none if one of them is empty, or
-// if there are too many for a sparse leaf.
-internal inline fn Leaf.of_runs(size: Int, run_at: fn(Int) -> Run) -> Leaf<min_size>? {
-  proved require 0 <= size <= max_sparse_size(min_size)
-
-  var builder = Builder<min_size>.new(0), at = 0
-  while at < size {
-    invariant builder.is_sparse() and builder.size() == at
-
-    run = run_at(at)
-    if run.size <= 0 or (run.bit and builder.pieces >= max_pieces(min_size)) { return none }
-
-    count = min(run.size, size - at)
-    builder.add_piece(count, if run.bit { count } else { 0 })
-    at += count
-  }
-
-  builder.finish()
-}
-
 // Joins some parts, unless that's too much for one leaf.
 internal simd fn joined<min_size>(parts: [Part<min_size>]) -> Leaf<min_size>? {
-  claim if result is some(leaf) { leaf.size == size_of(parts) } else { not surely_fit(parts) }
+  claim if result is some(leaf) { leaf.has_bits_of(parts) } else { not surely_fit(parts) }
 
   Needs { size, ones, pieces, blocks, packed_bits, sparse_bits } = needs_of(parts)
   proof if parts is [part] and part.leaf.is_run() { rank_of_run(part.leaf, part.from) }
 
+  proof uniform_parts(parts)
   if is_uniform(size, ones) { return Leaf.run(size, ones > 0) }
 
   if packed_bits == 0 and pieces <= max_pieces(min_size) and size <= max_sparse_size(min_size) {
@@ -245,11 +267,12 @@ spec fn has_no_blocks<min_size>(part: Part<min_size>) -> Bool {
 inline fn joined_sparse<min_size>(parts: [Part<min_size>]) -> Leaf<min_size> {
   proved require parts.sum(part => pieces_in(part)) < slots and size_of(parts) <= u16.max_value()
   proved require every part in parts { has_no_blocks(part) }
-  claim result.size == size_of(parts)
+  claim result.has_bits_of(parts)
 
   var builder = Builder<min_size>.new(0)
   for done, part in parts {
     invariant builder.is_sparse() and builder.size() == size_of(parts[..done])
+    invariant every i in 0..builder.size() { builder.bit_at(i) == bit_of_parts(parts[..done], i) }
     invariant builder.pieces <= parts[..done].sum(each => pieces_in(each))
 
     builder.add_sparse(part)
@@ -261,11 +284,12 @@ inline fn joined_sparse<min_size>(parts: [Part<min_size>]) -> Leaf<min_size> {
 inline fn joined_packed<min_size>(parts: [Part<min_size>], blocks: Int) -> Leaf<min_size> {
   proved require parts.sum(part => blocks_for(part)) <= blocks < slots
   proved require 448 * (blocks - 2) <= size_of(parts)
-  claim result.size == size_of(parts)
+  claim result.has_bits_of(parts)
 
   var builder = Builder<min_size>.new(blocks)
   for done, part in parts {
     invariant builder.is_packed() and builder.size() == size_of(parts[..done])
+    invariant every i in 0..builder.size() { builder.bit_at(i) == bit_of_parts(parts[..done], i) }
     invariant builder.pieces <= parts[..done].sum(each => blocks_for(each))
 
     builder.add_packed(part)
@@ -276,17 +300,20 @@ inline fn joined_packed<min_size>(parts: [Part<min_size>], blocks: Int) -> Leaf<
 
 internal fn concat<min_size>(parts: [Part<min_size>]) -> Leaf<min_size> {
   proved require surely_fit(parts)
-  claim result.size == size_of(parts)
+  claim result.has_bits_of(parts)
 
   joined(parts) else panic("the parts fit in one leaf")
 }
 
 fn repacked<min_size>(parts: [Part<min_size>], size: Int) -> Leaf<min_size> {
   proved require size == size_of(parts) and size <= max_fresh_size(min_size)
-  claim result.size == size
+  claim result.has_bits_of(parts)
 
   var row = words.padded_row(size), at = 0
-  for part in parts {
+  for done, part in parts {
+    invariant at == size_of(parts[..done]) and words.ends_by(row, at) and size <= 64 * row.size
+    invariant every i in 0..at { words.bit_at(row, i) == bit_of_parts(parts[..done], i) }
+
     part.leaf.copy_to(part.from, part.to, edit row, at)
     at += part.size()
   }
@@ -296,6 +323,7 @@ fn repacked<min_size>(parts: [Part<min_size>], size: Int) -> Leaf<min_size> {
 
 internal fn Leaf.slice(self, from: Int, to: Int) -> Leaf<min_size> {
   claim result.size == to - from
+    and every i in 0..to - from { result.bit_at(i) == @bit_at(from + i) }
 
   concat([@part(from, to)])
 }
@@ -363,6 +391,13 @@ internal fn Leaf.combine(self, next: Leaf<min_size>) -> List<Leaf<min_size>> {
   claim result.sum(leaf => leaf.size) == @size + next.size
   claim result.size == 1
     or (result is [left, right] and left.size >= min_size and right.size >= min_size)
+  claim every i in 0..@size + next.size {
+    (if i < result[0].size {
+      result[0].bit_at(i)
+    } else {
+      result[result.size - 1].bit_at(i - result[0].size)
+    }) == if i < @size { @bit_at(i) } else { next.bit_at(i - @size) }
+  }
 
   if joined([@whole(), next.whole()]) is some(merged) { return [merged] }
 
@@ -433,16 +468,33 @@ simd fn flipped_sparse<min_size>(part: Part<min_size>) -> Leaf<min_size> {
 }
 
 // A leaf that's being put together from left to right.
-type Builder<min_size> { counts: Box<PieceCounts>, pieces: Int, blocks: List<Block> }
+internal type Builder<min_size> { counts: Box<PieceCounts>, pieces: Int, blocks: List<Block> }
 
-spec fn Builder.size(self) -> Int { @counts.size() }
-spec fn Builder.is_sparse(self) -> Bool { @blocks.size == 0 and ends_at(@counts.value, @pieces) }
+internal spec fn Builder.size(self) -> Int { @counts.size() }
+internal spec fn Builder.bit_at(self, at: Int) -> Bool { stored_bit(@counts.value, @blocks, at) }
 
-spec fn Builder.is_packed(self) -> Bool {
+internal spec fn Builder.is_sparse(self) -> Bool {
+  @blocks.size == 0 and ends_at(@counts.value, @pieces)
+}
+
+internal spec fn Builder.is_packed(self) -> Bool {
   @blocks.size == @pieces and counts_blocks(@counts.value, @blocks)
 }
 
-inline fn Builder.new(most_blocks: Int) -> Builder<min_size> {
+// Whether it has an earlier builder's bits, and then those from a position in a leaf.
+spec fn Builder.has_added(
+  self,
+  earlier: Builder<min_size>,
+  leaf: Leaf<min_size>,
+  from: Int,
+) -> Bool {
+  every i in 0..@size() {
+    @bit_at(i)
+      == if i < earlier.size() { earlier.bit_at(i) } else { leaf.bit_at(from + i - earlier.size()) }
+  }
+}
+
+internal inline fn Builder.new(most_blocks: Int) -> Builder<min_size> {
   claim result.pieces == 0 and result.size() == 0 and result.is_sparse() and result.is_packed()
 
   var blocks = List<Block>()
@@ -462,6 +514,14 @@ inline fn Builder.add_chunk(edit self, chunk: Chunk) {
   claim @is_packed() and @size() == (old self).size() + chunk.size
   claim @pieces == old @pieces + Int(not fits_last)
   claim @room() == (if fits_last { (old self).room() } else { piece_size(min_size) }) - chunk.size
+  claim every i in 0..@size() {
+    @bit_at(i)
+      == if i < (old self).size() {
+        (old self).bit_at(i)
+      } else {
+        block.bit_at(chunk.bits, i - (old self).size())
+      }
+  }
 
   if chunk.size <= @room() {
     edit last = @blocks[@pieces - 1]
@@ -479,6 +539,7 @@ inline fn Builder.add_packed(edit self, part: Part<min_size>) {
   proved require @is_packed() and @pieces + blocks_for(part) < slots
   claim @is_packed() and @size() == (old self).size() + part.size()
   claim @pieces <= old @pieces + blocks_for(part)
+  claim @has_added(old self, part.leaf, part.from)
 
   Part { leaf, from, to } = part
   if not leaf.is_packed() { return @add_unpacked(part) }
@@ -504,6 +565,7 @@ inline fn Builder.add_blocks(
   proved require @is_packed() and first >= 0 and 0 < to <= leaf.size and 0 < added < slots - @pieces
   claim @is_packed() and @pieces == old @pieces + added
   claim @size() == (old self).size() + to - counts.bits_before(first)
+  claim @has_added(old self, leaf, counts.bits_before(first))
 
   last = counts.find(to - 1)
   proof {
@@ -518,6 +580,22 @@ inline fn Builder.add_blocks(
   @counts.append(@pieces, counts, first, to, leaf.ones_up_to(to))
 
   @pieces = @blocks.size
+
+  spec kept = (old self).size()
+  prove every i in 0..kept { @bit_at(i) == (old self).bit_at(i) } by {
+    piece = (old self).counts.item_at(i)
+    bit_in_piece(@counts.value, @blocks, piece, i - @counts.bits_before(piece))
+  }
+
+  prove every i in kept..@size() {
+    @bit_at(i) == leaf.bit_at(counts.bits_before(first) + i - kept)
+  } by {
+    piece = @counts.item_at(i)
+    offset = i - @counts.bits_before(piece)
+    prove old @pieces <= piece < @pieces
+    bit_in_piece(@counts.value, @blocks, piece, offset)
+    bit_in_piece(counts, leaf.blocks, piece - old @pieces + first, offset)
+  }
 }
 
 // Packs bits that weren't in blocks, starting with as many as the last block has room for.
@@ -526,9 +604,13 @@ inline fn Builder.add_unpacked(edit self, part: Part<min_size>) {
   proved require @is_packed() and @pieces + blocks_for(part) < slots
   claim @is_packed() and @size() == (old self).size() + part.size()
   claim @pieces <= old @pieces + blocks_for(part)
+  claim @has_added(old self, part.leaf, part.from)
 
   var at = part.from
   while at < part.to {
+    invariant @size() == (old self).size() + at - part.from
+      and @has_added(old self, part.leaf, part.from)
+
     // Each new block but the last has been filled.
     invariant @pieces == old @pieces
       or (@pieces > old @pieces
@@ -546,6 +628,21 @@ inline fn Builder.add_piece(edit self, size: Int, ones: Int) {
   add_piece(edit @counts.value, edit @pieces, size, ones)
 }
 
+// Adds a run to a sparse leaf. It returns false if there's no room.
+internal inline fn Builder.add_run(edit self, size: Int, bit: Bool) -> Bool {
+  proved require @is_sparse() and 0 < size <= max_sparse_size(min_size) - @size()
+  claim if result {
+    @is_sparse() and @size() == (old self).size() + size and every i in 0..@size() {
+      @bit_at(i) == if i < (old self).size() { (old self).bit_at(i) } else { bit }
+    }
+  }
+
+  if bit and @pieces >= max_pieces(min_size) { return false }
+
+  @add_piece(size, if bit { size } else { 0 })
+  true
+}
+
 // Whether the first pieces have all the bits, and leave a slot for the total.
 spec fn ends_at(counts: PieceCounts, pieces: Int) -> Bool {
   0 <= pieces < slots and counts.bits_before(pieces) == counts.size()
@@ -559,6 +656,14 @@ inline fn add_piece(edit counts: PieceCounts, edit pieces: Int, size: Int, ones:
   proved require pieces < slots - 1 or ones == 0
   claim has_grown(old counts, counts, size, ones) and ends_at(counts, pieces)
   claim pieces <= max(old pieces + Int(ones > 0), Int(size > 0))
+  claim every i in 0..counts.size() {
+    stored_bit(counts, [], i)
+      == if i < (old counts).size() {
+        stored_bit(old counts, [], i)
+      } else {
+        i - (old counts).size() < ones
+      }
+  }
 
   if size == 0 { return }
 
@@ -566,6 +671,18 @@ inline fn add_piece(edit counts: PieceCounts, edit pieces: Int, size: Int, ones:
     pieces == 0 or (ones > 0) & (counts.ones_in(pieces - 1) < counts.bits_in(pieces - 1))
   )
   counts.add(pieces - 1, size, ones)
+}
+
+// Whether a sparse leaf has kept its bits, and then has those from a position in a row.
+spec fn has_added_row(before: PieceCounts, after: PieceCounts, row: [u64], from: Int) -> Bool {
+  every i in 0..after.size() {
+    stored_bit(after, [], i)
+      == if i < before.size() {
+        stored_bit(before, [], i)
+      } else {
+        words.bit_at(row, from + i - before.size())
+      }
+  }
 }
 
 // Adds a range of a row's bits to a sparse leaf.
@@ -582,9 +699,11 @@ inline fn add_pieces_of(
   proved require max(pieces, 1) + words.runs_in(row, from, to) < slots
   claim has_grown(old counts, counts, to - from, words.ones_in(row, from, to))
     and ends_at(counts, pieces)
+  claim has_added_row(old counts, counts, row, from)
 
   var at = from
   while at < to {
+    invariant has_added_row(old counts, counts, row, from)
     invariant from <= at <= to and (at == from or at == to or words.starts_run(row, from, at))
     invariant has_grown(old counts, counts, at - from, words.ones_in(row, from, at))
     invariant ends_at(counts, pieces)
@@ -607,6 +726,7 @@ inline fn Builder.add_sparse(edit self, part: Part<min_size>) {
   proved require @pieces + pieces_in(part) < slots and @size() + part.size() <= u16.max_value()
   claim @is_sparse() and @size() == (old self).size() + part.size()
   claim @pieces <= old @pieces + pieces_in(part)
+  claim @has_added(old self, part.leaf, part.from)
 
   Part { leaf, from, to } = part
   counts = leaf.counts else return @add_piece(part.size(), part.ones())
@@ -625,10 +745,11 @@ inline fn Builder.add_sparse(edit self, part: Part<min_size>) {
   @pieces += last - first
 }
 
-inline fn Builder.finish(take self) -> Leaf<min_size> {
+internal inline fn Builder.finish(take self) -> Leaf<min_size> {
   proved require @is_sparse() or (@is_packed() and 448 * (@pieces - 2) <= @size())
-  claim result.size == @size()
+  claim result.size == @size() and every i in 0..@size() { result.bit_at(i) == @bit_at(i) }
 
+  proof uniform_pieces(@counts.value, @blocks)
   (size, ones) = (@counts.bits_before(@pieces), @counts.ones_before(@pieces))
   if is_uniform(size, ones) { return Leaf.run(size, ones > 0) }
 

@@ -318,6 +318,11 @@ pub fn BitString.slice(self, from: Int, to: Int) -> BitString {
 pub fn BitString.combined(self, operator: Operator, other: BitString) -> BitString {
   require @size() == other.size()
 
+  claim result.size() == @size()
+  claim every i in 0..@size() {
+    result.bit_at(i) == operator.gives(@bit_at(i), other.bit_at(i))
+  }
+
   combination = @combination(operator, 0, other)
   if @size() < tail_limit { return BitString.of_chunk(combination.to_chunk()) }
   BitString { tree: combination.to_tree() }
@@ -327,6 +332,14 @@ pub fn BitString.combined(self, operator: Operator, other: BitString) -> BitStri
 pub fn BitString.combine(edit self, operator: Operator, at: Int, other: BitString) {
   require 0 <= at <= @size() - other.size()
 
+  // No claim says which bits a splice leaves, so a shorter range is only tested.
+  claim if other.size() == (old self).size() {
+    @size() == other.size() and every i in 0..@size() {
+      @bit_at(i) == operator.gives((old self).bit_at(i), other.bit_at(i))
+    }
+  }
+
+  // A splice could keep the old leaves' room, where a new string gives it back.
   if other.size() == @size() {
     self = @combined(operator, other)
   } else if at >= @tree.size {

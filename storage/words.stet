@@ -17,6 +17,11 @@ pub spec fn bit_at(row: [u64], at: Int) -> Bool {
   0 <= at < 64 * row.size and word.get(row[at / 64], at % 64)
 }
 
+// Whether a row has only zeros from a position on.
+pub spec fn ends_by(row: [u64], size: Int) -> Bool {
+  every i in size..64 * row.size { not bit_at(row, i) }
+}
+
 pub spec fn ones_in(row: [u64], from: Int, to: Int) -> Int {
   decreases to - from
 
@@ -40,7 +45,11 @@ pub spec fn starts_run(row: [u64], from: Int, at: Int) -> Bool {
 }
 
 // Returns a row of zeros, with room to write a block at any position up to `bits`.
-pub fn padded_row(bits: Size) -> List<u64> { List.filled(bits / 64 + span, u64(0)) }
+pub fn padded_row(bits: Size) -> List<u64> {
+  claim ends_by(result, 0) and result.size == bits / 64 + span
+
+  List.filled(bits / 64 + span, u64(0))
+}
 
 // Returns the `count` bits that start at a position.
 pub inline fn read_block(row: [u64], at: Size, count: Count) -> Block {
@@ -67,6 +76,12 @@ inline fn aligned(row: [u64], shift: Int) -> Block {
 
 // Writes a block to a padded row that has only zeros from the position on.
 pub inline fn write_block(edit row: [u64], at: Size, bits: Block) {
+  claim if ends_by(old row, at) {
+    every i in 0..64 * row.size {
+      bit_at(row, i) == if i < at { bit_at(old row, i) } else { block.bit_at(bits, i - at) }
+    }
+  }
+
   edit target = row[at / 64..][..span]
   (first, shift) = (target[0], at % 64)
   shifted = block.shifted_up(bits, shift)
@@ -77,6 +92,10 @@ pub inline fn write_block(edit row: [u64], at: Size, bits: Block) {
 
 // Sets every bit of a range, if it has any. The row has to be padded.
 pub inline fn set_ones(edit row: [u64], from: Int, to: Int) {
+  claim if from >= 0 {
+    every i in 0..64 * row.size { bit_at(row, i) == (bit_at(old row, i) or from <= i < to) }
+  }
+
   if from >= to { return }
 
   (head, tail) = (u64.max_value() <<% (from % 64), word.before(u64.max_value(), to % 64))

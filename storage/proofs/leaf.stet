@@ -89,3 +89,63 @@ proof fn packed_size(counts: PieceCounts, blocks: [Block]) {
   require counts_blocks(counts, blocks)
   claim counts.size() <= block.capacity * blocks.size
 }
+
+// Pieces whose totals have no ones or no zeros have no such bits.
+proof fn uniform_pieces(counts: PieceCounts, blocks: [Block]) {
+  require blocks.size == 0 or counts_blocks(counts, blocks)
+  claim if counts.count_ones() == 0 or counts.count_ones() == counts.size() {
+    every i in 0..counts.size() { stored_bit(counts, blocks, i) == (counts.count_ones() > 0) }
+  } by {
+    prove every i in 0..counts.size() {
+      stored_bit(counts, blocks, i) == (counts.count_ones() > 0)
+    } by {
+      piece = counts.item_at(i)
+      offset = i - counts.bits_before(piece)
+      if piece < blocks.size {
+        block.rank_grows(blocks[piece], 0, offset)
+        block.rank_grows(blocks[piece], offset + 1, counts.bits_in(piece))
+      }
+    }
+  }
+}
+
+proof fn uniform_range<min_size>(leaf: Leaf<min_size>, from: Int, to: Int) {
+  require 0 <= from <= to
+  decreases to - from
+
+  spec ones = leaf.rank(to) - leaf.rank(from)
+  claim 0 <= ones <= to - from
+  claim if ones == 0 or ones == to - from {
+    every i in from..to { leaf.bit_at(i) == (ones > 0) }
+  }
+
+  if from < to { uniform_range(leaf, from, to - 1) }
+}
+
+proof fn uniform_parts<min_size>(parts: [Part<min_size>]) {
+  spec ones = parts.sum(part => part.leaf.rank(part.to) - part.leaf.rank(part.from))
+  claim 0 <= ones <= size_of(parts)
+  claim if ones == 0 or ones == size_of(parts) {
+    every i in 0..size_of(parts) { bit_of_parts(parts, i) == (ones > 0) }
+  }
+
+  if parts.last() is some(last) {
+    uniform_parts(parts[..parts.size - 1])
+    uniform_range(last.leaf, last.from, last.to)
+  }
+}
+
+proof fn bit_in_piece(counts: PieceCounts, blocks: [Block], piece: Int, offset: Int) {
+  require 0 <= piece < slots - 1, 0 <= offset < counts.bits_in(piece)
+  claim stored_bit(counts, blocks, counts.bits_before(piece) + offset)
+    == piece_bit(counts, blocks, piece, offset)
+}
+
+// A block has the bits of its piece, and then only zeros.
+proof fn block_has_piece<min_size>(leaf: Leaf<min_size>, counts: PieceCounts, piece: Int) {
+  require leaf.counts is some(own) and identical(own.value, counts), 0 <= piece < leaf.blocks.size
+  claim every i in 0..512 {
+    block.bit_at(leaf.blocks[piece], i)
+      == (i < counts.bits_in(piece) and leaf.bit_at(counts.bits_before(piece) + i))
+  }
+}

@@ -146,3 +146,48 @@ proof fn child_is_in<min_size, fanout>(
     bit_in_child(place.node, branch, index, i - start)
   }
 }
+
+proof fn has_bits_of_children<min_size, fanout>(node: Node<min_size, fanout>) {
+  claim if node is :branch(branch) { node.bits() == bits_of(branch.children) }
+
+  if node is :branch(branch) { starts_with_children(node, branch, branch.children.size) }
+}
+
+proof fn starts_with_children<min_size, fanout>(
+  node: Node<min_size, fanout>,
+  branch: Branch<min_size, fanout>,
+  count: Int,
+) {
+  require node is :branch(own) and identical(own, branch), 0 <= count <= branch.children.size
+
+  spec bits = bits_of(branch.children[..count])
+  claim bits.size == branch.counts.bits_before(count)
+    and every i in 0..bits.size { bits[i] == node.bit_at(i) }
+
+  are_in_order(branch.counts, count, count)
+  if count > 0 {
+    starts_with_children(node, branch, count - 1)
+    start = branch.counts.bits_before(count - 1)
+    prove bits == bits_of(branch.children[..count - 1]) + branch.children[count - 1].bits()
+    prove every i in start..bits.size { bits[i] == node.bit_at(i) } by {
+      bit_in_child(node, branch, count - 1, i - start)
+    }
+  }
+}
+
+proof fn pair_is_replaced<min_size, fanout>(
+  before: [Node<min_size, fanout>],
+  second: Int,
+  added: [Node<min_size, fanout>],
+  after: [Node<min_size, fanout>],
+) {
+  require 0 < second < before.size,
+    identical(after, before[..second - 1] + added + before[second + 1..])
+  require bits_of(added) == before[second - 1].bits() + before[second].bits()
+  claim bits_of(after) == bits_of(before)
+
+  prove identical(
+    before,
+    before[..second - 1] + [before[second - 1], before[second]] + before[second + 1..],
+  )
+}
