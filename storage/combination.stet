@@ -1,13 +1,13 @@
 // The bits that come of combining a second string with a range of a first. They're worked out as
-// they're asked for: a run at a time where the strings store runs, and a block at a time
-// where either is packed.
+// they're asked for: a run at a time where the strings store runs, and a block at a time where
+// either is packed.
 
 part proofs/combination
 
 import ./block { Block, Count }
 import ./chunk { Chunk }
 import ./leaf { Builder, Leaf, Run, blocks_needed, piece_size }
-import ./node { Node, are_full, bits_of, have_depth, push_tidily }
+import ./node { Node, bits_of, push_tidily }
 import ./operator { Operator }
 import ./reader { Reader }
 import ./tree { Tree, fresh_leaf_size }
@@ -144,7 +144,6 @@ internal simd fn Combination.to_tree(take self) -> Tree<min_size, fanout> {
 
   var leaves = List<Node<min_size, fanout>>(), at = 0
   loop {
-    invariant have_depth(leaves, 0) and are_full(leaves)
     invariant @is_like(old self) and at < @size() and bits_of(leaves).size == at
     invariant every i in 0..at { bits_of(leaves)[i] == (old self).bit_at(i) }
 

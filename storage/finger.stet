@@ -47,14 +47,12 @@ simd fn Finger.move_to(edit self, at: Int) {
 
   while not @place.has(at) {
     invariant identical(@root, old @root) and @place.is_in(@root)
-    invariant every place in @above { place.is_in(@root) }
 
     @place = @above.pop() else panic("the root has every position")
   }
 
   while @place.node is :branch(branch) {
     invariant identical(@root, old @root) and @place.has(at) and @place.is_in(@root)
-    invariant every place in @above { place.is_in(@root) }
 
     found = branch.find(at - @place.start)
     proof child_is_in(@root, @place, branch, found.index)

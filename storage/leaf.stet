@@ -261,18 +261,6 @@ inline fn Leaf.combine_each_block(
   step = piece_size(min_size)
   var piece = if @counts is some(counts) { counts.find(from).index } else { 0 }
   for k in 0..blocks.size {
-    invariant @starts_by(piece, from + k * step)
-    invariant every j in k..blocks.size { blocks[j] == (old blocks)[j] }
-    invariant every j in 0..k {
-      @is_combined(
-        from + j * step,
-        min(step, to - from - j * step),
-        operator,
-        (old blocks)[j],
-        blocks[j],
-      )
-    }
-
     at = from + k * step
     size = min(step, to - at)
     bits = @block_at(at, size, edit piece)

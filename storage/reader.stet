@@ -85,17 +85,13 @@ internal simd fn Reader.combine_into(
   step = piece_size(min_size)
   var done = 0
   while done < blocks.size {
-    invariant @is_like(old self) and 0 <= done <= blocks.size
-    invariant every k in done..blocks.size { blocks[k] == (old blocks)[k] }
+    // The blocks before `done` have been combined, and the rest are as they were.
     invariant every k in 0..done {
-      (old self).is_combined(
-        from + k * step,
-        min(step, to - from - k * step),
-        operator,
-        (old blocks)[k],
-        blocks[k],
-      )
+      size = min(step, to - from - k * step)
+      (old self).is_combined(from + k * step, size, operator, (old blocks)[k], blocks[k])
     }
+
+    invariant every k in done..blocks.size { blocks[k] == (old blocks)[k] }
 
     at = from + done * step
     if at < @tail_start() {
@@ -125,7 +121,6 @@ internal simd fn Reader.block_at(edit self, at: Int, size: Offset) -> Block {
 
   var chunk = @chunk_at(at, size)
   while chunk.size < size {
-    invariant @is_like(old self) and chunk.size <= size
     invariant every i in 0..chunk.size { block.bit_at(chunk.bits, i) == @bit_at(at + i) }
 
     chunk.append(@chunk_at(at + chunk.size, size - chunk.size))

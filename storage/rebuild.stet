@@ -95,11 +95,6 @@ internal simd fn Leaf.of_words(source: [u64], from: Int, size: Int) -> Leaf<min_
   for piece in 0..pieces {
     invariant blocks.size == piece
     invariant every i in 0..piece { items[i].bits == min(step, size - i * step) }
-    invariant every k in 0..piece {
-      every i in 0..items[k].bits {
-        block.bit_at(blocks[k], i) == words.bit_at(source, from + k * step + i)
-      }
-    }
 
     count = min(step, size - piece * step)
     bits = words.read_block(source, from + piece * step, count)
@@ -593,7 +588,6 @@ inline fn Builder.add_blocks(
     piece = @counts.item_at(i)
     offset = i - @counts.bits_before(piece)
     prove old @pieces <= piece < @pieces
-    bit_in_piece(@counts.value, @blocks, piece, offset)
     bit_in_piece(counts, leaf.blocks, piece - old @pieces + first, offset)
   }
 }
@@ -608,9 +602,6 @@ inline fn Builder.add_unpacked(edit self, part: Part<min_size>) {
 
   var at = part.from
   while at < part.to {
-    invariant @size() == (old self).size() + at - part.from
-      and @has_added(old self, part.leaf, part.from)
-
     // Each new block but the last has been filled.
     invariant @pieces == old @pieces
       or (@pieces > old @pieces
@@ -703,7 +694,6 @@ inline fn add_pieces_of(
 
   var at = from
   while at < to {
-    invariant has_added_row(old counts, counts, row, from)
     invariant from <= at <= to and (at == from or at == to or words.starts_run(row, from, at))
     invariant has_grown(old counts, counts, at - from, words.ones_in(row, from, at))
     invariant ends_at(counts, pieces)

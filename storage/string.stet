@@ -358,12 +358,7 @@ pub fn BitString.count_combined(self, operator: Operator, at: Int, other: BitStr
 
   claim result == @combined_ones(operator, at, other, other.size())
 
-  combination = @combination(operator, at, other)
-  prove every size in 0..other.size() + 1 {
-    combination.rank(size) == @combined_ones(operator, at, other, size)
-  }
-
-  combination.count_ones()
+  @combination(operator, at, other).count_ones()
 }
 
 inline fn BitString.combination(

@@ -102,7 +102,6 @@ proof fn uniform_pieces(counts: PieceCounts, blocks: [Block]) {
       piece = counts.item_at(i)
       offset = i - counts.bits_before(piece)
       if piece < blocks.size {
-        block.rank_grows(blocks[piece], 0, offset)
         block.rank_grows(blocks[piece], offset + 1, counts.bits_in(piece))
       }
     }

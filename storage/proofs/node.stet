@@ -142,9 +142,6 @@ proof fn child_is_in<min_size, fanout>(
   claim every i in start..start + child.size() { root.bit_at(i) == child.bit_at(i - start) }
 
   are_in_order(branch.counts, index, index + 1)
-  prove every i in start..start + child.size() { root.bit_at(i) == child.bit_at(i - start) } by {
-    bit_in_child(place.node, branch, index, i - start)
-  }
 }
 
 proof fn has_bits_of_children<min_size, fanout>(node: Node<min_size, fanout>) {
@@ -164,11 +161,9 @@ proof fn starts_with_children<min_size, fanout>(
   claim bits.size == branch.counts.bits_before(count)
     and every i in 0..bits.size { bits[i] == node.bit_at(i) }
 
-  are_in_order(branch.counts, count, count)
   if count > 0 {
     starts_with_children(node, branch, count - 1)
     start = branch.counts.bits_before(count - 1)
-    prove bits == bits_of(branch.children[..count - 1]) + branch.children[count - 1].bits()
     prove every i in start..bits.size { bits[i] == node.bit_at(i) } by {
       bit_in_child(node, branch, count - 1, i - start)
     }
@@ -185,9 +180,4 @@ proof fn pair_is_replaced<min_size, fanout>(
     identical(after, before[..second - 1] + added + before[second + 1..])
   require bits_of(added) == before[second - 1].bits() + before[second].bits()
   claim bits_of(after) == bits_of(before)
-
-  prove identical(
-    before,
-    before[..second - 1] + [before[second - 1], before[second]] + before[second + 1..],
-  )
 }
