@@ -689,3 +689,18 @@ test "a nearly uniform result takes about the room of its bits freshly converted
     expect bits.heap_bytes() <= fresh + fresh / 10
   }
 }
+
+// A fresh leaf has 24,576 bits, and is sparse if it has at most 62 runs of ones.
+test "ones that only just fit in sparse leaves take no more room than when they're converted" {
+  (leaf, gap, quiet) = (24_576, each(2, 300), each(0, 3))
+  var rng = random.new(11), mask = BitString.filled(12 * leaf, false)
+  for edge in leaf..mask.size() by (2 + quiet) * leaf {
+    for n in -62..62 { mask.set(edge + n * gap + 1, true) }
+  }
+
+  fresh = BitString.of_words(mask.to_words(), mask.size())
+  dense = large_noise(edit rng, mask.size()).combined(:or, mask)
+  for bits in [dense.combined(:and, mask), mask.combined(:or, mask)] {
+    expect bits == mask and bits.heap_bytes() <= fresh.heap_bytes()
+  }
+}
