@@ -1,7 +1,8 @@
 # Notes
 
 ## Open questions about the spec
-None.
+- The ticket doesn't say what spelling out a long run is. Here it means taking time or memory for its length. A run that lies opposite packed bits is still turned into bits, at most a leaf's worth at a time, which costs no more than reading those.
+- Does "no slower than by hand" cover processors without AVX-512? It holds there for freshly converted random bits, but not for heavily edited or very short ones. README.md has the times.
 
 ## Rules that must always hold
 1. Every answer is the one that a plain list of bits would give after the same edits.

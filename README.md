@@ -21,6 +21,31 @@ fn main() {
 
 demo/main.stet is a longer example, which maps an editor's folded lines to rows on the screen. Build it with `stet build demo/main.stet -o tmp/demo`.
 
+## Combining two strings
+
+`:and`, `:or`, `:xor` and `:and_not` combine two strings bit by bit. `:and_not` gives a one only if the first bit is one and the second is zero.
+
+```stet
+import local/bit_string { BitString }
+
+fn main() {
+  var selected = BitString.of([true, true, false, true, true, false])  // 110110
+  visible = BitString.of([false, true, true, true, false, false])      // 011100
+
+  shown = selected.combined(:and, visible)                             // 010100
+  hidden = selected.count_combined(:and_not, 0, visible)               // 2
+  selected.combine(:xor, 2, BitString.filled(3, true))                 // 111000
+
+  if shown.nth_one(0) is some(row) { Console.print("Row {row} is first, and {hidden} are hidden") }
+}
+```
+
+- `combined(operator, other)` returns a new string. It panics if the sizes differ.
+- `combine(operator, at, other)` combines bit i of `other` into the bit at `at + i`, and leaves the rest alone.
+- `count_combined(operator, at, other)` counts the ones that the range would have after `combine`, without building them.
+
+The last two panic before anything changes, unless the range lies inside the string. A string that's only read isn't copied, unless you `combine` it into itself.
+
 ## Calls
 
 | To | Call | Time |
@@ -34,6 +59,7 @@ demo/main.stet is a longer example, which maps an editor's folded lines to rows 
 | Edit a bit | `insert(at, bit)`, `push(bit)`, `remove(at)`, `set(at, bit)`, `flip(at)` | Logarithmic |
 | Edit a range | `splice(from, to, bits)`, `insert_all(at, bits)`, `append(bits)`, `remove_range(from, to)`, `split_off(at)`, `set_range(from, to, bit)` | Logarithmic, plus freeing any bits that you discard |
 | Copy or invert a range | `slice(from, to)`, `flip_range(from, to)` | Also visits each leaf in the range |
+| Combine two | `combined(operator, other)`, `combine(operator, at, other)`, `count_combined(operator, at, other)` | Logarithmic, plus the storage that the range and `other` take |
 | Compare or weigh it | `==`, `heap_bytes()` | Visits each leaf |
 | Read it all | `iter()`, `to_words()`, `"{bits}"` | Linear, even if the bits are all the same |
 
@@ -49,9 +75,9 @@ The bits are in the leaves of a B-tree, whose branches keep running totals of bi
 
 Up to 495 of the last bits stay outside the tree, so a push takes about 3 ns. A string that's filled, converted or pushed to no more than that takes no heap.
 
-Random bits take 1.15 to 1.35 bits of memory each. If one in a thousand is set, or they come in long runs, they take under 0.2. But if you get there by overwriting random bits, they keep the room that those took, until a whole leaf is uniform. `BitString.of_words(bits.to_words(), bits.size())` packs them afresh.
+Random bits take 1.15 to 1.35 bits of memory each. If one in a thousand is set, or they come in long runs, they take under 0.2. But if you get there by overwriting random bits, they keep the room that those took, until a whole leaf is uniform. Combining packs its result afresh, so a new string, or one that's combined in place from end to end, takes about the room that converting its bits would. `bits.combine(:or, 0, BitString.filled(bits.size(), false))` does nothing else.
 
-Whatever you delete, a string takes at most two bits for each bit, plus 1 KB. That leaves out the allocator's overhead, and memory that the allocator keeps for reuse.
+Whatever you delete or combine, a string takes at most two bits for each bit, plus 1 KB. That leaves out the allocator's overhead, and memory that the allocator keeps for reuse.
 
 These are rough times for random bits at random positions, on one core of a shared Xeon server with AVX-512. To measure your own, build bench/main.stet and give it a number of bits.
 
@@ -71,11 +97,32 @@ bench/load.stet pushes ten million flags, gives them ten million mixed calls, cu
 | One in a thousand set | 0.38 s | 63 KB | 107 KB | 24 KB |
 | Runs of 1 to 20,000 | 0.39 s | 57 KB | 105 KB | 24 KB |
 
+bench/combine.stet times the exclusive or of two strings of the same shape. "By hand" writes both out as words, combines those and converts back.
+
+| Shape | Bits | By hand | `combined` | `combine` | `count_combined` |
+|-|-|-:|-:|-:|-:|
+| Half set at random | A million | 50 µs | 30 µs | 30 µs | 23 µs |
+| | A billion | 175 ms | 87 ms | 83 ms | 46 ms |
+| The same, after moving 1% of the bits | A million | 50 µs | 46 µs | 39 µs | 39 µs |
+| | A billion | 205 ms | 127 ms | 111 ms | 84 ms |
+| One in a thousand set | A million | 60 µs | 81 µs | 85 µs | 67 µs |
+| | A billion | 187 ms | 111 ms | 127 ms | 99 ms |
+| Runs of 1 to 20,000 | A million | 39 µs | 8 µs | 9 µs | 4 µs |
+| | A billion | 150 ms | 26 ms | 23 ms | 13 ms |
+
+Combining 100 bits in place takes 0.2 µs in a million bits, and 1 to 2 µs in a billion. Filtering a million random bits down to the one in a thousand that a mask has takes 85 µs.
+
+Edits leave blocks out of line with another string's, and shifting them is slower without AVX-512. With only AVX2, `combined` on heavily edited random bits takes up to 1.5 times as long as by hand, until they're too large for the cache. It's also about 15% slower than by hand on a hundred bits.
+
+A run is combined as a length, and one that settles the answer, such as zeros for `:and`, skips the other string's bits. Otherwise a run is only turned into bits, a block at a time, where the other string or the result has packed bits nearby.
+
 ## What's proved and what's tested
 
 **Proved,** for every string that any calls can make:
 - There are n ones before the nth one, and likewise for zeros. `nth_one` and `nth_zero` return none exactly when there are too few.
 - `ones_before`, `zeros_before`, `count_ones`, `count_zeros`, `nth_one` and `nth_zero` give what you'd find by going through the bits that `get` returns.
+- `combined` gives a string of the same size, in which each bit is the operator's answer for the two that `get` returns there. So does `combine`, when its range is the whole string.
+- `count_combined` gives the ones that you'd find by going through the range and the other string with `get`, at any position.
 - The tree is balanced. Below the root, each leaf has at least 8,192 bits and each branch 11 to 32 children. So a tree with d levels of branches has at least 16,384 × 11^(d - 1) bits.
 - `heap_bytes()` is at most `size() / 4 + 1024`.
 - A leaf is only a length exactly when its bits are all the same.
@@ -84,7 +131,8 @@ bench/load.stet pushes ten million flags, gives them ten million mixed calls, cu
 Within one 512-bit block, it's also proved that inserting, removing, setting, flipping or moving a bit or a range leaves the right value in every position.
 
 **Where the proofs stop:**
-- They don't say which bits a string has after it's made or edited, or how many. A slip there would give a sound string with the wrong bits.
+- They don't say which bits a string has after the other calls make or edit it, or how many. A slip there would give a sound string with the wrong bits.
+- That includes `combine` on part of a string. It works out the range's bits with the same proved code as `combined`, but putting them in place is only tested.
 - They're about calls that return, so they don't rule out a panic or an endless loop.
 - They bound the tree's depth, and not the time that a call takes.
 - They cover the real limits, and not the tiny ones that some tests use.
@@ -93,10 +141,12 @@ The claims on the calls are in storage/string.stet, and those on the storage are
 
 **Only tested:**
 - Making, editing and copying a string leaves the bits that a plain list would have, without a panic, and `iter`, `to_words`, printing and `==` agree with that list. This is tested at the real leaf size, with leaves and blocks that are just full, with tiny leaves that make tall trees, and with runs of up to 2^56 bits.
+- `combine` on part of a string leaves the bits that plain lists would, and as many ones in the range as `count_combined` said. All three forms are tested against lists of bits, and against lists of runs of up to 2^56 bits.
+- Combining costs no more for longer runs, copies neither string, and packs a nearly uniform result about as tightly as converting does.
 - `heap_bytes()` is the memory that the string really holds.
-- The logarithmic calls do less than twice the work on 64 times as many bits.
+- The logarithmic calls do less than twice the work on 64 times as many bits, and so does combining 100 bits into them.
 - Neighboring runs of the same bit in a branch are merged, and pushed bits that seldom change take little room.
-- A billion bits can be edited, searched, restored and deleted in an optimized build.
+- A billion bits can be edited, searched, restored, combined and deleted in an optimized build.
 
 The tests check the tree's shape too, at both the real limits and the tiny ones.
 

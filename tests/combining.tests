@@ -164,3 +164,14 @@ test "four billion bits in long runs are combined in little memory, and stay as 
   expect sim.bytes_allocated(() => { both = first.combined(:and, second) }) < 10_000_000
   expect both.count_ones() == 400_000_000 and both.heap_bytes() <= first.heap_bytes()
 }
+
+test "the README's rows are filtered" {
+  (selected, visible) = (bits("110110"), bits("011100"))
+  shown = selected.combined(:and, visible)
+  expect "{shown}" == "010100" and shown.nth_one(0) == 1
+  expect selected.count_combined(:and_not, 0, visible) == 2
+
+  var flags = copy selected
+  flags.combine(:xor, 2, bits("111"))
+  expect "{flags}" == "111000"
+}
