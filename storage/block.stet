@@ -216,6 +216,32 @@ pub inline fn without_range(block: Block, at: Offset, count: Offset) -> Block {
   spliced(block, at, shifted_down(block, count))
 }
 
+// Removes each bit whose mark is one. As many of the highest ones become zeros.
+pub inline fn without_marked(block: Block, marks: Block) -> Block {
+  packed = words_without_marked(block, marks)
+  var joined = zeros, size = 0
+  for k in 0..8 {
+    joined = appended(joined, size, of(index => if index == 0 { packed[k] } else { 0 }))
+    size += 64 - marks[k].count_ones()
+  }
+
+  joined
+}
+
+// Closes up each word by itself. A pass takes one marked bit out of every word that has any left.
+inline fn words_without_marked(block: Block, marks: Block) -> Block {
+  var passes = 0
+  for k in 0..8 { passes = max(passes, marks[k].count_ones()) }
+
+  var bits = block, left = marks
+  for _ in 0..passes {
+    bits = of(k => word.without_first_marked(bits[k], left[k]))
+    left = of(k => word.without_first_marked(left[k], left[k]))
+  }
+
+  bits
+}
+
 // Takes a range from another block.
 pub inline fn with_range(block: Block, from: Count, to: Count, other: Block) -> Block {
   claim every i in 0..512 {

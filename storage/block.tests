@@ -1,3 +1,5 @@
+import ./plain { unmarked_list }
+
 fn unpacked(block: Block) -> List<Bool> {
   List.filled_by(capacity, at => ((block[at / 64] >> (at % 64)) & 1) == 1)
 }
@@ -40,6 +42,12 @@ test "a range is moved at any alignment" (seed: Block, a: Offset, b: Count) {
   expect unpacked(with_all_inserted(block, from, before(block, a), a))
     == (bits[..from] + bits[..a] + bits[from..])[..capacity]
   expect unpacked(flipped(block, b)) == bits[..b].map(bit => not bit) + bits[b..]
+}
+
+test "marked bits are removed as they are from a list" (seed: Block, mark_seed: Block) {
+  (block, marks) = (scrambled(seed), each(mark_seed, scrambled(mark_seed), flipped(mark_seed, 512)))
+  expect unpacked(without_marked(block, marks))
+    == padded(unmarked_list(unpacked(block), unpacked(marks)))
 }
 
 fn padded(bits: [Bool]) -> List<Bool> { bits + List.filled(capacity - bits.size, false) }

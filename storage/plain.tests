@@ -1,4 +1,4 @@
-// What combining should give, written out as a truth table that shares nothing with the code.
+// What combining and removing marked bits should give, in terms that share nothing with the code.
 
 import ./operator { Operator }
 
@@ -13,4 +13,14 @@ pub table combine_bits(operator: Operator, first: Bool, second: Bool) -> Bool {
 pub fn combine_lists(operator: Operator, first: [Bool], second: [Bool]) -> List<Bool> {
   expect first.size == second.size
   List.filled_by(first.size, at => combine_bits(operator, first[at], second[at]))
+}
+
+pub fn unmarked_list(bits: [Bool], marks: [Bool]) -> List<Bool> {
+  expect bits.size == marks.size
+  var kept = List<Bool>()
+  for at, bit in bits {
+    if not marks[at] { kept.push(bit) }
+  }
+
+  kept
 }

@@ -36,6 +36,12 @@ pub inline fn others_from(word: u64, at: Offset, bit: Bool) -> u64 {
   (word ^ filled(bit)) & (u64.max_value() <<% at)
 }
 
+// Removes the lowest bit whose mark is one, if there is one. The highest bit then becomes zero.
+pub inline fn without_first_marked(word: u64, marks: u64) -> u64 {
+  below = (marks -% 1) & ~marks
+  (word & below) | ((word >> 1) & ~below)
+}
+
 // Returns the position of the one that has n ones before it. It has no branches, since none could
 // be predicted.
 pub inline fn nth_one(word: u64, n: Offset) -> Int {
