@@ -61,6 +61,22 @@ internal inline fn Reader.run_at(edit self, at: Int) -> Run {
   leaf.run_at(offset)
 }
 
+// Counts the ones in a range, from the totals of its leaves.
+internal simd fn Reader.count_ones(edit self, from: Int, to: Int) -> Int {
+  require 0 <= from <= to <= @size()
+
+  var ones = 0, at = from
+  while at < min(to, @tail_start()) {
+    (leaf, offset) = @finger.locate(at)
+    size = min(leaf.size - offset, to - at)
+    ones += leaf.part(offset, offset + size).ones()
+    at += size
+  }
+
+  if at == to { return ones }
+  ones + @tail.ones_before(to - @tail_start()) - @tail.ones_before(at - @tail_start())
+}
+
 // Combines a range's bits into some blocks, which are laid out like those of a new leaf.
 internal simd fn Reader.combine_into(
   edit self,

@@ -28,6 +28,9 @@ test "reads in any order match a plain list" (seed: u32) {
     run = reader.run_at(from)
     expect model[from..from + run.size].all(bit => bit == run.bit)
 
+    to = rng.between(from, model.size)
+    expect reader.count_ones(from, to) == model[from..to].count(bit => bit)
+
     size = rng.between(1, min(model.size - from, 511))
     expect reader.block_at(from, size) == block_of(model[from..from + size])
 

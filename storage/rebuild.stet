@@ -18,7 +18,7 @@ internal inline fn Leaf.whole(self) -> Part<min_size> { @part(0, @size) }
 
 internal inline fn Part.size(self) -> Int { @to - @from }
 
-inline fn Part.ones(self) -> Int { @leaf.ones_up_to(@to) - @leaf.ones_up_to(@from) }
+internal inline fn Part.ones(self) -> Int { @leaf.ones_up_to(@to) - @leaf.ones_up_to(@from) }
 
 inline fn Leaf.ones_up_to(self, at: Int) -> Int {
   proved require 0 <= at <= @size
