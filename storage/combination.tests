@@ -2,38 +2,8 @@
 
 import random
 import ./plain { combine_lists }
+import ./samples { any_sample }
 import ./shape { expect_shape }
-import ./words
-
-type Tiny = Tree<4, 5>
-
-data Sample { tree: Tiny, tail: Chunk, model: List<Bool> }
-
-fn packed(bits: [Bool]) -> List<u64> {
-  var row = words.padded_row(bits.size)
-  for at, bit in bits { row[at / 64] |= u64(Int(bit)) << (at % 64) }
-  row
-}
-
-fn tree_of(bits: [Bool]) -> Tiny { Tiny.of_words(packed(bits), bits.size) }
-
-// Splices runs and noise together, so that leaves of each kind and size end up side by side.
-fn any_sample(edit rng: random.Rng, size: Size) -> Sample {
-  var tree = tree_of([]), model = List<Bool>()
-  in_tree = max(size - rng.below(1 << rng.below(5)), 0)
-  while model.size < in_tree {
-    (at, chance) = (rng.between(0, model.size), [0.0, 1.0, 0.5, 0.1, 0.9][rng.below(5)])
-    count = min(1 + rng.below(1 << rng.below(8)), in_tree - model.size)
-    added = List.filled_by(count, _ => rng.chance(chance))
-    tree.replace(at, at, tree_of(added))
-    model.replace_range(at, at, added)
-  }
-
-  last = List.filled_by(size - in_tree, _ => rng.chance(0.5))
-  Sample { tree, tail: Chunk.of_words(packed(last), last.size), model: model + last }
-}
-
-fn Sample.reader(self) -> Reader<4, 5> { Reader.of(@tree, @tail) }
 
 test "any combination matches two plain lists" (seed: u32) {
   var rng = random.new(seed)

@@ -96,7 +96,9 @@ internal inline fn blocks_needed(min_size: Int, size: Int) -> Int {
 }
 
 // The most bits that can be packed afresh. Blocks that have used their spare room hold more.
-inline fn max_fresh_size(min_size: Int) -> Int { max_pieces(min_size) * piece_size(min_size) }
+internal inline fn max_fresh_size(min_size: Int) -> Int {
+  max_pieces(min_size) * piece_size(min_size)
+}
 
 // Whether so few bits in so many blocks should be packed again.
 inline fn is_loose(min_size: Int, size: Int, blocks: Int) -> Bool {
@@ -115,7 +117,7 @@ internal fn Leaf.run(size: Int, bit: Bool) -> Leaf<min_size> {
 
 internal inline fn Leaf.is_run(self) -> Bool { @counts is none }
 inline fn Leaf.is_packed(self) -> Bool { not @blocks.is_empty() }
-inline fn Leaf.is_sparse(self) -> Bool { not @is_run() and not @is_packed() }
+internal inline fn Leaf.is_sparse(self) -> Bool { not @is_run() and not @is_packed() }
 internal inline fn Leaf.is_underfilled(self) -> Bool { @size < min_size }
 
 internal fn Leaf.heap_bytes(self) -> Int {

@@ -358,7 +358,7 @@ fn Node.child_count(self) -> Int {
   branch.children.size
 }
 
-fn Node.into_children(take self) -> List<Node<min_size, fanout>> {
+internal fn Node.into_children(take self) -> List<Node<min_size, fanout>> {
   claim have_depth(result, @depth() - 1) and result.size > 0 and bits_of(result) == @bits()
 
   proof has_bits_of_children(self)
@@ -551,7 +551,7 @@ spec fn are_full_before<min_size, fanout>(nodes: [Node<min_size, fanout>], end: 
   end <= 1 or every i in 0..min(end, nodes.size) { nodes[i].is_full_enough() }
 }
 
-fn tidied<min_size, fanout>(
+internal fn tidied<min_size, fanout>(
   take nodes: List<Node<min_size, fanout>>,
 ) -> List<Node<min_size, fanout>> {
   proved require is_level(nodes)
@@ -624,7 +624,7 @@ fn Node.of_leaves(take leaves: List<Leaf<min_size>>) -> List<Node<min_size, fano
 }
 
 // Shares tidy nodes evenly among as few branches as will hold them.
-fn grouped<min_size, fanout>(
+internal fn grouped<min_size, fanout>(
   take nodes: List<Node<min_size, fanout>>,
 ) -> List<Node<min_size, fanout>> {
   proved require is_level(nodes) and are_full(nodes)

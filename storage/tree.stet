@@ -21,6 +21,8 @@ internal fn Tree.of(take root: Node<min_size, fanout>) -> Tree<min_size, fanout>
   Tree { size: root.size(), ones: root.ones(), root }
 }
 
+internal fn Tree.into_root(take self) -> Node<min_size, fanout> { take @root }
+
 internal fn Tree.run(size: Int, bit: Bool) -> Tree<min_size, fanout> {
   Tree.of(:leaf(Leaf.run(size, bit)))
 }
