@@ -1,7 +1,7 @@
 import random
 import sim
 import tasks
-import ./storage/plain { combine_lists }
+import ./storage/plain { combine_lists, unmarked_list }
 import ./storage/shape { expect_string_shape }
 
 fn noise(edit rng: random.Rng, size: Size) -> List<Bool> {
@@ -703,4 +703,64 @@ test "ones that only just fit in sparse leaves take no more room than when they'
   for bits in [dense.combined(:and, mask), mask.combined(:or, mask)] {
     expect bits == mask and bits.heap_bytes() <= fresh.heap_bytes()
   }
+}
+
+test "removing marked bits matches a plain list, however the strings were built" (seed: u32) {
+  var rng = random.new(seed)
+  var (bits, model) = any_string(edit rng, rng.below(1 << rng.between(9, 17)))
+  for _ in 0..2 {
+    (marks, marked) = any_string(edit rng, model.size)
+    (size, ones) = (bits.size() - marks.count_ones(), bits.count_combined(:and_not, 0, marks))
+    bits.remove_marked(marks)
+    model = unmarked_list(model, marked)
+    expect bits == BitString.of(model) and bits.size() == size and bits.count_ones() == ones
+    expect_compact(bits)
+
+    // What's left is an ordinary string.
+    for _ in 0..3 {
+      edit_both(edit bits, edit model, rng.between(0, model.size), edit rng)
+    }
+  }
+
+  expect bits == BitString.of(model)
+  expect_compact(bits)
+}
+
+test "marks apply to the bits that were pushed last, and may have been pushed themselves" {
+  var rng = random.new(12)
+  size = each(1, 495, 496, 497, 1487)
+  (model, marked) = (noise(edit rng, size), noise(edit rng, size))
+  var bits = each(pushed(model), BitString.of(model))
+  bits.remove_marked(each(pushed(marked), BitString.of(marked)))
+  expect_matches(bits, unmarked_list(model, marked))
+}
+
+// A leaf can be packed afresh with 31,248 bits, but inserts can take its 63 blocks to 32,256.
+test "a leaf whose blocks are all full can lose any number of bits" {
+  var rng = random.new(13), model = noise(edit rng, 31_248), bits = pushed(model)
+  for start in reverse 0..31_248 by 496 {
+    for bit in noise(edit rng, 16) {
+      bits.insert(start + 1, bit)
+      model.insert(start + 1, bit)
+    }
+  }
+
+  expect expect_string_shape(bits) == 0 and bits.size() == 32_256
+
+  var marked = List.filled(model.size, false)
+  for n in 0..each(1, 1007, 1008) { marked[31 * n] = true }
+  bits.remove_marked(BitString.of(marked))
+  expect_matches(bits, unmarked_list(model, marked))
+}
+
+test "marks that leave almost nothing give the room back" {
+  var rng = random.new(14), bits = large_noise(edit rng, 3_000_000)
+  var marks = BitString.filled(bits.size(), true), model = List<Bool>()
+  for at in 0..bits.size() by each(100, 30_000, 3_000_000) {
+    marks.set(at, false)
+    model.push(try bits.get(at))
+  }
+
+  bits.remove_marked(marks)
+  expect_matches(bits, model)
 }

@@ -125,6 +125,11 @@ pub simd fn Chunk.remove_range(edit self, from: Offset, to: Offset) -> Chunk {
   removed
 }
 
+// Removes each bit whose mark is one. There mustn't be any marks after the chunk's end.
+pub simd fn Chunk.remove_marked(edit self, marks: Block) {
+  self = Chunk.of(block.without_marked(@bits, marks), @size - block.count_ones(marks))
+}
+
 pub simd fn Chunk.insert(edit self, at: Offset, bit: Bool) {
   require at <= @size < block.capacity
 

@@ -12,6 +12,7 @@ import ./leaf
 import ./node { all_ones_are_counted, depth_takes_bits, fewest_bits }
 import ./operator { Operator }
 import ./reader { Reader }
+import ./removal { tree_without_marked }
 import ./tree { Tree }
 import ./words
 
@@ -280,6 +281,15 @@ pub fn BitString.remove_range(edit self, from: Int, to: Int) -> ignorable BitStr
   }
 
   BitString { tree: @tree.splice(from, to, Storage.run(0, false)) }
+}
+
+// Removes each bit whose mark is one. The bits that stay close up, in their old order.
+pub fn BitString.remove_marked(edit self, marks: BitString) {
+  require marks.size() == @size()
+
+  var reader = Reader.of(marks.tree, marks.tail)
+  if @tail.size > 0 { @tail.remove_marked(reader.block_at(@tree.size, @tail.size)) }
+  @tree = tree_without_marked(@tree, edit reader)
 }
 
 // Removes and returns the bits from a position on.

@@ -2,33 +2,13 @@
 
 import bit_string { BitString, Operator, max_size }
 import sim
-import tasks
-
-fn bits(text: Str) -> BitString { BitString.parse(text) else panic("it has only 0s and 1s") }
-
-// Returns a string with ones at the multiples of a number.
-fn multiples(step: Size, size: Size) -> BitString {
-  var row = List.filled(size.ceil_div(64), u64(0))
-  for at in 0..size by step { row[at / 64] |= u64(1) << (at % 64) }
-  BitString.of_words(row, size)
-}
-
-fn ones_between(from: Size, to: Size, size: Size) -> BitString {
-  var string = BitString.filled(size, false)
-  string.set_range(from, to, true)
-  string
-}
+import ./helpers { bits, expect_panic, multiples, ones_between }
 
 // Returns the new string, and what combining in place leaves.
 fn in_both_forms(first: BitString, operator: Operator, second: BitString) -> List<BitString> {
   var edited = copy first
   edited.combine(operator, 0, second)
   [first.combined(operator, second), edited]
-}
-
-fn expect_panic(call: fn()) {
-  sim.allow_panics(1)
-  expect tasks.isolated(() => call()) fails tasks.StopReport { reason: :panic, .. }
 }
 
 test "two strings give a new one, and stay as they were" {

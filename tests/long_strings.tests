@@ -145,3 +145,21 @@ test "combinations of any size up to the largest match a list of runs" (seed: u3
     expect_matches(bits, runs)
   }
 }
+
+test "removing marks of any size up to the largest matches a list of runs" (seed: u32) {
+  var rng = random.new(seed)
+  size = if rng.chance(0.2) { max_size } else { any_size(edit rng, max_size) }
+  var runs = any_runs(edit rng, size), bits = string_of(runs)
+  for _ in 0..4 {
+    marks = any_runs(edit rng, bits.size())
+    var kept = List<Run>(), at = 0
+    for mark in marks {
+      if not mark.bit { kept.append(cut(runs, at, at + mark.size)) }
+      at += mark.size
+    }
+
+    bits.remove_marked(string_of(marks))
+    runs = kept
+    expect_matches(bits, runs)
+  }
+}
