@@ -6,6 +6,7 @@ import random
 import runtime
 import sim
 import tasks
+import ./helpers { multiples }
 
 fn noise(edit rng: random.Rng, size: Size) -> BitString {
   BitString.of_words(List.filled_by(size.ceil_div(64), _ => rng.next()), size)
@@ -150,7 +151,7 @@ test "combining copies neither string, and a count builds no result" {
   expect sim.bytes_allocated(() => first.combine(:xor, 777_777, part)) < second.heap_bytes() / 3
 }
 
-type History = made | pushed | inserted | thinned | moved | scattered | combined
+type History = made | pushed | inserted | thinned | moved | scattered | combined | unmarked
 
 fn History.string(self, edit rng: random.Rng) -> BitString {
   var bits = noise(edit rng, 1_000_000)
@@ -169,6 +170,11 @@ fn History.string(self, edit rng: random.Rng) -> BitString {
       count = each(10, 1000, 10_000)
       bits = bits.combined(:and, stripes(count, bits.size() / count, 0))
       bits.combine(:xor, 12_345, noise(edit rng, each(100, 100_000)))
+    }
+    :unmarked => {
+      count = each(10, 1000, 10_000)
+      bits.remove_marked(stripes(count, bits.size() / count, 0))
+      bits.remove_marked(multiples(each(2, 1000), bits.size()))
     }
     :scattered => {
       gap = each(1 << 10, 1 << 16, 1 << 40)
@@ -196,4 +202,79 @@ test "heap_bytes is what a string holds, however it came about" {
 
   // The allocator adds about 32 bytes to each list, which is under 4% of the smallest full branch.
   expect reported <= held <= reported + reported / 25
+}
+
+fn steps_to_remove(take bits: BitString, marks: BitString) -> Int {
+  start = steps_so_far()
+  bits.remove_marked(marks)
+  steps = steps_so_far() - start
+  expect bits.size() == marks.count_zeros()
+  steps
+}
+
+fn steps_to_remove_stripes(count: Int, length: Size) -> Int {
+  steps_to_remove(stripes(count, length, 0), stripes(count, length, length / 2))
+}
+
+test "removing marks costs no more for longer runs, and little more in a taller tree" {
+  steps = steps_to_remove_stripes(200, 1 << 17)
+  expect steps_to_remove_stripes(200, 1 << 48) < steps + steps / 10
+  expect steps_to_remove_stripes(20 * 200, 1 << 17) < 22 * steps
+}
+
+test "removing marks doesn't spell out runs, even if the marks are packed" {
+  var rng = random.new(8)
+  marks = noise(edit rng, 2_000_000)
+  dense = steps_to_remove(noise(edit rng, 2_000_000), marks)
+  expect steps_to_remove(BitString.filled(2_000_000, true), marks) < dense / 100
+  expect steps_to_remove(converted(stripes(100, 20_000, 0)), marks) < dense / 10
+}
+
+test "a long stretch with no marks is skipped" {
+  var rng = random.new(9)
+  steps = [1_000_000, 64_000_000].map(size => {
+    var marks = BitString.filled(size, false)
+    marks.set(size / 2, true)
+    steps_to_remove(noise(edit rng, size), marks)
+  })
+
+  expect steps[1] < 2 * steps[0]
+}
+
+test "dense marks take less work together than one at a time" {
+  var rng = random.new(10), bits = noise(edit rng, 200_000)
+  marks = multiples(each(2, 10), bits.size())
+  steps = steps_to_remove(bits, marks)
+  start = steps_so_far()
+  for n in reverse 0..marks.count_ones() { bits.remove(try marks.nth_one(n)) }
+  expect 5 * steps < steps_so_far() - start
+}
+
+// Removes the marked bits with only so many bytes to spare, and returns how many bits are left.
+fn size_after_removing(spare: Int, strings: fn() -> (BitString, BitString)) -> Size {
+  tasks.isolated(limits: tasks.Limits { memory: 50_000_000 }, () => {
+    var (bits, marks) = strings()
+    ballast = List.filled(memory_left() - spare, u8(0))
+    bits.remove_marked(marks)
+    expect not ballast.is_empty()
+    bits.size()
+  })
+}
+
+test "removing marks from a hundred million random bits holds less than 4 MB more" {
+  size = size_after_removing(4_000_000, () => {
+    var rng = random.new(11)
+    (noise(edit rng, 100_000_000), multiples(100, 100_000_000))
+  })
+
+  expect size == 99_000_000
+}
+
+// Their storage is all in the tree's lists, which take over 1 MB for each string.
+test "removing marks from long runs doesn't hold a second tree" {
+  (count, length) = (20_000, 1 << 20)
+  expect size_after_removing(
+    100_000,
+    () => (stripes(count, length, 0), stripes(count, length, length / 2)),
+  ) == count * length / 2
 }
