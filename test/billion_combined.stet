@@ -1,4 +1,5 @@
-// Combines strings of a billion bits in each form, and compares them with plain words.
+// Combines strings of a billion bits in each form, and removes one's marks from the other. It
+// compares the results with plain words.
 
 import random
 import ../bit_string { BitString, Operator }
@@ -36,6 +37,19 @@ fn by_hand(operator: Operator, first: [u64], second: [u64]) -> List<u64> {
   })
 }
 
+fn unmarked_by_hand(source: [u64], marks: [u64]) -> BitString {
+  var row = List.filled(source.size, u64(0)), kept = 0
+  for k, word in source {
+    for at in 0..64 {
+      if ((marks[k] >> at) & 1) == 1 { continue }
+      row[kept / 64] |= ((word >> at) & 1) << (kept % 64)
+      kept += 1
+    }
+  }
+
+  BitString.of_words(row, kept)
+}
+
 fn main() {
   var rng = random.new(1)
   (first_words, second_words) = (any_words(edit rng), any_words(edit rng))
@@ -57,4 +71,9 @@ fn main() {
     check(padded.slice(at, at + size) == expected, "the range has the right bits")
     check(padded.count_ones() == at + expected.count_ones() + 100, "the margins are kept")
   }
+
+  var thinned = first
+  thinned.remove_marked(second)
+  check(thinned == unmarked_by_hand(first_words, second_words), "the unmarked bits are left")
+  check(thinned.heap_bytes() <= thinned.size() / 4 + 1024, "the storage isn't mostly empty")
 }
