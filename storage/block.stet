@@ -4,6 +4,7 @@
 
 part proofs/block
 
+import ./lists { unmarked }
 import ./word
 
 pub const capacity = 512
@@ -41,6 +42,15 @@ pub spec fn bit_at(block: Block, at: Int) -> Bool {
   opaque
 
   0 <= at < capacity and word.get(block[at / 64], at % 64)
+}
+
+// The first bits of a block, as a list.
+pub spec fn bits_of(block: Block, size: Count) -> List<Bool> {
+  opaque
+
+  claim result.size == size and every i in 0..size { result[i] == bit_at(block, i) }
+
+  range_list(0, size).map(at => bit_at(block, at))
 }
 
 // Whether a block has only zeros from a position on.
@@ -218,10 +228,26 @@ pub inline fn without_range(block: Block, at: Offset, count: Offset) -> Block {
 
 // Removes each bit whose mark is one. As many of the highest ones become zeros.
 pub inline fn without_marked(block: Block, marks: Block) -> Block {
+  spec bits = bits_of(block, capacity)
+  spec marked = bits_of(marks, capacity)
+  claim every i in 0..512 { bit_at(result, i) == lists.bit_at(unmarked(bits, marked), i) }
+
   packed = words_without_marked(block, marks)
   var joined = zeros, size = 0
   for k in 0..8 {
-    joined = appended(joined, size, of(index => if index == 0 { packed[k] } else { 0 }))
+    invariant size == unmarked(bits[..64 * k], marked[..64 * k]).size
+    invariant every i in 0..512 {
+      bit_at(joined, i) == lists.bit_at(unmarked(bits[..64 * k], marked[..64 * k]), i)
+    }
+
+    proof {
+      word_is_range(block, k)
+      word_is_range(marks, k)
+      word.list_has_its_ones(marks[k])
+      lists.next_range(bits, marked, 64 * k, word.bits_of(block[k]), word.bits_of(marks[k]))
+    }
+
+    joined = appended(joined, size, of_word(packed[k]))
     size += 64 - marks[k].count_ones()
   }
 
@@ -230,13 +256,43 @@ pub inline fn without_marked(block: Block, marks: Block) -> Block {
 
 // Closes up each word by itself. A pass takes one marked bit out of every word that has any left.
 inline fn words_without_marked(block: Block, marks: Block) -> Block {
+  claim every k in 0..8 {
+    every i in 0..64 {
+      word.get(result[k], i) == word.unmarked_bit(block[k], marks[k], i)
+    }
+  }
+
   var passes = 0
   for k in 0..8 { passes = max(passes, marks[k].count_ones()) }
 
   var bits = block, left = marks
-  for _ in 0..passes {
+  for done in 0..passes {
+    invariant every k in 0..8 { left[k].count_ones() <= passes - done }
+    invariant every k in 0..8 {
+      every i in 0..64 {
+        word.unmarked_bit(bits[k], left[k], i) == word.unmarked_bit(block[k], marks[k], i)
+      }
+    }
+
+    spec earlier = bits
+    spec earlier_left = left
     bits = of(k => word.without_first_marked(bits[k], left[k]))
     left = of(k => word.without_first_marked(left[k], left[k]))
+    prove every k in 0..8 {
+      left[k].count_ones() <= passes - done - 1 and every i in 0..64 {
+        word.unmarked_bit(bits[k], left[k], i) == word.unmarked_bit(block[k], marks[k], i)
+      }
+    } by {
+      word.first_is_removed(earlier[k], earlier_left[k])
+    }
+  }
+
+  prove every k in 0..8 {
+    every i in 0..64 {
+      word.get(bits[k], i) == word.unmarked_bit(block[k], marks[k], i)
+    }
+  } by {
+    word.none_marked(bits[k], left[k])
   }
 
   bits
@@ -328,6 +384,13 @@ inline fn only(at: Offset, bit: Bool) -> Block {
 
   (index, shifted) = (at / 64, u64(Int(bit)) << (at % 64))
   of(k => if k == index { shifted } else { 0 })
+}
+
+// Returns a block that begins with a word, and has zeros after it.
+inline fn of_word(first: u64) -> Block {
+  claim every i in 0..512 { bit_at(result, i) == (i < 64 and word.get(first, i)) }
+
+  of(k => if k == 0 { first } else { 0 })
 }
 
 // The masks on these indexes change nothing, but let the compiler use one shuffle.

@@ -1,6 +1,7 @@
 // A string that's short enough for one block, and so needs no memory on the heap.
 
 import ./block { Block, Count, Offset, bit_at, rank }
+import ./lists { unmarked }
 import ./words
 
 pub type Chunk { pub readonly bits: Block, pub readonly size: Count, pub readonly ones: Int }
@@ -125,8 +126,14 @@ pub simd fn Chunk.remove_range(edit self, from: Offset, to: Offset) -> Chunk {
   removed
 }
 
-// Removes each bit whose mark is one. There mustn't be any marks after the chunk's end.
+// Removes each bit whose mark is one.
 pub simd fn Chunk.remove_marked(edit self, marks: Block) {
+  proved require block.ends_by(marks, @size)
+  claim block.bits_of(@bits, @size)
+    == unmarked(block.bits_of(old @bits, old @size), block.bits_of(marks, old @size))
+
+  proof block.without_marked_holds(@bits, marks, @size)
+
   self = Chunk.of(block.without_marked(@bits, marks), @size - block.count_ones(marks))
 }
 

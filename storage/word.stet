@@ -2,9 +2,19 @@
 
 part proofs/word
 
+import ./lists { ones, unmarked }
+
 pub type Offset = Int where 0 <= it < 64
 
 pub inline fn get(word: u64, at: Offset) -> Bool { ((word >> at) & 1) == 1 }
+
+pub spec fn bits_of(word: u64) -> List<Bool> {
+  opaque
+
+  claim result.size == 64 and every i in 0..64 { result[i] == get(word, i) }
+
+  range_list(0, 64).map(at => get(word, at))
+}
 
 // Returns a word whose bits are all the same.
 pub inline fn filled(bit: Bool) -> u64 {
@@ -38,6 +48,12 @@ pub inline fn others_from(word: u64, at: Offset, bit: Bool) -> u64 {
 
 // Removes the lowest bit whose mark is one, if there is one. The highest bit then becomes zero.
 pub inline fn without_first_marked(word: u64, marks: u64) -> u64 {
+  claim if marks == 0 { result == word }
+  claim every i in 0..64 {
+    get(result, i)
+      == if i < marks.trailing_zeros() { get(word, i) } else { i < 63 and get(word, i + 1) }
+  }
+
   below = (marks -% 1) & ~marks
   (word & below) | ((word >> 1) & ~below)
 }

@@ -194,3 +194,35 @@ pub proof fn pushed_holds(block: Block, size: Offset, bit: Bool, edited: Block) 
 
   splice_holds(block, size, edited, size, 0, 1)
 }
+
+proof fn word_is_range(block: Block, k: Int) {
+  require 0 <= k < 8
+  claim lists.is_range(word.bits_of(block[k]), bits_of(block, capacity), 64 * k)
+}
+
+// A list that has the bits of a range has as many ones.
+pub proof fn list_has_its_ones(block: Block, from: Int, bits: [Bool]) {
+  require from >= 0, every i in 0..bits.size { bits[i] == bit_at(block, from + i) }
+  claim lists.ones(bits) == rank(block, from + bits.size) - rank(block, from)
+
+  if bits.size > 0 { list_has_its_ones(block, from, bits[..bits.size - 1]) }
+}
+
+// The zeros after a block's bits make no difference to what's left of them.
+pub proof fn without_marked_holds(block: Block, marks: Block, size: Count) {
+  require ends_by(block, size), ends_by(marks, size)
+
+  spec kept = unmarked(bits_of(block, size), bits_of(marks, size))
+  claim kept.size == size - ones_in(marks)
+  claim every i in 0..512 {
+    bit_at(without_marked(block, marks), i) == lists.bit_at(kept, i)
+  }
+
+  (bits, marked) = (bits_of(block, capacity), bits_of(marks, capacity))
+  prove bits == bits_of(block, size) + bits[size..]
+  prove marked == bits_of(marks, size) + marked[size..]
+  lists.unmarked_join(bits_of(block, size), bits_of(marks, size), bits[size..], marked[size..])
+  lists.run_stays_uniform(bits[size..], marked[size..], false)
+  list_has_its_ones(marks, 0, bits_of(marks, size))
+  holds_its_ones(marks, size)
+}

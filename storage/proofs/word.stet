@@ -52,3 +52,48 @@ pub proof fn inverted(word: u64, bit: Bool, at: Offset) {
   claim marks.count_ones() == if bit { word.count_ones() } else { 64 - word.count_ones() }
   claim before(marks, at).count_ones() == if bit { ones } else { at - ones }
 }
+
+pub proof fn list_has_its_ones(word: u64) {
+  claim ones(bits_of(word)) == word.count_ones()
+
+  start_has_its_ones(word, 63)
+  bit_adds_itself(word, 63)
+}
+
+proof fn start_has_its_ones(word: u64, at: Offset) {
+  claim ones(bits_of(word)[..at]) == before(word, at).count_ones()
+
+  if at > 0 {
+    start_has_its_ones(word, at - 1)
+    bit_adds_itself(word, at - 1)
+  }
+}
+
+// What a word's bit should be once all of its marked bits are removed.
+pub spec fn unmarked_bit(word: u64, marks: u64, at: Int) -> Bool {
+  lists.bit_at(unmarked(bits_of(word), bits_of(marks)), at)
+}
+
+// Removing the first marked bit, with its mark, leaves one mark fewer and the same end result.
+pub proof fn first_is_removed(word: u64, marks: u64) {
+  spec rest = without_first_marked(word, marks)
+  spec left = without_first_marked(marks, marks)
+  claim left.count_ones() == max(marks.count_ones() - 1, 0)
+  claim every i in 0..64 { unmarked_bit(rest, left, i) == unmarked_bit(word, marks, i) }
+
+  if marks != 0 {
+    at = marks.trailing_zeros()
+    prove get(marks, at)
+    lists.one_is_removed(bits_of(word), bits_of(marks), at, bits_of(rest), bits_of(left))
+    list_has_its_ones(marks)
+    list_has_its_ones(left)
+  }
+}
+
+pub proof fn none_marked(word: u64, marks: u64) {
+  require marks.count_ones() == 0
+  claim every i in 0..64 { unmarked_bit(word, marks, i) == get(word, i) }
+
+  list_has_its_ones(marks)
+  lists.none_marked(bits_of(word), bits_of(marks))
+}
