@@ -10,6 +10,7 @@ part in_place, rebuild, proofs/leaf
 import ./block { Block }
 import ./chunk { Chunk }
 import ./counts { Counts, Item, sum_of_bits }
+import ./lists
 import ./operator { Operator }
 import ./words
 
@@ -54,6 +55,15 @@ spec fn counts_blocks(counts: PieceCounts, blocks: [Block]) -> Bool {
 // The bits that a leaf stands for.
 internal spec fn Leaf.bit_at(self, at: Int) -> Bool {
   if @counts is some(counts) { stored_bit(counts.value, @blocks, at) } else { @ones > 0 }
+}
+
+// The same bits as a list.
+internal spec fn Leaf.bits(self) -> List<Bool> {
+  opaque
+
+  claim result.size == @size and every i in 0..@size { result[i] == @bit_at(i) }
+
+  range_list(0, @size).map(at => @bit_at(at))
 }
 
 spec fn stored_bit(counts: PieceCounts, blocks: [Block], at: Int) -> Bool {

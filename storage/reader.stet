@@ -3,7 +3,8 @@
 
 import ./block { Block, Offset }
 import ./chunk { Chunk }
-import ./leaf { Run, blocks_needed, piece_size }
+import ./leaf { Run, blocks_needed, list_has_its_ones, piece_size }
+import ./lists
 import ./node { Finger }
 import ./operator { Operator }
 import ./tree { Tree }
@@ -27,6 +28,15 @@ internal spec fn Reader.bit_at(self, at: Int) -> Bool {
   } else {
     block.bit_at(@tail.bits, at - @tail_start())
   }
+}
+
+// The same bits as a list.
+internal spec fn Reader.bits(self) -> List<Bool> {
+  opaque
+
+  claim result.size == @size() and every i in 0..@size() { result[i] == @bit_at(i) }
+
+  range_list(0, @size()).map(at => @bit_at(at))
 }
 
 // Whether it has the same string as another.
@@ -65,15 +75,25 @@ internal inline fn Reader.run_at(edit self, at: Int) -> Run {
 internal simd fn Reader.count_ones(edit self, from: Int, to: Int) -> Int {
   require 0 <= from <= to <= @size()
 
+  spec bits = (old self).bits()
+  claim @is_like(old self) and result == lists.ones(bits[from..to])
+
   var ones = 0, at = from
   while at < min(to, @tail_start()) {
+    invariant @is_like(old self) and from <= at <= to and ones == lists.ones(bits[from..at])
+
     (leaf, offset) = @finger.locate(at)
     size = min(leaf.size - offset, to - at)
+    proof list_has_its_ones(leaf, offset, bits[at..at + size])
+    prove bits[from..at + size] == bits[from..at] + bits[at..at + size]
     ones += leaf.part(offset, offset + size).ones()
     at += size
   }
 
   if at == to { return ones }
+
+  proof block.list_has_its_ones(@tail.bits, at - @tail_start(), bits[at..to])
+  prove bits[from..to] == bits[from..at] + bits[at..to]
   ones + @tail.ones_before(to - @tail_start()) - @tail.ones_before(at - @tail_start())
 }
 

@@ -3,8 +3,9 @@
 // ever held twice.
 
 import ./block
-import ./leaf { Builder, Leaf, blocks_needed, max_fresh_size, piece_size }
-import ./node { Node, grouped, tidied }
+import ./leaf { Builder, Leaf, blocks_needed, fits_in_two, max_fresh_size, piece_size }
+import ./lists { unmarked }
+import ./node { Node, bits_of, grouped, have_depth, tidied }
 import ./reader { Reader }
 import ./tree { Tree }
 import ./words
@@ -14,6 +15,8 @@ internal fn tree_without_marked<min_size, fanout>(
   edit marks: Reader<min_size, fanout>,
 ) -> Tree<min_size, fanout> {
   require tree.size <= marks.size()
+
+  claim result.root.bits() == unmarked(tree.root.bits(), (old marks).bits()[..tree.size])
 
   if tree.size == 0 { return tree }
   Tree.of(Node.root_of(node_without_marked(tree.into_root(), 0, edit marks)))
@@ -26,15 +29,27 @@ simd fn node_without_marked<min_size, fanout>(
   start: Int,
   edit marks: Reader<min_size, fanout>,
 ) -> List<Node<min_size, fanout>> {
+  proved require 0 <= start <= marks.size() - node.size()
+
+  spec bits = (old node).bits()
+  spec marked = (old marks).bits()[start..start + bits.size]
+  spec depth = (old node).depth()
+  claim marks.is_like(old marks) and result.size > 0 and have_depth(result, depth)
+  claim bits_of(result) == unmarked(bits, marked)
+
+  proof if lists.ones(marked) == 0 { lists.none_marked(bits, marked) }
+
   run = marks.run_at(start)
   if not run.bit and run.size >= node.size() { return [node] }
 
   if node is :leaf(leaf) {
-    marked = marks.count_ones(start, start + leaf.size)
-    if marked == 0 { return [node] }
+    prove bits == leaf.bits()
+    lost = marks.count_ones(start, start + leaf.size)
+    if lost == 0 { return [node] }
 
-    if leaf.is_run() or marked == leaf.size {
-      return [:leaf(Leaf.run(leaf.size - marked, leaf.ones > 0))]
+    if leaf.is_run() or lost == leaf.size {
+      proof if leaf.is_run() { lists.run_stays_uniform(bits, marked, leaf.ones > 0) }
+      return [:leaf(Leaf.run(leaf.size - lost, leaf.ones > 0))]
     }
 
     if leaf.is_sparse() {
@@ -44,9 +59,21 @@ simd fn node_without_marked<min_size, fanout>(
     return packed_without_marked(leaf, start, edit marks)
   }
 
+  children = node.into_children()
+  spec all = children
   var kept = List<Node<min_size, fanout>>(), at = start
-  for child in node.into_children() {
+  for done, child in take children {
+    invariant marks.is_like(old marks) and have_depth(kept, depth - 1) and kept.size >= done
+    invariant at - start == bits_of(all[..done]).size and at - start <= bits.size
+    invariant bits_of(kept) == unmarked(bits[..at - start], marked[..at - start])
+
     size = child.size()
+    prove all == all[..done] + [child] + all[done + 1..]
+    prove bits == bits_of(all[..done]) + child.bits() + bits_of(all[done + 1..])
+    prove marks.bits() == (old marks).bits()
+    proof lists.next_range(bits, marked, at - start, child.bits(), marks.bits()[at..at + size])
+
+    // allow(may-not-terminate): each call goes one level down the tree.
     kept.append(node_without_marked(child, at, edit marks))
     at += size
   }
@@ -60,9 +87,27 @@ inline fn sparse_without_marked<min_size, fanout>(
   start: Int,
   edit marks: Reader<min_size, fanout>,
 ) -> Leaf<min_size> {
+  proved require 0 <= start <= marks.size() - leaf.size and not leaf.is_run()
+
+  spec bits = leaf.bits()
+  spec marked = (old marks).bits()[start..start + leaf.size]
+  claim marks.is_like(old marks) and result.bits() == unmarked(bits, marked)
+
   var builder = Builder<min_size>.new(0), at = 0
   while at < leaf.size {
+    invariant marks.is_like(old marks) and builder.is_sparse() and 0 <= at <= leaf.size
+    invariant builder.size() == unmarked(bits[..at], marked[..at]).size
+    invariant every i in 0..builder.size() {
+      builder.bit_at(i) == unmarked(bits[..at], marked[..at])[i]
+    }
+
     run = leaf.run_at(at)
+    prove marks.bits()[start + at..start + at + run.size] == marked[at..at + run.size]
+    proof {
+      lists.next_range(bits, marked, at, bits[at..at + run.size], marked[at..at + run.size])
+      lists.run_stays_uniform(bits[at..at + run.size], marked[at..at + run.size], run.bit)
+    }
+
     kept = run.size - marks.count_ones(start + at, start + at + run.size)
     if kept > 0 and not builder.add_run(kept, run.bit) { panic("removing bits adds no runs") }
     at += run.size
@@ -78,6 +123,13 @@ inline fn packed_without_marked<min_size, fanout>(
   start: Int,
   edit marks: Reader<min_size, fanout>,
 ) -> List<Node<min_size, fanout>> {
+  proved require 0 <= start <= marks.size() - leaf.size and leaf.blocks.size > 0
+
+  spec bits = leaf.bits()
+  spec marked = (old marks).bits()[start..start + leaf.size]
+  claim marks.is_like(old marks) and result.size > 0 and have_depth(result, 0)
+  claim bits_of(result) == unmarked(bits, marked)
+
   count = blocks_needed(min_size, leaf.size)
   var blocks = List.filled(count, block.zeros), mark_blocks = List.filled(count, block.zeros)
   leaf.combine_into(0, leaf.size, :or, edit blocks)
@@ -86,12 +138,38 @@ inline fn packed_without_marked<min_size, fanout>(
   step = piece_size(min_size)
   var row = words.padded_row(leaf.size), size = 0
   for k in 0..count {
+    invariant leaf.size <= 64 * row.size
+    invariant is_in_row(
+      row,
+      size,
+      unmarked(bits[..min(k * step, leaf.size)], marked[..min(k * step, leaf.size)]),
+    )
+
+    in_block = min(step, leaf.size - k * step)
+    proof {
+      block.without_marked_holds(blocks[k], mark_blocks[k], in_block)
+      lists.next_range(
+        bits,
+        marked,
+        k * step,
+        block.bits_of(blocks[k], in_block),
+        block.bits_of(mark_blocks[k], in_block),
+      )
+    }
+
     words.write_block(edit row, size, block.without_marked(blocks[k], mark_blocks[k]))
-    size += min(step, leaf.size - k * step) - block.count_ones(mark_blocks[k])
+    size += in_block - block.count_ones(mark_blocks[k])
   }
 
   if size <= max_fresh_size(min_size) { return [:leaf(Leaf.of_words(row, 0, size))] }
 
+  proof fits_in_two(leaf)
   half = size / 2
   [:leaf(Leaf.of_words(row, 0, half)), :leaf(Leaf.of_words(row, half, size - half))]
+}
+
+// Whether a row has the `size` bits of a list, and then only zeros.
+spec fn is_in_row(row: [u64], size: Int, bits: [Bool]) -> Bool {
+  size == bits.size
+    and every i in 0..64 * row.size { words.bit_at(row, i) == lists.bit_at(bits, i) }
 }

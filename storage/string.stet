@@ -9,6 +9,7 @@ import ./block
 import ./chunk { Chunk }
 import ./combination { Combination }
 import ./leaf
+import ./lists { unmarked }
 import ./node { all_ones_are_counted, depth_takes_bits, fewest_bits }
 import ./operator { Operator }
 import ./reader { Reader }
@@ -36,6 +37,16 @@ pub type BitString { internal readonly tree: Storage, tail: Chunk = Chunk.new() 
 // would be for a plain list of these.
 pub spec fn BitString.bit_at(self, at: Int) -> Bool {
   if at < @tree.size { @tree.root.bit_at(at) } else { block.bit_at(@tail.bits, at - @tree.size) }
+}
+
+// The same bits as a list.
+pub spec fn BitString.bits(self) -> List<Bool> {
+  opaque
+
+  claim result.size == @tree.size + @tail.size
+  claim every i in 0..result.size { result[i] == @bit_at(i) }
+
+  range_list(0, @tree.size + @tail.size).map(at => @bit_at(at))
 }
 
 pub spec fn BitString.count_before(self, bit: Bool, at: Int) -> Int {
@@ -287,9 +298,40 @@ pub fn BitString.remove_range(edit self, from: Int, to: Int) -> ignorable BitStr
 pub fn BitString.remove_marked(edit self, marks: BitString) {
   require marks.size() == @size()
 
+  claim @bits() == unmarked((old self).bits(), marks.bits())
+
+  // It loses as many bits as there are marks, and just the ones that were marked.
+  claim @size() == (old self).size() - marks.count_before(true, marks.size())
+      and @count_before(true, @size())
+        == (old self).count_before(true, marks.size())
+          - (old self).combined_ones(:and, 0, marks, marks.size()) by {
+    list_has_its_ones(self, @size())
+    list_has_its_ones(marks, marks.size())
+    marked_ones_are_lost(old self, marks, marks.size())
+  }
+
+  spec end = @tree.size
+  proof {
+    is_tree_then_tail(self)
+    lists.unmarked_join(
+      @tree.root.bits(),
+      marks.bits()[..end],
+      block.bits_of(@tail.bits, @tail.size),
+      marks.bits()[end..],
+    )
+  }
+
   var reader = Reader.of(marks.tree, marks.tail)
-  if @tail.size > 0 { @tail.remove_marked(reader.block_at(@tree.size, @tail.size)) }
+  prove reader.bits() == marks.bits()
+  if @tail.size > 0 {
+    tail_marks = reader.block_at(@tree.size, @tail.size)
+    prove block.bits_of(tail_marks, @tail.size) == marks.bits()[end..]
+    @tail.remove_marked(tail_marks)
+  }
+
+  prove reader.bits() == marks.bits()
   @tree = tree_without_marked(@tree, edit reader)
+  proof is_tree_then_tail(self)
 }
 
 // Removes and returns the bits from a position on.

@@ -90,6 +90,14 @@ proof fn packed_size(counts: PieceCounts, blocks: [Block]) {
   claim counts.size() <= block.capacity * blocks.size
 }
 
+// Two new leaves can hold all the bits of a packed one.
+internal proof fn fits_in_two<min_size>(leaf: Leaf<min_size>) {
+  require leaf.is_packed()
+  claim leaf.size <= 2 * max_fresh_size(min_size)
+
+  if leaf.counts is some(counts) { packed_size(counts.value, leaf.blocks) }
+}
+
 // Pieces whose totals have no ones or no zeros have no such bits.
 proof fn uniform_pieces(counts: PieceCounts, blocks: [Block]) {
   require blocks.size == 0 or counts_blocks(counts, blocks)
@@ -147,4 +155,12 @@ proof fn block_has_piece<min_size>(leaf: Leaf<min_size>, counts: PieceCounts, pi
     block.bit_at(leaf.blocks[piece], i)
       == (i < counts.bits_in(piece) and leaf.bit_at(counts.bits_before(piece) + i))
   }
+}
+
+// A list that has the bits of a range has as many ones.
+internal proof fn list_has_its_ones<min_size>(leaf: Leaf<min_size>, from: Int, bits: [Bool]) {
+  require from >= 0, every i in 0..bits.size { bits[i] == leaf.bit_at(from + i) }
+  claim lists.ones(bits) == leaf.rank(from + bits.size) - leaf.rank(from)
+
+  if bits.size > 0 { list_has_its_ones(leaf, from, bits[..bits.size - 1]) }
 }

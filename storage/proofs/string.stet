@@ -16,3 +16,22 @@ proof fn count_by_parts(bits: BitString, at: Int) {
   all_ones_are_counted(bits.tree.root)
   if at > 0 { count_by_parts(bits, at - 1) }
 }
+
+proof fn is_tree_then_tail(bits: BitString) {
+  claim bits.bits() == bits.tree.root.bits() + block.bits_of(bits.tail.bits, bits.tail.size)
+}
+
+proof fn list_has_its_ones(bits: BitString, at: Int) {
+  require 0 <= at <= bits.bits().size
+  claim lists.ones(bits.bits()[..at]) == bits.count_before(true, at)
+
+  if at > 0 { list_has_its_ones(bits, at - 1) }
+}
+
+proof fn marked_ones_are_lost(bits: BitString, marks: BitString, at: Int) {
+  require 0 <= at <= bits.bits().size, at <= marks.bits().size
+  claim lists.ones(unmarked(bits.bits()[..at], marks.bits()[..at]))
+    == bits.count_before(true, at) - bits.combined_ones(:and, 0, marks, at)
+
+  if at > 0 { marked_ones_are_lost(bits, marks, at - 1) }
+}
