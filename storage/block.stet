@@ -241,8 +241,6 @@ pub inline fn without_marked(block: Block, marks: Block) -> Block {
     }
 
     proof {
-      word_is_range(block, k)
-      word_is_range(marks, k)
       word.list_has_its_ones(marks[k])
       lists.next_range(bits, marked, 64 * k, word.bits_of(block[k]), word.bits_of(marks[k]))
     }

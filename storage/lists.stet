@@ -28,8 +28,6 @@ pub proof fn unmarked_join(a: [Bool], a_marks: [Bool], b: [Bool], b_marks: [Bool
   if b.size > 0 {
     last = b.size - 1
     unmarked_join(a, a_marks, b[..last], b_marks[..last])
-    prove (a + b)[..a.size + last] == a + b[..last]
-    prove (a_marks + b_marks)[..a.size + last] == a_marks + b_marks[..last]
   }
 }
 
@@ -41,10 +39,6 @@ pub proof fn next_range(bits: [Bool], marks: [Bool], from: Int, part: [Bool], pa
   spec to = from + part.size
   claim unmarked(bits[..to], marks[..to])
     == unmarked(bits[..from], marks[..from]) + unmarked(part, part_marks)
-
-  prove bits[..to] == bits[..from] + part
-  prove marks[..to] == marks[..from] + part_marks
-  unmarked_join(bits[..from], marks[..from], part, part_marks)
 }
 
 pub proof fn none_marked(bits: [Bool], marks: [Bool]) {
@@ -74,5 +68,4 @@ pub proof fn one_is_removed(bits: [Bool], marks: [Bool], at: Int, rest: [Bool], 
 
   unmarked_join(bits[..at + 1], marks[..at + 1], bits[at + 1..], marks[at + 1..])
   unmarked_join(bits[..at], marks[..at], bits[at + 1..], marks[at + 1..])
-  unmarked_join(bits[..at] + bits[at + 1..], marks[..at] + marks[at + 1..], [false], [false])
 }

@@ -85,7 +85,6 @@ internal simd fn Reader.count_ones(edit self, from: Int, to: Int) -> Int {
     (leaf, offset) = @finger.locate(at)
     size = min(leaf.size - offset, to - at)
     proof list_has_its_ones(leaf, offset, bits[at..at + size])
-    prove bits[from..at + size] == bits[from..at] + bits[at..at + size]
     ones += leaf.part(offset, offset + size).ones()
     at += size
   }
@@ -93,7 +92,6 @@ internal simd fn Reader.count_ones(edit self, from: Int, to: Int) -> Int {
   if at == to { return ones }
 
   proof block.list_has_its_ones(@tail.bits, at - @tail_start(), bits[at..to])
-  prove bits[from..to] == bits[from..at] + bits[at..to]
   ones + @tail.ones_before(to - @tail_start()) - @tail.ones_before(at - @tail_start())
 }
 

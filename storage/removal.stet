@@ -70,7 +70,6 @@ simd fn node_without_marked<min_size, fanout>(
     size = child.size()
     prove all == all[..done] + [child] + all[done + 1..]
     prove bits == bits_of(all[..done]) + child.bits() + bits_of(all[done + 1..])
-    prove marks.bits() == (old marks).bits()
     proof lists.next_range(bits, marked, at - start, child.bits(), marks.bits()[at..at + size])
 
     // allow(may-not-terminate): each call goes one level down the tree.
@@ -95,14 +94,12 @@ inline fn sparse_without_marked<min_size, fanout>(
 
   var builder = Builder<min_size>.new(0), at = 0
   while at < leaf.size {
-    invariant marks.is_like(old marks) and builder.is_sparse() and 0 <= at <= leaf.size
     invariant builder.size() == unmarked(bits[..at], marked[..at]).size
     invariant every i in 0..builder.size() {
       builder.bit_at(i) == unmarked(bits[..at], marked[..at])[i]
     }
 
     run = leaf.run_at(at)
-    prove marks.bits()[start + at..start + at + run.size] == marked[at..at + run.size]
     proof {
       lists.next_range(bits, marked, at, bits[at..at + run.size], marked[at..at + run.size])
       lists.run_stays_uniform(bits[at..at + run.size], marked[at..at + run.size], run.bit)

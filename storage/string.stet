@@ -306,7 +306,6 @@ pub fn BitString.remove_marked(edit self, marks: BitString) {
         == (old self).count_before(true, marks.size())
           - (old self).combined_ones(:and, 0, marks, marks.size()) by {
     list_has_its_ones(self, @size())
-    list_has_its_ones(marks, marks.size())
     marked_ones_are_lost(old self, marks, marks.size())
   }
 
@@ -329,9 +328,7 @@ pub fn BitString.remove_marked(edit self, marks: BitString) {
     @tail.remove_marked(tail_marks)
   }
 
-  prove reader.bits() == marks.bits()
   @tree = tree_without_marked(@tree, edit reader)
-  proof is_tree_then_tail(self)
 }
 
 // Removes and returns the bits from a position on.

@@ -195,11 +195,6 @@ pub proof fn pushed_holds(block: Block, size: Offset, bit: Bool, edited: Block) 
   splice_holds(block, size, edited, size, 0, 1)
 }
 
-proof fn word_is_range(block: Block, k: Int) {
-  require 0 <= k < 8
-  claim lists.is_range(word.bits_of(block[k]), bits_of(block, capacity), 64 * k)
-}
-
 // A list that has the bits of a range has as many ones.
 pub proof fn list_has_its_ones(block: Block, from: Int, bits: [Bool]) {
   require from >= 0, every i in 0..bits.size { bits[i] == bit_at(block, from + i) }

@@ -83,10 +83,8 @@ pub proof fn first_is_removed(word: u64, marks: u64) {
 
   if marks != 0 {
     at = marks.trailing_zeros()
-    prove get(marks, at)
     lists.one_is_removed(bits_of(word), bits_of(marks), at, bits_of(rest), bits_of(left))
     list_has_its_ones(marks)
-    list_has_its_ones(left)
   }
 }
 
@@ -94,6 +92,5 @@ pub proof fn none_marked(word: u64, marks: u64) {
   require marks.count_ones() == 0
   claim every i in 0..64 { unmarked_bit(word, marks, i) == get(word, i) }
 
-  list_has_its_ones(marks)
   lists.none_marked(bits_of(word), bits_of(marks))
 }
