@@ -764,3 +764,21 @@ test "marks that leave almost nothing give the room back" {
   bits.remove_marked(marks)
   expect_matches(bits, model)
 }
+
+test "a sparse leaf with all the runs that it can list can lose bits from each" {
+  (first, length) = (each(0, 500), each(1, 3))
+  var rng = random.new(15), model = List.filled(65_535, false)
+  var bits = BitString.filled(model.size, false)
+  for start in first..62_001 by 1000 {
+    for at in start..start + length {
+      bits.set(at, true)
+      model[at] = true
+    }
+  }
+
+  expect bits.heap_bytes() == 256
+
+  marked = each(noise(edit rng, model.size), List.filled_by(model.size, at => at % 1000 == 1))
+  bits.remove_marked(BitString.of(marked))
+  expect_matches(bits, unmarked_list(model, marked))
+}
