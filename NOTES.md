@@ -26,5 +26,5 @@ None.
 - A nearly uniform result takes about the room that the same bits take when freshly converted, if it's a new string or the range is the whole string.
 - The marks for a removal have to be the same size as the string, or it panics before anything changes. Both may be empty.
 - The marks are neither changed nor copied, except that a string may be copied if it's given as its own marks.
-- Removing marked bits edits the string where it is, and doesn't build the whole result beside the old bits. On a hundred million random bits, it holds at most 4 MB more than the two strings did.
+- Removing marked bits edits the string where it is, and doesn't build the whole result beside the old bits. On a hundred million random bits, it holds at most 4 MB more than the two strings did. That leaves out freed memory that the allocator keeps.
 - Its time follows the storage of the two strings. On dense marks it's quicker than removing the bits one at a time.

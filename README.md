@@ -46,6 +46,26 @@ fn main() {
 
 The last two panic before anything changes, unless the range lies inside the string. A string that's only read isn't copied, unless you `combine` it into itself.
 
+## Removing the marked bits
+
+`remove_marked(marks)` removes each bit whose mark is one, and the rest close up in their old order. Use it to delete the same rows from each of a list's flags.
+
+```stet
+import local/bit_string { BitString }
+
+fn main() {
+  var starred = BitString.of([true, true, false, true, false])  // 11010
+  var unread = BitString.of([false, false, true, true, true])   // 00111
+  selected = BitString.of([false, true, false, false, true])    // 01001
+
+  starred.remove_marked(selected)
+  unread.remove_marked(selected)
+  Console.print("{starred} {unread}")                           // 101 011
+}
+```
+
+It panics before anything changes, unless the marks are the same size as the string. The marks are left as they are, and aren't copied unless you give a string as its own marks.
+
 ## Calls
 
 | To | Call | Time |
@@ -60,6 +80,7 @@ The last two panic before anything changes, unless the range lies inside the str
 | Edit a range | `splice(from, to, bits)`, `insert_all(at, bits)`, `append(bits)`, `remove_range(from, to)`, `split_off(at)`, `set_range(from, to, bit)` | Logarithmic, plus freeing any bits that you discard |
 | Copy or invert a range | `slice(from, to)`, `flip_range(from, to)` | Also visits each leaf in the range |
 | Combine two | `combined(operator, other)`, `combine(operator, at, other)`, `count_combined(operator, at, other)` | Logarithmic, plus the storage that the range and `other` take |
+| Remove the marked bits | `remove_marked(marks)` | Follows the storage that the two strings take |
 | Compare or weigh it | `==`, `heap_bytes()` | Visits each leaf |
 | Read it all | `iter()`, `to_words()`, `"{bits}"` | Linear, even if the bits are all the same |
 
@@ -116,6 +137,22 @@ Edits leave blocks out of line with another string's, and shifting them is slowe
 
 A run is combined as a length, and one that settles the answer, such as zeros for `:and`, skips the other string's bits. Otherwise a run is only turned into bits, a block at a time, where the other string or the result has packed bits nearby.
 
+bench/remove_marked.stet times `remove_marked`. "One at a time" calls `nth_one` and `remove` for each mark.
+
+| Shape | Marks | A million bits | One at a time | A hundred million | One at a time |
+|-|-|-:|-:|-:|-:|
+| Half set at random | Just one | 2 µs | Under 1 µs | 8 µs | 3 µs |
+| | Every thousandth | 81 µs | 36 µs | 10 ms | 6 ms |
+| | Every tenth | 91 µs | 5 ms | 12 ms | 0.7 s |
+| | Half, at random | 144 µs | 26 ms | 18 ms | 3.6 s |
+| | 99 in each 100 | 207 µs | 44 ms | 30 ms | 7.7 s |
+| One in a thousand set | Every tenth | 34 µs | 4 ms | 4 ms | 0.7 s |
+| Runs of 1 to 20,000 | Every tenth | 4 µs | 5 ms | 1.4 ms | 0.8 s |
+
+Both ways take about twice as long with only AVX2. A packed leaf that has any mark is packed afresh, so on random bits, one at a time is quicker if fewer than about one in 500 are marked. A run only gets shorter, and a branch whose marks are one run of zeros is skipped.
+
+Each leaf is freed as soon as its replacement is made, so the call holds little more than the two strings did. But the allocator may not reuse the old leaves' memory for much smaller ones. On a hundred million random bits, the process grew by 8 KB with every hundredth or every tenth bit marked, and by 8 MB with every second.
+
 ## What's proved and what's tested
 
 **Proved,** for every string that any calls can make:
@@ -123,6 +160,7 @@ A run is combined as a length, and one that settles the answer, such as zeros fo
 - `ones_before`, `zeros_before`, `count_ones`, `count_zeros`, `nth_one` and `nth_zero` give what you'd find by going through the bits that `get` returns.
 - `combined` gives a string of the same size, in which each bit is the operator's answer for the two that `get` returns there. So does `combine`, when its range is the whole string.
 - `count_combined` gives the ones that you'd find by going through the range and the other string with `get`, at any position.
+- `remove_marked` leaves the bits that a plain list would have with the marked positions taken out. The string is shorter by the number of marks that are one, and has lost exactly the ones that were marked.
 - The tree is balanced. Below the root, each leaf has at least 8,192 bits and each branch 11 to 32 children. So a tree with d levels of branches has at least 16,384 × 11^(d - 1) bits.
 - `heap_bytes()` is at most `size() / 4 + 1024`.
 - A leaf is only a length exactly when its bits are all the same.
@@ -137,16 +175,17 @@ Within one 512-bit block, it's also proved that inserting, removing, setting, fl
 - They bound the tree's depth, and not the time that a call takes.
 - They cover the real limits, and not the tiny ones that some tests use.
 
-The claims on the calls are in storage/string.stet, and those on the storage are under the types `Leaf`, `Branch`, `Tree`, `Counts` and `ChildCounts`.
+The claims on the calls are in storage/string.stet, with what they mean by removing marked bits in storage/lists.stet. Those on the storage are under the types `Leaf`, `Branch`, `Tree`, `Counts` and `ChildCounts`.
 
 **Only tested:**
 - Making, editing and copying a string leaves the bits that a plain list would have, without a panic, and `iter`, `to_words`, printing and `==` agree with that list. This is tested at the real leaf size, with leaves and blocks that are just full, with tiny leaves that make tall trees, and with runs of up to 2^56 bits.
 - `combine` on part of a string leaves the bits that plain lists would, and as many ones in the range as `count_combined` said. All three forms are tested against lists of bits, and against lists of runs of up to 2^56 bits.
 - Combining costs no more for longer runs, copies neither string, and packs a nearly uniform result about as tightly as converting does.
+- `remove_marked` doesn't panic on marks of the right size. It costs no more for longer runs, does less work on dense marks than one at a time, and needs under 4 MB to spare on a hundred million bits.
 - `heap_bytes()` is the memory that the string really holds.
 - The logarithmic calls do less than twice the work on 64 times as many bits, and so does combining 100 bits into them.
 - Neighboring runs of the same bit in a branch are merged, and pushed bits that seldom change take little room.
-- A billion bits can be edited, searched, restored, combined and deleted in an optimized build.
+- A billion bits can be edited, searched, restored, combined, thinned by marks and deleted in an optimized build.
 
 The tests check the tree's shape too, at both the real limits and the tiny ones.
 

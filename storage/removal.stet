@@ -39,6 +39,7 @@ simd fn node_without_marked<min_size, fanout>(
 
   proof if lists.ones(marked) == 0 { lists.none_marked(bits, marked) }
 
+  // A run of zeros in the marks skips a whole branch, without visiting its leaves.
   run = marks.run_at(start)
   if not run.bit and run.size >= node.size() { return [node] }
 
@@ -127,6 +128,7 @@ inline fn packed_without_marked<min_size, fanout>(
   claim marks.is_like(old marks) and result.size > 0 and have_depth(result, 0)
   claim bits_of(result) == unmarked(bits, marked)
 
+  // Combining into zeros lines up the bits and their marks, block for block.
   count = blocks_needed(min_size, leaf.size)
   var blocks = List.filled(count, block.zeros), mark_blocks = List.filled(count, block.zeros)
   leaf.combine_into(0, leaf.size, :or, edit blocks)

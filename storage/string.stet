@@ -300,7 +300,7 @@ pub fn BitString.remove_marked(edit self, marks: BitString) {
 
   claim @bits() == unmarked((old self).bits(), marks.bits())
 
-  // It loses as many bits as there are marks, and just the ones that were marked.
+  // It loses a bit for each mark that's one, and just the ones that were marked.
   claim @size() == (old self).size() - marks.count_before(true, marks.size())
       and @count_before(true, @size())
         == (old self).count_before(true, marks.size())
@@ -320,6 +320,7 @@ pub fn BitString.remove_marked(edit self, marks: BitString) {
     )
   }
 
+  // The tail goes first, while the tree's size still says where its marks are.
   var reader = Reader.of(marks.tree, marks.tail)
   prove reader.bits() == marks.bits()
   if @tail.size > 0 {

@@ -262,12 +262,13 @@ fn size_after_removing(spare: Int, strings: fn() -> (BitString, BitString)) -> S
 }
 
 test "removing marks from a hundred million random bits holds less than 4 MB more" {
+  (step, left) = each((100, 99_000_000), (2, 50_000_000))
   size = size_after_removing(4_000_000, () => {
     var rng = random.new(11)
-    (noise(edit rng, 100_000_000), multiples(100, 100_000_000))
+    (noise(edit rng, 100_000_000), multiples(step, 100_000_000))
   })
 
-  expect size == 99_000_000
+  expect size == left
 }
 
 // Their storage is all in the tree's lists, which take over 1 MB for each string.

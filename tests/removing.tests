@@ -61,3 +61,11 @@ test "marks are removed from the longest string at once" {
   expect string.size() == max_size - 4015 and string.count_ones() == (1 << 55) - 1020
   expect string.nth_one(0) == 5 and string.nth_zero(5) == (1 << 55) - 1015
 }
+
+test "the README's selected rows are deleted" {
+  var starred = bits("11010"), unread = bits("00111")
+  selected = bits("01001")
+  starred.remove_marked(selected)
+  unread.remove_marked(selected)
+  expect "{starred} {unread}" == "101 011"
+}
