@@ -155,27 +155,26 @@ Each leaf is freed as soon as its replacement is made, so the call holds little 
 
 ## What's proved and what's tested
 
-**Proved,** for every string that any calls can make:
-- There are n ones before the nth one, and likewise for zeros. `nth_one` and `nth_zero` return none exactly when there are too few.
-- `ones_before`, `zeros_before`, `count_ones`, `count_zeros`, `nth_one` and `nth_zero` give what you'd find by going through the bits that `get` returns.
-- `combined` gives a string of the same size, in which each bit is the operator's answer for the two that `get` returns there. So does `combine`, when its range is the whole string.
-- `count_combined` gives the ones that you'd find by going through the range and the other string with `get`, at any position.
-- `remove_marked` leaves the bits that a plain list would have with the marked positions taken out. The string is shorter by the number of marks that are one, and has lost exactly the ones that were marked.
-- The tree is balanced. Below the root, each leaf has at least 8,192 bits and each branch 11 to 32 children. So a tree with d levels of branches has at least 16,384 × 11^(d - 1) bits.
-- `heap_bytes()` is at most `size() / 4 + 1024`.
-- A leaf is only a length exactly when its bits are all the same.
-- Every leaf's and branch's totals are right. No 16-bit or 32-bit total wraps, and no leaf is built with more than 63 pieces.
+Every answer should be the one that a plain list of bits would give after the same edits. That's proved for counting, finding, removing marked bits and most combining. For the other edits it's only tested.
 
-Within one 512-bit block, it's also proved that inserting, removing, setting, flipping or moving a bit or a range leaves the right value in every position.
+**Proved,** for every string that any calls can make. A string's bits here are the ones that `get` returns.
+- There are n ones before the nth one, and likewise for zeros. `nth_one` and `nth_zero` return none exactly when there are too few.
+- `ones_before`, `zeros_before`, `count_ones`, `count_zeros`, `nth_one` and `nth_zero` give what you'd find by going through the bits one at a time.
+- `combined` gives a string of the same size, in which each bit is the operator's answer for the two bits at that position. So does `combine`, when its range is the whole string.
+- `count_combined` gives the ones that you'd find by combining the range and the other string one bit at a time, wherever the range starts.
+- `remove_marked` leaves the bits that a plain list would have with the marked positions taken out. The string is shorter by the number of marks that are one, and has lost exactly the ones that were marked.
+- The tree stays balanced and shallow. Below the root, each leaf has at least 8,192 bits and each branch 11 to 32 children. So a tree with d levels of branches has at least 16,384 × 11^(d - 1) bits.
+- The storage is never mostly empty: `heap_bytes()` is at most `size() / 4 + 1024`. That this figure is the memory that the string really holds is only tested.
+- A leaf whose bits are all the same is stored as just a length.
+- The counts that the tree keeps always match its bits, and never overflow.
 
 **Where the proofs stop:**
-- They don't say which bits a string has after the other calls make or edit it, or how many. A slip there would give a sound string with the wrong bits.
-- That includes `combine` on part of a string. It works out the range's bits with the same proved code as `combined`, but putting them in place is only tested.
+- They don't say which bits, or how many, you get from any other call that makes, edits or copies a string, however short it is. That includes `of`, `push`, `insert`, `remove`, `set`, `flip`, `splice`, `slice`, and `combine` on part of a string. A mistake there would give a string with the wrong bits, which it would then count correctly.
+- They don't cover reading a string out with `iter`, `to_words` or printing, or comparing two with `==`.
 - They're about calls that return, so they don't rule out a panic or an endless loop.
-- They bound the tree's depth, and not the time that a call takes.
-- They cover the real limits, and not the tiny ones that some tests use.
+- They don't bound a call's time or working memory. The times above, and the memory for each shape of bits, are measurements.
 
-The claims on the calls are in storage/string.stet, with what they mean by removing marked bits in storage/lists.stet. Those on the storage are under the types `Leaf`, `Branch`, `Tree`, `Counts` and `ChildCounts`.
+The claims on the calls are in storage/string.stet, with what they mean by removing marked bits in storage/lists.stet. Those on the storage are under the types `Leaf`, `Branch`, `Tree`, `Counts` and `ChildCounts`. The helpers that move bits within one block have claims too, in storage/block.stet.
 
 **Only tested:**
 - Making, editing and copying a string leaves the bits that a plain list would have, without a panic, and `iter`, `to_words`, printing and `==` agree with that list. This is tested at the real leaf size, with leaves and blocks that are just full, with tiny leaves that make tall trees, and with runs of up to 2^56 bits.
@@ -187,6 +186,6 @@ The claims on the calls are in storage/string.stet, with what they mean by remov
 - Neighboring runs of the same bit in a branch are merged, and pushed bits that seldom change take little room.
 - A billion bits can be edited, searched, restored, combined, thinned by marks and deleted in an optimized build.
 
-The tests check the tree's shape too, at both the real limits and the tiny ones.
+The tests check the tree's shape too, with both real leaves and tiny ones. The proofs are about the real ones.
 
 **Checked at run time:** the positions that you pass, those that an edit passes down the tree, and any index or sum inside the package that the compiler couldn't prove safe.
