@@ -48,3 +48,50 @@ README.md names each of these, so they aren't bugs.
 - **Overwritten random bits keep their room.** Clearing 999 of each 1,000 with `set_range` left 1.15 bits each, against 0.11 when converted. Should edits give that room back, as combining does?
 - **The allocator keeps freed memory.** I removed a random half of a billion bits with `remove_marked`, again and again. When the string was down to 74 KB, the process still held 88 MB. Is that acceptable in a program that runs for long?
 - **Reading everything spells out runs.** `to_words()` on `filled(max_size, false)` stops the program, out of memory, though the string takes no heap. Should there be a call that reads a string as runs, so that a very long one can be saved?
+
+## 2027-01-08, a second look, at 4d500ba
+
+I found no wrong bit, count or position, and no panic on a valid call. Two of README.md's figures for memory don't hold. Both bugs are small, and stay within the limit of two bits for each bit. The code hasn't changed since the review above, so its bugs are still open.
+
+### What I tried
+Each was a caller in another project, and none is committed. I didn't try ARM, or x86 without AVX2.
+- About 320,000 steps against a list of Bools, which made 800 million calls. A step could be a burst of edits that fills blocks, empties them, uses up a sparse leaf's runs or flushes tiny tails. They ran in plain, `--no-avx512`, `--min` and `--dev` builds. About 1,500 steps and the ticket's case 6 also ran as JavaScript and as Wasm.
+- Positions from the least Int to the greatest in 18 calls, odd text for `parse`, a string as a constant, and `==` inside lists, tuples, records and `Frozen`.
+- `stet release` of a program that uses the package. Marks in another field, an optional or a `Frozen`, and flags in a list or a map that's looped over, none of which `--copies` shows as copied.
+- The times of ten kinds of short call on eight shapes of bits, at 1 and 64 million bits. The times of combining and removing marks for every pair of those shapes.
+- Room after appending, setting in either direction and deleting. The room of 4,000 combined results, against converting them. The process's memory over three million range edits, which showed no leak.
+
+### Bugs
+
+**1. Setting a few flags in a string of zeros can take 0.32 bits each, where README.md says under 0.2.** It's the same promise as bug 1 above, but these strings never hold any dense bits.
+
+```stet
+var bits = BitString.filled(10_000_000, false)
+for i in 0..10_000_000 by 10_000 { bits.set(i, true) }
+```
+
+- Right answer: `heap_bytes()` is under 250,000, since the bits come in long runs and no random bits were overwritten. Setting ten times as many flags in the same way takes 67,136 bytes, and pushing these same bits takes 57,856.
+- What it did: 326,656 bytes, or 0.26 bits each.
+
+| Input | Bytes | Bits each |
+|-|-:|-:|
+| As above, but `by 8200` | 398,976 | 0.32 |
+| From the same zeros, `for i in reverse 0..10_000_000 by 2000 { bits.set_range(i, i + 1000, true) }` | 262,016 | 0.21 |
+| Convert ten million bits with ones at the multiples of 1,000. `remove` at random positions until 3,500,000 are left | 134,336 | 0.31 |
+
+**2. After deleting, random bits can take 1.57 bits each, where README.md says 1.15 to 1.35.**
+
+```stet
+var rng = random.new(1)
+var bits = BitString.of_words(List.filled_by(156_250, _ => rng.next()), 10_000_000)
+for i in reverse 0..10_000_000 {
+  if i % 3 != 0 { bits.remove(i) }
+}
+```
+
+- Right answer: the 3,333,334 bits that are left take at most 562,500 bytes. README.md gives that range for random bits, with no exception for deleting.
+- What it did: 653,120 bytes. Removing the same positions with `remove_marked` leaves 1.38 bits each, and removing at random positions until 3,500,000 are left leaves 1.50.
+
+### Known gaps, for the owner to decide
+- **The allocator's share is large for a string that grows, too.** After a hundred million random bits were inserted at random positions, `heap_bytes()` gave 14 MB and the process had peaked at 24 MB. Removing every thousandth of a hundred million bits and pushing as many again, a thousand times over, gave 16 MB and 29 MB. README.md leaves the allocator out of its limit. Should it give a figure for the whole process?
+- **"One in a thousand" only holds if they're spread out.** With 64 ones at every second position, once in each 64,000 bits, a freshly converted string takes 0.45 bits each. Should README.md say so?
