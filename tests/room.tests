@@ -1,6 +1,7 @@
 // The room that README.md promises for each shape of bits.
 
 import bit_string { BitString }
+import random
 
 const ten_million = 10_000_000
 
@@ -15,4 +16,45 @@ test "ranges that are set from the end backwards take little room" {
   var bits = BitString.filled(ten_million, false)
   for at in reverse 0..ten_million by 2000 { bits.set_range(at, at + 1000, true) }
   expect bits.count_ones() == 5_000_000 and bits.heap_bytes() < 250_000
+}
+
+// README.md's figure for sparse bits, which have at most 58 runs of ones in any 32,768.
+fn sparse_room(size: Size) -> Int { size / 40 + 5000 }
+
+// Returns how far apart the runs of some sparse bits start, and how long they are.
+fn any_spacing(edit rng: random.Rng) -> (Size, Size) {
+  gap = 580 + rng.below(1 << rng.between(8, 16))
+  (gap, if rng.chance(0.5) { 1 } else { rng.between(1, gap - 1) })
+}
+
+type Order = rising | falling | shuffled
+
+fn Order.multiples(self, step: Size, end: Size, edit rng: random.Rng) -> List<Int> {
+  var positions = List.filled_by(end / step, n => n * step)
+  if self is :falling { positions.reverse() }
+  if self is :shuffled { rng.shuffle(edit positions) }
+  positions
+}
+
+type Writer = set | flip | set_range | flip_range | splice | combine
+
+// Makes a run of `bit`, where the string has the other. The calls on one bit only write its first.
+fn Writer.write(self, edit bits: BitString, at: Int, length: Size, bit: Bool) {
+  match self {
+    :set => bits.set(at, bit)
+    :flip => _ = bits.flip(at)
+    :set_range => bits.set_range(at, at + length, bit)
+    :flip_range => bits.flip_range(at, at + length)
+    :splice => _ = bits.splice(at, at + length, BitString.filled(length, bit))
+    :combine => bits.combine(:xor, at, BitString.filled(length, true))
+  }
+}
+
+test "sparse bits take little room, whichever call writes them and in any order" (seed: u32) {
+  var rng = random.new(seed)
+  (size, bit, (gap, length)) = (2_000_000, rng.chance(0.5), any_spacing(edit rng))
+  (order, writer) = (Order.all[rng.below(3)], Writer.all[rng.below(6)])
+  var bits = BitString.filled(size, not bit)
+  for at in order.multiples(gap, size, edit rng) { writer.write(edit bits, at, length, bit) }
+  expect bits.heap_bytes() <= sparse_room(size)
 }
