@@ -96,6 +96,9 @@ inline fn max_pieces(min_size: Int) -> Int { min(slots - 1, 4 * min_size / block
 // It's the most that a u16 can count, if `min_size` is as large as it can be.
 inline fn max_sparse_size(min_size: Int) -> Int { 8 * min_size - 1 }
 
+// A sparse leaf and its neighbor should have this many bits, which keeps them under 0.2 bits each.
+inline fn min_pair_size(min_size: Int) -> Int { 4 * min_size }
+
 // A new piece gets at most this many bits, which leaves room for some inserts.
 internal inline fn piece_size(min_size: Int) -> Int {
   block_size(min_size) - block_size(min_size) / 32
@@ -126,7 +129,7 @@ internal fn Leaf.run(size: Int, bit: Bool) -> Leaf<min_size> {
 }
 
 internal inline fn Leaf.is_run(self) -> Bool { @counts is none }
-inline fn Leaf.is_packed(self) -> Bool { not @blocks.is_empty() }
+internal inline fn Leaf.is_packed(self) -> Bool { not @blocks.is_empty() }
 internal inline fn Leaf.is_sparse(self) -> Bool { not @is_run() and not @is_packed() }
 internal inline fn Leaf.is_underfilled(self) -> Bool { @size < min_size }
 

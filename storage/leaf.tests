@@ -67,6 +67,18 @@ test "neighboring runs merge only if they're of the same bit" {
   expect not ones.must_combine(Small.run(1000, false))
 }
 
+test "a small sparse leaf merges with a neighbor that has no blocks" {
+  (sparse, run) = (Small.of_words([0xff00, 0], 0, 100), Small.run(99, each(true, false)))
+  for other in [run, sparse.slice(0, 99)] {
+    expect sparse.must_combine(other) and other.must_combine(sparse)
+    expect sparse.combine(other).size == 1
+    expect bits_of(sparse.combine(other)) == bits_of([sparse, other])
+  }
+
+  expect not sparse.must_combine(sparse) and not sparse.must_combine(make(:noise, 99))
+  expect not Small.run(99, true).must_combine(Small.run(99, false))
+}
+
 // Its blocks start with 496 bits and can grow to 512, so 63 of them can hold more than a new leaf.
 type Real = Leaf<8192>
 

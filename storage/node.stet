@@ -4,6 +4,8 @@
 // same bit. The one exception is an only child, which may be underfilled. That's how a change
 // passes a problem up to the first branch that has a neighbor to solve it with, so a finished tree
 // has no only children.
+//
+// Tidying also merges small sparse leaves, but an edit in place may leave those side by side.
 
 part finger, proofs/node
 
@@ -366,10 +368,11 @@ internal fn Node.into_children(take self) -> List<Node<min_size, fanout>> {
   take branch.children
 }
 
-// Only a run has to be compared with its neighbors, which saves loading them for most edits.
+// Only a leaf without blocks has to be compared with its neighbors, so other edits needn't load
+// them.
 inline fn is_tidy_at<min_size, fanout>(children: [Node<min_size, fanout>], index: Int) -> Bool {
   child = children[index]
-  if child is :leaf(leaf) and leaf.is_run() {
+  if child is :leaf(leaf) and not leaf.is_packed() {
     if index > 0 and children[index - 1].must_combine(child) { return false }
     if children.get(index + 1) is some(next) and child.must_combine(next) { return false }
   }

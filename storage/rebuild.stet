@@ -375,7 +375,18 @@ internal fn Leaf.replace(
 
 // Whether two neighbors shouldn't stay as they are.
 internal inline fn Leaf.must_combine(self, next: Leaf<min_size>) -> Bool {
-  @is_underfilled() or next.is_underfilled() or @is_same_run(next)
+  @is_underfilled() or next.is_underfilled() or @is_same_run(next) or @wastes_room_with(next)
+}
+
+// A sparse leaf takes the same room however few bits it has, so it merges with a small neighbor
+// that has no blocks. They need a few pieces to spare, or the next edit would split them again.
+inline fn Leaf.wastes_room_with(self, next: Leaf<min_size>) -> Bool {
+  if @size + next.size >= min_pair_size(min_size) or @is_packed() or next.is_packed() {
+    return false
+  }
+
+  most = max_pieces(min_size) - max_pieces(min_size) / 16
+  (@is_sparse() or next.is_sparse()) and @whole().pieces() + next.whole().pieces() <= most
 }
 
 // Merges two neighbors if one leaf can hold both. Otherwise the underfilled one borrows until it
