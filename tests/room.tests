@@ -58,3 +58,35 @@ test "sparse bits take little room, whichever call writes them and in any order"
   for at in order.multiples(gap, size, edit rng) { writer.write(edit bits, at, length, bit) }
   expect bits.heap_bytes() <= sparse_room(size)
 }
+
+// What README.md adds for a stretch of dense bits among sparse ones.
+fn dense_room(size: Size) -> Int { size * 33 / 160 + 10_000 }
+
+fn alternating(size: Size) -> BitString { BitString.of(List.filled_by(size, at => at % 2 == 0)) }
+
+// Returns a range of endless sparse bits.
+fn spaced(spacing: (Size, Size), from: Size, to: Size) -> BitString {
+  (gap, length) = spacing
+  var bits = BitString.filled(to - from, false)
+  for start in from - from % gap..to by gap {
+    bits.set_range(max(start, from) - from, (start + length).clamp(from, to) - from, true)
+  }
+
+  bits
+}
+
+test "a few dense bits cost room only near themselves, whatever is inserted by them" (seed: u32) {
+  var rng = random.new(seed)
+  (dense, spacing) = (20 + rng.below(1 << rng.below(15)), any_spacing(edit rng))
+  var bits = alternating(dense), at = [0, dense, rng.below(dense)][rng.below(3)], done = 0
+  (longest, is_cursor) = (1 << rng.between(8, 17), rng.chance(0.5))
+  while done < 1_000_000 {
+    added = spaced(spacing, done, done + rng.between(1, longest))
+    done += added.size()
+    bits.insert_all(at, added)
+    if is_cursor { at += added.size() }
+  }
+
+  // Inserting among the dense bits leaves two stretches of them.
+  expect bits.heap_bytes() <= sparse_room(done) + dense_room(dense) + dense_room(0)
+}
