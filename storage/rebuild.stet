@@ -293,11 +293,44 @@ inline fn joined_packed<min_size>(parts: [Part<min_size>], blocks: Int) -> Leaf<
   builder.finish()
 }
 
+// Every leaf that comes of splitting, borrowing or merging is made here, so that only those with
+// dense bits stay packed. An underfilled one is about to be joined to another, or is a short
+// string.
+inline fn new_leaf<min_size>(parts: [Part<min_size>]) -> Leaf<min_size>? {
+  claim if result is some(leaf) { leaf.has_bits_of(parts) } else { not surely_fit(parts) }
+
+  var leaf = try joined(parts)
+  if not leaf.is_underfilled() { leaf.unpack() }
+  leaf
+}
+
+// Makes a packed leaf sparse, if it has few enough runs.
+internal simd fn Leaf.unpack(edit self) {
+  claim @size == old @size and every i in 0..@size { @bit_at(i) == (old self).bit_at(i) }
+
+  if not @is_packed() or @has_many_runs(@blocks.size) { return }
+
+  var row = words.padded_row(@size)
+  @copy_to(0, @size, edit row, 0)
+  if sparse_of_words<min_size>(row, 0, @size) is some(leaf) { self = leaf }
+}
+
+// Whether its first blocks have too many runs of ones to list. It misses a run that starts a block.
+inline fn Leaf.has_many_runs(self, blocks: Size) -> Bool {
+  var runs = 0
+  for bits in @blocks[..blocks] {
+    runs += block.count_ones(block.run_starts(bits, true))
+    if runs > most_runs(min_size, @size) { return true }
+  }
+
+  false
+}
+
 internal fn concat<min_size>(parts: [Part<min_size>]) -> Leaf<min_size> {
   proved require surely_fit(parts)
   claim result.has_bits_of(parts)
 
-  joined(parts) else panic("the parts fit in one leaf")
+  new_leaf(parts) else panic("the parts fit in one leaf")
 }
 
 fn repacked<min_size>(parts: [Part<min_size>], size: Int) -> Leaf<min_size> {
@@ -360,9 +393,12 @@ internal fn Leaf.replace(
   }
 
   cut = size / 2
-  first = joined([before.within(0, cut), bits.within(0, cut - from), after.within(0, cut - end)])
-  second =
-    joined([before.within(cut, size), bits.within(cut - from, size), after.within(cut - end, size)])
+  first = new_leaf([before.within(0, cut), bits.within(0, cut - from), after.within(0, cut - end)])
+  second = new_leaf([
+    before.within(cut, size),
+    bits.within(cut - from, size),
+    after.within(cut - end, size),
+  ])
   if take (first, second) is (some(left), some(right)) {
     self = left
     return [right]
@@ -405,7 +441,7 @@ internal fn Leaf.combine(self, next: Leaf<min_size>) -> List<Leaf<min_size>> {
     }) == if i < @size { @bit_at(i) } else { next.bit_at(i - @size) }
   }
 
-  if joined([@whole(), next.whole()]) is some(merged) { return [merged] }
+  if new_leaf([@whole(), next.whole()]) is some(merged) { return [merged] }
 
   enough = min(min_size + min_size / 2, (@size + next.size) / 2)
   if @is_underfilled() {
