@@ -2,6 +2,7 @@
 
 import bit_string { BitString }
 import random
+import ./helpers { multiples }
 
 const ten_million = 10_000_000
 
@@ -16,6 +17,19 @@ test "ranges that are set from the end backwards take little room" {
   var bits = BitString.filled(ten_million, false)
   for at in reverse 0..ten_million by 2000 { bits.set_range(at, at + 1000, true) }
   expect bits.count_ones() == 5_000_000 and bits.heap_bytes() < 250_000
+}
+
+fn alternating(size: Size) -> BitString { BitString.of(List.filled_by(size, at => at % 2 == 0)) }
+
+test "dense ranges that are pasted and cut out again give their room back" {
+  var bits = multiples(1000, ten_million)
+  dense = alternating(1000)
+  for at in 0..ten_million by 25_000 {
+    bits.insert_all(at, dense)
+    bits.remove_range(at, at + 1000)
+  }
+
+  expect bits == multiples(1000, ten_million) and bits.heap_bytes() < 250_000
 }
 
 // README.md's figure for sparse bits, which have at most 58 runs of ones in any 32,768.
@@ -61,8 +75,6 @@ test "sparse bits take little room, whichever call writes them and in any order"
 
 // What README.md adds for a stretch of dense bits among sparse ones.
 fn dense_room(size: Size) -> Int { size * 33 / 160 + 10_000 }
-
-fn alternating(size: Size) -> BitString { BitString.of(List.filled_by(size, at => at % 2 == 0)) }
 
 // Returns a range of endless sparse bits.
 fn spaced(spacing: (Size, Size), from: Size, to: Size) -> BitString {
