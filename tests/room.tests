@@ -2,7 +2,7 @@
 
 import bit_string { BitString }
 import random
-import ./helpers { multiples }
+import ./helpers { multiples, ones_between }
 
 const ten_million = 10_000_000
 
@@ -101,4 +101,70 @@ test "a few dense bits cost room only near themselves, whatever is inserted by t
 
   // Inserting among the dense bits leaves two stretches of them.
   expect bits.heap_bytes() <= sparse_room(done) + dense_room(dense) + dense_room(0)
+}
+
+test "dense bits of any length give their room back when they're cut out" (seed: u32) {
+  var rng = random.new(seed)
+  (size, dense) = (1_000_000, alternating(20 + rng.below(1 << rng.between(6, 16))))
+  original = if rng.chance(0.5) {
+    multiples(1000, size)
+  } else {
+    spaced(any_spacing(edit rng), 0, size)
+  }
+
+  var bits = copy original
+  for _ in 0..100 {
+    places = List.filled_by(rng.between(1, 3), _ => rng.below(size))
+    for at in places { bits.insert_all(at, dense) }
+    for at in reverse places { bits.remove_range(at, at + dense.size()) }
+  }
+
+  expect bits == original and bits.heap_bytes() <= sparse_room(size)
+}
+
+// Ways to come by a short string that's sparse, though some of its leaves were packed on the way.
+type Past = cut | cut_and_sliced | cut_and_thinned | grown | clustered
+
+fn Past.string(self, edit rng: random.Rng) -> BitString {
+  size = rng.between(15_000, 60_000)
+  var bits = multiples(2000, size), at = rng.below(size)
+  match self {
+    :grown => {
+      bits = alternating(20)
+      bits.insert_all(0, BitString.filled(size / 2, false))
+    }
+    :clustered => bits.insert_all(at, alternating(20))
+    else => {
+      length = rng.between(200, 1000)
+      bits.insert_all(at, alternating(length))
+      bits.remove_range(at, at + length)
+    }
+  }
+
+  if self is :cut_and_sliced { bits = bits.slice(rng.below(size / 2), size) }
+  if self is :cut_and_thinned {
+    bits.remove_marked(ones_between(0, rng.below(size / 2), size))
+  }
+
+  bits
+}
+
+test "sparse strings take little room when they're joined, whatever they went through" (seed: u32) {
+  var rng = random.new(seed), bits = BitString.new()
+  past = Past.all[rng.below(Past.all.size)]
+  for _ in 0..40 {
+    var other = past.string(edit rng)
+    if rng.chance(0.5) { swap(edit bits, edit other) }
+    bits.append(other)
+  }
+
+  expect bits.heap_bytes() <= sparse_room(bits.size())
+}
+
+test "a cluster that's few enough runs to be sparse doesn't pack the run that it's in" {
+  (size, cluster) = (2_000_000, alternating(each(20, 100)))
+  var bits = BitString.filled(size, false)
+  for at in 20_000..size by 40_000 { bits.set_range(at, at + 20_000, true) }
+  for at in 10_000..size by 40_000 { bits.splice(at, at + cluster.size(), cluster) }
+  expect bits.heap_bytes() <= sparse_room(size)
 }
