@@ -129,7 +129,7 @@ internal fn Leaf.run(size: Int, bit: Bool) -> Leaf<min_size> {
 }
 
 internal inline fn Leaf.is_run(self) -> Bool { @counts is none }
-internal inline fn Leaf.is_packed(self) -> Bool { not @blocks.is_empty() }
+inline fn Leaf.is_packed(self) -> Bool { not @blocks.is_empty() }
 internal inline fn Leaf.is_sparse(self) -> Bool { not @is_run() and not @is_packed() }
 internal inline fn Leaf.is_underfilled(self) -> Bool { @size < min_size }
 

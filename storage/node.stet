@@ -5,7 +5,8 @@
 // passes a problem up to the first branch that has a neighbor to solve it with, so a finished tree
 // has no only children.
 //
-// Tidying also merges small sparse leaves, but an edit in place may leave those side by side.
+// Tidying also merges small sparse leaves, but an edit within one leaf may leave those side by
+// side.
 
 part finger, proofs/node
 
@@ -265,10 +266,11 @@ inline fn Branch.edit_child(
 
 // Edits the leaf that has the bit at `anchor`. `change` gets that leaf and the anchor's offset in
 // it, and returns any leaves that it split off. This returns the nodes that were split off this
-// one.
+// one. Unless `may_merge` is true, being small isn't a reason to merge a sparse leaf.
 internal simd fn Node.edit_leaf(
   edit self,
   anchor: Int,
+  may_merge: Bool,
   change: fn(edit Leaf<min_size>, Int) -> List<Leaf<min_size>>,
 ) -> List<Node<min_size, fanout>> {
   claim @depth() == (old self).depth() and have_depth(result, @depth())
@@ -282,9 +284,9 @@ internal simd fn Node.edit_leaf(
       Found { index, start, .. } = branch.find(anchor)
       edit child = branch.children[index]
       (size, ones) = (child.size(), child.ones())
-      split_off = child.edit_leaf(anchor - start, change)
+      split_off = child.edit_leaf(anchor - start, may_merge, change)
       (added_bits, added_ones) = (child.size() - size, child.ones() - ones)
-      if split_off.is_empty() and is_tidy_at(branch.children, index) {
+      if split_off.is_empty() and is_tidy_at(branch.children, index, may_merge) {
         branch.counts.add(index, added_bits, added_ones)
         return []
       }
@@ -368,11 +370,14 @@ internal fn Node.into_children(take self) -> List<Node<min_size, fanout>> {
   take branch.children
 }
 
-// Only a leaf without blocks has to be compared with its neighbors, so other edits needn't load
-// them.
-inline fn is_tidy_at<min_size, fanout>(children: [Node<min_size, fanout>], index: Int) -> Bool {
+// Only a run always has to be compared with its neighbors, which saves loading them for most edits.
+inline fn is_tidy_at<min_size, fanout>(
+  children: [Node<min_size, fanout>],
+  index: Int,
+  may_merge: Bool,
+) -> Bool {
   child = children[index]
-  if child is :leaf(leaf) and not leaf.is_packed() {
+  if child is :leaf(leaf) and (leaf.is_run() or may_merge) {
     if index > 0 and children[index - 1].must_combine(child) { return false }
     if children.get(index + 1) is some(next) and child.must_combine(next) { return false }
   }

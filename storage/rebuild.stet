@@ -163,7 +163,7 @@ internal inline fn Leaf.of_blocks(take blocks: List<Block>, size: Int) -> Leaf<m
     items[piece] = Item { bits: min(step, size - piece * step), ones: block.count_ones(bits) }
 
     // This misses a run that starts a block, so it only rules out that there are few.
-    if runs <= most_runs(min_size, size) { runs += block.count_ones(block.run_starts(bits, true)) }
+    if runs <= most_runs(min_size, size) { runs += later_runs(bits) }
   }
 
   prove every i in 0..blocks.size + 1 { sum_of_bits(items[..i]) == min(i * step, size) }
@@ -186,8 +186,12 @@ internal inline fn Leaf.of_blocks(take blocks: List<Block>, size: Int) -> Leaf<m
   if runs > most_runs(min_size, size) { leaf } else { repacked([leaf.whole()], size) }
 }
 
-// Joins some parts, unless that's too much for one leaf.
-internal simd fn joined<min_size>(parts: [Part<min_size>]) -> Leaf<min_size>? {
+// Joins some parts, unless that's too much for one leaf. The result is only packed if it has dense
+// bits or is underfilled, unless the caller may leave it with slack, which slack.stet explains.
+internal simd fn joined<min_size>(
+  parts: [Part<min_size>],
+  may_leave_slack: Bool = false,
+) -> Leaf<min_size>? {
   claim if result is some(leaf) { leaf.has_bits_of(parts) } else { not surely_fit(parts) }
 
   Needs { size, ones, pieces, blocks, packed_bits, sparse_bits } = needs_of(parts)
@@ -206,11 +210,14 @@ internal simd fn joined<min_size>(parts: [Part<min_size>]) -> Leaf<min_size>? {
   }
 
   // Repacking finds out whether the bits can be sparse, so a few packed ones don't spread.
-  if sparse_bits > packed_bits or is_loose(min_size, size, blocks) {
+  unpacked_bits = if may_leave_slack { sparse_bits } else { size - packed_bits }
+  if unpacked_bits > packed_bits or is_loose(min_size, size, blocks) {
     return if size <= max_fresh_size(min_size) { repacked(parts, size) } else { none }
   }
 
-  joined_packed(parts, blocks)
+  var leaf = joined_packed(parts, blocks)
+  if not may_leave_slack and not leaf.is_underfilled() { leaf.unpack() }
+  leaf
 }
 
 internal spec fn surely_fit<min_size>(parts: [Part<min_size>]) -> Bool {
@@ -250,7 +257,9 @@ spec fn are_needs_of<min_size>(needs: Needs, parts: [Part<min_size>]) -> Bool {
     and needs.pieces == parts.sum(part => pieces_in(part))
     and needs.blocks == parts.sum(part => blocks_for(part))
     and needs.packed_bits >= 0
-    and (parts.size > 1 or needs.packed_bits == 0 or needs.sparse_bits == 0)
+    and (parts.size > 1
+      or needs.packed_bits == 0
+      or (needs.packed_bits == needs.size and needs.sparse_bits == 0))
     and (parts.size > 0 or needs.sparse_bits == 0)
     and (needs.packed_bits == 0) == every part in parts { has_no_blocks(part) }
 }
@@ -293,17 +302,6 @@ inline fn joined_packed<min_size>(parts: [Part<min_size>], blocks: Int) -> Leaf<
   builder.finish()
 }
 
-// Every leaf that comes of splitting, borrowing or merging is made here, so that only those with
-// dense bits stay packed. An underfilled one is about to be joined to another, or is a short
-// string.
-inline fn new_leaf<min_size>(parts: [Part<min_size>]) -> Leaf<min_size>? {
-  claim if result is some(leaf) { leaf.has_bits_of(parts) } else { not surely_fit(parts) }
-
-  var leaf = try joined(parts)
-  if not leaf.is_underfilled() { leaf.unpack() }
-  leaf
-}
-
 // Makes a packed leaf sparse, if it has few enough runs.
 internal simd fn Leaf.unpack(edit self) {
   claim @size == old @size and every i in 0..@size { @bit_at(i) == (old self).bit_at(i) }
@@ -315,22 +313,58 @@ internal simd fn Leaf.unpack(edit self) {
   if sparse_of_words<min_size>(row, 0, @size) is some(leaf) { self = leaf }
 }
 
-// Whether its first blocks have too many runs of ones to list. It misses a run that starts a block.
+// Whether its first blocks have too many runs of ones to list, even without any that start one.
 inline fn Leaf.has_many_runs(self, blocks: Size) -> Bool {
   var runs = 0
   for bits in @blocks[..blocks] {
-    runs += block.count_ones(block.run_starts(bits, true))
+    runs += later_runs(bits)
     if runs > most_runs(min_size, @size) { return true }
   }
 
   false
 }
 
-internal fn concat<min_size>(parts: [Part<min_size>]) -> Leaf<min_size> {
+// What a leaf was like before an edit.
+internal data Outline { size: Int, is_run: Bool, is_packed: Bool }
+
+internal inline fn Leaf.outline(self) -> Outline {
+  Outline { size: @size, is_run: @is_run(), is_packed: @is_packed() }
+}
+
+// A quick test that's true if a leaf has shrunk or changed its kind, and could now be unpacked or
+// merged to save room.
+internal inline fn Leaf.may_have_gained_slack(self, before: Outline) -> Bool {
+  if @size >= before.size and not before.is_run and @is_packed() == before.is_packed {
+    return false
+  }
+
+  if @is_packed() { return not @has_many_runs(1) }
+  @is_sparse() and @size + min_size < min_pair_size(min_size)
+}
+
+// Whether the block before a position has no more runs than some bits that were cut out there. If
+// so, they may have been the reason that the leaf is packed.
+internal inline fn Leaf.is_no_denser_before(self, at: Int, cut: Chunk) -> Bool {
+  require 0 <= at <= @size
+
+  counts = @counts else return false
+  if not @is_packed() { return false }
+
+  left = later_runs(@blocks[counts.find(max(at - 1, 0)).index])
+  max(left, 1) <= block.count_ones(block.run_starts(cut.bits, false))
+}
+
+// Counts a block's runs of ones, apart from one that starts it.
+inline fn later_runs(bits: Block) -> Int { block.count_ones(block.run_starts(bits, true)) }
+
+internal fn concat<min_size>(
+  parts: [Part<min_size>],
+  may_leave_slack: Bool = false,
+) -> Leaf<min_size> {
   proved require surely_fit(parts)
   claim result.has_bits_of(parts)
 
-  new_leaf(parts) else panic("the parts fit in one leaf")
+  joined(parts, may_leave_slack) else panic("the parts fit in one leaf")
 }
 
 fn repacked<min_size>(parts: [Part<min_size>], size: Int) -> Leaf<min_size> {
@@ -376,7 +410,7 @@ internal fn Leaf.replace(
   if to - from == bits.size() and @overwrite(from, bits) { return [] }
 
   (before, after) = (@part(0, from), @part(to, @size))
-  if joined([before, bits, after]) is some(leaf) {
+  if joined([before, bits, after], may_leave_slack: true) is some(leaf) {
     self = leaf
     return []
   }
@@ -393,12 +427,9 @@ internal fn Leaf.replace(
   }
 
   cut = size / 2
-  first = new_leaf([before.within(0, cut), bits.within(0, cut - from), after.within(0, cut - end)])
-  second = new_leaf([
-    before.within(cut, size),
-    bits.within(cut - from, size),
-    after.within(cut - end, size),
-  ])
+  first = joined([before.within(0, cut), bits.within(0, cut - from), after.within(0, cut - end)])
+  second =
+    joined([before.within(cut, size), bits.within(cut - from, size), after.within(cut - end, size)])
   if take (first, second) is (some(left), some(right)) {
     self = left
     return [right]
@@ -421,8 +452,16 @@ inline fn Leaf.wastes_room_with(self, next: Leaf<min_size>) -> Bool {
     return false
   }
 
+  // The first test is quicker than counting, and rules out most pairs that have too many.
   most = max_pieces(min_size) - max_pieces(min_size) / 16
-  (@is_sparse() or next.is_sparse()) and @whole().pieces() + next.whole().pieces() <= most
+  (@is_sparse() or next.is_sparse())
+    and (@ends_within(most / 2) or next.ends_within(most / 2))
+    and next.ends_within(most - @whole().pieces())
+}
+
+// Whether it has at most so many pieces.
+inline fn Leaf.ends_within(self, pieces: Int) -> Bool {
+  pieces > 0 and (@counts?.bits_before(pieces) else @size) == @size
 }
 
 // Merges two neighbors if one leaf can hold both. Otherwise the underfilled one borrows until it
@@ -441,7 +480,7 @@ internal fn Leaf.combine(self, next: Leaf<min_size>) -> List<Leaf<min_size>> {
     }) == if i < @size { @bit_at(i) } else { next.bit_at(i - @size) }
   }
 
-  if new_leaf([@whole(), next.whole()]) is some(merged) { return [merged] }
+  if joined([@whole(), next.whole()]) is some(merged) { return [merged] }
 
   enough = min(min_size + min_size / 2, (@size + next.size) / 2)
   if @is_underfilled() {

@@ -7,6 +7,7 @@ import ./leaf { Builder, Leaf, blocks_needed, fits_in_two, max_fresh_size, piece
 import ./lists { unmarked }
 import ./node { Node, bits_of, grouped, have_depth, tidied }
 import ./reader { Reader }
+import ./slack { Slack }
 import ./tree { Tree }
 import ./words
 
@@ -19,7 +20,14 @@ internal fn tree_without_marked<min_size, fanout>(
   claim result.root.bits() == unmarked(tree.root.bits(), (old marks).bits()[..tree.size])
 
   if tree.size == 0 { return tree }
-  Tree.of(Node.root_of(node_without_marked(tree.into_root(), 0, edit marks)))
+
+  (older, newer) = (tree.nearest(tree.slack.older), tree.nearest(tree.slack.newer))
+  slack = Slack {
+    older: older - marks.count_ones(0, older),
+    newer: newer - marks.count_ones(0, newer),
+  }
+
+  Tree.of(Node.root_of(node_without_marked(tree.into_root(), 0, edit marks)), slack)
 }
 
 // Returns one or more nodes of the same height, which may be underfilled or empty. The node's marks

@@ -5,20 +5,25 @@
 import ./chunk { Chunk }
 import ./leaf { Change, Leaf, Part, concat, size_of }
 import ./node { Node, all_ones_are_counted, are_full, have_depth, push_tidily }
+import ./slack { Slack }
 
 // It repeats the root's totals, which nearly every call reads, so that they take one load.
 internal type Tree<min_size, fanout> {
   pub readonly size: Size,
   pub readonly ones: Size,
   pub readonly root: Node<min_size, fanout>,
+  pub readonly slack: Slack,
 }
   claim @size == @root.size() and @ones == @root.ones()
   claim not @root.has_only_child()
 
-internal fn Tree.of(take root: Node<min_size, fanout>) -> Tree<min_size, fanout> {
+internal fn Tree.of(
+  take root: Node<min_size, fanout>,
+  slack: Slack = Slack {},
+) -> Tree<min_size, fanout> {
   proved require not root.has_only_child()
 
-  Tree { size: root.size(), ones: root.ones(), root }
+  Tree { size: root.size(), ones: root.ones(), root, slack }
 }
 
 internal fn Tree.into_root(take self) -> Node<min_size, fanout> { take @root }
@@ -184,12 +189,20 @@ internal simd fn Tree.remove_chunk(edit self, at: Int, size: Int) -> Chunk {
   var removed = Chunk.new()
   while removed.size < size {
     limit = size - removed.size
-    if @edit_in_place(at, (edit leaf, offset) => leaf.remove_chunk(offset, limit, edit removed))
-        is none {
+    var slack_at: Int? = none
+    made = @edit_in_place(at, (edit leaf, offset) => {
+      change = try leaf.remove_chunk(offset, limit, edit removed)
+      if leaf.is_no_denser_before(offset, removed) { slack_at = at - offset }
+      change
+    })
+
+    if made is none {
       chunk = @chunk_at(at, limit)
       @replace_short(at, at + chunk.size, Leaf.run(0, false))
       removed.append(chunk)
     }
+
+    if slack_at is some(start) { @leave_slack(start) }
   }
 
   removed
@@ -205,17 +218,49 @@ simd fn Tree.replace_short(edit self, from: Int, to: Int, bits: Leaf<min_size>) 
   while to_remove > 0 or added < bits.size {
     // The end of the string is in no leaf, so it's found by the bit before it.
     is_at_end = from + added == @size and @size > 0
-    @edit_leaf(from + added - Int(is_at_end), (edit leaf, offset) => {
+    anchor = from + added - Int(is_at_end)
+    var slack_at: Int? = none
+    @edit_leaf(anchor, false, (edit leaf, offset) => {
+      before = leaf.outline()
       start = offset + Int(is_at_end)
       removed = min(to_remove, leaf.size - start)
       to_remove -= removed
       share =
         bits.part(added, if to_remove == 0 { bits.size } else { min(added + removed, bits.size) })
       added += share.size()
-      leaf.replace(start, start + removed, share)
+      split_off = leaf.replace(start, start + removed, share)
+      if leaf.may_have_gained_slack(before) { slack_at = anchor - offset }
+
+      split_off
     })
+
+    if slack_at is some(start) { @leave_slack(start) }
   }
 }
+
+// Lets the leaf that starts at a position keep its slack, in place of the one that has had it
+// longest.
+inline fn Tree.leave_slack(edit self, start: Int) {
+  if @slack.has(start) { return }
+
+  @take_up_slack_at(@slack.older)
+  @slack = Slack { older: @slack.newer, newer: start }
+}
+
+fn Tree.take_up_slack(edit self) {
+  @take_up_slack_at(@slack.older)
+  if @slack.newer != @slack.older { @take_up_slack_at(@slack.newer) }
+}
+
+fn Tree.take_up_slack_at(edit self, start: Int) {
+  @edit_leaf(@nearest(start), true, (edit leaf, _) => {
+    leaf.unpack()
+    []
+  })
+}
+
+// Returns the position of the nearest bit, or zero if there are none.
+internal inline fn Tree.nearest(self, at: Int) -> Int { at.clamp(0, max(@size - 1, 0)) }
 
 // Replaces a range with other bits, and discards those that were there.
 internal fn Tree.replace(edit self, from: Int, to: Int, take other: Tree<min_size, fanout>) {
@@ -239,6 +284,10 @@ internal fn Tree.splice(
     @replace_short(from, to, bits)
     return removed
   }
+
+  // The trees that come of cutting and joining wouldn't know which leaves had slack.
+  @take_up_slack()
+  other.take_up_slack()
 
   after = @split_off(to)
   removed = @split_off(from)
@@ -264,7 +313,9 @@ internal fn Tree.split_off(edit self, at: Int) -> Tree<min_size, fanout> {
 
 internal simd fn Tree.slice(self, from: Int, to: Int) -> Tree<min_size, fanout> {
   if from == to { return Tree.run(0, false) }
-  if not is_short(min_size, to - from) { return Tree.of(Node.root_of([@root.slice(from, to)])) }
+  if not is_short(min_size, to - from) {
+    return Tree.of(Node.root_of([@root.slice(from, to)]), @slack.counted_from(from))
+  }
 
   first = @part_at(from, to)
   var parts = [first, first, first], count = 1, at = from + first.size()
@@ -276,7 +327,7 @@ internal simd fn Tree.slice(self, from: Int, to: Int) -> Tree<min_size, fanout> 
     count += 1
   }
 
-  Tree.of(:leaf(concat(parts[..count])))
+  Tree.of(:leaf(concat(parts[..count], may_leave_slack: true)))
 }
 
 // Returns as much of a range as is in its first leaf.
@@ -304,18 +355,21 @@ inline fn Tree.edit_in_place(
   made = try @root.edit_in_place(at, change)
   @size += made.bits
   @ones += made.ones
+  @slack.add(at, made.bits)
   made
 }
 
 inline fn Tree.edit_leaf(
   edit self,
   anchor: Int,
+  may_merge: Bool,
   change: fn(edit Leaf<min_size>, Int) -> List<Leaf<min_size>>,
 ) {
-  var nodes = @root.edit_leaf(anchor, change)
+  var nodes = @root.edit_leaf(anchor, may_merge, change)
+  @slack.add(anchor, @root.size() - @size)
   (@size, @ones) = (@root.size(), @root.ones())
   if nodes.is_empty() and not @root.has_only_child() { return }
 
   nodes.insert(0, @root.take_out())
-  self = Tree.of(Node.root_of(nodes))
+  self = Tree.of(Node.root_of(nodes), @slack)
 }

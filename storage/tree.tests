@@ -204,7 +204,7 @@ test "a run that's flipped a bit at a time, in any order, ends as one run" (seed
     expect_shape(tree)
   }
 
-  expect tree == Tiny.run(200, not bit)
+  expect tree.root == Tiny.run(200, not bit).root
 }
 
 test "every range of a tree can be copied, cut out and put back" {

@@ -73,6 +73,27 @@ test "an edit that reshapes the tree does less than ten times the average work" 
   expect (try costs.max()) < 10 * costs.sum() / costs.size
 }
 
+// Returns the steps that pasting some bits and cutting them out takes, once the spot has settled.
+fn steps_back_and_forth(take bits: BitString, at: Size, pasted: BitString) -> Int {
+  var start = 0
+  for round in 0..20 {
+    if round == 10 { start = steps_so_far() }
+    bits.insert_all(at, pasted)
+    bits.remove_range(at, at + pasted.size())
+  }
+
+  steps_so_far() - start
+}
+
+// Giving the room back at once would pack and unpack a leaf, or split and merge it, in each round.
+test "pasting and cutting at one spot does about as much work in sparse bits as in random ones" {
+  (size, at) = (500_000, each(0, 250_000, 24_576, 24_575))
+  pasted = each(multiples(2, 200), multiples(2, 1000), multiples(2, 5000), multiples(100, 5000))
+  var rng = random.new(12)
+  expect steps_back_and_forth(multiples(1000, size), at, pasted)
+    < 3 * steps_back_and_forth(noise(edit rng, size), at, pasted) / 2
+}
+
 type Form = new_string | in_place | count
 
 // Returns the steps that combining takes. A new string leaves out the position.
