@@ -94,11 +94,22 @@ The bits are in the leaves of a B-tree, whose branches keep running totals of bi
 - A **sparse** leaf has up to 65,535 bits, with at most 63 runs of ones. It keeps only the totals, which say where each run is.
 - A **uniform** leaf has bits that are all the same. It keeps only a length, which can be any size.
 
+A sparse leaf also merges with a neighbor that isn't packed, if the two have under 32,768 bits and their runs fit.
+
 Up to 495 of the last bits stay outside the tree, so a push takes about 3 ns. A string that's filled, converted or pushed to no more than that takes no heap.
 
-Random bits take 1.15 to 1.35 bits of memory each. If one in a thousand is set, or they come in long runs, they take under 0.2. But if you get there by overwriting random bits, they keep the room that those took, until a whole leaf is uniform. Combining packs its result afresh, so a new string, or one that's combined in place from end to end, takes about the room that converting its bits would. `bits.combine(:or, 0, BitString.filled(bits.size(), false))` does nothing else.
+These are the figures to plan by. They're what `heap_bytes()` gives, which leaves out the allocator's overhead, and memory that the allocator keeps for reuse.
 
-Whatever you delete or combine, a string takes at most two bits for each bit, plus 1 KB. That leaves out the allocator's overhead, and memory that the allocator keeps for reuse.
+| The string | Bits of memory for each bit, at most | Plus |
+|-|-:|-:|
+| Any string, whatever you edit, delete or combine | 1.65 | 1 KB |
+| Random bits that were just converted or pushed | 1.2 | 1 KB |
+| Sparse bits, if none were deleted | 0.2 | 10 KB |
+| Sparse bits, after any deleting | 0.35 | 10 KB |
+
+Only the first row covers random bits that were edited. Removing two of every three, one at a time, left 1.57 bits each.
+
+Combining packs its result afresh, so a new string, or one that's combined in place from end to end, takes about the room that converting its bits would. `bits.combine(:or, 0, BitString.filled(bits.size(), false))` does nothing else.
 
 These are rough times for random bits at random positions, on one core of a shared Xeon server with AVX-512. To measure your own, build bench/main.stet and give it a number of bits.
 
@@ -164,7 +175,7 @@ Every answer should be the one that a plain list of bits would give after the sa
 - `count_combined` gives the ones that you'd find by combining the range and the other string one bit at a time, wherever the range starts.
 - `remove_marked` leaves the bits that a plain list would have with the marked positions taken out. The string is shorter by the number of marks that are one, and has lost exactly the ones that were marked.
 - The tree stays balanced and shallow. Below the root, each leaf has at least 8,192 bits and each branch 11 to 32 children. So a tree with d levels of branches has at least 16,384 × 11^(d - 1) bits.
-- The storage is never mostly empty: `heap_bytes()` is at most `size() / 4 + 1024`. That this figure is the memory that the string really holds is only tested.
+- The storage is never mostly empty: `heap_bytes()` is at most 1.65 bits for each bit, plus 1 KB. That this figure is the memory that the string really holds is only tested.
 - A leaf whose bits are all the same is stored as just a length.
 - The counts that the tree keeps always match its bits, and never overflow.
 

@@ -457,10 +457,10 @@ internal fn Node.slice(self, from: Int, to: Int) -> Node<min_size, fanout> {
 const node_bytes = 64
 
 internal fn Node.heap_bytes(self) -> Int {
-  claim @has_only_child() or result <= @size() / 4 + 1024
+  claim @has_only_child() or result <= @size() * 33 / 160 + 1024
 
   // It has enough to spare for its place in its parent, and its share of the parent's counts.
-  claim if @is_full_enough() { 4 * (result + node_bytes + 64) <= @size() }
+  claim if @is_full_enough() { 160 * (result + node_bytes + 58) <= 33 * @size() }
 
   match self {
     :leaf(leaf) => leaf.heap_bytes()
@@ -468,7 +468,7 @@ internal fn Node.heap_bytes(self) -> Int {
       var bytes = branch.counts.heap_bytes()
       for done, child in branch.children {
         invariant @has_only_child()
-          or 4 * (bytes - 16 * fanout + 64 * done) <= branch.counts.bits_before(done)
+          or 160 * (bytes - 16 * fanout + 58 * done) <= 33 * branch.counts.bits_before(done)
 
         bytes += node_bytes + child.heap_bytes()
       }

@@ -137,9 +137,9 @@ pub fn BitString.count_zeros(self) -> Size {
 }
 
 // Returns the memory that the leaves and the tree take, not counting the allocator's overhead. It's
-// at most `size() / 4 + 1024`, which is two bits for each bit. Working it out visits every leaf.
+// at most 1.65 bits for each bit, plus 1 KB. Working it out visits every leaf.
 pub fn BitString.heap_bytes(self) -> Int {
-  claim result <= @size() / 4 + 1024
+  claim result <= @size() * 33 / 160 + 1024
 
   @tree.heap_bytes()
 }

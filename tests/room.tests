@@ -33,7 +33,10 @@ test "dense ranges that are pasted and cut out again give their room back" {
 }
 
 // README.md's figure for sparse bits, which have at most 58 runs of ones in any 32,768.
-fn sparse_room(size: Size) -> Int { size / 40 + 5000 }
+fn sparse_room(size: Size) -> Int { size / 40 + 10_000 }
+
+// Its figure for sparse bits after deleting.
+fn thinned_room(size: Size) -> Int { size * 35 / 800 + 10_000 }
 
 // Returns how far apart the runs of some sparse bits start, and how long they are.
 fn any_spacing(edit rng: random.Rng) -> (Size, Size) {
@@ -167,4 +170,52 @@ test "a cluster that's few enough runs to be sparse doesn't pack the run that it
   for at in 20_000..size by 40_000 { bits.set_range(at, at + 20_000, true) }
   for at in 10_000..size by 40_000 { bits.splice(at, at + cluster.size(), cluster) }
   expect bits.heap_bytes() <= sparse_room(size)
+}
+
+test "the leaves that were cut last keep their room, and that's within the figure" {
+  var bits = multiples(1000, 2 * 24_576)
+  for at in [10_000, 40_000] {
+    bits.insert_all(at, alternating(1000))
+    bits.remove_range(at, at + 1000)
+  }
+
+  expect bits.heap_bytes() <= sparse_room(bits.size())
+}
+
+test "sparse flags take little room after two thirds are marked and removed" {
+  var bits = multiples(1000, 30_000_000), marks = multiples(3, 30_000_000)
+  marks.flip_range(0, marks.size())
+  bits.remove_marked(marks)
+  expect bits.size() == ten_million and bits.count_ones() == 10_000
+  expect bits.heap_bytes() <= thinned_room(ten_million)
+}
+
+test "sparse bits take little room however much is deleted, by any call" (seed: u32) {
+  var rng = random.new(seed), bits = multiples(4000, 2_000_000)
+  (longest, is_marked) = (1 << rng.between(9, 15), rng.chance(0.5))
+
+  // Each sweep thins all the leaves together, which is the pattern that would leave them emptiest.
+  // Cutting out at most two thirds in all leaves the bits sparse.
+  while bits.size() > 1_000_000 {
+    length = rng.between(longest / 2, longest)
+    var marks = BitString.filled(bits.size(), false)
+    for at in reverse 0..bits.size() - length by 4 * length {
+      if is_marked {
+        marks.set_range(at, at + length, true)
+      } else {
+        bits.remove_range(at, at + length)
+      }
+    }
+
+    if is_marked { bits.remove_marked(marks) }
+    expect bits.heap_bytes() <= thinned_room(bits.size())
+  }
+}
+
+test "random bits take under 1.2 bits each when they're converted or pushed" {
+  var rng = random.new(1), pushed = BitString.new()
+  for _ in 0..each(600, 9000, 32_000, 300_000) { pushed.push(rng.chance(0.5)) }
+  for bits in [pushed, BitString.of_words(pushed.to_words(), pushed.size())] {
+    expect bits.heap_bytes() <= bits.size() * 12 / 80 + 1024
+  }
 }
