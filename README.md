@@ -109,6 +109,13 @@ These are the figures to plan by. They're what `heap_bytes()` gives, which leave
 
 Only the first row covers random bits that were edited. Removing two of every three, one at a time, left 1.57 bits each.
 
+**Sparse bits** have at most 58 runs of ones in any 32,768 bits in a row, and have had all along. So one flag in every thousand is sparse, and so are runs of 300 bits or more. Flags that come in clusters may not be, however few there are in all: 64 separate ones together, once in each 64,000 bits, take 0.45 bits each.
+
+**Dense bits** are those that break that rule, and they cost room only near themselves. Among sparse bits, each stretch of them adds at most 1.65 bits for each of its bits, plus 10 KB, however many sparse bits you insert beside it later.
+- Cutting it out with `remove_range` gives that room back, and counts as deleting. Ten million flags of one in a thousand took 0.11 bits each after 1,000 dense bits were pasted and cut out in 400 places.
+- If you overwrite it, or remove it one bit at a time, the stretch around it may go on taking that room. So it may if you cut under 496 bits from a leaf, and they have fewer runs than are left right beside them.
+- The last two leaves that were cut keep their room until you cut elsewhere, so that editing one spot back and forth stays quick. The 10 KB for sparse bits covers them.
+
 Combining packs its result afresh, so a new string, or one that's combined in place from end to end, takes about the room that converting its bits would. `bits.combine(:or, 0, BitString.filled(bits.size(), false))` does nothing else.
 
 These are rough times for random bits at random positions, on one core of a shared Xeon server with AVX-512. To measure your own, build bench/main.stet and give it a number of bits.

@@ -219,3 +219,22 @@ test "random bits take under 1.2 bits each when they're converted or pushed" {
     expect bits.heap_bytes() <= bits.size() * 12 / 80 + 1024
   }
 }
+
+test "ones that come in clusters aren't sparse, and each cluster costs room only near itself" {
+  var row = List.filled(ten_million / 64, u64(0))
+  for start in 0..row.size by 1000 { row[start..start + 2].fill(0x5555_5555_5555_5555) }
+  bits = BitString.of_words(row, ten_million)
+  expect bits.count_ones() == 10_048 and bits.ones_before(32_768) > 58
+  expect bits.heap_bytes() <= sparse_room(ten_million) + 157 * dense_room(128)
+  expect bits.heap_bytes() <= 565_760
+}
+
+test "clusters that are only just sparse take little room, converted or set" {
+  var bits = BitString.filled(2_000_000, false)
+  for start in 0..bits.size() - 116 by each(32_768 + 116, 50_000) {
+    for at in start..start + 116 by 2 { bits.set(at, true) }
+  }
+
+  expect bits.heap_bytes() <= sparse_room(bits.size())
+  expect BitString.of_words(bits.to_words(), bits.size()).heap_bytes() <= sparse_room(bits.size())
+}
