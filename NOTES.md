@@ -21,10 +21,11 @@ None.
 - Two strings combine by and, or, exclusive or and and-not, into a new string, in place at a position, or as a count of the ones that the range would then have.
 - A new string needs two of the same size. The other forms need the range to lie inside the first string, so an empty second string may be at any position up to the size. Anything else panics before anything changes.
 - A string that a combination only reads is neither changed nor copied, and a count builds no result.
+- There's one exception, for that string and for marks. Stet copies the second string before a call that edits the first, if they might be the same one: a string that's given to itself, or two in one list, array or map that are picked at run time. Picking them with `edit_two` avoids the copy.
 - A combination's time and working memory follow the storage of the range and the second string, plus a logarithm of the sizes.
 - A new string from freshly converted random bits, a million or more, is no slower than going through words by hand. README.md gives the other times.
 - A nearly uniform result takes about the room that the same bits take when freshly converted, if it's a new string or the range is the whole string.
 - The marks for a removal have to be the same size as the string, or it panics before anything changes. Both may be empty.
-- The marks are neither changed nor copied, except that a string may be copied if it's given as its own marks.
+- The marks are neither changed nor copied, apart from that exception.
 - Removing marked bits edits the string where it is, and doesn't build the whole result beside the old bits. On a hundred million random bits, it holds at most 4 MB more than the two strings did. That leaves out freed memory that the allocator keeps.
 - Its time follows the storage of the two strings. On dense marks it's quicker than removing the bits one at a time.

@@ -44,7 +44,7 @@ fn main() {
 - `combine(operator, at, other)` combines bit i of `other` into the bit at `at + i`, and leaves the rest alone.
 - `count_combined(operator, at, other)` counts the ones that the range would have after `combine`, without building them.
 
-The last two panic before anything changes, unless the range lies inside the string. A string that's only read isn't copied, unless you `combine` it into itself.
+The last two panic before anything changes, unless the range lies inside the string. `combined` and `count_combined` copy neither string. `combine` only copies `other` if it's the string itself, or [in the same list](#two-strings-in-one-list).
 
 ## Removing the marked bits
 
@@ -64,7 +64,39 @@ fn main() {
 }
 ```
 
-It panics before anything changes, unless the marks are the same size as the string. The marks are left as they are, and aren't copied unless you give a string as its own marks.
+It panics before anything changes, unless the marks are the same size as the string. The marks are left as they are, and are only copied if they're the string itself, or in the same list.
+
+## Two strings in one list
+
+Stet copies an argument before a call if the call might change it, and this package can't prevent that. So `flags[i].remove_marked(flags[j])` and `flags[i].combine(:and, 0, flags[j])` copy all of `flags[j]`, unless the indexes are constants that differ. Testing `i != j` first doesn't help. The same goes for two strings in one array or map, or in the fields of one list's items. The bits are right either way, but a copy of a hundred million random bits takes 14 MB and several milliseconds.
+
+Pick the two with `edit_two`, which lists and maps both have, and neither is copied. It panics if the indexes are equal.
+
+```stet
+import local/bit_string { BitString }
+
+fn remove_rows(edit flags: List<BitString>, from: Int, marked_by: Int) {
+  flags.edit_two(from, marked_by, (edit bits, edit marks) => bits.remove_marked(marks))
+}
+
+fn filter(edit flags: List<BitString>, target: Int, mask: Int) {
+  flags.edit_two(target, mask, (edit bits, edit other) => bits.combine(:and, 0, other))
+}
+
+fn main() {
+  var flags: List<BitString> = [
+    BitString.of([true, true, false, true]),    // 1101
+    BitString.of([true, false, true, true]),    // 1011
+    BitString.of([false, true, false, false]),  // 0100
+  ]
+
+  filter(edit flags, 0, 1)                      // 1001
+  remove_rows(edit flags, 0, 2)
+  Console.print("{flags[0]}")                   // 101
+}
+```
+
+`stet check FILE --copies` shows whether a call of yours makes a copy.
 
 ## Calls
 
@@ -199,6 +231,7 @@ The claims on the calls are in storage/string.stet, with what they mean by remov
 - `combine` on part of a string leaves the bits that plain lists would, and as many ones in the range as `count_combined` said. All three forms are tested against lists of bits, and against lists of runs of up to 2^56 bits.
 - Combining costs no more for longer runs, copies neither string, and packs a nearly uniform result about as tightly as converting does.
 - `remove_marked` doesn't panic on marks of the right size. It costs no more for longer runs, does less work on dense marks than one at a time, and needs under 4 MB to spare on a hundred million bits.
+- Neither call copies a second string that's picked from the same list with `edit_two`.
 - `heap_bytes()` is the memory that the string really holds.
 - The logarithmic calls do less than twice the work on 64 times as many bits, and so does combining 100 bits into them.
 - Neighboring runs of the same bit in a branch are merged, and pushed bits that seldom change take little room.

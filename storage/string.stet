@@ -294,7 +294,8 @@ pub fn BitString.remove_range(edit self, from: Int, to: Int) -> ignorable BitStr
   BitString { tree: @tree.splice(from, to, Storage.run(0, false)) }
 }
 
-// Removes each bit whose mark is one. The bits that stay close up, in their old order.
+// Removes each bit whose mark is one. The bits that stay close up, in their old order. If both
+// strings are in one list, pick them with `edit_two`, or the marks are copied first.
 pub fn BitString.remove_marked(edit self, marks: BitString) {
   require marks.size() == @size()
 
@@ -379,6 +380,7 @@ pub fn BitString.combined(self, operator: Operator, other: BitString) -> BitStri
 }
 
 // Combines bit i of another string into the bit at `at + i`, and leaves the rest as they are.
+// If both are in one list, pick them with `edit_two`, or `other` is copied first.
 pub fn BitString.combine(edit self, operator: Operator, at: Int, other: BitString) {
   require 0 <= at <= @size() - other.size()
 

@@ -300,3 +300,32 @@ test "removing marks from long runs doesn't hold a second tree" {
     () => (stripes(count, length, 0), stripes(count, length, length / 2)),
   ) == count * length / 2
 }
+
+test "marks that are picked from the same list with edit_two aren't copied" {
+  (i, j) = each((0, 1), (1, 0))
+  size = tasks.isolated(limits: tasks.Limits { memory: 50_000_000 }, () => {
+    var rng = random.new(13), flags: List<BitString> = [BitString.new(), BitString.new()]
+    flags[i] = noise(edit rng, 100_000_000)
+    flags[j] = multiples(100, 100_000_000)
+    ballast = List.filled(memory_left() - 4_000_000, u8(0))
+    flags.edit_two(i, j, (edit bits, edit marks) => bits.remove_marked(marks))
+    expect not ballast.is_empty()
+    flags[i].size()
+  })
+
+  expect size == 99_000_000
+}
+
+test "a second string in the same list is copied if it's indexed, and not with edit_two" {
+  (i, j) = each((0, 1), (1, 0))
+  var rng = random.new(14), flags = List.filled(2, BitString.filled(100_000_000, false))
+  flags[j] = noise(edit rng, 100_000_000)
+  expect sim.bytes_allocated(() => {
+    flags.edit_two(i, j, (edit bits, edit other) => bits.combine(:and, 0, other))
+  }) < 5000
+
+  expect flags[i] == BitString.filled(100_000_000, false)
+
+  // If Stet stops making this copy, README.md no longer needs its warning.
+  expect sim.bytes_allocated(() => flags[i].combine(:and, 0, flags[j])) >= flags[j].heap_bytes()
+}
