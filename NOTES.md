@@ -13,11 +13,14 @@ None.
 7. Combining never spells out a long run, and nor does removing marked bits. Spelling out a run means taking time or memory for its length.
 8. Removing the marked bits leaves what a plain list would have with those positions taken out, however each string was built.
 9. The string is then shorter by exactly the number of marks that are one, and has lost exactly the ones that were marked.
+10. A few dense bits cost room only near themselves, however many sparse flags or long runs are inserted beside them later.
+11. Each promise about memory in README.md holds for every string and call that its words cover.
 
 ## Other rules
 - Looking up a bit outside the string gives none. Any other bad position panics before anything changes.
 - A run may have any length up to 2^56, which is also the most bits that a string has.
-- Only combining has to shrink a leaf that's nearly uniform. The other edits needn't.
+- Edits shrink nearly uniform bits as far as README.md's figures need. Only combining has to pack them as tightly as converting does.
+- Giving room back mustn't slow a spot that's edited back and forth.
 - Two strings combine by and, or, exclusive or and and-not, into a new string, in place at a position, or as a count of the ones that the range would then have.
 - A new string needs two of the same size. The other forms need the range to lie inside the first string, so an empty second string may be at any position up to the size. Anything else panics before anything changes.
 - A string that a combination only reads is neither changed nor copied, and a count builds no result.

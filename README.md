@@ -141,12 +141,12 @@ These are the figures to plan by. They're what `heap_bytes()` gives, which leave
 
 Only the first row covers random bits that were edited. Removing two of every three, one at a time, left 1.57 bits each.
 
-**Sparse bits** have at most 58 runs of ones in any 32,768 bits in a row, and have had all along. So one flag in every thousand is sparse, and so are runs of 300 bits or more. Flags that come in clusters may not be, however few there are in all: 64 separate ones together, once in each 64,000 bits, take 0.45 bits each.
+**Sparse bits** have at most 58 runs of ones in any 32,768 bits in a row, and have had all along. So one flag in every thousand is sparse, and so are runs of 300 bits or more. Flags that are set at random at that rate break the rule too seldom to matter. Flags that come in clusters may not be, however few there are in all: 64 separate ones together, once in each 64,000 bits, take 0.45 bits each.
 
 **Dense bits** are those that break that rule, and they cost room only near themselves. Among sparse bits, each stretch of them adds at most 1.65 bits for each of its bits, plus 10 KB, however many sparse bits you insert beside it later.
 - Cutting it out with `remove_range` gives that room back, and counts as deleting. Ten million flags of one in a thousand took 0.11 bits each after 1,000 dense bits were pasted and cut out in 400 places.
 - If you overwrite it, or remove it one bit at a time, the stretch around it may go on taking that room. So it may if you cut under 496 bits from a leaf, and they have fewer runs than are left right beside them.
-- The last two leaves that were cut keep their room until you cut elsewhere, so that editing one spot back and forth stays quick. The 10 KB for sparse bits covers them.
+- The last two leaves that were cut may keep their room until you cut elsewhere, so that editing one spot back and forth stays quick. The 10 KB for sparse bits covers them.
 
 Combining packs its result afresh, so a new string, or one that's combined in place from end to end, takes about the room that converting its bits would. `bits.combine(:or, 0, BitString.filled(bits.size(), false))` does nothing else.
 
@@ -164,9 +164,9 @@ bench/load.stet pushes ten million flags, gives them ten million mixed calls, cu
 
 | Shape | A round | Memory when built | After the calls | After the cut |
 |-|-:|-:|-:|-:|
-| Half set at random | 0.57 s | 1,459 KB | 1,597 KB | 165 KB |
-| One in a thousand set | 0.38 s | 63 KB | 107 KB | 24 KB |
-| Runs of 1 to 20,000 | 0.39 s | 57 KB | 105 KB | 24 KB |
+| Half set at random | 0.57 s | 1,459 KB | 1,589 KB | 165 KB |
+| One in a thousand set | 0.38 s | 63 KB | 99 KB | 18 KB |
+| Runs of 1 to 20,000 | 0.39 s | 57 KB | 98 KB | 20 KB |
 
 bench/combine.stet times the exclusive or of two strings of the same shape. "By hand" writes both out as words, combines those and converts back.
 
@@ -222,7 +222,7 @@ Every answer should be the one that a plain list of bits would give after the sa
 - They don't say which bits, or how many, you get from any other call that makes, edits or copies a string, however short it is. That includes `of`, `push`, `insert`, `remove`, `set`, `flip`, `splice`, `slice`, and `combine` on part of a string. A mistake there would give a string with the wrong bits, which it would then count correctly.
 - They don't cover reading a string out with `iter`, `to_words` or printing, or comparing two with `==`.
 - They're about calls that return, so they don't rule out a panic or an endless loop.
-- They don't bound a call's time or working memory. The times above, and the memory for each shape of bits, are measurements.
+- They don't bound a call's time or working memory. The times above are measurements, and so is the memory for each shape of bits.
 
 The claims on the calls are in storage/string.stet, with what they mean by removing marked bits in storage/lists.stet. Those on the storage are under the types `Leaf`, `Branch`, `Tree`, `Counts` and `ChildCounts`. The helpers that move bits within one block have claims too, in storage/block.stet.
 
@@ -234,7 +234,9 @@ The claims on the calls are in storage/string.stet, with what they mean by remov
 - Neither call copies a second string that's picked from the same list with `edit_two`.
 - `heap_bytes()` is the memory that the string really holds.
 - The logarithmic calls do less than twice the work on 64 times as many bits, and so does combining 100 bits into them.
-- Neighboring runs of the same bit in a branch are merged, and pushed bits that seldom change take little room.
+- Neighboring runs of the same bit in a branch are merged.
+- The figures for random, sparse and dense bits hold, whichever calls wrote, inserted, cut or joined them.
+- Pasting and cutting at one spot does about as much work in sparse bits as in random ones.
 - A billion bits can be edited, searched, restored, combined, thinned by marks and deleted in an optimized build.
 
 The tests check the tree's shape too, with both real leaves and tiny ones. The proofs are about the real ones.
