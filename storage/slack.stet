@@ -3,8 +3,8 @@
 // last two leaves that got some keep it, which is enough for a spot that lies across two.
 //
 // This is where those leaves start. No answer depends on it. A leaf that's split or merged has no
-// slack, so its old start may come to be any number, and then stands for the nearest leaf. So a
-// root that's a leaf may always have slack.
+// slack, so its old start may end up inside another or outside the tree, and then stands for the
+// nearest leaf. So a root that's a leaf may always have slack.
 
 internal data Slack { older: Int = 0, newer: Int = 0 }
 
@@ -19,7 +19,8 @@ internal inline fn Slack.add(edit self, at: Int, bits: Int) {
   @newer += if at < @newer { bits } else { 0 }
 }
 
-// Returns the starts in a copy of the bits from a position on.
-internal inline fn Slack.counted_from(self, from: Int) -> Slack {
-  Slack { older: @older - from, newer: @newer - from }
+// Returns the starts in a copy of a range. One that's outside it moves to its edge, or slices of
+// slices could take it ever further away.
+internal inline fn Slack.within(self, from: Int, to: Int) -> Slack {
+  Slack { older: @older.clamp(from, to) - from, newer: @newer.clamp(from, to) - from }
 }

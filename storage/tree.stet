@@ -314,7 +314,7 @@ internal fn Tree.split_off(edit self, at: Int) -> Tree<min_size, fanout> {
 internal simd fn Tree.slice(self, from: Int, to: Int) -> Tree<min_size, fanout> {
   if from == to { return Tree.run(0, false) }
   if not is_short(min_size, to - from) {
-    return Tree.of(Node.root_of([@root.slice(from, to)]), @slack.counted_from(from))
+    return Tree.of(Node.root_of([@root.slice(from, to)]), @slack.within(from, to))
   }
 
   first = @part_at(from, to)

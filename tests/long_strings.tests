@@ -163,3 +163,15 @@ test "removing marks of any size up to the largest matches a list of runs" (seed
     expect_matches(bits, runs)
   }
 }
+
+test "the longest string can be halved by a slice and regrown, any number of times" {
+  (half, from) = (max_size / 2, each(0, max_size / 2))
+  var string = BitString.filled(max_size, false)
+  string.set(max_size - 20_000, true)
+  for _ in 0..1000 {
+    string = string.slice(from, from + half)
+    string.insert_all(0, BitString.filled(half, false))
+  }
+
+  expect string.size() == max_size and string.count_ones() == Int(from > 0)
+}
