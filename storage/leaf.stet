@@ -5,7 +5,7 @@
 // - A *sparse* leaf needs no blocks. Each piece is some ones followed by some zeros, so the totals
 //   say where every bit is. It suits bits that seldom differ from the one before.
 
-part in_place, rebuild, proofs/leaf
+part builder, convert, in_place, invert, parts, rebuild, proofs/leaf
 
 import ./block { Block }
 import ./chunk { Chunk }

@@ -4,188 +4,6 @@
 
 part of leaf
 
-// A range of a leaf's bits.
-internal type Part<min_size> { leaf: read Leaf<min_size>, from: Int, to: Int }
-  claim 0 <= @from <= @to <= @leaf.size
-
-internal inline fn Leaf.part(self, from: Int, to: Int) -> Part<min_size> {
-  require 0 <= from <= to <= @size
-
-  Part { leaf: self, from, to }
-}
-
-internal inline fn Leaf.whole(self) -> Part<min_size> { @part(0, @size) }
-
-internal inline fn Part.size(self) -> Int { @to - @from }
-
-internal inline fn Part.ones(self) -> Int { @leaf.ones_up_to(@to) - @leaf.ones_up_to(@from) }
-
-inline fn Leaf.ones_up_to(self, at: Int) -> Int {
-  proved require 0 <= at <= @size
-  claim result == @rank(at)
-
-  proof ones_are_counted(self)
-
-  if at == @size { @ones } else { @ones_before(at) }
-}
-
-inline fn Part.pieces(self) -> Int {
-  claim result == pieces_in(self)
-
-  if @size() == 0 { return 0 }
-  counts = @leaf.counts else return 1
-  counts.find(@to - 1).index - counts.find(@from).index + 1
-}
-
-spec fn pieces_in<min_size>(part: Part<min_size>) -> Int {
-  claim 0 <= result < slots and (part.leaf.blocks.size == 0 or result <= part.leaf.blocks.size)
-
-  if part.from == part.to { return 0 }
-  counts = part.leaf.counts else return 1
-  counts.item_at(part.to - 1) - counts.item_at(part.from) + 1
-}
-
-// The most blocks that a part adds to a packed leaf.
-spec fn blocks_for<min_size>(part: Part<min_size>) -> Int {
-  claim result >= 0
-
-  if part.leaf.blocks.size > 0 {
-    pieces_in(part)
-  } else {
-    (part.to - part.from).ceil_div(piece_size(min_size))
-  }
-}
-
-internal spec fn size_of<min_size>(parts: [Part<min_size>]) -> Int {
-  parts.sum(part => part.to - part.from)
-}
-
-// The bits of some parts, one after another.
-internal spec fn bit_of_parts<min_size>(parts: [Part<min_size>], at: Int) -> Bool {
-  last = parts.last() else return false
-  earlier = parts[..parts.size - 1]
-  if at < size_of(earlier) {
-    bit_of_parts(earlier, at)
-  } else {
-    last.leaf.bit_at(last.from + at - size_of(earlier))
-  }
-}
-
-internal spec fn Leaf.has_bits_of(self, parts: [Part<min_size>]) -> Bool {
-  @size == size_of(parts) and every i in 0..@size { @bit_at(i) == bit_of_parts(parts, i) }
-}
-
-// Returns what's left of the part after it's cut down to a range. The range's positions count from
-// the part's start, and may be outside it.
-inline fn Part.within(self, from: Int, to: Int) -> Part<min_size> {
-  @leaf.part(@from + from.clamp(0, @size()), @from + to.clamp(0, @size()))
-}
-
-internal simd fn Leaf.of_words(source: [u64], from: Int, size: Int) -> Leaf<min_size> {
-  proved require 0 <= size <= max_fresh_size(min_size)
-  claim result.size == size
-    and every i in 0..size { result.bit_at(i) == words.bit_at(source, from + i) }
-
-  if sparse_of_words<min_size>(source, from, size) is some(leaf) { return leaf }
-
-  step = piece_size(min_size)
-  pieces = size.ceil_div(step)
-  var blocks = List<Block>(), items = [Item {}; slots]
-  blocks.reserve_exact(pieces)
-  for piece in 0..pieces {
-    invariant blocks.size == piece
-    invariant every i in 0..piece { items[i].bits == min(step, size - i * step) }
-
-    count = min(step, size - piece * step)
-    bits = words.read_block(source, from + piece * step, count)
-    proof block.holds_its_ones(bits, count)
-    blocks.push(bits)
-    items[piece] = Item { bits: count, ones: block.count_ones(bits) }
-  }
-
-  prove every i in 0..pieces + 1 { sum_of_bits(items[..i]) == min(i * step, size) }
-  counts = PieceCounts.of(items[..pieces])
-  prove every i in 0..pieces {
-    counts.bits_in(i) == items[i].bits and counts.ones_in(i) == items[i].ones
-  }
-
-  prove every i in 0..size {
-    stored_bit(counts, blocks, i) == words.bit_at(source, from + i)
-  } by {
-    bit_in_piece(counts, blocks, i / step, i % step)
-  }
-
-  Builder<min_size> { counts: Box.of(counts), pieces, blocks }.finish()
-}
-
-// The most runs of ones that are worth listing, in place of packing so many bits.
-inline fn most_runs(min_size: Int, size: Int) -> Int {
-  min(max_pieces(min_size) - 1, 2 + size / 64)
-}
-
-// Returns none unless the bits have few enough runs of ones to be worth listing.
-inline fn sparse_of_words<min_size>(source: [u64], from: Int, size: Int) -> Leaf<min_size>? {
-  proved require 0 <= size <= max_sparse_size(min_size)
-  claim if result is some(leaf) {
-    leaf.size == size and every i in 0..size { leaf.bit_at(i) == words.bit_at(source, from + i) }
-  }
-
-  if not words.has_few_runs(source, from, from + size, most_runs(min_size, size)) { return none }
-
-  var builder = Builder<min_size>.new(0)
-  add_pieces_of(edit builder.counts.value, edit builder.pieces, source, from, from + size)
-  builder.finish()
-}
-
-// Returns the leaf that `of_words` would, for bits that are laid out like its blocks. It keeps the
-// list, which mustn't have spare capacity.
-internal inline fn Leaf.of_blocks(take blocks: List<Block>, size: Int) -> Leaf<min_size> {
-  proved require 0 <= size <= max_fresh_size(min_size)
-    and blocks.size == blocks_needed(min_size, size)
-  proved require every k in 0..blocks.size {
-    block.ends_by(blocks[k], min(piece_size(min_size), size - k * piece_size(min_size)))
-  }
-
-  claim result.size == size
-  claim every i in 0..size {
-    result.bit_at(i) == block.bit_at(blocks[i / piece_size(min_size)], i % piece_size(min_size))
-  }
-
-  step = piece_size(min_size)
-  var items = [Item {}; slots], runs = 0
-  for piece, bits in blocks {
-    invariant every i in 0..piece {
-      items[i].bits == min(step, size - i * step)
-        and block.holds(blocks[i], items[i].bits, items[i].ones)
-    }
-
-    proof block.holds_its_ones(bits, min(step, size - piece * step))
-    items[piece] = Item { bits: min(step, size - piece * step), ones: block.count_ones(bits) }
-
-    // This misses a run that starts a block, so it only rules out that there are few.
-    if runs <= most_runs(min_size, size) { runs += later_runs(bits) }
-  }
-
-  prove every i in 0..blocks.size + 1 { sum_of_bits(items[..i]) == min(i * step, size) }
-  counts = PieceCounts.of(items[..blocks.size])
-  prove every i in 0..blocks.size {
-    counts.bits_in(i) == items[i].bits and counts.ones_in(i) == items[i].ones
-  }
-
-  prove every i in 0..size {
-    stored_bit(counts, blocks, i) == block.bit_at(blocks[i / step], i % step)
-  } by {
-    bit_in_piece(counts, blocks, i / step, i % step)
-  }
-
-  ones = counts.ones_before(slots - 1)
-  proof uniform_pieces(counts, blocks)
-  if is_uniform(size, ones) { return Leaf.run(size, ones > 0) }
-
-  leaf = Leaf<min_size> { size, ones, counts: Box.of(counts), blocks }
-  if runs > most_runs(min_size, size) { leaf } else { repacked([leaf.whole()], size) }
-}
-
 // Joins some parts, unless that's too much for one leaf. The result is only packed if it has dense
 // bits or is underfilled, unless the caller may leave it with slack, which slack.stet explains.
 internal simd fn joined<min_size>(
@@ -302,28 +120,6 @@ inline fn joined_packed<min_size>(parts: [Part<min_size>], blocks: Int) -> Leaf<
   builder.finish()
 }
 
-// Makes a packed leaf sparse, if it has few enough runs.
-internal simd fn Leaf.unpack(edit self) {
-  claim @size == old @size and every i in 0..@size { @bit_at(i) == (old self).bit_at(i) }
-
-  if not @is_packed() or @has_many_runs(@blocks.size) { return }
-
-  var row = words.padded_row(@size)
-  @copy_to(0, @size, edit row, 0)
-  if sparse_of_words<min_size>(row, 0, @size) is some(leaf) { self = leaf }
-}
-
-// Whether its first blocks have too many runs of ones to list, even without any that start one.
-inline fn Leaf.has_many_runs(self, blocks: Size) -> Bool {
-  var runs = 0
-  for bits in @blocks[..blocks] {
-    runs += later_runs(bits)
-    if runs > most_runs(min_size, @size) { return true }
-  }
-
-  false
-}
-
 // What a leaf was like before an edit.
 internal data Outline { size: Int, is_run: Bool, is_packed: Bool }
 
@@ -353,9 +149,6 @@ internal inline fn Leaf.is_no_denser_before(self, at: Int, cut: Chunk) -> Bool {
   left = later_runs(@blocks[counts.find(max(at - 1, 0)).index])
   max(left, 1) <= block.count_ones(block.run_starts(cut.bits, false))
 }
-
-// Counts a block's runs of ones, apart from one that starts it.
-inline fn later_runs(bits: Block) -> Int { block.count_ones(block.run_starts(bits, true)) }
 
 internal fn concat<min_size>(
   parts: [Part<min_size>],
@@ -490,345 +283,4 @@ internal fn Leaf.combine(self, next: Leaf<min_size>) -> List<Leaf<min_size>> {
     cut = @size - (enough - next.size)
     [@slice(0, cut), concat([@part(cut, @size), next.whole()])]
   }
-}
-
-// Inverts every bit. A sparse leaf may then need another piece, and if it has no room, it keeps the
-// first bits and returns the others.
-internal simd fn Leaf.flip_all(edit self) -> Leaf<min_size>? {
-  if not @is_packed() and @counts is some(counts) {
-    cut = if is_full(min_size, counts.value) {
-      counts.bits_before(max_pieces(min_size) / 2)
-    } else {
-      @size
-    }
-
-    prove cut == 0 or counts.item_at(cut - 1) < slots - 2
-    prove cut == @size or counts.item_at(cut) > 0
-    rest = if cut < @size { flipped_sparse(@part(cut, @size)) } else { none }
-    self = flipped_sparse(@part(0, cut))
-    return rest
-  }
-
-  @ones = @size - @ones
-  if edit @counts is some(counts) { flip_packed(edit counts.value, edit @blocks) }
-
-  none
-}
-
-inline fn flip_packed(edit counts: PieceCounts, edit blocks: [Block]) {
-  proved require counts_blocks(counts, blocks)
-  claim counts_blocks(counts, blocks) and counts.size() == (old counts).size()
-  claim counts.count_ones() == counts.size() - (old counts).count_ones()
-
-  counts.flip_all()
-  for piece in 0..blocks.size {
-    proof block.flipped_holds(blocks[piece], counts.bits_in(piece))
-    blocks[piece] = block.flipped(blocks[piece], counts.bits_in(piece))
-  }
-}
-
-// The part has to be whole pieces of a sparse leaf. Inverting them takes one more.
-simd fn flipped_sparse<min_size>(part: Part<min_size>) -> Leaf<min_size> {
-  require part.size() > 0
-
-  proved require pieces_in(part) < slots - 1
-
-  counts = part.leaf.counts else panic("a sparse leaf has counts")
-  var builder = Builder<min_size>.new(0)
-  first = counts.find(part.from).index
-  for piece in first..counts.find(part.to - 1).index + 1 {
-    invariant builder.is_sparse() and builder.pieces <= piece - first + 1
-    invariant builder.size() == counts.bits_before(piece) - counts.bits_before(first)
-
-    zeros = counts.bits_in(piece) - counts.ones_in(piece)
-    builder.add_piece(counts.ones_in(piece), 0)
-    builder.add_piece(zeros, zeros)
-  }
-
-  builder.finish()
-}
-
-// A leaf that's being put together from left to right.
-internal type Builder<min_size> { counts: Box<PieceCounts>, pieces: Int, blocks: List<Block> }
-
-internal spec fn Builder.size(self) -> Int { @counts.size() }
-internal spec fn Builder.bit_at(self, at: Int) -> Bool { stored_bit(@counts.value, @blocks, at) }
-
-internal spec fn Builder.is_sparse(self) -> Bool {
-  @blocks.size == 0 and ends_at(@counts.value, @pieces)
-}
-
-internal spec fn Builder.is_packed(self) -> Bool {
-  @blocks.size == @pieces and counts_blocks(@counts.value, @blocks)
-}
-
-// Whether it has an earlier builder's bits, and then those from a position in a leaf.
-spec fn Builder.has_added(
-  self,
-  earlier: Builder<min_size>,
-  leaf: Leaf<min_size>,
-  from: Int,
-) -> Bool {
-  every i in 0..@size() {
-    @bit_at(i)
-      == if i < earlier.size() { earlier.bit_at(i) } else { leaf.bit_at(from + i - earlier.size()) }
-  }
-}
-
-internal inline fn Builder.new(most_blocks: Int) -> Builder<min_size> {
-  claim result.pieces == 0 and result.size() == 0 and result.is_sparse() and result.is_packed()
-
-  var blocks = List<Block>()
-  blocks.reserve_exact(most_blocks)
-  Builder { counts: Box.of(PieceCounts.new()), pieces: 0, blocks }
-}
-
-// Returns how many more bits the last block should take.
-inline fn Builder.room(self) -> Int {
-  if @pieces == 0 { 0 } else { piece_size(min_size) - @counts.bits_in(@pieces - 1) }
-}
-
-inline fn Builder.add_chunk(edit self, chunk: Chunk) {
-  spec fits_last = chunk.size <= (old self).room()
-
-  proved require @is_packed() and chunk.size > 0 and (fits_last or @pieces < slots - 1)
-  claim @is_packed() and @size() == (old self).size() + chunk.size
-  claim @pieces == old @pieces + Int(not fits_last)
-  claim @room() == (if fits_last { (old self).room() } else { piece_size(min_size) }) - chunk.size
-  claim every i in 0..@size() {
-    @bit_at(i)
-      == if i < (old self).size() {
-        (old self).bit_at(i)
-      } else {
-        block.bit_at(chunk.bits, i - (old self).size())
-      }
-  }
-
-  if chunk.size <= @room() {
-    edit last = @blocks[@pieces - 1]
-    proof block.appended_holds(last, @counts.bits_in(@pieces - 1), chunk.bits, chunk.size)
-    last = block.appended(last, @counts.bits_in(@pieces - 1), chunk.bits)
-  } else {
-    @blocks.push(chunk.bits)
-    @pieces += 1
-  }
-
-  @counts.add(@pieces - 1, chunk.size, chunk.ones)
-}
-
-inline fn Builder.add_packed(edit self, part: Part<min_size>) {
-  proved require @is_packed() and @pieces + blocks_for(part) < slots
-  claim @is_packed() and @size() == (old self).size() + part.size()
-  claim @pieces <= old @pieces + blocks_for(part)
-  claim @has_added(old self, part.leaf, part.from)
-
-  Part { leaf, from, to } = part
-  if not leaf.is_packed() { return @add_unpacked(part) }
-  counts = leaf.counts else panic("a packed leaf has counts")
-  if from == to { return }
-
-  @add_chunk(leaf.chunk_at(from, to - from))
-  next = counts.find(from).index + 1
-  if counts.bits_before(next) < to { @add_blocks(leaf, counts.value, next, to) }
-}
-
-// Copies a packed leaf's blocks from `first` on, and cuts them off at a position.
-inline fn Builder.add_blocks(
-  edit self,
-  leaf: Leaf<min_size>,
-  counts: PieceCounts,
-  first: Int,
-  to: Int,
-) {
-  spec added = counts.item_at(to - 1) - first + 1
-
-  proved require leaf.is_packed() and leaf.counts is some(own) and identical(own.value, counts)
-  proved require @is_packed() and first >= 0 and 0 < to <= leaf.size and 0 < added < slots - @pieces
-  claim @is_packed() and @pieces == old @pieces + added
-  claim @size() == (old self).size() + to - counts.bits_before(first)
-  claim @has_added(old self, leaf, counts.bits_before(first))
-
-  last = counts.find(to - 1)
-  proof {
-    packed_size(@counts.value, @blocks)
-    packed_size(counts, leaf.blocks)
-    cut_in_piece(leaf, counts, last.index, to)
-    block.before_holds(leaf.blocks[last.index], to - last.start)
-  }
-
-  @blocks.extend(leaf.blocks[first..last.index])
-  @blocks.push(block.before(leaf.blocks[last.index], to - last.start))
-  @counts.append(@pieces, counts, first, to, leaf.ones_up_to(to))
-
-  @pieces = @blocks.size
-
-  spec kept = (old self).size()
-  prove every i in 0..kept { @bit_at(i) == (old self).bit_at(i) } by {
-    piece = (old self).counts.item_at(i)
-    bit_in_piece(@counts.value, @blocks, piece, i - @counts.bits_before(piece))
-  }
-
-  prove every i in kept..@size() {
-    @bit_at(i) == leaf.bit_at(counts.bits_before(first) + i - kept)
-  } by {
-    piece = @counts.item_at(i)
-    offset = i - @counts.bits_before(piece)
-    prove old @pieces <= piece < @pieces
-    bit_in_piece(counts, leaf.blocks, piece - old @pieces + first, offset)
-  }
-}
-
-// Packs bits that weren't in blocks, starting with as many as the last block has room for.
-inline fn Builder.add_unpacked(edit self, part: Part<min_size>) {
-  proved require not part.leaf.is_packed()
-  proved require @is_packed() and @pieces + blocks_for(part) < slots
-  claim @is_packed() and @size() == (old self).size() + part.size()
-  claim @pieces <= old @pieces + blocks_for(part)
-  claim @has_added(old self, part.leaf, part.from)
-
-  var at = part.from
-  while at < part.to {
-    // Each new block but the last has been filled.
-    invariant @pieces == old @pieces
-      or (@pieces > old @pieces
-        and 0 <= @room() < piece_size(min_size)
-        and (@pieces - old @pieces) * piece_size(min_size) - @room() <= at - part.from)
-
-    room = if @room() > 0 { @room() } else { piece_size(min_size) }
-    chunk = part.leaf.chunk_at(at, min(room, part.to - at))
-    @add_chunk(chunk)
-    at += chunk.size
-  }
-}
-
-inline fn Builder.add_piece(edit self, size: Int, ones: Int) {
-  add_piece(edit @counts.value, edit @pieces, size, ones)
-}
-
-// Adds a run to a sparse leaf. It returns false if there's no room.
-internal inline fn Builder.add_run(edit self, size: Int, bit: Bool) -> Bool {
-  proved require @is_sparse() and 0 < size <= max_sparse_size(min_size) - @size()
-  claim if result {
-    @is_sparse() and @size() == (old self).size() + size and every i in 0..@size() {
-      @bit_at(i) == if i < (old self).size() { (old self).bit_at(i) } else { bit }
-    }
-  }
-
-  if bit and @pieces >= max_pieces(min_size) { return false }
-
-  @add_piece(size, if bit { size } else { 0 })
-  true
-}
-
-// Whether the first pieces have all the bits, and leave a slot for the total.
-spec fn ends_at(counts: PieceCounts, pieces: Int) -> Bool {
-  0 <= pieces < slots and counts.bits_before(pieces) == counts.size()
-}
-
-// Adds some ones and then some zeros to a sparse leaf.
-inline fn add_piece(edit counts: PieceCounts, edit pieces: Int, size: Int, ones: Int) {
-  proved require ends_at(counts, pieces)
-    and 0 <= ones <= size
-    and counts.size() + size <= u16.max_value()
-  proved require pieces < slots - 1 or ones == 0
-  claim has_grown(old counts, counts, size, ones) and ends_at(counts, pieces)
-  claim pieces <= max(old pieces + Int(ones > 0), Int(size > 0))
-  claim every i in 0..counts.size() {
-    stored_bit(counts, [], i)
-      == if i < (old counts).size() {
-        stored_bit(old counts, [], i)
-      } else {
-        i - (old counts).size() < ones
-      }
-  }
-
-  if size == 0 { return }
-
-  pieces += Int(
-    pieces == 0 or (ones > 0) & (counts.ones_in(pieces - 1) < counts.bits_in(pieces - 1))
-  )
-  counts.add(pieces - 1, size, ones)
-}
-
-// Whether a sparse leaf has kept its bits, and then has those from a position in a row.
-spec fn has_added_row(before: PieceCounts, after: PieceCounts, row: [u64], from: Int) -> Bool {
-  every i in 0..after.size() {
-    stored_bit(after, [], i)
-      == if i < before.size() {
-        stored_bit(before, [], i)
-      } else {
-        words.bit_at(row, from + i - before.size())
-      }
-  }
-}
-
-// Adds a range of a row's bits to a sparse leaf.
-inline fn add_pieces_of(
-  edit counts: PieceCounts,
-  edit pieces: Int,
-  row: [u64],
-  from: Int,
-  to: Int,
-) {
-  proved require ends_at(counts, pieces)
-    and from <= to
-    and counts.size() + to - from <= u16.max_value()
-  proved require max(pieces, 1) + words.runs_in(row, from, to) < slots
-  claim has_grown(old counts, counts, to - from, words.ones_in(row, from, to))
-    and ends_at(counts, pieces)
-  claim has_added_row(old counts, counts, row, from)
-
-  var at = from
-  while at < to {
-    invariant from <= at <= to and (at == from or at == to or words.starts_run(row, from, at))
-    invariant has_grown(old counts, counts, at - from, words.ones_in(row, from, at))
-    invariant ends_at(counts, pieces)
-      and pieces <= max(old pieces, 1) + words.runs_in(row, from, at)
-
-    zeros = words.run_end(row, at, to, true)
-    end = words.run_end(row, zeros, to, false)
-    proof {
-      words.uniform_ones(row, from, at, zeros, true)
-      words.runs_grow(row, from, at + 1, end)
-    }
-
-    add_piece(edit counts, edit pieces, end - at, zeros - at)
-    at = end
-  }
-}
-
-inline fn Builder.add_sparse(edit self, part: Part<min_size>) {
-  proved require @is_sparse() and has_no_blocks(part)
-  proved require @pieces + pieces_in(part) < slots and @size() + part.size() <= u16.max_value()
-  claim @is_sparse() and @size() == (old self).size() + part.size()
-  claim @pieces <= old @pieces + pieces_in(part)
-  claim @has_added(old self, part.leaf, part.from)
-
-  Part { leaf, from, to } = part
-  counts = leaf.counts else return @add_piece(part.size(), part.ones())
-  if from == to { return }
-
-  (first, last) = (counts.find(from).index, counts.find(to - 1).index)
-
-  ones_to_end = leaf.ones_up_to(to)
-  @add_piece(
-    min(counts.bits_before(first + 1), to) - from,
-    min(counts.ones_before(first + 1), ones_to_end) - leaf.ones_before(from),
-  )
-  if last == first { return }
-
-  @counts.append(@pieces, counts.value, first + 1, to, ones_to_end)
-  @pieces += last - first
-}
-
-internal inline fn Builder.finish(take self) -> Leaf<min_size> {
-  proved require @is_sparse() or (@is_packed() and 448 * (@pieces - 2) <= @size())
-  claim result.size == @size() and every i in 0..@size() { result.bit_at(i) == @bit_at(i) }
-
-  proof uniform_pieces(@counts.value, @blocks)
-  (size, ones) = (@counts.bits_before(@pieces), @counts.ones_before(@pieces))
-  if is_uniform(size, ones) { return Leaf.run(size, ones > 0) }
-
-  @blocks.shrink_to_fit()
-  Leaf { size, ones, counts: take @counts, blocks: take @blocks }
 }

@@ -1,0 +1,133 @@
+// Makes a leaf from plain words or blocks, and lists its runs in place of packing them if it can.
+
+part of leaf
+
+internal simd fn Leaf.of_words(source: [u64], from: Int, size: Int) -> Leaf<min_size> {
+  proved require 0 <= size <= max_fresh_size(min_size)
+  claim result.size == size
+    and every i in 0..size { result.bit_at(i) == words.bit_at(source, from + i) }
+
+  if sparse_of_words<min_size>(source, from, size) is some(leaf) { return leaf }
+
+  step = piece_size(min_size)
+  pieces = size.ceil_div(step)
+  var blocks = List<Block>(), items = [Item {}; slots]
+  blocks.reserve_exact(pieces)
+  for piece in 0..pieces {
+    invariant blocks.size == piece
+    invariant every i in 0..piece { items[i].bits == min(step, size - i * step) }
+
+    count = min(step, size - piece * step)
+    bits = words.read_block(source, from + piece * step, count)
+    proof block.holds_its_ones(bits, count)
+    blocks.push(bits)
+    items[piece] = Item { bits: count, ones: block.count_ones(bits) }
+  }
+
+  prove every i in 0..pieces + 1 { sum_of_bits(items[..i]) == min(i * step, size) }
+  counts = PieceCounts.of(items[..pieces])
+  prove every i in 0..pieces {
+    counts.bits_in(i) == items[i].bits and counts.ones_in(i) == items[i].ones
+  }
+
+  prove every i in 0..size {
+    stored_bit(counts, blocks, i) == words.bit_at(source, from + i)
+  } by {
+    bit_in_piece(counts, blocks, i / step, i % step)
+  }
+
+  Builder<min_size> { counts: Box.of(counts), pieces, blocks }.finish()
+}
+
+// The most runs of ones that are worth listing, in place of packing so many bits.
+inline fn most_runs(min_size: Int, size: Int) -> Int {
+  min(max_pieces(min_size) - 1, 2 + size / 64)
+}
+
+// Returns none unless the bits have few enough runs of ones to be worth listing.
+inline fn sparse_of_words<min_size>(source: [u64], from: Int, size: Int) -> Leaf<min_size>? {
+  proved require 0 <= size <= max_sparse_size(min_size)
+  claim if result is some(leaf) {
+    leaf.size == size and every i in 0..size { leaf.bit_at(i) == words.bit_at(source, from + i) }
+  }
+
+  if not words.has_few_runs(source, from, from + size, most_runs(min_size, size)) { return none }
+
+  var builder = Builder<min_size>.new(0)
+  add_pieces_of(edit builder.counts.value, edit builder.pieces, source, from, from + size)
+  builder.finish()
+}
+
+// Returns the leaf that `of_words` would, for bits that are laid out like its blocks. It keeps the
+// list, which mustn't have spare capacity.
+internal inline fn Leaf.of_blocks(take blocks: List<Block>, size: Int) -> Leaf<min_size> {
+  proved require 0 <= size <= max_fresh_size(min_size)
+    and blocks.size == blocks_needed(min_size, size)
+  proved require every k in 0..blocks.size {
+    block.ends_by(blocks[k], min(piece_size(min_size), size - k * piece_size(min_size)))
+  }
+
+  claim result.size == size
+  claim every i in 0..size {
+    result.bit_at(i) == block.bit_at(blocks[i / piece_size(min_size)], i % piece_size(min_size))
+  }
+
+  step = piece_size(min_size)
+  var items = [Item {}; slots], runs = 0
+  for piece, bits in blocks {
+    invariant every i in 0..piece {
+      items[i].bits == min(step, size - i * step)
+        and block.holds(blocks[i], items[i].bits, items[i].ones)
+    }
+
+    proof block.holds_its_ones(bits, min(step, size - piece * step))
+    items[piece] = Item { bits: min(step, size - piece * step), ones: block.count_ones(bits) }
+
+    // This misses a run that starts a block, so it only rules out that there are few.
+    if runs <= most_runs(min_size, size) { runs += later_runs(bits) }
+  }
+
+  prove every i in 0..blocks.size + 1 { sum_of_bits(items[..i]) == min(i * step, size) }
+  counts = PieceCounts.of(items[..blocks.size])
+  prove every i in 0..blocks.size {
+    counts.bits_in(i) == items[i].bits and counts.ones_in(i) == items[i].ones
+  }
+
+  prove every i in 0..size {
+    stored_bit(counts, blocks, i) == block.bit_at(blocks[i / step], i % step)
+  } by {
+    bit_in_piece(counts, blocks, i / step, i % step)
+  }
+
+  ones = counts.ones_before(slots - 1)
+  proof uniform_pieces(counts, blocks)
+  if is_uniform(size, ones) { return Leaf.run(size, ones > 0) }
+
+  leaf = Leaf<min_size> { size, ones, counts: Box.of(counts), blocks }
+  if runs > most_runs(min_size, size) { leaf } else { repacked([leaf.whole()], size) }
+}
+
+// Makes a packed leaf sparse, if it has few enough runs.
+internal simd fn Leaf.unpack(edit self) {
+  claim @size == old @size and every i in 0..@size { @bit_at(i) == (old self).bit_at(i) }
+
+  if not @is_packed() or @has_many_runs(@blocks.size) { return }
+
+  var row = words.padded_row(@size)
+  @copy_to(0, @size, edit row, 0)
+  if sparse_of_words<min_size>(row, 0, @size) is some(leaf) { self = leaf }
+}
+
+// Whether its first blocks have too many runs of ones to list, even without any that start one.
+inline fn Leaf.has_many_runs(self, blocks: Size) -> Bool {
+  var runs = 0
+  for bits in @blocks[..blocks] {
+    runs += later_runs(bits)
+    if runs > most_runs(min_size, @size) { return true }
+  }
+
+  false
+}
+
+// Counts a block's runs of ones, apart from one that starts it.
+inline fn later_runs(bits: Block) -> Int { block.count_ones(block.run_starts(bits, true)) }
