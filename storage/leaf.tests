@@ -48,35 +48,35 @@ test "an underfilled leaf merges if there's room, and otherwise borrows" {
   other = make(each(Pattern.all), each(50, 101, 102, 147, 148, 150))
   (left, right) = if each(true, false) { (short, other) } else { (other, short) }
 
-  combined = left.combine(right)
+  leaves = left.rebalance(right)
   bits = bits_of([left, right])
-  expect bits_of(combined) == bits
-  expect combined.all(leaf => leaf.size >= 50 and leaf.blocks.size <= 4)
+  expect bits_of(leaves) == bits
+  expect leaves.all(leaf => leaf.size >= 50 and leaf.blocks.size <= 4)
   has_room = short.size == 0 or other.size <= 3 * 49 or (left.is_run() and right.is_run())
-  expect combined.size == if has_room { 1 } else { 2 }
+  expect leaves.size == if has_room { 1 } else { 2 }
 }
 
 test "a leaf borrows from a long run without unpacking it" {
-  combined = Small.run(1, true).combine(Small.run(1 << 40, false))
-  expect combined.map(leaf => (leaf.size, leaf.ones)) == [(75, 1), ((1 << 40) - 74, 0)]
+  leaves = Small.run(1, true).rebalance(Small.run(1 << 40, false))
+  expect leaves.map(leaf => (leaf.size, leaf.ones)) == [(75, 1), ((1 << 40) - 74, 0)]
 }
 
 test "neighboring runs merge only if they're of the same bit" {
   ones = Small.run(1000, true)
-  expect ones.combine(ones) == [Small.run(2000, true)]
-  expect not ones.must_combine(Small.run(1000, false))
+  expect ones.rebalance(ones) == [Small.run(2000, true)]
+  expect not ones.must_rebalance(Small.run(1000, false))
 }
 
 test "a small sparse leaf merges with a neighbor that has no blocks" {
   (sparse, run) = (Small.of_words([0xff00, 0], 0, 100), Small.run(99, each(true, false)))
   for other in [run, sparse.slice(0, 99)] {
-    expect sparse.must_combine(other) and other.must_combine(sparse)
-    expect sparse.combine(other).size == 1
-    expect bits_of(sparse.combine(other)) == bits_of([sparse, other])
+    expect sparse.must_rebalance(other) and other.must_rebalance(sparse)
+    expect sparse.rebalance(other).size == 1
+    expect bits_of(sparse.rebalance(other)) == bits_of([sparse, other])
   }
 
-  expect not sparse.must_combine(sparse) and not sparse.must_combine(make(:noise, 99))
-  expect not Small.run(99, true).must_combine(Small.run(99, false))
+  expect not sparse.must_rebalance(sparse) and not sparse.must_rebalance(make(:noise, 99))
+  expect not Small.run(99, true).must_rebalance(Small.run(99, false))
 }
 
 // Its blocks start with 496 bits and can grow to 512, so 63 of them can hold more than a new leaf.

@@ -378,8 +378,8 @@ inline fn is_tidy_at<min_size, fanout>(
 ) -> Bool {
   child = children[index]
   if child is :leaf(leaf) and (leaf.is_run() or may_merge) {
-    if index > 0 and children[index - 1].must_combine(child) { return false }
-    if children.get(index + 1) is some(next) and child.must_combine(next) { return false }
+    if index > 0 and children[index - 1].must_rebalance(child) { return false }
+    if children.get(index + 1) is some(next) and child.must_rebalance(next) { return false }
   }
 
   not child.is_underfilled()
@@ -534,16 +534,16 @@ fn tidy<min_size, fanout>(edit nodes: List<Node<min_size, fanout>>, first: Int) 
 
   var index = max(first, 1)
 
-  // allow(may-not-terminate): each combining leaves fewer nodes, or fewer that are underfilled.
+  // allow(may-not-terminate): each rebalance leaves fewer nodes, or fewer that are underfilled.
   while index < nodes.size {
     invariant index >= 1 and nodes.size > 0 and have_depth(nodes, depth)
     invariant are_full_before(nodes, index) and bits_of(nodes) == bits_of(old nodes)
 
-    if nodes[index - 1].must_combine(nodes[index]) {
+    if nodes[index - 1].must_rebalance(nodes[index]) {
       spec before = nodes
-      combined = nodes[index - 1].take_out().combine(nodes[index].take_out())
-      spec added = combined
-      nodes.replace_range(index - 1, index + 1, combined)
+      rebalanced = nodes[index - 1].take_out().rebalance(nodes[index].take_out())
+      spec added = rebalanced
+      nodes.replace_range(index - 1, index + 1, rebalanced)
       proof pair_is_replaced(before, index, added, nodes)
 
       // What comes of them may be a run that matches the one before.
@@ -570,7 +570,7 @@ internal fn tidied<min_size, fanout>(
   nodes
 }
 
-// A long list is kept tidy as it's built, since combining in the middle would move all the rest.
+// A long list is kept tidy as it's built, since merging in the middle would move all the rest.
 internal fn push_tidily<min_size, fanout>(
   edit leaves: List<Node<min_size, fanout>>,
   take leaf: Leaf<min_size>,
@@ -588,8 +588,8 @@ internal inline fn Node.take_out(edit self) -> Node<min_size, fanout> {
   replace(edit self, :leaf(Leaf.run(0, false)))
 }
 
-inline fn Node.must_combine(self, next: Node<min_size, fanout>) -> Bool {
-  if self is :leaf(left) and next is :leaf(right) { return left.must_combine(right) }
+inline fn Node.must_rebalance(self, next: Node<min_size, fanout>) -> Bool {
+  if self is :leaf(left) and next is :leaf(right) { return left.must_rebalance(right) }
   @is_underfilled() or next.is_underfilled()
 }
 
@@ -600,8 +600,8 @@ inline fn Node.is_underfilled(self) -> Bool {
   }
 }
 
-// Returns one node, or two that aren't underfilled.
-fn Node.combine(take self, take next: Node<min_size, fanout>) -> List<Node<min_size, fanout>> {
+// Merges two neighbors, or has one borrow. It returns one node, or two that aren't underfilled.
+fn Node.rebalance(take self, take next: Node<min_size, fanout>) -> List<Node<min_size, fanout>> {
   proved require @depth() == next.depth()
   claim result.size > 0 and have_depth(result, @depth())
   claim bits_of(result) == @bits() + next.bits()
@@ -612,7 +612,7 @@ fn Node.combine(take self, take next: Node<min_size, fanout>) -> List<Node<min_s
   }
 
   match take (self, next) {
-    (:leaf(left), :leaf(right)) => Node.of_leaves(left.combine(right))
+    (:leaf(left), :leaf(right)) => Node.of_leaves(left.rebalance(right))
     (:branch(left), :branch(right)) => {
       var children = take left.children
       children.append(take right.children)

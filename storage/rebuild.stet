@@ -234,7 +234,7 @@ internal fn Leaf.replace(
 }
 
 // Whether two neighbors shouldn't stay as they are.
-internal inline fn Leaf.must_combine(self, next: Leaf<min_size>) -> Bool {
+internal inline fn Leaf.must_rebalance(self, next: Leaf<min_size>) -> Bool {
   @is_underfilled() or next.is_underfilled() or @is_same_run(next) or @wastes_room_with(next)
 }
 
@@ -259,8 +259,8 @@ inline fn Leaf.ends_within(self, pieces: Int) -> Bool {
 
 // Merges two neighbors if one leaf can hold both. Otherwise the underfilled one borrows until it
 // has half as much again as it needs, or until they're even.
-internal fn Leaf.combine(self, next: Leaf<min_size>) -> List<Leaf<min_size>> {
-  require @must_combine(next)
+internal fn Leaf.rebalance(self, next: Leaf<min_size>) -> List<Leaf<min_size>> {
+  require @must_rebalance(next)
 
   claim result.sum(leaf => leaf.size) == @size + next.size
   claim result.size == 1
