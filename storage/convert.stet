@@ -14,29 +14,15 @@ internal simd fn Leaf.of_words(source: [u64], from: Int, size: Int) -> Leaf<min_
   var blocks = List<Block>(), items = [Item {}; slots]
   blocks.reserve_exact(pieces)
   for piece in 0..pieces {
-    invariant blocks.size == piece
-    invariant every i in 0..piece { items[i].bits == min(step, size - i * step) }
+    invariant blocks.size == piece and are_fresh<min_size>(blocks, items, size, piece)
 
     count = min(step, size - piece * step)
     bits = words.read_block(source, from + piece * step, count)
-    proof block.holds_its_ones(bits, count)
     blocks.push(bits)
-    items[piece] = Item { bits: count, ones: block.count_ones(bits) }
+    items[piece] = item_of(bits, count)
   }
 
-  prove every i in 0..pieces + 1 { sum_of_bits(items[..i]) == min(i * step, size) }
-  counts = PieceCounts.of(items[..pieces])
-  prove every i in 0..pieces {
-    counts.bits_in(i) == items[i].bits and counts.ones_in(i) == items[i].ones
-  }
-
-  prove every i in 0..size {
-    stored_bit(counts, blocks, i) == words.bit_at(source, from + i)
-  } by {
-    bit_in_piece(counts, blocks, i / step, i % step)
-  }
-
-  Builder<min_size> { counts: Box.of(counts), pieces, blocks }.finish()
+  packed_of<min_size>(blocks, items, size)
 }
 
 // The most runs of ones that are worth listing, in place of packing so many bits.
@@ -75,17 +61,50 @@ internal inline fn Leaf.of_blocks(take blocks: List<Block>, size: Int) -> Leaf<m
   step = piece_size(min_size)
   var items = [Item {}; slots], runs = 0
   for piece, bits in blocks {
-    invariant every i in 0..piece {
-      items[i].bits == min(step, size - i * step)
-        and block.holds(blocks[i], items[i].bits, items[i].ones)
-    }
+    invariant are_fresh<min_size>(blocks, items, size, piece)
 
-    proof block.holds_its_ones(bits, min(step, size - piece * step))
-    items[piece] = Item { bits: min(step, size - piece * step), ones: block.count_ones(bits) }
+    items[piece] = item_of(bits, min(step, size - piece * step))
 
     // This misses a run that starts a block, so it only rules out that there are few.
     if runs <= most_runs(min_size, size) { runs += later_runs(bits) }
   }
+
+  leaf = packed_of<min_size>(blocks, items, size)
+  if leaf.is_run() or runs > most_runs(min_size, size) { return leaf }
+  repacked([leaf.whole()], size)
+}
+
+// Whether the first blocks of a new leaf have their share of its bits, and the items count them.
+spec fn are_fresh<min_size>(blocks: [Block], items: [Item], size: Int, count: Int) -> Bool {
+  every i in 0..count {
+    items[i].bits == min(piece_size(min_size), size - i * piece_size(min_size))
+      and block.holds(blocks[i], items[i].bits, items[i].ones)
+  }
+}
+
+inline fn item_of(bits: Block, size: block.Count) -> Item {
+  proved require block.ends_by(bits, size)
+  claim result.bits == size and block.holds(bits, size, result.ones)
+
+  proof block.holds_its_ones(bits, size)
+
+  Item { bits: size, ones: block.count_ones(bits) }
+}
+
+// Makes a packed leaf of some new blocks, or a run if their bits are all the same. The caller
+// counts each block while it has it at hand, which saves a second pass.
+inline fn packed_of<min_size>(
+  take blocks: List<Block>,
+  items: [Item; slots],
+  size: Int,
+) -> Leaf<min_size> {
+  spec step = piece_size(min_size)
+
+  proved require 0 <= size <= max_fresh_size(min_size)
+    and blocks.size == blocks_needed(min_size, size)
+  proved require are_fresh<min_size>(blocks, items, size, blocks.size)
+  claim result.size == size
+  claim every i in 0..size { result.bit_at(i) == block.bit_at(blocks[i / step], i % step) }
 
   prove every i in 0..blocks.size + 1 { sum_of_bits(items[..i]) == min(i * step, size) }
   counts = PieceCounts.of(items[..blocks.size])
@@ -103,8 +122,7 @@ internal inline fn Leaf.of_blocks(take blocks: List<Block>, size: Int) -> Leaf<m
   proof uniform_pieces(counts, blocks)
   if is_uniform(size, ones) { return Leaf.run(size, ones > 0) }
 
-  leaf = Leaf<min_size> { size, ones, counts: Box.of(counts), blocks }
-  if runs > most_runs(min_size, size) { leaf } else { repacked([leaf.whole()], size) }
+  Leaf { size, ones, counts: Box.of(counts), blocks }
 }
 
 // Makes a packed leaf sparse, if it has few enough runs.
