@@ -125,27 +125,5 @@ inline fn packed_of<min_size>(
   Leaf { size, ones, counts: Box.of(counts), blocks }
 }
 
-// Makes a packed leaf sparse, if it has few enough runs.
-internal simd fn Leaf.unpack(edit self) {
-  claim @size == old @size and every i in 0..@size { @bit_at(i) == (old self).bit_at(i) }
-
-  if not @is_packed() or @has_many_runs(@blocks.size) { return }
-
-  var row = words.padded_row(@size)
-  @copy_to(0, @size, edit row, 0)
-  if sparse_of_words<min_size>(row, 0, @size) is some(leaf) { self = leaf }
-}
-
-// Whether its first blocks have too many runs of ones to list, even without any that start one.
-inline fn Leaf.has_many_runs(self, blocks: Size) -> Bool {
-  var runs = 0
-  for bits in @blocks[..blocks] {
-    runs += later_runs(bits)
-    if runs > most_runs(min_size, @size) { return true }
-  }
-
-  false
-}
-
 // Counts a block's runs of ones, apart from one that starts it.
 inline fn later_runs(bits: Block) -> Int { block.count_ones(block.run_starts(bits, true)) }

@@ -5,7 +5,7 @@
 // - A *sparse* leaf needs no blocks. Each piece is some ones followed by some zeros, so the totals
 //   say where every bit is. It suits bits that seldom differ from the one before.
 
-part builder, convert, in_place, invert, parts, rebuild, proofs/leaf
+part builder, convert, in_place, invert, parts, rebuild, slack, proofs/leaf
 
 import ./block { Block }
 import ./chunk { Chunk }
@@ -95,9 +95,6 @@ inline fn max_pieces(min_size: Int) -> Int { min(slots - 1, 4 * min_size / block
 
 // It's the most that a u16 can count, if `min_size` is as large as it can be.
 inline fn max_sparse_size(min_size: Int) -> Int { 8 * min_size - 1 }
-
-// A sparse leaf and its neighbor should have this many bits, which keeps them under 0.2 bits each.
-inline fn min_pair_size(min_size: Int) -> Int { 4 * min_size }
 
 // A new piece gets at most this many bits, which leaves room for some inserts.
 internal inline fn piece_size(min_size: Int) -> Int {

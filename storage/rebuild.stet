@@ -120,36 +120,6 @@ inline fn joined_packed<min_size>(parts: [Part<min_size>], blocks: Int) -> Leaf<
   builder.finish()
 }
 
-// What a leaf was like before an edit.
-internal data Outline { size: Int, is_run: Bool, is_packed: Bool }
-
-internal inline fn Leaf.outline(self) -> Outline {
-  Outline { size: @size, is_run: @is_run(), is_packed: @is_packed() }
-}
-
-// A quick test that's true if a leaf has shrunk or changed its kind, and could now be unpacked or
-// merged to save room.
-internal inline fn Leaf.may_have_gained_slack(self, before: Outline) -> Bool {
-  if @size >= before.size and not before.is_run and @is_packed() == before.is_packed {
-    return false
-  }
-
-  if @is_packed() { return not @has_many_runs(1) }
-  @is_sparse() and @size + min_size < min_pair_size(min_size)
-}
-
-// Whether the block before a position has no more runs than some bits that were cut out there. If
-// so, they may have been the reason that the leaf is packed.
-internal inline fn Leaf.is_no_denser_before(self, at: Int, cut: Chunk) -> Bool {
-  require 0 <= at <= @size
-
-  counts = @counts else return false
-  if not @is_packed() { return false }
-
-  left = later_runs(@blocks[counts.find(max(at - 1, 0)).index])
-  max(left, 1) <= block.count_ones(block.run_starts(cut.bits, false))
-}
-
 internal fn concat<min_size>(
   parts: [Part<min_size>],
   may_leave_slack: Bool = false,
@@ -236,25 +206,6 @@ internal fn Leaf.replace(
 // Whether two neighbors shouldn't stay as they are.
 internal inline fn Leaf.must_rebalance(self, next: Leaf<min_size>) -> Bool {
   @is_underfilled() or next.is_underfilled() or @is_same_run(next) or @wastes_room_with(next)
-}
-
-// A sparse leaf takes the same room however few bits it has, so it merges with a small neighbor
-// that has no blocks. They need a few pieces to spare, or the next edit would split them again.
-inline fn Leaf.wastes_room_with(self, next: Leaf<min_size>) -> Bool {
-  if @size + next.size >= min_pair_size(min_size) or @is_packed() or next.is_packed() {
-    return false
-  }
-
-  // The first test is quicker than counting, and rules out most pairs that have too many.
-  most = max_pieces(min_size) - max_pieces(min_size) / 16
-  (@is_sparse() or next.is_sparse())
-    and (@ends_within(most / 2) or next.ends_within(most / 2))
-    and next.ends_within(most - @whole().pieces())
-}
-
-// Whether it has at most so many pieces.
-inline fn Leaf.ends_within(self, pieces: Int) -> Bool {
-  pieces > 0 and (@counts?.bits_before(pieces) else @size) == @size
 }
 
 // Merges two neighbors if one leaf can hold both. Otherwise the underfilled one borrows until it

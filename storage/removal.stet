@@ -3,11 +3,10 @@
 // ever held twice.
 
 import ./block
-import ./leaf { Builder, Leaf, blocks_needed, fits_in_two, max_fresh_size, piece_size }
+import ./leaf { Builder, Leaf, Slack, blocks_needed, fits_in_two, max_fresh_size, piece_size }
 import ./lists { unmarked }
 import ./node { Node, bits_of, grouped, have_depth, tidied }
 import ./reader { Reader }
-import ./slack { Slack }
 import ./tree { Tree }
 import ./words
 

@@ -3,9 +3,8 @@
 // their positions.
 
 import ./chunk { Chunk }
-import ./leaf { Change, Leaf, Part, concat, size_of }
+import ./leaf { Change, Leaf, Part, Slack, concat, size_of }
 import ./node { Node, all_ones_are_counted, are_full, have_depth, push_tidily }
-import ./slack { Slack }
 
 // It repeats the root's totals, which nearly every call reads, so that they take one load.
 internal type Tree<min_size, fanout> {
