@@ -5,37 +5,24 @@
 part of leaf
 
 // Joins some parts, unless that's too much for one leaf. The result is only packed if it has dense
-// bits or is underfilled, unless the caller may leave it with slack, which slack.stet explains.
-internal simd fn joined<min_size>(
-  parts: [Part<min_size>],
-  may_leave_slack: Bool = false,
-) -> Leaf<min_size>? {
-  claim if result is some(leaf) { leaf.has_bits_of(parts) } else { not surely_fit(parts) }
-
-  Needs { size, ones, pieces, blocks, packed_bits, sparse_bits } = needs_of(parts)
-  proof if parts is [part] and part.leaf.is_run() { rank_of_run(part.leaf, part.from) }
-
-  proof uniform_parts(parts)
-  if is_uniform(size, ones) { return Leaf.run(size, ones > 0) }
-
-  if packed_bits == 0 and pieces <= max_pieces(min_size) and size <= max_sparse_size(min_size) {
-    return joined_sparse(parts)
-  }
-
-  // A sparse leaf that's out of pieces would rather split than be packed.
-  if packed_bits == 0 or blocks > max_pieces(min_size) {
-    return if size < 2 * min_size { repacked(parts, size) } else { none }
-  }
+// bits or is underfilled. slack.stet has a quicker way, which doesn't make sure of that.
+internal simd fn joined<min_size>(parts: [Part<min_size>]) -> Leaf<min_size>? {
+  claim is_joined(parts, result)
 
   // Repacking finds out whether the bits can be sparse, so a few packed ones don't spread.
-  unpacked_bits = if may_leave_slack { sparse_bits } else { size - packed_bits }
-  if unpacked_bits > packed_bits or is_loose(min_size, size, blocks) {
-    return if size <= max_fresh_size(min_size) { repacked(parts, size) } else { none }
+  needs = needs_of(parts)
+  if not needs.can_keep_blocks(min_size) or needs.size - needs.packed_bits > needs.packed_bits {
+    return joined_afresh(parts, needs)
   }
 
-  var leaf = joined_packed(parts, blocks)
-  if not may_leave_slack and not leaf.is_underfilled() { leaf.unpack() }
+  var leaf = joined_packed(parts, needs.blocks)
+  if not leaf.is_underfilled() { leaf.unpack() }
   leaf
+}
+
+// Whether a leaf has the bits of some parts, or there's none and they may not have fit in one.
+internal spec fn is_joined<min_size>(parts: [Part<min_size>], made: Leaf<min_size>?) -> Bool {
+  if made is some(leaf) { leaf.has_bits_of(parts) } else { not surely_fit(parts) }
 }
 
 internal spec fn surely_fit<min_size>(parts: [Part<min_size>]) -> Bool {
@@ -69,6 +56,14 @@ inline fn needs_of<min_size>(parts: [Part<min_size>]) -> Needs {
   needs
 }
 
+// Whether the parts have blocks, which would make a sound packed leaf if they were copied.
+inline fn Needs.can_keep_blocks(self, min_size: Int) -> Bool {
+  not is_uniform(@size, @ones)
+    and @packed_bits > 0
+    and @blocks <= max_pieces(min_size)
+    and not is_loose(min_size, @size, @blocks)
+}
+
 spec fn are_needs_of<min_size>(needs: Needs, parts: [Part<min_size>]) -> Bool {
   needs.size == size_of(parts)
     and needs.ones == parts.sum(part => part.leaf.rank(part.to) - part.leaf.rank(part.from))
@@ -84,6 +79,30 @@ spec fn are_needs_of<min_size>(needs: Needs, parts: [Part<min_size>]) -> Bool {
 
 spec fn has_no_blocks<min_size>(part: Part<min_size>) -> Bool {
   part.from == part.to or part.leaf.blocks.size == 0
+}
+
+// Joins parts without keeping their blocks, as a run, a sparse leaf or one that's packed again.
+inline fn joined_afresh<min_size>(parts: [Part<min_size>], needs: Needs) -> Leaf<min_size>? {
+  proved require are_needs_of(needs, parts)
+  proved require parts.size > 1 or not needs.can_keep_blocks(min_size)
+  claim is_joined(parts, result)
+
+  Needs { size, ones, pieces, blocks, packed_bits, .. } = needs
+  proof if parts is [part] and part.leaf.is_run() { rank_of_run(part.leaf, part.from) }
+
+  proof uniform_parts(parts)
+  if is_uniform(size, ones) { return Leaf.run(size, ones > 0) }
+
+  if packed_bits == 0 and pieces <= max_pieces(min_size) and size <= max_sparse_size(min_size) {
+    return joined_sparse(parts)
+  }
+
+  // A sparse leaf that's out of pieces would rather split than be packed.
+  if packed_bits == 0 or blocks > max_pieces(min_size) {
+    return if size < 2 * min_size { repacked(parts, size) } else { none }
+  }
+
+  if size <= max_fresh_size(min_size) { repacked(parts, size) } else { none }
 }
 
 inline fn joined_sparse<min_size>(parts: [Part<min_size>]) -> Leaf<min_size> {
@@ -120,14 +139,11 @@ inline fn joined_packed<min_size>(parts: [Part<min_size>], blocks: Int) -> Leaf<
   builder.finish()
 }
 
-internal fn concat<min_size>(
-  parts: [Part<min_size>],
-  may_leave_slack: Bool = false,
-) -> Leaf<min_size> {
+fn concat<min_size>(parts: [Part<min_size>]) -> Leaf<min_size> {
   proved require surely_fit(parts)
   claim result.has_bits_of(parts)
 
-  joined(parts, may_leave_slack) else panic("the parts fit in one leaf")
+  joined(parts) else panic("the parts fit in one leaf")
 }
 
 fn repacked<min_size>(parts: [Part<min_size>], size: Int) -> Leaf<min_size> {
@@ -173,7 +189,7 @@ internal fn Leaf.replace(
   if to - from == bits.size() and @overwrite(from, bits) { return [] }
 
   (before, after) = (@part(0, from), @part(to, @size))
-  if joined([before, bits, after], may_leave_slack: true) is some(leaf) {
+  if joined_with_slack([before, bits, after]) is some(leaf) {
     self = leaf
     return []
   }

@@ -37,6 +37,26 @@ internal inline fn Slack.within(self, from: Int, to: Int) -> Slack {
   Slack { older: @older.clamp(from, to) - from, newer: @newer.clamp(from, to) - from }
 }
 
+// Joins parts as `joined` does, for an edit within one leaf or a copy of a short range. It doesn't
+// try to unpack the result, and only repacks where sparse bits outnumber packed ones.
+simd fn joined_with_slack<min_size>(parts: [Part<min_size>]) -> Leaf<min_size>? {
+  claim is_joined(parts, result)
+
+  needs = needs_of(parts)
+  if not needs.can_keep_blocks(min_size) or needs.sparse_bits > needs.packed_bits {
+    return joined_afresh(parts, needs)
+  }
+
+  joined_packed(parts, needs.blocks)
+}
+
+internal fn concat_with_slack<min_size>(parts: [Part<min_size>]) -> Leaf<min_size> {
+  proved require surely_fit(parts)
+  claim result.has_bits_of(parts)
+
+  joined_with_slack(parts) else panic("the parts fit in one leaf")
+}
+
 // What a leaf was like before an edit.
 internal data Outline { size: Int, is_run: Bool, is_packed: Bool }
 

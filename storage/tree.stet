@@ -3,7 +3,7 @@
 // their positions.
 
 import ./chunk { Chunk }
-import ./leaf { Change, Leaf, Part, Slack, concat, size_of }
+import ./leaf { Change, Leaf, Part, Slack, concat_with_slack, size_of }
 import ./node { Node, all_ones_are_counted, are_full, have_depth, push_tidily }
 
 // It repeats the root's totals, which nearly every call reads, so that they take one load.
@@ -326,7 +326,7 @@ internal simd fn Tree.slice(self, from: Int, to: Int) -> Tree<min_size, fanout> 
     count += 1
   }
 
-  Tree.of(:leaf(concat(parts[..count], may_leave_slack: true)))
+  Tree.of(:leaf(concat_with_slack(parts[..count])))
 }
 
 // Returns as much of a range as is in its first leaf.
