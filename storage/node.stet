@@ -266,11 +266,10 @@ inline fn Branch.edit_child(
 
 // Edits the leaf that has the bit at `anchor`. `change` gets that leaf and the anchor's offset in
 // it, and returns any leaves that it split off. This returns the nodes that were split off this
-// one. Unless `may_merge` is true, being small isn't a reason to merge a sparse leaf.
+// one.
 internal simd fn Node.edit_leaf(
   edit self,
   anchor: Int,
-  may_merge: Bool,
   change: fn(edit Leaf<min_size>, Int) -> List<Leaf<min_size>>,
 ) -> List<Node<min_size, fanout>> {
   claim @depth() == (old self).depth() and have_depth(result, @depth())
@@ -284,9 +283,9 @@ internal simd fn Node.edit_leaf(
       Found { index, start, .. } = branch.find(anchor)
       edit child = branch.children[index]
       (size, ones) = (child.size(), child.ones())
-      split_off = child.edit_leaf(anchor - start, may_merge, change)
+      split_off = child.edit_leaf(anchor - start, change)
       (added_bits, added_ones) = (child.size() - size, child.ones() - ones)
-      if split_off.is_empty() and is_tidy_at(branch.children, index, may_merge) {
+      if split_off.is_empty() and is_tidy_at(branch.children, index) {
         branch.counts.add(index, added_bits, added_ones)
         return []
       }
@@ -370,19 +369,50 @@ internal fn Node.into_children(take self) -> List<Node<min_size, fanout>> {
   take branch.children
 }
 
-// Only a run always has to be compared with its neighbors, which saves loading them for most edits.
-inline fn is_tidy_at<min_size, fanout>(
-  children: [Node<min_size, fanout>],
-  index: Int,
-  may_merge: Bool,
-) -> Bool {
+// Only a run has to be compared with its neighbors, which saves loading them for most edits. A
+// small sparse leaf waits for `take_up_slack`.
+inline fn is_tidy_at<min_size, fanout>(children: [Node<min_size, fanout>], index: Int) -> Bool {
   child = children[index]
-  if child is :leaf(leaf) and (leaf.is_run() or may_merge) {
-    if index > 0 and children[index - 1].must_rebalance(child) { return false }
-    if children.get(index + 1) is some(next) and child.must_rebalance(next) { return false }
+  if child is :leaf(leaf) and leaf.is_run() and not suits_neighbors(children, index) {
+    return false
   }
 
   not child.is_underfilled()
+}
+
+inline fn suits_neighbors<min_size, fanout>(
+  children: [Node<min_size, fanout>],
+  index: Int,
+) -> Bool {
+  child = children[index]
+  if index > 0 and children[index - 1].must_rebalance(child) { return false }
+  not (children.get(index + 1) is some(next) and child.must_rebalance(next))
+}
+
+// Unpacks the leaf that has a bit, and merges it with a neighbor, where that saves room.
+internal simd fn Node.take_up_slack(edit self, at: Int) {
+  claim @depth() == (old self).depth() and @bits() == (old self).bits()
+  claim @size() == (old self).size() and @ones() == (old self).ones() by {
+    same_bits_same_ones(old self, self, @size())
+  }
+
+  proof has_bits_of_children(self)
+  match edit self {
+    :leaf(leaf) => leaf.unpack()
+    :branch(branch) => {
+      Found { index, start, .. } = branch.find(at)
+      spec before = branch.children
+      branch.children[index].take_up_slack(at - start)
+      proof child_is_replaced(before, index, branch.children)
+      if not suits_neighbors(branch.children, index) {
+        var children = branch.children.take()
+        tidy(edit children, index - 1)
+        branch = Branch.of(children)
+      }
+    }
+  }
+
+  proof has_bits_of_children(self)
 }
 
 internal inline fn Node.has_only_child(self) -> Bool {

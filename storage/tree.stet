@@ -219,7 +219,7 @@ simd fn Tree.replace_short(edit self, from: Int, to: Int, bits: Leaf<min_size>) 
     is_at_end = from + added == @size and @size > 0
     anchor = from + added - Int(is_at_end)
     var slack_at: Int? = none
-    @edit_leaf(anchor, false, (edit leaf, offset) => {
+    @edit_leaf(anchor, (edit leaf, offset) => {
       before = leaf.outline()
       start = offset + Int(is_at_end)
       removed = min(to_remove, leaf.size - start)
@@ -252,10 +252,8 @@ fn Tree.take_up_slack(edit self) {
 }
 
 fn Tree.take_up_slack_at(edit self, start: Int) {
-  @edit_leaf(@nearest(start), true, (edit leaf, _) => {
-    leaf.unpack()
-    []
-  })
+  @root.take_up_slack(@nearest(start))
+  if @root.has_only_child() { self = Tree.of(Node.root_of([@root.take_out()]), @slack) }
 }
 
 // Returns the position of the nearest bit, or zero if there are none.
@@ -361,10 +359,9 @@ inline fn Tree.edit_in_place(
 inline fn Tree.edit_leaf(
   edit self,
   anchor: Int,
-  may_merge: Bool,
   change: fn(edit Leaf<min_size>, Int) -> List<Leaf<min_size>>,
 ) {
-  var nodes = @root.edit_leaf(anchor, may_merge, change)
+  var nodes = @root.edit_leaf(anchor, change)
   @slack.add(anchor, @root.size() - @size)
   (@size, @ones) = (@root.size(), @root.ones())
   if nodes.is_empty() and not @root.has_only_child() { return }
