@@ -3,7 +3,7 @@
 // ever held twice.
 
 import ./block
-import ./leaf { Builder, Leaf, Slack, blocks_needed, fits_in_two, max_fresh_size, piece_size }
+import ./leaf { Builder, Leaf, blocks_needed, fits_in_two, max_fresh_size, piece_size }
 import ./lists { unmarked }
 import ./node { Node, bits_of, grouped, have_depth, tidied }
 import ./reader { Reader }
@@ -20,12 +20,7 @@ internal fn tree_without_marked<min_size, fanout>(
 
   if tree.size == 0 { return tree }
 
-  (older, newer) = (tree.nearest(tree.slack.older), tree.nearest(tree.slack.newer))
-  slack = Slack {
-    older: older - marks.count_ones(0, older),
-    newer: newer - marks.count_ones(0, newer),
-  }
-
+  slack = tree.slack.without_marked(tree.size, at => marks.count_ones(0, at))
   Tree.of(Node.root_of(node_without_marked(tree.into_root(), 0, edit marks)), slack)
 }
 

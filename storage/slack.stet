@@ -18,9 +18,27 @@ part of leaf
 // Where the two remembered leaves start. A leaf that's split or merged has no slack, so its old
 // start may end up inside another or outside the tree, and then stands for the nearest leaf. So a
 // root that's a leaf may always have slack.
-internal data Slack { older: Int = 0, newer: Int = 0 }
+internal type Slack { older: Int, newer: Int }
 
-internal inline fn Slack.has(self, start: Int) -> Bool { start == @older or start == @newer }
+internal inline fn Slack.new() -> Slack { Slack { older: 0, newer: 0 } }
+
+// Remembers the leaf that starts at a position. If it's a third, this forgets the oldest and
+// returns its start, and the caller has to take up that leaf's slack.
+internal inline fn Slack.remember(edit self, start: Int) -> Int? {
+  if start == @older or start == @newer { return none }
+
+  forgotten = @older
+  self = Slack { older: @newer, newer: start }
+  forgotten
+}
+
+internal inline fn Slack.for_each_start(self, visit: fn(Int)) {
+  visit(@older)
+  if @newer != @older { visit(@newer) }
+}
+
+// Returns the position that a start stands for in a tree of some size, or zero if that's empty.
+internal inline fn nearest_bit(start: Int, size: Int) -> Int { start.clamp(0, max(size - 1, 0)) }
 
 // Records that the leaf that has a position has gained some bits, or lost them.
 internal inline fn Slack.add(edit self, at: Int, bits: Int) {
@@ -35,6 +53,12 @@ internal inline fn Slack.add(edit self, at: Int, bits: Int) {
 // slices could take it ever further away.
 internal inline fn Slack.within(self, from: Int, to: Int) -> Slack {
   Slack { older: @older.clamp(from, to) - from, newer: @newer.clamp(from, to) - from }
+}
+
+// Returns the starts once the marked bits are removed from a tree of some size.
+internal inline fn Slack.without_marked(self, size: Int, marks_before: fn(Int) -> Int) -> Slack {
+  (older, newer) = (nearest_bit(@older, size), nearest_bit(@newer, size))
+  Slack { older: older - marks_before(older), newer: newer - marks_before(newer) }
 }
 
 // Joins parts as `joined` does, for an edit within one leaf or a copy of a short range. It doesn't

@@ -3,7 +3,7 @@
 // their positions.
 
 import ./chunk { Chunk }
-import ./leaf { Change, Leaf, Part, Slack, concat_with_slack, size_of }
+import ./leaf { Change, Leaf, Part, Slack, concat_with_slack, nearest_bit, size_of }
 import ./node { Node, all_ones_are_counted, are_full, have_depth, push_tidily }
 
 // It repeats the root's totals, which nearly every call reads, so that they take one load.
@@ -18,7 +18,7 @@ internal type Tree<min_size, fanout> {
 
 internal fn Tree.of(
   take root: Node<min_size, fanout>,
-  slack: Slack = Slack {},
+  slack: Slack = Slack.new(),
 ) -> Tree<min_size, fanout> {
   proved require not root.has_only_child()
 
@@ -237,27 +237,20 @@ simd fn Tree.replace_short(edit self, from: Int, to: Int, bits: Leaf<min_size>) 
   }
 }
 
-// Lets the leaf that starts at a position keep its slack, in place of the one that has had it
-// longest.
+// Lets the leaf that starts at a position keep its slack for now. slack.stet has the rules.
 inline fn Tree.leave_slack(edit self, start: Int) {
-  if @slack.has(start) { return }
-
-  @take_up_slack_at(@slack.older)
-  @slack = Slack { older: @slack.newer, newer: start }
+  if @slack.remember(start) is some(forgotten) { @take_up_slack_at(forgotten) }
 }
 
 fn Tree.take_up_slack(edit self) {
-  @take_up_slack_at(@slack.older)
-  if @slack.newer != @slack.older { @take_up_slack_at(@slack.newer) }
+  slack = @slack
+  slack.for_each_start(start => @take_up_slack_at(start))
 }
 
 fn Tree.take_up_slack_at(edit self, start: Int) {
-  @root.take_up_slack(@nearest(start))
+  @root.take_up_slack(nearest_bit(start, @size))
   if @root.has_only_child() { self = Tree.of(Node.root_of([@root.take_out()]), @slack) }
 }
-
-// Returns the position of the nearest bit, or zero if there are none.
-internal inline fn Tree.nearest(self, at: Int) -> Int { at.clamp(0, max(@size - 1, 0)) }
 
 // Replaces a range with other bits, and discards those that were there.
 internal fn Tree.replace(edit self, from: Int, to: Int, take other: Tree<min_size, fanout>) {
