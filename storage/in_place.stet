@@ -4,8 +4,9 @@
 
 part of leaf
 
-// The bits and ones that an edit added, which are negative if it took some away.
-internal data Change { bits: Int, ones: Int }
+// The bits and ones that an edit added, which are negative if it took some away. If it may have
+// left slack, `slack_offset` is where in the leaf it was made.
+internal data Change { bits: Int, ones: Int, slack_offset: Int? = none }
 
 // What the tree relies on after each of these edits: the change that's reported is the one that was
 // made, a leaf that was full enough still is, and it hasn't become a run or stopped being one.
@@ -137,7 +138,8 @@ internal inline fn Leaf.remove_chunk(
   }
 
   removed.append(chunk)
-  change.add_to(edit @size, edit @ones)
+  made = change.add_to(edit @size, edit @ones)
+  Change { ..made, slack_offset: if @is_no_denser_before(at, removed) { at } else { none } }
 }
 
 // Adds a chunk to the end of the leaf.

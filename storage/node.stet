@@ -264,30 +264,40 @@ inline fn Branch.edit_child(
   made
 }
 
+// The nodes that an edit split off one. If it may have left slack, `slack_offset` is where in the
+// leaf it was made.
+internal data Edited<min_size, fanout> {
+  split_off: List<Node<min_size, fanout>>,
+  slack_offset: Int?,
+}
+
 // Edits the leaf that has the bit at `anchor`. `change` gets that leaf and the anchor's offset in
-// it, and returns any leaves that it split off. This returns the nodes that were split off this
-// one.
+// it, and returns any leaves that it split off.
 internal simd fn Node.edit_leaf(
   edit self,
   anchor: Int,
   change: fn(edit Leaf<min_size>, Int) -> List<Leaf<min_size>>,
-) -> List<Node<min_size, fanout>> {
-  claim @depth() == (old self).depth() and have_depth(result, @depth())
+) -> Edited<min_size, fanout> {
+  claim @depth() == (old self).depth() and have_depth(result.split_off, @depth())
 
   match edit self {
     :leaf(leaf) => {
+      before = leaf.outline()
       split_off = change(edit leaf, anchor)
-      if split_off.is_empty() { [] } else { Node.of_leaves(split_off) }
+      Edited {
+        split_off: if split_off.is_empty() { [] } else { Node.of_leaves(split_off) },
+        slack_offset: if leaf.may_have_gained_slack(before) { anchor } else { none },
+      }
     }
     :branch(branch) => {
       Found { index, start, .. } = branch.find(anchor)
       edit child = branch.children[index]
       (size, ones) = (child.size(), child.ones())
-      split_off = child.edit_leaf(anchor - start, change)
+      Edited { split_off, slack_offset } = child.edit_leaf(anchor - start, change)
       (added_bits, added_ones) = (child.size() - size, child.ones() - ones)
       if split_off.is_empty() and is_tidy_at(branch.children, index) {
         branch.counts.add(index, added_bits, added_ones)
-        return []
+        return Edited { split_off: [], slack_offset }
       }
 
       var children = branch.children.take()
@@ -295,12 +305,12 @@ internal simd fn Node.edit_leaf(
       tidy(edit children, index - 1)
       if children.size <= fanout {
         branch = Branch.of(children)
-        return []
+        return Edited { split_off: [], slack_offset }
       }
 
       var branches = grouped(children)
       self = branches.remove(0)
-      branches
+      Edited { split_off: branches, slack_offset }
     }
   }
 }

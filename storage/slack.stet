@@ -104,7 +104,7 @@ internal inline fn Leaf.may_have_gained_slack(self, before: Outline) -> Bool {
 
 // The quick test after less than a block is cut out in place. If the block before the cut has no
 // more runs than the cut bits, they may have been the reason that the leaf is packed.
-internal inline fn Leaf.is_no_denser_before(self, at: Int, cut: Chunk) -> Bool {
+inline fn Leaf.is_no_denser_before(self, at: Int, cut: Chunk) -> Bool {
   require 0 <= at <= @size
 
   counts = @counts else return false

@@ -4,7 +4,7 @@
 
 import ./chunk { Chunk }
 import ./leaf { Change, Leaf, Part, Slack, concat_with_slack, nearest_bit, size_of }
-import ./node { Node, all_ones_are_counted, are_full, have_depth, push_tidily }
+import ./node { Edited, Node, all_ones_are_counted, are_full, have_depth, push_tidily }
 
 // It repeats the root's totals, which nearly every call reads, so that they take one load.
 internal type Tree<min_size, fanout> {
@@ -188,20 +188,14 @@ internal simd fn Tree.remove_chunk(edit self, at: Int, size: Int) -> Chunk {
   var removed = Chunk.new()
   while removed.size < size {
     limit = size - removed.size
-    var slack_at: Int? = none
-    made = @edit_in_place(at, (edit leaf, offset) => {
-      change = try leaf.remove_chunk(offset, limit, edit removed)
-      if leaf.is_no_denser_before(offset, removed) { slack_at = at - offset }
-      change
-    })
-
-    if made is none {
+    made = @edit_in_place(at, (edit leaf, offset) => leaf.remove_chunk(offset, limit, edit removed))
+    if made is some(change) {
+      @leave_slack(at, change.slack_offset)
+    } else {
       chunk = @chunk_at(at, limit)
       @replace_short(at, at + chunk.size, Leaf.run(0, false))
       removed.append(chunk)
     }
-
-    if slack_at is some(start) { @leave_slack(start) }
   }
 
   removed
@@ -218,28 +212,23 @@ simd fn Tree.replace_short(edit self, from: Int, to: Int, bits: Leaf<min_size>) 
     // The end of the string is in no leaf, so it's found by the bit before it.
     is_at_end = from + added == @size and @size > 0
     anchor = from + added - Int(is_at_end)
-    var slack_at: Int? = none
     @edit_leaf(anchor, (edit leaf, offset) => {
-      before = leaf.outline()
       start = offset + Int(is_at_end)
       removed = min(to_remove, leaf.size - start)
       to_remove -= removed
       share =
         bits.part(added, if to_remove == 0 { bits.size } else { min(added + removed, bits.size) })
       added += share.size()
-      split_off = leaf.replace(start, start + removed, share)
-      if leaf.may_have_gained_slack(before) { slack_at = anchor - offset }
-
-      split_off
+      leaf.replace(start, start + removed, share)
     })
-
-    if slack_at is some(start) { @leave_slack(start) }
   }
 }
 
-// Lets the leaf that starts at a position keep its slack for now. slack.stet has the rules.
-inline fn Tree.leave_slack(edit self, start: Int) {
-  if @slack.remember(start) is some(forgotten) { @take_up_slack_at(forgotten) }
+// Lets a leaf keep its slack for now, if an edit at a position reported any. slack.stet has the
+// rules.
+inline fn Tree.leave_slack(edit self, at: Int, slack_offset: Int?) {
+  offset = slack_offset else return
+  if @slack.remember(at - offset) is some(forgotten) { @take_up_slack_at(forgotten) }
 }
 
 fn Tree.take_up_slack(edit self) {
@@ -354,11 +343,14 @@ inline fn Tree.edit_leaf(
   anchor: Int,
   change: fn(edit Leaf<min_size>, Int) -> List<Leaf<min_size>>,
 ) {
-  var nodes = @root.edit_leaf(anchor, change)
+  Edited { split_off, slack_offset } = @root.edit_leaf(anchor, change)
   @slack.add(anchor, @root.size() - @size)
   (@size, @ones) = (@root.size(), @root.ones())
-  if nodes.is_empty() and not @root.has_only_child() { return }
+  if not split_off.is_empty() or @root.has_only_child() {
+    var nodes = split_off
+    nodes.insert(0, @root.take_out())
+    self = Tree.of(Node.root_of(nodes), @slack)
+  }
 
-  nodes.insert(0, @root.take_out())
-  self = Tree.of(Node.root_of(nodes), @slack)
+  @leave_slack(anchor, slack_offset)
 }
