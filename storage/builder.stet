@@ -275,7 +275,7 @@ inline fn Builder.add_sparse(edit self, part: Part<min_size>) {
 }
 
 internal inline fn Builder.finish(take self) -> Leaf<min_size> {
-  proved require @is_sparse() or (@is_packed() and 448 * (@pieces - 2) <= @size())
+  proved require @is_sparse() or (@is_packed() and fills_blocks(@size(), @pieces))
   claim result.size == @size() and every i in 0..@size() { result.bit_at(i) == @bit_at(i) }
 
   proof uniform_pieces(@counts.value, @blocks)

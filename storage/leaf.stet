@@ -40,8 +40,15 @@ internal type Leaf<min_size> {
       and counts.count_ones() == @ones
       and (@blocks.size == 0 or counts_blocks(counts.value, @blocks))
   }
-  // Apart from two, its blocks are seven eighths full on average.
-  claim 448 * (@blocks.size - 2) <= @size
+  claim fills_blocks(@size, @blocks.size)
+
+// Apart from two, a leaf's blocks have at least this many bits on average, which is seven eighths
+// of what they hold. The limit on memory rests on it.
+const min_average_fill = 448
+
+internal spec fn fills_blocks(size: Int, blocks: Int) -> Bool {
+  min_average_fill * (blocks - 2) <= size
+}
 
 // Whether the totals are those of some blocks.
 spec fn counts_blocks(counts: PieceCounts, blocks: [Block]) -> Bool {
@@ -110,9 +117,13 @@ internal inline fn max_fresh_size(min_size: Int) -> Int {
   max_pieces(min_size) * piece_size(min_size)
 }
 
-// Whether so few bits in so many blocks should be packed again.
+// Whether so few bits in so many blocks should be packed again. It's the code's own test, which
+// also suits tiny blocks, and the claim holds it to the rule for real ones.
 inline fn is_loose(min_size: Int, size: Int, blocks: Int) -> Bool {
-  size < (blocks - 2) * (block_size(min_size) * 7 / 8)
+  claim if min_size >= block.capacity { result == not fills_blocks(size, blocks) }
+
+  average_fill = block_size(min_size) * 7 / 8
+  average_fill * (blocks - 2) > size
 }
 
 inline fn is_uniform(size: Int, ones: Int) -> Bool { ones == 0 or ones == size }

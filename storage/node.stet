@@ -13,6 +13,7 @@ part finger, proofs/node
 import ./child_counts { ChildCounts, are_in_order }
 import ./counts { Found, Item }
 import ./leaf { Change, Leaf, ones_are_counted }
+import ./memory_limit
 
 internal type Node<min_size, fanout> = leaf(Leaf<min_size>) | branch(Branch<min_size, fanout>)
 
@@ -496,11 +497,18 @@ internal fn Node.slice(self, from: Int, to: Int) -> Node<min_size, fanout> {
 // A node takes this much room in its parent's list.
 const node_bytes = 64
 
-internal fn Node.heap_bytes(self) -> Int {
-  claim @has_only_child() or result <= @size() * 33 / 160 + 1024
+// A branch's counts take at most this much.
+spec fn most_count_bytes(fanout: Int) -> Int { 16 * fanout }
 
-  // It has enough to spare for its place in its parent, and its share of the parent's counts.
-  claim if @is_full_enough() { 160 * (result + node_bytes + 58) <= 33 * @size() }
+// What each node spares for its parent. A branch that's full enough has at least 11 children, whose
+// shares pay for its counts (512 bytes), its place in its own parent (64) and its own share.
+const parent_share = 58
+
+internal fn Node.heap_bytes(self) -> Int {
+  claim @has_only_child() or result <= memory_limit.for_string(@size())
+  claim if @is_full_enough() {
+    result + node_bytes + parent_share <= memory_limit.for_bits(@size())
+  }
 
   match self {
     :leaf(leaf) => leaf.heap_bytes()
@@ -508,7 +516,8 @@ internal fn Node.heap_bytes(self) -> Int {
       var bytes = branch.counts.heap_bytes()
       for done, child in branch.children {
         invariant @has_only_child()
-          or 160 * (bytes - 16 * fanout + 58 * done) <= 33 * branch.counts.bits_before(done)
+          or bytes - most_count_bytes(fanout) + parent_share * done
+            <= memory_limit.for_bits(branch.counts.bits_before(done))
 
         bytes += node_bytes + child.heap_bytes()
       }

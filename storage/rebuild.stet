@@ -124,7 +124,7 @@ inline fn joined_sparse<min_size>(parts: [Part<min_size>]) -> Leaf<min_size> {
 
 inline fn joined_packed<min_size>(parts: [Part<min_size>], blocks: Int) -> Leaf<min_size> {
   proved require parts.sum(part => blocks_for(part)) <= blocks < slots
-  proved require 448 * (blocks - 2) <= size_of(parts)
+  proved require fills_blocks(size_of(parts), blocks)
   claim result.has_bits_of(parts)
 
   var builder = Builder<min_size>.new(blocks)

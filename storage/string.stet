@@ -9,6 +9,7 @@ import ./block
 import ./chunk { Chunk }
 import ./combination { Combination }
 import ./leaf
+import ./memory_limit
 import ./lists { unmarked }
 import ./node { all_ones_are_counted, depth_takes_bits, fewest_bits }
 import ./operator { Operator }
@@ -139,7 +140,7 @@ pub fn BitString.count_zeros(self) -> Size {
 // Returns the memory that the leaves and the tree take, not counting the allocator's overhead. It's
 // at most 1.65 bits for each bit, plus 1 KB. Working it out visits every leaf.
 pub fn BitString.heap_bytes(self) -> Int {
-  claim result <= @size() * 33 / 160 + 1024
+  claim result <= memory_limit.for_string(@size())
 
   @tree.heap_bytes()
 }
