@@ -1,10 +1,11 @@
 import random
 import sim
-import tasks
 import ./storage/plain { combine_lists, unmarked_list }
 import ./storage/shape { expect_string_shape }
+import ./support/strings { converted, noise, stripes }
+import ./tests/helpers { expect_panic }
 
-fn noise(edit rng: random.Rng, size: Size) -> List<Bool> {
+fn random_list(edit rng: random.Rng, size: Size) -> List<Bool> {
   List.filled_by(size, _ => rng.below(2) == 1)
 }
 
@@ -42,9 +43,9 @@ test "an empty string has nothing to find" {
 
 test "a new string matches its bits" {
   var rng = random.new(1)
-  model = noise(edit rng, each(1, 64, 4096, 4097, 7000, 24_576, 24_577))
+  model = random_list(edit rng, each(1, 64, 4096, 4097, 7000, 24_576, 24_577))
     + List.filled(each(0, 9000, 60_000), true)
-    + noise(edit rng, each(0, 100))
+    + random_list(edit rng, each(0, 100))
 
   expect_matches(BitString.of(model), model)
 }
@@ -183,7 +184,7 @@ test "a string of about one block can go on growing, however it was made" {
 }
 
 test "strings are equal exactly when their bits are, however many were pushed last" {
-  var rng = random.new(7), model = noise(edit rng, each(2, 495, 496, 512, 1300))
+  var rng = random.new(7), model = random_list(edit rng, each(2, 495, 496, 512, 1300))
   bits = pushed(model)
   expect bits == BitString.of(model) and bits != BitString.of(model + [false])
 
@@ -238,12 +239,17 @@ test "the longest string can be edited at both ends" {
 
 test "splices of any size and alignment match a plain list" {
   var rng = random.new(each(0..4))
-  var model = noise(edit rng, each(15_000, 70_000)), bits = BitString.of(model)
+  var model = random_list(edit rng, each(15_000, 70_000)), bits = BitString.of(model)
   for _ in 0..60 {
     from = rng.between(0, model.size)
     to = min(from + rng.below(1 << rng.below(15)), model.size)
     size = rng.below(1 << rng.below(15))
-    added = if rng.chance(0.5) { noise(edit rng, size) } else { List.filled(size, rng.chance(0.5)) }
+    added = if rng.chance(0.5) {
+      random_list(edit rng, size)
+    } else {
+      List.filled(size, rng.chance(0.5))
+    }
+
     removed = bits.splice(from, to, BitString.of(added))
     expect_matches(removed, model[from..to])
     model.replace_range(from, to, added)
@@ -271,7 +277,7 @@ test "part of the longest string can be replaced" {
 
 test "a range is flipped or set at any alignment" {
   (from, to) = each((0, 0), (3, 67), (64, 128), (4000, 4200), (1, 12_999), (0, 13_000))
-  var rng = random.new(3), model = noise(edit rng, 13_000), bits = BitString.of(model)
+  var rng = random.new(3), model = random_list(edit rng, 13_000), bits = BitString.of(model)
   bits.flip_range(from, to)
   for edit bit in model[from..to] { bit = not bit }
   expect_matches(bits, model)
@@ -303,10 +309,6 @@ test "long runs are compared without being unpacked" {
   expect bits != other
 }
 
-fn large_noise(edit rng: random.Rng, size: Size) -> BitString {
-  BitString.of_words(List.filled_by(size.ceil_div(64), _ => rng.next()), size)
-}
-
 test "a short string is made and edited without allocating" {
   var ones = 0
   expect sim.bytes_allocated(() => {
@@ -332,14 +334,14 @@ test "a short string is combined without allocating" {
 }
 
 test "heap_bytes is what a copy allocates" {
-  var rng = random.new(4), bits = large_noise(edit rng, 300_000), duplicate = BitString.new()
+  var rng = random.new(4), bits = noise(edit rng, 300_000), duplicate = BitString.new()
   bits.set_range(10_000, 50_000, true)
   expect sim.bytes_allocated(() => { duplicate = copy bits }) == bits.heap_bytes()
   expect duplicate == bits
 }
 
 test "heavy deletion never leaves the storage mostly empty" {
-  var rng = random.new(5), bits = large_noise(edit rng, 300_000)
+  var rng = random.new(5), bits = noise(edit rng, 300_000)
   longest_cut = each(1, 100, 5000)
 
   // Each sweep thins all the leaves together, which is the pattern that would leave them emptiest.
@@ -359,7 +361,7 @@ test "heavy deletion never leaves the storage mostly empty" {
 }
 
 test "a string that becomes uniform shrinks to a length" {
-  var rng = random.new(6), bits = large_noise(edit rng, 20_000)
+  var rng = random.new(6), bits = noise(edit rng, 20_000)
   match each(0..3) {
     0 => while bits.nth_one(0) is some(at) { bits.flip(at) }
     1 => while bits.nth_zero(bits.count_zeros() / 2) is some(at) { bits.remove(at) }
@@ -370,7 +372,7 @@ test "a string that becomes uniform shrinks to a length" {
 }
 
 test "bits that seldom change take little room, even when they're pushed after noise" {
-  var rng = random.new(8), bits = pushed(noise(edit rng, 1000))
+  var rng = random.new(8), bits = pushed(random_list(edit rng, 1000))
   for _ in 0..500_000 { bits.push(rng.below(1000) == 0) }
   expect bits.heap_bytes() < 8000
 }
@@ -401,14 +403,6 @@ test "scattered ones cost the same in a string of any length, until they're clea
 
   for n in 0..1000 { bits.set(n * gap + n, false) }
   expect bits.heap_bytes() == 0
-}
-
-fn expect_panic(original: BitString, call: fn(edit BitString)) {
-  sim.allow_panics(1)
-  expect tasks.isolated(() => {
-    var bits = copy original
-    call(edit bits)
-  }) fails tasks.StopReport { reason: :panic, .. }
 }
 
 // Tries a string that's only a tail, one that's only a run, and one that has both. A run has no
@@ -462,11 +456,10 @@ test "growing past the largest size panics" {
 }
 
 test "asking for more bits than the words have panics" {
-  sim.allow_panics(1)
   source = List.filled(each(0, 1, 20), u64(5))
-  expect tasks.isolated(
-    () => BitString.of_words(source, 64 * source.size + 1)
-  ) fails tasks.StopReport { reason: :panic, .. }
+  expect_panic(BitString.new(), (edit bits) => {
+    bits = BitString.of_words(source, 64 * source.size + 1)
+  })
 }
 
 test "a packed string and a sparse one that together just fill a leaf can be joined" {
@@ -481,13 +474,6 @@ test "a packed string and a sparse one that together just fill a leaf can be joi
 // No leaf can hold two runs that are this long, so a tall tree of them takes little memory.
 const stripe = 1 << 16
 
-// Returns runs of zeros and of ones in turn.
-fn striped(pairs: Int) -> BitString {
-  var bits = BitString.new()
-  for n in 0..2 * pairs { bits.append(BitString.filled(stripe, n % 2 == 1)) }
-  bits
-}
-
 fn expect_striped(bits: BitString, pairs: Int) {
   expect_compact(bits)
   expect bits.size() == 2 * pairs * stripe and bits.count_ones() == pairs * stripe
@@ -498,11 +484,18 @@ fn expect_striped(bits: BitString, pairs: Int) {
   }
 }
 
+test "a tall tree stays balanced and full as it grows by a run at a time" {
+  var bits = BitString.new()
+  for n in 0..2 * 1500 { bits.append(BitString.filled(stripe, n % 2 == 1)) }
+  expect expect_string_shape(bits) == 3
+  expect_striped(bits, 1500)
+}
+
 type Place = front | back | anywhere
 
 test "a tall tree stays balanced and full as it's cut down, wherever and however much at a time" {
   (place, longest_cut) = (each(Place.all), each(1, 12, 300))
-  var rng = random.new(9), pairs = 1500, bits = striped(pairs)
+  var rng = random.new(9), pairs = 1500, bits = stripes(2 * pairs, stripe, 0)
   expect expect_string_shape(bits) == 3
   while pairs > 0 {
     cut = rng.between(1, min(longest_cut, pairs))
@@ -520,7 +513,7 @@ test "a tall tree stays balanced and full as it's cut down, wherever and however
 
 test "a tall tree stays balanced and full as its ranges are copied and moved" (seed: u32) {
   pairs = 700
-  var rng = random.new(seed), bits = striped(pairs)
+  var rng = random.new(seed), bits = stripes(2 * pairs, stripe, 0)
   for _ in 0..10 {
     count = rng.below(1 << rng.below(10))
     from = 2 * stripe * rng.between(0, pairs - count)
@@ -543,7 +536,7 @@ fn awkward_size(edit rng: random.Rng) -> Size {
 fn awkward_string(edit rng: random.Rng) -> (BitString, List<Bool>) {
   (size, bit) = (awkward_size(edit rng), rng.chance(0.5))
   is_noise = size < 40_000 and rng.chance(0.5)
-  var model = if is_noise { noise(edit rng, size) } else { List.filled(size, bit) }
+  var model = if is_noise { random_list(edit rng, size) } else { List.filled(size, bit) }
   var bits = if is_noise { pushed(model) } else { BitString.filled(size, bit) }
   for _ in 0..[0, 1, 31, 62, 63, 64][rng.below(6)] {
     at = rng.below(size - 8)
@@ -612,7 +605,7 @@ fn any_string(edit rng: random.Rng, size: Size) -> (BitString, List<Bool>) {
 
 // The leaves stay packed, however seldom the bits change.
 fn written_over_noise(edit rng: random.Rng, model: [Bool]) -> BitString {
-  var bits = large_noise(edit rng, model.size), at = 0
+  var bits = noise(edit rng, model.size), at = 0
   while at < model.size {
     end = at + (model[at..].find(not model[at]) else model.size - at)
     bits.set_range(at, end, model[at])
@@ -661,9 +654,9 @@ test "combining in place matches two plain lists, at any alignment" (seed: u32) 
 }
 
 test "combining in place can start or end on either side of the bits that were pushed last" {
-  var rng = random.new(10), model = noise(edit rng, 1200), bits = pushed(model)
+  var rng = random.new(10), model = random_list(edit rng, 1200), bits = pushed(model)
   (from, to) = (each(0, 1, 991, 992, 993), each(993, 1199, 1200))
-  second = noise(edit rng, to - from)
+  second = random_list(edit rng, to - from)
   bits.combine(:xor, from, pushed(second))
   model.replace_range(from, to, combine_lists(:xor, model[from..to], second))
   expect_matches(bits, model)
@@ -679,13 +672,13 @@ test "a nearly uniform result takes about the room of its bits freshly converted
   (first, operator, second) = if rng.chance(0.5) {
     (written_over_noise(edit rng, model), Operator.or, BitString.filled(size, false))
   } else {
-    (large_noise(edit rng, size), if bit { Operator.or } else { :and }, BitString.of(model))
+    (noise(edit rng, size), if bit { Operator.or } else { :and }, BitString.of(model))
   }
 
   var edited = copy first
   edited.combine(operator, 0, second)
   for bits in [first.combined(operator, second), edited] {
-    fresh = BitString.of_words(bits.to_words(), size).heap_bytes()
+    fresh = converted(bits).heap_bytes()
     expect bits.heap_bytes() <= fresh + fresh / 10
   }
 }
@@ -698,8 +691,8 @@ test "ones that only just fit in sparse leaves take no more room than when they'
     for n in -62..62 { mask.set(edge + n * gap + 1, true) }
   }
 
-  fresh = BitString.of_words(mask.to_words(), mask.size())
-  dense = large_noise(edit rng, mask.size()).combined(:or, mask)
+  fresh = converted(mask)
+  dense = noise(edit rng, mask.size()).combined(:or, mask)
   for bits in [dense.combined(:and, mask), mask.combined(:or, mask)] {
     expect bits == mask and bits.heap_bytes() <= fresh.heap_bytes()
   }
@@ -729,7 +722,7 @@ test "removing marked bits matches a plain list, however the strings were built"
 test "marks apply to the bits that were pushed last, and may have been pushed themselves" {
   var rng = random.new(12)
   size = each(1, 495, 496, 497, 1487)
-  (model, marked) = (noise(edit rng, size), noise(edit rng, size))
+  (model, marked) = (random_list(edit rng, size), random_list(edit rng, size))
   var bits = each(pushed(model), BitString.of(model))
   bits.remove_marked(each(pushed(marked), BitString.of(marked)))
   expect_matches(bits, unmarked_list(model, marked))
@@ -737,9 +730,9 @@ test "marks apply to the bits that were pushed last, and may have been pushed th
 
 // A leaf can be packed afresh with 31,248 bits, but inserts can take its 63 blocks to 32,256.
 test "a leaf whose blocks are all full can lose any number of bits" {
-  var rng = random.new(13), model = noise(edit rng, 31_248), bits = pushed(model)
+  var rng = random.new(13), model = random_list(edit rng, 31_248), bits = pushed(model)
   for start in reverse 0..31_248 by 496 {
-    for bit in noise(edit rng, 16) {
+    for bit in random_list(edit rng, 16) {
       bits.insert(start + 1, bit)
       model.insert(start + 1, bit)
     }
@@ -754,7 +747,7 @@ test "a leaf whose blocks are all full can lose any number of bits" {
 }
 
 test "marks that leave almost nothing give the room back" {
-  var rng = random.new(14), bits = large_noise(edit rng, 3_000_000)
+  var rng = random.new(14), bits = noise(edit rng, 3_000_000)
   var marks = BitString.filled(bits.size(), true), model = List<Bool>()
   for at in 0..bits.size() by each(100, 30_000, 3_000_000) {
     marks.set(at, false)
@@ -778,7 +771,7 @@ test "a sparse leaf with all the runs that it can list can lose bits from each" 
 
   expect bits.heap_bytes() == 256
 
-  marked = each(noise(edit rng, model.size), List.filled_by(model.size, at => at % 1000 == 1))
+  marked = each(random_list(edit rng, model.size), List.filled_by(model.size, at => at % 1000 == 1))
   bits.remove_marked(BitString.of(marked))
   expect_matches(bits, unmarked_list(model, marked))
 }

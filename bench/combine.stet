@@ -3,7 +3,8 @@
 
 import random
 import ../bit_string { BitString }
-import ./shapes { Shape, noise }
+import ../support/strings { noise }
+import ./shapes { Shape }
 
 fn by_hand(first: BitString, second: BitString) -> BitString {
   var row = first.to_words()

@@ -2,12 +2,9 @@
 
 import random
 import ../bit_string { BitString }
+import ../support/strings { noise }
 
 const calls = 1_000_000
-
-fn noise(edit rng: random.Rng, size: Size) -> BitString {
-  BitString.of_words(List.filled_by(size.ceil_div(64), _ => rng.next()), size)
-}
 
 // The answers are added up and printed, so that the compiler can't leave the work out.
 fn time(name: Str, count: Int, call: fn(Int) -> Int) {

@@ -2,25 +2,20 @@
 
 import random
 import ../bit_string { BitString }
-import ./shapes { Shape, noise }
+import ../support/strings { multiples, noise }
+import ./shapes { Shape }
 
 type Marks = one | thousandth | tenth | half | most | runs
 
 fn Marks.string(self, edit rng: random.Rng, size: Size) -> BitString {
   match self {
-    :one => every_nth(size, size)
-    :thousandth => every_nth(1000, size)
-    :tenth => every_nth(10, size)
+    :one => multiples(size, size)
+    :thousandth => multiples(1000, size)
+    :tenth => multiples(10, size)
     :half => noise(edit rng, size)
-    :most => every_nth(100, size).combined(:xor, BitString.filled(size, true))
+    :most => multiples(100, size).combined(:xor, BitString.filled(size, true))
     :runs => Shape.runs.string(edit rng, size)
   }
-}
-
-fn every_nth(step: Size, size: Size) -> BitString {
-  var row = List.filled(size.ceil_div(64), u64(0))
-  for at in 0..size by step { row[at / 64] |= u64(1) << (at % 64) }
-  BitString.of_words(row, size)
 }
 
 fn one_at_a_time(edit bits: BitString, marks: BitString) {

@@ -2,6 +2,7 @@
 
 import random
 import ../bit_string { BitString }
+import ../support/strings { noise }
 
 pub type Shape = noise | edited_noise | scattered | runs
 
@@ -21,10 +22,6 @@ pub fn Shape.string(self, edit rng: random.Rng, size: Size) -> BitString {
     :scattered => runs(edit rng, size, 2000, 1)
     :runs => runs(edit rng, size, 20_000, 20_000)
   }
-}
-
-pub fn noise(edit rng: random.Rng, size: Size) -> BitString {
-  BitString.of_words(List.filled_by(size.ceil_div(64), _ => rng.next()), size)
 }
 
 fn runs(edit rng: random.Rng, size: Size, most_zeros: Size, most_ones: Size) -> BitString {

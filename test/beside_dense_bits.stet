@@ -2,14 +2,12 @@
 // that isn't optimized.
 
 import ../bit_string { BitString }
-
-fn check(holds: Bool, rule: Str) {
-  if not holds { panic("broken: {rule}") }
-}
+import ../support/script { check }
+import ../support/strings { multiples }
 
 // Starts with 20 alternating bits. `next` gives the position and the bit for each insert.
 fn inserted(next: fn(Int) -> (Int, Bool)) -> BitString {
-  var bits = BitString.of(List.filled_by(20, at => at % 2 == 0))
+  var bits = multiples(2, 20)
   for i in 0..10_000_000 {
     (at, bit) = next(i)
     bits.insert(at, bit)

@@ -2,14 +2,11 @@
 
 import random
 import ../bit_string { BitString }
+import ../support/script { check }
 
 const size = 1_000_000_000
 
 type Undo = insert(Int, Bool) | remove(Int) | flip(Int) | splice(Int, Int, BitString)
-
-fn check(holds: Bool, rule: Str) {
-  if not holds { panic("broken: {rule}") }
-}
 
 // Compares the string with a plain count of its words, at one bit of every hundredth word.
 fn check_counts(bits: BitString, words: [u64]) {

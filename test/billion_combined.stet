@@ -3,12 +3,9 @@
 
 import random
 import ../bit_string { BitString, Operator }
+import ../support/script { check }
 
 const size = 1_000_000_000
-
-fn check(holds: Bool, rule: Str) {
-  if not holds { panic("broken: {rule}") }
-}
 
 // Returns stretches of noise, scattered ones, zeros and ones.
 fn any_words(edit rng: random.Rng) -> List<u64> {

@@ -2,7 +2,8 @@
 
 import bit_string { BitString, Operator, max_size }
 import sim
-import ./helpers { bits, expect_panic, multiples, ones_between }
+import ../support/strings { multiples, ones_between }
+import ./helpers { bits, expect_panic }
 
 // Returns the new string, and what combining in place leaves.
 fn in_both_forms(first: BitString, operator: Operator, second: BitString) -> List<BitString> {
@@ -24,8 +25,8 @@ test "a new string from different sizes panics" {
   (operator, short) =
     (each(Operator.all), each(bits(""), bits("1100"), BitString.filled(999, true)))
   long = each(bits("10100"), BitString.filled(1000, false))
-  expect_panic(() => { _ = short.combined(operator, long) })
-  expect_panic(() => { _ = long.combined(operator, short) })
+  expect_panic(short, (edit string) => { _ = string.combined(operator, long) })
+  expect_panic(long, (edit string) => { _ = string.combined(operator, short) })
 }
 
 test "a second string is combined at a position" {
@@ -77,11 +78,8 @@ test "a range that isn't inside the first string panics" {
     (each(Operator.all), each(bits("1010"), bits(""), BitString.filled(999, true)))
   first = each(bits("11110000"), BitString.filled(1000, false))
   at = each(-1, first.size() - second.size() + 1, Int.min_value(), Int.max_value())
-  expect_panic(() => { _ = first.count_combined(operator, at, second) })
-  expect_panic(() => {
-    var edited = copy first
-    edited.combine(operator, at, second)
-  })
+  expect_panic(first, (edit string) => { _ = string.count_combined(operator, at, second) })
+  expect_panic(first, (edit string) => string.combine(operator, at, second))
 }
 
 test "dense strings are combined at an odd alignment" {

@@ -6,11 +6,7 @@ import random
 import runtime
 import sim
 import tasks
-import ./helpers { multiples }
-
-fn noise(edit rng: random.Rng, size: Size) -> BitString {
-  BitString.of_words(List.filled_by(size.ceil_div(64), _ => rng.next()), size)
-}
+import ../support/strings { converted, multiples, noise, stripes }
 
 fn steps_so_far() -> Int {
   runtime.read(:test_steps) else panic("a test counts its steps")
@@ -119,16 +115,6 @@ test "combining 100 bits into a string that's 64 times as long does less than tw
     < 2 * form.steps(short, operator, size / 2, second)
 }
 
-// Returns runs of zeros and of ones in turn. The first is shorter by `shift`.
-fn stripes(count: Int, length: Size, shift: Size) -> BitString {
-  var bits = BitString.filled(count * length, false)
-  for n in 1..count by 2 {
-    bits.set_range(n * length - shift, (n + 1) * length - shift, true)
-  }
-
-  bits
-}
-
 fn Form.steps_on_stripes(self, operator: Operator, count: Int, length: Size) -> Int {
   @steps(stripes(count, length, 0), operator, 0, stripes(count, length, length / 2))
 }
@@ -139,8 +125,6 @@ test "a run costs no more for being long, and little more in a taller tree" {
   expect form.steps_on_stripes(operator, 200, 1 << 48) < steps + steps / 10
   expect form.steps_on_stripes(operator, 20 * 200, 1 << 17) < 22 * steps
 }
-
-fn converted(bits: BitString) -> BitString { BitString.of_words(bits.to_words(), bits.size()) }
 
 test "the runs of a sparse leaf aren't spelled out" {
   form = each(Form.all)

@@ -1,7 +1,8 @@
 // Removing marked bits, as a user calls it.
 
 import bit_string { BitString, max_size }
-import ./helpers { bits, expect_panic, multiples, ones_between }
+import ../support/strings { multiples, ones_between }
+import ./helpers { bits, expect_panic }
 
 test "the same marks are removed from each flag in turn" {
   var first = bits("1101001"), second = bits("0011110")
@@ -30,10 +31,7 @@ test "marks of another size panic" {
     BitString.filled(999, false),
     BitString.filled(1001, false),
   )
-  expect_panic(() => {
-    var string = copy original
-    string.remove_marked(marks)
-  })
+  expect_panic(original, (edit string) => string.remove_marked(marks))
 }
 
 test "a string can be its own marks" {

@@ -2,7 +2,7 @@
 
 import bit_string { BitString }
 import random
-import ./helpers { multiples, ones_between }
+import ../support/strings { converted, multiples, ones_between }
 
 const ten_million = 10_000_000
 
@@ -19,7 +19,7 @@ test "ranges that are set from the end backwards take little room" {
   expect bits.count_ones() == 5_000_000 and bits.heap_bytes() < 250_000
 }
 
-fn alternating(size: Size) -> BitString { BitString.of(List.filled_by(size, at => at % 2 == 0)) }
+fn alternating(size: Size) -> BitString { multiples(2, size) }
 
 test "dense ranges that are pasted and cut out again give their room back" {
   var bits = multiples(1000, ten_million)
@@ -215,7 +215,7 @@ test "sparse bits take little room however much is deleted, by any call" (seed: 
 test "random bits take under 1.2 bits each when they're converted or pushed" {
   var rng = random.new(1), pushed = BitString.new()
   for _ in 0..each(600, 9000, 32_000, 300_000) { pushed.push(rng.chance(0.5)) }
-  for bits in [pushed, BitString.of_words(pushed.to_words(), pushed.size())] {
+  for bits in [pushed, converted(pushed)] {
     expect bits.heap_bytes() <= bits.size() * 12 / 80 + 1024
   }
 }
@@ -236,5 +236,5 @@ test "clusters that are only just sparse take little room, converted or set" {
   }
 
   expect bits.heap_bytes() <= sparse_room(bits.size())
-  expect BitString.of_words(bits.to_words(), bits.size()).heap_bytes() <= sparse_room(bits.size())
+  expect converted(bits).heap_bytes() <= sparse_room(bits.size())
 }
