@@ -1,8 +1,4 @@
-import ./plain { unmarked_list }
-
-fn unpacked(block: Block) -> List<Bool> {
-  List.filled_by(capacity, at => ((block[at / 64] >> (at % 64)) & 1) == 1)
-}
+import ./plain { unmarked_list, unpacked }
 
 // Generated words lean toward small numbers, so they're scrambled unless they're all ones.
 fn scrambled(block: Block) -> Block {

@@ -1,6 +1,16 @@
-// What combining and removing marked bits should give, in terms that share nothing with the code.
+// Packing, combining and removing marked bits on plain lists. It shares nothing with the code.
 
 import ./operator { Operator }
+
+pub fn packed(bits: [Bool]) -> List<u64> {
+  var row = List.filled(bits.size.ceil_div(64), u64(0))
+  for at, bit in bits { row[at / 64] |= u64(Int(bit)) << (at % 64) }
+  row
+}
+
+pub fn unpacked(words: [u64]) -> List<Bool> {
+  List.filled_by(64 * words.size, at => ((words[at / 64] >> (at % 64)) & 1) == 1)
+}
 
 pub table combine_bits(operator: Operator, first: Bool, second: Bool) -> Bool {
   :and                    | true  | true  => true

@@ -1,15 +1,9 @@
 // These tests use tiny limits, so that a few hundred bits make a tree of four or five levels.
 
 import random
+import ./plain { packed }
+import ./samples { Tiny }
 import ./words
-
-type Tiny = Tree<4, 5>
-
-fn packed(bits: [Bool]) -> List<u64> {
-  var row = words.padded_row(bits.size)
-  for at, bit in bits { row[at / 64] |= u64(Int(bit)) << (at % 64) }
-  row
-}
 
 fn block_of(bits: [Bool]) -> Block { words.read_block(packed(bits), 0, bits.size) }
 

@@ -2,21 +2,17 @@
 
 import random
 import ./chunk { Chunk }
+import ./plain { packed }
 import ./reader { Reader }
 import ./tree { Tree }
-import ./words
 
-pub type Tiny = Tree<4, 5>
+pub const most_children = 5
+
+pub type Tiny = Tree<4, most_children>
 
 pub data Sample { tree: Tiny, tail: Chunk, model: List<Bool> }
 
-fn packed(bits: [Bool]) -> List<u64> {
-  var row = words.padded_row(bits.size)
-  for at, bit in bits { row[at / 64] |= u64(Int(bit)) << (at % 64) }
-  row
-}
-
-fn tree_of(bits: [Bool]) -> Tiny { Tiny.of_words(packed(bits), bits.size) }
+pub fn tree_of(bits: [Bool]) -> Tiny { Tiny.of_words(packed(bits), bits.size) }
 
 // Splices runs and noise together, so that leaves of each kind and size end up side by side.
 pub fn any_sample(edit rng: random.Rng, size: Size) -> Sample {
@@ -34,4 +30,4 @@ pub fn any_sample(edit rng: random.Rng, size: Size) -> Sample {
   Sample { tree, tail: Chunk.of_words(packed(last), last.size), model: model + last }
 }
 
-pub fn Sample.reader(self) -> Reader<4, 5> { Reader.of(@tree, @tail) }
+pub fn Sample.reader(self) -> Reader<4, most_children> { Reader.of(@tree, @tail) }

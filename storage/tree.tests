@@ -1,13 +1,10 @@
 // These tests use tiny limits, so that a few hundred bits make a tree of four or five levels.
 
 import random
+import ./plain { packed }
+import ./samples { Tiny, most_children, tree_of }
 import ./shape { expect_shape }
 import ./words
-
-const min_leaf = 4
-const most_children = 5
-
-type Tiny = Tree<min_leaf, most_children>
 
 // A stretch is all zeros, all ones or noise, so that runs and packed leaves end up side by side.
 type Stretch = same(Bool, u8) | noise(u8, u8)
@@ -20,18 +17,10 @@ fn Stretch.bits(self) -> List<Bool> {
   }
 }
 
-fn tree_of(bits: [Bool]) -> Tiny { Tiny.of_words(packed(bits), bits.size) }
-
 fn chunk_of(bits: [Bool]) -> Chunk {
   var chunk = Chunk.new()
   for bit in bits { chunk.push(bit) }
   chunk
-}
-
-fn packed(bits: [Bool]) -> List<u64> {
-  var row = List.filled(bits.size.ceil_div(64), u64(0))
-  for at, bit in bits { row[at / 64] |= u64(Int(bit)) << (at % 64) }
-  row
 }
 
 fn Tree.to_words(self) -> List<u64> {

@@ -1,6 +1,4 @@
-fn unpacked(words: [u64]) -> List<Bool> {
-  List.filled_by(64 * words.size, at => ((words[at / 64] >> (at % 64)) & 1) == 1)
-}
+import ./plain { unpacked }
 
 test "a range is read and written at any alignment, and the bits before it are kept" {
   to = each(0, 1, 37, 63, 64, 65)
