@@ -2,6 +2,7 @@ import random
 import sim
 import ./storage/plain { combine_lists, unmarked_list }
 import ./storage/shape { expect_string_shape }
+import ./support/room { any_room }
 import ./support/strings { converted, noise, stripes }
 import ./tests/helpers { expect_panic }
 
@@ -31,7 +32,7 @@ fn expect_matches(bits: BitString, model: [Bool]) {
 }
 
 fn expect_compact(bits: BitString) {
-  expect bits.heap_bytes() <= bits.size() / 4 + 1024
+  expect bits.heap_bytes() <= any_room(bits.size())
   expect_string_shape(bits)
 }
 

@@ -1,6 +1,7 @@
 // Removes most of ten million bits, one at a time, and holds what's left to README.md's figures.
 
 import random
+import ../support/room { any_room, thinned_room }
 import ../support/script { check }
 import ../support/strings { multiples, noise }
 
@@ -14,9 +15,9 @@ fn main() {
   }
 
   check(dense.size() == 3_333_334, "a third of the random bits are left")
-  check(dense.heap_bytes() <= dense.size() * 33 / 160 + 1024, "they take at most 1.65 bits each")
+  check(dense.heap_bytes() <= any_room(dense.size()), "they take at most 1.65 bits each")
 
   var flags = multiples(1000, size)
   while flags.size() > 3_500_000 { flags.remove(rng.below(flags.size())) }
-  check(flags.heap_bytes() <= flags.size() * 35 / 800 + 10_000, "flags take at most 0.35 bits each")
+  check(flags.heap_bytes() <= thinned_room(flags.size()), "flags take at most 0.35 bits each")
 }

@@ -2,6 +2,7 @@
 
 import random
 import ../bit_string { BitString }
+import ../support/room { any_room }
 import ../support/script { check }
 
 const size = 1_000_000_000
@@ -67,6 +68,6 @@ fn main() {
 
   while bits.size() > 1000 {
     for at in reverse 0..bits.size() - 1000 by 4000 { bits.remove_range(at, at + 1000) }
-    check(bits.heap_bytes() <= bits.size() / 4 + 1024, "the storage is never mostly empty")
+    check(bits.heap_bytes() <= any_room(bits.size()), "the storage is never mostly empty")
   }
 }

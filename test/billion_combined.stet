@@ -3,6 +3,7 @@
 
 import random
 import ../bit_string { BitString, Operator }
+import ../support/room { any_room }
 import ../support/script { check }
 
 const size = 1_000_000_000
@@ -72,5 +73,5 @@ fn main() {
   var thinned = first
   thinned.remove_marked(second)
   check(thinned == unmarked_by_hand(first_words, second_words), "the unmarked bits are left")
-  check(thinned.heap_bytes() <= thinned.size() / 4 + 1024, "the storage isn't mostly empty")
+  check(thinned.heap_bytes() <= any_room(thinned.size()), "the storage isn't mostly empty")
 }

@@ -2,6 +2,7 @@
 
 import bit_string { BitString }
 import random
+import ../support/room { dense_room, fresh_room, sparse_room, thinned_room }
 import ../support/strings { converted, multiples, ones_between }
 
 const ten_million = 10_000_000
@@ -31,12 +32,6 @@ test "dense ranges that are pasted and cut out again give their room back" {
 
   expect bits == multiples(1000, ten_million) and bits.heap_bytes() < 250_000
 }
-
-// README.md's figure for sparse bits, which have at most 58 runs of ones in any 32,768.
-fn sparse_room(size: Size) -> Int { size / 40 + 10_000 }
-
-// Its figure for sparse bits after deleting.
-fn thinned_room(size: Size) -> Int { size * 35 / 800 + 10_000 }
 
 // Returns how far apart the runs of some sparse bits start, and how long they are.
 fn any_spacing(edit rng: random.Rng) -> (Size, Size) {
@@ -75,9 +70,6 @@ test "sparse bits take little room, whichever call writes them and in any order"
   for at in order.multiples(gap, size, edit rng) { writer.write(edit bits, at, length, bit) }
   expect bits.heap_bytes() <= sparse_room(size)
 }
-
-// What README.md adds for a stretch of dense bits among sparse ones.
-fn dense_room(size: Size) -> Int { size * 33 / 160 + 10_000 }
 
 // Returns a range of endless sparse bits.
 fn spaced(spacing: (Size, Size), from: Size, to: Size) -> BitString {
@@ -215,9 +207,7 @@ test "sparse bits take little room however much is deleted, by any call" (seed: 
 test "random bits take under 1.2 bits each when they're converted or pushed" {
   var rng = random.new(1), pushed = BitString.new()
   for _ in 0..each(600, 9000, 32_000, 300_000) { pushed.push(rng.chance(0.5)) }
-  for bits in [pushed, converted(pushed)] {
-    expect bits.heap_bytes() <= bits.size() * 12 / 80 + 1024
-  }
+  for bits in [pushed, converted(pushed)] { expect bits.heap_bytes() <= fresh_room(bits.size()) }
 }
 
 test "ones that come in clusters aren't sparse, and each cluster costs room only near itself" {
