@@ -3,7 +3,7 @@
 import bit_string { BitString, Operator, max_size }
 import sim
 import ../support/strings { multiples, ones_between }
-import ./helpers { bits, expect_panic }
+import ./helpers/calls { expect_panic, parsed }
 
 // Returns the new string, and what combining in place leaves.
 fn in_both_forms(first: BitString, operator: Operator, second: BitString) -> List<BitString> {
@@ -14,7 +14,7 @@ fn in_both_forms(first: BitString, operator: Operator, second: BitString) -> Lis
 
 test "two strings give a new one, and stay as they were" {
   (operator, text) = each((Operator.and, "1000"), (:or, "1110"), (:xor, "0110"), (:and_not, "0100"))
-  (first, second) = (bits("1100"), bits("1010"))
+  (first, second) = (parsed("1100"), parsed("1010"))
   expect "{first.combined(operator, second)}" == text
   expect "{first}" == "1100" and "{second}" == "1010"
   expect "{second.combined(:and_not, first)}" == "0010"
@@ -23,8 +23,8 @@ test "two strings give a new one, and stay as they were" {
 
 test "a new string from different sizes panics" {
   (operator, short) =
-    (each(Operator.all), each(bits(""), bits("1100"), BitString.filled(999, true)))
-  long = each(bits("10100"), BitString.filled(1000, false))
+    (each(Operator.all), each(parsed(""), parsed("1100"), BitString.filled(999, true)))
+  long = each(parsed("10100"), BitString.filled(1000, false))
   expect_panic(short, (edit string) => { _ = string.combined(operator, long) })
   expect_panic(long, (edit string) => { _ = string.combined(operator, short) })
 }
@@ -36,8 +36,8 @@ test "a second string is combined at a position" {
     (:xor, 2, "11011000"),
     (:and_not, 1, "11010000"),
   )
-  var first = bits("11110000")
-  second = bits("1010")
+  var first = parsed("11110000")
+  second = parsed("1010")
   expect first.count_combined(operator, 2, second) == count and "{first}" == "11110000"
   first.combine(operator, 2, second)
   expect "{first}" == text and "{second}" == "1010"
@@ -45,15 +45,15 @@ test "a second string is combined at a position" {
 
 test "the range may reach the end, and an empty one may start there" {
   operator = each(Operator.all)
-  var first = bits("11110000")
+  var first = parsed("11110000")
   for at in 0..=8 {
     expect first.count_combined(operator, at, BitString.new()) == 0
     first.combine(operator, at, BitString.new())
     expect "{first}" == "11110000"
   }
 
-  expect first.count_combined(operator, 4, bits("1010")) == [0, 2, 2, 0][Int(operator)]
-  first.combine(operator, 4, bits("1010"))
+  expect first.count_combined(operator, 4, parsed("1010")) == [0, 2, 2, 0][Int(operator)]
+  first.combine(operator, 4, parsed("1010"))
   expect "{first}" == ["11110000", "11111010", "11111010", "11110000"][Int(operator)]
 }
 
@@ -75,8 +75,8 @@ test "a string can be combined with itself" {
 // A run has no words whose bounds would catch a wrong position.
 test "a range that isn't inside the first string panics" {
   (operator, second) =
-    (each(Operator.all), each(bits("1010"), bits(""), BitString.filled(999, true)))
-  first = each(bits("11110000"), BitString.filled(1000, false))
+    (each(Operator.all), each(parsed("1010"), parsed(""), BitString.filled(999, true)))
+  first = each(parsed("11110000"), BitString.filled(1000, false))
   at = each(-1, first.size() - second.size() + 1, Int.min_value(), Int.max_value())
   expect_panic(first, (edit string) => { _ = string.count_combined(operator, at, second) })
   expect_panic(first, (edit string) => string.combine(operator, at, second))
@@ -144,12 +144,12 @@ test "four billion bits in long runs are combined in little memory, and stay as 
 }
 
 test "the README's rows are filtered" {
-  (selected, visible) = (bits("110110"), bits("011100"))
+  (selected, visible) = (parsed("110110"), parsed("011100"))
   shown = selected.combined(:and, visible)
   expect "{shown}" == "010100" and shown.nth_one(0) == 1
   expect selected.count_combined(:and_not, 0, visible) == 2
 
   var flags = copy selected
-  flags.combine(:xor, 2, bits("111"))
+  flags.combine(:xor, 2, parsed("111"))
   expect "{flags}" == "111000"
 }

@@ -3,47 +3,7 @@
 import bit_string { BitString, Operator, max_size }
 import random
 import ../storage/plain { combine_bits }
-
-data Run { size: Size, bit: Bool }
-
-fn size_of(runs: [Run]) -> Size { runs.sum(run => Int(run.size)) }
-
-fn cut(runs: [Run], from: Int, to: Int) -> List<Run> {
-  var kept = List<Run>(), start = 0
-  for run in runs {
-    size = min(start + run.size, to) - max(start, from)
-    if size > 0 { kept.push(Run { ..run, size }) }
-    start += run.size
-  }
-
-  kept
-}
-
-fn string_of(runs: [Run]) -> BitString {
-  var bits = BitString.new()
-  for run in runs { bits.append(BitString.filled(run.size, run.bit)) }
-  bits
-}
-
-// The counts at both ends of a run settle every bit in it.
-fn expect_matches(bits: BitString, runs: [Run]) {
-  var at = 0, ones = 0
-  for run in runs.filter(run => run.size > 0) {
-    expect bits.get(at) == run.bit
-    expect (if run.bit { bits.nth_one(ones) } else { bits.nth_zero(at - ones) }) == at
-    at += run.size
-    if run.bit { ones += run.size }
-    expect bits.ones_before(at) == ones
-  }
-
-  expect bits.size() == at and bits == string_of(runs)
-}
-
-// Sizes of every magnitude are as likely, and half of them are next to a power of two.
-fn any_size(edit rng: random.Rng, limit: Size) -> Size {
-  power = 1 << rng.between(0, 56)
-  min(if rng.chance(0.5) { rng.below(power) } else { power + rng.between(-1, 1) }, limit)
-}
+import ./helpers/runs { Run, any_runs, any_size, cut, expect_runs, size_of, string_of }
 
 // Edits a range in any way, and returns the runs that should now be in its place.
 fn edit_range(edit bits: BitString, from: Size, inside: [Run], edit rng: random.Rng) -> List<Run> {
@@ -63,7 +23,7 @@ fn edit_range(edit bits: BitString, from: Size, inside: [Run], edit rng: random.
       [Run { size: 1, bit }] + inside
     }
     3 => {
-      expect_matches(bits.remove_range(from, to), inside)
+      expect_runs(bits.remove_range(from, to), inside)
       []
     }
     4 => {
@@ -76,7 +36,7 @@ fn edit_range(edit bits: BitString, from: Size, inside: [Run], edit rng: random.
     }
     else => {
       added: List<Run> = [Run { size: any_size(edit rng, room + size), bit }]
-      expect_matches(bits.splice(from, to, string_of(added)), inside)
+      expect_runs(bits.splice(from, to, string_of(added)), inside)
       added
     }
   }
@@ -90,10 +50,10 @@ test "edits of any size up to the largest match a list of runs" (seed: u32) {
     from = if rng.chance(0.5) { margin } else { size - margin }
     to = from + any_size(edit rng, size - from)
     inside = cut(runs, from, to)
-    expect_matches(bits.slice(from, to), inside)
+    expect_runs(bits.slice(from, to), inside)
 
     runs = cut(runs, 0, from) + edit_range(edit bits, from, inside, edit rng) + cut(runs, to, size)
-    expect_matches(bits, runs)
+    expect_runs(bits, runs)
   }
 }
 
@@ -101,18 +61,6 @@ test "the same runs in another order aren't equal" {
   size = each(1, 1000, 1 << 16, 1 << 50)
   (zeros, ones) = (Run { size, bit: false }, Run { size, bit: true })
   expect string_of([zeros, ones]) != string_of([ones, zeros])
-}
-
-fn any_runs(edit rng: random.Rng, size: Size) -> List<Run> {
-  var runs = List<Run>(), left = size, bit = rng.chance(0.5)
-  for _ in 0..rng.below(30) {
-    run = Run { size: any_size(edit rng, left / 2), bit }
-    runs.insert(rng.between(0, runs.size), run)
-    (left, bit) = (left - run.size, not bit)
-  }
-
-  runs.insert(rng.between(0, runs.size), Run { size: left, bit })
-  runs
 }
 
 fn combine_runs(operator: Operator, first: [Run], second: [Run]) -> List<Run> {
@@ -138,11 +86,11 @@ test "combinations of any size up to the largest match a list of runs" (seed: u3
     (operator, second) = (Operator.all[rng.below(4)], any_runs(edit rng, to - from))
     (other, range) = (string_of(second), combine_runs(operator, cut(runs, from, to), second))
     expect bits.count_combined(operator, from, other) == size_of(range.filter(run => run.bit))
-    expect_matches(bits.slice(from, to).combined(operator, other), range)
+    expect_runs(bits.slice(from, to).combined(operator, other), range)
 
     bits.combine(operator, from, other)
     runs = cut(runs, 0, from) + range + cut(runs, to, size)
-    expect_matches(bits, runs)
+    expect_runs(bits, runs)
   }
 }
 
@@ -160,7 +108,7 @@ test "removing marks of any size up to the largest matches a list of runs" (seed
 
     bits.remove_marked(string_of(marks))
     runs = kept
-    expect_matches(bits, runs)
+    expect_runs(bits, runs)
   }
 }
 

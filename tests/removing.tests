@@ -2,11 +2,11 @@
 
 import bit_string { BitString, max_size }
 import ../support/strings { multiples, ones_between }
-import ./helpers { bits, expect_panic }
+import ./helpers/calls { expect_panic, parsed }
 
 test "the same marks are removed from each flag in turn" {
-  var first = bits("1101001"), second = bits("0011110")
-  marks = bits("0100101")
+  var first = parsed("1101001"), second = parsed("0011110")
+  marks = parsed("0100101")
   first.remove_marked(marks)
   expect "{first}" == "1010" and "{marks}" == "0100101"
   second.remove_marked(marks)
@@ -16,18 +16,18 @@ test "the same marks are removed from each flag in turn" {
 test "any number of bits may be marked, even in an empty string" {
   (before, marks, after) =
     each(("1011", "0000", "1011"), ("1011", "1001", "01"), ("1011", "1111", ""), ("", "", ""))
-  var string = bits(before)
-  string.remove_marked(bits(marks))
+  var string = parsed(before)
+  string.remove_marked(parsed(marks))
   expect "{string}" == after
 }
 
 // A run has no words whose bounds would catch a wrong size.
 test "marks of another size panic" {
-  original = each(bits("1011"), BitString.filled(1000, true))
+  original = each(parsed("1011"), BitString.filled(1000, true))
   marks = each(
-    bits("010"),
-    bits("01000"),
-    bits(""),
+    parsed("010"),
+    parsed("01000"),
+    parsed(""),
     BitString.filled(999, false),
     BitString.filled(1001, false),
   )
@@ -35,7 +35,7 @@ test "marks of another size panic" {
 }
 
 test "a string can be its own marks" {
-  var short = bits("10110"), long = multiples(3, 300_000)
+  var short = parsed("10110"), long = multiples(3, 300_000)
   short.remove_marked(short)
   expect "{short}" == "00"
   long.remove_marked(long)
@@ -61,8 +61,8 @@ test "marks are removed from the longest string at once" {
 }
 
 test "the README's selected rows are deleted" {
-  var starred = bits("11010"), unread = bits("00111")
-  selected = bits("01001")
+  var starred = parsed("11010"), unread = parsed("00111")
+  selected = parsed("01001")
   starred.remove_marked(selected)
   unread.remove_marked(selected)
   expect "{starred} {unread}" == "101 011"
