@@ -1,12 +1,10 @@
 import random
 import sim
-import ./storage/plain { combine_lists, unmarked_list }
 import ./storage/shape { expect_string_shape }
 import ./support/strings { converted, noise, stripes }
 import ./tests/helpers/calls { expect_panic }
 import ./tests/helpers/lists {
-  any_shape, any_string, edit_both, expect_compact, expect_matches, pushed, random_list,
-  written_over_noise,
+  any_shape, edit_both, expect_compact, expect_matches, pushed, random_list, written_over_noise,
 }
 
 test "an empty string has nothing to find" {
@@ -494,53 +492,6 @@ test "leaves that are at their limits can be joined, flipped and cut" (seed: u32
   expect bits.iter().list() == model
 }
 
-test "a combination matches two plain lists, however the strings were built" (seed: u32) {
-  var rng = random.new(seed)
-  (size, operator) = (rng.below(1 << rng.between(9, 17)), Operator.all[rng.below(4)])
-  (first, first_model) = any_string(edit rng, size)
-  (second, second_model) = any_string(edit rng, size)
-  var bits = first.combined(operator, second)
-  var model = combine_lists(operator, first_model, second_model)
-  expect first.count_combined(operator, 0, second) == model.count(bit => bit)
-  expect bits == BitString.of(model)
-  expect_compact(bits)
-
-  // The result is an ordinary string.
-  for _ in 0..5 {
-    edit_both(edit bits, edit model, rng.between(0, model.size), edit rng)
-  }
-
-  expect bits == BitString.of(model)
-  expect_compact(bits)
-}
-
-test "combining in place matches two plain lists, at any alignment" (seed: u32) {
-  var rng = random.new(seed)
-  var (bits, model) = any_string(edit rng, rng.below(1 << rng.between(9, 17)))
-  for _ in 0..3 {
-    (size, operator) = (min(rng.below(1 << rng.below(18)), model.size), Operator.all[rng.below(4)])
-    margin = min(rng.below(1 << rng.below(18)), model.size - size)
-    at = if rng.chance(0.5) { margin } else { model.size - size - margin }
-    (second, second_model) = any_string(edit rng, size)
-    range = combine_lists(operator, model[at..at + size], second_model)
-    expect bits.count_combined(operator, at, second) == range.count(bit => bit)
-
-    bits.combine(operator, at, second)
-    model.replace_range(at, at + size, range)
-    expect bits == BitString.of(model)
-    expect_compact(bits)
-  }
-}
-
-test "combining in place can start or end on either side of the bits that were pushed last" {
-  var rng = random.new(10), model = random_list(edit rng, 1200), bits = pushed(model)
-  (from, to) = (each(0, 1, 991, 992, 993), each(993, 1199, 1200))
-  second = random_list(edit rng, to - from)
-  bits.combine(:xor, from, pushed(second))
-  model.replace_range(from, to, combine_lists(:xor, model[from..to], second))
-  expect_matches(bits, model)
-}
-
 test "a nearly uniform result takes about the room of its bits freshly converted" (seed: u32) {
   var rng = random.new(seed)
   (size, bit, gap) = (rng.below(1 << rng.between(9, 18)), rng.chance(0.5), 1 << rng.between(8, 15))
@@ -577,54 +528,6 @@ test "ones that only just fit in sparse leaves take no more room than when they'
   }
 }
 
-test "removing marked bits matches a plain list, however the strings were built" (seed: u32) {
-  var rng = random.new(seed)
-  var (bits, model) = any_string(edit rng, rng.below(1 << rng.between(9, 17)))
-  for _ in 0..2 {
-    (marks, marked) = any_string(edit rng, model.size)
-    (size, ones) = (bits.size() - marks.count_ones(), bits.count_combined(:and_not, 0, marks))
-    bits.remove_marked(marks)
-    model = unmarked_list(model, marked)
-    expect bits == BitString.of(model) and bits.size() == size and bits.count_ones() == ones
-    expect_compact(bits)
-
-    // What's left is an ordinary string.
-    for _ in 0..3 {
-      edit_both(edit bits, edit model, rng.between(0, model.size), edit rng)
-    }
-  }
-
-  expect bits == BitString.of(model)
-  expect_compact(bits)
-}
-
-test "marks apply to the bits that were pushed last, and may have been pushed themselves" {
-  var rng = random.new(12)
-  size = each(1, 495, 496, 497, 1487)
-  (model, marked) = (random_list(edit rng, size), random_list(edit rng, size))
-  var bits = each(pushed(model), BitString.of(model))
-  bits.remove_marked(each(pushed(marked), BitString.of(marked)))
-  expect_matches(bits, unmarked_list(model, marked))
-}
-
-// A leaf can be packed afresh with 31,248 bits, but inserts can take its 63 blocks to 32,256.
-test "a leaf whose blocks are all full can lose any number of bits" {
-  var rng = random.new(13), model = random_list(edit rng, 31_248), bits = pushed(model)
-  for start in reverse 0..31_248 by 496 {
-    for bit in random_list(edit rng, 16) {
-      bits.insert(start + 1, bit)
-      model.insert(start + 1, bit)
-    }
-  }
-
-  expect expect_string_shape(bits) == 0 and bits.size() == 32_256
-
-  var marked = List.filled(model.size, false)
-  for n in 0..each(1, 1007, 1008) { marked[31 * n] = true }
-  bits.remove_marked(BitString.of(marked))
-  expect_matches(bits, unmarked_list(model, marked))
-}
-
 test "marks that leave almost nothing give the room back" {
   var rng = random.new(14), bits = noise(edit rng, 3_000_000)
   var marks = BitString.filled(bits.size(), true), model = List<Bool>()
@@ -635,22 +538,4 @@ test "marks that leave almost nothing give the room back" {
 
   bits.remove_marked(marks)
   expect_matches(bits, model)
-}
-
-test "a sparse leaf with all the runs that it can list can lose bits from each" {
-  (first, length) = (each(0, 500), each(1, 3))
-  var rng = random.new(15), model = List.filled(65_535, false)
-  var bits = BitString.filled(model.size, false)
-  for start in first..62_001 by 1000 {
-    for at in start..start + length {
-      bits.set(at, true)
-      model[at] = true
-    }
-  }
-
-  expect bits.heap_bytes() == 256
-
-  marked = each(random_list(edit rng, model.size), List.filled_by(model.size, at => at % 1000 == 1))
-  bits.remove_marked(BitString.of(marked))
-  expect_matches(bits, unmarked_list(model, marked))
 }

@@ -1,9 +1,15 @@
-// The three forms of combining, as a user calls them.
+// The answers that the three forms of combining give, and what they refuse.
 
 import bit_string { BitString, Operator, max_size }
+import random
 import sim
+import ../storage/plain { combine_bits, combine_lists }
 import ../support/strings { multiples, ones_between }
 import ./helpers/calls { expect_panic, parsed }
+import ./helpers/lists {
+  any_string, edit_both, expect_compact, expect_matches, pushed, random_list,
+}
+import ./helpers/runs { Run, any_runs, any_size, cut, expect_runs, size_of, string_of }
 
 // Returns the new string, and what combining in place leaves.
 fn in_both_forms(first: BitString, operator: Operator, second: BitString) -> List<BitString> {
@@ -152,4 +158,82 @@ test "the README's rows are filtered" {
   var flags = copy selected
   flags.combine(:xor, 2, parsed("111"))
   expect "{flags}" == "111000"
+}
+
+test "a combination matches two plain lists, however the strings were built" (seed: u32) {
+  var rng = random.new(seed)
+  (size, operator) = (rng.below(1 << rng.between(9, 17)), Operator.all[rng.below(4)])
+  (first, first_model) = any_string(edit rng, size)
+  (second, second_model) = any_string(edit rng, size)
+  var bits = first.combined(operator, second)
+  var model = combine_lists(operator, first_model, second_model)
+  expect first.count_combined(operator, 0, second) == model.count(bit => bit)
+  expect bits == BitString.of(model)
+  expect_compact(bits)
+
+  // The result is an ordinary string.
+  for _ in 0..5 {
+    edit_both(edit bits, edit model, rng.between(0, model.size), edit rng)
+  }
+
+  expect bits == BitString.of(model)
+  expect_compact(bits)
+}
+
+test "combining in place matches two plain lists, at any alignment" (seed: u32) {
+  var rng = random.new(seed)
+  var (bits, model) = any_string(edit rng, rng.below(1 << rng.between(9, 17)))
+  for _ in 0..3 {
+    (size, operator) = (min(rng.below(1 << rng.below(18)), model.size), Operator.all[rng.below(4)])
+    margin = min(rng.below(1 << rng.below(18)), model.size - size)
+    at = if rng.chance(0.5) { margin } else { model.size - size - margin }
+    (second, second_model) = any_string(edit rng, size)
+    range = combine_lists(operator, model[at..at + size], second_model)
+    expect bits.count_combined(operator, at, second) == range.count(bit => bit)
+
+    bits.combine(operator, at, second)
+    model.replace_range(at, at + size, range)
+    expect bits == BitString.of(model)
+    expect_compact(bits)
+  }
+}
+
+test "combining in place can start or end on either side of the bits that were pushed last" {
+  var rng = random.new(10), model = random_list(edit rng, 1200), bits = pushed(model)
+  (from, to) = (each(0, 1, 991, 992, 993), each(993, 1199, 1200))
+  second = random_list(edit rng, to - from)
+  bits.combine(:xor, from, pushed(second))
+  model.replace_range(from, to, combine_lists(:xor, model[from..to], second))
+  expect_matches(bits, model)
+}
+
+fn combine_runs(operator: Operator, first: [Run], second: [Run]) -> List<Run> {
+  var runs = List<Run>(), at = 0
+  for other in second {
+    for run in cut(first, at, at + other.size) {
+      runs.push(Run { ..run, bit: combine_bits(operator, run.bit, other.bit) })
+    }
+
+    at += other.size
+  }
+
+  runs
+}
+
+test "combinations of any size up to the largest match a list of runs" (seed: u32) {
+  var rng = random.new(seed)
+  size = if rng.chance(0.2) { max_size } else { any_size(edit rng, max_size) }
+  var runs = any_runs(edit rng, size), bits = string_of(runs)
+  for _ in 0..4 {
+    from = if rng.chance(0.3) { 0 } else { any_size(edit rng, size) }
+    to = size - if rng.chance(0.3) { 0 } else { any_size(edit rng, size - from) }
+    (operator, second) = (Operator.all[rng.below(4)], any_runs(edit rng, to - from))
+    (other, range) = (string_of(second), combine_runs(operator, cut(runs, from, to), second))
+    expect bits.count_combined(operator, from, other) == size_of(range.filter(run => run.bit))
+    expect_runs(bits.slice(from, to).combined(operator, other), range)
+
+    bits.combine(operator, from, other)
+    runs = cut(runs, 0, from) + range + cut(runs, to, size)
+    expect_runs(bits, runs)
+  }
 }

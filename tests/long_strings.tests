@@ -1,9 +1,8 @@
 // Strings that are too long for a list of bits, checked against a list of runs.
 
-import bit_string { BitString, Operator, max_size }
+import bit_string { BitString, max_size }
 import random
-import ../storage/plain { combine_bits }
-import ./helpers/runs { Run, any_runs, any_size, cut, expect_runs, size_of, string_of }
+import ./helpers/runs { Run, any_size, cut, expect_runs, size_of, string_of }
 
 // Edits a range in any way, and returns the runs that should now be in its place.
 fn edit_range(edit bits: BitString, from: Size, inside: [Run], edit rng: random.Rng) -> List<Run> {
@@ -61,55 +60,6 @@ test "the same runs in another order aren't equal" {
   size = each(1, 1000, 1 << 16, 1 << 50)
   (zeros, ones) = (Run { size, bit: false }, Run { size, bit: true })
   expect string_of([zeros, ones]) != string_of([ones, zeros])
-}
-
-fn combine_runs(operator: Operator, first: [Run], second: [Run]) -> List<Run> {
-  var runs = List<Run>(), at = 0
-  for other in second {
-    for run in cut(first, at, at + other.size) {
-      runs.push(Run { ..run, bit: combine_bits(operator, run.bit, other.bit) })
-    }
-
-    at += other.size
-  }
-
-  runs
-}
-
-test "combinations of any size up to the largest match a list of runs" (seed: u32) {
-  var rng = random.new(seed)
-  size = if rng.chance(0.2) { max_size } else { any_size(edit rng, max_size) }
-  var runs = any_runs(edit rng, size), bits = string_of(runs)
-  for _ in 0..4 {
-    from = if rng.chance(0.3) { 0 } else { any_size(edit rng, size) }
-    to = size - if rng.chance(0.3) { 0 } else { any_size(edit rng, size - from) }
-    (operator, second) = (Operator.all[rng.below(4)], any_runs(edit rng, to - from))
-    (other, range) = (string_of(second), combine_runs(operator, cut(runs, from, to), second))
-    expect bits.count_combined(operator, from, other) == size_of(range.filter(run => run.bit))
-    expect_runs(bits.slice(from, to).combined(operator, other), range)
-
-    bits.combine(operator, from, other)
-    runs = cut(runs, 0, from) + range + cut(runs, to, size)
-    expect_runs(bits, runs)
-  }
-}
-
-test "removing marks of any size up to the largest matches a list of runs" (seed: u32) {
-  var rng = random.new(seed)
-  size = if rng.chance(0.2) { max_size } else { any_size(edit rng, max_size) }
-  var runs = any_runs(edit rng, size), bits = string_of(runs)
-  for _ in 0..4 {
-    marks = any_runs(edit rng, bits.size())
-    var kept = List<Run>(), at = 0
-    for mark in marks {
-      if not mark.bit { kept.append(cut(runs, at, at + mark.size)) }
-      at += mark.size
-    }
-
-    bits.remove_marked(string_of(marks))
-    runs = kept
-    expect_runs(bits, runs)
-  }
 }
 
 test "the longest string can be halved by a slice and regrown, any number of times" {

@@ -1,8 +1,15 @@
-// Removing marked bits, as a user calls it.
+// The bits that removing marked ones leaves, and the marks that it refuses.
 
 import bit_string { BitString, max_size }
+import random
+import ../storage/plain { unmarked_list }
+import ../storage/shape { expect_string_shape }
 import ../support/strings { multiples, ones_between }
 import ./helpers/calls { expect_panic, parsed }
+import ./helpers/lists {
+  any_string, edit_both, expect_compact, expect_matches, pushed, random_list,
+}
+import ./helpers/runs { Run, any_runs, any_size, cut, expect_runs, string_of }
 
 test "the same marks are removed from each flag in turn" {
   var first = parsed("1101001"), second = parsed("0011110")
@@ -66,4 +73,88 @@ test "the README's selected rows are deleted" {
   starred.remove_marked(selected)
   unread.remove_marked(selected)
   expect "{starred} {unread}" == "101 011"
+}
+
+test "removing marked bits matches a plain list, however the strings were built" (seed: u32) {
+  var rng = random.new(seed)
+  var (bits, model) = any_string(edit rng, rng.below(1 << rng.between(9, 17)))
+  for _ in 0..2 {
+    (marks, marked) = any_string(edit rng, model.size)
+    (size, ones) = (bits.size() - marks.count_ones(), bits.count_combined(:and_not, 0, marks))
+    bits.remove_marked(marks)
+    model = unmarked_list(model, marked)
+    expect bits == BitString.of(model) and bits.size() == size and bits.count_ones() == ones
+    expect_compact(bits)
+
+    // What's left is an ordinary string.
+    for _ in 0..3 {
+      edit_both(edit bits, edit model, rng.between(0, model.size), edit rng)
+    }
+  }
+
+  expect bits == BitString.of(model)
+  expect_compact(bits)
+}
+
+test "marks apply to the bits that were pushed last, and may have been pushed themselves" {
+  var rng = random.new(12)
+  size = each(1, 495, 496, 497, 1487)
+  (model, marked) = (random_list(edit rng, size), random_list(edit rng, size))
+  var bits = each(pushed(model), BitString.of(model))
+  bits.remove_marked(each(pushed(marked), BitString.of(marked)))
+  expect_matches(bits, unmarked_list(model, marked))
+}
+
+// A leaf can be packed afresh with 31,248 bits, but inserts can take its 63 blocks to 32,256.
+test "a leaf whose blocks are all full can lose any number of bits" {
+  var rng = random.new(13), model = random_list(edit rng, 31_248), bits = pushed(model)
+  for start in reverse 0..31_248 by 496 {
+    for bit in random_list(edit rng, 16) {
+      bits.insert(start + 1, bit)
+      model.insert(start + 1, bit)
+    }
+  }
+
+  expect expect_string_shape(bits) == 0 and bits.size() == 32_256
+
+  var marked = List.filled(model.size, false)
+  for n in 0..each(1, 1007, 1008) { marked[31 * n] = true }
+  bits.remove_marked(BitString.of(marked))
+  expect_matches(bits, unmarked_list(model, marked))
+}
+
+test "a sparse leaf with all the runs that it can list can lose bits from each" {
+  (first, length) = (each(0, 500), each(1, 3))
+  var rng = random.new(15), model = List.filled(65_535, false)
+  var bits = BitString.filled(model.size, false)
+  for start in first..62_001 by 1000 {
+    for at in start..start + length {
+      bits.set(at, true)
+      model[at] = true
+    }
+  }
+
+  expect bits.heap_bytes() == 256
+
+  marked = each(random_list(edit rng, model.size), List.filled_by(model.size, at => at % 1000 == 1))
+  bits.remove_marked(BitString.of(marked))
+  expect_matches(bits, unmarked_list(model, marked))
+}
+
+test "removing marks of any size up to the largest matches a list of runs" (seed: u32) {
+  var rng = random.new(seed)
+  size = if rng.chance(0.2) { max_size } else { any_size(edit rng, max_size) }
+  var runs = any_runs(edit rng, size), bits = string_of(runs)
+  for _ in 0..4 {
+    marks = any_runs(edit rng, bits.size())
+    var kept = List<Run>(), at = 0
+    for mark in marks {
+      if not mark.bit { kept.append(cut(runs, at, at + mark.size)) }
+      at += mark.size
+    }
+
+    bits.remove_marked(string_of(marks))
+    runs = kept
+    expect_runs(bits, runs)
+  }
 }
