@@ -1,10 +1,9 @@
 import random
-import sim
 import ./storage/shape { expect_string_shape }
-import ./support/strings { converted, noise, stripes }
+import ./support/strings { stripes }
 import ./tests/helpers/calls { expect_panic }
 import ./tests/helpers/lists {
-  any_shape, edit_both, expect_compact, expect_matches, pushed, random_list, written_over_noise,
+  any_shape, edit_both, expect_compact, expect_matches, pushed, random_list,
 }
 
 test "an empty string has nothing to find" {
@@ -226,74 +225,6 @@ test "long runs are compared without being unpacked" {
   expect bits != other
 }
 
-test "a short string is made and edited without allocating" {
-  var ones = 0
-  expect sim.bytes_allocated(() => {
-    var bits = BitString.of_words([0x9e37_79b9_7f4a_7c15, 7], 100)
-    bits.splice(3, 70, BitString.filled(300, true))
-    bits.set_range(10, 20, false)
-    bits.append(bits.slice(0, 50))
-    ones = bits.count_ones()
-  }) == 0
-
-  expect ones == 292 + 39
-}
-
-test "a short string is combined without allocating" {
-  var ones = 0
-  expect sim.bytes_allocated(() => {
-    var bits = BitString.filled(400, true).combined(:or, BitString.filled(400, false))
-    bits.combine(:xor, 30, BitString.filled(100, true))
-    ones = bits.count_ones()
-  }) == 0
-
-  expect ones == 300
-}
-
-test "heap_bytes is what a copy allocates" {
-  var rng = random.new(4), bits = noise(edit rng, 300_000), duplicate = BitString.new()
-  bits.set_range(10_000, 50_000, true)
-  expect sim.bytes_allocated(() => { duplicate = copy bits }) == bits.heap_bytes()
-  expect duplicate == bits
-}
-
-test "heavy deletion never leaves the storage mostly empty" {
-  var rng = random.new(5), bits = noise(edit rng, 300_000)
-  longest_cut = each(1, 100, 5000)
-
-  // Each sweep thins all the leaves together, which is the pattern that would leave them emptiest.
-  while not bits.is_empty() {
-    for at in reverse 0..bits.size() by 10 * longest_cut {
-      if longest_cut == 1 {
-        bits.remove(at)
-      } else {
-        bits.remove_range(at, min(at + longest_cut, bits.size()))
-      }
-    }
-
-    expect_compact(bits)
-  }
-
-  expect bits.heap_bytes() == 0
-}
-
-test "a string that becomes uniform shrinks to a length" {
-  var rng = random.new(6), bits = noise(edit rng, 20_000)
-  match each(0..3) {
-    0 => while bits.nth_one(0) is some(at) { bits.flip(at) }
-    1 => while bits.nth_zero(bits.count_zeros() / 2) is some(at) { bits.remove(at) }
-    else => for at in 0..20_000 by 1000 { bits.set_range(at, at + 1000, true) }
-  }
-
-  expect bits.size() > 9000 and bits.heap_bytes() == 0
-}
-
-test "bits that seldom change take little room, even when they're pushed after noise" {
-  var rng = random.new(8), bits = pushed(random_list(edit rng, 1000))
-  for _ in 0..500_000 { bits.push(rng.below(1000) == 0) }
-  expect bits.heap_bytes() < 8000
-}
-
 test "edits across packed, sparse and uniform leaves match a plain list" (seed: u32) {
   var rng = random.new(seed), model = List<Bool>()
   for _ in 0..3 { model.append(any_shape(edit rng, rng.below(30_000))) }
@@ -306,20 +237,6 @@ test "edits across packed, sparse and uniform leaves match a plain list" (seed: 
   }
 
   expect_matches(bits, model)
-}
-
-test "scattered ones cost the same in a string of any length, until they're cleared" {
-  gap = each(1 << 14, 1 << 45)
-  var bits = BitString.filled(1000 * gap, false)
-  for n in 0..1000 { bits.set(n * gap + n, true) }
-  for n in 0..1000 {
-    expect bits.nth_one(n) == n * gap + n and bits.ones_before(n * gap + n) == n
-  }
-
-  expect bits.heap_bytes() < 1000 * 500
-
-  for n in 0..1000 { bits.set(n * gap + n, false) }
-  expect bits.heap_bytes() == 0
 }
 
 // Tries a string that's only a tail, one that's only a run, and one that has both. A run has no
@@ -490,52 +407,4 @@ test "leaves that are at their limits can be joined, flipped and cut" (seed: u32
   }
 
   expect bits.iter().list() == model
-}
-
-test "a nearly uniform result takes about the room of its bits freshly converted" (seed: u32) {
-  var rng = random.new(seed)
-  (size, bit, gap) = (rng.below(1 << rng.between(9, 18)), rng.chance(0.5), 1 << rng.between(8, 15))
-  var model = List.filled(size, bit)
-  for _ in 0..size / gap { model[rng.below(size)] = not bit }
-
-  // Either the first string's packed leaves pass through unchanged, or they're filtered.
-  (first, operator, second) = if rng.chance(0.5) {
-    (written_over_noise(edit rng, model), Operator.or, BitString.filled(size, false))
-  } else {
-    (noise(edit rng, size), if bit { Operator.or } else { :and }, BitString.of(model))
-  }
-
-  var edited = copy first
-  edited.combine(operator, 0, second)
-  for bits in [first.combined(operator, second), edited] {
-    fresh = converted(bits).heap_bytes()
-    expect bits.heap_bytes() <= fresh + fresh / 10
-  }
-}
-
-// A fresh leaf has 24,576 bits, and is sparse if it has at most 62 runs of ones.
-test "ones that only just fit in sparse leaves take no more room than when they're converted" {
-  (leaf, gap, quiet) = (24_576, each(2, 300), each(0, 3))
-  var rng = random.new(11), mask = BitString.filled(12 * leaf, false)
-  for edge in leaf..mask.size() by (2 + quiet) * leaf {
-    for n in -62..62 { mask.set(edge + n * gap + 1, true) }
-  }
-
-  fresh = converted(mask)
-  dense = noise(edit rng, mask.size()).combined(:or, mask)
-  for bits in [dense.combined(:and, mask), mask.combined(:or, mask)] {
-    expect bits == mask and bits.heap_bytes() <= fresh.heap_bytes()
-  }
-}
-
-test "marks that leave almost nothing give the room back" {
-  var rng = random.new(14), bits = noise(edit rng, 3_000_000)
-  var marks = BitString.filled(bits.size(), true), model = List<Bool>()
-  for at in 0..bits.size() by each(100, 30_000, 3_000_000) {
-    marks.set(at, false)
-    model.push(try bits.get(at))
-  }
-
-  bits.remove_marked(marks)
-  expect_matches(bits, model)
 }

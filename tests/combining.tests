@@ -2,21 +2,13 @@
 
 import bit_string { BitString, Operator, max_size }
 import random
-import sim
 import ../storage/plain { combine_bits, combine_lists }
 import ../support/strings { multiples, ones_between }
-import ./helpers/calls { expect_panic, parsed }
+import ./helpers/calls { expect_panic, in_both_forms, parsed }
 import ./helpers/lists {
   any_string, edit_both, expect_compact, expect_matches, pushed, random_list,
 }
 import ./helpers/runs { Run, any_runs, any_size, cut, expect_runs, size_of, string_of }
-
-// Returns the new string, and what combining in place leaves.
-fn in_both_forms(first: BitString, operator: Operator, second: BitString) -> List<BitString> {
-  var edited = copy first
-  edited.combine(operator, 0, second)
-  [first.combined(operator, second), edited]
-}
 
 test "two strings give a new one, and stay as they were" {
   (operator, text) = each((Operator.and, "1000"), (:or, "1110"), (:xor, "0110"), (:and_not, "0100"))
@@ -123,30 +115,6 @@ test "the longest strings are combined at once" {
     expect combined.heap_bytes() < 100_000
     if operator is :xor { expect combined.nth_one((1 << 54) - 10) == 1 << 55 }
   }
-}
-
-test "filtering a dense string gives room back" {
-  first = multiples(3, 10_000_000)
-  for filtered in in_both_forms(first, :and, multiples(1000, 10_000_000)) {
-    expect filtered.count_ones() == 3334 and filtered.nth_one(1) == 3000
-    expect filtered.heap_bytes() < 250_000
-  }
-
-  for changed in in_both_forms(first, :xor, copy first) {
-    expect changed.count_ones() == 0 and changed.heap_bytes() <= 1024
-  }
-}
-
-test "four billion bits in long runs are combined in little memory, and stay as runs" {
-  var first = BitString.filled(4_000_000_000, false), second = BitString.filled(4_000_000_000, true)
-  for start in 0..4_000_000_000 by 4_000_000 {
-    first.set_range(start, start + 500_000, true)
-    second.set_range(start + 400_000, start + 900_000, false)
-  }
-
-  var both = BitString.new()
-  expect sim.bytes_allocated(() => { both = first.combined(:and, second) }) < 10_000_000
-  expect both.count_ones() == 400_000_000 and both.heap_bytes() <= first.heap_bytes()
 }
 
 test "the README's rows are filtered" {

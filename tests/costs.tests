@@ -1,5 +1,5 @@
-// The work that calls do and the memory that strings hold. The claims only bound the tree's depth
-// and the figure that `heap_bytes` gives, so they allow a stray copy or a list with spare capacity.
+// The work that calls do, and the memory that they use while they run. The claims only bound the
+// tree's depth, so they allow a slow call or a stray copy.
 
 import bit_string { BitString, Operator }
 import random
@@ -7,6 +7,7 @@ import runtime
 import sim
 import tasks
 import ../support/strings { converted, multiples, noise, stripes }
+import ./helpers/calls { memory_left }
 
 fn steps_so_far() -> Int {
   runtime.read(:test_steps) else panic("a test counts its steps")
@@ -156,59 +157,6 @@ test "combining copies neither string, and a count builds no result" {
   expect sim.bytes_allocated(() => first.combine(:xor, 777_777, part)) < second.heap_bytes() / 3
 }
 
-type History = made | pushed | inserted | thinned | moved | scattered | combined | unmarked
-
-fn History.string(self, edit rng: random.Rng) -> BitString {
-  var bits = noise(edit rng, 1_000_000)
-  match self {
-    :made => {}
-    :pushed => {
-      bits = BitString.new()
-      for _ in 0..each(9000, 17_000, 100_000) { bits.push(rng.chance(0.5)) }
-    }
-    :inserted => for _ in 0..1000 { bits.insert_all(rng.below(bits.size()), noise(edit rng, 20)) }
-    :thinned => while bits.size() > 100_000 {
-      for at in reverse 0..bits.size() - 1000 by 4000 { bits.remove_range(at, at + 1000) }
-    }
-    :moved => for _ in 0..100 { Call.move.make(edit bits, rng.below(bits.size() / 2)) }
-    :combined => {
-      count = each(10, 1000, 10_000)
-      bits = bits.combined(:and, stripes(count, bits.size() / count, 0))
-      bits.combine(:xor, 12_345, noise(edit rng, each(100, 100_000)))
-    }
-    :unmarked => {
-      count = each(10, 1000, 10_000)
-      bits.remove_marked(stripes(count, bits.size() / count, 0))
-      bits.remove_marked(multiples(each(2, 1000), bits.size()))
-    }
-    :scattered => {
-      gap = each(1 << 10, 1 << 16, 1 << 40)
-      bits = BitString.filled(1000 * gap, false)
-      length = each(1, gap / 2)
-      for n in 0..1000 { bits.set_range(n * gap, n * gap + length, true) }
-    }
-  }
-
-  bits
-}
-
-fn memory_left() -> Int {
-  runtime.read(:memory_left) else panic("the work has a limit")
-}
-
-test "heap_bytes is what a string holds, however it came about" {
-  history = each(History.all)
-  (held, reported) = tasks.isolated(limits: tasks.Limits { memory: 1 << 30 }, () => {
-    var rng = random.new(3), bits = history.string(edit rng)
-    (left, bytes) = (memory_left(), bits.heap_bytes())
-    bits = BitString.new()
-    (memory_left() - left, bytes)
-  })
-
-  // The allocator adds about 32 bytes to each list, which is under 4% of the smallest full branch.
-  expect reported <= held <= reported + reported / 25
-}
-
 fn steps_to_remove(take bits: BitString, marks: BitString) -> Int {
   start = steps_so_far()
   bits.remove_marked(marks)
@@ -312,4 +260,40 @@ test "a second string in the same list is copied if it's indexed, and not with e
 
   // If Stet stops making this copy, README.md no longer needs its warning.
   expect sim.bytes_allocated(() => flags[i].combine(:and, 0, flags[j])) >= flags[j].heap_bytes()
+}
+
+test "four billion bits in long runs are combined in little memory, and stay as runs" {
+  var first = BitString.filled(4_000_000_000, false), second = BitString.filled(4_000_000_000, true)
+  for start in 0..4_000_000_000 by 4_000_000 {
+    first.set_range(start, start + 500_000, true)
+    second.set_range(start + 400_000, start + 900_000, false)
+  }
+
+  var both = BitString.new()
+  expect sim.bytes_allocated(() => { both = first.combined(:and, second) }) < 10_000_000
+  expect both.count_ones() == 400_000_000 and both.heap_bytes() <= first.heap_bytes()
+}
+
+test "a short string is made and edited without allocating" {
+  var ones = 0
+  expect sim.bytes_allocated(() => {
+    var bits = BitString.of_words([0x9e37_79b9_7f4a_7c15, 7], 100)
+    bits.splice(3, 70, BitString.filled(300, true))
+    bits.set_range(10, 20, false)
+    bits.append(bits.slice(0, 50))
+    ones = bits.count_ones()
+  }) == 0
+
+  expect ones == 292 + 39
+}
+
+test "a short string is combined without allocating" {
+  var ones = 0
+  expect sim.bytes_allocated(() => {
+    var bits = BitString.filled(400, true).combined(:or, BitString.filled(400, false))
+    bits.combine(:xor, 30, BitString.filled(100, true))
+    ones = bits.count_ones()
+  }) == 0
+
+  expect ones == 300
 }

@@ -1,13 +1,18 @@
-// The room that README.md promises for each shape of bits.
+// The memory that a string holds once a call has returned. It checks README.md's figures for each
+// shape of bits, and that `heap_bytes` tells the truth, which the claims take on trust.
 
-import bit_string { BitString }
+import bit_string { BitString, Operator }
 import random
+import sim
+import tasks
 import ../support/room { dense_room, fresh_room, sparse_room, thinned_room }
-import ../support/strings { converted, multiples, ones_between }
+import ../support/strings { converted, multiples, noise, ones_between, stripes }
+import ./helpers/calls { in_both_forms, memory_left }
+import ./helpers/lists { expect_compact, expect_matches, pushed, random_list, written_over_noise }
 
 const ten_million = 10_000_000
 
-test "setting fewer flags doesn't take more room" {
+test "flags that are set among zeros take under 0.2 bits each, at three spacings" {
   (step, ones) = each((1000, 10_000), (10_000, 1000), (8200, 1220))
   var bits = BitString.filled(ten_million, false)
   for at in 0..ten_million by step { bits.set(at, true) }
@@ -205,9 +210,9 @@ test "sparse bits take little room however much is deleted, by any call" (seed: 
 }
 
 test "random bits take under 1.2 bits each when they're converted or pushed" {
-  var rng = random.new(1), pushed = BitString.new()
-  for _ in 0..each(600, 9000, 32_000, 300_000) { pushed.push(rng.chance(0.5)) }
-  for bits in [pushed, converted(pushed)] { expect bits.heap_bytes() <= fresh_room(bits.size()) }
+  var rng = random.new(1), grown = BitString.new()
+  for _ in 0..each(600, 9000, 32_000, 300_000) { grown.push(rng.chance(0.5)) }
+  for bits in [grown, converted(grown)] { expect bits.heap_bytes() <= fresh_room(bits.size()) }
 }
 
 test "ones that come in clusters aren't sparse, and each cluster costs room only near itself" {
@@ -227,4 +232,174 @@ test "clusters that are only just sparse take little room, converted or set" {
 
   expect bits.heap_bytes() <= sparse_room(bits.size())
   expect converted(bits).heap_bytes() <= sparse_room(bits.size())
+}
+
+test "heavy deletion never leaves the storage mostly empty" {
+  var rng = random.new(5), bits = noise(edit rng, 300_000)
+  longest_cut = each(1, 100, 5000)
+
+  // Each sweep thins all the leaves together, which is the pattern that would leave them emptiest.
+  while not bits.is_empty() {
+    for at in reverse 0..bits.size() by 10 * longest_cut {
+      if longest_cut == 1 {
+        bits.remove(at)
+      } else {
+        bits.remove_range(at, min(at + longest_cut, bits.size()))
+      }
+    }
+
+    expect_compact(bits)
+  }
+
+  expect bits.heap_bytes() == 0
+}
+
+test "a string that becomes uniform shrinks to a length" {
+  var rng = random.new(6), bits = noise(edit rng, 20_000)
+  match each(0..3) {
+    0 => while bits.nth_one(0) is some(at) { bits.flip(at) }
+    1 => while bits.nth_zero(bits.count_zeros() / 2) is some(at) { bits.remove(at) }
+    else => for at in 0..20_000 by 1000 { bits.set_range(at, at + 1000, true) }
+  }
+
+  expect bits.size() > 9000 and bits.heap_bytes() == 0
+}
+
+test "bits that seldom change take little room, even when they're pushed after noise" {
+  var rng = random.new(8), bits = pushed(random_list(edit rng, 1000))
+  for _ in 0..500_000 { bits.push(rng.below(1000) == 0) }
+  expect bits.heap_bytes() < 8000
+}
+
+test "scattered ones cost the same in a string of any length, until they're cleared" {
+  gap = each(1 << 14, 1 << 45)
+  var bits = BitString.filled(1000 * gap, false)
+  for n in 0..1000 { bits.set(n * gap + n, true) }
+  for n in 0..1000 {
+    expect bits.nth_one(n) == n * gap + n and bits.ones_before(n * gap + n) == n
+  }
+
+  expect bits.heap_bytes() < 1000 * 500
+
+  for n in 0..1000 { bits.set(n * gap + n, false) }
+  expect bits.heap_bytes() == 0
+}
+
+test "filtering a dense string gives room back" {
+  first = multiples(3, 10_000_000)
+  for filtered in in_both_forms(first, :and, multiples(1000, 10_000_000)) {
+    expect filtered.count_ones() == 3334 and filtered.nth_one(1) == 3000
+    expect filtered.heap_bytes() < 250_000
+  }
+
+  for changed in in_both_forms(first, :xor, copy first) {
+    expect changed.count_ones() == 0 and changed.heap_bytes() <= 1024
+  }
+}
+
+test "a nearly uniform result takes about the room of its bits freshly converted" (seed: u32) {
+  var rng = random.new(seed)
+  (size, bit, gap) = (rng.below(1 << rng.between(9, 18)), rng.chance(0.5), 1 << rng.between(8, 15))
+  var model = List.filled(size, bit)
+  for _ in 0..size / gap { model[rng.below(size)] = not bit }
+
+  // Either the first string's packed leaves pass through unchanged, or they're filtered.
+  (first, operator, second) = if rng.chance(0.5) {
+    (written_over_noise(edit rng, model), Operator.or, BitString.filled(size, false))
+  } else {
+    (noise(edit rng, size), if bit { Operator.or } else { :and }, BitString.of(model))
+  }
+
+  var edited = copy first
+  edited.combine(operator, 0, second)
+  for bits in [first.combined(operator, second), edited] {
+    fresh = converted(bits).heap_bytes()
+    expect bits.heap_bytes() <= fresh + fresh / 10
+  }
+}
+
+// A fresh leaf has 24,576 bits, and is sparse if it has at most 62 runs of ones.
+test "ones that only just fit in sparse leaves take no more room than when they're converted" {
+  (leaf, gap, quiet) = (24_576, each(2, 300), each(0, 3))
+  var rng = random.new(11), mask = BitString.filled(12 * leaf, false)
+  for edge in leaf..mask.size() by (2 + quiet) * leaf {
+    for n in -62..62 { mask.set(edge + n * gap + 1, true) }
+  }
+
+  fresh = converted(mask)
+  dense = noise(edit rng, mask.size()).combined(:or, mask)
+  for bits in [dense.combined(:and, mask), mask.combined(:or, mask)] {
+    expect bits == mask and bits.heap_bytes() <= fresh.heap_bytes()
+  }
+}
+
+test "marks that leave almost nothing give the room back" {
+  var rng = random.new(14), bits = noise(edit rng, 3_000_000)
+  var marks = BitString.filled(bits.size(), true), model = List<Bool>()
+  for at in 0..bits.size() by each(100, 30_000, 3_000_000) {
+    marks.set(at, false)
+    model.push(try bits.get(at))
+  }
+
+  bits.remove_marked(marks)
+  expect_matches(bits, model)
+}
+
+test "heap_bytes is what a copy allocates" {
+  var rng = random.new(4), bits = noise(edit rng, 300_000), duplicate = BitString.new()
+  bits.set_range(10_000, 50_000, true)
+  expect sim.bytes_allocated(() => { duplicate = copy bits }) == bits.heap_bytes()
+  expect duplicate == bits
+}
+
+type History = made | pushed | inserted | thinned | moved | scattered | combined | unmarked
+
+fn History.string(self, edit rng: random.Rng) -> BitString {
+  var bits = noise(edit rng, 1_000_000)
+  match self {
+    :made => {}
+    :pushed => {
+      bits = BitString.new()
+      for _ in 0..each(9000, 17_000, 100_000) { bits.push(rng.chance(0.5)) }
+    }
+    :inserted => for _ in 0..1000 { bits.insert_all(rng.below(bits.size()), noise(edit rng, 20)) }
+    :thinned => while bits.size() > 100_000 {
+      for at in reverse 0..bits.size() - 1000 by 4000 { bits.remove_range(at, at + 1000) }
+    }
+    :moved => for _ in 0..100 {
+      at = rng.below(bits.size() / 2)
+      bits.insert_all(at / 2, bits.remove_range(at, at + bits.size() / 4))
+    }
+    :combined => {
+      count = each(10, 1000, 10_000)
+      bits = bits.combined(:and, stripes(count, bits.size() / count, 0))
+      bits.combine(:xor, 12_345, noise(edit rng, each(100, 100_000)))
+    }
+    :unmarked => {
+      count = each(10, 1000, 10_000)
+      bits.remove_marked(stripes(count, bits.size() / count, 0))
+      bits.remove_marked(multiples(each(2, 1000), bits.size()))
+    }
+    :scattered => {
+      gap = each(1 << 10, 1 << 16, 1 << 40)
+      bits = BitString.filled(1000 * gap, false)
+      length = each(1, gap / 2)
+      for n in 0..1000 { bits.set_range(n * gap, n * gap + length, true) }
+    }
+  }
+
+  bits
+}
+
+test "heap_bytes is what a string holds, however it came about" {
+  history = each(History.all)
+  (held, reported) = tasks.isolated(limits: tasks.Limits { memory: 1 << 30 }, () => {
+    var rng = random.new(3), bits = history.string(edit rng)
+    (left, bytes) = (memory_left(), bits.heap_bytes())
+    bits = BitString.new()
+    (memory_left() - left, bytes)
+  })
+
+  // The allocator adds about 32 bytes to each list, which is under 4% of the smallest full branch.
+  expect reported <= held <= reported + reported / 25
 }
