@@ -1,4 +1,4 @@
-// Strings that are too long for a list of bits, checked against a list of runs.
+// Editing, searching and comparing strings that are too long for a list of bits.
 
 import bit_string { BitString, max_size }
 import random
@@ -72,4 +72,56 @@ test "the longest string can be halved by a slice and regrown, any number of tim
   }
 
   expect string.size() == max_size and string.count_ones() == Int(from > 0)
+}
+
+test "a run of a trillion bits is counted and searched" {
+  trillion = 1_000_000_000_000
+  bits = BitString.filled(trillion, true)
+  expect bits.ones_before(trillion - 5) == trillion - 5 and bits.zeros_before(trillion) == 0
+  expect bits.nth_one(trillion - 1) == trillion - 1 and bits.nth_zero(0) is none
+}
+
+test "a string's counts stay right as it grows past 2^32 bits and shrinks again" {
+  first_size = (1 << 32) - 3
+  var bits = BitString.filled(first_size, true)
+  for n in 0..100 { bits.flip(first_size - 1 - n * 100_000) }
+  step = each(1, 1000)
+  for change in [1, 1, 1, 1, 1, -1, -1, -1, -1, -1] {
+    match (change, step) {
+      (1, 1) => bits.insert(5, true)
+      (1, _) => bits.insert_all(5, BitString.filled(step, true))
+      (_, 1) => _ = bits.remove(5)
+      else => _ = bits.remove_range(5, 5 + step)
+    }
+
+    last = bits.size() - 1
+    expect bits.nth_zero(99) == last and bits.nth_one(last - 100) == last - 1
+    expect bits.ones_before(last) == last - 99 and bits.ones_before(7) == 7
+  }
+}
+
+test "the longest string can be edited at both ends" {
+  var bits = BitString.filled(max_size - 1, false)
+  bits.push(true)
+  bits.flip(0)
+  expect bits.nth_one(1) == max_size - 1 and bits.nth_zero(max_size - 3) == max_size - 2
+  expect bits.remove(0) and bits.nth_one(0) == max_size - 2
+}
+
+test "part of the longest string can be replaced" {
+  var bits = BitString.filled(max_size, true)
+  expect bits.splice(5, max_size - 5, BitString.filled(max_size - 10, false)).count_zeros() == 0
+  expect bits.size() == max_size and bits.nth_one(5) == max_size - 5
+}
+
+test "long runs are compared without being unpacked" {
+  var bits = BitString.filled(1 << 50, false), other = copy bits
+  bits.flip(1 << 40)
+  other.remove(0)
+  other.insert(1 << 40, true)
+  expect bits == other
+
+  other.remove(0)
+  other.push(false)
+  expect bits != other
 }
