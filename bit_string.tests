@@ -1,6 +1,7 @@
 // Making a string, reading it and comparing two. AGENTS.md says where the other tests are.
 
 import random
+import ./tests/helpers/calls { parsed }
 import ./tests/helpers/lists { expect_matches, pushed, random_list }
 
 test "an empty string has nothing to find" {
@@ -42,4 +43,26 @@ test "text and words are read and written with position 0 first" {
   expect BitString.filled(66, true).to_words() == [u64.max_value(), 3]
   expect BitString.parse("") == BitString.new()
   expect BitString.parse(each("012", "0 1", "é")) is none
+}
+
+test "going through a string gives each bit, and then none however often it's asked" {
+  bits = parsed("10")
+  var rest = bits.iter()
+  expect rest.next() == true
+  expect rest.next() == false
+  expect rest.next() is none
+  expect rest.next() is none
+}
+
+test "looking up the least or the greatest Int gives none" {
+  bits = each(parsed("101"), BitString.filled(max_size, true))
+  n = each(Int.min_value(), Int.max_value())
+  expect bits.get(n) is none and bits.nth_one(n) is none and bits.nth_zero(n) is none
+}
+
+test "the last word has only zeros after the bits, even if they were inverted" {
+  var bits = BitString.filled(70, false)
+  bits.flip_range(0, 70)
+  bits.remove_range(0, 5)
+  expect bits.to_words() == [u64.max_value(), 1]
 }

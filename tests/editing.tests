@@ -2,6 +2,8 @@
 
 import bit_string { BitString }
 import random
+import ../support/strings { multiples }
+import ./helpers/calls { parsed }
 import ./helpers/lists { any_shape, edit_both, expect_compact, expect_matches, pushed, random_list }
 
 test "each kind of splice has a name" {
@@ -201,4 +203,33 @@ test "leaves that are at their limits can be joined, flipped and cut" (seed: u32
   }
 
   expect bits.iter().list() == model
+}
+
+test "a range can be replaced with the string itself" {
+  var bits = parsed("10110")
+  removed = bits.splice(1, 3, bits)
+  expect "{removed}" == "01" and "{bits}" == "11011010"
+}
+
+test "an empty range at the end changes nothing, and splitting at the start takes everything" {
+  var bits = parsed("101")
+  match each(0..5) {
+    0 => bits.set_range(3, 3, each(true, false))
+    1 => bits.flip_range(3, 3)
+    2 => expect bits.slice(3, 3).is_empty()
+    3 => expect bits.remove_range(3, 3).is_empty()
+    else => expect bits.split_off(3).is_empty()
+  }
+
+  expect "{bits}" == "101"
+  rest = bits.split_off(0)
+  expect "{rest}" == "101" and bits.is_empty()
+}
+
+test "a copy of a range stays as it was when the original is inverted" {
+  var bits = multiples(3, 100_000)
+  part = bits.slice(10, 70_010)
+  bits.flip_range(0, bits.size())
+  expect bits.count_ones() == 66_666
+  expect part.count_ones() == 23_333 and part.nth_one(0) == 2
 }

@@ -125,3 +125,11 @@ test "long runs are compared without being unpacked" {
   other.push(false)
   expect bits != other
 }
+
+test "the longest string can be inverted from end to end" {
+  var bits = BitString.filled(max_size, false)
+  bits.set(5, true)
+  bits.flip_range(0, max_size)
+  expect bits.count_zeros() == 1 and bits.nth_zero(0) == 5 and bits.nth_one(5) == 6
+  expect bits.heap_bytes() <= 1024
+}

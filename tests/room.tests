@@ -7,7 +7,7 @@ import sim
 import tasks
 import ../support/room { dense_room, fresh_room, sparse_room, thinned_room }
 import ../support/strings { converted, multiples, noise, ones_between, stripes }
-import ./helpers/calls { in_both_forms, memory_left }
+import ./helpers/calls { in_both_forms, memory_left, parsed }
 import ./helpers/lists { expect_compact, expect_matches, pushed, random_list, written_over_noise }
 
 const ten_million = 10_000_000
@@ -36,6 +36,15 @@ test "dense ranges that are pasted and cut out again give their room back" {
   }
 
   expect bits == multiples(1000, ten_million) and bits.heap_bytes() < 250_000
+}
+
+test "a run takes no heap again once the dense bits that were pasted in it are cut out" {
+  var bits = BitString.filled(ten_million, false)
+  bits.insert_all(12_345, alternating(200))
+  expect bits.count_ones() == 100 and bits.nth_one(99) == 12_543
+
+  expect bits.remove_range(12_345, 12_545) == parsed("10".repeat(100))
+  expect bits == BitString.filled(ten_million, false) and bits.heap_bytes() == 0
 }
 
 // Returns how far apart the runs of some sparse bits start, and how long they are.
