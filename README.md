@@ -1,25 +1,71 @@
 # bit_string
 
-A string of bits that you can edit anywhere, and that still counts the ones before a position or finds the nth one in logarithmic time. Use it to keep a flag for each item of a changing list.
+This package keeps a flag for each item of a changing list, such as whether each message is unread or each line is visible. Its `BitString` is a string of bits that you can insert into and remove from anywhere, so the flags shift along with the items. It counts the ones before a position, and finds the nth one, in logarithmic time.
 
-Add it to a Stet program with `stet add DIR local/bit_string`, where DIR is this folder.
+Counting and finding are proved to be right. Most edits are only tested, as [the last section](#whats-proved-and-whats-tested) explains.
+
+## Keeping a flag for each item
+
+Add the package to a Stet program with `stet add DIR local/bit_string`, where DIR is this folder. Then keep a string beside your list, and insert or remove a bit whenever you insert or remove an item.
 
 ```stet
 import local/bit_string { BitString }
 
 fn main() {
-  var flags = BitString.of([true, false, false, true])  // 1001
-  flags.insert(1, true)                                 // 11001
-  flags.flip(2)                                         // 11101
-  flags.remove(0)                                       // 1101
-  flags.splice(1, 2, BitString.filled(3, false))        // 100001
+  var messages: List<Text> = ["Invoice", "Lunch", "Minutes", "Photos"]
+  var unread = BitString.of([true, false, false, true])
 
-  Console.print("{flags} has {flags.ones_before(5)} one before position 5")
-  if flags.nth_one(1) is some(at) { Console.print("The next is at {at}") }
+  // A new message arrives at the top, and the invoice is deleted.
+  messages.insert(0, "Tickets")
+  unread.insert(0, true)
+  messages.remove(1)
+  unread.remove(1)
+
+  // The minutes are marked as unread.
+  unread.set(2, true)
+
+  Console.print("The flags are {unread}, so {unread.count_ones()} messages are unread.")
+  Console.print("{unread.ones_before(3)} of them come before {messages[3]}.")
+  if unread.nth_one(1) is some(at) {
+    Console.print("The second unread message is {messages[at]}, at position {at}.")
+  }
 }
 ```
 
-demo/main.stet is a longer example, which maps an editor's folded lines to rows on the screen. Build it with `stet build demo/main.stet -o tmp/demo`.
+It prints:
+
+```text
+The flags are 1011, so 3 messages are unread.
+2 of them come before Photos.
+The second unread message is Minutes, at position 2.
+```
+
+demo/main.stet is another example, which maps an editor's folded lines to rows on the screen. Build it with `stet build demo/main.stet -o tmp/demo`.
+
+## Calls
+
+The bits are stored in stretches called leaves, under a tree of counts. The times below refer to those leaves.
+
+| To | Call | Time |
+|-|-|-|
+| Make a string | `new()`, `filled(size, bit)` | Constant |
+| Convert to one | `of(bools)`, `of_words(words, size)`, `parse("0110")` | Linear |
+| Measure it | `size()`, `is_empty()`, `count_ones()`, `count_zeros()` | Constant |
+| Read a bit | `get(at)` | Logarithmic |
+| Count (rank) | `ones_before(at)`, `zeros_before(at)` | Logarithmic |
+| Find (select) | `nth_one(n)`, `nth_zero(n)` | Logarithmic |
+| Edit a bit | `insert(at, bit)`, `push(bit)`, `remove(at)`, `set(at, bit)`, `flip(at)` | Logarithmic |
+| Edit a range | `splice(from, to, bits)`, `insert_all(at, bits)`, `append(bits)`, `remove_range(from, to)`, `split_off(at)`, `set_range(from, to, bit)` | Logarithmic, plus freeing any bits that you discard |
+| Copy or invert a range | `slice(from, to)`, `flip_range(from, to)` | Also visits each leaf in the range |
+| Combine two | `combined(operator, other)`, `combine(operator, at, other)`, `count_combined(operator, at, other)` | Logarithmic, plus the storage that the range and `other` take |
+| Remove the marked bits | `remove_marked(marks)` | Follows the storage that the two strings take |
+| Compare or weigh it | `==`, `heap_bytes()` | Visits each leaf |
+| Read it all | `iter()`, `to_words()`, `"{bits}"` | Linear, even if the bits are all the same |
+
+- Positions and n are numbered from zero, and a range leaves out its end. A string prints with position 0 first.
+- `get`, `nth_one` and `nth_zero` return none if there's no such bit. Any other use of a position outside the string panics, as does growing it past `max_size`, which is 2^56 bits.
+- A splice takes over the leaves of the string that it's given, unless you go on using that string, in which case it's copied.
+- `to_words()` and printing spell out every bit, so they run out of memory on a huge run of equal bits, though the string itself takes none.
 
 ## Combining two strings
 
@@ -44,7 +90,7 @@ fn main() {
 - `combine(operator, at, other)` combines bit i of `other` into the bit at `at + i`, and leaves the rest alone.
 - `count_combined(operator, at, other)` counts the ones that the range would have after `combine`, without building them.
 
-The last two panic before anything changes, unless the range lies inside the string. `combined` and `count_combined` copy neither string. `combine` only copies `other` if it's the string itself, or [in the same list](#two-strings-in-one-list).
+The last two panic before anything changes, unless the range lies inside the string. None of the three changes `other`. `combined` and `count_combined` copy neither string. `combine` only copies `other` if it's the string itself, or [in the same list](#two-strings-in-one-list).
 
 ## Removing the marked bits
 
@@ -65,6 +111,8 @@ fn main() {
 ```
 
 It panics before anything changes, unless the marks are the same size as the string. The marks are left as they are, and are only copied if they're the string itself, or in the same list.
+
+It edits the string where it is, and frees each leaf as soon as its replacement is made. So on a hundred million random bits, it holds at most 4 MB more than the two strings did. But the allocator may not reuse the old leaves' memory for much smaller ones, so the process can grow by more.
 
 ## Two strings in one list
 
@@ -98,39 +146,17 @@ fn main() {
 
 `stet check FILE --copies` shows whether a call of yours makes a copy.
 
-## Calls
+## Memory
 
-| To | Call | Time |
-|-|-|-|
-| Make a string | `new()`, `filled(size, bit)` | Constant |
-| Convert to one | `of(bools)`, `of_words(words, size)`, `parse("0110")` | Linear |
-| Measure it | `size()`, `is_empty()`, `count_ones()`, `count_zeros()` | Constant |
-| Read a bit | `get(at)` | Logarithmic |
-| Count (rank) | `ones_before(at)`, `zeros_before(at)` | Logarithmic |
-| Find (select) | `nth_one(n)`, `nth_zero(n)` | Logarithmic |
-| Edit a bit | `insert(at, bit)`, `push(bit)`, `remove(at)`, `set(at, bit)`, `flip(at)` | Logarithmic |
-| Edit a range | `splice(from, to, bits)`, `insert_all(at, bits)`, `append(bits)`, `remove_range(from, to)`, `split_off(at)`, `set_range(from, to, bit)` | Logarithmic, plus freeing any bits that you discard |
-| Copy or invert a range | `slice(from, to)`, `flip_range(from, to)` | Also visits each leaf in the range |
-| Combine two | `combined(operator, other)`, `combine(operator, at, other)`, `count_combined(operator, at, other)` | Logarithmic, plus the storage that the range and `other` take |
-| Remove the marked bits | `remove_marked(marks)` | Follows the storage that the two strings take |
-| Compare or weigh it | `==`, `heap_bytes()` | Visits each leaf |
-| Read it all | `iter()`, `to_words()`, `"{bits}"` | Linear, even if the bits are all the same |
+The tree is a B-tree, whose branches keep running totals of bits and ones. A leaf splits when it's full, and borrows or merges when it has under 8,192 bits. How a leaf is stored depends on its bits:
 
-Positions and n are numbered from zero, and a range leaves out its end. `get`, `nth_one` and `nth_zero` return none if there's no such bit. Any other use of a position outside the string panics, as does growing it past `max_size`, which is 2^56 bits. A splice takes over the leaves of the string that it's given, unless you go on using that string, in which case it's copied.
+- If they're all the same, it keeps only a length, which can be any size.
+- If it has at most 63 runs of ones, in up to 65,535 bits, it may just list where each run is. Such a leaf also merges with a neighbor that isn't packed, if the two have under 32,768 bits and their runs fit.
+- Otherwise it's packed, in up to 63 blocks of 512 bits. Each block has a little room to spare, so a call touches only one.
 
-## Storage and speed
+Up to 495 of the last bits stay outside the tree. So a string that's filled, converted or pushed to no more than that takes no heap.
 
-The bits are in the leaves of a B-tree, whose branches keep running totals of bits and ones. A leaf splits when it's full, and borrows or merges when it has under 8,192 bits. There are three kinds:
-
-- A **packed** leaf has up to 63 blocks of 512 bits, with running totals of its own. Each block has a little room to spare, so a call touches only one.
-- A **sparse** leaf has up to 65,535 bits, with at most 63 runs of ones. It keeps only the totals, which say where each run is.
-- A **uniform** leaf has bits that are all the same. It keeps only a length, which can be any size.
-
-A sparse leaf also merges with a neighbor that isn't packed, if the two have under 32,768 bits and their runs fit.
-
-Up to 495 of the last bits stay outside the tree, so a push takes about 3 ns. A string that's filled, converted or pushed to no more than that takes no heap.
-
-These are the figures to plan by. They're what `heap_bytes()` gives, which leaves out the allocator's overhead, and memory that the allocator keeps for reuse.
+The table has the figures to plan by. They're what `heap_bytes()` gives, which leaves out the allocator's overhead, and memory that the allocator keeps for reuse. That share can be large in a program that edits or deletes a great deal.
 
 | The string | Bits of memory for each bit, at most | Plus |
 |-|-:|-:|
@@ -145,69 +171,28 @@ Only the first row covers random bits that were edited. Removing two of every th
 
 **Dense bits** are those that break that rule, and they cost room only near themselves. Among sparse bits, each stretch of them adds at most 1.65 bits for each of its bits, plus 10 KB, however many sparse bits you insert beside it later.
 - Cutting it out with `remove_range` gives that room back, and counts as deleting. Ten million flags of one in a thousand took 0.11 bits each after 1,000 dense bits were pasted and cut out in 400 places.
-- If you overwrite it, or remove it one bit at a time, the stretch around it may go on taking that room. So it may if you cut under 496 bits from a leaf, and they have fewer runs than are left right beside them.
-- The last two leaves that were cut may keep their room until you cut elsewhere, so that editing one spot back and forth stays quick. The 10 KB for sparse bits covers them.
+- If you overwrite it, or remove it one bit at a time, the stretch around it may go on taking that room. The same may happen if you cut under 496 bits from a leaf, and they have fewer runs than are left right beside them.
+- The last two leaves that were cut may keep their room until you cut elsewhere, so that editing one spot back and forth stays quick, apart from one case under [Speed](#speed). The 10 KB for sparse bits covers them.
 
-Combining packs its result afresh, so a new string, or one that's combined in place from end to end, takes about the room that converting its bits would. `bits.combine(:or, 0, BitString.filled(bits.size(), false))` does nothing else.
+Combining packs its result afresh, so a new string, or one that's combined in place from end to end, takes about the room that converting its bits would. To repack a string without changing its bits, call `bits.combine(:or, 0, BitString.filled(bits.size(), false))`.
 
-These are rough times for random bits at random positions, on one core of a shared Xeon server with AVX-512. To measure your own, build bench/main.stet and give it a number of bits.
+## Speed
 
-| Call | A million bits | A billion bits |
-|-|-:|-:|
-| `ones_before` | 18 ns | 400 ns |
-| `nth_one` | 30 ns | 650 ns |
-| `insert`, `remove` or `flip` | 30 ns | 800 ns |
-| Cut out 100 bits and insert them elsewhere | 0.6 µs | 3 µs |
-| The same with a third of the string | 6 µs | 30 µs |
+On a million random bits, counting, finding or editing a bit takes about 20 to 30 ns, and on a billion it takes 400 to 800 ns. A push takes about 3 ns. Those times were measured before edits began to give room back, and so were all the others in [bench/README.md](bench/README.md).
 
-bench/load.stet pushes ten million flags, gives them ten million mixed calls, cuts them to a tenth and reads them out. Its times include choosing the calls, and are about 40% longer with only AVX2.
+Giving room back has two costs, which were measured afterward:
+- Pasting and cutting 1,000 or 15,000 random bits in turn at three spots among sparse flags takes 2.7 to 4.2 µs a round, where it took under 1 µs.
+- Pasting and cutting 60 to 200 random bits at one spot in a long run takes 2 to 3.4 µs, where it took 1.2 µs.
 
-| Shape | A round | Memory when built | After the calls | After the cut |
-|-|-:|-:|-:|-:|
-| Half set at random | 0.57 s | 1,459 KB | 1,589 KB | 165 KB |
-| One in a thousand set | 0.38 s | 63 KB | 99 KB | 18 KB |
-| Runs of 1 to 20,000 | 0.39 s | 57 KB | 98 KB | 20 KB |
+Combining treats a run as a length, and a run that settles the answer, such as zeros for `:and`, skips the other string's bits. Otherwise a run is only turned into bits, a block at a time, where the other string or the result has packed bits nearby. Combining isn't always quicker than going through words by hand. It can be slower on a hundred bits, on a million sparse flags, and on heavily edited random bits without AVX-512.
 
-bench/combine.stet times the exclusive or of two strings of the same shape. "By hand" writes both out as words, combines those and converts back.
-
-| Shape | Bits | By hand | `combined` | `combine` | `count_combined` |
-|-|-|-:|-:|-:|-:|
-| Half set at random | A million | 50 µs | 30 µs | 30 µs | 23 µs |
-| | A billion | 175 ms | 87 ms | 83 ms | 46 ms |
-| The same, after moving 1% of the bits | A million | 50 µs | 46 µs | 39 µs | 39 µs |
-| | A billion | 205 ms | 127 ms | 111 ms | 84 ms |
-| One in a thousand set | A million | 60 µs | 81 µs | 85 µs | 67 µs |
-| | A billion | 187 ms | 111 ms | 127 ms | 99 ms |
-| Runs of 1 to 20,000 | A million | 39 µs | 8 µs | 9 µs | 4 µs |
-| | A billion | 150 ms | 26 ms | 23 ms | 13 ms |
-
-Combining 100 bits in place takes 0.2 µs in a million bits, and 1 to 2 µs in a billion. Filtering a million random bits down to the one in a thousand that a mask has takes 85 µs.
-
-Edits leave blocks out of line with another string's, and shifting them is slower without AVX-512. With only AVX2, `combined` on heavily edited random bits takes up to 1.5 times as long as by hand, until they're too large for the cache. It's also about 15% slower than by hand on a hundred bits.
-
-A run is combined as a length, and one that settles the answer, such as zeros for `:and`, skips the other string's bits. Otherwise a run is only turned into bits, a block at a time, where the other string or the result has packed bits nearby.
-
-bench/remove_marked.stet times `remove_marked`. "One at a time" calls `nth_one` and `remove` for each mark.
-
-| Shape | Marks | A million bits | One at a time | A hundred million | One at a time |
-|-|-|-:|-:|-:|-:|
-| Half set at random | Just one | 2 µs | Under 1 µs | 8 µs | 3 µs |
-| | Every thousandth | 81 µs | 36 µs | 10 ms | 6 ms |
-| | Every tenth | 91 µs | 5 ms | 12 ms | 0.7 s |
-| | Half, at random | 144 µs | 26 ms | 18 ms | 3.6 s |
-| | 99 in each 100 | 207 µs | 44 ms | 30 ms | 7.7 s |
-| One in a thousand set | Every tenth | 34 µs | 4 ms | 4 ms | 0.7 s |
-| Runs of 1 to 20,000 | Every tenth | 4 µs | 5 ms | 1.4 ms | 0.8 s |
-
-Both ways take about twice as long with only AVX2. A packed leaf that has any mark is packed afresh, so on random bits, one at a time is quicker if fewer than about one in 500 are marked. A run only gets shorter, and a branch whose marks are one run of zeros is skipped.
-
-Each leaf is freed as soon as its replacement is made, so the call holds little more than the two strings did. But the allocator may not reuse the old leaves' memory for much smaller ones. On a hundred million random bits, the process grew by 8 KB with every hundredth or every tenth bit marked, and by 8 MB with every second.
+`remove_marked` only shortens a run, and skips a branch whose marks are one run of zeros. It packs a packed leaf afresh if that has any mark, so on random bits, removing them one at a time is quicker if fewer than about one in 500 are marked.
 
 ## What's proved and what's tested
 
 Every answer should be the one that a plain list of bits would give after the same edits. That's proved for counting, finding, removing marked bits and most combining. For the other edits it's only tested.
 
-**Proved,** for every string that any calls can make. A string's bits here are the ones that `get` returns.
+**These are proved** for every string that any calls can make. A string's bits here are the ones that `get` returns.
 - There are n ones before the nth one, and likewise for zeros. `nth_one` and `nth_zero` return none exactly when there are too few.
 - `ones_before`, `zeros_before`, `count_ones`, `count_zeros`, `nth_one` and `nth_zero` give what you'd find by going through the bits one at a time.
 - `combined` gives a string of the same size, in which each bit is the operator's answer for the two bits at that position. So does `combine`, when its range is the whole string.
@@ -218,15 +203,15 @@ Every answer should be the one that a plain list of bits would give after the sa
 - A leaf whose bits are all the same is stored as just a length.
 - The counts that the tree keeps always match its bits, and never overflow.
 
-**Where the proofs stop:**
+**The proofs stop short in four ways.**
 - They don't say which bits, or how many, you get from any other call that makes, edits or copies a string, however short it is. That includes `of`, `push`, `insert`, `remove`, `set`, `flip`, `splice`, `slice`, and `combine` on part of a string. A mistake there would give a string with the wrong bits, which it would then count correctly.
 - They don't cover reading a string out with `iter`, `to_words` or printing, or comparing two with `==`.
 - They're about calls that return, so they don't rule out a panic or an endless loop.
 - They don't bound a call's time or working memory. The times above are measurements, and so is the memory for each shape of bits.
 
-The claims on the calls are in storage/string.stet, with what they mean by removing marked bits in storage/lists.stet. Those on the storage are under the types `Leaf`, `Branch`, `Tree`, `Counts` and `ChildCounts`. The helpers that move bits within one block have claims too, in storage/block.stet.
+The claims on the calls are in storage/string.stet, with what they mean by removing marked bits in storage/lists.stet, and the limit on memory in storage/memory_limit.stet. Those on the storage are under the types `Leaf`, `Branch`, `Tree`, `Counts` and `ChildCounts`. The helpers that move bits within one block have claims too, in storage/block.stet.
 
-**Only tested:**
+**These are only tested.**
 - Making, editing and copying a string leaves the bits that a plain list would have, without a panic, and `iter`, `to_words`, printing and `==` agree with that list. This is tested at the real leaf size, with leaves and blocks that are just full, with tiny leaves that make tall trees, and with runs of up to 2^56 bits.
 - `combine` on part of a string leaves the bits that plain lists would, and as many ones in the range as `count_combined` said. All three forms are tested against lists of bits, and against lists of runs of up to 2^56 bits.
 - Combining costs no more for longer runs, copies neither string, and packs a nearly uniform result about as tightly as converting does.
@@ -236,9 +221,9 @@ The claims on the calls are in storage/string.stet, with what they mean by remov
 - The logarithmic calls do less than twice the work on 64 times as many bits, and so does combining 100 bits into them.
 - Neighboring runs of the same bit in a branch are merged.
 - The figures for random, sparse and dense bits hold, whichever calls wrote, inserted, cut or joined them.
-- Pasting and cutting at one spot does about as much work in sparse bits as in random ones.
+- Pasting and cutting at one spot does about as much work among flags of one in a thousand as among random bits.
 - A billion bits can be edited, searched, restored, combined, thinned by marks and deleted in an optimized build.
 
-The tests check the tree's shape too, with both real leaves and tiny ones. The proofs are about the real ones.
+The tests check the tree's shape too, with both real leaves and tiny ones. The proofs are about the real ones. AGENTS.md says where each test is.
 
-**Checked at run time:** the positions that you pass, those that an edit passes down the tree, and any index or sum inside the package that the compiler couldn't prove safe.
+**Some things are checked at run time.** They are the positions that you pass, those that an edit passes down the tree, and any index or sum inside the package that the compiler couldn't prove safe.

@@ -3,7 +3,8 @@
 // - A *packed* leaf has a block for each piece, with a little room to spare, so reading or editing
 //   a bit touches only one block.
 // - A *sparse* leaf needs no blocks. Each piece is some ones followed by some zeros, so the totals
-//   say where every bit is. It suits bits that seldom differ from the one before.
+//   say where every bit is. It suits bits that seldom differ from the one before. README.md keeps
+//   the word for such bits, and says that this kind of leaf lists its runs.
 
 part builder, convert, in_place, invert, parts, rebuild, slack, proofs/leaf
 

@@ -12,6 +12,8 @@
 // - A leaf that splits, borrows or merges is being rebuilt anyway, so `joined` leaves it none.
 // - No test notices when one bit is edited in place, or packed bits are overwritten. README.md
 //   warns that those may keep their room.
+//
+// README.md's section on speed has the two patterns of edits that still pay for this.
 
 part of leaf
 

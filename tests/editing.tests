@@ -6,6 +6,15 @@ import ../support/strings { multiples }
 import ./helpers/calls { parsed }
 import ./helpers/lists { any_shape, edit_both, expect_compact, expect_matches, pushed, random_list }
 
+test "the README's flags shift with their messages" {
+  var unread = BitString.of([true, false, false, true])
+  unread.insert(0, true)
+  unread.remove(1)
+  unread.set(2, true)
+  expect "{unread}" == "1011" and unread.count_ones() == 3
+  expect unread.ones_before(3) == 2 and unread.nth_one(1) == 2
+}
+
 test "each kind of splice has a name" {
   var bits = BitString.of([true, false, false])
   bits.append(bits)
