@@ -25,7 +25,8 @@ internal simd fn Leaf.of_words(source: [u64], from: Int, size: Int) -> Leaf<min_
   packed_of<min_size>(blocks, items, size)
 }
 
-// The most runs of ones that are worth listing, in place of packing so many bits.
+// The most runs of ones that are worth listing, in place of packing so many bits. One piece is
+// kept for any zeros before the first run.
 inline fn most_runs(min_size: Int, size: Int) -> Int {
   min(max_pieces(min_size) - 1, 2 + size / 64)
 }

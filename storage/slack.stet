@@ -10,7 +10,7 @@
 // - A splice that cuts or joins whole trees takes up their slack first, since the new trees
 //   wouldn't know where it was.
 // - A leaf that splits, borrows or merges is being rebuilt anyway, so `joined` leaves it none.
-// - No test notices when one bit is edited in place, or packed bits are overwritten. README.md
+// - Nothing is noticed when one bit is edited in place, or packed bits are overwritten. README.md
 //   warns that those may keep their room.
 //
 // README.md's section on speed has the two patterns of edits that still pay for this.
