@@ -62,6 +62,7 @@ internal inline fn Leaf.of_blocks(take blocks: List<Block>, size: Int) -> Leaf<m
   step = piece_size(min_size)
   var items = [Item {}; slots], runs = 0
   for piece, bits in blocks {
+    // This is what `packed_of` needs once every block is counted.
     invariant are_fresh<min_size>(blocks, items, size, piece)
 
     items[piece] = item_of(bits, min(step, size - piece * step))
@@ -109,9 +110,6 @@ inline fn packed_of<min_size>(
 
   prove every i in 0..blocks.size + 1 { sum_of_bits(items[..i]) == min(i * step, size) }
   counts = PieceCounts.of(items[..blocks.size])
-  prove every i in 0..blocks.size {
-    counts.bits_in(i) == items[i].bits and counts.ones_in(i) == items[i].ones
-  }
 
   prove every i in 0..size {
     stored_bit(counts, blocks, i) == block.bit_at(blocks[i / step], i % step)

@@ -412,9 +412,7 @@ internal simd fn Node.take_up_slack(edit self, at: Int) {
     :leaf(leaf) => leaf.unpack()
     :branch(branch) => {
       Found { index, start, .. } = branch.find(at)
-      spec before = branch.children
       branch.children[index].take_up_slack(at - start)
-      proof child_is_replaced(before, index, branch.children)
       if not suits_neighbors(branch.children, index) {
         var children = branch.children.take()
         tidy(edit children, index - 1)
@@ -422,8 +420,6 @@ internal simd fn Node.take_up_slack(edit self, at: Int) {
       }
     }
   }
-
-  proof has_bits_of_children(self)
 }
 
 internal inline fn Node.has_only_child(self) -> Bool {

@@ -121,7 +121,6 @@ internal proof fn depth_takes_bits<min_size, fanout>(node: Node<min_size, fanout
 
   if node is :branch(branch) and branch.children.size > 1 {
     fewest = fewest_bits<min_size, fanout>(node.depth() - 1)
-    are_in_order(branch.counts, 0, 0)
     prove every child in branch.children { child.size() >= fewest } by { depth_takes_bits(child) }
     prove every i in 0..branch.children.size + 1 { branch.counts.bits_before(i) >= i * fewest }
   }
@@ -182,20 +181,6 @@ proof fn pair_is_replaced<min_size, fanout>(
   claim bits_of(after) == bits_of(before)
 }
 
-proof fn child_is_replaced<min_size, fanout>(
-  before: [Node<min_size, fanout>],
-  index: Int,
-  after: [Node<min_size, fanout>],
-) {
-  require 0 <= index < before.size, after.size == before.size
-  require after[index].bits() == before[index].bits()
-  require every i in 0..before.size { i == index or identical(after[i], before[i]) }
-  claim bits_of(after) == bits_of(before)
-
-  prove identical(before, before[..index] + [before[index]] + before[index + 1..])
-  prove identical(after, before[..index] + [after[index]] + before[index + 1..])
-}
-
 proof fn same_bits_same_ones<min_size, fanout>(
   node: Node<min_size, fanout>,
   other: Node<min_size, fanout>,
@@ -205,6 +190,5 @@ proof fn same_bits_same_ones<min_size, fanout>(
   claim node.rank(at) == other.rank(at) and (at < node.size() or node.ones() == other.ones())
 
   all_ones_are_counted(node)
-  all_ones_are_counted(other)
   if at > 0 { same_bits_same_ones(node, other, at - 1) }
 }
